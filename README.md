@@ -1,0 +1,3 @@
+# Carillon Clash Finder
+
+A command that finds the muddy moments in a bell arrangement, and proposes gentler voicings.
