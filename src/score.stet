@@ -1,0 +1,70 @@
+// An arrangement: its bars, its notes, and the hands and feet that play them.
+import ./pitch { Pitch, Spelling }
+
+// Time from the start of the piece. Whole numbers make "at the same moment" exact.
+pub type Microseconds = Size
+
+pub const second = 1_000_000
+
+pub type Beats = Decimal(4)
+
+pub table Dynamic | decibels: F64 | softer: Dynamic? {
+  pp              | -12.0         | none
+  p               | -8.0          | :pp
+  mp              | -4.0          | :p
+  mf              | 0.0           | :mp
+  f               | 4.0           | :mf
+  ff              | 8.0           | :f
+}
+
+pub type Stretch = Int where 0 <= it <= 127
+pub type Travel = Int where 1 <= it <= 10_000
+
+// A hand or a foot, with the reach that the player stated for it.
+pub data Limb {
+  id: Size,
+  lowest: Pitch,
+  highest: Pitch,
+  stretch: Stretch,  // the widest interval that it can strike at once, in semitones
+  travel: Travel,    // how many semitones it can move in a second
+}
+
+// Where and how a note was written.
+pub data Source { line: Int, bar: Int, beat: Beats, spelling: Spelling }
+
+pub data Note {
+  onset: Microseconds,
+  pitch: Pitch,
+  dynamic: Dynamic,
+  limb: Limb,
+  is_melody: Bool,
+  source: Source,
+}
+
+pub fn Note.name(self) -> Text { pitch.name(@pitch, @source.spelling) }
+
+// Each bar starts where the one before it ends, and the first starts at 0.
+pub data Bar { number: Int, start: Microseconds, end: Microseconds }
+
+pub type Score { pub readonly bars: List<Bar>, pub readonly notes: List<Note> }
+  claim is_in_time_order(@notes)
+
+pub spec fn is_in_time_order(notes: [Note]) -> Bool {
+  every later in 0..notes.size {
+    every earlier in 0..later { notes[earlier].onset <= notes[later].onset }
+  }
+}
+
+pub fn Score.new(take bars: List<Bar>, take notes: List<Note>) -> Score {
+  Score { bars, notes: notes.sorted_by(note => note.onset) }
+}
+
+// The index of the first note that's struck at `time` or later.
+pub fn Score.first_note_from(self, time: Int) -> Size {
+  @notes.partition_point(note => note.onset < time)
+}
+
+// The notes that are struck from `start` up to, but not including, `end`.
+pub fn Score.notes_between(self, start: Int, end: Int) -> [Note] {
+  @notes[@first_note_from(start)..@first_note_from(end)]
+}

@@ -1,0 +1,59 @@
+const bells = "C4 262 0 9\nEb4 311 0 8\nG4 392 0 7"
+const opening = "reach hand C4 G4 stretch 5 travel 30\nbar 1 beats 3 tempo 120\n"
+
+test "notes are put in time order, through changes of tempo and meter" {
+  text = """
+    reach hand C4 G4 stretch 5 travel 30
+    bar 0 beats 1 tempo 120  # a pickup
+    1.5 G4 p hand melody
+    1 C4 ff hand
+    bar 1 beats 3
+    bar 2 tempo 60
+    3.25 Eb4 mf hand
+    """
+  score = parse(text, instrument.parse(bells))
+
+  expect score.bars.map(bar => (bar.number, bar.start, bar.end))
+    == [(0, 0, 500_000), (1, 500_000, 2_000_000), (2, 2_000_000, 5_000_000)]
+  expect score.notes.map(note => "{note.onset} {note.name()} {note.dynamic.name} {note.is_melody}")
+    == ["0 C4 ff false", "250000 G4 p true", "4250000 Eb4 mf false"]
+  expect score.notes[2].limb == Limb { id: 0, lowest: 60, highest: 67, stretch: 5, travel: 30 }
+  expect score.notes[2].source == Source { line: 7, bar: 2, beat: 3.25, spelling: :flat }
+}
+
+fn complaint(text: Str) -> Text {
+  _ = parse(text, instrument.parse(bells)) catch e { return "{e.line else 0}: {e.message}" }
+  "none"
+}
+
+test complaint {
+  ""               => "0: there are no bars"
+  "1 C4 mf hand"   => "1: a note comes before the first bar"
+  "bar 1 beats 4"  => "1: the first bar needs a tempo, as in: tempo 72"
+  "bar 1 tempo 60" => "1: the first bar needs its beats, as in: beats 4"
+}
+
+fn complaint_after_opening(text: Str) -> Text { complaint("{opening}{text}") }
+
+test complaint_after_opening {
+  "reach foot C4"                        => "3: expected a line such as: reach left C3 C6 stretch 5 travel 30"
+  "reach hand C4 G4 stretch 0 travel 1"  => `3: "hand" already has a reach`
+  "reach foot G4 C4 stretch 0 travel 1"  => "3: G4 is above C4"
+  "reach foot C4 G4 stretch -1 travel 1" => `3: expected a stretch in semitones from 0 to 127, but found "-1"`
+  "reach foot C4 G4 stretch 0 travel 0"  => `3: expected a travel in semitones a second from 1 to 10000, but found "0"`
+  "bar"                                  => "3: expected a line such as: bar 1 beats 4 tempo 72"
+  "bar two"                              => `3: expected a bar number, but found "two"`
+  "bar 3"                                => "3: bar 3 can't follow bar 1"
+  "bar 2 key G"                          => `3: expected beats or tempo, but found "key"`
+  "bar 2 beats 0"                        => `3: expected a number of beats above 0 and up to 1000, but found "0"`
+  "bar 2 tempo 0"                        => `3: expected a tempo from 1 to 1000 beats a minute, but found "0"`
+  "tempo 60"                             => `3: expected reach, bar, or a beat with up to 4 decimal places, but found "tempo"`
+  "1 C4 mf hand melodie"                 => `3: expected a beat, a note, a dynamic, a limb and perhaps "melody"`
+  "0.9 C4 mf hand"                       => "3: bar 1 has no beat 0.9"
+  "4 C4 mf hand"                         => "3: bar 1 has no beat 4"
+  "3.9999 C4 mf hand"                    => "none"
+  "1 D4 mf hand"                         => "3: the instrument has no D4"
+  "1 C4 fff hand"                        => `3: expected pp, p, mp, mf, f or ff, but found "fff"`
+  "1 C4 mf foot"                         => `3: no reach has been given for "foot"`
+  "1 Eb4 mf hand\n1.0 D#4 p hand"        => "4: line 3 already strikes D#4 on this beat"
+}
