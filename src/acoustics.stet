@@ -104,3 +104,8 @@ pub fn Acoustics.own_roughness(self, bell: Pitch) -> Points {
   span = @span(bell)
   math.sum(@bell_row(bell)[span.start..span.end]) / 2.0
 }
+
+// All the roughness that a strike brings, if a mezzo-forte one would make `clash` with other notes.
+pub fn Acoustics.cost(self, bell: Pitch, dynamic: Dynamic, clash: Points) -> Points {
+  strength(dynamic) * (clash + strength(dynamic) * @own_roughness(bell))
+}

@@ -6,6 +6,8 @@ pub type Microseconds = Size
 
 pub const second = 1_000_000
 
+pub fn seconds(time: Microseconds) -> F64 { F64(time) / F64(second) }
+
 pub type Beats = Decimal(4)
 
 pub table Dynamic | decibels: F64 | softer: Dynamic? {

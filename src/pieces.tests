@@ -1,0 +1,52 @@
+// Small pieces for the tests to use.
+import random
+import ./acoustics { Acoustics }
+import ./instrument { Instrument }
+import ./pitch
+import ./score { Dynamic, Score }
+import ./score_file
+
+pub data Piece { instrument: Instrument, acoustics: Acoustics, score: Score, score_text: Text }
+
+pub fn of(bells_text: Str, score_text: Str) -> Piece {
+  instrument = instrument.parse(bells_text)
+  score = score_file.parse(score_text, instrument)
+  Piece { instrument, acoustics: Acoustics(instrument), score, score_text }
+}
+
+// A few neighboring bells in three octaves, so that notes clash and can often be shifted. Some
+// bells are missing, some die away at once, and some reaches are too small for what's written.
+pub fn generate(seed: u64, bar_count: Int, notes_per_bar: Int) -> Piece {
+  var rng = random.new(seed), bells_text = "", names = List<Text>()
+  for key in [48, 49, 52, 60, 61, 64, 72, 73, 76] {
+    if key != 60 and rng.below(6) == 0 { continue }
+    name = pitch.name(pitch.Pitch(key), if rng.below(2) == 0 { :sharp } else { :flat })
+    names.push(name)
+    for i in 0..=rng.below(3) {
+      hertz = 440.0 * (F64(key - 69) / 12.0).exp2() * [1.0, 0.5, 1.2][i] + rng.float() * 4.0
+      decay = [0.001, 0.5, 3.0, 8.0, 30.0][rng.below(5)]
+      bells_text.add("{name} {hertz} {80 - rng.below(20)} {decay} overtone {i}\n")
+    }
+  }
+
+  var text = ""
+  for limb in 0..3 {
+    (low, high) = (["C3", "C3", "C4"][rng.below(3)], ["E5", "E5", "E4"][rng.below(3)])
+    (stretch, travel) = ([3, 12, 30][rng.below(3)], [5, 24, 200][rng.below(3)])
+    text.add("reach limb{limb} {low} {high} stretch {stretch} travel {travel}\n")
+  }
+
+  for bar in 1..=bar_count {
+    text.add("bar {bar} beats 3 tempo {40 + rng.below(160)}\n")
+    var struck = Set<Text>()
+    for _ in 0..rng.below(notes_per_bar + 1) {
+      strike = "{["1", "1", "1.5", "3.3333"][rng.below(4)]} {names[rng.below(names.size)]}"
+      if struck.has(strike) { continue }
+      struck.add(strike)
+      role = if rng.below(4) == 0 { " melody" } else { "" }
+      text.add("{strike} {Dynamic.all[rng.below(6)].name} limb{rng.below(3)}{role}\n")
+    }
+  }
+
+  of(bells_text, text)
+}

@@ -1,0 +1,71 @@
+// The plain version of the roughness sum, which the tests compare the fast one with. It lists every
+// overtone of every strike and visits every pair. It must call nothing of the code that it checks.
+import ./instrument { Instrument }
+import ./score { Note }
+
+pub data Tone {
+  bell: Int,
+  name: Text?,
+  struck: F64,
+  hertz: F64,
+  amplitude: F64,
+  decay_seconds: F64,
+}
+
+pub fn tones(instrument: Instrument, notes: [Note]) -> List<Tone> {
+  var loudest = -1000.0, found = List<Tone>()
+  for _, bell in instrument.bells {
+    for overtone in bell.overtones { loudest = max(loudest, overtone.decibels) }
+  }
+
+  for note in notes {
+    bell = instrument.bells.get(note.pitch) else panic("the instrument has no {note.pitch}")
+    steps = ["pp", "p", "mp", "mf", "f", "ff"].find(note.dynamic.name) else panic("no such dynamic")
+    for overtone in bell.overtones {
+      found.push(Tone {
+        bell: note.pitch,
+        name: overtone.name,
+        struck: F64(note.onset) / 1e6,
+        hertz: overtone.hertz,
+        amplitude: 10.0.pow((overtone.decibels - loudest + 4.0 * F64(steps - 3)) / 20.0),
+        decay_seconds: overtone.decay_seconds,
+      })
+    }
+  }
+
+  found
+}
+
+fn Tone.amplitude_at(self, time: F64) -> F64 {
+  if time < @struck { 0.0 } else { @amplitude * 0.001.pow((time - @struck) / @decay_seconds) }
+}
+
+// In points a second.
+pub fn pair_at(a: Tone, b: Tone, time: F64) -> F64 {
+  x = 0.24 / (0.0207 * min(a.hertz, b.hertz) + 18.96) * (a.hertz - b.hertz).abs()
+  556.0 * a.amplitude_at(time) * b.amplitude_at(time) * ((-3.51 * x).exp() - (-5.75 * x).exp())
+}
+
+// The integral of `pair_at`.
+pub fn pair_during(a: Tone, b: Tone, from: F64, until: F64) -> F64 {
+  start = max(from, max(a.struck, b.struck))
+  if start >= until { return 0.0 }
+  rate = 1000.0.ln() * (1.0 / a.decay_seconds + 1.0 / b.decay_seconds)
+  (pair_at(a, b, start) - pair_at(a, b, until)) / rate
+}
+
+pub fn sum_pairs(all: [Tone], f: fn(Tone, Tone) -> F64) -> F64 {
+  var sum = 0.0
+  for i, a in all {
+    for b in all[..i] { sum += f(a, b) }
+  }
+
+  sum
+}
+
+pub fn total(instrument: Instrument, notes: [Note]) -> F64 {
+  sum_pairs(tones(instrument, notes), (a, b) => pair_during(a, b, 0.0, F64.infinity()))
+}
+
+// Whether two results differ by no more than rounding in a piece whose total is `whole`.
+pub fn agree(a: F64, b: F64, whole: F64) -> Bool { (a - b).abs() <= 1e-11 * whole + 1e-40 }

@@ -1,0 +1,45 @@
+import ./pieces { Piece }
+import ./plain
+
+fn check_against_plain(piece: Piece) {
+  measured = measure(piece.acoustics, piece.score)
+  tones = plain.tones(piece.instrument, piece.score.notes)
+  total = plain.total(piece.instrument, piece.score.notes)
+
+  expect plain.agree(measured.total(), total, total)
+  expect measured.by_bar.size == piece.score.bars.size
+  for i, bar in piece.score.bars {
+    (from, until) = (F64(bar.start) / 1e6, F64(bar.end) / 1e6)
+    expected = plain.sum_pairs(tones, (a, b) => plain.pair_during(a, b, from, until))
+    expect plain.agree(measured.by_bar[i], expected, total)
+  }
+}
+
+test "each bar's roughness is the plain sum over all pairs" (seed: u64) {
+  check_against_plain(pieces.generate(seed, bar_count: 10, notes_per_bar: 5))
+}
+
+test "bells ring on from one batch of bars to the next" {
+  var text = "reach hand C4 D4 stretch 2 travel 9\nbar 1 beats 1 tempo 600\n1 C4 f hand\n"
+  for bar in 2..=bars_at_once + 11 {
+    text.add("bar {bar}\n")
+    if bar % 64 == 0 { text.add("1.5 D4 p hand\n") }
+  }
+
+  check_against_plain(pieces.of("C4 262 0 90\nC4 310 -3 40\nD4 294 0 70", text))
+}
+
+// The plain version integrates by a formula too, so this checks both by sampling.
+test "a bar's roughness is the area under the roughness at each instant" {
+  piece = pieces.of(
+    "C4 262 0 9\nC4 310 -3 4\nD4 294 -2 7",
+    "reach hand C4 D4 stretch 2 travel 9\nbar 1 beats 2 tempo 60\n1 C4 f hand\nbar 2\n1.5 D4 p hand",
+  )
+  tones = plain.tones(piece.instrument, piece.score.notes)
+  var area = 0.0
+  for step in 2000..4000 {
+    area += plain.sum_pairs(tones, (a, b) => plain.pair_at(a, b, (F64(step) + 0.5) / 1e3)) / 1e3
+  }
+
+  expect area > 1.0 and measure(piece.acoustics, piece.score).by_bar[1].is_near(area, 1e-4)
+}
