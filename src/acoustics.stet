@@ -18,6 +18,9 @@ pub type Points = F64
 
 const points_per_second = 556.0
 
+// The least roughness that the report can show, and so the least that's worth mentioning.
+pub const noticeable: Points = 0.01
+
 // Where a bell's overtones are in a row. It's empty if the instrument has no such bell.
 pub data Span { start: Size = 0, end: Size = 0 }
 

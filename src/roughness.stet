@@ -5,7 +5,7 @@
 // as it ends. So a strike takes one pass over a row, and only a barline visits every pair.
 import math
 import parallel
-import ./acoustics { Acoustics, Points }
+import ./acoustics { Acoustics, Points, noticeable }
 import ./kernels { Lanes, lane_count }
 import ./ringing { Ringing }
 import ./score { Bar, Score }
@@ -16,6 +16,18 @@ pub data Roughness {
 }
 
 pub fn Roughness.total(self) -> Points { math.sum(@by_bar) + @ring_out }
+
+// The indexes of up to `count` bars, with the roughest first.
+pub fn Roughness.roughest_bars(self, count: Int) -> List<Size> {
+  var bars = List<Size>()
+  for bar, points in @by_bar {
+    if points >= noticeable { bars.push(bar) }
+  }
+
+  bars.sort_by(bar => -@by_bar[bar])
+  bars.truncate(count)
+  bars
+}
 
 // Enough to keep the cores busy, without holding a long piece's every barline in memory.
 const bars_at_once = 32 * lane_count

@@ -1,0 +1,47 @@
+// These tests run the real main on a simulated machine.
+import server/scenarios { CommandResult, run_command, write_file }
+
+const bells: [u8] = embed "../examples/bells.txt"
+const ode: [u8] = embed "../examples/ode.txt"
+const ode_report: [u8] = embed "../examples/ode-report.txt"
+
+fn with_example(scene: fn()) {
+  scenarios.run(main, autostart: false, () => {
+    write_file("bells", bells)
+    write_file("ode", ode)
+    scene()
+  })
+}
+
+test "the example's report" with scenarios {
+  with_example(() => {
+    expect run_command("bells ode") == CommandResult { stdout: ode_report.utf8_lossy() }
+  })
+}
+
+test "a score with no notes has no roughness" with scenarios {
+  with_example(() => {
+    write_file("rest", "bar 1 beats 4 tempo 60")
+    expect run_command("bells rest").stdout == """
+      0 notes in 1 bar. Total roughness: 0.00 points, 0.00 of them after the last bar.
+
+      No bar has any roughness to speak of.
+
+      """
+  })
+}
+
+test "a mistake names its file and line, and each kind of failure has its exit code"
+    with scenarios {
+  with_example(() => {
+    write_file("empty", "")
+    write_file("low", "bar 1 beats 4 tempo 60\n1 C#3 f feet")
+    expect run_command("empty ode")
+      == CommandResult { exit_code: 1, stderr: "clash: empty: there are no bells\n" }
+    expect run_command("bells low")
+      == CommandResult { exit_code: 1, stderr: "clash: low:2: the instrument has no C#3\n" }
+    expect run_command("bells x")
+      == CommandResult { exit_code: 2, stderr: "clash: \"x\": no such file or folder\n" }
+    expect run_command("bells ode --bars 0").exit_code == 2
+  })
+}
