@@ -37,7 +37,7 @@ pub type Acoustics {
 }
 
 pub fn Acoustics.new(instrument: Instrument) -> Acoustics {
-  var overtones = List<Overtone>(), spans = List.filled(128, Span {})
+  var overtones = List<Overtone>(), spans = List.filled(pitch.count, Span {})
   for pitch, bell in instrument.bells {
     spans[pitch] = Span { start: overtones.size, end: overtones.size + bell.overtones.size }
     overtones.extend(bell.overtones)

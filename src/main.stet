@@ -3,6 +3,7 @@ import cli
 import io
 import system
 import ./acoustics { Acoustics }
+import ./blame
 import ./instrument
 import ./lines { Mistake }
 import ./report
@@ -20,6 +21,8 @@ type BarCount = Int where it >= 1
 
 Options is cli.Cli { bells as "BELLS", score as "SCORE" }
 
+const clashes_per_bar = 3
+
 data InvalidFile { message: Text }
 
 fn invalid_file(file: cli.File, mistake: Mistake) -> InvalidFile {
@@ -36,8 +39,14 @@ fn run(options: Options) {
   acoustics = Acoustics(instrument)
   measured = roughness.measure(acoustics, score)
   roughest = measured.roughest_bars(options.bars)
-  sections = [report.summary(score, measured), report.chart(score, measured, roughest)]
-  io.write_stdout(sections.join("\n"))
+  clashes = blame.find(acoustics, score, roughest, clashes_per_bar)
+  sections = [
+    report.summary(score, measured),
+    report.chart(score, measured, roughest),
+    report.culprits(instrument, score, measured, roughest, clashes),
+  ]
+
+  io.write_stdout(sections.filter(section => not section.is_empty()).join("\n"))
 }
 
 fn main() -> u8 {

@@ -3,6 +3,9 @@
 // A MIDI note number, from C0 to G9. Middle C, which is C4, is 60.
 pub type Pitch = Int where 12 <= it <= 127
 
+// The size of a list that's indexed by pitch.
+pub const count = 128
+
 pub const octave = 12
 
 // How a black key is written.

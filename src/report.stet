@@ -1,6 +1,8 @@
 // The text that the command prints.
 import unicode
 import ./acoustics { Points }
+import ./blame { Clash, Culprit }
+import ./instrument { Instrument, Overtone }
 import ./roughness { Roughness }
 import ./score { Score }
 
@@ -25,4 +27,56 @@ pub fn chart(score: Score, measured: Roughness, roughest: [Size]) -> Text {
   })
 
   "Roughest bars\n{unicode.format_table(rows, [:left, :right, :left])}"
+}
+
+pub fn culprits(
+  instrument: Instrument,
+  score: Score,
+  measured: Roughness,
+  roughest: [Size],
+  clashes: Map<Size, List<Clash>>,
+) -> Text {
+  var rows = List<List<Text>>()
+  for bar in roughest {
+    number = score.bars[bar].number
+    for rank, clash in clashes.get(bar) else panic("each charted bar was examined") {
+      rows.push([
+        if rank == 0 { "  bar {number}" } else { "" },
+        percent(clash.points, measured.by_bar[bar]),
+        bells_of(clash, number),
+        overtones_of(instrument, clash),
+      ])
+    }
+  }
+
+  if rows.is_empty() { return "" }
+  "Bells responsible\n{unicode.format_table(rows, [:left, :right])}"
+}
+
+fn percent(part: Points, whole: Points) -> Text { "{(100.0 * part / whole).to_fixed(0)}%" }
+
+fn bells_of(clash: Clash, bar: Int) -> Text {
+  is_one_bell = clash.lower.note.pitch == clash.upper.note.pitch
+  "{bell_of(clash.lower, bar)} with {if is_one_bell { "itself" } else { bell_of(clash.upper, bar) }}"
+}
+
+fn bell_of(culprit: Culprit, bar: Int) -> Text {
+  struck = culprit.note.source.bar
+  if struck == bar { culprit.note.name() } else { "{culprit.note.name()} (from bar {struck})" }
+}
+
+fn overtones_of(instrument: Instrument, clash: Clash) -> Text {
+  (lower, upper) = (overtone_of(instrument, clash.lower), overtone_of(instrument, clash.upper))
+  "{label(lower)} against {label(upper)}"
+}
+
+fn overtone_of(instrument: Instrument, culprit: Culprit) -> Overtone {
+  bell =
+    instrument.bells.get(culprit.note.pitch) else panic("a score's notes are on the instrument")
+  bell.overtones[culprit.overtone]
+}
+
+fn label(overtone: Overtone) -> Text {
+  frequency = "{overtone.hertz.to_fixed(0)} Hz"
+  if overtone.name is some(name) { "{name} {frequency}" } else { frequency }
 }
