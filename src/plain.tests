@@ -2,6 +2,7 @@
 // overtone of every strike and visits every pair. It must call nothing of the code that it checks.
 import ./instrument { Instrument }
 import ./score { Note }
+import ./voicing { Change }
 
 pub data Tone {
   bell: Int,
@@ -69,3 +70,18 @@ pub fn total(instrument: Instrument, notes: [Note]) -> F64 {
 
 // Whether two results differ by no more than rounding in a piece whose total is `whole`.
 pub fn agree(a: F64, b: F64, whole: F64) -> Bool { (a - b).abs() <= 1e-11 * whole + 1e-40 }
+
+// The notes after some changes, each of which comes with its note's index.
+pub fn revise(notes: [Note], changes: [(Int, Change)]) -> List<Note> {
+  var revised = List<Note>()
+  for i, note in notes {
+    match changes.first_where(change => change.0 == i) {
+      none => revised.push(note)
+      some((_, :soften(dynamic))) => revised.push(Note { ..note, dynamic })
+      some((_, :shift(pitch))) => revised.push(Note { ..note, pitch })
+      some((_, :omit)) => {}
+    }
+  }
+
+  revised
+}

@@ -53,3 +53,7 @@ pub fn Ringing.strike(edit self, acoustics: Acoustics, note: Note) {
 pub fn Ringing.clash_with(self, acoustics: Acoustics, bell: Pitch) -> Points {
   math.dot(acoustics.bell_row(bell), @levels)
 }
+
+pub fn Ringing.add_scaled(edit self, row: [F64], scale: F64) {
+  kernels.add_scaled(edit @levels, row, scale)
+}

@@ -1,0 +1,111 @@
+// What a change would take off the total roughness, from the first bar until the last bell is
+// silent.
+//
+// The total is a sum over pairs of strikes. So a change affects only the pairs that its note is in,
+// and a set of changes saves the sum of their savings, less the overlap of each two of them.
+import math
+import parallel
+import ./acoustics { Acoustics, Points, strength }
+import ./kernels
+import ./pitch { Pitch, octave }
+import ./ringing { Ringing }
+import ./score { Note, Score }
+import ./voicing { Change }
+
+// The roughness that a mezzo-forte strike in a note's place would make with all the other notes, on
+// the note's own bell and on those an octave to either side.
+pub data Exposure { below: Points = 0.0, written: Points = 0.0, above: Points = 0.0 }
+
+// One for each note. A melody note's isn't worked out, since it never changes.
+pub fn exposures(acoustics: Acoustics, score: Score) -> List<Exposure> {
+  (earlier, later) = parallel.both_complete(
+    () => to_earlier_notes(acoustics, score.notes),
+    () => to_later_notes(acoustics, score.notes),
+  )
+
+  List.filled_by(score.notes.size, i => Exposure {
+    below: earlier[i].below + later[i].below,
+    written: earlier[i].written + later[i].written,
+    above: earlier[i].above + later[i].above,
+  })
+}
+
+fn to_earlier_notes(acoustics: Acoustics, notes: [Note]) -> List<Exposure> {
+  var found = List<Exposure>(), ringing = Ringing(acoustics)
+  for note in notes {
+    ringing.move_to(acoustics, note.onset)
+    found.push(exposure_of(note, bell => ringing.clash_with(acoustics, bell)))
+    ringing.strike(acoustics, note)
+  }
+
+  found
+}
+
+// Sweeps backward. Here an overtone's number is what it would make with all the later strikes if it
+// were at level 1 now, which fades with distance from them just as its level would.
+fn to_later_notes(acoustics: Acoustics, notes: [Note]) -> List<Exposure> {
+  var found = List.filled(notes.size, Exposure {}), ahead = Ringing(acoustics)
+  for i, note in reverse notes {
+    ahead.move_to(acoustics, note.onset)
+    found[i] = exposure_of(note, bell => {
+      span = acoustics.span(bell)
+      math.sum(ahead.levels[span.start..span.end])
+    })
+
+    ahead.add_scaled(acoustics.bell_row(note.pitch), strength(note.dynamic))
+  }
+
+  found
+}
+
+fn exposure_of(note: Note, clash: fn(Pitch) -> Points) -> Exposure {
+  if note.is_melody { return Exposure {} }
+  Exposure {
+    below: if Pitch.of(note.pitch - octave) is some(bell) { clash(bell) } else { 0.0 },
+    written: clash(note.pitch),
+    above: if Pitch.of(note.pitch + octave) is some(bell) { clash(bell) } else { 0.0 },
+  }
+}
+
+// What `change` saves if it's the only one. It's negative if the change makes things worse.
+pub fn saving(acoustics: Acoustics, note: Note, exposure: Exposure, change: Change) -> Points {
+  require not note.is_melody
+
+  before = acoustics.cost(note.pitch, note.dynamic, exposure.written)
+  changed = voicing.apply(note, change) else return before
+  clash = match changed.pitch - note.pitch {
+    0 => exposure.written
+    12 => exposure.above
+    -12 => exposure.below
+    else => panic("a shift is by an octave")
+  }
+
+  before - acoustics.cost(changed.pitch, changed.dynamic, clash)
+}
+
+// A note, and what's played in its place.
+pub data Swap { written: Note, changed: Note? }
+
+// How much less two changes save together than apart. It's negative if they help each other.
+pub fn overlap(acoustics: Acoustics, a: Swap, b: Swap) -> Points {
+  (earlier, later) = if a.written.onset <= b.written.onset { (a, b) } else { (b, a) }
+  before = relief(acoustics, earlier.written, later)
+  if earlier.changed is some(changed) { before - relief(acoustics, changed, later) } else { before }
+}
+
+// What a later swap takes off the roughness that `note` makes with it.
+fn relief(acoustics: Acoustics, note: Note, later: Swap) -> Points {
+  seconds = score.seconds(later.written.onset - note.onset)
+  span = acoustics.span(note.pitch)
+  var sum = 0.0
+  for i in span.start..span.end {
+    var weight = strength(later.written.dynamic) * acoustics.bell_row(later.written.pitch)[i]
+    if later.changed is some(changed) {
+      weight -= strength(changed.dynamic) * acoustics.bell_row(changed.pitch)[i]
+    }
+
+    sum += weight * kernels.falloff(acoustics.rates[i] * seconds)
+  }
+
+  strength(note.dynamic) * sum
+}
