@@ -10,7 +10,7 @@ import math
 import ./instrument { Instrument, Overtone }
 import ./kernels
 import ./pitch { Pitch }
-import ./score { Dynamic }
+import ./score { Dynamic, Microseconds }
 
 // Roughness that's added up over time. Two overtones as loud as the instrument's loudest, at their
 // roughest spacing, make about 100 points a second.
@@ -31,6 +31,8 @@ pub type Acoustics {
   pub readonly rates: List<F64>,
   // A row of weights for each overtone.
   pub readonly weights: List<Points>,
+  // Strikes that are further apart than this make no measurable roughness together.
+  pub readonly horizon: Microseconds,
   // These two are indexed by pitch. A bell's row is the sum of its overtones' rows.
   spans: List<Span>,
   bell_rows: List<List<Points>>,
@@ -66,7 +68,14 @@ pub fn Acoustics.new(instrument: Instrument) -> Acoustics {
     sum
   })
 
-  Acoustics { width, rates, weights, spans, bell_rows }
+  Acoustics { width, rates, weights, horizon: horizon_of(overtones), spans, bell_rows }
+}
+
+// In five decay times an overtone falls by 300 dB, which is as much as a float's rounding loses.
+fn horizon_of(overtones: [Overtone]) -> Microseconds {
+  longest =
+    overtones.max_by(overtone => overtone.decay_seconds) else panic("an instrument has a bell")
+  (5.0 * longest.decay_seconds * F64(score.second)).to_int() else panic("a decay time is finite")
 }
 
 fn amplitude(decibels: F64) -> F64 { 10.0.pow(decibels / 20.0) }

@@ -1,0 +1,75 @@
+import ./pieces { Piece }
+import ./plain
+
+fn suggestions_for(piece: Piece, kinds: [Kind] = Kind.all, limit: Size = 99) -> List<Suggestion> {
+  advise(piece.instrument, piece.acoustics, piece.score, kinds, limit).suggestions
+}
+
+// Each bell has one overtone, so that it's plain which of them clash.
+fn changes_in(bells: Str, notes: Str, kinds: [Kind] = Kind.all) -> List<Change> {
+  opening = "reach hand C2 C7 stretch 60 travel 99\nbar 1 beats 2 tempo 60\n"
+  suggestions_for(pieces.of(bells, "{opening}{notes}"), kinds).map(each => each.change)
+}
+
+test "a shift that helps its own bar isn't offered if it makes a later bar worse by more" {
+  bells = "C4 262 0 20\nC5 523 0 20\nC#5 554 0 20\nF5 280 -20 1"
+  first_bar = "1 C4 mf hand\n1 F5 mf hand melody\n"
+
+  expect changes_in(bells, first_bar, [:shift]) == [:shift(72)]
+  expect changes_in(bells, "{first_bar}bar 2\nbar 3\n1 C#5 mf hand melody", [:shift]) == []
+}
+
+test "a shift doesn't cross the melody" {
+  bells = "C4 262 0 9\nD4 294 0 9\nC5 523 0 9\nC3 131 0 9"
+  expect changes_in(bells, "1 D4 mf hand melody\n2 C4 mf hand") == [:shift(48)]
+}
+
+test "softening is preferred to omitting, unless the note is doubled or can't be softer" {
+  bells = "C4 262 0 9\nD4 294 0 9\nD6 1175 0 9\nC6 1047 -90 9"
+  expect changes_in(bells, "1 C4 mf hand\n1 D4 mf hand melody") == [:soften(:mp)]
+  expect changes_in(bells, "1 C4 pp hand\n1 D4 mf hand melody") == [:omit]
+  expect changes_in(bells, "1 C4 mf hand\n1 D4 mf hand melody\n1 C6 mf hand melody") == [:omit]
+}
+
+test "nothing is offered for a note that clashes with nothing" {
+  expect changes_in("C4 262 0 9\nC5 523 0 9", "1 C4 mf hand") == []
+}
+
+test "two notes that clash aren't both shifted, to clash again an octave up" {
+  bells = "C4 262 0 9\nC#4 277 0 9\nC5 523 0 9\nC#5 554 0 9"
+  expect changes_in(bells, "1 C4 mf hand\n1 C#4 mf hand", [:shift]).size == 1
+}
+
+fn selected(suggestions: [Suggestion], selection: Int) -> List<(Int, Change)> {
+  var changes = List<(Int, Change)>()
+  for i, suggestion in suggestions {
+    if ((selection >> i) & 1) == 1 { changes.push((suggestion.note, suggestion.change)) }
+  }
+
+  changes
+}
+
+test "whichever others are taken, each suggestion lowers the plain total by half its saving" (
+  seed: u64,
+  only_shifts: Bool,
+) {
+  piece = pieces.generate(seed, bar_count: 3, notes_per_bar: 6)
+  suggestions =
+    suggestions_for(piece, if only_shifts { [Kind.shift][..] } else { Kind.all }, limit: 6)
+  expect suggestions.size <= 6
+
+  totals = List.filled_by(1 << suggestions.size, selection => {
+    plain.total(piece.instrument, plain.revise(piece.score.notes, selected(suggestions, selection)))
+  })
+
+  for i, suggestion in suggestions {
+    var least = F64.infinity()
+    for selection, total in totals {
+      if ((selection >> i) & 1) == 0 { least = min(least, total - totals[selection | (1 << i)]) }
+    }
+
+    expect plain.agree(suggestion.saving, totals[0] - totals[1 << i], totals[0])
+    expect plain.agree(suggestion.sure_saving, least, totals[0])
+    expect least > 0.0 and least >= 0.499_999 * suggestion.saving
+  }
+}
