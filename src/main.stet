@@ -3,11 +3,13 @@ import cli
 import io
 import system
 import ./acoustics { Acoustics }
+import ./advice { Kind }
 import ./blame
 import ./instrument
 import ./lines { Mistake }
 import ./report
 import ./roughness
+import ./score { Score }
 import ./score_file
 
 // Finds the muddy moments in a carillon arrangement, and proposes gentler voicings.
@@ -15,6 +17,8 @@ data Options {
   bells: cli.File,     // each bell's measured overtones and decay times
   score: cli.File,     // the arrangement, and the player's reach
   bars: BarCount = 5,  // how many of the roughest bars to chart
+  changes: Size = 10,  // the most changes to suggest
+  only: List<Kind>,    // suggest only this kind of change
 }
 
 type BarCount = Int where it >= 1
@@ -40,10 +44,14 @@ fn run(options: Options) {
   measured = roughness.measure(acoustics, score)
   roughest = measured.roughest_bars(options.bars)
   clashes = blame.find(acoustics, score, roughest, clashes_per_bar)
+  kinds: [Kind] = if options.only.is_empty() { Kind.all } else { options.only }
+  advice = advice.advise(instrument, acoustics, score, kinds, options.changes)
+  revised = roughness.measure(acoustics, Score(score.bars, advice.revision.all_played()))
   sections = [
     report.summary(score, measured),
-    report.chart(score, measured, roughest),
+    report.chart(score, measured, revised, roughest),
     report.culprits(instrument, score, measured, roughest, clashes),
+    report.suggestions(advice, measured, revised),
   ]
 
   io.write_stdout(sections.filter(section => not section.is_empty()).join("\n"))

@@ -27,6 +27,8 @@ test "a score with no notes has no roughness" with scenarios {
 
       No bar has any roughness to speak of.
 
+      No change to suggest.
+
       """
   })
 }
@@ -43,5 +45,23 @@ test "a mistake names its file and line, and each kind of failure has its exit c
     expect run_command("bells x")
       == CommandResult { exit_code: 2, stderr: "clash: \"x\": no such file or folder\n" }
     expect run_command("bells ode --bars 0").exit_code == 2
+  })
+}
+
+fn count_lines(report: Str, words: Str) -> Int {
+  report.lines().count(line => line.contains(words))
+}
+
+test "the options limit the chart, and the number and kinds of changes" with scenarios {
+  with_example(() => {
+    report = run_command("bells ode --bars 2 --changes 3 --only omit").stdout
+    expect count_lines(report, "██") == 2
+    expect count_lines(report, " saves ") == 3 and count_lines(report, " omit ") == 3
+
+    gentle = run_command("bells ode --changes 99 --only soften --only shift").stdout
+    expect gentle.contains(" soften ")
+      and gentle.contains(" shift ")
+      and not gentle.contains("omit")
+    expect run_command("bells ode --changes 0").stdout.ends_with("No change to suggest.\n")
   })
 }

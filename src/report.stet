@@ -1,10 +1,13 @@
 // The text that the command prints.
 import unicode
 import ./acoustics { Points }
+import ./advice { Advice }
 import ./blame { Clash, Culprit }
 import ./instrument { Instrument, Overtone }
+import ./pitch
 import ./roughness { Roughness }
-import ./score { Score }
+import ./score { Note, Score }
+import ./voicing { Change }
 
 const chart_width = 40
 
@@ -18,15 +21,22 @@ pub fn summary(score: Score, measured: Roughness) -> Text {
 }
 
 // `roughest` holds indexes of bars, with the roughest first.
-pub fn chart(score: Score, measured: Roughness, roughest: [Size]) -> Text {
+pub fn chart(score: Score, measured: Roughness, revised: Roughness, roughest: [Size]) -> Text {
   worst = roughest.first() else return "No bar has any roughness to speak of.\n"
-  rows: List<List<Text>> = roughest.map(bar => {
-    share = measured.by_bar[bar] / measured.by_bar[worst]
-    length = (share * F64(chart_width)).ceil().to_int() else panic("a charted bar is rough")
-    ["  bar {score.bars[bar].number}", points(measured.by_bar[bar]), "█".repeat(length)]
-  })
+  scale = F64(chart_width) / measured.by_bar[worst]
+  var rows: List<List<Text>> = [["", "written", "revised", "█ remains  ░ removed"]]
+  for bar in roughest {
+    (before, after) = (measured.by_bar[bar], revised.by_bar[bar])
+    (length, kept) = (cells(before * scale), cells(min(before, after) * scale))
+    drawing = "█".repeat(kept) + "░".repeat(length - kept)
+    rows.push(["  bar {score.bars[bar].number}", points(before), points(after), drawing])
+  }
 
-  "Roughest bars\n{unicode.format_table(rows, [:left, :right, :left])}"
+  "Roughest bars\n{unicode.format_table(rows, [:left, :right, :right])}"
+}
+
+fn cells(length: F64) -> Int {
+  length.round().to_int() else panic("a bar fits on the chart")
 }
 
 pub fn culprits(
@@ -53,7 +63,7 @@ pub fn culprits(
   "Bells responsible\n{unicode.format_table(rows, [:left, :right])}"
 }
 
-fn percent(part: Points, whole: Points) -> Text { "{(100.0 * part / whole).to_fixed(0)}%" }
+fn percent(part: Points, whole: Points) -> Text { "{(100.0 * part / whole).to_fixed(1)}%" }
 
 fn bells_of(clash: Clash, bar: Int) -> Text {
   is_one_bell = clash.lower.note.pitch == clash.upper.note.pitch
@@ -79,4 +89,42 @@ fn overtone_of(instrument: Instrument, culprit: Culprit) -> Overtone {
 fn label(overtone: Overtone) -> Text {
   frequency = "{overtone.hertz.to_fixed(0)} Hz"
   if overtone.name is some(name) { "{name} {frequency}" } else { frequency }
+}
+
+// Lists the suggestions in the score's order.
+pub fn suggestions(advice: Advice, measured: Roughness, revised: Roughness) -> Text {
+  if advice.suggestions.is_empty() { return "No change to suggest.\n" }
+
+  rows: List<List<Text>> = advice.suggestions.sorted_by(each => each.note).map(suggestion => {
+    note = advice.revision.notes[suggestion.note]
+    [
+      "  bar {note.source.bar}",
+      "beat {note.source.beat.text().without_trailing_zeros()}",
+      "line {note.source.line}",
+      instruction(note, suggestion.change),
+      "saves",
+      points(suggestion.saving),
+    ]
+  })
+
+  (before, after) = (measured.total(), revised.total())
+  listing = unicode.format_table(rows, [:left, :left, :left, :left, :left, :right])
+  """
+    Suggestions
+    {listing}
+    With all of them, the total is {points(after)} points, which is {percent(before - after, before)} less.
+    Take any that you like: each keeps at least half of its saving, whichever others you take.
+
+    """
+}
+
+fn instruction(note: Note, change: Change) -> Text {
+  match change {
+    :soften(dynamic) => "soften {note.name()} from {note.dynamic.name} to {dynamic.name}"
+    :shift(key) => {
+      direction = if key > note.pitch { "up" } else { "down" }
+      "shift {note.name()} {direction} to {pitch.name(key, note.source.spelling)}"
+    }
+    :omit => "omit {note.name()}"
+  }
 }
