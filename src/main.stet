@@ -1,4 +1,4 @@
-// The command: reads the two files, and prints the report.
+// The command: reads the two files, prints the report, and may save a revised score.
 import cli
 import io
 import system
@@ -8,6 +8,7 @@ import ./blame
 import ./instrument
 import ./lines { Mistake }
 import ./report
+import ./rewrite
 import ./roughness
 import ./score { Score }
 import ./score_file
@@ -19,6 +20,7 @@ data Options {
   bars: BarCount = 5,  // how many of the roughest bars to chart
   changes: Size = 10,  // the most changes to suggest
   only: List<Kind>,    // suggest only this kind of change
+  out: cli.File?,      // save a copy of the score with every suggestion taken
 }
 
 type BarCount = Int where it >= 1
@@ -28,13 +30,22 @@ Options is cli.Cli { bells as "BELLS", score as "SCORE" }
 const clashes_per_bar = 3
 
 data InvalidFile { message: Text }
+data OutputIsInput {}
 
 fn invalid_file(file: cli.File, mistake: Mistake) -> InvalidFile {
   place = if mistake.line is some(line) { "{file.text()}:{line}" } else { "{file.text()}" }
   InvalidFile { message: "{place}: {mistake.message}" }
 }
 
+fn check_output(options: Options) {
+  out = options.out else return
+  is_input = io.is_same_file(out.path(), options.bells.path())
+    or io.is_same_file(out.path(), options.score.path())
+  if is_input { fail OutputIsInput {} }
+}
+
 fn run(options: Options) {
+  check_output(options)
   bells_text = io.read_text(options.bells.path())
   score_text = io.read_text(options.score.path())
   instrument = instrument.parse(bells_text) catch e { fail invalid_file(options.bells, e) }
@@ -46,6 +57,10 @@ fn run(options: Options) {
   clashes = blame.find(acoustics, score, roughest, clashes_per_bar)
   kinds: [Kind] = if options.only.is_empty() { Kind.all } else { options.only }
   advice = advice.advise(instrument, acoustics, score, kinds, options.changes)
+  if options.out is some(out) {
+    io.save_or_print(out.path(), add => add(rewrite.apply(score_text, advice.revision)))
+  }
+
   revised = roughness.measure(acoustics, Score(score.bars, advice.revision.all_played()))
   sections = [
     report.summary(score, measured),
@@ -62,6 +77,7 @@ fn main() -> u8 {
   run(options) catch failure {
     return match failure {
       InvalidFile(e) => io.report(1, "clash: {system.unquoted_line(e.message)}")
+      OutputIsInput(_) => cli.report(cli.invalid("clash", "--out is one of the inputs"))
       io.Error(e) => io.report(2, "clash: {e}")
     }
   }

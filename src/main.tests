@@ -1,5 +1,5 @@
 // These tests run the real main on a simulated machine.
-import server/scenarios { CommandResult, run_command, write_file }
+import server/scenarios { CommandResult, check_all_or_nothing, read_file, run_command, write_file }
 
 const bells: [u8] = embed "../examples/bells.txt"
 const ode: [u8] = embed "../examples/ode.txt"
@@ -63,5 +63,32 @@ test "the options limit the chart, and the number and kinds of changes" with sce
       and gentle.contains(" shift ")
       and not gentle.contains("omit")
     expect run_command("bells ode --changes 0").stdout.ends_with("No change to suggest.\n")
+  })
+}
+
+test "the saved score has the total that the report promised" with scenarios {
+  with_example(() => {
+    expect run_command("bells ode --out gentler").stdout.contains("the total is 7714.83 points")
+    expect run_command("bells gentler").stdout.contains("Total roughness: 7714.83 points")
+  })
+}
+
+test "an input is never overwritten" with scenarios {
+  with_example(() => {
+    outcome = run_command("bells ode --out {each("./ode", "bells")}")
+    expect outcome.exit_code == 2 and outcome.stderr.contains("--out is one of the inputs")
+    expect read_file("ode") == ode.utf8_lossy() and read_file("bells") == bells.utf8_lossy()
+  })
+}
+
+test "whatever fails, the saved score is the old one or the new one" with scenarios {
+  with_example(() => {
+    write_file("two", "C4 262 0 9\nD4 294 0 9")
+    write_file(
+      "duet",
+      "reach h C4 D4 stretch 2 travel 9\nbar 1 beats 1 tempo 60\n1 C4 f h\n1 D4 f h",
+    )
+    write_file("gentler", "an earlier version")
+    check_all_or_nothing("two duet --out gentler")
   })
 }
