@@ -2,6 +2,7 @@
 //
 // This is the sum that roughness.stet makes, kept apart for each pair of overtones.
 import math
+import parallel
 import ./acoustics { Acoustics, Points, noticeable, strength }
 import ./kernels
 import ./pitch { Pitch }
@@ -76,7 +77,7 @@ fn Heard.worst_clashes(
   count: Size,
 ) -> List<Clash> {
   notes = latest.values().sorted_by(note => note.pitch)
-  rows = notes.map(note => @shares_with(acoustics, note.pitch))
+  rows = parallel.map(notes, note => @shares_with(acoustics, note.pitch))
   var pairs = List<(Int, Int, Points)>()
   for a, lower in notes {
     for b in a..notes.size {
