@@ -158,9 +158,8 @@ fn changes_for(note: Note, kinds: [Kind], melody: [Pitch]) -> List<Change> {
   if kinds.has(:shift) {
     for step in [octave, -octave] {
       target = Pitch.of(note.pitch + step) else continue
-      if melody.all(tune => (tune - target).sign() == (tune - note.pitch).sign()) {
-        changes.push(:shift(target))
-      }
+      crosses = melody.any(tune => note.pitch < tune <= target or target <= tune < note.pitch)
+      if not crosses { changes.push(:shift(target)) }
     }
   }
 

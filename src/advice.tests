@@ -24,6 +24,11 @@ test "a shift doesn't cross the melody" {
   expect changes_in(bells, "1 D4 mf hand melody\n2 C4 mf hand") == [:shift(48)]
 }
 
+test "a note that repeats the melody's bell may be shifted away from it" {
+  bells = "C4 262 0 9\nC4 285 0 9\nC3 131 0 9"
+  expect changes_in(bells, "1 C4 mf hand melody\n2 C4 mf hand", [:shift]) == [:shift(48)]
+}
+
 test "softening is preferred to omitting, unless the note is doubled or can't be softer" {
   bells = "C4 262 0 9\nD4 294 0 9\nD6 1175 0 9\nC6 1047 -90 9"
   expect changes_in(bells, "1 C4 mf hand\n1 D4 mf hand melody") == [:soften(:mp)]
