@@ -92,3 +92,23 @@ test "whatever fails, the saved score is the old one or the new one" with scenar
     check_all_or_nothing("two duet --out gentler")
   })
 }
+
+test "the ends of every range give a finite report" with scenarios {
+  with_example(() => {
+    write_file("odd", "C0 1 200 1000\nC0 9 200 1000\nG8 100000 -200 0.001\nG9 5 200 1000")
+    write_file(
+      "extremes",
+      """
+        reach h C0 G9 stretch 127 travel 10000
+        bar -1 beats 0.0001 tempo 1000
+        1 C0 ff h
+        1 G9 ff h
+        bar 0 beats 1000 tempo 1
+        1000.9999 G8 pp h
+        """,
+    )
+    outcome = run_command("odd extremes")
+    expect outcome.exit_code == 0 and outcome.stdout.contains("Total roughness: 81569.86 points")
+    expect outcome.stdout.contains("shift G9 down to G8")
+  })
+}
