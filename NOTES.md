@@ -18,3 +18,24 @@
 5. Every suggestion makes the whole piece less rough, later bars included, whichever others I take.
 6. The roughness that's charted counts every pair of ringing overtones, however long ago they were
    struck, and the bells that are named are the ones that cause it.
+
+## Other rules
+- A second strike of a ringing bell adds to its sound. Nothing damps a bell.
+- A bell's overtones also beat with each other, and that counts.
+- Bars are ranked by all the roughness that's heard in them, so a longer bar ranks higher than a
+  short one that's as muddy. Ties go to the earlier bar.
+- A bar or a clash of less than 0.01 points isn't shown.
+- A change has to save at least 0.01 points, and a tenth of the roughness that its note is part of.
+- A note gets at most one suggestion. To go further, run the command on the revised score.
+- Changes are ranked by their saving, divided by 1 for softening, 1.5 for a shift, 4 for an omission,
+  and 2 for omitting a note that its chord has in the melody or in a lower octave. The list is built
+  greedily, and isn't the best that there could be.
+- A shift never reaches or crosses the latest melody note, or lands on a key that's struck on the
+  same beat.
+- A note may be written out of reach. It can then be omitted, or shifted into reach, but not softened.
+- A score is refused if it has a note that the instrument lacks, or strikes a key twice on one beat.
+- A suggestion lowers the total, but may leave a single bar rougher.
+- `--out` refuses to overwrite an input. Its lines end in LF.
+- Numbers are refused outside these ranges: notes C0 to G9, 1 to 100,000 Hz, -200 to 200 dB, decay
+  times of 0.001 to 1,000 s, tempos of 1 to 1,000, bars of up to 1,000 beats, a stretch of 0 to 127
+  and a travel of 1 to 10,000.

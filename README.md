@@ -1,3 +1,90 @@
 # Carillon Clash Finder
 
-A command that finds the muddy moments in a bell arrangement, and proposes gentler voicings.
+Tower bells ring on after they're struck, and their overtones can clash with chords played seconds
+later. This command compares every ringing overtone with every other, charts the roughest bars, names
+the bells responsible, and suggests accompanying notes to soften, omit or shift by an octave.
+
+    stet build -o tmp/clash
+    tmp/clash examples/bells.txt examples/ode.txt --out tmp/gentler.txt
+
+Here is part of [what that prints](examples/ode-report.txt). The example's bells are made up.
+
+    Roughest bars
+             written  revised  █ remains  ░ removed
+      bar 3  3016.77  1428.35  ███████████████████░░░░░░░░░░░░░░░░░░░░░
+      bar 7  1740.36  1133.82  ███████████████░░░░░░░░
+
+    Bells responsible
+      bar 3  10.8%  E3 with G3                tierce 196 Hz against tierce 233 Hz
+      bar 7  13.4%  F3 (from bar 6) with G3   hum 87 Hz against hum 98 Hz
+
+    Suggestions
+      bar 3  beat 1  line 30  shift E3 up to E4        saves  1163.93
+      bar 5  beat 1  line 49  soften C3 from mf to mp  saves   566.85
+      bar 5  beat 1  line 50  omit E3                  saves  1140.19
+
+Take any of the suggestions. Each is within reach and keeps at least half of its saving, whichever
+others you take.
+
+| Option | |
+|-|-|
+| `--bars N` | Chart the N roughest bars (5 by default). |
+| `--changes N` | Suggest at most N changes (10 by default). |
+| `--only KIND` | Suggest only `soften`, `shift` or `omit`. It can be repeated. |
+| `--out FILE` | Save a copy of the score with every suggestion taken. |
+
+It exits with 1 for a mistake in a file, and with 2 for a wrong option or a file that can't be read
+or written.
+
+## The bells file
+Each line is one overtone: its bell, its frequency in Hz, its level in dB just after a mezzo-forte
+strike, the seconds that it takes to fall by 60 dB, and a name if you like. Levels can be on any
+scale that all the bells share. C4 is middle C. In both files, a word that begins with `#` starts a
+comment.
+
+    C4  130.8  79  26.0  hum
+    C4  311.1  85   9.3  tierce
+    E4  329.6  80   9.1  prime
+
+## The score
+    reach left C3 G5 stretch 7 travel 30
+    bar 1 beats 4 tempo 96
+    1    C4 mp left
+    2.5  E4 f  left melody
+    bar 2
+
+- **`reach`** names a hand or a foot, as you like, and gives its lowest and highest keys. `stretch`
+  is the widest interval that it can strike at once, in semitones. `travel` is how many semitones
+  further it can get for each second between two notes.
+- **`bar`** starts a bar. Number them in order, and include empty ones. `beats` and `tempo`, in beats
+  a minute, last until they're changed.
+- **A note** has a beat, a bell, a dynamic, the limb that plays it, and `melody` if it mustn't change.
+  Beats count from 1 and have up to four decimal places, as in 1.3333. The dynamics are `pp`, `p`,
+  `mp`, `mf`, `f` and `ff`, 4 dB apart. A bar's notes can come in any order.
+
+## How roughness is measured
+Two overtones are as rough as Sethares's fit of the Plomp-Levelt curve says, times both amplitudes.
+That's integrated exactly, from the first strike until the bells are silent. Two overtones as loud as
+the instrument's loudest, at their worst spacing, make about 100 points a second.
+
+The sums run in SIMD loops. On four cores, with 77 bells of 40 overtones each, 2,000 notes take
+0.15 s, and 100,000 take 2.3 s and 120 MB. Charting every bar of those takes 16 s, and asking for
+every change takes 27 s. Memory grows with the square of the number of overtones.
+
+## What's proved, and what's tested
+Proved, of the score and the instrument once they've been read, and for any selection of the
+suggestions:
+- No melody note is changed or omitted, and every note that's played keeps its onset and its limb.
+- Every softened or shifted note is a bell of the instrument, and within its limb's range.
+- It's within that limb's stretch and travel of each of its other notes, and its key isn't struck
+  twice at once.
+
+It's also proved that a suggestion is only offered if the saving that was worked out for it is above
+zero. That this figure is right is only tested.
+
+Only tested:
+- The roughness of each bar, the bells responsible, and that each suggestion really keeps half of
+  its saving under every selection of the others. These are compared, on generated pieces, with a
+  plain sum over every pair of overtones.
+- Reading the files, choosing among the allowed changes, printing the report and saving the revised
+  score, including that no note is added.
