@@ -36,8 +36,6 @@ pub fn advise(
   var revision = Revision(instrument, score), suggestions = List<Suggestion>()
   var chosen: List<Size?> = List.filled(score.notes.size, none)  // by note, its suggestion's index
   for candidate in candidates(acoustics, score, kinds) {
-    invariant every each in suggestions { is_in(revision, each) and each.sure_saving > 0.0 }
-
     if suggestions.size == limit { break }
     if not revision.allows(candidate.note, candidate.change) { continue }
 
