@@ -155,7 +155,7 @@ fn changes_for(note: Note, kinds: [Kind], melody: [Pitch]) -> List<Change> {
   if kinds.has(:omit) { changes.push(:omit) }
   if kinds.has(:shift) {
     for step in [octave, -octave] {
-      target = Pitch.of(note.pitch + step) else continue
+      target = Pitch.of(Int(note.pitch) + step) else continue
       crosses = melody.any(tune => note.pitch < tune <= target or target <= tune < note.pitch)
       if not crosses { changes.push(:shift(target)) }
     }
@@ -167,7 +167,7 @@ fn changes_for(note: Note, kinds: [Kind], melody: [Pitch]) -> List<Change> {
 // Whether the chord has the same note in another octave, in the melody or further down.
 fn is_doubled(note: Note, chord: [Note]) -> Bool {
   chord.any(other => {
-    (other.pitch - note.pitch) % octave == 0 and (other.is_melody or other.pitch < note.pitch)
+    (Int(other.pitch) - note.pitch) % octave == 0 and (other.is_melody or other.pitch < note.pitch)
   })
 }
 

@@ -9,10 +9,16 @@ test "a bell that's still ringing from an earlier bar is named" {
   )
   some([clash]) = find(piece.acoustics, piece.score, [2], 1).get(2) else panic("there's a clash")
 
-  expect (clash.lower.note.name(), clash.lower.note.source.bar, clash.lower.overtone)
-    == ("C4", 1, 1)
-  expect (clash.upper.note.name(), clash.upper.note.source.bar, clash.upper.overtone)
-    == ("D4", 3, 0)
+  expect (
+    clash.lower.note.name(),
+    piece.score.bar_of(clash.lower.note).number,
+    clash.lower.overtone,
+  ) == ("C4", 1, 1)
+  expect (
+    clash.upper.note.name(),
+    piece.score.bar_of(clash.upper.note).number,
+    clash.upper.overtone,
+  ) == ("D4", 3, 0)
 }
 
 fn is_between(a: Tone, b: Tone, first: Int, second: Int) -> Bool {

@@ -66,7 +66,7 @@ fn run(options: Options) {
     report.summary(score, measured),
     report.chart(score, measured, revised, roughest),
     report.culprits(instrument, score, measured, roughest, clashes),
-    report.suggestions(advice, measured, revised),
+    report.suggestions(score, advice, measured, revised),
   ]
 
   io.write_stdout(sections.filter(section => not section.is_empty()).join("\n"))

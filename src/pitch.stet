@@ -1,7 +1,7 @@
 // Note names, such as C4, F#5 and Bb3.
 
 // A MIDI note number, from C0 to G9. Middle C, which is C4, is 60.
-pub type Pitch = Int where 12 <= it <= 127
+pub type Pitch = u8 where 12 <= it <= 127
 
 // The size of a list that's indexed by pitch.
 pub const count = 128
@@ -40,7 +40,7 @@ pub fn parse(word: Str) -> (Pitch, Spelling)? {
 
 pub fn name(pitch: Pitch, spelling: Spelling) -> Text {
   names = if spelling is :flat { flat_names } else { sharp_names }
-  "{names[pitch % octave]}{pitch / octave - 1}"
+  "{names[pitch % octave]}{Int(pitch) / octave - 1}"
 }
 
 test parse {

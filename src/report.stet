@@ -53,7 +53,7 @@ pub fn culprits(
       rows.push([
         if rank == 0 { "  bar {number}" } else { "" },
         percent(clash.points, measured.by_bar[bar]),
-        bells_of(clash, number),
+        bells_of(score, clash, number),
         overtones_of(instrument, clash),
       ])
     }
@@ -65,13 +65,13 @@ pub fn culprits(
 
 fn percent(part: Points, whole: Points) -> Text { "{(100.0 * part / whole).to_fixed(1)}%" }
 
-fn bells_of(clash: Clash, bar: Int) -> Text {
+fn bells_of(score: Score, clash: Clash, bar: Int) -> Text {
   is_one_bell = clash.lower.note.pitch == clash.upper.note.pitch
-  "{bell_of(clash.lower, bar)} with {if is_one_bell { "itself" } else { bell_of(clash.upper, bar) }}"
+  "{bell_of(score, clash.lower, bar)} with {if is_one_bell { "itself" } else { bell_of(score, clash.upper, bar) }}"
 }
 
-fn bell_of(culprit: Culprit, bar: Int) -> Text {
-  struck = culprit.note.source.bar
+fn bell_of(score: Score, culprit: Culprit, bar: Int) -> Text {
+  struck = score.bar_of(culprit.note).number
   if struck == bar { culprit.note.name() } else { "{culprit.note.name()} (from bar {struck})" }
 }
 
@@ -92,15 +92,16 @@ fn label(overtone: Overtone) -> Text {
 }
 
 // Lists the suggestions in the score's order.
-pub fn suggestions(advice: Advice, measured: Roughness, revised: Roughness) -> Text {
+pub fn suggestions(score: Score, advice: Advice, measured: Roughness, revised: Roughness) -> Text {
   if advice.suggestions.is_empty() { return "No change to suggest.\n" }
 
   rows: List<List<Text>> = advice.suggestions.sorted_by(each => each.note).map(suggestion => {
     note = advice.revision.notes[suggestion.note]
+    bar = score.bar_of(note)
     [
-      "  bar {note.source.bar}",
-      "beat {note.source.beat.text().without_trailing_zeros()}",
-      "line {note.source.line}",
+      "  bar {bar.number}",
+      "beat {bar.beat_at(note.onset).text().without_trailing_zeros()}",
+      "line {note.line}",
       instruction(note, suggestion.change),
       "saves",
       points(suggestion.saving),
@@ -123,7 +124,7 @@ fn instruction(note: Note, change: Change) -> Text {
     :soften(dynamic) => "soften {note.name()} from {note.dynamic.name} to {dynamic.name}"
     :shift(key) => {
       direction = if key > note.pitch { "up" } else { "down" }
-      "shift {note.name()} {direction} to {pitch.name(key, note.source.spelling)}"
+      "shift {note.name()} {direction} to {pitch.name(key, note.spelling)}"
     }
     :omit => "omit {note.name()}"
   }

@@ -11,7 +11,7 @@ const dynamic_word = 2
 pub fn apply(text: Str, revision: Revision) -> Text {
   var rows: List<Text> = text.lines().map(line => copy line)
   for i, note in revision.notes {
-    row = note.source.line - 1
+    row = note.line - 1
     rows[row] = revised_line(rows[row], note, revision.played(i))
   }
 

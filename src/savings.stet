@@ -61,9 +61,9 @@ fn to_later_notes(acoustics: Acoustics, notes: [Note]) -> List<Exposure> {
 fn exposure_of(note: Note, clash: fn(Pitch) -> Points) -> Exposure {
   if note.is_melody { return Exposure {} }
   Exposure {
-    below: if Pitch.of(note.pitch - octave) is some(bell) { clash(bell) } else { 0.0 },
+    below: if Pitch.of(Int(note.pitch) - octave) is some(bell) { clash(bell) } else { 0.0 },
     written: clash(note.pitch),
-    above: if Pitch.of(note.pitch + octave) is some(bell) { clash(bell) } else { 0.0 },
+    above: if Pitch.of(Int(note.pitch) + octave) is some(bell) { clash(bell) } else { 0.0 },
   }
 }
 
@@ -73,7 +73,7 @@ pub fn saving(acoustics: Acoustics, note: Note, exposure: Exposure, change: Chan
 
   before = acoustics.cost(note.pitch, note.dynamic, exposure.written)
   changed = voicing.apply(note, change) else return before
-  clash = match changed.pitch - note.pitch {
+  clash = match Int(changed.pitch) - note.pitch {
     0 => exposure.written
     12 => exposure.above
     -12 => exposure.below

@@ -8,7 +8,7 @@ fn every_change(piece: Piece) -> List<(Int, Change)> {
     found.push((i, :omit))
     if note.dynamic.softer is some(softer) { found.push((i, :soften(softer))) }
     for bell, _ in piece.instrument.bells {
-      if (bell - note.pitch).abs() == 12 { found.push((i, :shift(bell))) }
+      if (Int(bell) - note.pitch).abs() == 12 { found.push((i, :shift(bell))) }
     }
   }
 

@@ -9,6 +9,11 @@ pub const second = 1_000_000
 pub fn seconds(time: Microseconds) -> F64 { F64(time) / F64(second) }
 
 pub type Beats = Decimal(4)
+pub type Tempo = Decimal(4)
+
+const minute = 60 * second
+
+pub fn duration(beats: Beats, tempo: Tempo) -> Int { beats.units * minute / tempo.units }
 
 pub table Dynamic | decibels: F64 | softer: Dynamic? {
   pp              | -12.0         | none
@@ -19,34 +24,39 @@ pub table Dynamic | decibels: F64 | softer: Dynamic? {
   ff              | 8.0           | :f
 }
 
-pub type Stretch = Int where 0 <= it <= 127
-pub type Travel = Int where 1 <= it <= 10_000
+pub type Stretch = u8 where 0 <= it <= 127
+pub type Travel = u16 where 1 <= it <= 10_000
 
 // A hand or a foot, with the reach that the player stated for it.
 pub data Limb {
-  id: Size,
+  id: u32,
   lowest: Pitch,
   highest: Pitch,
   stretch: Stretch,  // the widest interval that it can strike at once, in semitones
   travel: Travel,    // how many semitones it can move in a second
 }
 
-// Where and how a note was written.
-pub data Source { line: Int, bar: Int, beat: Beats, spelling: Spelling }
-
+// A long score's notes are much of the program's memory, so their fields are narrow, and a note's
+// bar and beat are worked out from its onset.
 pub data Note {
   onset: Microseconds,
-  pitch: Pitch,
-  dynamic: Dynamic,
+  line: Int,
   limb: Limb,
+  pitch: Pitch,
+  spelling: Spelling,
+  dynamic: Dynamic,
   is_melody: Bool,
-  source: Source,
 }
 
-pub fn Note.name(self) -> Text { pitch.name(@pitch, @source.spelling) }
+pub fn Note.name(self) -> Text { pitch.name(@pitch, @spelling) }
 
 // Each bar starts where the one before it ends, and the first starts at 0.
-pub data Bar { number: Int, start: Microseconds, end: Microseconds }
+pub data Bar { number: Int, start: Microseconds, end: Microseconds, tempo: Tempo }
+
+// The beat of a note that's struck at `onset`. `duration` rounds down, so this rounds up.
+pub fn Bar.beat_at(self, onset: Microseconds) -> Beats {
+  Beats.units(((onset - @start) * @tempo.units).ceil_div(minute)) + 1
+}
 
 pub type Score { pub readonly bars: List<Bar>, pub readonly notes: List<Note> }
   claim is_in_time_order(@notes)
@@ -59,6 +69,10 @@ pub spec fn is_in_time_order(notes: [Note]) -> Bool {
 
 pub fn Score.new(take bars: List<Bar>, take notes: List<Note>) -> Score {
   Score { bars, notes: notes.sorted_by(note => note.onset) }
+}
+
+pub fn Score.bar_of(self, note: Note) -> Bar {
+  @bars[@bars.partition_point(bar => bar.end <= note.onset)]
 }
 
 // The index of the first note that's struck at `time` or later.

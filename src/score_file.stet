@@ -1,9 +1,7 @@
 // The score's text format, which README.md describes.
 import ./instrument { Instrument }
 import ./lines { Line, Mistake }
-import ./score { Bar, Beats, Dynamic, Limb, Note, Score, Source, Stretch, Travel }
-
-type Tempo = Decimal(4)
+import ./score { Bar, Beats, Dynamic, Limb, Note, Score, Stretch, Tempo, Travel }
 
 type Reader {
   limbs: Map<Text, Limb> = Map(),
@@ -17,7 +15,7 @@ type Reader {
 
 data Meter { beats: Beats, tempo: Tempo }
 
-fn Meter.duration(self, beats: Beats) -> Int { beats.units * 60 * score.second / @tempo.units }
+fn Meter.duration(self, beats: Beats) -> Int { score.duration(beats, @tempo) }
 
 pub fn parse(text: Str, instrument: Instrument) -> Score {
   var reader = Reader {}
@@ -37,7 +35,7 @@ fn Reader.add_limb(edit self, line: Line) {
 
   if @limbs.has(name) { fail line.mistake("\"{name}\" already has a reach") }
   limb = Limb {
-    id: @limbs.size,
+    id: u32(@limbs.size),
     lowest: line.pitch(low).0,
     highest: line.pitch(high).0,
     stretch: Stretch(whole_number(line, stretch, "a stretch in semitones", 0, 127)),
@@ -78,7 +76,7 @@ fn Reader.add_bar(edit self, line: Line) {
   }
 
   start = @bars.last()?.end else 0
-  @bars.push(Bar { number, start, end: start + meter.duration(meter.beats) })
+  @bars.push(Bar { number, start, end: start + meter.duration(meter.beats), tempo: meter.tempo })
   @meter = meter
   @struck.clear()
 }
@@ -118,7 +116,8 @@ fn Reader.add_note(edit self, line: Line, instrument: Instrument) {
     dynamic: Dynamic.from_name(dynamic) else fail line.expected("pp, p, mp, mf, f or ff", dynamic),
     limb: @limbs.get(limb) else fail line.mistake("no reach has been given for \"{limb}\""),
     is_melody,
-    source: Source { line: line.number, bar: bar.number, beat, spelling },
+    line: line.number,
+    spelling,
   }
 
   if @struck.get((note.onset, pitch)) is some(other_line) {

@@ -18,7 +18,19 @@ test "notes are put in time order, through changes of tempo and meter" {
   expect score.notes.map(note => "{note.onset} {note.name()} {note.dynamic.name} {note.is_melody}")
     == ["0 C4 ff false", "250000 G4 p true", "4250000 Eb4 mf false"]
   expect score.notes[2].limb == Limb { id: 0, lowest: 60, highest: 67, stretch: 5, travel: 30 }
-  expect score.notes[2].source == Source { line: 7, bar: 2, beat: 3.25, spelling: :flat }
+
+  (note, bar) = (score.notes[2], score.bar_of(score.notes[2]))
+  expect (note.line, bar.number, note.spelling) == (7, 2, :flat) and bar.beat_at(note.onset) == 3.25
+}
+
+test "a note's beat comes back from its onset, at any tempo" (beat_units: u32, tempo_units: u32) {
+  beat = Beats.units(beat_units % 10_000_000) + 1
+  tempo = Tempo.units(each(tempo_units % 9_990_001, 0, 9_990_000)) + 1
+  text = "{opening}bar 2 beats 1000 tempo {tempo}\n{beat} C4 p hand\nbar 3"
+  score = parse(text, instrument.parse(bells))
+
+  expect score.bar_of(score.notes[0]).number == 2
+  expect score.bars[1].beat_at(score.notes[0].onset) == beat
 }
 
 fn complaint(text: Str) -> Text {

@@ -24,7 +24,7 @@ fn pitch_after(note: Note, change: Change?) -> Pitch {
 // A score's notes as they were written, each with at most one change.
 pub type Revision {
   pub readonly bells: Set<Pitch>,
-  pub readonly notes: List<Note>,
+  pub readonly notes: [Note],
   pub readonly changes: List<Change?>,
 }
   claim @changes.size == @notes.size and is_in_time_order(@notes)
@@ -68,7 +68,7 @@ pub spec fn can_play_both(a: Note, a_key: Int, b: Note, b_key: Int) -> Bool {
 fn is_small(note: Note, change: Change) -> Bool {
   match change {
     :soften(dynamic) => note.dynamic.softer == dynamic
-    :shift(pitch) => (pitch - note.pitch).abs() == octave
+    :shift(pitch) => (Int(pitch) - note.pitch).abs() == octave
     :omit => true
   }
 }
@@ -111,13 +111,14 @@ pub fn Revision.allows(self, i: Size, change: Change) -> Bool {
 }
 
 // How long a limb takes to cross the widest keyboard that there could be.
-fn crossing_time(limb: Limb) -> Int { pitch.count * second / limb.travel }
+fn crossing_time(limb: Limb) -> Int { pitch.count * second / Int(limb.travel) }
 
 fn fits(note: Note, key: Pitch, other: Note, change: Change?) -> Bool {
   claim result == fits_either_way(note, key, other, change)
 
   gap = (note.onset - other.onset).abs()
-  (written, changed) = ((key - other.pitch).abs(), (key - pitch_after(other, change)).abs())
+  (written, changed) =
+    ((Int(key) - other.pitch).abs(), (Int(key) - pitch_after(other, change)).abs())
   if gap == 0 and min(written, changed) == 0 { return false }
   note.limb != other.limb
     or (max(written, changed) - note.limb.stretch) * second <= note.limb.travel * gap

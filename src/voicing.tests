@@ -1,17 +1,19 @@
-import ./pieces
+import ./pieces { Piece }
 
 // The hand can reach from C4 to C6. It stretches a fifth, and moves 10 semitones in a beat.
-fn revision_of(notes: Str) -> Revision {
+fn piece_of(notes: Str) -> Piece {
   bells = ["C3", "C4", "E4", "G4", "C5", "E5", "F5", "C6"].map(name => "{name} 440 0 9").join("\n")
-  piece = pieces.of(
+  pieces.of(
     bells,
     "reach hand C4 C6 stretch 7 travel 10\nreach foot C3 C5 stretch 0 travel 1\n"
       + "bar 1 beats 99 tempo 60\n{notes}",
   )
-  Revision(piece.instrument, piece.score)
 }
 
-fn allows(notes: Str, i: Size, change: Change) -> Bool { revision_of(notes).allows(i, change) }
+fn allows(notes: Str, i: Size, change: Change) -> Bool {
+  piece = piece_of(notes)
+  Revision(piece.instrument, piece.score).allows(i, change)
+}
 
 test allows {
   "1 C4 f hand", 0, :soften(:mf)                          => true
@@ -39,7 +41,8 @@ test allows {
 }
 
 test "two shifts that are each in reach aren't both allowed if they pull a hand apart" {
-  var revision = revision_of("1 C5 f hand\n2 C5 f hand")
+  piece = piece_of("1 C5 f hand\n2 C5 f hand")
+  var revision = Revision(piece.instrument, piece.score)
   expect revision.allows(0, :shift(60)) and revision.allows(1, :shift(84))
 
   revision.add(0, :shift(60))
@@ -49,7 +52,8 @@ test "two shifts that are each in reach aren't both allowed if they pull a hand 
 }
 
 test "a shift can't rely on an omission, which the player may not take" {
-  var revision = revision_of("1 C4 f hand\n1 E4 f hand")
+  piece = piece_of("1 C4 f hand\n1 E4 f hand")
+  var revision = Revision(piece.instrument, piece.score)
   revision.add(1, :omit)
   expect revision.played(1) is none and not revision.allows(0, :shift(72))
 }
