@@ -1,9 +1,10 @@
 // Chooses the changes to suggest: those that save the most roughness for the least loss of music.
-import ./acoustics { Acoustics, Points, noticeable }
+import ./acoustics { Acoustics, noticeable }
 import ./instrument { Instrument }
 import ./pitch { Pitch, octave }
 import ./savings { Swap }
 import ./score { Note, Score }
+import ./spectrum { Points }
 import ./voicing { Change, Revision }
 
 pub type Kind = soften | shift | omit

@@ -3,11 +3,13 @@
 // This is the sum that roughness.stet makes, kept apart for each pair of overtones.
 import math
 import parallel
-import ./acoustics { Acoustics, Points, noticeable, strength }
+import ./acoustics { Acoustics, noticeable, strength }
 import ./kernels
+import ./packs
 import ./pitch { Pitch }
 import ./ringing { Ringing }
 import ./score { Bar, Note, Score }
+import ./spectrum { Points, Span }
 
 pub data Culprit {
   // The bell's latest strike, which may be in an earlier bar.
@@ -55,19 +57,19 @@ type Heard {
 
 fn listen(edit ringing: Ringing, acoustics: Acoustics, score: Score, bar: Bar) -> Heard {
   ringing.move_to(acoustics, bar.start)
-  opening = copy ringing.levels
-  var met = List.filled(pitch.count, List.filled(acoustics.width, 0.0))
+  opening = ringing.flat_levels()
+  var met = List.filled(pitch.count, List.filled(acoustics.width(), 0.0))
   for note in score.notes_between(bar.start, bar.end) {
     // Taking the mean of before and after counts a pair within the struck bell exactly once.
     half = strength(note.dynamic) / 2.0
     ringing.move_to(acoustics, note.onset)
-    kernels.add_scaled(edit met[note.pitch], ringing.levels, half)
+    kernels.add_scaled(edit met[note.pitch], ringing.flat_levels(), half)
     ringing.strike(acoustics, note)
-    kernels.add_scaled(edit met[note.pitch], ringing.levels, half)
+    kernels.add_scaled(edit met[note.pitch], ringing.flat_levels(), half)
   }
 
   ringing.move_to(acoustics, bar.end)
-  Heard { opening, closing: ringing.levels, met }
+  Heard { opening, closing: ringing.flat_levels(), met }
 }
 
 fn Heard.worst_clashes(
@@ -81,7 +83,8 @@ fn Heard.worst_clashes(
   var pairs = List<(Int, Int, Points)>()
   for a, lower in notes {
     for b in a..notes.size {
-      (lower_span, upper_span) = (acoustics.span(lower.pitch), acoustics.span(notes[b].pitch))
+      (lower_span, upper_span) =
+        (flat_span(acoustics, lower.pitch), flat_span(acoustics, notes[b].pitch))
       both = math.sum(rows[a][upper_span.start..upper_span.end])
         + math.sum(rows[b][lower_span.start..lower_span.end])
       points = if a == b { both / 2.0 } else { both }
@@ -104,8 +107,8 @@ fn Heard.worst_clashes(
 // strikes added, and half of the drop in what's pending. This gives `bell`'s share with each
 // overtone.
 fn Heard.shares_with(self, acoustics: Acoustics, bell: Pitch) -> List<Points> {
-  var shares = List.filled(acoustics.width, 0.0)
-  span = acoustics.span(bell)
+  var shares = List.filled(acoustics.width(), 0.0)
+  span = flat_span(acoustics, bell)
   for i in span.start..span.end {
     add_shares(edit shares, acoustics.overtone_row(i), @opening, @closing, @met[bell], i)
   }
@@ -129,6 +132,16 @@ simd fn add_shares(
   }
 }
 
+// Where a bell's overtones are, counted singly.
+fn flat_span(acoustics: Acoustics, bell: Pitch) -> Span {
+  span = acoustics.span(bell)
+  Span { start: span.start * packs.size, end: span.end * packs.size }
+}
+
+fn position(acoustics: Acoustics, overtone: Int) -> Size {
+  acoustics.groups()[overtone / packs.size].positions[overtone % packs.size]
+}
+
 // Returns positions within each bell's list of overtones.
 fn Heard.roughest_overtones(
   self,
@@ -136,14 +149,14 @@ fn Heard.roughest_overtones(
   lower: Pitch,
   upper: Pitch,
 ) -> (Size, Size) {
-  (lower_span, upper_span) = (acoustics.span(lower), acoustics.span(upper))
+  (lower_span, upper_span) = (flat_span(acoustics, lower), flat_span(acoustics, upper))
   var worst = 0.0, found: (Size, Size) = (0, 0)
   for i in lower_span.start..lower_span.end {
     for j in upper_span.start..upper_span.end {
       drop = @opening[i] * @opening[j] - @closing[i] * @closing[j]
       points = acoustics.overtone_row(i)[j] * (drop + (@met[lower][j] + @met[upper][i]))
       if points > worst {
-        (worst, found) = (points, (i - lower_span.start, j - upper_span.start))
+        (worst, found) = (points, (position(acoustics, i), position(acoustics, j)))
       }
     }
   }

@@ -1,33 +1,5 @@
 // The vector loops. Each works on rows that have one number for every overtone of the instrument.
 
-// A factor below e^-115, or about 1e-50, counts as 0. That's far below what rounding loses, and
-// keeps products out of the subnormal range, where processors are many times slower.
-const largest_exponent = 115.0
-const silence = 1e-50
-
-// e^-x
-pub inline fn falloff(x: F64) -> F64 {
-  is_silent = x > largest_exponent
-  factor = (if is_silent { 0.0 } else { -x }).exp()
-  if is_silent { 0.0 } else { factor }
-}
-
-// Sets each factor to the part of an overtone's amplitude that's left after `seconds`.
-pub simd fn fill_fades(edit factors: [F64], rates: [F64], seconds: F64) {
-  require factors.size == rates.size
-
-  for i in 0..factors.size { factors[i] = falloff(rates[i] * seconds) }
-}
-
-pub simd fn fade(edit row: [F64], factors: [F64]) {
-  require row.size == factors.size
-
-  for i in 0..row.size {
-    faded = row[i] * factors[i]
-    row[i] = if faded < silence { 0.0 } else { faded }
-  }
-}
-
 pub simd fn add_scaled(edit row: [F64], other: [F64], scale: F64) {
   require row.size == other.size
 

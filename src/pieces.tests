@@ -50,3 +50,19 @@ pub fn generate(seed: u64, bar_count: Int, notes_per_bar: Int) -> Piece {
 
   of(bells_text, text)
 }
+
+// Bells with up to 20 overtones each, in no order, so that they take several groups.
+pub fn wide_bells(seed: u64, keys: [Int]) -> Text {
+  var rng = random.new(seed), text = ""
+  for key in keys {
+    for i in 0..=rng.below(20) {
+      ratio = 0.5 + 8.0 * rng.float() * rng.float()
+      hertz = 440.0 * (F64(key - 69) / 12.0).exp2() * ratio
+      decay = if rng.below(20) == 0 { 0.001 } else { (0.5 + rng.float()) * 600.0 / hertz }
+      name = pitch.name(pitch.Pitch(key), :sharp)
+      text.add("{name} {hertz} {80 - rng.below(30)} {decay} overtone {i}\n")
+    }
+  }
+
+  text
+}

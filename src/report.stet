@@ -1,12 +1,12 @@
 // The text that the command prints.
 import unicode
-import ./acoustics { Points }
 import ./advice { Advice }
 import ./blame { Clash, Culprit }
 import ./instrument { Instrument, Overtone }
 import ./pitch
 import ./roughness { Roughness }
 import ./score { Note, Score }
+import ./spectrum { Points }
 import ./voicing { Change }
 
 const chart_width = 40

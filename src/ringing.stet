@@ -1,19 +1,19 @@
 // What's ringing at a moment, as a sweep through the score goes along.
-import math
-import ./acoustics { Acoustics, Points, strength }
-import ./kernels
+import ./acoustics { Acoustics, strength }
+import ./packs { Pack }
 import ./pitch { Pitch }
 import ./score { Microseconds, Note }
+import ./spectrum { Points }
 
 // Music repeats a few gaps between strikes, so a small cache saves nearly every exponential. Its
 // size is a prime, since the gaps are multiples of one another.
 const cache_slots = 61
 
-data Fades { gap: Microseconds = 0, factors: List<F64> = [] }
+data Fades { gap: Microseconds = 0, factors: List<Pack> = [] }
 
 pub type Ringing {
   // One for each overtone.
-  pub readonly levels: List<F64>,
+  pub readonly levels: List<Pack>,
   time: Microseconds,
   cache: List<Fades>,
 }
@@ -21,39 +21,49 @@ pub type Ringing {
 // Starts in silence.
 pub fn Ringing.new(acoustics: Acoustics) -> Ringing {
   Ringing {
-    levels: List.filled(acoustics.width, 0.0),
+    levels: List.filled(acoustics.groups().size, packs.zeros),
     time: 0,
     cache: List.filled(cache_slots, Fades {}),
   }
 }
 
 // Lets every overtone die away for the gap between the present and `time`, whichever is earlier.
-pub fn Ringing.move_to(edit self, acoustics: Acoustics, time: Microseconds) {
+pub simd fn Ringing.move_to(edit self, acoustics: Acoustics, time: Microseconds) {
   gap = (time - @time).abs()
   if gap == 0 { return }
 
   edit fades = @cache[gap % cache_slots]
   if fades.gap != gap {
     fades.gap = gap
-    fades.factors.grow_to(acoustics.width, 0.0)
-    kernels.fill_fades(edit fades.factors, acoustics.rates, score.seconds(gap))
+    fades.factors.grow_to(acoustics.groups().size, packs.zeros)
+    for p, group in acoustics.groups() { fades.factors[p] = packs.fades(group.rates, gap) }
   }
 
-  kernels.fade(edit @levels, fades.factors)
+  for p in 0..@levels.size { @levels[p] = packs.faded(@levels[p], fades.factors[p]) }
   @time = time
 }
 
 // Strikes a note's bell at the present moment.
 pub fn Ringing.strike(edit self, acoustics: Acoustics, note: Note) {
   span = acoustics.span(note.pitch)
-  for edit level in @levels[span.start..span.end] { level += strength(note.dynamic) }
+  for edit level in @levels[span.start..span.end] {
+    level = packs.add(level, [strength(note.dynamic); packs.size])
+  }
 }
 
 // All the roughness that a mezzo-forte strike of `bell`, now, would make with what's ringing.
-pub fn Ringing.clash_with(self, acoustics: Acoustics, bell: Pitch) -> Points {
-  math.dot(acoustics.bell_row(bell), @levels)
+pub simd fn Ringing.clash_with(self, acoustics: Acoustics, bell: Pitch) -> Points {
+  var sum = packs.zeros
+  for p, weights in acoustics.bell_row(bell) { sum = packs.mul_add(weights, @levels[p], sum) }
+  packs.total(sum)
 }
 
-pub fn Ringing.add_scaled(edit self, row: [F64], scale: F64) {
-  kernels.add_scaled(edit @levels, row, scale)
+pub simd fn Ringing.add_scaled(edit self, row: [Pack], scale: F64) {
+  for p, weights in row { @levels[p] = packs.scale_add(weights, scale, @levels[p]) }
+}
+
+pub fn Ringing.flat_levels(self) -> List<F64> {
+  var flat = List<F64>()
+  for pack in @levels { flat.extend(pack) }
+  flat
 }

@@ -5,10 +5,11 @@
 // as it ends. So a strike takes one pass over a row, and only a barline visits every pair.
 import math
 import parallel
-import ./acoustics { Acoustics, Points, noticeable }
+import ./acoustics { Acoustics, noticeable }
 import ./kernels { Lanes, lane_count }
 import ./ringing { Ringing }
 import ./score { Bar, Score }
+import ./spectrum { Points }
 
 pub data Roughness {
   by_bar: List<Points>,
@@ -36,11 +37,11 @@ pub fn measure(acoustics: Acoustics, score: Score) -> Roughness {
   var ringing = Ringing(acoustics), by_bar = List<Points>(), pending = 0.0
   for bars in score.bars.chunks(bars_at_once) {
     // Each bar has a lane in one of these, for the levels at its end.
-    silence = List.filled(acoustics.width, [0.0; lane_count])
+    silence = List.filled(acoustics.width(), [0.0; lane_count])
     var barlines = List.filled(bars.size.ceil_div(lane_count), silence), added = List<Points>()
     for i, bar in bars {
       added.push(play(edit ringing, acoustics, score, bar))
-      store_lane(edit barlines[i / lane_count], i % lane_count, ringing.levels)
+      store_lane(edit barlines[i / lane_count], i % lane_count, ringing.flat_levels())
     }
 
     pending_at_ends = parallel.map(barlines, levels => kernels.sum_pairs(acoustics.weights, levels))

@@ -3,13 +3,13 @@
 //
 // The total is a sum over pairs of strikes. So a change affects only the pairs that its note is in,
 // and a set of changes saves the sum of their savings, less the overlap of each two of them.
-import math
 import parallel
-import ./acoustics { Acoustics, Points, strength }
-import ./kernels
+import ./acoustics { Acoustics, strength }
+import ./packs
 import ./pitch { Pitch, octave }
 import ./ringing { Ringing }
 import ./score { Note, Score }
+import ./spectrum { Points }
 import ./voicing { Change }
 
 // The roughness that a mezzo-forte strike in a note's place would make with all the other notes, on
@@ -49,7 +49,7 @@ fn to_later_notes(acoustics: Acoustics, notes: [Note]) -> List<Exposure> {
     ahead.move_to(acoustics, note.onset)
     found[i] = exposure_of(note, bell => {
       span = acoustics.span(bell)
-      math.sum(ahead.levels[span.start..span.end])
+      ahead.levels[span.start..span.end].sum(pack => packs.total(pack))
     })
 
     ahead.add_scaled(acoustics.bell_row(note.pitch), strength(note.dynamic))
@@ -94,18 +94,20 @@ pub fn overlap(acoustics: Acoustics, a: Swap, b: Swap) -> Points {
 }
 
 // What a later swap takes off the roughness that `note` makes with it.
-fn relief(acoustics: Acoustics, note: Note, later: Swap) -> Points {
-  seconds = score.seconds(later.written.onset - note.onset)
+simd fn relief(acoustics: Acoustics, note: Note, later: Swap) -> Points {
   span = acoustics.span(note.pitch)
-  var sum = 0.0
-  for i in span.start..span.end {
-    var weight = strength(later.written.dynamic) * acoustics.bell_row(later.written.pitch)[i]
+  var sum = packs.zeros
+  for p in span.start..span.end {
+    written = acoustics.bell_row(later.written.pitch)[p]
+    var weights = packs.scale_add(written, strength(later.written.dynamic), packs.zeros)
     if later.changed is some(changed) {
-      weight -= strength(changed.dynamic) * acoustics.bell_row(changed.pitch)[i]
+      instead = acoustics.bell_row(changed.pitch)[p]
+      weights = packs.scale_add(instead, -strength(changed.dynamic), weights)
     }
 
-    sum += weight * kernels.falloff(acoustics.rates[i] * seconds)
+    fades = packs.fades(acoustics.groups()[p].rates, later.written.onset - note.onset)
+    sum = packs.mul_add(weights, fades, sum)
   }
 
-  strength(note.dynamic) * sum
+  strength(note.dynamic) * packs.total(sum)
 }

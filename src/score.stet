@@ -6,8 +6,6 @@ pub type Microseconds = Size
 
 pub const second = 1_000_000
 
-pub fn seconds(time: Microseconds) -> F64 { F64(time) / F64(second) }
-
 pub type Beats = Decimal(4)
 pub type Tempo = Decimal(4)
 
