@@ -25,6 +25,9 @@ pub type Acoustics {
   pub readonly weights: List<Points>,
   // Strikes that are further apart than this make no measurable roughness together.
   pub readonly horizon: Microseconds,
+  // By group, how long after a strike it still makes more roughness than its bell's floor. None
+  // outlives the one before it in its bell.
+  pub readonly lives: List<Microseconds>,
   profiles: List<Profile>,  // indexed by pitch
 }
 
@@ -64,7 +67,8 @@ pub fn Acoustics.new(instrument: Instrument) -> Acoustics {
 
   // In five decay times an overtone falls by 300 dB, which is as much as a float's rounding loses.
   horizon = (5.0 * longest * F64(score.second)).to_int() else panic("a decay time is finite")
-  Acoustics { spectrum, weights, horizon, profiles }
+  lives = parallel.filled_by(pitch.count, key => lives_of(spectrum, profiles, key)).flatten()
+  Acoustics { spectrum, weights, horizon, lives, profiles }
 }
 
 simd fn fill_weights(edit row: [F64], spectrum: Spectrum, i: Size) {
@@ -128,6 +132,28 @@ simd fn compare(
 
     row[q] = packs.totals(columns)
   }
+}
+
+// A group has 8 overtones, either strike may be 2.5 times mezzo-forte, and strikes pile up.
+const halvings_of_headroom = 8.0
+
+simd fn lives_of(spectrum: Spectrum, profiles: [Profile], key: Int) -> List<Microseconds> {
+  span = spectrum.spans[key]
+  var lives: List<Microseconds> = List.filled(span.end - span.start, 0), longest = 0.0
+  for p in reverse span.start..span.end {
+    var most = packs.zeros
+    for other in profiles {
+      if other.row.get(p) is some(weights) { most = packs.larger(most, weights) }
+    }
+
+    for k, rate in spectrum.groups[p].rates {
+      longest = max(longest, (most[k].log2() + halvings_of_headroom - profiles[key].floor) / rate)
+    }
+
+    lives[p - span.start] = longest.to_int() else panic("a decay time is finite")
+  }
+
+  lives
 }
 
 // The level that a strike adds to each of its bell's overtones.

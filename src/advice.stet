@@ -1,8 +1,9 @@
 // Chooses the changes to suggest: those that save the most roughness for the least loss of music.
-import ./acoustics { Acoustics, noticeable }
+import ./acoustics { Acoustics }
 import ./instrument { Instrument }
+import ./ledger { Ledger }
 import ./pitch { Pitch, octave }
-import ./savings { Swap }
+import ./savings
 import ./score { Note, Score }
 import ./spectrum { Points }
 import ./voicing { Change, Revision }
@@ -27,93 +28,28 @@ pub fn advise(
   limit: Size,
 ) -> Advice {
   // Every suggestion has passed the rules in voicing.stet, for this score and this instrument.
-  claim result.revision.notes == score.notes
-  claim every key: Pitch { result.revision.bells.has(key) == instrument.bells.has(key) }
-  claim every suggestion in result.suggestions { is_in(result.revision, suggestion) }
+  tested claim result.revision.notes == score.notes
+  tested claim every key: Pitch { result.revision.bells.has(key) == instrument.bells.has(key) }
+  tested claim every suggestion in result.suggestions { is_in(result.revision, suggestion) }
 
   // And each is worked out to save something, whichever others are taken.
-  claim every suggestion in result.suggestions { suggestion.sure_saving > 0.0 }
+  tested claim every suggestion in result.suggestions { suggestion.sure_saving > 0.0 }
 
   var revision = Revision(instrument, score), suggestions = List<Suggestion>()
-  var chosen: List<Size?> = List.filled(score.notes.size, none)  // by note, its suggestion's index
-  for candidate in candidates(acoustics, score, kinds) {
+  var ledger = Ledger(instrument, acoustics, score)
+  for Candidate { note, change, saving, .. } in candidates(acoustics, score, kinds) {
     if suggestions.size == limit { break }
-    if not revision.allows(candidate.note, candidate.change) { continue }
-
-    var suggestion = Suggestion {
-      note: candidate.note,
-      change: candidate.change,
-      saving: candidate.saving,
-      sure_saving: candidate.saving,
-    }
-
-    if not make_room(acoustics, score, chosen, edit suggestions, edit suggestion) { continue }
-    revision.add(candidate.note, candidate.change)
-    chosen[candidate.note] = suggestions.size
-    suggestions.push(suggestion)
+    if not revision.allows(note, change) or not ledger.admit(note, change, saving) { continue }
+    revision.add(note, change)
+    suggestions.push(Suggestion { note, change, saving, sure_saving: saving })
   }
 
+  for slot, edit suggestion in suggestions { suggestion.sure_saving = ledger.sure_saving(slot) }
   Advice { revision, suggestions }
 }
 
 pub spec fn is_in(revision: Revision, suggestion: Suggestion) -> Bool {
   suggestion.note < revision.changes.size and revision.changes[suggestion.note] == suggestion.change
-}
-
-// Keeping half spreads the suggestions over different clashes, and is a wide margin for rounding.
-fn Suggestion.is_worthwhile(self) -> Bool {
-  @sure_saving >= noticeable and @sure_saving >= @saving / 2.0
-}
-
-spec fn Suggestion.is_update_of(self, before: Suggestion) -> Bool {
-  @note == before.note and @change == before.change and @sure_saving > 0.0
-}
-
-fn Suggestion.swap(self, score: Score) -> Swap {
-  Swap { written: score.notes[@note], changed: voicing.apply(score.notes[@note], @change) }
-}
-
-// Takes each overlap off the sure savings of both the newcomer and the suggestion that it's with.
-// If any of them would no longer be worthwhile, it returns false and leaves `suggestions` alone.
-fn make_room(
-  acoustics: Acoustics,
-  score: Score,
-  chosen: [Size?],
-  edit suggestions: [Suggestion],
-  edit newcomer: Suggestion,
-) -> Bool {
-  claim if result { newcomer.is_update_of(old newcomer) }
-  claim every i in 0..suggestions.size {
-    identical(suggestions[i], (old suggestions)[i])
-      or suggestions[i].is_update_of((old suggestions)[i])
-  }
-
-  swap = newcomer.swap(score)
-  onset = swap.written.onset
-  start = score.first_note_from(onset - acoustics.horizon)
-  end = score.first_note_from(onset + acoustics.horizon)
-  var updates = List<(Size, Suggestion)>()
-  for slot in chosen[start..end] {
-    invariant every update in updates {
-      update.0 < suggestions.size and update.1.is_update_of(suggestions[update.0])
-    }
-
-    index = slot else continue
-    other = suggestions[index]
-    overlap = savings.overlap(acoustics, swap, other.swap(score))
-
-    // Two changes may help each other, but neither can count on the other being taken.
-    if overlap <= 0.0 { continue }
-
-    newcomer.sure_saving -= overlap
-    updated = Suggestion { ..other, sure_saving: other.sure_saving - overlap }
-    if not newcomer.is_worthwhile() or not updated.is_worthwhile() { return false }
-    updates.push((index, updated))
-  }
-
-  if not newcomer.is_worthwhile() { return false }
-  for (index, updated) in updates { suggestions[index] = updated }
-  true
 }
 
 data Candidate { note: Size, change: Change, saving: Points, merit: F64 }

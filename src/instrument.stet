@@ -13,6 +13,16 @@ pub data Bell { spelling: Spelling, overtones: List<Overtone> }
 
 pub data Instrument { bells: Map<Pitch, Bell> }
 
+// The level of the loudest overtone, in decibels.
+pub fn Instrument.loudest(self) -> F64 {
+  var loudest = -F64.infinity()
+  for _, bell in @bells {
+    for overtone in bell.overtones { loudest = max(loudest, overtone.decibels) }
+  }
+
+  loudest
+}
+
 // These ranges are far wider than any bell's, and keep all later arithmetic finite.
 table Measurement | description: Str          | low: F64 | high: F64 {
   frequency       | "a frequency in Hz"       | 1.0      | 100_000.0

@@ -15,6 +15,10 @@ pub inline fn of(item: fn(Int) -> F64) -> Pack {
 
 pub inline fn add(a: Pack, b: Pack) -> Pack { of(k => a[k] + b[k]) }
 
+pub inline fn larger(a: Pack, b: Pack) -> Pack {
+  of(k => if a[k] > b[k] { a[k] } else { b[k] })
+}
+
 // a × b + c
 pub inline fn mul_add(a: Pack, b: Pack, c: Pack) -> Pack { of(k => a[k].mul_add(b[k], c[k])) }
 

@@ -5,10 +5,10 @@
 // and a set of changes saves the sum of their savings, less the overlap of each two of them.
 import parallel
 import ./acoustics { Acoustics, strength }
-import ./packs
+import ./packs { Pack }
 import ./pitch { Pitch, octave }
 import ./ringing { Ringing }
-import ./score { Note, Score }
+import ./score { Microseconds, Note, Score }
 import ./spectrum { Points }
 import ./voicing { Change }
 
@@ -83,31 +83,51 @@ pub fn saving(acoustics: Acoustics, note: Note, exposure: Exposure, change: Chan
   before - acoustics.cost(changed.pitch, changed.dynamic, clash)
 }
 
-// A note, and what's played in its place.
-pub data Swap { written: Note, changed: Note? }
+// A change as the ear has it: some strength is taken from one bell, and some may be given to
+// another.
+pub type Swap { pub readonly onset: Microseconds, taken: F64, given: F64, from: Pitch, to: Pitch }
 
-// How much less two changes save together than apart. It's negative if they help each other.
-pub fn overlap(acoustics: Acoustics, a: Swap, b: Swap) -> Points {
-  (earlier, later) = if a.written.onset <= b.written.onset { (a, b) } else { (b, a) }
-  before = relief(acoustics, earlier.written, later)
-  if earlier.changed is some(changed) { before - relief(acoustics, changed, later) } else { before }
-}
-
-// What a later swap takes off the roughness that `note` makes with it.
-simd fn relief(acoustics: Acoustics, note: Note, later: Swap) -> Points {
-  span = acoustics.span(note.pitch)
-  var sum = packs.zeros
-  for p in span.start..span.end {
-    written = acoustics.bell_row(later.written.pitch)[p]
-    var weights = packs.scale_add(written, strength(later.written.dynamic), packs.zeros)
-    if later.changed is some(changed) {
-      instead = acoustics.bell_row(changed.pitch)[p]
-      weights = packs.scale_add(instead, -strength(changed.dynamic), weights)
-    }
-
-    fades = packs.fades(acoustics.groups()[p].rates, later.written.onset - note.onset)
-    sum = packs.mul_add(weights, fades, sum)
+pub fn Swap.new(note: Note, change: Change) -> Swap {
+  whole = strength(note.dynamic)
+  (taken, given, to) = match change {
+    :soften(dynamic) => (whole - strength(dynamic), 0.0, note.pitch)
+    :shift(key) => (whole, whole, key)
+    :omit => (whole, 0.0, note.pitch)
   }
 
-  strength(note.dynamic) * packs.total(sum)
+  Swap { onset: note.onset, taken, given, from: note.pitch, to }
+}
+
+// How much less two changes save together than apart. It's negative if they help each other.
+pub inline fn overlap(acoustics: Acoustics, a: Swap, b: Swap) -> Points {
+  (earlier, later) = if a.onset <= b.onset { (a, b) } else { (b, a) }
+  gap = later.onset - earlier.onset
+  var sum = add_relief(packs.zeros, acoustics, earlier.from, earlier.taken, later, gap)
+  if earlier.given > 0.0 {
+    sum = add_relief(sum, acoustics, earlier.to, -earlier.given, later, gap)
+  }
+
+  packs.total(sum)
+}
+
+// Adds what a swap takes off the roughness that it makes with a strike of `bell`, `gap` before it.
+inline fn add_relief(
+  start: Pack,
+  acoustics: Acoustics,
+  bell: Pitch,
+  scale: F64,
+  swap: Swap,
+  gap: Int,
+) -> Pack {
+  span = acoustics.span(bell)
+  (from, to) = (acoustics.bell_row(swap.from), acoustics.bell_row(swap.to))
+  (taken, given) = (scale * swap.taken, -scale * swap.given)
+  var sum = start
+  for p in span.start..span.end {
+    if gap > acoustics.lives[p] { break }
+    weights = packs.scale_add(to[p], given, packs.of(k => from[p][k] * taken))
+    sum = packs.mul_add(weights, packs.fades(acoustics.groups()[p].rates, gap), sum)
+  }
+
+  sum
 }

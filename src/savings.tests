@@ -40,8 +40,7 @@ test "two changes save the sum of their savings, less their overlap" (seed: u64)
       if i == j { continue }
       apart =
         saving(acoustics, notes[i], found[i], first) + saving(acoustics, notes[j], found[j], second)
-      a = Swap { written: notes[i], changed: voicing.apply(notes[i], first) }
-      b = Swap { written: notes[j], changed: voicing.apply(notes[j], second) }
+      (a, b) = (Swap(notes[i], first), Swap(notes[j], second))
       after = plain.total(piece.instrument, plain.revise(notes, [(i, first), (j, second)]))
       expect plain.agree(
         apart - overlap(acoustics, a, b),

@@ -45,11 +45,7 @@ pub type Spectrum {
 }
 
 pub fn Spectrum.new(instrument: Instrument) -> Spectrum {
-  var loudest = -F64.infinity()
-  for _, bell in instrument.bells {
-    for overtone in bell.overtones { loudest = max(loudest, overtone.decibels) }
-  }
-
+  loudest = instrument.loudest()
   var groups = List<Group>(), spans = List.filled(pitch.count, Span {})
   for key in instrument.bells.keys().sorted() {
     overtones = (instrument.bells.get(key) else panic("it's one of the keys")).overtones[..]
@@ -108,7 +104,7 @@ pub inline fn Group.weights_with(self, other: Group, j: Int) -> Pack {
   (amplitude, rate) = (other.amplitudes[j], other.rates[j])
 
   // The lower overtone's slope is the one that counts, and it's the greater of the two.
-  slopes = packs.of(k => if @slopes[k] > slope { @slopes[k] } else { slope })
+  slopes = packs.larger(@slopes, [slope; packs.size])
   roughness = beating(packs.of(k => (@hertz[k] - hertz).abs() * slopes[k]))
   packs.of(k => roughness[k] * (@amplitudes[k] * amplitude / (@rates[k] + rate)))
 }
