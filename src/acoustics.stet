@@ -3,8 +3,8 @@ import parallel
 import ./instrument { Instrument }
 import ./packs { Pack }
 import ./pitch { Pitch }
-import ./score { Dynamic, Microseconds }
-import ./spectrum { Group, Points, Span, Spectrum }
+import ./score { Dynamic, Microseconds, Span }
+import ./spectrum { Group, Points, Spectrum }
 
 // The least roughness that the report can show, and so the least that's worth mentioning.
 pub const noticeable: Points = 0.01
@@ -15,7 +15,6 @@ type Profile {
   row: List<Pack> = [],
   // What it makes among its own overtones.
   own: Points = 0.0,
-  // Roughness of less than 2 to this power is lost in rounding, wherever the bell is struck.
   floor: F64 = 0.0,
 }
 
@@ -28,6 +27,8 @@ pub type Acoustics {
   // By group, how long after a strike it still makes more roughness than its bell's floor. None
   // outlives the one before it in its bell.
   pub readonly lives: List<Microseconds>,
+  // No strike further back than this shows even in the last bit of a level.
+  pub readonly memory: Microseconds,
   profiles: List<Profile>,  // indexed by pitch
 }
 
@@ -68,7 +69,8 @@ pub fn Acoustics.new(instrument: Instrument) -> Acoustics {
   // In five decay times an overtone falls by 300 dB, which is as much as a float's rounding loses.
   horizon = (5.0 * longest * F64(score.second)).to_int() else panic("a decay time is finite")
   lives = parallel.filled_by(pitch.count, key => lives_of(spectrum, profiles, key)).flatten()
-  Acoustics { spectrum, weights, horizon, lives, profiles }
+  memory = memory_of(lives.max() else panic("an instrument has a bell"))
+  Acoustics { spectrum, weights, horizon, lives, memory, profiles }
 }
 
 simd fn fill_weights(edit row: [F64], spectrum: Spectrum, i: Size) {
@@ -156,6 +158,10 @@ simd fn lives_of(spectrum: Spectrum, profiles: [Profile], key: Int) -> List<Micr
   lives
 }
 
+// How far back a group's strikes are followed. Going well past its life means that a level comes
+// out the same to the last bit, wherever the work on it began, and so bars that sound alike tie.
+pub inline fn memory_of(life: Microseconds) -> Microseconds { life + life / 2 }
+
 // The level that a strike adds to each of its bell's overtones.
 pub inline fn strength(dynamic: Dynamic) -> F64 { strengths[Int(dynamic)] }
 
@@ -164,6 +170,9 @@ const strengths: List<F64> = Dynamic.all.map(dynamic => 10.0.pow(dynamic.decibel
 pub inline fn Acoustics.groups(self) -> [Group] { @spectrum.groups }
 
 pub inline fn Acoustics.span(self, bell: Pitch) -> Span { @spectrum.spans[bell] }
+
+// Roughness of less than 2 to this power is lost in rounding, wherever `bell` is struck.
+pub inline fn Acoustics.floor(self, bell: Pitch) -> F64 { @profiles[bell].floor }
 
 pub fn Acoustics.width(self) -> Size { @spectrum.groups.size * packs.size }
 

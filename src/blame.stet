@@ -8,8 +8,8 @@ import ./kernels
 import ./packs
 import ./pitch { Pitch }
 import ./ringing { Ringing }
-import ./score { Bar, Note, Score }
-import ./spectrum { Points, Span }
+import ./score { Bar, Note, Score, Span }
+import ./spectrum { Points }
 
 pub data Culprit {
   // The bell's latest strike, which may be in an earlier bar.

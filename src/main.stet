@@ -7,10 +7,10 @@ import ./advice { Kind }
 import ./blame
 import ./instrument
 import ./lines { Mistake }
+import ./performance { Performance }
 import ./report
 import ./rewrite
 import ./roughness
-import ./score { Score }
 import ./score_file
 
 // Finds the muddy moments in a carillon arrangement, and proposes gentler voicings.
@@ -52,7 +52,7 @@ fn run(options: Options) {
   score = score_file.parse(score_text, instrument) catch e { fail invalid_file(options.score, e) }
 
   acoustics = Acoustics(instrument)
-  measured = roughness.measure(acoustics, score)
+  measured = roughness.measure(acoustics, Performance { score })
   roughest = measured.roughest_bars(options.bars)
   clashes = blame.find(acoustics, score, roughest, clashes_per_bar)
   kinds: [Kind] = if options.only.is_empty() { Kind.all } else { options.only }
@@ -61,7 +61,7 @@ fn run(options: Options) {
     io.save_or_print(out.path(), add => add(rewrite.apply(score_text, advice.revision)))
   }
 
-  revised = roughness.measure(acoustics, Score(score.bars, advice.revision.all_played()))
+  revised = roughness.measure(acoustics, Performance { score, changes: advice.revision.changes })
   sections = [
     report.summary(score, measured),
     report.chart(score, measured, revised, roughest),

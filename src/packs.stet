@@ -19,11 +19,13 @@ pub inline fn larger(a: Pack, b: Pack) -> Pack {
   of(k => if a[k] > b[k] { a[k] } else { b[k] })
 }
 
+pub inline fn scale(a: Pack, by: F64) -> Pack { of(k => a[k] * by) }
+
 // a × b + c
 pub inline fn mul_add(a: Pack, b: Pack, c: Pack) -> Pack { of(k => a[k].mul_add(b[k], c[k])) }
 
-// a × scale + c
-pub inline fn scale_add(a: Pack, scale: F64, c: Pack) -> Pack { of(k => a[k].mul_add(scale, c[k])) }
+// a × by + c
+pub inline fn scale_add(a: Pack, by: F64, c: Pack) -> Pack { of(k => a[k].mul_add(by, c[k])) }
 
 pub inline fn total(pack: Pack) -> F64 {
   var half = [0.0; 4]

@@ -66,3 +66,23 @@ pub fn wide_bells(seed: u64, keys: [Int]) -> Text {
 
   text
 }
+
+// Two hands on bells of many overtones, which are far enough apart for some pairs to be skipped.
+pub fn generate_wide(seed: u64, bar_count: Int) -> Piece {
+  keys = [48, 50, 60, 62, 72, 86]
+  var rng = random.new(seed)
+  var text = "reach a C3 D6 stretch 9 travel 30\nreach b C3 D6 stretch 38 travel 9\n"
+  for bar in 1..=bar_count {
+    text.add("bar {bar} beats 2 tempo {[30, 90, 200][rng.below(3)]}\n")
+    for beat in ["1", "2.5"] {
+      first = rng.below(keys.size)
+      for i, limb in ["a melody", "b"] {
+        if rng.below(3) == 0 { continue }
+        name = pitch.name(pitch.Pitch(keys[(first + i) % keys.size]), :sharp)
+        text.add("{beat} {name} {Dynamic.all[rng.below(6)].name} {limb}\n")
+      }
+    }
+  }
+
+  of(wide_bells(seed, keys), text)
+}

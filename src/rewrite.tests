@@ -1,4 +1,5 @@
 import ./advice { Kind }
+import ./performance { Performance }
 import ./pieces
 import ./plain
 import ./score_file
@@ -28,5 +29,7 @@ test "the rewritten score reads back as the written one with the suggestions tak
 
   expect read_back.bars == piece.score.bars
   expect read_back.notes == plain.revise(piece.score.notes, changes)
-  expect read_back.notes == found.revision.all_played()
+  performance = Performance { score: piece.score, changes: found.revision.changes }
+  played = List.filled_by(piece.score.notes.size, i => performance.note(i))
+  expect read_back.notes == played.filter_map(note => note)
 }

@@ -6,9 +6,9 @@
 import math
 import parallel
 import ./acoustics { Acoustics, noticeable }
-import ./kernels { Lanes, lane_count }
+import ./barlines
+import ./performance { Performance }
 import ./ringing { Ringing }
-import ./score { Bar, Score }
 import ./spectrum { Points }
 
 pub data Roughness {
@@ -30,46 +30,44 @@ pub fn Roughness.roughest_bars(self, count: Int) -> List<Size> {
   bars
 }
 
-// Enough to keep the cores busy, without holding a long piece's every barline in memory.
-const bars_at_once = 32 * lane_count
+pub fn measure(acoustics: Acoustics, performance: Performance) -> Roughness {
+  added = added_by_bar(acoustics, performance)
+  batches = barlines.batches(performance.score, List.filled_by(added.size, bar => bar))
+  pending = parallel.map(batches, batch => {
+    barlines.pending(
+      acoustics,
+      batch.bells(acoustics, performance),
+      batch.times.size,
+      (_, _, _) => {},
+    )
+  })
 
-pub fn measure(acoustics: Acoustics, score: Score) -> Roughness {
-  var ringing = Ringing(acoustics), by_bar = List<Points>(), pending = 0.0
-  for bars in score.bars.chunks(bars_at_once) {
-    // Each bar has a lane in one of these, for the levels at its end.
-    silence = List.filled(acoustics.width(), [0.0; lane_count])
-    var barlines = List.filled(bars.size.ceil_div(lane_count), silence), added = List<Points>()
-    for i, bar in bars {
-      added.push(play(edit ringing, acoustics, score, bar))
-      store_lane(edit barlines[i / lane_count], i % lane_count, ringing.flat_levels())
-    }
-
-    pending_at_ends = parallel.map(barlines, levels => kernels.sum_pairs(acoustics.weights, levels))
-    for i in 0..bars.size {
-      pending_at_end = pending_at_ends[i / lane_count][i % lane_count]
+  var by_bar = List<Points>(), ring_out = 0.0
+  for i, batch in batches {
+    for (bar, barline) in batch.bars {
+      ring_out = pending[i][barline + 1]
 
       // Rounding can leave the difference for a silent bar a hair below 0.
-      by_bar.push(max(pending + added[i] - pending_at_end, 0.0))
-      pending = pending_at_end
+      by_bar.push(max(pending[i][barline] + added[bar] - ring_out, 0.0))
     }
   }
 
-  Roughness { by_bar, ring_out: pending }
+  Roughness { by_bar, ring_out }
 }
 
-// Plays to the end of a bar, and returns what its strikes add to the pending roughness.
-fn play(edit ringing: Ringing, acoustics: Acoustics, score: Score, bar: Bar) -> Points {
-  var added = 0.0
-  for note in score.notes_between(bar.start, bar.end) {
-    ringing.move_to(acoustics, note.onset)
-    added += acoustics.cost(note.pitch, note.dynamic, ringing.clash_with(acoustics, note.pitch))
-    ringing.strike(acoustics, note)
-  }
+// What each bar's strikes add to the pending roughness.
+fn added_by_bar(acoustics: Acoustics, performance: Performance) -> List<Points> {
+  var ringing = Ringing(acoustics)
+  List.filled_by(performance.score.bars.size, bar => {
+    var added = 0.0
+    notes = performance.score.notes_in(bar)
+    for i in notes.start..notes.end {
+      note = performance.note(i) else continue
+      ringing.move_to(acoustics, note.onset)
+      added += acoustics.cost(note.pitch, note.dynamic, ringing.clash_with(acoustics, note.pitch))
+      ringing.strike(acoustics, note)
+    }
 
-  ringing.move_to(acoustics, bar.end)
-  added
-}
-
-fn store_lane(edit rows: [Lanes], lane: Int, levels: [F64]) {
-  for i, level in levels { rows[i][lane] = level }
+    added
+  })
 }

@@ -2,7 +2,7 @@ import ./pieces { Piece }
 import ./plain
 
 fn check_against_plain(piece: Piece) {
-  measured = measure(piece.acoustics, piece.score)
+  measured = measure(piece.acoustics, Performance { score: piece.score })
   tones = plain.tones(piece.instrument, piece.score.notes)
   total = plain.total(piece.instrument, piece.score.notes)
 
@@ -19,9 +19,13 @@ test "each bar's roughness is the plain sum over all pairs" (seed: u64) {
   check_against_plain(pieces.generate(seed, bar_count: 10, notes_per_bar: 5))
 }
 
+test "so it is for bells with many overtones" (seed: u64) {
+  check_against_plain(pieces.generate_wide(seed, bar_count: 5))
+}
+
 test "bells ring on from one batch of bars to the next" {
   var text = "reach hand C4 D4 stretch 2 travel 9\nbar 1 beats 1 tempo 600\n1 C4 f hand\n"
-  for bar in 2..=bars_at_once + 11 {
+  for bar in 2..=barlines.most + 75 {
     text.add("bar {bar}\n")
     if bar % 64 == 0 { text.add("1.5 D4 p hand\n") }
   }
@@ -41,7 +45,8 @@ test "a bar's roughness is the area under the roughness at each instant" {
     area += plain.sum_pairs(tones, (a, b) => plain.pair_at(a, b, (F64(step) + 0.5) / 1e3)) / 1e3
   }
 
-  expect area > 1.0 and measure(piece.acoustics, piece.score).by_bar[1].is_near(area, 1e-4)
+  expect area > 1.0
+    and measure(piece.acoustics, Performance { score: piece.score }).by_bar[1].is_near(area, 1e-4)
 }
 
 test "the roughest bars come first, ties go to the earlier, and silent bars are left out" {

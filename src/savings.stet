@@ -125,7 +125,7 @@ inline fn add_relief(
   var sum = start
   for p in span.start..span.end {
     if gap > acoustics.lives[p] { break }
-    weights = packs.scale_add(to[p], given, packs.of(k => from[p][k] * taken))
+    weights = packs.scale_add(to[p], given, packs.scale(from[p], taken))
     sum = packs.mul_add(weights, packs.fades(acoustics.groups()[p].rates, gap), sum)
   }
 

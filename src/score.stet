@@ -56,7 +56,15 @@ pub fn Bar.beat_at(self, onset: Microseconds) -> Beats {
   Beats.units(((onset - @start) * @tempo.units).ceil_div(minute)) + 1
 }
 
-pub type Score { pub readonly bars: List<Bar>, pub readonly notes: List<Note> }
+// The indexes from `start` up to, but not including, `end`.
+pub data Span { start: Size = 0, end: Size = 0 }
+
+pub type Score {
+  pub readonly bars: List<Bar>,
+  pub readonly notes: List<Note>,
+  // How many notes come before each barline.
+  counts: List<Size>,
+}
   claim is_in_time_order(@notes)
 
 pub spec fn is_in_time_order(notes: [Note]) -> Bool {
@@ -66,7 +74,18 @@ pub spec fn is_in_time_order(notes: [Note]) -> Bool {
 }
 
 pub fn Score.new(take bars: List<Bar>, take notes: List<Note>) -> Score {
-  Score { bars, notes: notes.sorted_by(note => note.onset) }
+  sorted = notes.sorted_by(note => note.onset)
+  var counts: List<Size> = [0], count: Size = 0
+  for bar in bars {
+    while count < sorted.size and sorted[count].onset < bar.end { count += 1 }
+    counts.push(count)
+  }
+
+  Score { bars, notes: sorted, counts }
+}
+
+pub inline fn Score.notes_in(self, bar: Size) -> Span {
+  Span { start: @counts[bar], end: @counts[bar + 1] }
 }
 
 pub fn Score.bar_of(self, note: Note) -> Bar {

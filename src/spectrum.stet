@@ -9,16 +9,13 @@
 import ./instrument { Instrument, Overtone }
 import ./packs { Pack }
 import ./pitch
-import ./score
+import ./score { Span }
 
 // Roughness that's added up over time. Two overtones as loud as the instrument's loudest, at their
 // roughest spacing, make about 100 points a second.
 pub type Points = F64
 
 const points_per_second = 556.0
-
-// Where a bell's groups are in the spectrum. It's empty if the instrument has no such bell.
-pub data Span { start: Size = 0, end: Size = 0 }
 
 // Eight overtones of one bell, in order of frequency. A bell's last group is filled out with silent
 // ones.
@@ -30,6 +27,8 @@ pub type Group {
   amplitudes: Pack,
   // How many times each amplitude halves in a microsecond.
   pub readonly rates: Pack,
+  // The overtone that lasts the longest, and so always has the highest level.
+  pub readonly slowest: Size,
   // Where each overtone comes in its bell's lines of the file.
   pub readonly positions: [Size; packs.size],
 }
@@ -39,7 +38,7 @@ type Outline { lowest: F64, highest: F64, slope: F64, size: F64 }
 
 pub type Spectrum {
   pub readonly groups: List<Group>,
-  // Indexed by pitch. The bells' groups are in the same order.
+  // Where each bell's groups are, indexed by pitch. It's empty if there's no such bell.
   pub readonly spans: List<Span>,
   outlines: List<Outline>,
 }
@@ -83,6 +82,7 @@ simd fn group_of(overtones: [Overtone], chosen: [Int], loudest: F64) -> Group {
     slopes: packs.of(k => 0.24 / (0.0207 * hertz[k] + 18.96)),
     amplitudes: packs.of(k => if k < chosen.size { amplitudes[k] * amplitude_scale } else { 0.0 }),
     rates: packs.of(k => halvings_in_a_decay / decays[k]),
+    slowest: decays.find_max_by(decay => decay) else panic("a pack isn't empty"),
     positions,
   }
 }

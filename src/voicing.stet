@@ -148,16 +148,6 @@ pub fn Revision.played(self, i: Size, is_taken: Bool = true) -> Note? {
   if is_taken { apply(@notes[i], @changes[i]) } else { @notes[i] }
 }
 
-// What's played if the player takes every change.
-pub fn Revision.all_played(self) -> List<Note> {
-  var played = List<Note>()
-  for i in 0..@notes.size {
-    if @played(i) is some(note) { played.push(note) }
-  }
-
-  played
-}
-
 // No choice among the changes leaves the player with two notes that they can't play, unless both
 // are just as they wrote them.
 pub proof fn any_selection_is_playable(revision: Revision, i: Size, j: Size, takes_j: Bool) {
