@@ -20,8 +20,6 @@ type Profile {
 
 pub type Acoustics {
   pub readonly spectrum: Spectrum,
-  // A row of weights for each overtone.
-  pub readonly weights: List<Points>,
   // Strikes that are further apart than this make no measurable roughness together.
   pub readonly horizon: Microseconds,
   // By group, how long after a strike it still makes more roughness than its bell's floor. None
@@ -54,13 +52,6 @@ pub fn Acoustics.new(instrument: Instrument) -> Acoustics {
     }
   })
 
-  width = spectrum.groups.size * packs.size
-  var weights = List.filled(width * width, 0.0)
-  weights.parallel_chunks(
-    width,
-    (start, edit row) => fill_weights(edit row, spectrum, start / width),
-  )
-
   var longest = 0.0
   for _, bell in instrument.bells {
     for overtone in bell.overtones { longest = max(longest, overtone.decay_seconds) }
@@ -70,14 +61,7 @@ pub fn Acoustics.new(instrument: Instrument) -> Acoustics {
   horizon = (5.0 * longest * F64(score.second)).to_int() else panic("a decay time is finite")
   lives = parallel.filled_by(pitch.count, key => lives_of(spectrum, profiles, key)).flatten()
   memory = memory_of(lives.max() else panic("an instrument has a bell"))
-  Acoustics { spectrum, weights, horizon, lives, memory, profiles }
-}
-
-simd fn fill_weights(edit row: [F64], spectrum: Spectrum, i: Size) {
-  for p, group in spectrum.groups {
-    weights = group.weights_with(spectrum.groups[i / packs.size], i % packs.size)
-    row[p * packs.size..][..packs.size].copy_from(weights)
-  }
+  Acoustics { spectrum, horizon, lives, memory, profiles }
 }
 
 // A floor is about what rounding loses from a bar of ordinary music, at most. It's lower for a
@@ -173,12 +157,6 @@ pub inline fn Acoustics.span(self, bell: Pitch) -> Span { @spectrum.spans[bell] 
 
 // Roughness of less than 2 to this power is lost in rounding, wherever `bell` is struck.
 pub inline fn Acoustics.floor(self, bell: Pitch) -> F64 { @profiles[bell].floor }
-
-pub fn Acoustics.width(self) -> Size { @spectrum.groups.size * packs.size }
-
-pub fn Acoustics.overtone_row(self, overtone: Int) -> [Points] {
-  @weights[overtone * @width()..][..@width()]
-}
 
 // What a mezzo-forte strike of `bell` will make with each overtone that's ringing at level 1. It's
 // empty if there's no such bell.

@@ -59,9 +59,9 @@ type Track {
 // A bell that can be heard in a batch.
 pub type Bell {
   pub readonly pitch: Pitch,
-  pub readonly strikes: List<Strike>,
+  strikes: List<Strike>,
   // How many of those come before each barline.
-  pub readonly struck_by: List<Size>,
+  struck_by: List<Size>,
   tracks: List<Track>,  // one for each of its groups
 }
 
@@ -74,6 +74,21 @@ pub inline fn Bell.levels(self, nth: Size, barline: Size) -> Pack {
     track.levels[track.slots[barline]]
   }
 }
+
+// No overtone of the bell is above this level on a barline.
+pub fn Bell.highest_level(self, barline: Size) -> F64 {
+  var highest = 0.0
+  for nth in 0..@tracks.size { highest = max(highest, packs.largest(@levels(nth, barline))) }
+  highest
+}
+
+// Its strikes in the bar that starts at a barline.
+pub inline fn Bell.strikes_after(self, barline: Size) -> [Strike] {
+  @strikes[@struck_by[barline]..@struck_by[barline + 1]]
+}
+
+// The note that last struck it before a barline. There has to be one.
+pub fn Bell.latest_before(self, barline: Size) -> Size { @strikes[@struck_by[barline] - 1].note }
 
 // The bells that can be heard in a batch, in order of pitch.
 pub fn Batch.bells(self, acoustics: Acoustics, performance: Performance) -> List<Bell> {

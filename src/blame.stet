@@ -1,19 +1,17 @@
 // Finds the bells that are responsible for a bar's roughness.
 //
-// This is the sum that roughness.stet makes, kept apart for each pair of overtones.
-import math
-import parallel
-import ./acoustics { Acoustics, noticeable, strength }
-import ./kernels
-import ./packs
-import ./pitch { Pitch }
-import ./ringing { Ringing }
-import ./score { Bar, Note, Score, Span }
+// This is the sum that roughness.stet makes, kept apart for each pair of bells: the drop in what's
+// pending between them, plus what the strikes of each add with the other. That last part is only
+// worked out for the pairs that a ceiling on it leaves in the running.
+import masks
+import ./acoustics { Acoustics, noticeable }
+import ./barlines { Batch, Bell, Series }
+import ./packs { Pack }
 import ./spectrum { Points }
 
 pub data Culprit {
-  // The bell's latest strike, which may be in an earlier bar.
-  note: Note,
+  // The index of the bell's latest strike, which may be in an earlier bar.
+  note: Size,
   // Which of the bell's overtones is in the clash's roughest pair.
   overtone: Size,
 }
@@ -21,145 +19,243 @@ pub data Culprit {
 // The two are the same bell if its own overtones beat.
 pub data Clash { lower: Culprit, upper: Culprit, points: Points }
 
-// Returns up to `count` clashes, worst first, for each index in `bars`.
-pub fn find(
-  acoustics: Acoustics,
-  score: Score,
-  bars: [Size],
+// Two bells, by their places among the batch's, in the bar that starts at a barline.
+type Suspect { lower: u8, upper: u8, barline: u8, points: Points }
+
+// Keeps the worst clashes in each bar of a batch, as the pairs of bells go by.
+pub type Inquiry {
+  acoustics: read Acoustics,
+  batch: read Batch,
+  bells: [Bell],
   count: Size,
-) -> Map<Size, List<Clash>> {
-  var found = Map<Size, List<Clash>>(), ringing = Ringing(acoustics)
-  var latest = Map<Pitch, Note>(), played_until = 0
-  for index in bars.sorted() {
-    bar = score.bars[index]
-    for note in score.notes_between(played_until, bar.start) {
-      ringing.move_to(acoustics, note.onset)
-      ringing.strike(acoustics, note)
-    }
-
-    for note in score.notes_between(played_until, bar.end) { latest[note.pitch] = note }
-    found[index] =
-      listen(edit ringing, acoustics, score, bar).worst_clashes(acoustics, latest, count)
-    played_until = bar.end
-  }
-
-  found
+  activities: List<Activity>,  // one for each bell
+  // By barline: the worst so far, worst first, and what it takes to join them.
+  worst: List<List<Suspect>>,
+  to_beat: Series,
 }
 
-// What's needed to work out any pair's roughness in one bar.
-type Heard {
-  opening: List<F64>,  // the levels as the bar begins
-  closing: List<F64>,
-  // By pitch: over the bell's strikes, the sum of the strike's strength times the levels that it
-  // met.
-  met: List<List<F64>>,
-}
+// By barline, the strength that a bell is struck with in the bar, and the level that none of its
+// overtones passes there.
+type Activity { struck: Series, peak: Series }
 
-fn listen(edit ringing: Ringing, acoustics: Acoustics, score: Score, bar: Bar) -> Heard {
-  ringing.move_to(acoustics, bar.start)
-  opening = ringing.flat_levels()
-  var met = List.filled(pitch.count, List.filled(acoustics.width(), 0.0))
-  for note in score.notes_between(bar.start, bar.end) {
-    // Taking the mean of before and after counts a pair within the struck bell exactly once.
-    half = strength(note.dynamic) / 2.0
-    ringing.move_to(acoustics, note.onset)
-    kernels.add_scaled(edit met[note.pitch], ringing.flat_levels(), half)
-    ringing.strike(acoustics, note)
-    kernels.add_scaled(edit met[note.pitch], ringing.flat_levels(), half)
-  }
+// Looks for up to `count` clashes in each bar.
+pub fn Inquiry.new(acoustics: Acoustics, batch: Batch, bells: [Bell], count: Size) -> Inquiry {
+  require count > 0
 
-  ringing.move_to(acoustics, bar.end)
-  Heard { opening, closing: ringing.flat_levels(), met }
-}
-
-fn Heard.worst_clashes(
-  self,
-  acoustics: Acoustics,
-  latest: Map<Pitch, Note>,
-  count: Size,
-) -> List<Clash> {
-  notes = latest.values().sorted_by(note => note.pitch)
-  rows = parallel.map(notes, note => @shares_with(acoustics, note.pitch))
-  var pairs = List<(Int, Int, Points)>()
-  for a, lower in notes {
-    for b in a..notes.size {
-      (lower_span, upper_span) =
-        (flat_span(acoustics, lower.pitch), flat_span(acoustics, notes[b].pitch))
-      both = math.sum(rows[a][upper_span.start..upper_span.end])
-        + math.sum(rows[b][lower_span.start..lower_span.end])
-      points = if a == b { both / 2.0 } else { both }
-      if points >= noticeable { pairs.push((a, b, points)) }
-    }
-  }
-
-  pairs.sort_by(pair => -pair.2)
-  pairs.first_items(count).map(((a, b, points)) => {
-    (i, j) = @roughest_overtones(acoustics, notes[a].pitch, notes[b].pitch)
-    Clash {
-      lower: Culprit { note: notes[a], overtone: i },
-      upper: Culprit { note: notes[b], overtone: j },
-      points,
-    }
-  })
-}
-
-// A pair's roughness is split into two shares, one for each of its bells. Each has what that bell's
-// strikes added, and half of the drop in what's pending. This gives `bell`'s share with each
-// overtone.
-fn Heard.shares_with(self, acoustics: Acoustics, bell: Pitch) -> List<Points> {
-  var shares = List.filled(acoustics.width(), 0.0)
-  span = flat_span(acoustics, bell)
-  for i in span.start..span.end {
-    add_shares(edit shares, acoustics.overtone_row(i), @opening, @closing, @met[bell], i)
-  }
-
-  shares
-}
-
-simd fn add_shares(
-  edit shares: [Points],
-  weights: [Points],
-  opening: [F64],
-  closing: [F64],
-  met: [F64],
-  i: Size,
-) {
-  require weights.size == shares.size, met.size == shares.size
-  require opening.size == shares.size, closing.size == shares.size, i < shares.size
-
-  for j in 0..shares.size {
-    shares[j] += weights[j] * ((opening[i] * opening[j] - closing[i] * closing[j]) * 0.5 + met[j])
+  var to_beat = [F64.infinity(); barlines.most + packs.size]
+  for (_, barline) in batch.bars { to_beat[barline] = noticeable }
+  activities = bells.map(bell => activity_of(bell, batch))
+  Inquiry {
+    acoustics,
+    batch,
+    bells,
+    count,
+    activities,
+    worst: List.filled(batch.times.size, []),
+    to_beat,
   }
 }
 
-// Where a bell's overtones are, counted singly.
-fn flat_span(acoustics: Acoustics, bell: Pitch) -> Span {
-  span = acoustics.span(bell)
-  Span { start: span.start * packs.size, end: span.end * packs.size }
+fn activity_of(bell: Bell, batch: Batch) -> Activity {
+  var activity = Activity { struck: barlines.silent, peak: barlines.silent }
+  for (_, barline) in batch.bars {
+    activity.struck[barline] = bell.strikes_after(barline).sum(strike => strike.strength)
+    activity.peak[barline] = bell.highest_level(barline) + activity.struck[barline]
+  }
+
+  activity
 }
 
-fn position(acoustics: Acoustics, overtone: Int) -> Size {
-  acoustics.groups()[overtone / packs.size].positions[overtone % packs.size]
-}
+// Weighs the next pair of bells, given what's `pending` between them. Pairs have to come in order,
+// so that a tie goes to the lower.
+pub simd fn Inquiry.consider(edit self, a: Size, b: Size, pending: Series) {
+  (lower, upper) = (@bells[a], @bells[b])
+  at_once = clash_at_once(@acoustics, lower, upper) * if a == b { 0.5 } else { 1.0 }
+  (first, second) = (@activities[a], @activities[b])
+  for at in 0..@batch.times.size by 32 {
+    in_the_running = masks.bitmask_x32(k => {
+      met = first.struck[at + k] * second.peak[at + k] + second.struck[at + k] * first.peak[at + k]
+      pending[at + k] - pending[at + k + 1] + at_once * met >= @to_beat[at + k]
+    })
 
-// Returns positions within each bell's list of overtones.
-fn Heard.roughest_overtones(
-  self,
-  acoustics: Acoustics,
-  lower: Pitch,
-  upper: Pitch,
-) -> (Size, Size) {
-  (lower_span, upper_span) = (flat_span(acoustics, lower), flat_span(acoustics, upper))
-  var worst = 0.0, found: (Size, Size) = (0, 0)
-  for i in lower_span.start..lower_span.end {
-    for j in upper_span.start..upper_span.end {
-      drop = @opening[i] * @opening[j] - @closing[i] * @closing[j]
-      points = acoustics.overtone_row(i)[j] * (drop + (@met[lower][j] + @met[upper][i]))
-      if points > worst {
-        (worst, found) = (points, (position(acoustics, i), position(acoustics, j)))
+    var bits = u64(in_the_running)
+    while bits != 0 {
+      barline = at + masks.first_set_bit(bits)
+      bits = masks.clear_first_set_bit(bits)
+      var points = pending[barline] - pending[barline + 1] + @added(lower, upper, barline)
+      if a != b { points += @added(upper, lower, barline) }
+      if points >= @to_beat[barline] {
+        @record(Suspect { lower: u8(a), upper: u8(b), barline: u8(barline), points })
       }
     }
   }
+}
 
-  found
+// What mezzo-forte strikes of two bells make together if they come at once.
+inline fn clash_at_once(acoustics: Acoustics, a: Bell, b: Bell) -> Points {
+  span = acoustics.span(b.pitch)
+  var sum = packs.zeros
+  for weights in acoustics.bell_row(a.pitch)[span.start..span.end] { sum = packs.add(sum, weights) }
+  packs.total(sum)
+}
+
+fn Inquiry.record(edit self, suspect: Suspect) {
+  edit worst = @worst[suspect.barline]
+  worst.insert(worst.count(other => other.points >= suspect.points), suspect)
+  worst.truncate(@count)
+  if worst.size == @count { @to_beat[suspect.barline] = worst[@count - 1].points }
+}
+
+// What the strikes of one bell add with another, in the bar that starts at `barline`.
+inline fn Inquiry.added(self, ringing: Bell, struck: Bell, barline: Size) -> Points {
+  if struck.strikes_after(barline).is_empty() { return 0.0 }
+  span = @acoustics.span(ringing.pitch)
+  var sum = packs.zeros
+  for nth, weights in @acoustics.bell_row(struck.pitch)[span.start..span.end] {
+    sum = packs.mul_add(weights, @met(ringing, nth, struck, barline), sum)
+  }
+
+  packs.total(sum)
+}
+
+// Over a bell's strikes in a bar, the sum of the strike's strength times the levels that it met in
+// the `nth` group of `ringing`. Of two bells that are struck at once, the lower counts as first.
+inline fn Inquiry.met(self, ringing: Bell, nth: Size, struck: Bell, barline: Size) -> Pack {
+  rates = @acoustics.groups()[@acoustics.span(ringing.pitch).start + nth].rates
+  own_strikes = ringing.strikes_after(barline)
+  var levels = ringing.levels(nth, barline), time = @batch.times[barline]
+  var met = packs.zeros, next: Size = 0
+  for strike in struck.strikes_after(barline) {
+    until = strike.onset + Int(ringing.pitch < struck.pitch)
+    while own_strikes.get(next) is some(own) and own.onset < until {
+      levels =
+        packs.mul_add(levels, packs.fades(rates, own.onset - time), [own.strength; packs.size])
+      (time, next) = (own.onset, next + 1)
+    }
+
+    // Meeting half of its own strike counts each pair within the bell exactly once.
+    itself = if ringing.pitch == struck.pitch { strike.strength / 2.0 } else { 0.0 }
+    now = packs.mul_add(levels, packs.fades(rates, strike.onset - time), [itself; packs.size])
+    met = packs.scale_add(now, strike.strength, met)
+  }
+
+  met
+}
+
+// The clashes in each of the batch's bars, worst first.
+pub fn Inquiry.clashes(self) -> List<List<Clash>> {
+  // They're taken a pair of bells at a time, so that its weights are only worked out once.
+  var places = List<(u8, Size)>()
+  for barline, worst in @worst {
+    for rank in 0..worst.size { places.push((u8(barline), rank)) }
+  }
+
+  places.sort_by_int(((barline, rank)) => {
+    Int(@worst[barline][rank].lower) * @bells.size + @worst[barline][rank].upper
+  })
+
+  unknown = Culprit { note: 0, overtone: 0 }
+  var found = @worst.map(worst => List.filled(worst.size, Clash {
+    lower: unknown,
+    upper: unknown,
+    points: 0.0,
+  }))
+
+  var tiles = List<Tile>(), pair = (u8.max_value(), u8.max_value()), heard = List<Heard>()
+  for (barline, rank) in places {
+    suspect = @worst[barline][rank]
+    (lower, upper) = (@bells[suspect.lower], @bells[suspect.upper])
+    if pair != (suspect.lower, suspect.upper) {
+      pair = (suspect.lower, suspect.upper)
+      list_tiles(@acoustics, lower, upper, edit tiles)
+    }
+
+    (i, j) = @roughest_overtones(lower, upper, barline, tiles, edit heard)
+    found[barline][rank] = Clash {
+      lower: Culprit { note: lower.latest_before(barline + 1), overtone: i },
+      upper: Culprit { note: upper.latest_before(barline + 1), overtone: j },
+      points: suspect.points,
+    }
+  }
+
+  @batch.bars.map(((_, barline)) => found[barline].take())
+}
+
+// The weights between the `lower`th group of one bell and the `upper`th of another.
+type Tile { weights: [Pack; packs.size], lower: Size, upper: Size }
+
+simd fn list_tiles(acoustics: Acoustics, lower: Bell, upper: Bell, edit tiles: List<Tile>) {
+  tiles.clear()
+  (first, second) = (acoustics.span(lower.pitch), acoustics.span(upper.pitch))
+  for p in first.start..first.end {
+    for q in max(p, second.start)..second.end {
+      if acoustics.spectrum.ceiling(p, q) < acoustics.floor(lower.pitch) { continue }
+      var weights = [packs.zeros; packs.size]
+      for j in 0..packs.size {
+        weights[j] = acoustics.groups()[p].weights_with(acoustics.groups()[q], j)
+      }
+
+      tiles.push(Tile { weights, lower: p - first.start, upper: q - second.start })
+    }
+  }
+}
+
+// What one group did in a bar, with the other bell of a pair.
+type Heard { opening: Pack, closing: Pack, met: Pack }
+
+// Returns positions within each bell's list of overtones. `heard` is scratch space.
+simd fn Inquiry.roughest_overtones(
+  self,
+  lower: Bell,
+  upper: Bell,
+  barline: Size,
+  tiles: [Tile],
+  edit heard: List<Heard>,
+) -> (Size, Size) {
+  heard.clear()
+  @listen(lower, upper, barline, edit heard)
+  lower_count = heard.size
+  @listen(upper, lower, barline, edit heard)
+
+  var worst = 0.0, worst_tile: Size = 0
+  for t, tile in tiles {
+    (a, b) = (heard[tile.lower], heard[lower_count + tile.upper])
+    var most = packs.zeros
+    for j in 0..packs.size { most = packs.larger(most, points_of(tile, a, b, j)) }
+    if packs.largest(most) > worst { (worst, worst_tile) = (packs.largest(most), t) }
+  }
+
+  tile = tiles[worst_tile]
+  var at_worst: u64 = 0
+  for j in 0..packs.size {
+    points = points_of(tile, heard[tile.lower], heard[lower_count + tile.upper], j)
+    for i in 0..packs.size {
+      at_worst |= if points[i] == worst { u64(1) << (j * packs.size + i) } else { 0 }
+    }
+  }
+
+  at = masks.first_set_bit(at_worst)
+  i = @position(lower, tile.lower, at % packs.size)
+  j = @position(upper, tile.upper, at / packs.size)
+  if lower.pitch == upper.pitch { (min(i, j), max(i, j)) } else { (i, j) }
+}
+
+inline fn Inquiry.listen(self, bell: Bell, other: Bell, barline: Size, edit heard: List<Heard>) {
+  span = @acoustics.span(bell.pitch)
+  for nth in 0..span.end - span.start {
+    (opening, closing) = (bell.levels(nth, barline), bell.levels(nth, barline + 1))
+    heard.push(Heard { opening, closing, met: @met(bell, nth, other, barline) })
+  }
+}
+
+// The roughness in a bar between each overtone of `a` and overtone `j` of `b`.
+inline fn points_of(tile: Tile, a: Heard, b: Heard, j: Int) -> Pack {
+  (opening, closing, met) = (b.opening[j], b.closing[j], b.met[j])
+  packs.of(
+    i => tile.weights[j][i] * (a.opening[i] * opening - a.closing[i] * closing + (a.met[i] + met))
+  )
+}
+
+fn Inquiry.position(self, bell: Bell, nth: Size, lane: Int) -> Size {
+  @acoustics.groups()[@acoustics.span(bell.pitch).start + nth].positions[lane]
 }

@@ -1,5 +1,7 @@
-import ./pieces
+import ./performance { Performance }
+import ./pieces { Piece }
 import ./plain { Tone }
+import ./roughness
 
 test "a bell that's still ringing from an earlier bar is named" {
   piece = pieces.of(
@@ -7,36 +9,50 @@ test "a bell that's still ringing from an earlier bar is named" {
     "reach hand C4 C6 stretch 0 travel 9\nbar 1 beats 2 tempo 60\n1 C4 f hand\nbar 2\nbar 3\n"
       + "1 C6 f hand\n2 D4 f hand",
   )
-  some([clash]) = find(piece.acoustics, piece.score, [2], 1).get(2) else panic("there's a clash")
+  [clash] = clashes_by_bar(piece, 1)[2][..] else panic("there's a clash")
 
-  expect (
-    clash.lower.note.name(),
-    piece.score.bar_of(clash.lower.note).number,
-    clash.lower.overtone,
-  ) == ("C4", 1, 1)
-  expect (
-    clash.upper.note.name(),
-    piece.score.bar_of(clash.upper.note).number,
-    clash.upper.overtone,
-  ) == ("D4", 3, 0)
+  expect describe(piece, clash.lower) == ("C4", 1, 1)
+  expect describe(piece, clash.upper) == ("D4", 3, 0)
+}
+
+fn clashes_by_bar(piece: Piece, count: Size) -> List<List<Clash>> {
+  roughness.measure(piece.acoustics, Performance { score: piece.score }, count).clashes
+}
+
+fn describe(piece: Piece, culprit: Culprit) -> (Text, Int, Int) {
+  note = piece.score.notes[culprit.note]
+  (note.name(), piece.score.bar_of(note).number, culprit.overtone)
 }
 
 fn is_between(a: Tone, b: Tone, first: Int, second: Int) -> Bool {
   (a.bell, b.bell) == (first, second) or (b.bell, a.bell) == (first, second)
 }
 
-fn is_overtone(tone: Tone, bell: Int, overtone: Int) -> Bool {
-  tone.bell == bell and tone.name == "overtone {overtone}"
+// Generated overtones are named by their positions.
+fn position(tone: Tone) -> Int {
+  tone.name?.cut(' ').1?.to_int() else panic("a generated overtone has a name")
 }
 
 test "the clashes are the plain sum's, worst first, with none left out" (seed: u64) {
-  piece = pieces.generate(seed, bar_count: 5, notes_per_bar: 5)
+  check_against_plain(pieces.generate(seed, bar_count: 5, notes_per_bar: 5))
+}
+
+test "so they are for bells with many overtones" (seed: u64) {
+  check_against_plain(pieces.generate_wide(seed, bar_count: 2))
+}
+
+test "asking for fewer clashes gives the worst of them" (seed: u64) {
+  piece = pieces.generate_wide(seed, bar_count: 12)
+  count = each(1, 3)
+  expect clashes_by_bar(piece, count)
+    == clashes_by_bar(piece, 1000).map(all => all.first_items(count).list())
+}
+
+fn check_against_plain(piece: Piece) {
+  notes = piece.score.notes[..]
   tones = plain.tones(piece.instrument, piece.score.notes)
   total = plain.total(piece.instrument, piece.score.notes)
-  found = find(piece.acoustics, piece.score, [4, 1, 2], 1000)
-  expect found.keys() == [1, 2, 4]
-
-  for index, clashes in found {
+  for index, clashes in clashes_by_bar(piece, 1000) {
     (from, until) =
       (F64(piece.score.bars[index].start) / 1e6, F64(piece.score.bars[index].end) / 1e6)
     expect clashes.map(clash => -clash.points).is_sorted()
@@ -48,20 +64,30 @@ test "the clashes are the plain sum's, worst first, with none left out" (seed: u
           if is_between(a, b, lower, upper) { plain.pair_during(a, b, from, until) } else { 0.0 }
         })
 
-        named = clashes.filter(c => (c.lower.note.pitch, c.upper.note.pitch) == (lower, upper))
+        named = clashes.filter(
+          c => (notes[c.lower.note].pitch, notes[c.upper.note].pitch) == (lower, upper)
+        )
         expect named.size == Int(expected >= 0.01)
         [clash] = named else continue
         expect plain.agree(clash.points, expected, total)
 
-        // Generated bells have up to three overtones.
-        by_overtones = List.filled_by(9, at => plain.sum_pairs(both, (a, b) => {
-          is_pair = is_overtone(a, lower, at / 3) and is_overtone(b, upper, at % 3)
-            or is_overtone(b, lower, at / 3) and is_overtone(a, upper, at % 3)
-          if is_pair { plain.pair_during(a, b, from, until) } else { 0.0 }
-        }))
+        var by_overtones = Map<(Int, Int), F64>()
+        for i, a in both {
+          for b in both[..i] {
+            if not is_between(a, b, lower, upper) { continue }
+            (first, second) = (
+              min((a.bell, position(a)), (b.bell, position(b))),
+              max((a.bell, position(a)), (b.bell, position(b))),
+            )
+            by_overtones.get_or_insert((first.1, second.1), 0.0) += plain.pair_during(
+              a, b, from, until,
+            )
+          }
+        }
 
-        worst = by_overtones[clash.lower.overtone * 3 + clash.upper.overtone]
-        expect by_overtones.all(points => points <= worst)
+        worst = by_overtones.get((clash.lower.overtone, clash.upper.overtone))
+          else panic("the bells have those overtones")
+        expect by_overtones.all((_, points) => points <= worst)
       }
     }
   }

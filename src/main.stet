@@ -4,7 +4,6 @@ import io
 import system
 import ./acoustics { Acoustics }
 import ./advice { Kind }
-import ./blame
 import ./instrument
 import ./lines { Mistake }
 import ./performance { Performance }
@@ -52,9 +51,8 @@ fn run(options: Options) {
   score = score_file.parse(score_text, instrument) catch e { fail invalid_file(options.score, e) }
 
   acoustics = Acoustics(instrument)
-  measured = roughness.measure(acoustics, Performance { score })
+  measured = roughness.measure(acoustics, Performance { score }, clashes_per_bar)
   roughest = measured.roughest_bars(options.bars)
-  clashes = blame.find(acoustics, score, roughest, clashes_per_bar)
   kinds: [Kind] = if options.only.is_empty() { Kind.all } else { options.only }
   advice = advice.advise(instrument, acoustics, score, kinds, options.changes)
   if options.out is some(out) {
@@ -65,7 +63,7 @@ fn run(options: Options) {
   sections = [
     report.summary(score, measured),
     report.chart(score, measured, revised, roughest),
-    report.culprits(instrument, score, measured, roughest, clashes),
+    report.culprits(instrument, score, measured, roughest),
     report.suggestions(score, advice, measured, revised),
   ]
 

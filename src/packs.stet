@@ -15,9 +15,7 @@ pub inline fn of(item: fn(Int) -> F64) -> Pack {
 
 pub inline fn add(a: Pack, b: Pack) -> Pack { of(k => a[k] + b[k]) }
 
-pub inline fn larger(a: Pack, b: Pack) -> Pack {
-  of(k => if a[k] > b[k] { a[k] } else { b[k] })
-}
+pub inline fn larger(a: Pack, b: Pack) -> Pack { of(k => greater(a[k], b[k])) }
 
 pub inline fn scale(a: Pack, by: F64) -> Pack { of(k => a[k] * by) }
 
@@ -31,6 +29,17 @@ pub inline fn total(pack: Pack) -> F64 {
   var half = [0.0; 4]
   for k in 0..4 { half[k] = pack[k] + pack[k + 4] }
   (half[0] + half[2]) + (half[1] + half[3])
+}
+
+pub inline fn largest(pack: Pack) -> F64 {
+  var half = [0.0; 4]
+  for k in 0..4 { half[k] = greater(pack[k], pack[k + 4]) }
+  greater(greater(half[0], half[2]), greater(half[1], half[3]))
+}
+
+// This is one instruction, where `max` has to look out for a NaN.
+inline fn greater(a: F64, b: F64) -> F64 {
+  if a > b { a } else { b }
 }
 
 // The total of each pack, which takes far fewer steps than adding them up one by one.

@@ -44,17 +44,16 @@ pub fn culprits(
   score: Score,
   measured: Roughness,
   roughest: [Size],
-  clashes: Map<Size, List<Clash>>,
 ) -> Text {
   var rows = List<List<Text>>()
   for bar in roughest {
     number = score.bars[bar].number
-    for rank, clash in clashes.get(bar) else panic("each charted bar was examined") {
+    for rank, clash in measured.clashes[bar] {
       rows.push([
         if rank == 0 { "  bar {number}" } else { "" },
         percent(clash.points, measured.by_bar[bar]),
         bells_of(score, clash, number),
-        overtones_of(instrument, clash),
+        overtones_of(instrument, score, clash),
       ])
     }
   }
@@ -66,23 +65,25 @@ pub fn culprits(
 fn percent(part: Points, whole: Points) -> Text { "{(100.0 * part / whole).to_fixed(1)}%" }
 
 fn bells_of(score: Score, clash: Clash, bar: Int) -> Text {
-  is_one_bell = clash.lower.note.pitch == clash.upper.note.pitch
+  is_one_bell = clash.lower.note == clash.upper.note
   "{bell_of(score, clash.lower, bar)} with {if is_one_bell { "itself" } else { bell_of(score, clash.upper, bar) }}"
 }
 
 fn bell_of(score: Score, culprit: Culprit, bar: Int) -> Text {
-  struck = score.bar_of(culprit.note).number
-  if struck == bar { culprit.note.name() } else { "{culprit.note.name()} (from bar {struck})" }
+  note = score.notes[culprit.note]
+  struck = score.bar_of(note).number
+  if struck == bar { note.name() } else { "{note.name()} (from bar {struck})" }
 }
 
-fn overtones_of(instrument: Instrument, clash: Clash) -> Text {
-  (lower, upper) = (overtone_of(instrument, clash.lower), overtone_of(instrument, clash.upper))
+fn overtones_of(instrument: Instrument, score: Score, clash: Clash) -> Text {
+  (lower, upper) =
+    (overtone_of(instrument, score, clash.lower), overtone_of(instrument, score, clash.upper))
   "{label(lower)} against {label(upper)}"
 }
 
-fn overtone_of(instrument: Instrument, culprit: Culprit) -> Overtone {
-  bell =
-    instrument.bells.get(culprit.note.pitch) else panic("a score's notes are on the instrument")
+fn overtone_of(instrument: Instrument, score: Score, culprit: Culprit) -> Overtone {
+  bell = instrument.bells.get(score.notes[culprit.note].pitch)
+    else panic("a score's notes are on the instrument")
   bell.overtones[culprit.overtone]
 }
 

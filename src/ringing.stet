@@ -61,9 +61,3 @@ pub simd fn Ringing.clash_with(self, acoustics: Acoustics, bell: Pitch) -> Point
 pub simd fn Ringing.add_scaled(edit self, row: [Pack], scale: F64) {
   for p, weights in row { @levels[p] = packs.scale_add(weights, scale, @levels[p]) }
 }
-
-pub fn Ringing.flat_levels(self) -> List<F64> {
-  var flat = List<F64>()
-  for pack in @levels { flat.extend(pack) }
-  flat
-}

@@ -6,14 +6,16 @@
 import math
 import parallel
 import ./acoustics { Acoustics, noticeable }
-import ./barlines
+import ./barlines { Batch, Series }
+import ./blame { Clash, Inquiry }
 import ./performance { Performance }
 import ./ringing { Ringing }
 import ./spectrum { Points }
 
 pub data Roughness {
   by_bar: List<Points>,
-  ring_out: Points,  // what's heard after the last bar
+  clashes: List<List<Clash>>,  // by bar, worst first
+  ring_out: Points,            // what's heard after the last bar
 }
 
 pub fn Roughness.total(self) -> Points { math.sum(@by_bar) + @ring_out }
@@ -30,29 +32,49 @@ pub fn Roughness.roughest_bars(self, count: Int) -> List<Size> {
   bars
 }
 
-pub fn measure(acoustics: Acoustics, performance: Performance) -> Roughness {
+// Names up to `clash_count` clashes in each bar.
+pub fn measure(acoustics: Acoustics, performance: Performance, clash_count: Size = 0) -> Roughness {
   added = added_by_bar(acoustics, performance)
   batches = barlines.batches(performance.score, List.filled_by(added.size, bar => bar))
-  pending = parallel.map(batches, batch => {
-    barlines.pending(
-      acoustics,
-      batch.bells(acoustics, performance),
-      batch.times.size,
-      (_, _, _) => {},
-    )
-  })
-
-  var by_bar = List<Points>(), ring_out = 0.0
-  for i, batch in batches {
-    for (bar, barline) in batch.bars {
-      ring_out = pending[i][barline + 1]
+  var found = parallel.map(batches, batch => examine(acoustics, performance, batch, clash_count))
+  var by_bar = List<Points>(), clashes = List<List<Clash>>(), ring_out = 0.0
+  for i, edit findings in found {
+    clashes.append(findings.clashes.take())
+    for (bar, barline) in batches[i].bars {
+      ring_out = findings.pending[barline + 1]
 
       // Rounding can leave the difference for a silent bar a hair below 0.
-      by_bar.push(max(pending[i][barline] + added[bar] - ring_out, 0.0))
+      by_bar.push(max(findings.pending[barline] + added[bar] - ring_out, 0.0))
     }
   }
 
-  Roughness { by_bar, ring_out }
+  Roughness { by_bar, clashes, ring_out }
+}
+
+type Findings { pending: Series, clashes: List<List<Clash>> }
+
+fn examine(
+  acoustics: Acoustics,
+  performance: Performance,
+  batch: Batch,
+  clash_count: Size,
+) -> Findings {
+  bells = batch.bells(acoustics, performance)
+  if clash_count == 0 {
+    return Findings {
+      pending: barlines.pending(acoustics, bells, batch.times.size, (_, _, _) => {}),
+      clashes: [],
+    }
+  }
+
+  var inquiry = Inquiry(acoustics, batch, bells, clash_count)
+  pending = barlines.pending(
+    acoustics,
+    bells,
+    batch.times.size,
+    (a, b, between) => inquiry.consider(a, b, between),
+  )
+  Findings { pending, clashes: inquiry.clashes() }
 }
 
 // What each bar's strikes add to the pending roughness.

@@ -50,7 +50,7 @@ test "a bar's roughness is the area under the roughness at each instant" {
 }
 
 test "the roughest bars come first, ties go to the earlier, and silent bars are left out" {
-  measured = Roughness { by_bar: [2.0, 0.001, 7.0, 2.0, 3.0], ring_out: 9.0 }
+  measured = Roughness { by_bar: [2.0, 0.001, 7.0, 2.0, 3.0], clashes: [], ring_out: 9.0 }
   expect measured.roughest_bars(9) == [2, 4, 0, 3]
   expect measured.roughest_bars(2) == [2, 4]
 }
