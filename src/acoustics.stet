@@ -153,6 +153,8 @@ const strengths: List<F64> = Dynamic.all.map(dynamic => 10.0.pow(dynamic.decibel
 
 pub inline fn Acoustics.groups(self) -> [Group] { @spectrum.groups }
 
+pub inline fn Acoustics.has(self, bell: Pitch) -> Bool { not @profiles[bell].row.is_empty() }
+
 pub inline fn Acoustics.span(self, bell: Pitch) -> Span { @spectrum.spans[bell] }
 
 // Roughness of less than 2 to this power is lost in rounding, wherever `bell` is struck.

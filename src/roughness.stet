@@ -11,6 +11,7 @@ import ./blame { Clash, Inquiry }
 import ./performance { Performance }
 import ./ringing { Ringing }
 import ./spectrum { Points }
+import ./sweep
 
 pub data Roughness {
   by_bar: List<Points>,
@@ -79,17 +80,10 @@ fn examine(
 
 // What each bar's strikes add to the pending roughness.
 fn added_by_bar(acoustics: Acoustics, performance: Performance) -> List<Points> {
-  var ringing = Ringing(acoustics)
-  List.filled_by(performance.score.bars.size, bar => {
-    var added = 0.0
-    notes = performance.score.notes_in(bar)
-    for i in notes.start..notes.end {
-      note = performance.note(i) else continue
-      ringing.move_to(acoustics, note.onset)
-      added += acoustics.cost(note.pitch, note.dynamic, ringing.clash_with(acoustics, note.pitch))
-      ringing.strike(acoustics, note)
-    }
-
-    added
-  })
+  parallel
+    .map(sweep.passages(performance.score), passage => {
+      var ringing = Ringing(acoustics)
+      sweep.forward(acoustics, performance, passage, edit ringing, (_, _, _) => {})
+    })
+    .flatten()
 }

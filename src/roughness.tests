@@ -33,6 +33,17 @@ test "bells ring on from one batch of bars to the next" {
   check_against_plain(pieces.of("C4 262 0 90\nC4 310 -3 40\nD4 294 0 70", text))
 }
 
+test "bars that sound alike tie exactly, in whichever passage and batch they come" {
+  var text = "reach hand C3 D6 stretch 38 travel 9\n"
+  for bar in 1..=300 {
+    text.add("bar {bar} beats 3 tempo 70\n1 C3 f hand\n2 D3 p hand\n2.5 C5 mf hand\n")
+  }
+
+  piece = pieces.of(pieces.wide_bells(each(u64(1), 2, 3), [48, 50, 72]), text)
+  by_bar = measure(piece.acoustics, Performance { score: piece.score }).by_bar
+  expect by_bar[50] > 1.0 and by_bar[50..].all(points => points == by_bar[50])
+}
+
 // The plain version integrates by a formula too, so this checks both by sampling.
 test "a bar's roughness is the area under the roughness at each instant" {
   piece = pieces.of(

@@ -6,10 +6,12 @@
 import parallel
 import ./acoustics { Acoustics, strength }
 import ./packs { Pack }
+import ./performance { Performance }
 import ./pitch { Pitch, octave }
 import ./ringing { Ringing }
-import ./score { Microseconds, Note, Score }
+import ./score { Microseconds, Note, Score, Span }
 import ./spectrum { Points }
+import ./sweep
 import ./voicing { Change }
 
 // The roughness that a mezzo-forte strike in a note's place would make with all the other notes, on
@@ -18,52 +20,57 @@ pub data Exposure { below: Points = 0.0, written: Points = 0.0, above: Points = 
 
 // One for each note. A melody note's isn't worked out, since it never changes.
 pub fn exposures(acoustics: Acoustics, score: Score) -> List<Exposure> {
-  (earlier, later) = parallel.both_complete(
-    () => to_earlier_notes(acoustics, score.notes),
-    () => to_later_notes(acoustics, score.notes),
+  parallel.map(sweep.passages(score), passage => exposures_in(acoustics, score, passage)).flatten()
+}
+
+simd fn exposures_in(acoustics: Acoustics, score: Score, passage: Span) -> List<Exposure> {
+  first = score.notes_in(passage.start).start
+  var found = List.filled(score.notes_in(passage.end - 1).end - first, Exposure {})
+  var ringing = Ringing(acoustics)
+  _ = sweep.forward(
+    acoustics,
+    Performance { score },
+    passage,
+    edit ringing,
+    (i, written, clash) => {
+      if not score.notes[i].is_melody {
+        found[i - first].add(acoustics, score.notes[i], written, clash)
+      }
+    },
   )
 
-  List.filled_by(score.notes.size, i => Exposure {
-    below: earlier[i].below + later[i].below,
-    written: earlier[i].written + later[i].written,
-    above: earlier[i].above + later[i].above,
+  sweep.backward(acoustics, score, passage, edit ringing, name_bells, (i, clash) => {
+    note = score.notes[i]
+    if not note.is_melody {
+      found[i - first].add(acoustics, note, clash(note.pitch), clash)
+    }
   })
-}
-
-fn to_earlier_notes(acoustics: Acoustics, notes: [Note]) -> List<Exposure> {
-  var found = List<Exposure>(), ringing = Ringing(acoustics)
-  for note in notes {
-    ringing.move_to(acoustics, note.onset)
-    found.push(exposure_of(note, bell => ringing.clash_with(acoustics, bell)))
-    ringing.strike(acoustics, note)
-  }
 
   found
 }
 
-// Sweeps backward. Here an overtone's number is what it would make with all the later strikes if it
-// were at level 1 now, which fades with distance from them just as its level would.
-fn to_later_notes(acoustics: Acoustics, notes: [Note]) -> List<Exposure> {
-  var found = List.filled(notes.size, Exposure {}), ahead = Ringing(acoustics)
-  for i, note in reverse notes {
-    ahead.move_to(acoustics, note.onset)
-    found[i] = exposure_of(note, bell => {
-      span = acoustics.span(bell)
-      ahead.levels[span.start..span.end].sum(pack => packs.total(pack))
-    })
-
-    ahead.add_scaled(acoustics.bell_row(note.pitch), strength(note.dynamic))
+inline fn Exposure.add(
+  edit self,
+  acoustics: Acoustics,
+  note: Note,
+  written: Points,
+  clash: fn(Pitch) -> Points,
+) {
+  @written += written
+  if Pitch.of(Int(note.pitch) - octave) is some(bell) and acoustics.has(bell) {
+    @below += clash(bell)
   }
 
-  found
+  if Pitch.of(Int(note.pitch) + octave) is some(bell) and acoustics.has(bell) {
+    @above += clash(bell)
+  }
 }
 
-fn exposure_of(note: Note, clash: fn(Pitch) -> Points) -> Exposure {
-  if note.is_melody { return Exposure {} }
-  Exposure {
-    below: if Pitch.of(Int(note.pitch) - octave) is some(bell) { clash(bell) } else { 0.0 },
-    written: clash(note.pitch),
-    above: if Pitch.of(Int(note.pitch) + octave) is some(bell) { clash(bell) } else { 0.0 },
+// Names the keys that a note's exposure is about.
+inline fn name_bells(note: Note, name: fn(Pitch)) {
+  if note.is_melody { return }
+  for step in [0, -octave, octave] {
+    if Pitch.of(Int(note.pitch) + step) is some(bell) { name(bell) }
   }
 }
 

@@ -1,5 +1,6 @@
 import ./pieces { Piece }
 import ./plain
+import ./referee { Referee }
 
 fn every_change(piece: Piece) -> List<(Int, Change)> {
   var found = List<(Int, Change)>()
@@ -48,5 +49,16 @@ test "two changes save the sum of their savings, less their overlap" (seed: u64)
         total + after + apart.abs(),
       )
     }
+  }
+}
+
+test "savings are right where passages meet, with bells of many overtones" (seed: u64) {
+  piece = pieces.generate_wide(seed, bar_count: 140)
+  found = exposures(piece.acoustics, piece.score)
+  var referee = Referee(piece.instrument, piece.acoustics.horizon)
+  for (i, change) in every_change(piece) {
+    if (piece.score.bar_of(piece.score.notes[i]).number + 1) % 64 > 2 { continue }
+    fast = saving(piece.acoustics, piece.score.notes[i], found[i], change)
+    expect plain.agree(fast, referee.saving(piece.score, i, change), 1.0 + found[i].written)
   }
 }

@@ -88,16 +88,14 @@ pub inline fn Score.notes_in(self, bar: Size) -> Span {
   Span { start: @counts[bar], end: @counts[bar + 1] }
 }
 
-pub fn Score.bar_of(self, note: Note) -> Bar {
-  @bars[@bars.partition_point(bar => bar.end <= note.onset)]
+// The index of the bar that's playing at `time`, or of the nearest one.
+pub fn Score.bar_at(self, time: Int) -> Size {
+  min(@bars.partition_point(bar => bar.end <= time), @bars.size - 1)
 }
+
+pub fn Score.bar_of(self, note: Note) -> Bar { @bars[@bar_at(note.onset)] }
 
 // The index of the first note that's struck at `time` or later.
 pub fn Score.first_note_from(self, time: Int) -> Size {
   @notes.partition_point(note => note.onset < time)
-}
-
-// The notes that are struck from `start` up to, but not including, `end`.
-pub fn Score.notes_between(self, start: Int, end: Int) -> [Note] {
-  @notes[@first_note_from(start)..@first_note_from(end)]
 }

@@ -8,7 +8,7 @@
 // An overtone's level is its amplitude over what one mezzo-forte strike gives it.
 import ./instrument { Instrument, Overtone }
 import ./packs { Pack }
-import ./pitch
+import ./pitch { Pitch }
 import ./score { Span }
 
 // Roughness that's added up over time. Two overtones as loud as the instrument's loudest, at their
@@ -40,13 +40,15 @@ pub type Spectrum {
   pub readonly groups: List<Group>,
   // Where each bell's groups are, indexed by pitch. It's empty if there's no such bell.
   pub readonly spans: List<Span>,
+  pub readonly bells: List<Pitch>,  // in order
   outlines: List<Outline>,
 }
 
 pub fn Spectrum.new(instrument: Instrument) -> Spectrum {
   loudest = instrument.loudest()
   var groups = List<Group>(), spans = List.filled(pitch.count, Span {})
-  for key in instrument.bells.keys().sorted() {
+  bells = instrument.bells.keys().sorted()
+  for key in bells {
     overtones = (instrument.bells.get(key) else panic("it's one of the keys")).overtones[..]
     start = groups.size
     for positions in overtones.sorted_indexes((a, b) => a.hertz < b.hertz).chunks(packs.size) {
@@ -57,7 +59,7 @@ pub fn Spectrum.new(instrument: Instrument) -> Spectrum {
   }
 
   outlines = groups.map(outline_of)
-  Spectrum { groups, spans, outlines }
+  Spectrum { groups, spans, bells, outlines }
 }
 
 // 60 dB is a thousandfold fall.

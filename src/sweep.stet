@@ -1,0 +1,138 @@
+// Goes through a passage of the score, strike by strike. A passage is a run of bars.
+//
+// Only the groups of overtones that are live in a bar are kept up. Which those are depends only on
+// the music around the bar, so bars that sound alike get the same sums wherever they come.
+import ./acoustics { Acoustics, memory_of, strength }
+import ./performance { Performance }
+import ./pitch { Pitch }
+import ./ringing { Ringing }
+import ./score { Bar, Note, Score, Span }
+import ./spectrum { Points }
+
+// Passages are swept side by side. Each has to look some way past its ends, so they're kept long.
+const passages_wanted = 8
+const fewest_bars = 64
+const most_bars = 512
+
+pub fn passages(score: Score) -> List<Span> {
+  count = score.bars.size
+  length = count.ceil_div(passages_wanted).clamp(fewest_bars, most_bars)
+  List.filled_by(count.ceil_div(length), i => Span {
+    start: i * length,
+    end: min((i + 1) * length, count),
+  })
+}
+
+// Returns the roughness that each bar's strikes bring. Just before each strike, `listen` gets the
+// note's index, its clash at mezzo-forte, and a way to ask for another bell's.
+pub inline fn forward(
+  acoustics: Acoustics,
+  performance: Performance,
+  passage: Span,
+  edit ringing: Ringing,
+  listen: fn(Size, Points, fn(Pitch) -> Points),
+) -> List<Points> {
+  score = performance.score
+  first = score.bar_at(score.bars[passage.start].start - acoustics.memory)
+  var liveness = Liveness(acoustics, score, passage)
+  var added = List.filled(passage.end - passage.start, 0.0)
+  for bar in first..passage.end {
+    notes = score.notes_in(bar)
+    if notes.start == notes.end { continue }
+    for i in notes.start..notes.end {
+      if performance.note(i) is some(note) { liveness.last_used[note.pitch] = note.onset }
+    }
+
+    live = liveness.list(acoustics, score.bars[bar])
+    ringing.enter(live)
+    for i in notes.start..notes.end {
+      note = performance.note(i) else continue
+      ringing.move_to(acoustics, live, note.onset)
+      if bar >= passage.start {
+        clash = ringing.clash_with(live, acoustics.bell_row(note.pitch))
+        added[bar - passage.start] += acoustics.cost(note.pitch, note.dynamic, clash)
+        listen(i, clash, bell => ringing.clash_with(live, acoustics.bell_row(bell)))
+      }
+
+      ringing.strike(acoustics.span(note.pitch), strength(note.dynamic))
+    }
+  }
+
+  added
+}
+
+// Goes from the last note to the first. For each, `listen` gets its index, and a way to ask what a
+// mezzo-forte strike of a bell would make with all the later notes. It may ask about the bells that
+// `wanted` names for that note.
+//
+// Here an overtone's number is what it would make with the later strikes if it were at level 1 now,
+// which fades with distance from them just as its level would.
+pub inline fn backward(
+  acoustics: Acoustics,
+  score: Score,
+  passage: Span,
+  edit ahead: Ringing,
+  wanted: fn(Note, fn(Pitch)),
+  listen: fn(Size, fn(Pitch) -> Points),
+) {
+  last = score.bar_at(score.bars[passage.end - 1].end + acoustics.memory)
+  var liveness = Liveness(acoustics, score, passage), lists = List<u32>(), bounds: List<Size> = [0]
+  for bar in passage.start..=last {
+    notes = score.notes_in(bar)
+    for note in score.notes[notes.start..notes.end] {
+      wanted(note, bell => { liveness.last_used[bell] = note.onset })
+    }
+
+    if notes.start < notes.end { lists.extend(liveness.list(acoustics, score.bars[bar])) }
+    bounds.push(lists.size)
+  }
+
+  ahead.silence()
+  for bar in reverse passage.start..=last {
+    notes = score.notes_in(bar)
+    if notes.start == notes.end { continue }
+    live = lists[bounds[bar - passage.start]..bounds[bar - passage.start + 1]]
+    ahead.enter(live)
+    for i in reverse notes.start..notes.end {
+      note = score.notes[i]
+      ahead.move_to(acoustics, live, note.onset)
+      if bar < passage.end { listen(i, bell => ahead.total(acoustics.span(bell))) }
+      ahead.add_row(live, acoustics.bell_row(note.pitch), strength(note.dynamic))
+    }
+  }
+}
+
+// Tells which groups are live, for one bar after another.
+type Liveness {
+  // The passage's times.
+  start: Int,
+  end: Int,
+  // By pitch, when the bell was last struck or asked about, up to the end of the bar.
+  last_used: [Int; pitch.count],
+  live: List<u32>,
+}
+
+fn Liveness.new(acoustics: Acoustics, score: Score, passage: Span) -> Liveness {
+  Liveness {
+    start: score.bars[passage.start].start,
+    end: score.bars[passage.end - 1].end,
+    last_used: [-acoustics.memory - 1; pitch.count],
+    live: List.filled(acoustics.lives.size, 0),
+  }
+}
+
+// A bar outside the passage gets only the groups whose memory reaches that far.
+fn Liveness.list(edit self, acoustics: Acoustics, bar: Bar) -> edit [u32] {
+  distance = max(@start - bar.end, bar.start - @end)
+  var count: Size = 0
+  for bell in acoustics.spectrum.bells {
+    (span, age) = (acoustics.span(bell), bar.start - @last_used[bell])
+    if age > acoustics.lives[span.start] { continue }
+    for p, life in acoustics.lives[span.start..span.end] {
+      @live[count] = u32(span.start + p)
+      count += Int((age <= life) & (distance <= memory_of(life)))
+    }
+  }
+
+  @live[..count]
+}
