@@ -153,6 +153,11 @@ const strengths: List<F64> = Dynamic.all.map(dynamic => 10.0.pow(dynamic.decibel
 
 pub inline fn Acoustics.groups(self) -> [Group] { @spectrum.groups }
 
+// In halvings a microsecond.
+pub fn Acoustics.slowest_rate(self) -> F64 {
+  @groups().map(group => group.rates[group.slowest]).min() else panic("an instrument has a bell")
+}
+
 pub inline fn Acoustics.has(self, bell: Pitch) -> Bool { not @profiles[bell].row.is_empty() }
 
 pub inline fn Acoustics.span(self, bell: Pitch) -> Span { @spectrum.spans[bell] }

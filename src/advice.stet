@@ -19,6 +19,8 @@ pub data Suggestion {
 
 pub data Advice { revision: Revision, suggestions: List<Suggestion> }
 
+const few_changes = 200
+
 // Returns up to `limit` suggestions, best first.
 pub fn advise(
   instrument: Instrument,
@@ -36,7 +38,8 @@ pub fn advise(
   tested claim every suggestion in result.suggestions { suggestion.sure_saving > 0.0 }
 
   var revision = Revision(instrument, score), suggestions = List<Suggestion>()
-  var ledger = Ledger(instrument, acoustics, score)
+  var ledger =
+    Ledger(instrument, acoustics, score, is_crowded: min(limit, score.notes.size) > few_changes)
   for Candidate { note, change, saving, .. } in candidates(acoustics, score, kinds) {
     if suggestions.size == limit { break }
     if not revision.allows(note, change) or not ledger.admit(note, change, saving) { continue }

@@ -3,7 +3,13 @@
 // That's its own saving, less its overlap with each other one. Two changes may also help each
 // other, but neither can count on the other being taken. A change is let in if it and all the
 // others are then still sure of enough.
+//
+// Most suggestions have plenty to spare. Their accounts count only the overlaps nearby, and set
+// aside the most that all those further off could come to. As an account runs low it moves to a
+// tier that looks further, then to one that counts everything, and at last to the referee. So each
+// answer is the one that counting everything would give.
 import ./acoustics { Acoustics, noticeable }
+import ./far_overlaps { Ceilings, Crowding }
 import ./instrument { Instrument }
 import ./note_set { NoteSet }
 import ./referee { Referee }
@@ -22,6 +28,8 @@ type Account {
   // Its saving, less the overlaps that have been counted.
   balance: Points,
   least: Points,
+  // The most that the overlaps that aren't counted could come to.
+  set_aside: Points,
   sure_saving: SureSaving,
   note: Size,
   change: Change,
@@ -32,11 +40,16 @@ type Account {
 // The fast sums and the referee's differ by far less than this.
 inline fn Account.doubt(self) -> Points { @least.mul_add(2e-13, 1e-11) }
 
+// An account may be unable to tell, and then both of these are false.
+inline fn Account.can_afford(self, overlap: Points) -> Bool {
+  @balance - overlap - @set_aside >= @least + @doubt()
+}
+
 inline fn Account.cannot_afford(self, overlap: Points) -> Bool {
   @balance - overlap < @least - @doubt()
 }
 
-type Tier { radius: Microseconds, members: NoteSet }
+type Tier { radius: Microseconds, members: NoteSet, beyond: Ceilings }
 
 // A newcomer's overlap with an account.
 type Debit { slot: Size, overlap: Points }
@@ -55,13 +68,37 @@ pub type Ledger {
   referee: Referee? = none,
 }
 
-pub fn Ledger.new(instrument: Instrument, acoustics: Acoustics, score: Score) -> Ledger {
+// The radii of the tiers that stop short of the horizon, in hundredths of it.
+const near_radii = [10, 17, 27, 42, 65]
+
+// With `is_crowded` false, every account counts everything, which is quicker if there are few.
+pub fn Ledger.new(
+  instrument: Instrument,
+  acoustics: Acoustics,
+  score: Score,
+  is_crowded: Bool,
+) -> Ledger {
   nobody = NoteSet(score.notes)
+  var tiers = List<Tier>()
+  if is_crowded {
+    crowding = Crowding(acoustics, score.notes)
+    for hundredths in near_radii {
+      radius = acoustics.horizon * hundredths / 100
+      tiers.push(Tier { radius, members: nobody, beyond: crowding.beyond(acoustics, radius) })
+    }
+  }
+
+  tiers.grow_by(2, Tier {
+    radius: acoustics.horizon,
+    members: nobody,
+    beyond: far_overlaps.nothing_left,
+  })
+
   Ledger {
     instrument,
     acoustics,
     score,
-    tiers: List.filled(2, Tier { radius: acoustics.horizon, members: nobody }),
+    tiers,
     changed: nobody,
     slots: List.filled(score.notes.size, 0),
   }
@@ -76,7 +113,17 @@ pub fn Ledger.admit(edit self, note: Size, change: Change, saving: Points) -> Bo
   if not saving >= least { return false }
 
   swap = Swap(@score.notes[note], change)
-  var newcomer = Account { swap, balance: saving, least, sure_saving: saving, note, change }
+  set_aside = @tiers[0].beyond.of(swap)
+  var newcomer = Account {
+    swap,
+    balance: saving,
+    least,
+    set_aside,
+    sure_saving: saving,
+    note,
+    change,
+  }
+
   if not @list_debits(edit newcomer) or not @settle(edit newcomer, 0.0) { return false }
 
   for at in 0..@debits.size {
@@ -94,7 +141,7 @@ pub fn Ledger.admit(edit self, note: Size, change: Change, saving: Points) -> Bo
 
 inline fn Account.take_off(edit self, overlap: Points) {
   @balance -= overlap
-  @sure_saving = @balance
+  @sure_saving = @balance - @set_aside
 }
 
 // Works out the newcomer's overlaps, and returns false as soon as one is plainly too much.
@@ -107,7 +154,10 @@ simd fn Ledger.list_debits(edit self, edit newcomer: Account) -> Bool {
       other = @accounts[slot]
       overlap = savings.overlap(@acoustics, newcomer.swap, other.swap)
       if overlap > 0.0 or is_refereed { @debits.push(Debit { slot, overlap }) }
-      newcomer.balance -= max(overlap, 0.0)
+      if (other.swap.onset - newcomer.swap.onset).abs() <= @tiers[0].radius {
+        newcomer.balance -= max(overlap, 0.0)
+      }
+
       not other.cannot_afford(overlap) and not newcomer.cannot_afford(0.0)
     })
 
@@ -124,8 +174,12 @@ fn Ledger.is_refereed(self, account: Account) -> Bool { account.tier == @tiers.s
 fn Ledger.settle(edit self, edit account: Account, overlap: Points) -> Bool {
   while not @is_refereed(account) {
     if account.cannot_afford(overlap) { return false }
-    if account.balance - overlap >= account.least + account.doubt() { return true }
-    @hand_to_referee(edit account)
+    if account.can_afford(overlap) { return true }
+    if account.tier + 2 < @tiers.size {
+      @widen(edit account)
+    } else {
+      @hand_to_referee(edit account)
+    }
   }
 
   account.balance >= account.least
@@ -133,6 +187,10 @@ fn Ledger.settle(edit self, edit account: Account, overlap: Points) -> Bool {
 
 fn Ledger.settle_debit(edit self, at: Size, newcomer: Account) -> Bool {
   debit = @debits[at]
+  if @accounts[debit.slot].can_afford(debit.overlap) and not @is_refereed(@accounts[debit.slot]) {
+    return true
+  }
+
   var account = @accounts[debit.slot]
   tier = account.tier
   can_afford = @settle(edit account, debit.overlap)
@@ -146,6 +204,23 @@ fn Ledger.settle_debit(edit self, at: Size, newcomer: Account) -> Bool {
   overlap = @refereed_overlap(newcomer, account)
   @debits[at].overlap = overlap
   account.balance - overlap >= account.least
+}
+
+// Moves an account up a tier, and counts the overlaps that it can now see.
+simd fn Ledger.widen(self, edit account: Account) {
+  (seen, tier) = (@tiers[account.tier].radius, @tiers[account.tier + 1])
+  _ = @changed.all_near(@score.notes, account.note, tier.radius, note => {
+    if (@score.notes[note].onset - account.swap.onset).abs() > seen {
+      account.balance -= max(
+        savings.overlap(@acoustics, account.swap, @accounts[@slots[note]].swap),
+        0.0,
+      )
+    }
+
+    true
+  })
+
+  (account.tier, account.set_aside) = (account.tier + 1, tier.beyond.of(account.swap))
 }
 
 // Works an account out afresh, with its overlaps in the order in which they arose.

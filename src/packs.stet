@@ -61,7 +61,7 @@ inline fn fold(a: Pack, b: Pack) -> Pack {
 // Nothing fades to less than this. It's far below what rounding loses, and keeps products out of
 // the subnormal range, where processors are many times slower.
 const most_halvings = 200.0
-const silence = 1e-60
+pub const silence = 1e-60
 
 // Adding this rounds a number, and leaves 2^-number's exponent in the sum's lowest bits.
 const rounder = 6_755_399_441_055_744.0 + 1023.0

@@ -5,6 +5,7 @@ import ./instrument { Instrument }
 import ./pitch
 import ./score { Dynamic, Score }
 import ./score_file
+import ./voicing { Change }
 
 pub data Piece { instrument: Instrument, acoustics: Acoustics, score: Score, score_text: Text }
 
@@ -85,4 +86,18 @@ pub fn generate_wide(seed: u64, bar_count: Int) -> Piece {
   }
 
   of(wide_bells(seed, keys), text)
+}
+
+pub fn Piece.every_change(self) -> List<(Int, Change)> {
+  var found = List<(Int, Change)>()
+  for i, note in @score.notes {
+    if note.is_melody { continue }
+    found.push((i, :omit))
+    if note.dynamic.softer is some(softer) { found.push((i, :soften(softer))) }
+    for bell, _ in @instrument.bells {
+      if (Int(bell) - note.pitch).abs() == 12 { found.push((i, :shift(bell))) }
+    }
+  }
+
+  found
 }

@@ -92,7 +92,7 @@ pub fn saving(acoustics: Acoustics, note: Note, exposure: Exposure, change: Chan
 
 // A change as the ear has it: some strength is taken from one bell, and some may be given to
 // another.
-pub type Swap { pub readonly onset: Microseconds, taken: F64, given: F64, from: Pitch, to: Pitch }
+pub data Swap { onset: Microseconds, taken: F64, given: F64, from: Pitch, to: Pitch }
 
 pub fn Swap.new(note: Note, change: Change) -> Swap {
   whole = strength(note.dynamic)
