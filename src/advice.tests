@@ -1,8 +1,9 @@
+import ./candidates { Kind }
 import ./pieces { Piece }
 import ./plain
 
 fn suggestions_for(piece: Piece, kinds: [Kind] = Kind.all, limit: Size = 99) -> List<Suggestion> {
-  advise(piece.instrument, piece.acoustics, piece.score, kinds, limit).suggestions
+  piece.advise(kinds, limit).suggestions
 }
 
 // Each bell has one overtone, so that it's plain which of them clash.

@@ -1,7 +1,5 @@
-import ./performance { Performance }
 import ./pieces { Piece }
 import ./plain { Tone }
-import ./roughness
 
 test "a bell that's still ringing from an earlier bar is named" {
   piece = pieces.of(
@@ -15,9 +13,7 @@ test "a bell that's still ringing from an earlier bar is named" {
   expect describe(piece, clash.upper) == ("D4", 3, 0)
 }
 
-fn clashes_by_bar(piece: Piece, count: Size) -> List<List<Clash>> {
-  roughness.measure(piece.acoustics, Performance { score: piece.score }, count).clashes
-}
+fn clashes_by_bar(piece: Piece, count: Size) -> List<List<Clash>> { piece.measure(count).clashes }
 
 fn describe(piece: Piece, culprit: Culprit) -> (Text, Int, Int) {
   note = piece.score.notes[culprit.note]

@@ -3,11 +3,10 @@ import ./pieces { Piece }
 
 // Offers every change that saves something, in a shuffled order.
 fn offers_for(piece: Piece, seed: u64) -> List<(Size, Change, Points)> {
-  exposures = savings.exposures(piece.acoustics, piece.score)
-  var offers = List<(Size, Change, Points)>(), rng = random.new(seed)
-  for (i, change) in piece.every_change() {
-    saving = savings.saving(piece.acoustics, piece.score.notes[i], exposures[i], change)
-    if saving > 0.1 * exposures[i].written { offers.push((i, change, saving)) }
+  var offers = List<(Size, Change, Points)>(), rng = random.new(seed), whole = 0.0
+  for (i, change, saving) in piece.savings() {
+    if change is :omit { whole = saving }
+    if saving > 0.1 * whole { offers.push((i, change, saving)) }
   }
 
   rng.shuffle(edit offers)

@@ -3,7 +3,8 @@ import cli
 import io
 import system
 import ./acoustics { Acoustics }
-import ./advice { Kind }
+import ./advice
+import ./candidates { Kind }
 import ./instrument
 import ./lines { Mistake }
 import ./performance { Performance }
@@ -51,15 +52,18 @@ fn run(options: Options) {
   score = score_file.parse(score_text, instrument) catch e { fail invalid_file(options.score, e) }
 
   acoustics = Acoustics(instrument)
-  measured = roughness.measure(acoustics, Performance { score }, clashes_per_bar)
-  roughest = measured.roughest_bars(options.bars)
   kinds: [Kind] = if options.only.is_empty() { Kind.all } else { options.only }
-  advice = advice.advise(instrument, acoustics, score, kinds, options.changes)
+  var (found, added) =
+    candidates.find(acoustics, score, kinds, advice.candidates_needed(options.changes))
+  measured = roughness.measure(acoustics, Performance { score }, added, clashes_per_bar)
+  roughest = measured.roughest_bars(options.bars)
+  advice = advice.advise(instrument, acoustics, score, edit found, options.changes)
   if options.out is some(out) {
     io.save_or_print(out.path(), add => add(rewrite.apply(score_text, advice.revision)))
   }
 
-  revised = roughness.measure(acoustics, Performance { score, changes: advice.revision.changes })
+  played = Performance { score, changes: advice.revision.changes }
+  revised = roughness.measure(acoustics, played, roughness.added_by_bar(acoustics, played), 0)
   sections = [
     report.summary(score, measured),
     report.chart(score, measured, revised, roughest),

@@ -1,10 +1,16 @@
 // Small pieces for the tests to use.
 import random
 import ./acoustics { Acoustics }
+import ./advice { Advice }
+import ./candidates { Kind }
 import ./instrument { Instrument }
+import ./performance { Performance }
 import ./pitch
+import ./roughness { Roughness }
+import ./savings
 import ./score { Dynamic, Score }
 import ./score_file
+import ./sweep
 import ./voicing { Change }
 
 pub data Piece { instrument: Instrument, acoustics: Acoustics, score: Score, score_text: Text }
@@ -100,4 +106,31 @@ pub fn Piece.every_change(self) -> List<(Int, Change)> {
   }
 
   found
+}
+
+// Each possible change, with its note's index and its saving.
+pub fn Piece.savings(self) -> List<(Int, Change, F64)> {
+  var found = List<(Int, Change, F64)>()
+  changes = @every_change()
+  for passage in sweep.passages(@score) {
+    _ = savings.each_note(@acoustics, @score, passage, (i, saving_of) => {
+      while changes.get(found.size) is some((note, change)) and note == i {
+        found.push((i, change, saving_of(change, -F64.infinity())))
+      }
+    })
+  }
+
+  expect found.size == changes.size
+  found
+}
+
+pub fn Piece.advise(self, kinds: [Kind], limit: Size) -> Advice {
+  var (found, _) = candidates.find(@acoustics, @score, kinds, advice.candidates_needed(limit))
+  advice.advise(@instrument, @acoustics, @score, edit found, limit)
+}
+
+// Measures every bar as it's written.
+pub fn Piece.measure(self, clash_count: Size = 0) -> Roughness {
+  written = Performance { score: @score }
+  roughness.measure(@acoustics, written, roughness.added_by_bar(@acoustics, written), clash_count)
 }

@@ -1,11 +1,11 @@
-import ./advice { Kind }
+import ./candidates { Kind }
 import ./pieces
 import ./plain
 
 test "the referee's savings and overlaps are the plain sum's" (seed: u64) {
   piece = pieces.generate(seed, bar_count: 3, notes_per_bar: 5)
   (instrument, notes) = (piece.instrument, piece.score.notes[..])
-  found = advice.advise(instrument, piece.acoustics, piece.score, Kind.all, 4).suggestions
+  found = piece.advise(Kind.all, 4).suggestions
   changes: List<(Int, Change)> = found.map(each => (each.note, each.change))
   total = plain.total(instrument, notes)
   savings = changes.map(one => total - plain.total(instrument, plain.revise(notes, [one])))

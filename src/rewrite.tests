@@ -1,4 +1,4 @@
-import ./advice { Kind }
+import ./candidates { Kind }
 import ./performance { Performance }
 import ./pieces
 import ./plain
@@ -23,7 +23,7 @@ test "only the changed words differ, and each change leaves a comment" {
 
 test "the rewritten score reads back as the written one with the suggestions taken" (seed: u64) {
   piece = pieces.generate(seed, bar_count: 6, notes_per_bar: 6)
-  found = advice.advise(piece.instrument, piece.acoustics, piece.score, Kind.all, 99)
+  found = piece.advise(Kind.all, 99)
   read_back = score_file.parse(apply(piece.score_text, found.revision), piece.instrument)
   changes: List<(Int, voicing.Change)> = found.suggestions.map(each => (each.note, each.change))
 

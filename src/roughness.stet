@@ -34,8 +34,12 @@ pub fn Roughness.roughest_bars(self, count: Int) -> List<Size> {
 }
 
 // Names up to `clash_count` clashes in each bar.
-pub fn measure(acoustics: Acoustics, performance: Performance, clash_count: Size = 0) -> Roughness {
-  added = added_by_bar(acoustics, performance)
+pub fn measure(
+  acoustics: Acoustics,
+  performance: Performance,
+  added: [Points],
+  clash_count: Size,
+) -> Roughness {
   batches = barlines.batches(performance.score, List.filled_by(added.size, bar => bar))
   var found = parallel.map(batches, batch => examine(acoustics, performance, batch, clash_count))
   var by_bar = List<Points>(), clashes = List<List<Clash>>(), ring_out = 0.0
@@ -79,7 +83,7 @@ fn examine(
 }
 
 // What each bar's strikes add to the pending roughness.
-fn added_by_bar(acoustics: Acoustics, performance: Performance) -> List<Points> {
+pub fn added_by_bar(acoustics: Acoustics, performance: Performance) -> List<Points> {
   parallel
     .map(sweep.passages(performance.score), passage => {
       var ringing = Ringing(acoustics)

@@ -2,7 +2,7 @@ import ./pieces { Piece }
 import ./plain
 
 fn check_against_plain(piece: Piece) {
-  measured = measure(piece.acoustics, Performance { score: piece.score })
+  measured = piece.measure()
   tones = plain.tones(piece.instrument, piece.score.notes)
   total = plain.total(piece.instrument, piece.score.notes)
 
@@ -40,7 +40,7 @@ test "bars that sound alike tie exactly, in whichever passage and batch they com
   }
 
   piece = pieces.of(pieces.wide_bells(each(u64(1), 2, 3), [48, 50, 72]), text)
-  by_bar = measure(piece.acoustics, Performance { score: piece.score }).by_bar
+  by_bar = piece.measure().by_bar
   expect by_bar[50] > 1.0 and by_bar[50..].all(points => points == by_bar[50])
 }
 
@@ -56,8 +56,7 @@ test "a bar's roughness is the area under the roughness at each instant" {
     area += plain.sum_pairs(tones, (a, b) => plain.pair_at(a, b, (F64(step) + 0.5) / 1e3)) / 1e3
   }
 
-  expect area > 1.0
-    and measure(piece.acoustics, Performance { score: piece.score }).by_bar[1].is_near(area, 1e-4)
+  expect area > 1.0 and piece.measure().by_bar[1].is_near(area, 1e-4)
 }
 
 test "the roughest bars come first, ties go to the earlier, and silent bars are left out" {

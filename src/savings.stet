@@ -3,7 +3,6 @@
 //
 // The total is a sum over pairs of strikes. So a change affects only the pairs that its note is in,
 // and a set of changes saves the sum of their savings, less the overlap of each two of them.
-import parallel
 import ./acoustics { Acoustics, strength }
 import ./packs { Pack }
 import ./performance { Performance }
@@ -14,81 +13,57 @@ import ./spectrum { Points }
 import ./sweep
 import ./voicing { Change }
 
-// The roughness that a mezzo-forte strike in a note's place would make with all the other notes, on
-// the note's own bell and on those an octave to either side.
-pub data Exposure { below: Points = 0.0, written: Points = 0.0, above: Points = 0.0 }
+// What a mezzo-forte strike in a note's place would make with the later notes: an octave down, on
+// the note's own bell, and an octave up.
+type Exposure = [Points; 3]
 
-// One for each note. A melody note's isn't worked out, since it never changes.
-pub fn exposures(acoustics: Acoustics, score: Score) -> List<Exposure> {
-  parallel.map(sweep.passages(score), passage => exposures_in(acoustics, score, passage)).flatten()
-}
-
-simd fn exposures_in(acoustics: Acoustics, score: Score, passage: Span) -> List<Exposure> {
-  first = score.notes_in(passage.start).start
-  var found = List.filled(score.notes_in(passage.end - 1).end - first, Exposure {})
+// Goes through a passage in order, and returns what each bar's strikes add to the roughness.
+//
+// `visit` gets each note's index. Unless it's a melody note, it can ask what a change would save if
+// it were the only one. That's negative if it makes things worse. It also says the least saving
+// that's of interest, and below that the answer may be too high.
+pub inline fn each_note(
+  acoustics: Acoustics,
+  score: Score,
+  passage: Span,
+  visit: fn(Size, fn(Change, Points) -> Points),
+) -> List<Points> {
+  notes = score.notes_of(passage)
+  var exposures: List<Exposure> = List.filled(notes.end - notes.start, [0.0; 3])
   var ringing = Ringing(acoustics)
-  _ = sweep.forward(
-    acoustics,
-    Performance { score },
-    passage,
-    edit ringing,
-    (i, written, clash) => {
-      if not score.notes[i].is_melody {
-        found[i - first].add(acoustics, score.notes[i], written, clash)
-      }
-    },
-  )
-
   sweep.backward(acoustics, score, passage, edit ringing, name_bells, (i, clash) => {
     note = score.notes[i]
-    if not note.is_melody {
-      found[i - first].add(acoustics, note, clash(note.pitch), clash)
-    }
+    name_bells(note, bell => { exposures[i - notes.start][side(note, bell)] = clash(bell) })
   })
 
-  found
-}
-
-inline fn Exposure.add(
-  edit self,
-  acoustics: Acoustics,
-  note: Note,
-  written: Points,
-  clash: fn(Pitch) -> Points,
-) {
-  @written += written
-  if Pitch.of(Int(note.pitch) - octave) is some(bell) and acoustics.has(bell) {
-    @below += clash(bell)
-  }
-
-  if Pitch.of(Int(note.pitch) + octave) is some(bell) and acoustics.has(bell) {
-    @above += clash(bell)
-  }
+  sweep.forward(acoustics, Performance { score }, passage, edit ringing, (i, earlier, clash) => {
+    (note, later) = (score.notes[i], exposures[i - notes.start])
+    written = earlier + later[side(note, note.pitch)]
+    before = acoustics.cost(note.pitch, note.dynamic, written)
+    visit(i, (change, least) => match change {
+      :omit => before
+      :soften(dynamic) => before - acoustics.cost(note.pitch, dynamic, written)
+      :shift(bell) => {
+        at_most = before - acoustics.cost(bell, note.dynamic, later[side(note, bell)])
+        if at_most < least {
+          at_most
+        } else {
+          before - acoustics.cost(bell, note.dynamic, clash(bell) + later[side(note, bell)])
+        }
+      }
+    })
+  })
 }
 
 // Names the keys that a note's exposure is about.
 inline fn name_bells(note: Note, name: fn(Pitch)) {
   if note.is_melody { return }
-  for step in [0, -octave, octave] {
+  for step in [-octave, 0, octave] {
     if Pitch.of(Int(note.pitch) + step) is some(bell) { name(bell) }
   }
 }
 
-// What `change` saves if it's the only one. It's negative if the change makes things worse.
-pub fn saving(acoustics: Acoustics, note: Note, exposure: Exposure, change: Change) -> Points {
-  require not note.is_melody
-
-  before = acoustics.cost(note.pitch, note.dynamic, exposure.written)
-  changed = voicing.apply(note, change) else return before
-  clash = match Int(changed.pitch) - note.pitch {
-    0 => exposure.written
-    12 => exposure.above
-    -12 => exposure.below
-    else => panic("a shift is by an octave")
-  }
-
-  before - acoustics.cost(changed.pitch, changed.dynamic, clash)
-}
+inline fn side(note: Note, bell: Pitch) -> Int { (Int(bell) - note.pitch) / octave + 1 }
 
 // A change as the ear has it: some strength is taken from one bell, and some may be given to
 // another.

@@ -6,14 +6,9 @@ test "a change saves what the plain total falls by" (seed: u64) {
   piece = pieces.generate(seed, bar_count: 4, notes_per_bar: 4)
   notes = piece.score.notes
   total = plain.total(piece.instrument, notes)
-  found = exposures(piece.acoustics, piece.score)
-  for (i, change) in piece.every_change() {
+  for (i, change, saving) in piece.savings() {
     after = plain.total(piece.instrument, plain.revise(notes, [(i, change)]))
-    expect plain.agree(
-      saving(piece.acoustics, notes[i], found[i], change),
-      total - after,
-      total + after,
-    )
+    expect plain.agree(saving, total - after, total + after)
   }
 }
 
@@ -21,12 +16,11 @@ test "two changes save the sum of their savings, less their overlap" (seed: u64)
   piece = pieces.generate(seed, bar_count: 2, notes_per_bar: 4)
   (acoustics, notes) = (piece.acoustics, piece.score.notes)
   total = plain.total(piece.instrument, notes)
-  found = exposures(acoustics, piece.score)
-  for (i, first) in piece.every_change() {
-    for (j, second) in piece.every_change() {
+  found = piece.savings()
+  for (i, first, first_saving) in found {
+    for (j, second, second_saving) in found {
       if i == j { continue }
-      apart =
-        saving(acoustics, notes[i], found[i], first) + saving(acoustics, notes[j], found[j], second)
+      apart = first_saving + second_saving
       (a, b) = (Swap(notes[i], first), Swap(notes[j], second))
       after = plain.total(piece.instrument, plain.revise(notes, [(i, first), (j, second)]))
       expect plain.agree(
@@ -40,11 +34,10 @@ test "two changes save the sum of their savings, less their overlap" (seed: u64)
 
 test "savings are right where passages meet, with bells of many overtones" (seed: u64) {
   piece = pieces.generate_wide(seed, bar_count: 140)
-  found = exposures(piece.acoustics, piece.score)
-  var referee = Referee(piece.instrument, piece.acoustics.horizon)
-  for (i, change) in piece.every_change() {
+  var referee = Referee(piece.instrument, piece.acoustics.horizon), whole = 0.0
+  for (i, change, saving) in piece.savings() {
+    if change is :omit { whole = saving }
     if (piece.score.bar_of(piece.score.notes[i]).number + 1) % 64 > 2 { continue }
-    fast = saving(piece.acoustics, piece.score.notes[i], found[i], change)
-    expect plain.agree(fast, referee.saving(piece.score, i, change), 1.0 + found[i].written)
+    expect plain.agree(saving, referee.saving(piece.score, i, change), 1.0 + whole)
   }
 }

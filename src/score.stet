@@ -88,6 +88,18 @@ pub inline fn Score.notes_in(self, bar: Size) -> Span {
   Span { start: @counts[bar], end: @counts[bar + 1] }
 }
 
+pub fn Score.notes_of(self, bars: Span) -> Span {
+  Span { start: @counts[bars.start], end: @counts[bars.end] }
+}
+
+// The notes that are struck together with the one at `index`, including it.
+pub inline fn Score.chord_of(self, index: Size) -> [Note] {
+  var start = index, end = index + 1
+  while start > 0 and @notes[start - 1].onset == @notes[index].onset { start -= 1 }
+  while end < @notes.size and @notes[end].onset == @notes[index].onset { end += 1 }
+  @notes[start..end]
+}
+
 // The index of the bar that's playing at `time`, or of the nearest one.
 pub fn Score.bar_at(self, time: Int) -> Size {
   min(@bars.partition_point(bar => bar.end <= time), @bars.size - 1)

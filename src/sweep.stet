@@ -87,7 +87,6 @@ pub inline fn backward(
     bounds.push(lists.size)
   }
 
-  ahead.silence()
   for bar in reverse passage.start..=last {
     notes = score.notes_in(bar)
     if notes.start == notes.end { continue }
@@ -100,6 +99,8 @@ pub inline fn backward(
       ahead.add_row(live, acoustics.bell_row(note.pitch), strength(note.dynamic))
     }
   }
+
+  ahead.silence()
 }
 
 // Tells which groups are live, for one bar after another.
