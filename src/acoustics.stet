@@ -16,6 +16,7 @@ type Profile {
   // What it makes among its own overtones.
   own: Points = 0.0,
   floor: F64 = 0.0,
+  slowest_rate: F64 = F64.infinity(),
 }
 
 pub type Acoustics {
@@ -27,6 +28,8 @@ pub type Acoustics {
   pub readonly lives: List<Microseconds>,
   // No strike further back than this shows even in the last bit of a level.
   pub readonly memory: Microseconds,
+  // Of any overtone, in halvings a microsecond.
+  pub readonly slowest_rate: F64,
   profiles: List<Profile>,  // indexed by pitch
 }
 
@@ -61,7 +64,8 @@ pub fn Acoustics.new(instrument: Instrument) -> Acoustics {
   horizon = (5.0 * longest * F64(score.second)).to_int() else panic("a decay time is finite")
   lives = parallel.filled_by(pitch.count, key => lives_of(spectrum, profiles, key)).flatten()
   memory = memory_of(lives.max() else panic("an instrument has a bell"))
-  Acoustics { spectrum, horizon, lives, memory, profiles }
+  slowest_rate = profiles.map(profile => profile.slowest_rate).min() else panic("there are 128")
+  Acoustics { spectrum, horizon, lives, memory, slowest_rate, profiles }
 }
 
 // A floor is about what rounding loses from a bar of ordinary music, at most. It's lower for a
@@ -88,7 +92,14 @@ fn compare_upward(spectrum: Spectrum, key: Int, edit profile: Profile) -> List<P
     compare(spectrum, span, upper, floor, edit row, edit mirrors.last_items(count))
   }
 
-  profile = Profile { row, own, floor }
+  rates = spectrum.groups[span.start..span.end].map(group => group.rates[group.slowest])
+  profile = Profile {
+    row,
+    own,
+    floor,
+    slowest_rate: rates.min() else panic("a bell has an overtone"),
+  }
+
   mirrors
 }
 
@@ -153,9 +164,9 @@ const strengths: List<F64> = Dynamic.all.map(dynamic => 10.0.pow(dynamic.decibel
 
 pub inline fn Acoustics.groups(self) -> [Group] { @spectrum.groups }
 
-// In halvings a microsecond.
-pub fn Acoustics.slowest_rate(self) -> F64 {
-  @groups().map(group => group.rates[group.slowest]).min() else panic("an instrument has a bell")
+// What a strike of `bell` makes with anything halves at least this many times a microsecond.
+pub inline fn Acoustics.least_rate(self, bell: Pitch) -> F64 {
+  @profiles[bell].slowest_rate + @slowest_rate
 }
 
 pub inline fn Acoustics.has(self, bell: Pitch) -> Bool { not @profiles[bell].row.is_empty() }

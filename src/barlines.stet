@@ -26,12 +26,21 @@ pub type Batch {
   pub readonly bars: List<(Size, Size)> = [],
 }
 
+// A few hundred bars are still spread over this many batches, to keep the cores busy.
+const batches_wanted = 4
+const fewest = 32
+
 // `bars` holds indexes into the score's, in order.
-pub fn batches(score: Score, bars: [Size]) -> List<Batch> {
+pub fn batches(acoustics: Acoustics, score: Score, bars: [Size]) -> List<Batch> {
+  shared = List.filled_by(bars.size, i => Int(bars.get(i + 1) == bars[i] + 1)).sum()
+  count = 2 * bars.size - shared
+  room = (count / max(count.ceil_div(most - 4), 1).round_up(batches_wanted) + 4).clamp(fewest, most)
   var found = List<Batch>(), batch = Batch {}
   for index in bars {
     bar = score.bars[index]
-    if batch.times.size + 2 > most { found.push(replace(edit batch, Batch {})) }
+    is_apart =
+      count <= fewest and batch.times.last() is some(last) and bar.start - last > acoustics.memory
+    if batch.times.size + 2 > room or is_apart { found.push(replace(edit batch, Batch {})) }
     if batch.times.last() != bar.start { batch.times.push(bar.start) }
     batch.bars.push((index, batch.times.size - 1))
     batch.times.push(bar.end)

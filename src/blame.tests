@@ -13,7 +13,9 @@ test "a bell that's still ringing from an earlier bar is named" {
   expect describe(piece, clash.upper) == ("D4", 3, 0)
 }
 
-fn clashes_by_bar(piece: Piece, count: Size) -> List<List<Clash>> { piece.measure(count).clashes }
+fn clashes_by_bar(piece: Piece, count: Size) -> List<List<Clash>> {
+  piece.measure(count).map(reading => reading.clashes)
+}
 
 fn describe(piece: Piece, culprit: Culprit) -> (Text, Int, Int) {
   note = piece.score.notes[culprit.note]

@@ -6,7 +6,7 @@ import ./pitch { Pitch, octave }
 import ./savings
 import ./score { Note, Score, Span }
 import ./spectrum { Points }
-import ./sweep
+import ./sweep { Added }
 import ./voicing { Change }
 
 pub type Kind = soften | shift | omit
@@ -67,7 +67,7 @@ pub fn find(
   score: Score,
   kinds: [Kind],
   room: Size,
-) -> (Candidates, List<Points>) {
+) -> (Candidates, List<Added>) {
   require room > 0
 
   var shortlists = List<Shortlist>(), melody: Size? = none
@@ -79,7 +79,7 @@ pub fn find(
     }
   }
 
-  var added = List.filled(shortlists.size, List<Points>())
+  var added = List.filled(shortlists.size, List<Added>())
   parallel.each_index(shortlists.size, i => {
     added[i] = shortlists[i].fill(acoustics, score, kinds)
   })
@@ -118,7 +118,7 @@ simd fn Shortlist.fill(
   acoustics: Acoustics,
   score: Score,
   kinds: [Kind],
-) -> List<Points> {
+) -> List<Added> {
   (@best, @cutoff) = ([], 0.0)
   var melody: [Note] = if @melody is some(i) { score.chord_of(i) } else { [] }
   var chord: [Note] = []

@@ -20,7 +20,7 @@ pub type Crowding { written: ByPitch, shifted: ByPitch }
 const notes_at_once = 16
 
 pub fn Crowding.new(acoustics: Acoustics, notes: [Note]) -> Crowding {
-  slowest = acoustics.slowest_rate()
+  slowest = acoustics.slowest_rate
   var written = [0.0; pitch.count], runs = notes.chunks(notes_at_once).list()
   pile_up(runs, slowest, false, edit written)
   runs.reverse()

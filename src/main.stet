@@ -55,19 +55,20 @@ fn run(options: Options) {
   kinds: [Kind] = if options.only.is_empty() { Kind.all } else { options.only }
   var (found, added) =
     candidates.find(acoustics, score, kinds, advice.candidates_needed(options.changes))
-  measured = roughness.measure(acoustics, Performance { score }, added, clashes_per_bar)
-  roughest = measured.roughest_bars(options.bars)
+  measured =
+    roughness.survey(acoustics, score, added, min(options.bars, score.bars.size), clashes_per_bar)
   advice = advice.advise(instrument, acoustics, score, edit found, options.changes)
   if options.out is some(out) {
     io.save_or_print(out.path(), add => add(rewrite.apply(score_text, advice.revision)))
   }
 
   played = Performance { score, changes: advice.revision.changes }
-  revised = roughness.measure(acoustics, played, roughness.added_by_bar(acoustics, played), 0)
+  left = roughness.added_after_changes(acoustics, played, added)
+  revised = roughness.revise(acoustics, played, left, measured.roughest)
   sections = [
     report.summary(score, measured),
-    report.chart(score, measured, revised, roughest),
-    report.culprits(instrument, score, measured, roughest),
+    report.chart(score, measured, revised),
+    report.culprits(instrument, score, measured),
     report.suggestions(score, advice, measured, revised),
   ]
 

@@ -6,11 +6,11 @@ import ./candidates { Kind }
 import ./instrument { Instrument }
 import ./performance { Performance }
 import ./pitch
-import ./roughness { Roughness }
+import ./roughness { Reading }
 import ./savings
 import ./score { Dynamic, Score }
 import ./score_file
-import ./sweep
+import ./sweep { Added }
 import ./voicing { Change }
 
 pub data Piece { instrument: Instrument, acoustics: Acoustics, score: Score, score_text: Text }
@@ -129,8 +129,10 @@ pub fn Piece.advise(self, kinds: [Kind], limit: Size) -> Advice {
   advice.advise(@instrument, @acoustics, @score, edit found, limit)
 }
 
+pub fn Piece.added(self) -> List<Added> { candidates.find(@acoustics, @score, [], 1).1 }
+
 // Measures every bar as it's written.
-pub fn Piece.measure(self, clash_count: Size = 0) -> Roughness {
-  written = Performance { score: @score }
-  roughness.measure(@acoustics, written, roughness.added_by_bar(@acoustics, written), clash_count)
+pub fn Piece.measure(self, clash_count: Size = 0) -> List<Reading> {
+  bars = List.filled_by(@score.bars.size, bar => Size(bar))
+  roughness.measure(@acoustics, Performance { score: @score }, @added(), bars, clash_count)
 }

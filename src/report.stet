@@ -4,7 +4,7 @@ import ./advice { Advice }
 import ./blame { Clash, Culprit }
 import ./instrument { Instrument, Overtone }
 import ./pitch
-import ./roughness { Roughness }
+import ./roughness { Revised, Roughness }
 import ./score { Note, Score }
 import ./spectrum { Points }
 import ./voicing { Change }
@@ -17,19 +17,18 @@ pub fn summary(score: Score, measured: Roughness) -> Text {
   size =
     "{score.notes.size.with_noun("note", "notes")} in {score.bars.size.with_noun("bar", "bars")}"
   ring_out = "{points(measured.ring_out)} of them after the last bar"
-  "{size}. Total roughness: {points(measured.total())} points, {ring_out}.\n"
+  "{size}. Total roughness: {points(measured.total)} points, {ring_out}.\n"
 }
 
-// `roughest` holds indexes of bars, with the roughest first.
-pub fn chart(score: Score, measured: Roughness, revised: Roughness, roughest: [Size]) -> Text {
-  worst = roughest.first() else return "No bar has any roughness to speak of.\n"
-  scale = F64(chart_width) / measured.by_bar[worst]
+pub fn chart(score: Score, measured: Roughness, revised: Revised) -> Text {
+  worst = measured.roughest.first() else return "No bar has any roughness to speak of.\n"
+  scale = F64(chart_width) / worst.points
   var rows: List<List<Text>> = [["", "written", "revised", "█ remains  ░ removed"]]
-  for bar in roughest {
-    (before, after) = (measured.by_bar[bar], revised.by_bar[bar])
+  for i, reading in measured.roughest {
+    (before, after) = (reading.points, revised.charted[i])
     (length, kept) = (cells(before * scale), cells(min(before, after) * scale))
     drawing = "█".repeat(kept) + "░".repeat(length - kept)
-    rows.push(["  bar {score.bars[bar].number}", points(before), points(after), drawing])
+    rows.push(["  bar {score.bars[reading.bar].number}", points(before), points(after), drawing])
   }
 
   "Roughest bars\n{unicode.format_table(rows, [:left, :right, :right])}"
@@ -39,19 +38,14 @@ fn cells(length: F64) -> Int {
   length.round().to_int() else panic("a bar fits on the chart")
 }
 
-pub fn culprits(
-  instrument: Instrument,
-  score: Score,
-  measured: Roughness,
-  roughest: [Size],
-) -> Text {
+pub fn culprits(instrument: Instrument, score: Score, measured: Roughness) -> Text {
   var rows = List<List<Text>>()
-  for bar in roughest {
-    number = score.bars[bar].number
-    for rank, clash in measured.clashes[bar] {
+  for reading in measured.roughest {
+    number = score.bars[reading.bar].number
+    for rank, clash in reading.clashes {
       rows.push([
         if rank == 0 { "  bar {number}" } else { "" },
-        percent(clash.points, measured.by_bar[bar]),
+        percent(clash.points, reading.points),
         bells_of(score, clash, number),
         overtones_of(instrument, score, clash),
       ])
@@ -93,7 +87,7 @@ fn label(overtone: Overtone) -> Text {
 }
 
 // Lists the suggestions in the score's order.
-pub fn suggestions(score: Score, advice: Advice, measured: Roughness, revised: Roughness) -> Text {
+pub fn suggestions(score: Score, advice: Advice, measured: Roughness, revised: Revised) -> Text {
   if advice.suggestions.is_empty() { return "No change to suggest.\n" }
 
   rows: List<List<Text>> = advice.suggestions.sorted_by(each => each.note).map(suggestion => {
@@ -109,7 +103,7 @@ pub fn suggestions(score: Score, advice: Advice, measured: Roughness, revised: R
     ]
   })
 
-  (before, after) = (measured.total(), revised.total())
+  (before, after) = (measured.total, revised.total)
   listing = unicode.format_table(rows, [:left, :left, :left, :left, :left, :right])
   """
     Suggestions

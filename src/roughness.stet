@@ -6,88 +6,196 @@
 import math
 import parallel
 import ./acoustics { Acoustics, noticeable }
-import ./barlines { Batch, Series }
+import ./barlines { Batch }
 import ./blame { Clash, Inquiry }
 import ./performance { Performance }
 import ./ringing { Ringing }
+import ./score { Score }
 import ./spectrum { Points }
-import ./sweep
+import ./sweep { Added }
+
+pub data Reading {
+  bar: Size,  // an index into the score's bars
+  points: Points,
+  pending_at_end: Points = 0.0,
+  clashes: List<Clash> = [],  // worst first
+}
 
 pub data Roughness {
-  by_bar: List<Points>,
-  clashes: List<List<Clash>>,  // by bar, worst first
-  ring_out: Points,            // what's heard after the last bar
+  total: Points,
+  ring_out: Points,  // what's heard after the last bar
+  roughest: List<Reading>,
 }
 
-pub fn Roughness.total(self) -> Points { math.sum(@by_bar) + @ring_out }
-
-// The indexes of up to `count` bars, with the roughest first.
-pub fn Roughness.roughest_bars(self, count: Int) -> List<Size> {
-  var bars = List<Size>()
-  for bar, points in @by_bar {
-    if points >= noticeable { bars.push(bar) }
+// Finds up to `count` of the roughest bars, and up to `clash_count` clashes in each.
+pub fn survey(
+  acoustics: Acoustics,
+  score: Score,
+  added: [Added],
+  count: Size,
+  clash_count: Size,
+) -> Roughness {
+  written = Performance { score }
+  var readings = if count >= score.bars.size / 4 {
+    measure(acoustics, written, added, List.filled_by(score.bars.size, bar => bar), clash_count)
+  } else {
+    measure_contenders(acoustics, score, added, count)
   }
 
-  bars.sort_by(bar => -@by_bar[bar])
-  bars.truncate(count)
-  bars
+  last = readings.first_where(reading => reading.bar == score.bars.size - 1)
+    else panic("the last bar is always measured")
+  ring_out = last.pending_at_end
+  keep_roughest(edit readings, count)
+  if count < score.bars.size / 4 {
+    readings =
+      measure(acoustics, written, added, readings.map(reading => reading.bar).sorted(), clash_count)
+    keep_roughest(edit readings, count)
+  }
+
+  Roughness { total: total(added), ring_out, roughest: readings }
 }
 
-// Names up to `clash_count` clashes in each bar.
+// Leaves up to `count` readings, with the roughest first.
+fn keep_roughest(edit readings: List<Reading>, count: Size) {
+  readings.retain(reading => reading.points >= noticeable)
+  readings.sort_by(reading => (-reading.points, reading.bar))
+  readings.truncate(count)
+}
+
+// Measures the last bar, and each one that its ceiling doesn't rule out of the roughest `count`.
+fn measure_contenders(
+  acoustics: Acoustics,
+  score: Score,
+  added: [Added],
+  count: Size,
+) -> List<Reading> {
+  require 0 < count <= score.bars.size
+
+  // The bars whose strikes add the most set a standard for the rest.
+  var likely = List.filled_by(score.bars.size, bar => Size(bar))
+  likely.sort_by_int(bar => -Int(added[bar].points.bits() >> 40))
+  likely.truncate(2 * count + 4)
+  likely.push_unique(score.bars.size - 1)
+  likely.sort()
+
+  written = Performance { score }
+  var readings = measure(acoustics, written, added, likely, 0)
+  standard =
+    max(readings.map(reading => reading.points).sorted()[readings.size - count], noticeable)
+  var ceilings = ceilings(acoustics, score, added), rest = List<Size>()
+  for bar in likely { ceilings[bar] = 0.0 }
+  for bar, ceiling in ceilings {
+    if ceiling >= standard { rest.push(bar) }
+  }
+
+  readings.append(measure(acoustics, written, added, rest, 0))
+  readings
+}
+
+// Far more than rounding could add to a bar.
+const margin = 1.000_001
+
+// For each bar, the most that could be heard in it. No pair fades more slowly than two of the
+// slowest overtones would.
+fn ceilings(acoustics: Acoustics, score: Score, added: [Added]) -> List<Points> {
+  var pending = 0.0
+  List.filled_by(added.size, index => {
+    bar = score.bars[index]
+    ceiling = (pending + added[index].points) * margin
+    halvings = 2.0 * acoustics.slowest_rate * F64(bar.end - bar.start)
+    pending = pending * (-halvings).exp2() + added[index].left_over
+    ceiling
+  })
+}
+
+// `bars` holds indexes into the score's, in order. Names up to `clash_count` clashes in each.
 pub fn measure(
   acoustics: Acoustics,
   performance: Performance,
-  added: [Points],
+  added: [Added],
+  bars: [Size],
   clash_count: Size,
-) -> Roughness {
-  batches = barlines.batches(performance.score, List.filled_by(added.size, bar => bar))
-  var found = parallel.map(batches, batch => examine(acoustics, performance, batch, clash_count))
-  var by_bar = List<Points>(), clashes = List<List<Clash>>(), ring_out = 0.0
-  for i, edit findings in found {
-    clashes.append(findings.clashes.take())
-    for (bar, barline) in batches[i].bars {
-      ring_out = findings.pending[barline + 1]
-
-      // Rounding can leave the difference for a silent bar a hair below 0.
-      by_bar.push(max(findings.pending[barline] + added[bar] - ring_out, 0.0))
-    }
+) -> List<Reading> {
+  var readings = List<Reading>()
+  batches = barlines.batches(acoustics, performance.score, bars)
+  for found in take parallel.map(
+    batches,
+    batch => read_batch(acoustics, performance, added, batch, clash_count),
+  ) {
+    readings.append(found)
   }
 
-  Roughness { by_bar, clashes, ring_out }
+  readings
 }
 
-type Findings { pending: Series, clashes: List<List<Clash>> }
-
-fn examine(
+fn read_batch(
   acoustics: Acoustics,
   performance: Performance,
+  added: [Added],
   batch: Batch,
   clash_count: Size,
-) -> Findings {
+) -> List<Reading> {
   bells = batch.bells(acoustics, performance)
-  if clash_count == 0 {
-    return Findings {
-      pending: barlines.pending(acoustics, bells, batch.times.size, (_, _, _) => {}),
-      clashes: [],
-    }
+  var inquiry = if clash_count > 0 { Inquiry(acoustics, batch, bells, clash_count) } else { none }
+  pending = barlines.pending(acoustics, bells, batch.times.size, (a, b, between) => {
+    if edit inquiry is some(open) { open.consider(a, b, between) }
+  })
+
+  // Rounding can leave the difference for a silent bar a hair below 0.
+  var readings = batch.bars.map(((bar, barline)) => Reading {
+    bar,
+    points: max(pending[barline] + added[bar].points - pending[barline + 1], 0.0),
+    pending_at_end: pending[barline + 1],
+  })
+
+  if inquiry is some(closed) {
+    for i, clashes in take closed.clashes() { readings[i].clashes = clashes }
   }
 
-  var inquiry = Inquiry(acoustics, batch, bells, clash_count)
-  pending = barlines.pending(
-    acoustics,
-    bells,
-    batch.times.size,
-    (a, b, between) => inquiry.consider(a, b, between),
-  )
-  Findings { pending, clashes: inquiry.clashes() }
+  readings
 }
 
-// What each bar's strikes add to the pending roughness.
-pub fn added_by_bar(acoustics: Acoustics, performance: Performance) -> List<Points> {
+// From the first strike until the bells are silent.
+pub fn total(added: [Added]) -> Points { math.sum(added.map(bar => bar.points)) }
+
+// What each bar's strikes add, given what they add as they're `written`. Only the passages that a
+// change can be heard in are swept again.
+pub fn added_after_changes(
+  acoustics: Acoustics,
+  performance: Performance,
+  written: [Added],
+) -> List<Added> {
+  score = performance.score
   parallel
-    .map(sweep.passages(performance.score), passage => {
+    .map(sweep.passages(score), passage => {
+      first = score.first_note_from(score.bars[passage.start].start - acoustics.memory)
+      if performance.changes[first..score.notes_of(passage).end].all(change => change is none) {
+        return written[passage.start..passage.end].list()
+      }
+
       var ringing = Ringing(acoustics)
       sweep.forward(acoustics, performance, passage, edit ringing, (_, _, _) => {})
     })
     .flatten()
+}
+
+// What's left of the roughness once the changes are taken.
+pub data Revised {
+  total: Points,
+  charted: List<Points>,  // one for each of the roughest bars
+}
+
+pub fn revise(
+  acoustics: Acoustics,
+  performance: Performance,
+  added: [Added],
+  roughest: [Reading],
+) -> Revised {
+  bars = roughest.map(reading => reading.bar).sorted()
+  var by_bar = List.filled(added.size, 0.0)
+  for reading in measure(acoustics, performance, added, bars, 0) {
+    by_bar[reading.bar] = reading.points
+  }
+
+  Revised { total: total(added), charted: roughest.map(reading => by_bar[reading.bar]) }
 }

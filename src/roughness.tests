@@ -1,17 +1,21 @@
+import ./candidates { Kind }
 import ./pieces { Piece }
 import ./plain
+import ./voicing { Change }
 
 fn check_against_plain(piece: Piece) {
   measured = piece.measure()
   tones = plain.tones(piece.instrument, piece.score.notes)
   total = plain.total(piece.instrument, piece.score.notes)
 
-  expect plain.agree(measured.total(), total, total)
-  expect measured.by_bar.size == piece.score.bars.size
+  summary = survey(piece.acoustics, piece.score, piece.added(), 1, 0)
+  expect plain.agree(summary.total, total, total)
+  expect plain.agree(measured.sum(reading => reading.points) + summary.ring_out, total, total)
+  expect measured.size == piece.score.bars.size
   for i, bar in piece.score.bars {
     (from, until) = (F64(bar.start) / 1e6, F64(bar.end) / 1e6)
     expected = plain.sum_pairs(tones, (a, b) => plain.pair_during(a, b, from, until))
-    expect plain.agree(measured.by_bar[i], expected, total)
+    expect plain.agree(measured[i].points, expected, total)
   }
 }
 
@@ -40,7 +44,7 @@ test "bars that sound alike tie exactly, in whichever passage and batch they com
   }
 
   piece = pieces.of(pieces.wide_bells(each(u64(1), 2, 3), [48, 50, 72]), text)
-  by_bar = piece.measure().by_bar
+  by_bar = piece.measure().map(reading => reading.points)
   expect by_bar[50] > 1.0 and by_bar[50..].all(points => points == by_bar[50])
 }
 
@@ -56,11 +60,52 @@ test "a bar's roughness is the area under the roughness at each instant" {
     area += plain.sum_pairs(tones, (a, b) => plain.pair_at(a, b, (F64(step) + 0.5) / 1e3)) / 1e3
   }
 
-  expect area > 1.0 and piece.measure().by_bar[1].is_near(area, 1e-4)
+  expect area > 1.0 and piece.measure()[1].points.is_near(area, 1e-4)
 }
 
 test "the roughest bars come first, ties go to the earlier, and silent bars are left out" {
-  measured = Roughness { by_bar: [2.0, 0.001, 7.0, 2.0, 3.0], clashes: [], ring_out: 9.0 }
-  expect measured.roughest_bars(9) == [2, 4, 0, 3]
-  expect measured.roughest_bars(2) == [2, 4]
+  var readings =
+    List.filled_by(5, bar => Reading { bar, points: [2.0, 0.001, 7.0, 2.0, 3.0][bar] }).reversed()
+  keep_roughest(edit readings, 9)
+  expect readings.map(reading => reading.bar) == [2, 4, 0, 3]
+  keep_roughest(edit readings, 2)
+  expect readings.map(reading => reading.bar) == [2, 4]
+}
+
+test "no bar passes its ceiling, and a few bars come out as they do among all" (
+  seed: u64,
+  is_wide: Bool,
+) {
+  piece = if is_wide {
+    pieces.generate_wide(seed, bar_count: 150)
+  } else {
+    pieces.generate(seed, bar_count: 400, notes_per_bar: 3)
+  }
+
+  var all = piece.measure(3)
+  added = piece.added()
+  for bar, ceiling in ceilings(piece.acoustics, piece.score, added) {
+    expect all[bar].points <= ceiling + 1e-11
+  }
+
+  count = 1 + Size(seed % 9)
+  keep_roughest(edit all, count)
+  expect survey(piece.acoustics, piece.score, added, count, 3).roughest == all
+}
+
+test "the revised figures are those of the revised notes" (seed: u64, limit: u8) {
+  piece = pieces.generate(seed, bar_count: 200, notes_per_bar: 3)
+  found = piece.advise(Kind.all, limit % 8)
+  changes: List<(Int, Change)> = found.suggestions.map(each => (each.note, each.change))
+  afresh = Piece {
+    ..piece,
+    score: Score(piece.score.bars, plain.revise(piece.score.notes, changes)),
+  }
+
+  played = Performance { score: piece.score, changes: found.revision.changes }
+  left = added_after_changes(piece.acoustics, played, piece.added())
+  revised = revise(piece.acoustics, played, left, piece.measure())
+
+  expect revised.total == total(afresh.added())
+  expect revised.charted == afresh.measure().map(reading => reading.points)
 }

@@ -10,7 +10,7 @@ import ./pitch { Pitch, octave }
 import ./ringing { Ringing }
 import ./score { Microseconds, Note, Score, Span }
 import ./spectrum { Points }
-import ./sweep
+import ./sweep { Added }
 import ./voicing { Change }
 
 // What a mezzo-forte strike in a note's place would make with the later notes: an octave down, on
@@ -27,7 +27,7 @@ pub inline fn each_note(
   score: Score,
   passage: Span,
   visit: fn(Size, fn(Change, Points) -> Points),
-) -> List<Points> {
+) -> List<Added> {
   notes = score.notes_of(passage)
   var exposures: List<Exposure> = List.filled(notes.end - notes.start, [0.0; 3])
   var ringing = Ringing(acoustics)

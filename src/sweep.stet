@@ -23,7 +23,14 @@ pub fn passages(score: Score) -> List<Span> {
   })
 }
 
-// Returns the roughness that each bar's strikes bring. Just before each strike, `listen` gets the
+// The roughness that a bar's strikes bring, whenever it's heard.
+pub data Added {
+  points: Points = 0.0,
+  // No more than this much of it is still pending as the bar ends.
+  left_over: Points = 0.0,
+}
+
+// Returns what each bar's strikes bring. Just before each strike, `listen` gets the
 // note's index, its clash at mezzo-forte, and a way to ask for another bell's.
 pub inline fn forward(
   acoustics: Acoustics,
@@ -31,11 +38,11 @@ pub inline fn forward(
   passage: Span,
   edit ringing: Ringing,
   listen: fn(Size, Points, fn(Pitch) -> Points),
-) -> List<Points> {
+) -> List<Added> {
   score = performance.score
   first = score.bar_at(score.bars[passage.start].start - acoustics.memory)
   var liveness = Liveness(acoustics, score, passage)
-  var added = List.filled(passage.end - passage.start, 0.0)
+  var added = List.filled(passage.end - passage.start, Added {})
   for bar in first..passage.end {
     notes = score.notes_in(bar)
     if notes.start == notes.end { continue }
@@ -50,7 +57,11 @@ pub inline fn forward(
       ringing.move_to(acoustics, live, note.onset)
       if bar >= passage.start {
         clash = ringing.clash_with(live, acoustics.bell_row(note.pitch))
-        added[bar - passage.start] += acoustics.cost(note.pitch, note.dynamic, clash)
+        cost = acoustics.cost(note.pitch, note.dynamic, clash)
+        edit own = added[bar - passage.start]
+        own.points += cost
+        own.left_over += cost
+          * at_most_left(acoustics.least_rate(note.pitch) * F64(score.bars[bar].end - note.onset))
         listen(i, clash, bell => ringing.clash_with(live, acoustics.bell_row(bell)))
       }
 
@@ -59,6 +70,11 @@ pub inline fn forward(
   }
 
   added
+}
+
+// 2^-x is at most this, since these are the first terms of 2^x.
+inline fn at_most_left(x: F64) -> F64 {
+  1.0 / x.mul_add(0.055, 0.24).mul_add(x, 0.693).mul_add(x, 1.0)
 }
 
 // Goes from the last note to the first. For each, `listen` gets its index, and a way to ask what a
