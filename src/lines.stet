@@ -6,23 +6,43 @@ pub data Mistake { line: Int?, message: Text }
 
 pub data Line { number: Int, words: List<Str> }
 
+// Where a text's first line starts, which is after any byte order mark.
+pub fn start_of(text: Str) -> Size { text.size - text.trim_prefix("\u{feff}").size }
+
 // Calls `handle` on each line that isn't blank or just a comment.
 pub fn each_line<E>(text: Str, handle: fn(Line) fails E) {
-  for index, line in text.lines() {
-    words = words_of(line)
-    if not words.is_empty() { handle(Line { number: index + 1, words }) }
+  var line = Line { number: 0, words: [] }, at = start_of(text)
+  while at < text.size {
+    at = line.advance(text, at)
+    if not line.words.is_empty() { handle(line) }
   }
 }
 
-// Only a word that begins with # starts a comment, since F#4 has one inside it.
+// Becomes the line that starts at `start`, and returns where the next one does.
+pub inline fn Line.advance(edit self, text: Str, start: Size) -> Size {
+  from text
+
+  end = start + text.bytes[start..].find_or_end('\n')
+  @number += 1
+  @words.clear()
+  add_words(edit @words, text[start..end])
+  end + 1
+}
+
 pub fn words_of(line: Str) -> List<Str> {
   var words = List<Str>()
+  add_words(edit words, line)
+  words
+}
+
+// Only a word that begins with # starts a comment, since F#4 has one inside it.
+inline fn add_words(edit words: List<Str>, line: Str) {
+  from line
+
   for word in line.words() {
-    if word.starts_with("#") { break }
+    if word[0] == '#' { break }
     words.push(word)
   }
-
-  words
 }
 
 pub fn Line.mistake(self, message: Str) -> Mistake { Mistake { line: @number, message } }

@@ -74,7 +74,12 @@ pub spec fn is_in_time_order(notes: [Note]) -> Bool {
 }
 
 pub fn Score.new(take bars: List<Bar>, take notes: List<Note>) -> Score {
-  sorted = notes.sorted_by(note => note.onset)
+  sorted = if notes.is_sorted_by(note => note.onset) {
+    notes
+  } else {
+    notes.sorted_by(note => note.onset)
+  }
+
   var counts: List<Size> = [0], count: Size = 0
   for bar in bars {
     while count < sorted.size and sorted[count].onset < bar.end { count += 1 }

@@ -1,6 +1,9 @@
 // The score's text format, which README.md describes.
+import masks
 import ./instrument { Instrument }
 import ./lines { Line, Mistake }
+import ./memo { Key, Memo }
+import ./pitch
 import ./score { Bar, Beats, Dynamic, Limb, Note, Score, Stretch, Tempo, Travel }
 
 type Reader {
@@ -9,24 +12,103 @@ type Reader {
   notes: List<Note> = [],
   // The current bar's, which later bars keep unless they give their own.
   meter: Meter? = none,
-  // The line of each strike in the current bar, by its onset and pitch.
+  bar_start: Size = 0,  // the index of the current bar's first note
+  // By pitch, the latest onset so far. A strike that's later still can't be a repeat.
+  latest: [Int; pitch.count] = [-1; pitch.count],
+  // The line of each of the current bar's first strikes, by its onset and pitch. It's only caught
+  // up when a strike may be a repeat.
   struck: Map<(Int, Int), Int> = Map(),
+  // What a note's line was read as, by its first word and by the rest of it.
+  beats: Memo<Beats> = Memo(),
+  strikes: Memo<Note> = Memo(),
 }
 
 data Meter { beats: Beats, tempo: Tempo }
 
-fn Meter.duration(self, beats: Beats) -> Int { score.duration(beats, @tempo) }
+inline fn Meter.has(self, beat: Beats) -> Bool { 1 <= beat < @beats + 1 }
+
+inline fn Meter.duration(self, beats: Beats) -> Int { score.duration(beats, @tempo) }
 
 pub fn parse(text: Str, instrument: Instrument) -> Score {
-  var reader = Reader {}
-  lines.each_line(text, line => match line.words[0] {
-    "reach" => reader.add_limb(line)
-    "bar" => reader.add_bar(line)
-    else => reader.add_note(line, instrument)
-  })
+  var reader = Reader {}, line = Line { number: 0, words: [] }, at = lines.start_of(text)
+  reader.notes.reserve_exact(text.bytes.count(byte => byte == '\n') + 1)
+  while at < text.size {
+    at = reader.add_familiar_notes(text, at, edit line.number)
+    if at == text.size { break }
+
+    start = at
+    at = line.advance(text, start)
+    match line.words.first() else continue {
+      "reach" => reader.add_limb(line)
+      "bar" => reader.add_bar(line)
+      else => {
+        (beat, note) = reader.add_note(line, instrument)
+        if halves_at(text, start) is some(halves) and halves.first_size == line.words[0].size {
+          reader.beats.put(halves.first, beat)
+          reader.strikes.put(halves.rest, note)
+        }
+      }
+    }
+  }
 
   if reader.bars.is_empty() { fail Mistake { line: none, message: "there are no bars" } }
+  reader.sort_bar()
   Score(reader.bars, reader.notes)
+}
+
+// A short line, as its first word and all that follows, including the line's end.
+type Halves { first: Key, first_size: Size, rest: Key, next_line: Size }
+
+const blanks = ascii_set(" \t")
+
+inline fn halves_at(text: [u8], line_start: Size) -> Halves? {
+  start = if text[line_start] > ' ' { line_start } else { text.skip(line_start, blanks) }
+  bytes = try text.slice(start, start + 2 * memo.longest)
+  first_size = Int(masks.bitmask_x32(k => bytes[k] <= ' ').trailing_zeros())
+  rest = bytes[first_size..][..memo.longest]
+  line_ends = masks.bitmask_x32(k => rest[k] == '\n')
+  if line_ends == 0 or first_size == memo.longest { return none }
+
+  rest_size = Int(line_ends.trailing_zeros()) + 1
+  Halves {
+    first: memo.key_of(bytes[..memo.longest], first_size),
+    first_size,
+    rest: memo.key_of(rest, rest_size),
+    next_line: start + first_size + rest_size,
+  }
+}
+
+// Adds the notes of the lines from `start` on, for as long as both halves of each have been read
+// before and it plainly has no mistake. Returns where the first other line starts.
+simd fn Reader.add_familiar_notes(
+  edit self,
+  text: [u8],
+  start: Size,
+  edit line_number: Int,
+) -> Size {
+  (some(bar), some(meter)) = (@bars.last(), @meter) else return start
+  var at = start
+  while at < text.size {
+    halves = halves_at(text, at) else break
+    beat = @beats.get(halves.first) else break
+    like = @strikes.get(halves.rest) else break
+    if not meter.has(beat) { break }
+
+    onset = bar.start + meter.duration(beat - 1)
+    if onset <= @latest[like.pitch] { break }
+    line_number += 1
+    @latest[like.pitch] = onset
+    @notes.push(Note { ..like, onset, line: line_number })
+    at = halves.next_line
+  }
+
+  at
+}
+
+// Puts the current bar's notes in time order, so that the whole score needn't be sorted.
+fn Reader.sort_bar(edit self) {
+  @notes[@bar_start..].sort_with((a, b) => a.onset < b.onset)
+  @bar_start = @notes.size
 }
 
 fn Reader.add_limb(edit self, line: Line) {
@@ -78,7 +160,8 @@ fn Reader.add_bar(edit self, line: Line) {
   start = @bars.last()?.end else 0
   @bars.push(Bar { number, start, end: start + meter.duration(meter.beats), tempo: meter.tempo })
   @meter = meter
-  @struck.clear()
+  if not @struck.is_empty() { @struck.clear() }
+  @sort_bar()
 }
 
 fn read_beats(line: Line, word: Str) -> Beats {
@@ -92,7 +175,7 @@ fn read_tempo(line: Line, word: Str) -> Tempo {
   fail line.expected("a tempo from 1 to 1000 beats a minute", word)
 }
 
-fn Reader.add_note(edit self, line: Line, instrument: Instrument) {
+fn Reader.add_note(edit self, line: Line, instrument: Instrument) -> (Beats, Note) {
   beat = Beats.read(line.words[0])
     else fail line.expected("reach, bar, or a beat with up to 4 decimal places", line.words[0])
   (name, dynamic, limb, is_melody) = match line.words {
@@ -104,7 +187,7 @@ fn Reader.add_note(edit self, line: Line, instrument: Instrument) {
   (some(bar), some(meter)) =
     (@bars.last(), @meter) else fail line.mistake("a note comes before the first bar")
 
-  if not 1 <= beat < meter.beats + 1 {
+  if not meter.has(beat) {
     fail line.mistake("bar {bar.number} has no beat {line.words[0]}")
   }
 
@@ -120,10 +203,20 @@ fn Reader.add_note(edit self, line: Line, instrument: Instrument) {
     spelling,
   }
 
-  if @struck.get((note.onset, pitch)) is some(other_line) {
+  if note.onset <= @latest[pitch] and @line_of_strike(note) is some(other_line) {
     fail line.mistake("line {other_line} already strikes {name} on this beat")
   }
 
-  @struck[(note.onset, pitch)] = line.number
+  @latest[pitch] = max(@latest[pitch], note.onset)
   @notes.push(note)
+  (beat, note)
+}
+
+// The line that already strikes a note's key at its onset, if any does.
+fn Reader.line_of_strike(edit self, note: Note) -> Int? {
+  for other in @notes[@bar_start + @struck.size..] {
+    @struck[(other.onset, other.pitch)] = other.line
+  }
+
+  @struck.get((note.onset, note.pitch))
 }

@@ -1,3 +1,5 @@
+import random
+
 const bells = "C4 262 0 9\nEb4 311 0 8\nG4 392 0 7"
 const opening = "reach hand C4 G4 stretch 5 travel 30\nbar 1 beats 3 tempo 120\n"
 
@@ -68,4 +70,59 @@ test complaint_after_opening {
   "1 C4 fff hand"                        => `3: expected pp, p, mp, mf, f or ff, but found "fff"`
   "1 C4 mf foot"                         => `3: no reach has been given for "foot"`
   "1 Eb4 mf hand\n1.0 D#4 p hand"        => "4: line 3 already strikes D#4 on this beat"
+}
+
+// Lines that mostly repeat one another's halves. A few are mistakes, or only look familiar.
+fn any_lines(seed: u64) -> List<Text> {
+  var rng = random.new(seed), found = opening.lines().map(line => copy line), bar = 1
+  beats = ["1", "1.0", "1.5", "2", "2.25", "3", "3.5", "  1.75", "\t2.5", "+2.75", "1\0", "4", "x"]
+  strikes = [
+    " C4 mf hand",
+    " C4 mf hand melody",
+    "\tEb4 p hand\r",
+    " D#4 p hand # ß",
+    " G4  ff  hand",
+    "\u{c}G4 f hand",
+    " G4 f hand\0",
+    " D4 f hand",
+    " C4 f foot",
+    "",
+  ]
+
+  for _ in 0..rng.below(120) {
+    is_odd = rng.below(60) == 0
+    if rng.below(3) == 0 {
+      bar += 1
+      found.push("bar {bar} beats {if is_odd { 2 } else { 3 }} tempo {60 + rng.below(2)}")
+    } else if rng.below(9) == 0 {
+      found.push(["", " ", "# 1 C4 mf hand"][rng.below(3)])
+    } else {
+      (beat_count, strike_count) = if is_odd { (beats.size, strikes.size) } else { (10, 6) }
+      found.push("{beats[rng.below(beat_count)]}{strikes[rng.below(strike_count)]}")
+    }
+  }
+
+  found
+}
+
+fn outcome(text: Str) -> (Text, List<Note>) {
+  score = parse(text, instrument.parse(bells)) catch e {
+    return ("{e.line else 0}: {e.message}", [])
+  }
+
+  ("", score.notes)
+}
+
+// A line with a long comment is never remembered.
+test "a familiar line is read just as an unfamiliar one is" (seed: u64) {
+  rows = any_lines(seed)
+  expect outcome("\u{feff}" + rows.join("\n")) == outcome(rows.join(" #{"-".repeat(40)}\n"))
+}
+
+test "a repeated strike is found among notes in any order" {
+  notes = "3 C4 p hand\n1 C4 p hand\n2 G4 p hand\n2 C4 p hand\n"
+  padding = "\n".repeat(70)
+  expect complaint_after_opening("{notes}bar 2\n{notes}{padding}") == "none"
+  expect complaint_after_opening("{notes}bar 2\n{notes}2 G4 p hand{padding}")
+    == "12: line 10 already strikes G4 on this beat"
 }
