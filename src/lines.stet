@@ -29,12 +29,6 @@ pub inline fn Line.advance(edit self, text: Str, start: Size) -> Size {
   end + 1
 }
 
-pub fn words_of(line: Str) -> List<Str> {
-  var words = List<Str>()
-  add_words(edit words, line)
-  words
-}
-
 // Only a word that begins with # starts a comment, since F#4 has one inside it.
 inline fn add_words(edit words: List<Str>, line: Str) {
   from line
@@ -54,9 +48,4 @@ pub fn Line.expected(self, wanted: Str, word: Str) -> Mistake {
 
 pub fn Line.pitch(self, word: Str) -> (Pitch, Spelling) {
   pitch.parse(word) else fail @expected("a note from C0 to G9, such as F#4 or Bb3", word)
-}
-
-test words_of {
-  "  F#4\t1 #loud  x" => ["F#4", "1"]
-  "# a comment"       => []
 }

@@ -69,10 +69,15 @@ fn run(options: Options) {
     report.summary(score, measured),
     report.chart(score, measured, revised),
     report.culprits(instrument, score, measured),
-    report.suggestions(score, advice, measured, revised),
+    report.suggestions(score, advice),
+    report.outcome(advice, measured, revised),
   ]
 
-  io.write_stdout(sections.filter(section => not section.is_empty()).join("\n"))
+  for i, section in sections {
+    if section.is_empty() { continue }
+    if i > 0 { io.write_stdout("\n") }
+    io.write_stdout(section)
+  }
 }
 
 fn main() -> u8 {

@@ -38,9 +38,15 @@ pub fn parse(word: Str) -> (Pitch, Spelling)? {
   (pitch, if accidental < 0 { :flat } else { :sharp })
 }
 
-pub fn name(pitch: Pitch, spelling: Spelling) -> Text {
-  names = if spelling is :flat { flat_names } else { sharp_names }
-  "{names[pitch % octave]}{Int(pitch) / octave - 1}"
+fn all_names(names: [Str]) -> List<Text> {
+  List.filled_by(count, key => "{names[key % octave]}{key / octave - 1}")
+}
+
+const names_with_sharps = all_names(sharp_names)
+const names_with_flats = all_names(flat_names)
+
+pub fn name(pitch: Pitch, spelling: Spelling) -> Str {
+  if spelling is :flat { names_with_flats[pitch] } else { names_with_sharps[pitch] }
 }
 
 test parse {

@@ -1,7 +1,7 @@
-// The text that the command prints.
-import unicode
+// The text that the command prints, a section at a time.
 import ./advice { Advice }
-import ./blame { Clash, Culprit }
+import ./blame { Culprit }
+import ./columns { Columns }
 import ./instrument { Instrument, Overtone }
 import ./pitch
 import ./roughness { Revised, Roughness }
@@ -9,118 +9,152 @@ import ./score { Note, Score }
 import ./spectrum { Points }
 import ./voicing { Change }
 
+pub type Section = List<u8>
+
 const chart_width = 40
+
+// Every drawing is a part of this.
+const cell_bytes = "█".size
+const longest_drawing: Text = "█".repeat(chart_width) + "░".repeat(chart_width)
 
 fn points(amount: Points) -> Text { amount.to_fixed(2) }
 
-pub fn summary(score: Score, measured: Roughness) -> Text {
+fn percent(part: Points, whole: Points) -> Text { (100.0 * part / whole).to_fixed(1) }
+
+pub fn summary(score: Score, measured: Roughness) -> Section {
   size =
     "{score.notes.size.with_noun("note", "notes")} in {score.bars.size.with_noun("bar", "bars")}"
   ring_out = "{points(measured.ring_out)} of them after the last bar"
-  "{size}. Total roughness: {points(measured.total)} points, {ring_out}.\n"
+  "{size}. Total roughness: {points(measured.total)} points, {ring_out}.\n".into_bytes()
 }
 
-pub fn chart(score: Score, measured: Roughness, revised: Revised) -> Text {
-  worst = measured.roughest.first() else return "No bar has any roughness to speak of.\n"
+pub fn chart(score: Score, measured: Roughness, revised: Revised) -> Section {
+  worst = measured.roughest.first() else return copy "No bar has any roughness to speak of.\n".bytes
   scale = F64(chart_width) / worst.points
-  var rows: List<List<Text>> = [["", "written", "revised", "█ remains  ░ removed"]]
+  var rows = Columns([:left, :right, :right])
+  for title in ["", "written", "revised"] { rows.add_cell(title) }
+  rows.text.add("█ remains  ░ removed")
+  rows.end_row()
   for i, reading in measured.roughest {
     (before, after) = (reading.points, revised.charted[i])
     (length, kept) = (cells(before * scale), cells(min(before, after) * scale))
-    drawing = "█".repeat(kept) + "░".repeat(length - kept)
-    rows.push(["  bar {score.bars[reading.bar].number}", points(before), points(after), drawing])
+    rows.text.add("  bar {score.bars[reading.bar].number}")
+    rows.end_cell()
+    rows.add_cell(points(before))
+    rows.add_cell(points(after))
+    rows.text.add(longest_drawing[(chart_width - kept) * cell_bytes..][..length * cell_bytes])
+    rows.end_row()
   }
 
-  "Roughest bars\n{unicode.format_table(rows, [:left, :right, :right])}"
+  rows.lay_out("Roughest bars\n")
 }
 
 fn cells(length: F64) -> Int {
   length.round().to_int() else panic("a bar fits on the chart")
 }
 
-pub fn culprits(instrument: Instrument, score: Score, measured: Roughness) -> Text {
-  var rows = List<List<Text>>()
+pub fn culprits(instrument: Instrument, score: Score, measured: Roughness) -> Section {
+  var rows = Columns([:left, :right, :left]), labels = List.filled(pitch.count, List<Text>())
   for reading in measured.roughest {
-    number = score.bars[reading.bar].number
+    bar = score.bars[reading.bar]
     for rank, clash in reading.clashes {
-      rows.push([
-        if rank == 0 { "  bar {number}" } else { "" },
-        percent(clash.points, reading.points),
-        bells_of(score, clash, number),
-        overtones_of(instrument, score, clash),
-      ])
+      if rank == 0 { rows.text.add("  bar {bar.number}") }
+      rows.end_cell()
+      rows.text.add("{percent(clash.points, reading.points)}%")
+      rows.end_cell()
+      add_bell(edit rows.text, score, clash.lower, reading.bar)
+      rows.text.add(" with ")
+      if clash.upper.note == clash.lower.note {
+        rows.text.add("itself")
+      } else {
+        add_bell(edit rows.text, score, clash.upper, reading.bar)
+      }
+
+      rows.end_cell()
+      add_overtone(edit rows.text, edit labels, instrument, score, clash.lower)
+      rows.text.add(" against ")
+      add_overtone(edit rows.text, edit labels, instrument, score, clash.upper)
+      rows.end_row()
     }
   }
 
-  if rows.is_empty() { return "" }
-  "Bells responsible\n{unicode.format_table(rows, [:left, :right])}"
+  if rows.text.is_empty() { [] } else { rows.lay_out("Bells responsible\n") }
 }
 
-fn percent(part: Points, whole: Points) -> Text { "{(100.0 * part / whole).to_fixed(1)}%" }
-
-fn bells_of(score: Score, clash: Clash, bar: Int) -> Text {
-  is_one_bell = clash.lower.note == clash.upper.note
-  "{bell_of(score, clash.lower, bar)} with {if is_one_bell { "itself" } else { bell_of(score, clash.upper, bar) }}"
-}
-
-fn bell_of(score: Score, culprit: Culprit, bar: Int) -> Text {
+fn add_bell(edit text: Text, score: Score, culprit: Culprit, bar: Size) {
   note = score.notes[culprit.note]
-  struck = score.bar_of(note).number
-  if struck == bar { note.name() } else { "{note.name()} (from bar {struck})" }
+  text.add(note.name())
+  if note.onset < score.bars[bar].start { text.add(" (from bar {score.bar_of(note).number})") }
 }
 
-fn overtones_of(instrument: Instrument, score: Score, clash: Clash) -> Text {
-  (lower, upper) =
-    (overtone_of(instrument, score, clash.lower), overtone_of(instrument, score, clash.upper))
-  "{label(lower)} against {label(upper)}"
-}
+// `labels` keeps those that have been made, by pitch and overtone.
+fn add_overtone(
+  edit text: Text,
+  edit labels: [List<Text>],
+  instrument: Instrument,
+  score: Score,
+  culprit: Culprit,
+) {
+  key = score.notes[culprit.note].pitch
+  labels[key].grow_to(culprit.overtone + 1, "")
+  edit known = labels[key][culprit.overtone]
+  if known.is_empty() {
+    bell = instrument.bells.get(key) else panic("a score's notes are on the instrument")
+    known = label(bell.overtones[culprit.overtone])
+  }
 
-fn overtone_of(instrument: Instrument, score: Score, culprit: Culprit) -> Overtone {
-  bell = instrument.bells.get(score.notes[culprit.note].pitch)
-    else panic("a score's notes are on the instrument")
-  bell.overtones[culprit.overtone]
+  text.add(known)
 }
 
 fn label(overtone: Overtone) -> Text {
   frequency = "{overtone.hertz.to_fixed(0)} Hz"
-  if overtone.name is some(name) { "{name} {frequency}" } else { frequency }
+  if overtone.name is some(name) { columns.safe("{name} {frequency}") } else { frequency }
 }
 
 // Lists the suggestions in the score's order.
-pub fn suggestions(score: Score, advice: Advice, measured: Roughness, revised: Revised) -> Text {
-  if advice.suggestions.is_empty() { return "No change to suggest.\n" }
+pub fn suggestions(score: Score, advice: Advice) -> Section {
+  if advice.suggestions.is_empty() { return copy "No change to suggest.\n".bytes }
 
-  rows: List<List<Text>> = advice.suggestions.sorted_by(each => each.note).map(suggestion => {
-    note = advice.revision.notes[suggestion.note]
-    bar = score.bar_of(note)
-    [
-      "  bar {bar.number}",
-      "beat {bar.beat_at(note.onset).text().without_trailing_zeros()}",
-      "line {note.line}",
-      instruction(note, suggestion.change),
-      "saves",
-      points(suggestion.saving),
-    ]
-  })
+  var in_order = copy advice.suggestions, bar = 0
+  in_order.sort_by_int(suggestion => suggestion.note)
+  var rows = Columns([:left, :left, :left, :left, :left, :right])
+  for suggestion in in_order {
+    note = score.notes[suggestion.note]
+    while score.bars[bar].end <= note.onset { bar += 1 }
+    rows.text.add("  bar {score.bars[bar].number}")
+    rows.end_cell()
+    rows.text.add("beat {score.bars[bar].beat_at(note.onset).text().without_trailing_zeros()}")
+    rows.end_cell()
+    rows.text.add("line {note.line}")
+    rows.end_cell()
+    add_instruction(edit rows.text, note, suggestion.change)
+    rows.end_cell()
+    rows.add_cell("saves")
+    rows.add_cell(points(suggestion.saving))
+    rows.end_row()
+  }
 
-  (before, after) = (measured.total, revised.total)
-  listing = unicode.format_table(rows, [:left, :left, :left, :left, :left, :right])
-  """
-    Suggestions
-    {listing}
-    With all of them, the total is {points(after)} points, which is {percent(before - after, before)} less.
-    Take any that you like: each keeps at least half of its saving, whichever others you take.
-
-    """
+  rows.lay_out("Suggestions\n")
 }
 
-fn instruction(note: Note, change: Change) -> Text {
+fn add_instruction(edit text: Text, note: Note, change: Change) {
   match change {
-    :soften(dynamic) => "soften {note.name()} from {note.dynamic.name} to {dynamic.name}"
+    :soften(dynamic) => text.add("soften {note.name()} from {note.dynamic.name} to {dynamic.name}")
     :shift(key) => {
       direction = if key > note.pitch { "up" } else { "down" }
-      "shift {note.name()} {direction} to {pitch.name(key, note.spelling)}"
+      text.add("shift {note.name()} {direction} to {pitch.name(key, note.spelling)}")
     }
-    :omit => "omit {note.name()}"
+    :omit => text.add("omit {note.name()}")
   }
+}
+
+pub fn outcome(advice: Advice, measured: Roughness, revised: Revised) -> Section {
+  if advice.suggestions.is_empty() { return [] }
+
+  (before, after) = (measured.total, revised.total)
+  """
+    With all of them, the total is {points(after)} points, which is {percent(before - after, before)}% less.
+    Take any that you like: each keeps at least half of its saving, whichever others you take.
+
+    """.into_bytes()
 }

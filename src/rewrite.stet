@@ -9,29 +9,63 @@ const dynamic_word = 2
 
 // `text` has to be what the revision's notes were read from.
 pub fn apply(text: Str, revision: Revision) -> Text {
-  var rows: List<Text> = text.lines().map(line => copy line)
-  for i, note in revision.notes {
-    row = note.line - 1
-    rows[row] = revised_line(rows[row], note, revision.played(i))
+  var changed = List<Size>()
+  for i, change in revision.changes {
+    if change is not none { changed.push(i) }
   }
 
-  rows.join("\n") + "\n"
-}
-
-fn revised_line(line: Str, written: Note, played: Note?) -> Text {
-  note = played else return "# omitted: {line}"
-  if note.pitch != written.pitch { return replace_word(line, pitch_word, note.name()) }
-  if note.dynamic != written.dynamic { return replace_word(line, dynamic_word, note.dynamic.name) }
-  line
-}
-
-fn replace_word(line: Str, position: Int, replacement: Str) -> Text {
-  words = lines.words_of(line)
-  var end: Size = 0
-  for word in words[..position + 1] {
-    end += (line[end..].find_bytes(word) else panic("a line holds its words")) + word.size
+  changed.sort_by_int(i => revision.notes[i].line)
+  var out = "", at = lines.start_of(text), number = 1
+  out.reserve(text.size + changed.size * "# omitted: ".size + 1)
+  for i in changed {
+    note = revision.notes[i]
+    start = at + size_of_lines(text.bytes[at..], note.line - number)
+    add_lines(edit out, text[at..start])
+    (line, rest) = text[start..].cut('\n')
+    add_revised(
+      edit out,
+      if rest is none { line } else { line.trim_suffix("\r") },
+      note,
+      revision.played(i),
+    )
+    out.push('\n')
+    (at, number) = (text.size - (rest?.size else 0), note.line + 1)
   }
 
-  replaced = words[position]
-  "{line[..end - replaced.size]}{replacement.pad_end(replaced.size)}{line[end..]}  # was {replaced}"
+  add_lines(edit out, text[at..])
+  if not out.ends_with("\n") { out.push('\n') }
+  out
+}
+
+fn size_of_lines(text: [u8], count: Int) -> Size {
+  var size: Size = 0
+  for _ in 0..count { size += text[size..].find_or_end('\n') + 1 }
+  size
+}
+
+fn add_lines(edit out: Text, text: Str) {
+  if text.has('\r') { out.add(text.replace("\r\n", "\n")) } else { out.add(text) }
+}
+
+fn add_revised(edit out: Text, line: Str, written: Note, played: Note?) {
+  match played {
+    none => out.add("# omitted: {line}")
+    some(note) if note.pitch != written.pitch =>
+      add_replacing(edit out, line, pitch_word, note.name())
+    some(note) => add_replacing(edit out, line, dynamic_word, note.dynamic.name)
+  }
+}
+
+const blanks = ascii_set(" \t\r\u{c}")
+
+fn add_replacing(edit out: Text, line: Str, position: Int, replacement: Str) {
+  var start: Size = 0, end: Size = 0
+  for _ in 0..=position {
+    start = line.skip(end, blanks)
+    end = start + line[start..].find_in_or_end(blanks)
+  }
+
+  out.add("{line[..start]}{replacement}")
+  for _ in replacement.size..end - start { out.push(' ') }
+  out.add("{line[end..]}  # was {line[start..end]}")
 }

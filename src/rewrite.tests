@@ -1,6 +1,8 @@
+import random
 import ./candidates { Kind }
 import ./performance { Performance }
-import ./pieces
+import ./pieces { Piece }
+import ./pitch
 import ./plain
 import ./score_file
 import ./voicing
@@ -32,4 +34,48 @@ test "the rewritten score reads back as the written one with the suggestions tak
   performance = Performance { score: piece.score, changes: found.revision.changes }
   played = List.filled_by(piece.score.notes.size, i => performance.note(i))
   expect read_back.notes == played.filter_map(note => note)
+}
+
+// Splits the text into lines and words, and puts them together again.
+fn plain_apply(text: Str, revision: Revision) -> Text {
+  var rows: List<Text> = text.lines().map(line => copy line)
+  for i, note in revision.notes {
+    edit row = rows[note.line - 1]
+    match revision.changes[i] {
+      none => {}
+      some(:omit) => row = "# omitted: {row}"
+      some(:shift(key)) => row = replace_word(row, 1, pitch.name(key, note.spelling))
+      some(:soften(dynamic)) => row = replace_word(row, 2, dynamic.name)
+    }
+  }
+
+  rows.join("\n") + "\n"
+}
+
+fn replace_word(line: Str, position: Int, replacement: Str) -> Text {
+  words = line.words().list()
+  var end: Size = 0
+  for word in words[..position + 1] {
+    end += (line[end..].find_bytes(word) else panic("a line holds its words")) + word.size
+  }
+
+  replaced = words[position]
+  "{line[..end - replaced.size]}{replacement.pad_end(replaced.size)}{line[end..]}  # was {replaced}"
+}
+
+test "any layout is rewritten as the plain way does it" (seed: u64) {
+  tidy = pieces.generate(seed, bar_count: 6, notes_per_bar: 6)
+  var rng = random.new(seed), text: Text = ["", "\u{feff}"][rng.below(2)]
+  for i, line in tidy.score_text.lines() {
+    if i > 0 {
+      text.add(["\n", "\r\n", "\n\n", " # ß\r\n\r\n", "\r\r\n\t"][rng.below(5)])
+    }
+
+    text.add(line.replace(" ", [" ", "  ", "\t", "\u{c}", " \r"][rng.below(5)]))
+  }
+
+  text.add(["", "\n", "\r", "\r\n", "\n\n", "\n\r"][rng.below(6)])
+  piece = Piece { ..tidy, score: score_file.parse(text, tidy.instrument) }
+  revision = piece.advise(Kind.all, 99).revision
+  expect apply(text, revision) == plain_apply(text, revision)
 }

@@ -46,7 +46,7 @@ pub data Note {
   is_melody: Bool,
 }
 
-pub fn Note.name(self) -> Text { pitch.name(@pitch, @spelling) }
+pub fn Note.name(self) -> Str { pitch.name(@pitch, @spelling) }
 
 // Each bar starts where the one before it ends, and the first starts at 0.
 pub data Bar { number: Int, start: Microseconds, end: Microseconds, tempo: Tempo }
