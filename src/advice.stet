@@ -1,6 +1,6 @@
 // Chooses the changes to suggest: the best candidates that are playable, and are sure to help.
 import ./acoustics { Acoustics }
-import ./candidates { Candidate, Candidates }
+import ./candidates { Candidates }
 import ./instrument { Instrument }
 import ./ledger { Ledger }
 import ./pitch { Pitch }
@@ -42,13 +42,20 @@ pub fn advise(
   var ledger =
     Ledger(instrument, acoustics, score, is_crowded: min(limit, score.notes.size) > few_changes)
   while suggestions.size < limit {
-    Candidate { note, change, saving, .. } = candidates.next() else break
+    candidate = candidates.next() else break
+    (note, change) = (candidate.note, candidate.change)
+    if revision.changes[note] is not none or ledger.is_blocked(note, change) { continue }
+
+    saving = candidate.saving()
     if not revision.allows(note, change) or not ledger.admit(note, change, saving) { continue }
     revision.add(note, change)
     suggestions.push(Suggestion { note, change, saving, sure_saving: saving })
   }
 
-  for slot, edit suggestion in suggestions { suggestion.sure_saving = ledger.sure_saving(slot) }
+  for edit suggestion in suggestions {
+    suggestion.sure_saving = ledger.sure_saving(suggestion.note)
+  }
+
   Advice { revision, suggestions }
 }
 

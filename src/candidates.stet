@@ -12,13 +12,13 @@ import ./voicing { Change }
 pub type Kind = soften | shift | omit
 
 pub data Candidate {
-  saving: Points,
+  merit: F64,
   note: Size,  // an index into the score's notes
   change: Change,
   is_doubled: Bool,
 }
 
-inline fn Candidate.merit(self) -> F64 { @saving / intrusion(@change, @is_doubled) }
+pub inline fn Candidate.saving(self) -> Points { @merit * intrusion(@change, @is_doubled) }
 
 // How much of the music a change gives up, next to softening. These are a matter of taste.
 table intrusion(change: Change, is_doubled: Bool) -> F64 {
@@ -44,20 +44,20 @@ type Shortlist {
   used: Size = 0,
 }
 
-type Head { merit: F64, shortlist: Size }
+// Below any candidate's.
+const no_merit = 0.0
 
-// Ties go to the earlier note.
-inline fn comes_before(a: Head, b: Head) -> Bool {
-  (a.merit > b.merit) | ((a.merit == b.merit) & (a.shortlist < b.shortlist))
-}
+inline fn Shortlist.next_merit(self) -> F64 { @best.get(@used)?.merit else no_merit }
 
 pub type Candidates {
   acoustics: read Acoustics,
   score: read Score,
   kinds: [Kind],
   shortlists: List<Shortlist>,
-  // The next candidate of each shortlist that has one.
-  heads: Heap<Head>,
+  // A knockout among the shortlists' next candidates. Node n holds the winner of 2n and 2n + 1, and
+  // the second half are the entrants. It has no branch to mispredict, as a heap would.
+  merits: List<F64>,
+  winners: List<Size>,
 }
 
 // Each passage starts with room for `room` candidates, and is swept again if those run out. The
@@ -84,18 +84,28 @@ pub fn find(
     added[i] = shortlists[i].fill(acoustics, score, kinds)
   })
 
-  var heads = Heap<Head>()
-  for i, shortlist in shortlists {
-    if shortlist.best.first() is some(best) {
-      heads.push(Head { merit: best.merit(), shortlist: i }, comes_before)
-    }
-  }
+  entrants = 1 << (shortlists.size - 1).bit_width()
+  merits = List.filled(2 * entrants, no_merit)
+  winners = List.filled_by(2 * entrants, node => Size(node % entrants))
+  var found = Candidates { acoustics, score, kinds, shortlists, merits, winners }
+  for index in 0..found.shortlists.size { found.enter(index) }
+  (found, added.flatten())
+}
 
-  (Candidates { acoustics, score, kinds, shortlists, heads }, added.flatten())
+// Enters a shortlist's next candidate. Ties go to the earlier note.
+inline fn Candidates.enter(edit self, index: Size) {
+  var node = @merits.size / 2 + index
+  @merits[node] = @shortlists[index].next_merit()
+  while node > 1 {
+    node /= 2
+    winner = 2 * node + Int(@merits[2 * node + 1] > @merits[2 * node])
+    (@merits[node], @winners[node]) = (@merits[winner], @winners[winner])
+  }
 }
 
 pub fn Candidates.next(edit self) -> Candidate? {
-  index = (try @heads.peek()).shortlist
+  if @merits[1] == no_merit { return none }
+  index = @winners[1]
   edit shortlist = @shortlists[index]
   candidate = shortlist.best[shortlist.used]
   shortlist.used += 1
@@ -104,12 +114,7 @@ pub fn Candidates.next(edit self) -> Candidate? {
     _ = shortlist.fill(@acoustics, @score, @kinds)
   }
 
-  if shortlist.best.get(shortlist.used) is some(following) {
-    _ = @heads.replace_first(Head { merit: following.merit(), shortlist: index }, comes_before)
-  } else {
-    _ = @heads.pop(comes_before)
-  }
-
+  @enter(index)
   candidate
 }
 
@@ -136,14 +141,10 @@ simd fn Shortlist.fill(
       if whole > @cutoff {
         is_doubled = is_doubled(note, chord)
         if can_soften and note.dynamic.softer is some(softer) {
-          change = Change.soften(softer)
-          @offer(Candidate { saving: saving_of(change, least), note: i, change, is_doubled }, least)
+          @offer(i, :soften(softer), is_doubled, saving_of(:soften(softer), least), least)
         }
 
-        if can_omit {
-          @offer(Candidate { saving: whole, note: i, change: :omit, is_doubled }, least)
-        }
-
+        if can_omit { @offer(i, :omit, is_doubled, whole, least) }
         for step in [octave, -octave] {
           target = Pitch.of(Int(note.pitch) + step) else continue
           if not can_shift or not acoustics.has(target) or crosses(melody, note.pitch, target) {
@@ -152,7 +153,7 @@ simd fn Shortlist.fill(
 
           change = Change.shift(target)
           saving = saving_of(change, max(least, @cutoff * intrusion(change, is_doubled)))
-          @offer(Candidate { saving, note: i, change, is_doubled }, least)
+          @offer(i, change, is_doubled, saving, least)
         }
       }
     }
@@ -162,18 +163,26 @@ simd fn Shortlist.fill(
   added
 }
 
-inline fn Shortlist.offer(edit self, candidate: Candidate, least: Points) {
-  if candidate.saving < least or candidate.merit() <= @cutoff { return }
-  @best.push(candidate)
+inline fn Shortlist.offer(
+  edit self,
+  note: Size,
+  change: Change,
+  is_doubled: Bool,
+  saving: Points,
+  least: Points,
+) {
+  merit = saving / intrusion(change, is_doubled)
+  if saving < least or merit <= @cutoff { return }
+  @best.push(Candidate { merit, note, change, is_doubled })
   if @best.size / 2 >= @room { @trim() }
 }
 
 fn Shortlist.trim(edit self) {
   // Positive numbers are in the same order as their bits.
-  @best.sort_by_int(candidate => -Int(candidate.merit().bits()))
+  @best.sort_by_int(candidate => -Int(candidate.merit.bits()))
   if @best.size > @room {
     @best.truncate(@room)
-    @cutoff = @best[@room - 1].merit()
+    @cutoff = @best[@room - 1].merit
   }
 }
 

@@ -90,5 +90,5 @@ simd fn most_beyond(acoustics: Acoustics, peaks: ByPitch, distance: Microseconds
 }
 
 pub inline fn Ceilings.of(self, swap: Swap) -> Points {
-  swap.taken * @written[swap.from] + swap.given * @shifted[swap.to]
+  swap.taken() * @written[swap.from] + swap.given() * @shifted[swap.to]
 }

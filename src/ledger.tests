@@ -39,20 +39,25 @@ test "the ledger lets in just the changes that counting every overlap would" (
   seed: u64,
   is_crowded: Bool,
 ) {
-  piece = pieces.generate_wide(seed, bar_count: 30)
+  piece = pieces.generate_wide(seed, bar_count: 60)
   offers = offers_for(piece, seed)
   var ledger = Ledger(piece.instrument, piece.acoustics, piece.score, is_crowded)
   var let_in = List<Int>()
   for offer, (note, change, saving) in offers {
-    if not ledger.changed.has(note) and ledger.admit(note, change, saving) { let_in.push(offer) }
+    if let_in.any(earlier => offers[earlier].0 == note) { continue }
+    is_blocked = ledger.is_blocked(note, change)
+    if ledger.admit(note, change, saving) {
+      expect not is_blocked
+      let_in.push(offer)
+    }
   }
 
   expected = plain_accounts(piece, offers)
   expect let_in == expected.map(account => account.0)
-  for slot, (offer, sure) in expected {
-    saving = offers[offer].2
-    expect saving / 2.0 - 1e-9 <= ledger.sure_saving(slot) <= sure + 1e-9
-    expect is_crowded or ledger.sure_saving(slot).is_near(sure, 1e-9)
+  for (offer, sure) in expected {
+    (note, _, saving) = offers[offer]
+    expect saving / 2.0 - 1e-9 <= ledger.sure_saving(note) <= sure + 1e-9
+    expect is_crowded or ledger.sure_saving(note).is_near(sure, 1e-9)
   }
 }
 

@@ -38,7 +38,7 @@ pub inline fn largest(pack: Pack) -> F64 {
 }
 
 // This is one instruction, where `max` has to look out for a NaN.
-inline fn greater(a: F64, b: F64) -> F64 {
+pub inline fn greater(a: F64, b: F64) -> F64 {
   if a > b { a } else { b }
 }
 

@@ -8,7 +8,7 @@ import ./packs { Pack }
 import ./performance { Performance }
 import ./pitch { Pitch, octave }
 import ./ringing { Ringing }
-import ./score { Microseconds, Note, Score, Span }
+import ./score { Dynamic, Microseconds, Note, Score, Span }
 import ./spectrum { Points }
 import ./sweep { Added }
 import ./voicing { Change }
@@ -67,26 +67,41 @@ inline fn side(note: Note, bell: Pitch) -> Int { (Int(bell) - note.pitch) / octa
 
 // A change as the ear has it: some strength is taken from one bell, and some may be given to
 // another.
-pub data Swap { onset: Microseconds, taken: F64, given: F64, from: Pitch, to: Pitch }
+pub type Swap {
+  pub readonly onset: Microseconds,
+  pub readonly from: Pitch,
+  pub readonly to: Pitch,
+  // These index `strengths`, which keeps it small.
+  written: u8,
+  kept: u8,
+  moved: u8,
+}
 
-pub fn Swap.new(note: Note, change: Change) -> Swap {
-  whole = strength(note.dynamic)
-  (taken, given, to) = match change {
-    :soften(dynamic) => (whole - strength(dynamic), 0.0, note.pitch)
-    :shift(key) => (whole, whole, key)
-    :omit => (whole, 0.0, note.pitch)
+const silent = u8(Dynamic.all.size)
+const strengths: List<F64> = Dynamic.all.map(dynamic => strength(dynamic)) + [0.0]
+
+pub inline fn Swap.new(note: Note, change: Change) -> Swap {
+  written = u8(Int(note.dynamic))
+  (kept, moved, to) = match change {
+    :soften(dynamic) => (u8(Int(dynamic)), silent, note.pitch)
+    :shift(key) => (silent, written, key)
+    :omit => (silent, silent, note.pitch)
   }
 
-  Swap { onset: note.onset, taken, given, from: note.pitch, to }
+  Swap { onset: note.onset, from: note.pitch, to, written, kept, moved }
 }
+
+pub inline fn Swap.taken(self) -> F64 { strengths[@written] - strengths[@kept] }
+
+pub inline fn Swap.given(self) -> F64 { strengths[@moved] }
 
 // How much less two changes save together than apart. It's negative if they help each other.
 pub inline fn overlap(acoustics: Acoustics, a: Swap, b: Swap) -> Points {
   (earlier, later) = if a.onset <= b.onset { (a, b) } else { (b, a) }
   gap = later.onset - earlier.onset
-  var sum = add_relief(packs.zeros, acoustics, earlier.from, earlier.taken, later, gap)
-  if earlier.given > 0.0 {
-    sum = add_relief(sum, acoustics, earlier.to, -earlier.given, later, gap)
+  var sum = add_relief(packs.zeros, acoustics, earlier.from, earlier.taken(), later, gap)
+  if earlier.moved != silent {
+    sum = add_relief(sum, acoustics, earlier.to, -earlier.given(), later, gap)
   }
 
   packs.total(sum)
@@ -103,7 +118,7 @@ inline fn add_relief(
 ) -> Pack {
   span = acoustics.span(bell)
   (from, to) = (acoustics.bell_row(swap.from), acoustics.bell_row(swap.to))
-  (taken, given) = (scale * swap.taken, -scale * swap.given)
+  (taken, given) = (scale * swap.taken(), -scale * swap.given())
   var sum = start
   for p in span.start..span.end {
     if gap > acoustics.lives[p] { break }
