@@ -7,7 +7,7 @@
 import ./acoustics { Acoustics, strength }
 import ./packs
 import ./pitch { octave }
-import ./savings { Swap }
+import ./overlaps { Swap }
 import ./score { Microseconds, Note }
 import ./spectrum { Points }
 

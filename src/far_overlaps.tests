@@ -9,7 +9,7 @@ test "no choice of far changes overlaps a change by more than its ceiling" (seed
     var worst = List.filled(notes.size, 0.0)
     for (i, other) in swaps {
       if (other.onset - swap.onset).abs() <= distance { continue }
-      worst[i] = max(worst[i], savings.overlap(acoustics, swap, other))
+      worst[i] = max(worst[i], overlaps.between(acoustics, swap, other))
     }
 
     expect worst.sum() <= ceilings.of(swap) * (1.0 + 1e-12)

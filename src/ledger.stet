@@ -4,54 +4,55 @@
 // other, but neither can count on the other being taken. A change is let in if it and all the
 // others are then still sure of enough.
 //
-// Most suggestions have plenty to spare. Their accounts count only the overlaps nearby, and set
-// aside the most that all those further off could come to. As an account runs low it moves to a
-// tier that looks further, then to one that counts everything, and at last to the referee. So each
-// answer is the one that counting everything would give.
+// Most suggestions have plenty to spare. Their accounts only estimate the overlaps nearby, and set
+// aside the most that all those further off could come to. An account that runs low is tight. It
+// moves to a tier that works its overlaps out, then to tiers that look further, and at last to the
+// referee. So each answer is the one that counting everything would give.
 import ./acoustics { Acoustics, noticeable }
+import ./estimates { Estimates, Sketch }
 import ./far_overlaps { Ceilings, Crowding }
 import ./instrument { Instrument }
-import ./packs
+import ./overlaps { Swap }
+import ./packs { greater }
 import ./referee { Referee }
-import ./savings { Swap }
 import ./score { Microseconds, Score, Span }
 import ./spectrum { Points }
 import ./voicing { Change }
 
-pub type SureSaving = Points where it > 0.0
-
-// Keeping half spreads the suggestions over different clashes, and is a wide margin for rounding.
-fn least_to_keep(saving: Points) -> Points { max(noticeable, saving / 2.0) }
-
 type Account {
   swap: Swap,
-  // Its saving, less the overlaps that have been counted.
+  saving: Points,
+  // Its saving, less the overlaps that have been counted. It's sure of no more than this.
   balance: Points,
-  least: Points,
-  sure_saving: SureSaving,
+  // It's sure of at least this much more than it has to keep.
+  spare: Points = 0.0,
   // How many were let in before it.
   turn: Size,
+  sketch: Sketch = estimates.no_sketch,
   // Its note's place among those of its page.
   offset: u8,
   change: Change,
-  tier: u8 = 0,
+  tier: u8,
 }
+
+// Keeping half spreads the suggestions over different clashes, and is a wide margin for rounding.
+inline fn Account.least(self) -> Points { greater(noticeable, @saving / 2.0) }
 
 // The fast sums and the referee's differ by far less than this.
-inline fn Account.doubt(self) -> Points { @least.mul_add(2e-13, 1e-11) }
+inline fn Account.doubt(self) -> Points { @saving.mul_add(1e-13, 1e-11) }
 
 inline fn Account.cannot_afford(self, overlap: Points) -> Bool {
-  @balance - overlap < @least - @doubt()
+  @balance - overlap < @least() - @doubt()
 }
 
-// Its accounts count the overlaps within a radius. The referee keeps the last tier's.
+// Its accounts count the overlaps within a radius.
 type Tier { radius: Microseconds, beyond: Ceilings }
 
-// The radii of the tiers that stop short of the horizon, in hundredths of it.
-const near_radii = [10, 17, 27, 42, 65]
+// The first tier is the one that estimates. The referee keeps the last.
+const loose = 0
 
-// An account that's past this many tiers is tight. Few are, but they turn away most changes.
-const loose_tiers = 2
+// The radii of the tiers that stop short of the horizon, in hundredths of it.
+const near_radii = [14, 22, 36, 60]
 
 const notes_on_a_page = 64
 
@@ -67,14 +68,16 @@ type Page {
   watchers: List<Place> = [],
 }
 
-// A newcomer's overlap with an account.
-type Debit { place: Place, overlap: Points = 0.0 }
+// Bounds on a newcomer's overlap with an account. An overlap below zero counts as none.
+type Debit { place: Place, least: Points = 0.0, most: Points = 0.0 }
 
 pub type Ledger {
   instrument: read Instrument,
   acoustics: read Acoustics,
   score: read Score,
   tiers: List<Tier>,
+  // Without them, no account is loose.
+  estimates: Estimates?,
   pages: List<Page>,
   count: Size = 0,
   referee: Referee? = none,
@@ -88,27 +91,38 @@ pub fn Ledger.new(
   score: Score,
   is_crowded: Bool,
 ) -> Ledger {
-  var tiers = List<Tier>()
+  everything = Tier { radius: acoustics.horizon, beyond: far_overlaps.nothing_left }
+  var tiers = List<Tier>(), estimates: Estimates? = none
   if is_crowded {
     crowding = Crowding(acoustics, score.notes)
     for hundredths in near_radii {
       radius = acoustics.horizon * hundredths / 100
       tiers.push(Tier { radius, beyond: crowding.beyond(acoustics, radius) })
     }
+
+    estimates = Estimates(acoustics, score.notes, tiers[loose].radius)
+  } else {
+    tiers.push(everything)
   }
 
-  tiers.grow_by(2, Tier { radius: acoustics.horizon, beyond: far_overlaps.nothing_left })
+  tiers.grow_by(2, everything)
   pages = score.notes.chunks(notes_on_a_page)
     .map(notes => Page { start: notes[0].onset, end: notes[notes.size - 1].onset })
-  Ledger { instrument, acoustics, score, tiers, pages }
+  Ledger { instrument, acoustics, score, tiers, estimates, pages }
 }
 
-// What the change to a note is sure to save. It has to have been let in.
+pub type SureSaving = Points where it > 0.0
+
+// What the change to a note is sure to save, at least. It has to have been let in.
 pub fn Ledger.sure_saving(self, note: Size) -> SureSaving {
   account = @pages[note / notes_on_a_page].accounts.first_where(
     account => account.offset == note % notes_on_a_page
   ) else panic("the note has an account")
-  account.sure_saving
+  if @is_refereed(account) {
+    account.balance
+  } else {
+    account.least() + account.doubt() + account.spare
+  }
 }
 
 // A quick look, which finds most of the changes that `admit` would turn away.
@@ -117,7 +131,7 @@ pub simd fn Ledger.is_blocked(edit self, note: Size, change: Change) -> Bool {
   page = note / notes_on_a_page
   for i in 0..@pages[page].watchers.size {
     other = @account(@pages[page].watchers[i])
-    if @sees(other, swap) and other.cannot_afford(savings.overlap(@acoustics, swap, other.swap)) {
+    if @sees(other, swap) and other.cannot_afford(overlaps.between(@acoustics, swap, other.swap)) {
       // It's likely to block the next one too.
       @pages[page].watchers.swap(0, i)
       return true
@@ -129,32 +143,33 @@ pub simd fn Ledger.is_blocked(edit self, note: Size, change: Change) -> Bool {
 
 // Lets a change in if there's room for it. Its note mustn't have one already.
 pub simd fn Ledger.admit(edit self, note: Size, change: Change, saving: Points) -> Bool {
-  least = least_to_keep(saving)
-  if not saving >= least { return false }
+  if not saving >= noticeable { return false }
 
   (page, offset) = (note / notes_on_a_page, u8(note % notes_on_a_page))
   swap = Swap(@score.notes[note], change)
   var newcomer = Account {
     swap,
+    saving,
     balance: saving,
-    least,
-    sure_saving: saving,
     turn: @count,
     offset,
     change,
+    tier: loose,
   }
 
   var debits = @debits.take()
-  @list_neighbors(page, swap, edit debits)
-  has_room = @work_out(edit newcomer, edit debits)
+  has_room = @list_debits(page, edit newcomer, edit debits)
     and @settle(page, edit newcomer, 0.0)
-    and @settle_all(page, newcomer, edit debits)
+    and @settle_all((page, newcomer), edit debits)
   if has_room {
-    for debit in debits { @take_off(debit) }
-    place = page * notes_on_a_page + @pages[page].accounts.size
+    for debit in debits {
+      edit account = @account(debit.place)
+      account.balance -= debit.least
+      account.spare -= debit.most
+    }
+
     @pages[page].accounts.push(newcomer)
-    @take_off(Debit { place })
-    @watch(place, 0)
+    @watch(page * notes_on_a_page + @pages[page].accounts.size - 1, loose)
     @count += 1
   }
 
@@ -172,24 +187,12 @@ inline fn Ledger.sees(self, account: Account, swap: Swap) -> Bool {
 
 inline fn Ledger.is_refereed(self, account: Account) -> Bool { account.tier == @tiers.size - 1 }
 
-inline fn Ledger.set_aside(self, account: Account) -> Points {
-  @tiers[account.tier].beyond.of(account.swap)
+// What an account would have to spare if no overlap within its radius counted.
+inline fn Ledger.allowance(self, account: Account) -> Points {
+  account.saving - account.least() - account.doubt() - @tiers[account.tier].beyond.of(account.swap)
 }
 
-// An account may be unable to tell, and then both this and `cannot_afford` are false.
-inline fn Ledger.can_afford(self, account: Account, overlap: Points) -> Bool {
-  (account.balance - overlap - @set_aside(account) >= account.least + account.doubt())
-    & (not @is_refereed(account))
-}
-
-inline fn Ledger.take_off(edit self, debit: Debit) {
-  set_aside = @set_aside(@account(debit.place))
-  edit account = @account(debit.place)
-  account.balance -= debit.overlap
-  account.sure_saving = account.balance - set_aside
-}
-
-// The pages that may have a note within `radius` of one on `page`.
+// The pages that may have a note within `radius` of `onset`, which is on `page`.
 inline fn Ledger.pages_near(self, page: Size, onset: Microseconds, radius: Microseconds) -> Span {
   var start = page, end = page + 1
   while start > 0 and onset - @pages[start - 1].end <= radius { start -= 1 }
@@ -197,102 +200,115 @@ inline fn Ledger.pages_near(self, page: Size, onset: Microseconds, radius: Micro
   Span { start, end }
 }
 
-// Lists the accounts on the pages within `radius` that `is_wanted` picks, without a branch for
-// each.
-inline fn Ledger.list_near(
+// Lists a newcomer's overlaps with the accounts that see it, and opens its own account. Returns
+// false if one of them is plainly too much.
+inline fn Ledger.list_debits(
   self,
   page: Size,
-  onset: Microseconds,
-  radius: Microseconds,
+  edit newcomer: Account,
   edit debits: List<Debit>,
-  is_wanted: fn(Account) -> Bool,
-) {
-  near = @pages_near(page, onset, radius)
-  debits.grow_to(@pages[near.start..near.end].sum(other => other.accounts.size), Debit { place: 0 })
-  var count: Size = 0
-  for at in near.start..near.end {
-    for index, account in @pages[at].accounts {
-      debits[count].place = at * notes_on_a_page + index
-      count += Int(is_wanted(account))
-    }
-  }
-
-  debits.truncate(count)
-}
-
-// Lists the accounts that see a newcomer. They include all those that it sees.
-inline fn Ledger.list_neighbors(self, page: Size, swap: Swap, edit debits: List<Debit>) {
-  @list_near(
-    page,
-    swap.onset,
-    @tiers[loose_tiers - 1].radius,
-    edit debits,
-    other => (other.tier < loose_tiers) & @sees(other, swap),
-  )
-  for place in @pages[page].watchers {
-    if @sees(@account(place), swap) { debits.push(Debit { place }) }
-  }
-}
-
-// Works out a newcomer's overlaps, and returns false if one is plainly too much.
-inline fn Ledger.work_out(self, edit newcomer: Account, edit debits: [Debit]) -> Bool {
-  var is_too_much = false
-  for edit debit in debits {
-    other = @account(debit.place)
-    debit.overlap = packs.greater(savings.overlap(@acoustics, newcomer.swap, other.swap), 0.0)
-    newcomer.balance -= debit.overlap * F64(Int(@sees(newcomer, other.swap)))
-    is_too_much |= other.cannot_afford(debit.overlap)
-  }
-
-  not is_too_much
-}
-
-// Whether every account can afford its debit, which the referee may correct.
-inline fn Ledger.settle_all(
-  edit self,
-  page: Size,
-  newcomer: Account,
-  edit debits: [Debit],
 ) -> Bool {
-  for edit debit in debits {
-    if @can_afford(@account(debit.place), debit.overlap) { continue }
+  if @estimates is some(table) {
+    newcomer.sketch = table.sketch(newcomer.swap)
+    if not @estimate_debits(table, page, edit newcomer, edit debits) { return false }
+  } else {
+    debits.clear()
+    newcomer.spare = -F64.infinity()
+  }
 
-    var account = @account(debit.place)
-    (home, tier) = (debit.place / notes_on_a_page, account.tier)
-    has_room = @settle(home, edit account, debit.overlap)
-    @account(debit.place) = account
-    @watch(debit.place, tier)
-    if not has_room { return false }
-    if @is_refereed(account) {
-      debit.overlap = @refereed_overlap((page, newcomer), (home, account))
-      if account.balance - debit.overlap < account.least { return false }
-    }
+  for place in @pages[page].watchers {
+    other = @account(place)
+    if not @sees(other, newcomer.swap) { continue }
+    overlap = greater(overlaps.between(@acoustics, newcomer.swap, other.swap), 0.0)
+    if other.cannot_afford(overlap) { return false }
+    debits.push(Debit { place, least: overlap, most: overlap })
   }
 
   true
 }
 
+// Sets `debits` to those for the loose accounts. Most of the ledger's work is here, and it has no
+// branch that depends on an account.
+simd fn Ledger.estimate_debits(
+  self,
+  table: Estimates,
+  page: Size,
+  edit newcomer: Account,
+  edit debits: List<Debit>,
+) -> Bool {
+  (onset, sketch) = (newcomer.swap.onset, newcomer.sketch)
+  near = @pages_near(page, onset, table.radius)
+  debits.grow_to(@pages[near.start..near.end].sum(other => other.accounts.size), Debit { place: 0 })
+  var count: Size = 0, all_least = 0.0, all_most = 0.0, is_too_much = false
+  for at in near.start..near.end {
+    for index, other in @pages[at].accounts {
+      delay = other.swap.onset - onset
+      is_near = delay.abs() <= table.radius
+      (low, high) = table.bounds(sketch, other.sketch, delay)
+      (least, most) =
+        (greater(low, 0.0) * F64(Int(is_near)), greater(high, 0.0) * F64(Int(is_near)))
+      (all_least, all_most) = (all_least + least, all_most + most)
+      is_too_much |= other.cannot_afford(least)
+      debits[count] = Debit { place: at * notes_on_a_page + index, least, most }
+      count += Int((most > 0.0) & (other.tier == loose))
+    }
+  }
+
+  debits.truncate(count)
+  (newcomer.balance, newcomer.spare) =
+    (newcomer.saving - all_least, @allowance(newcomer) - all_most)
+  not is_too_much
+}
+
+// An account, after its page.
+type Paged = (Size, Account)
+
+fn note_of(paged: Paged) -> Size { paged.0 * notes_on_a_page + paged.1.offset }
+
+// Whether every account can afford its debit. Where that's in doubt, the debit is made exact.
+inline fn Ledger.settle_all(edit self, newcomer: Paged, edit debits: [Debit]) -> Bool {
+  for edit debit in debits {
+    if debit.most <= @account(debit.place).spare { continue }
+    if not @settle_closely(newcomer, edit debit) { return false }
+  }
+
+  true
+}
+
+simd fn Ledger.settle_closely(edit self, newcomer: Paged, edit debit: Debit) -> Bool {
+  var account = @account(debit.place)
+  (page, tier) = (debit.place / notes_on_a_page, account.tier)
+  overlap = greater(overlaps.between(@acoustics, newcomer.1.swap, account.swap), 0.0)
+  (debit.least, debit.most) = (overlap, overlap)
+  has_room = @settle(page, edit account, overlap)
+  @account(debit.place) = account
+  @watch(debit.place, tier)
+  if not has_room or not @is_refereed(account) { return has_room }
+
+  debit.least = @refereed_overlap(newcomer, (page, account))
+  account.balance - debit.least >= account.least()
+}
+
 // Whether an account can afford `overlap`. It moves to a higher tier if that's needed to tell. Once
 // the referee has it, the overlap is left for the caller to ask about.
 fn Ledger.settle(edit self, page: Size, edit account: Account, overlap: Points) -> Bool {
-  while not @is_refereed(account) {
+  loop {
     if account.cannot_afford(overlap) { return false }
-    if @can_afford(account, overlap) { return true }
+    if overlap <= account.spare { return true }
+    if @is_refereed(account) { return account.balance >= account.least() }
     if account.tier + 2 < @tiers.size {
       @widen(page, edit account)
     } else {
       @hand_to_referee(page, edit account)
     }
   }
-
-  account.balance >= account.least
 }
 
 // Has a tight account watch the pages that it didn't in its earlier tier.
 fn Ledger.watch(edit self, place: Place, earlier_tier: u8) {
   (page, onset, tier) = (place / notes_on_a_page, @account(place).swap.onset, @account(place).tier)
-  if tier < loose_tiers or tier == earlier_tier { return }
-  watched = if earlier_tier < loose_tiers {
+  if tier == earlier_tier { return }
+  watched = if earlier_tier == loose {
     Span {}
   } else {
     @pages_near(page, onset, @tiers[earlier_tier].radius)
@@ -304,45 +320,62 @@ fn Ledger.watch(edit self, place: Place, earlier_tier: u8) {
   }
 }
 
-// Moves an account up a tier, and counts the overlaps that it can now see.
-simd fn Ledger.widen(self, page: Size, edit account: Account) {
-  (seen, radius, swap) =
-    (@tiers[account.tier].radius, @tiers[account.tier + 1].radius, account.swap)
-  var others = List<Debit>()
-  @list_near(page, swap.onset, radius, edit others, other => {
-    distance = (other.swap.onset - swap.onset).abs()
-    (distance > seen) & (distance <= radius)
-  })
+// Calls `visit` on each other account that's within `radius` of one, and further than `seen`.
+inline fn Ledger.each_near(
+  self,
+  own: Paged,
+  seen: Int,
+  radius: Microseconds,
+  visit: fn(Size, Account),
+) {
+  near = @pages_near(own.0, own.1.swap.onset, radius)
+  for at in near.start..near.end {
+    for other in @pages[at].accounts {
+      if seen < (other.swap.onset - own.1.swap.onset).abs() <= radius and other.turn != own.1.turn {
+        visit(at, other)
+      }
+    }
+  }
+}
 
-  for other in others {
-    account.balance -= packs.greater(
-      savings.overlap(@acoustics, swap, @account(other.place).swap),
-      0.0,
-    )
+// Moves an account up a tier, and works out the overlaps that it hasn't yet.
+simd fn Ledger.widen(self, page: Size, edit account: Account) {
+  var (seen, balance) = if account.tier == loose {
+    (-1, account.saving)
+  } else {
+    (@tiers[account.tier].radius, account.balance)
   }
 
   account.tier += 1
+  @each_near((page, account), seen, @tiers[account.tier].radius, (_, other) => {
+    balance -= greater(overlaps.between(@acoustics, account.swap, other.swap), 0.0)
+  })
+
+  // What it was sure of before still holds.
+  account.spare = max(account.spare, @allowance(account) - (account.saving - balance))
+  account.balance = balance
 }
 
 // Works an account out afresh, with its overlaps in the order in which they arose.
 fn Ledger.hand_to_referee(edit self, page: Size, edit account: Account) {
-  var near = List<Debit>()
-  (turn, swap) = (account.turn, account.swap)
-  @list_near(
-    page,
-    swap.onset,
-    @acoustics.horizon,
-    edit near,
-    other => other.turn != turn and @sees(account, other.swap),
-  )
-  var others = near.map(other => (other.place / notes_on_a_page, copy @account(other.place)))
+  var others = List<Paged>()
+  @each_near((page, account), -1, @acoustics.horizon, (at, other) => others.push((at, other)))
+  turn = account.turn
   others.sort_by(other => if other.1.turn < turn { (0, note_of(other)) } else { (1, other.1.turn) })
 
   if @referee is none { @referee = Referee(@instrument, @acoustics.horizon) }
   edit referee = @referee else panic("it was just made")
   saving = referee.saving(@score, note_of((page, account)), account.change)
-  (account.balance, account.least) = (saving, least_to_keep(saving))
-  account.tier += 1
+
+  // With nothing to spare, it has the referee look at every debit.
+  account = Account {
+    ..account,
+    saving,
+    balance: saving,
+    spare: -F64.infinity(),
+    tier: account.tier + 1,
+  }
+
   own = (page, account)
   for other in others {
     account.balance -= if other.1.turn < turn {
@@ -352,11 +385,6 @@ fn Ledger.hand_to_referee(edit self, page: Size, edit account: Account) {
     }
   }
 }
-
-// An account, after its page.
-type Paged = (Size, Account)
-
-fn note_of(paged: Paged) -> Size { paged.0 * notes_on_a_page + paged.1.offset }
 
 fn Ledger.refereed_overlap(edit self, newcomer: Paged, other: Paged) -> Points {
   (a, b) = (@score.notes[note_of(newcomer)], @score.notes[note_of(other)])

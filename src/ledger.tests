@@ -67,7 +67,7 @@ test "a call that's within rounding goes to the referee" {
     "C4 262 0 9\nD4 294 0 9",
     "reach h C4 D4 stretch 2 travel 9\nbar 1 beats 2 tempo 60\n1 C4 mf h\n1 D4 mf h",
   )
-  overlap = savings.overlap(
+  overlap = overlaps.between(
     piece.acoustics,
     Swap(piece.score.notes[0], :omit),
     Swap(piece.score.notes[1], :omit),

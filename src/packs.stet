@@ -78,8 +78,13 @@ pub inline fn halved(times: Pack) -> Pack {
   x = of(k => if times[k] < most_halvings { times[k] } else { most_halvings })
   rounded = of(k => rounder - x[k])
   rest = of(k => x[k] + (rounded[k] - rounder))
-  var power = [fit[0]; size]
-  for term in 1..fit.size { power = mul_add(power, rest, [fit[term]; size]) }
+
+  // Odd and even powers are summed side by side, which halves the wait for the result.
+  square = of(k => rest[k] * rest[k])
+  var even = [fit[0]; size], odd = [fit[1]; size]
+  for term in 1..=fit.size / 2 { even = mul_add(even, square, [fit[2 * term]; size]) }
+  for term in 1..fit.size / 2 { odd = mul_add(odd, square, [fit[2 * term + 1]; size]) }
+  power = mul_add(odd, rest, even)
   of(k => power[k] * F64.from_bits(rounded[k].bits() <<% 52))
 }
 

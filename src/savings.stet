@@ -3,12 +3,11 @@
 //
 // The total is a sum over pairs of strikes. So a change affects only the pairs that its note is in,
 // and a set of changes saves the sum of their savings, less the overlap of each two of them.
-import ./acoustics { Acoustics, strength }
-import ./packs { Pack }
+import ./acoustics { Acoustics }
 import ./performance { Performance }
 import ./pitch { Pitch, octave }
 import ./ringing { Ringing }
-import ./score { Dynamic, Microseconds, Note, Score, Span }
+import ./score { Note, Score, Span }
 import ./spectrum { Points }
 import ./sweep { Added }
 import ./voicing { Change }
@@ -64,67 +63,3 @@ inline fn name_bells(note: Note, name: fn(Pitch)) {
 }
 
 inline fn side(note: Note, bell: Pitch) -> Int { (Int(bell) - note.pitch) / octave + 1 }
-
-// A change as the ear has it: some strength is taken from one bell, and some may be given to
-// another.
-pub type Swap {
-  pub readonly onset: Microseconds,
-  pub readonly from: Pitch,
-  pub readonly to: Pitch,
-  // These index `strengths`, which keeps it small.
-  written: u8,
-  kept: u8,
-  moved: u8,
-}
-
-const silent = u8(Dynamic.all.size)
-const strengths: List<F64> = Dynamic.all.map(dynamic => strength(dynamic)) + [0.0]
-
-pub inline fn Swap.new(note: Note, change: Change) -> Swap {
-  written = u8(Int(note.dynamic))
-  (kept, moved, to) = match change {
-    :soften(dynamic) => (u8(Int(dynamic)), silent, note.pitch)
-    :shift(key) => (silent, written, key)
-    :omit => (silent, silent, note.pitch)
-  }
-
-  Swap { onset: note.onset, from: note.pitch, to, written, kept, moved }
-}
-
-pub inline fn Swap.taken(self) -> F64 { strengths[@written] - strengths[@kept] }
-
-pub inline fn Swap.given(self) -> F64 { strengths[@moved] }
-
-// How much less two changes save together than apart. It's negative if they help each other.
-pub inline fn overlap(acoustics: Acoustics, a: Swap, b: Swap) -> Points {
-  (earlier, later) = if a.onset <= b.onset { (a, b) } else { (b, a) }
-  gap = later.onset - earlier.onset
-  var sum = add_relief(packs.zeros, acoustics, earlier.from, earlier.taken(), later, gap)
-  if earlier.moved != silent {
-    sum = add_relief(sum, acoustics, earlier.to, -earlier.given(), later, gap)
-  }
-
-  packs.total(sum)
-}
-
-// Adds what a swap takes off the roughness that it makes with a strike of `bell`, `gap` before it.
-inline fn add_relief(
-  start: Pack,
-  acoustics: Acoustics,
-  bell: Pitch,
-  scale: F64,
-  swap: Swap,
-  gap: Int,
-) -> Pack {
-  span = acoustics.span(bell)
-  (from, to) = (acoustics.bell_row(swap.from), acoustics.bell_row(swap.to))
-  (taken, given) = (scale * swap.taken(), -scale * swap.given())
-  var sum = start
-  for p in span.start..span.end {
-    if gap > acoustics.lives[p] { break }
-    weights = packs.scale_add(to[p], given, packs.scale(from[p], taken))
-    sum = packs.mul_add(weights, packs.fades(acoustics.groups()[p].rates, gap), sum)
-  }
-
-  sum
-}

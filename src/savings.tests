@@ -1,3 +1,4 @@
+import ./overlaps { Swap }
 import ./pieces
 import ./plain
 import ./referee { Referee }
@@ -24,7 +25,7 @@ test "two changes save the sum of their savings, less their overlap" (seed: u64)
       (a, b) = (Swap(notes[i], first), Swap(notes[j], second))
       after = plain.total(piece.instrument, plain.revise(notes, [(i, first), (j, second)]))
       expect plain.agree(
-        apart - overlap(acoustics, a, b),
+        apart - overlaps.between(acoustics, a, b),
         total - after,
         total + after + apart.abs(),
       )
