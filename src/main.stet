@@ -1,17 +1,20 @@
 // The command: reads the two files, prints the report, and may save a revised score.
 import cli
 import io
+import parallel
 import system
 import ./acoustics { Acoustics }
-import ./advice
+import ./advice { Advice }
 import ./candidates { Kind }
-import ./instrument
+import ./instrument { Instrument }
 import ./lines { Mistake }
 import ./performance { Performance }
-import ./report
+import ./report { Section }
 import ./rewrite
-import ./roughness
+import ./roughness { Roughness }
+import ./score { Score }
 import ./score_file
+import ./sweep { Added }
 
 // Finds the muddy moments in a carillon arrangement, and proposes gentler voicings.
 data Options {
@@ -49,30 +52,70 @@ fn run(options: Options) {
   bells_text = io.read_text(options.bells.path())
   score_text = io.read_text(options.score.path())
   instrument = instrument.parse(bells_text) catch e { fail invalid_file(options.bells, e) }
-  score = score_file.parse(score_text, instrument) catch e { fail invalid_file(options.score, e) }
+  (score, acoustics) = parallel.both_complete(
+    () => score_file.parse(score_text, instrument),
+    () => Acoustics(instrument),
+  ) catch e {
+    fail invalid_file(options.score, e)
+  }
 
-  acoustics = Acoustics(instrument)
+  (measured, added, advice) = examine(instrument, acoustics, score, options)
+  ((culprits, suggestions, revised_text), revised) = parallel.both_complete(
+    () => (
+      report.culprits(instrument, score, measured),
+      report.suggestions(score, advice),
+      if options.out is none { "" } else { rewrite.apply(score_text, advice.revision) },
+    ),
+    () => {
+      played = Performance { score, changes: advice.revision.changes }
+      roughness.revise(
+        acoustics,
+        played,
+        roughness.added_after_changes(acoustics, played, added),
+        measured.roughest,
+      )
+    },
+  )
+
+  if options.out is some(out) { io.save_or_print(out.path(), add => add(revised_text)) }
+  print([
+    report.summary(score, measured),
+    report.chart(score, measured, revised),
+    culprits,
+    suggestions,
+    report.outcome(advice, measured, revised),
+  ])
+}
+
+// The suggestions are chosen one at a time, so the other cores measure the bars meanwhile.
+fn examine(
+  instrument: Instrument,
+  acoustics: Acoustics,
+  score: Score,
+  options: Options,
+) -> (Roughness, List<Added>, Advice) {
   kinds: [Kind] = if options.only.is_empty() { Kind.all } else { options.only }
   var (found, added) =
     candidates.find(acoustics, score, kinds, advice.candidates_needed(options.changes))
-  measured =
-    roughness.survey(acoustics, score, added, min(options.bars, score.bars.size), clashes_per_bar)
-  advice = advice.advise(instrument, acoustics, score, edit found, options.changes)
-  if options.out is some(out) {
-    io.save_or_print(out.path(), add => add(rewrite.apply(score_text, advice.revision)))
-  }
+  var advised: Advice? = none
+  (_, measured) = parallel.both_complete(
+    () => {
+      advised = advice.advise(instrument, acoustics, score, edit found, options.changes)
+    },
+    () => roughness.survey(
+      acoustics,
+      score,
+      added,
+      min(options.bars, score.bars.size),
+      clashes_per_bar,
+    ),
+  )
 
-  played = Performance { score, changes: advice.revision.changes }
-  left = roughness.added_after_changes(acoustics, played, added)
-  revised = roughness.revise(acoustics, played, left, measured.roughest)
-  sections = [
-    report.summary(score, measured),
-    report.chart(score, measured, revised),
-    report.culprits(instrument, score, measured),
-    report.suggestions(score, advice),
-    report.outcome(advice, measured, revised),
-  ]
+  (measured, added, advised else panic("both have finished"))
+}
 
+// Leaves a blank line between sections.
+fn print(sections: [Section]) {
   for i, section in sections {
     if section.is_empty() { continue }
     if i > 0 { io.write_stdout("\n") }
