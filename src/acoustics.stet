@@ -13,6 +13,8 @@ pub const noticeable: Points = 0.01
 type Profile {
   // What a mezzo-forte strike will make with each overtone that's ringing at level 1.
   row: List<Pack> = [],
+  // By pitch, what it makes with a strike of that bell at the same moment.
+  at_once: List<Points> = [],
   // What it makes among its own overtones.
   own: Points = 0.0,
   floor: F64 = 0.0,
@@ -38,22 +40,12 @@ pub fn Acoustics.new(instrument: Instrument) -> Acoustics {
 
   // Each pair of bells is compared once, by the lower of them, which gives a part of both rows.
   var profiles = List.filled(pitch.count, Profile {})
-  mirrors = parallel.map_parts(
-    edit profiles,
-    List.filled_by(pitch.count + 1, i => i),
-    (key, edit one) => { compare_upward(spectrum, key, edit one[0]) },
-  )
-
-  profiles.parallel_each((key, edit profile) => {
-    if not profile.row.is_empty() {
-      for lower, span in spectrum.spans[..key] {
-        count = span.end - span.start
-        profile.row[span.start..span.end].copy_from(
-          mirrors[lower][(key - lower - 1) * count..][..count]
-        )
-      }
-    }
+  var mirrors = List.filled(pitch.count, List<Pack>())
+  parallel.each_index(pitch.count, key => {
+    mirrors[key] = compare_upward(spectrum, key, edit profiles[key])
   })
+
+  profiles.parallel_each((key, edit profile) => complete(spectrum, mirrors, key, edit profile))
 
   var longest = 0.0
   for _, bell in instrument.bells {
@@ -83,7 +75,7 @@ fn compare_upward(spectrum: Spectrum, key: Int, edit profile: Profile) -> List<P
 
   var row = List.filled(spectrum.groups.size, packs.zeros), mirror = List.filled(count, packs.zeros)
   compare(spectrum, span, span, -F64.infinity(), edit row, edit mirror)
-  own = mirror.sum(pack => packs.total(pack)) / 2.0
+  own = packs.total_of(mirror) / 2.0
   floor = (own * floor_for_each_point).clamp(lowest_floor, highest_floor).log2()
 
   var mirrors = List<Pack>()
@@ -101,6 +93,19 @@ fn compare_upward(spectrum: Spectrum, key: Int, edit profile: Profile) -> List<P
   }
 
   mirrors
+}
+
+// Fills in the rest of a profile, from the lower bells' mirrors.
+simd fn complete(spectrum: Spectrum, mirrors: [List<Pack>], key: Int, edit profile: Profile) {
+  if profile.row.is_empty() { return }
+  for lower, span in spectrum.spans[..key] {
+    count = span.end - span.start
+    profile.row[span.start..span.end].copy_from(
+      mirrors[lower][(key - lower - 1) * count..][..count]
+    )
+  }
+
+  profile.at_once = spectrum.spans.map(span => packs.total_of(profile.row[span.start..span.end]))
 }
 
 // Adds up the weights between two bells, for each overtone of `upper` in `row`, and for each of
@@ -183,7 +188,11 @@ pub inline fn Acoustics.bell_row(self, bell: Pitch) -> [Pack] { @profiles[bell].
 // What a mezzo-forte strike of `bell` makes among its own overtones.
 pub inline fn Acoustics.own_roughness(self, bell: Pitch) -> Points { @profiles[bell].own }
 
-// All the roughness that a strike brings, if a mezzo-forte one would make `clash` with other notes.
-pub inline fn Acoustics.cost(self, bell: Pitch, dynamic: Dynamic, clash: Points) -> Points {
-  strength(dynamic) * (clash + strength(dynamic) * @own_roughness(bell))
+// What mezzo-forte strikes of two bells make together if they come at once.
+pub inline fn Acoustics.at_once(self, a: Pitch, b: Pitch) -> Points { @profiles[b].at_once[a] }
+
+// All the roughness that a strike of strength `scale` brings, if a mezzo-forte one would make
+// `clash` with the other notes.
+pub inline fn Acoustics.cost(self, bell: Pitch, scale: F64, clash: Points) -> Points {
+  scale * (clash + scale * @own_roughness(bell))
 }

@@ -70,7 +70,7 @@ fn activity_of(bell: Bell, batch: Batch) -> Activity {
 // so that a tie goes to the lower.
 pub simd fn Inquiry.consider(edit self, a: Size, b: Size, pending: Series) {
   (lower, upper) = (@bells[a], @bells[b])
-  at_once = clash_at_once(@acoustics, lower, upper) * if a == b { 0.5 } else { 1.0 }
+  at_once = @acoustics.at_once(lower.pitch, upper.pitch) * if a == b { 0.5 } else { 1.0 }
   (first, second) = (@activities[a], @activities[b])
   for at in 0..@batch.times.size by 32 {
     in_the_running = masks.bitmask_x32(k => {
@@ -89,14 +89,6 @@ pub simd fn Inquiry.consider(edit self, a: Size, b: Size, pending: Series) {
       }
     }
   }
-}
-
-// What mezzo-forte strikes of two bells make together if they come at once.
-inline fn clash_at_once(acoustics: Acoustics, a: Bell, b: Bell) -> Points {
-  span = acoustics.span(b.pitch)
-  var sum = packs.zeros
-  for weights in acoustics.bell_row(a.pitch)[span.start..span.end] { sum = packs.add(sum, weights) }
-  packs.total(sum)
 }
 
 fn Inquiry.record(edit self, suspect: Suspect) {

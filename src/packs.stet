@@ -17,6 +17,8 @@ pub inline fn add(a: Pack, b: Pack) -> Pack { of(k => a[k] + b[k]) }
 
 pub inline fn larger(a: Pack, b: Pack) -> Pack { of(k => greater(a[k], b[k])) }
 
+pub inline fn mul(a: Pack, b: Pack) -> Pack { of(k => a[k] * b[k]) }
+
 pub inline fn scale(a: Pack, by: F64) -> Pack { of(k => a[k] * by) }
 
 // a × b + c
@@ -29,6 +31,12 @@ pub inline fn total(pack: Pack) -> F64 {
   var half = [0.0; 4]
   for k in 0..4 { half[k] = pack[k] + pack[k + 4] }
   (half[0] + half[2]) + (half[1] + half[3])
+}
+
+pub inline fn total_of(packs: [Pack]) -> F64 {
+  var sum = zeros
+  for pack in packs { sum = add(sum, pack) }
+  total(sum)
 }
 
 pub inline fn largest(pack: Pack) -> F64 {

@@ -3,7 +3,7 @@
 //
 // The total is a sum over pairs of strikes. So a change affects only the pairs that its note is in,
 // and a set of changes saves the sum of their savings, less the overlap of each two of them.
-import ./acoustics { Acoustics }
+import ./acoustics { Acoustics, strength }
 import ./performance { Performance }
 import ./pitch { Pitch, octave }
 import ./ringing { Ringing }
@@ -38,16 +38,17 @@ pub inline fn each_note(
   sweep.forward(acoustics, Performance { score }, passage, edit ringing, (i, earlier, clash) => {
     (note, later) = (score.notes[i], exposures[i - notes.start])
     written = earlier + later[side(note, note.pitch)]
-    before = acoustics.cost(note.pitch, note.dynamic, written)
+    before = acoustics.cost(note.pitch, strength(note.dynamic), written)
     visit(i, (change, least) => match change {
       :omit => before
-      :soften(dynamic) => before - acoustics.cost(note.pitch, dynamic, written)
+      :soften(dynamic) => before - acoustics.cost(note.pitch, strength(dynamic), written)
       :shift(bell) => {
-        at_most = before - acoustics.cost(bell, note.dynamic, later[side(note, bell)])
+        at_most = before - acoustics.cost(bell, strength(note.dynamic), later[side(note, bell)])
         if at_most < least {
           at_most
         } else {
-          before - acoustics.cost(bell, note.dynamic, clash(bell) + later[side(note, bell)])
+          before
+            - acoustics.cost(bell, strength(note.dynamic), clash(bell) + later[side(note, bell)])
         }
       }
     })

@@ -2,10 +2,10 @@
 //
 // Only the groups of overtones that are live in a bar are kept up. Which those are depends only on
 // the music around the bar, so bars that sound alike get the same sums wherever they come.
-import ./acoustics { Acoustics, memory_of, strength }
+import ./acoustics { Acoustics, memory_of }
 import ./performance { Performance }
 import ./pitch { Pitch }
-import ./ringing { Ringing }
+import ./ringing { Chord, Ringing, chord_size }
 import ./score { Bar, Note, Score, Span }
 import ./spectrum { Points }
 
@@ -30,6 +30,14 @@ pub data Added {
   left_over: Points = 0.0,
 }
 
+// Adds a strike's roughness, which halves at least `x` times before the bar ends.
+inline fn Added.include(edit self, points: Points, x: F64) {
+  @points += points
+
+  // These are the first terms of 2^x, so they come to less than it.
+  @left_over += points / x.mul_add(0.055, 0.24).mul_add(x, 0.693).mul_add(x, 1.0)
+}
+
 // Returns what each bar's strikes bring. Just before each strike, `listen` gets the
 // note's index, its clash at mezzo-forte, and a way to ask for another bell's.
 pub inline fn forward(
@@ -52,29 +60,41 @@ pub inline fn forward(
 
     live = liveness.list(acoustics, score.bars[bar])
     ringing.enter(live)
-    for i in notes.start..notes.end {
-      note = performance.note(i) else continue
-      ringing.move_to(acoustics, live, note.onset)
-      if bar >= passage.start {
-        clash = ringing.clash_with(live, acoustics.bell_row(note.pitch))
-        cost = acoustics.cost(note.pitch, note.dynamic, clash)
-        edit own = added[bar - passage.start]
-        own.points += cost
-        own.left_over += cost
-          * at_most_left(acoustics.least_rate(note.pitch) * F64(score.bars[bar].end - note.onset))
-        listen(i, clash, bell => ringing.clash_with(live, acoustics.bell_row(bell)))
+    var next = notes.start
+    while next < notes.end {
+      onset = score.notes[next].onset
+      var chord = Chord {}, indexes = [Size(0); chord_size]
+      while next < notes.end and score.notes[next].onset == onset and chord.size < chord_size {
+        if performance.note(next) is some(note) {
+          indexes[chord.size] = next
+          chord.add(note)
+        }
+
+        next += 1
       }
 
-      ringing.strike(acoustics.span(note.pitch), strength(note.dynamic))
+      if chord.size == 0 { continue }
+      if bar < passage.start {
+        _ = ringing.go_on(acoustics, live, onset, Chord {})
+      } else {
+        clashes = ringing.go_on(acoustics, live, onset, chord)
+        for nth in 0..chord.size {
+          (bell, scale) = (chord.bells[nth], chord.strengths[nth])
+          clash = clashes[nth] + chord.clash_with(acoustics, nth, bell)
+          halvings = acoustics.least_rate(bell) * F64(score.bars[bar].end - onset)
+          added[bar - passage.start].include(acoustics.cost(bell, scale, clash), halvings)
+          listen(indexes[nth], clash, other => {
+            ringing.clash_with(live, acoustics.bell_row(other))
+              + chord.clash_with(acoustics, nth, other)
+          })
+        }
+      }
+
+      ringing.strike(acoustics, chord)
     }
   }
 
   added
-}
-
-// 2^-x is at most this, since these are the first terms of 2^x.
-inline fn at_most_left(x: F64) -> F64 {
-  1.0 / x.mul_add(0.055, 0.24).mul_add(x, 0.693).mul_add(x, 1.0)
 }
 
 // Goes from the last note to the first. For each, `listen` gets its index, and a way to ask what a
@@ -103,6 +123,8 @@ pub inline fn backward(
     bounds.push(lists.size)
   }
 
+  // The strikes that have been passed, and are yet to be added.
+  var chord = Chord {}, time = -1
   for bar in reverse passage.start..=last {
     notes = score.notes_in(bar)
     if notes.start == notes.end { continue }
@@ -110,9 +132,19 @@ pub inline fn backward(
     ahead.enter(live)
     for i in reverse notes.start..notes.end {
       note = score.notes[i]
-      ahead.move_to(acoustics, live, note.onset)
-      if bar < passage.end { listen(i, bell => ahead.total(acoustics.span(bell))) }
-      ahead.add_row(live, acoustics.bell_row(note.pitch), strength(note.dynamic))
+      if note.onset != time or chord.size == chord_size {
+        ahead.go_back(acoustics, live, note.onset, chord)
+        (chord, time) = (Chord {}, note.onset)
+      }
+
+      if bar < passage.end {
+        listen(
+          i,
+          bell => ahead.total(acoustics.span(bell)) + chord.clash_with(acoustics, chord.size, bell),
+        )
+      }
+
+      chord.add(note)
     }
   }
 
