@@ -10,6 +10,7 @@ import ./packs { Pack }
 import ./performance { Performance }
 import ./pitch { Pitch }
 import ./score { Microseconds, Score }
+import ./spectrum { Points }
 
 // The most barlines in a batch. With more, their levels wouldn't stay in a core's own cache.
 pub const most = 192
@@ -201,18 +202,27 @@ inline fn each_barline(chosen: [u64; words], visit: fn(Size)) {
   }
 }
 
+// Two groups make much less than their weights' ceiling times their highest levels, and so that can
+// be this many halvings above a floor without showing in a sum.
+const ceilings_overshoot = 6.0
+
 // Returns all that's pending at each of `count` barlines. On the way, it shows `visit` the part
 // that's between each two bells, by their places in `bells`. The two may be the same.
+// With a `tolerance` it's quicker, and the total may fall short by that much.
 pub inline fn pending(
   acoustics: Acoustics,
   bells: [Bell],
   count: Size,
+  tolerance: Points,
   visit: fn(Size, Size, Series),
 ) -> Series {
   var total = silent, between = silent, sums = List.filled(most, packs.zeros)
+  groups = F64(acoustics.groups().size)
+  tolerated = (tolerance / (groups * (groups + 1.0) / 2.0)).log2()
   for a, lower in bells {
+    floor = max(acoustics.floor(lower.pitch) + ceilings_overshoot, tolerated)
     for b in a..bells.size {
-      if add_pairs(acoustics, lower, bells[b], edit sums) {
+      if add_pairs(acoustics, lower, bells[b], floor, edit sums) {
         collect(edit sums, count, edit between, edit total)
         visit(a, b, between)
       } else {
@@ -225,11 +235,16 @@ pub inline fn pending(
 }
 
 // Adds what's pending between two bells to each barline's sums. Returns false if there's nothing.
-simd fn add_pairs(acoustics: Acoustics, lower: Bell, upper: Bell, edit sums: [Pack]) -> Bool {
+simd fn add_pairs(
+  acoustics: Acoustics,
+  lower: Bell,
+  upper: Bell,
+  floor: F64,
+  edit sums: [Pack],
+) -> Bool {
   require sums.size == most
 
   (first, second) = (acoustics.span(lower.pitch).start, acoustics.span(upper.pitch).start)
-  floor = acoustics.floor(lower.pitch)
   var has_any = false
   for i, a in lower.tracks {
     for j, b in upper.tracks {

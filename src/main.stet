@@ -59,22 +59,15 @@ fn run(options: Options) {
     fail invalid_file(options.score, e)
   }
 
-  (measured, added, advice) = examine(instrument, acoustics, score, options)
-  ((culprits, suggestions, revised_text), revised) = parallel.both_complete(
+  Findings { measured, culprits, advice, added } =
+    take examine(instrument, acoustics, score, options)
+  played = Performance { score, changes: advice.revision.changes }
+  ((suggestions, revised_text), revised) = parallel.both_complete(
     () => (
-      report.culprits(instrument, score, measured),
       report.suggestions(score, advice),
       if options.out is none { "" } else { rewrite.apply(score_text, advice.revision) },
     ),
-    () => {
-      played = Performance { score, changes: advice.revision.changes }
-      roughness.revise(
-        acoustics,
-        played,
-        roughness.added_after_changes(acoustics, played, added),
-        measured.roughest,
-      )
-    },
+    () => roughness.revise(acoustics, played, added, measured.roughest),
   )
 
   if options.out is some(out) { io.save_or_print(out.path(), add => add(revised_text)) }
@@ -87,31 +80,43 @@ fn run(options: Options) {
   ])
 }
 
+type Findings {
+  measured: Roughness,
+  culprits: Section,
+  advice: Advice,
+  added: List<Added>,  // with the advice taken
+}
+
 // The suggestions are chosen one at a time, so the other cores measure the bars meanwhile.
 fn examine(
   instrument: Instrument,
   acoustics: Acoustics,
   score: Score,
   options: Options,
-) -> (Roughness, List<Added>, Advice) {
+) -> Findings {
   kinds: [Kind] = if options.only.is_empty() { Kind.all } else { options.only }
-  var (found, added) =
+  var (found, as_written) =
     candidates.find(acoustics, score, kinds, advice.candidates_needed(options.changes))
+  bar_count = min(options.bars, score.bars.size)
+
+  // It borrows the score, and so it can't be a result.
   var advised: Advice? = none
-  (_, measured) = parallel.both_complete(
+  (added, (measured, culprits)) = parallel.both_complete(
     () => {
-      advised = advice.advise(instrument, acoustics, score, edit found, options.changes)
+      advice = advice.advise(instrument, acoustics, score, edit found, options.changes)
+      played = Performance { score, changes: advice.revision.changes }
+      added = roughness.added_after_changes(acoustics, played, as_written)
+      advised = advice
+      added
     },
-    () => roughness.survey(
-      acoustics,
-      score,
-      added,
-      min(options.bars, score.bars.size),
-      clashes_per_bar,
-    ),
+    () => {
+      measured = roughness.survey(acoustics, score, as_written, bar_count, clashes_per_bar)
+      culprits = report.culprits(instrument, score, measured)
+      (measured, culprits)
+    },
   )
 
-  (measured, added, advised else panic("both have finished"))
+  Findings { measured, culprits, advice: advised else panic("both have finished"), added }
 }
 
 // Leaves a blank line between sections.

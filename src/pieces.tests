@@ -134,5 +134,7 @@ pub fn Piece.added(self) -> List<Added> { candidates.find(@acoustics, @score, []
 // Measures every bar as it's written.
 pub fn Piece.measure(self, clash_count: Size = 0) -> List<Reading> {
   bars = List.filled_by(@score.bars.size, bar => Size(bar))
-  roughness.measure(@acoustics, Performance { score: @score }, @added(), bars, clash_count)
+  roughness.measure(@acoustics, Performance { score: @score }, @added(), bars, roughness.Options {
+    clash_count,
+  })
 }

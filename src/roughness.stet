@@ -35,23 +35,15 @@ pub fn survey(
   count: Size,
   clash_count: Size,
 ) -> Roughness {
-  written = Performance { score }
-  var readings = if count >= score.bars.size / 4 {
-    measure(acoustics, written, added, List.filled_by(score.bars.size, bar => bar), clash_count)
+  bars = if count >= score.bars.size / 4 {
+    List.filled_by(score.bars.size, bar => Size(bar))
   } else {
-    measure_contenders(acoustics, score, added, count)
+    contenders(acoustics, score, added, count)
   }
 
-  last = readings.first_where(reading => reading.bar == score.bars.size - 1)
-    else panic("the last bar is always measured")
-  ring_out = last.pending_at_end
+  var readings = measure(acoustics, Performance { score }, added, bars, Options { clash_count })
+  ring_out = readings[bars.size - 1].pending_at_end
   keep_roughest(edit readings, count)
-  if count < score.bars.size / 4 {
-    readings =
-      measure(acoustics, written, added, readings.map(reading => reading.bar).sorted(), clash_count)
-    keep_roughest(edit readings, count)
-  }
-
   Roughness { total: total(added), ring_out, roughest: readings }
 }
 
@@ -62,34 +54,42 @@ fn keep_roughest(edit readings: List<Reading>, count: Size) {
   readings.truncate(count)
 }
 
-// Measures the last bar, and each one that its ceiling doesn't rule out of the roughest `count`.
-fn measure_contenders(
-  acoustics: Acoustics,
-  score: Score,
-  added: [Added],
-  count: Size,
-) -> List<Reading> {
+// A first look at a bar may be out by this part of what a rough bar adds.
+const roughly = 0.04
+
+// The bars that could be among the roughest `count`, and the last bar, in order.
+fn contenders(acoustics: Acoustics, score: Score, added: [Added], count: Size) -> List<Size> {
   require 0 < count <= score.bars.size
 
   // The bars whose strikes add the most set a standard for the rest.
   var likely = List.filled_by(score.bars.size, bar => Size(bar))
-  likely.sort_by_int(bar => -Int(added[bar].points.bits() >> 40))
+  likely.sort_by_int(bar => -Int(added[bar].points.bits() >> 44))
   likely.truncate(2 * count + 4)
-  likely.push_unique(score.bars.size - 1)
+  tolerance = roughly * added[likely[count - 1]].points + noticeable / 100.0
   likely.sort()
 
   written = Performance { score }
-  var readings = measure(acoustics, written, added, likely, 0)
-  standard =
-    max(readings.map(reading => reading.points).sorted()[readings.size - count], noticeable)
+  var readings = measure(acoustics, written, added, likely, Options { tolerance })
+  standard = standard_of(readings, count, tolerance)
   var ceilings = ceilings(acoustics, score, added), rest = List<Size>()
   for bar in likely { ceilings[bar] = 0.0 }
   for bar, ceiling in ceilings {
     if ceiling >= standard { rest.push(bar) }
   }
 
-  readings.append(measure(acoustics, written, added, rest, 0))
-  readings
+  readings.append(measure(acoustics, written, added, rest, Options { tolerance }))
+  least = standard_of(readings, count, tolerance) - tolerance
+  var found = readings.filter(reading => reading.points >= least).map(reading => reading.bar)
+  found.push_unique(score.bars.size - 1)
+  found.sorted()
+}
+
+// No bar is charted unless it has this much, given readings that may be out by `tolerance`.
+fn standard_of(readings: [Reading], count: Size, tolerance: Points) -> Points {
+  max(
+    readings.map(reading => reading.points).sorted()[readings.size - count] - tolerance,
+    noticeable,
+  )
 }
 
 // Far more than rounding could add to a bar.
@@ -108,19 +108,26 @@ fn ceilings(acoustics: Acoustics, score: Score, added: [Added]) -> List<Points> 
   })
 }
 
-// `bars` holds indexes into the score's, in order. Names up to `clash_count` clashes in each.
+pub data Options {
+  // The most clashes to name in each bar.
+  clash_count: Size = 0,
+  // How far out a bar's points may be.
+  tolerance: Points = 0.0,
+}
+
+// `bars` holds indexes into the score's, in order.
 pub fn measure(
   acoustics: Acoustics,
   performance: Performance,
   added: [Added],
   bars: [Size],
-  clash_count: Size,
+  options: Options = Options {},
 ) -> List<Reading> {
   var readings = List<Reading>()
   batches = barlines.batches(acoustics, performance.score, bars)
   for found in take parallel.map(
     batches,
-    batch => read_batch(acoustics, performance, added, batch, clash_count),
+    batch => read_batch(acoustics, performance, added, batch, options),
   ) {
     readings.append(found)
   }
@@ -133,13 +140,24 @@ fn read_batch(
   performance: Performance,
   added: [Added],
   batch: Batch,
-  clash_count: Size,
+  options: Options,
 ) -> List<Reading> {
   bells = batch.bells(acoustics, performance)
-  var inquiry = if clash_count > 0 { Inquiry(acoustics, batch, bells, clash_count) } else { none }
-  pending = barlines.pending(acoustics, bells, batch.times.size, (a, b, between) => {
-    if edit inquiry is some(open) { open.consider(a, b, between) }
-  })
+  var inquiry = if options.clash_count > 0 {
+    Inquiry(acoustics, batch, bells, options.clash_count)
+  } else {
+    none
+  }
+
+  pending = barlines.pending(
+    acoustics,
+    bells,
+    batch.times.size,
+    options.tolerance,
+    (a, b, between) => {
+      if edit inquiry is some(open) { open.consider(a, b, between) }
+    },
+  )
 
   // Rounding can leave the difference for a silent bar a hair below 0.
   var readings = batch.bars.map(((bar, barline)) => Reading {
@@ -193,7 +211,7 @@ pub fn revise(
 ) -> Revised {
   bars = roughest.map(reading => reading.bar).sorted()
   var by_bar = List.filled(added.size, 0.0)
-  for reading in measure(acoustics, performance, added, bars, 0) {
+  for reading in measure(acoustics, performance, added, bars) {
     by_bar[reading.bar] = reading.points
   }
 

@@ -93,6 +93,20 @@ test "no bar passes its ceiling, and a few bars come out as they do among all" (
   expect survey(piece.acoustics, piece.score, added, count, 3).roughest == all
 }
 
+test "a quick reading is within its tolerance" (seed: u64) {
+  piece = pieces.generate_wide(seed, bar_count: 20)
+  (exact, tolerance) = (piece.measure(), each(0.001, 1.0, 300.0))
+  bars = exact.map(reading => reading.bar)
+  quick = measure(
+    piece.acoustics,
+    Performance { score: piece.score },
+    piece.added(),
+    bars,
+    Options { tolerance },
+  )
+  for bar, reading in quick { expect reading.points.is_near(exact[bar].points, tolerance) }
+}
+
 test "the revised figures are those of the revised notes" (seed: u64, limit: u8) {
   piece = pieces.generate(seed, bar_count: 200, notes_per_bar: 3)
   found = piece.advise(Kind.all, limit % 8)
