@@ -47,13 +47,8 @@ pub fn Acoustics.new(instrument: Instrument) -> Acoustics {
 
   profiles.parallel_each((key, edit profile) => complete(spectrum, mirrors, key, edit profile))
 
-  var longest = 0.0
-  for _, bell in instrument.bells {
-    for overtone in bell.overtones { longest = max(longest, overtone.decay_seconds) }
-  }
-
-  // In five decay times an overtone falls by 300 dB, which is as much as a float's rounding loses.
-  horizon = (5.0 * longest * F64(score.second)).to_int() else panic("a decay time is finite")
+  horizon =
+    instrument.bells.map((_, bell) => bell.horizon()).max() else panic("an instrument has a bell")
   lives = parallel.filled_by(pitch.count, key => lives_of(spectrum, profiles, key)).flatten()
   memory = memory_of(lives.max() else panic("an instrument has a bell"))
   slowest_rate = profiles.map(profile => profile.slowest_rate).min() else panic("there are 128")

@@ -114,6 +114,9 @@ pub fn Candidates.next(edit self) -> Candidate? {
     _ = shortlist.fill(@acoustics, @score, @kinds)
   }
 
+  // Its next note is likely to be wanted soon, and is nowhere near this one.
+  if shortlist.best.get(shortlist.used) is some(following) { @score.notes.prefetch(following.note) }
+  shortlist.best.prefetch(shortlist.used + 8)
   @enter(index)
   candidate
 }

@@ -25,6 +25,8 @@ const rounding = F32(0.000_004)
 // next.
 type Knot { points: F32 = 0.0, sag: F32 = 0.0 }
 
+type BellCount = Int where 0 <= it <= pitch.count
+
 type Curve = [Knot; knot_count]
 
 pub type Estimates {
@@ -33,7 +35,7 @@ pub type Estimates {
   units_in_a_microsecond: F32,
   // By pitch, where a bell comes among those that the accompaniment has or could be shifted to.
   ranks: [u8; pitch.count],
-  bell_count: Size,
+  bell_count: BellCount,
   // By the earlier bell, and then the later one.
   curves: List<Curve>,
 }

@@ -1,6 +1,7 @@
 // The carillon's bells, and the file that gives their measurements.
 import ./lines { Line, Mistake }
 import ./pitch { Pitch, Spelling }
+import ./score { Microseconds }
 
 pub data Overtone {
   hertz: F64,
@@ -10,6 +11,13 @@ pub data Overtone {
 }
 
 pub data Bell { spelling: Spelling, overtones: List<Overtone> }
+
+// In five decay times an overtone falls by 300 dB, which is as much as a float's rounding loses.
+pub fn Bell.horizon(self) -> Microseconds {
+  var longest = 0.0
+  for overtone in @overtones { longest = max(longest, overtone.decay_seconds) }
+  (5.0 * longest * F64(score.second)).to_int() else panic("a decay time is finite")
+}
 
 pub data Instrument { bells: Map<Pitch, Bell> }
 

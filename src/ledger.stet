@@ -52,9 +52,9 @@ type Tier { radius: Microseconds, beyond: Ceilings }
 const loose = 0
 
 // The radii of the tiers that stop short of the horizon, in hundredths of it.
-const near_radii = [14, 22, 36, 60]
+const near_radii = [16, 24, 36, 60]
 
-const notes_on_a_page = 64
+const notes_on_a_page = 32
 
 // Where an account is: its page times the notes on a page, plus its index there.
 type Place = Size
@@ -210,7 +210,7 @@ inline fn Ledger.list_debits(
 ) -> Bool {
   if @estimates is some(table) {
     newcomer.sketch = table.sketch(newcomer.swap)
-    if not @estimate_debits(table, page, edit newcomer, edit debits) { return false }
+    @estimate_debits(table, page, edit newcomer, edit debits)
   } else {
     debits.clear()
     newcomer.spare = -F64.infinity()
@@ -235,11 +235,11 @@ simd fn Ledger.estimate_debits(
   page: Size,
   edit newcomer: Account,
   edit debits: List<Debit>,
-) -> Bool {
+) {
   (onset, sketch) = (newcomer.swap.onset, newcomer.sketch)
   near = @pages_near(page, onset, table.radius)
   debits.grow_to(@pages[near.start..near.end].sum(other => other.accounts.size), Debit { place: 0 })
-  var count: Size = 0, all_least = 0.0, all_most = 0.0, is_too_much = false
+  var count: Size = 0, all_least = 0.0, all_most = 0.0
   for at in near.start..near.end {
     for index, other in @pages[at].accounts {
       delay = other.swap.onset - onset
@@ -248,7 +248,6 @@ simd fn Ledger.estimate_debits(
       (least, most) =
         (greater(low, 0.0) * F64(Int(is_near)), greater(high, 0.0) * F64(Int(is_near)))
       (all_least, all_most) = (all_least + least, all_most + most)
-      is_too_much |= other.cannot_afford(least)
       debits[count] = Debit { place: at * notes_on_a_page + index, least, most }
       count += Int((most > 0.0) & (other.tier == loose))
     }
@@ -257,7 +256,6 @@ simd fn Ledger.estimate_debits(
   debits.truncate(count)
   (newcomer.balance, newcomer.spare) =
     (newcomer.saving - all_least, @allowance(newcomer) - all_most)
-  not is_too_much
 }
 
 // An account, after its page.
@@ -269,7 +267,10 @@ fn note_of(paged: Paged) -> Size { paged.0 * notes_on_a_page + paged.1.offset }
 inline fn Ledger.settle_all(edit self, newcomer: Paged, edit debits: [Debit]) -> Bool {
   for edit debit in debits {
     if debit.most <= @account(debit.place).spare { continue }
-    if not @settle_closely(newcomer, edit debit) { return false }
+    if @account(debit.place).cannot_afford(debit.least)
+        or not @settle_closely(newcomer, edit debit) {
+      return false
+    }
   }
 
   true

@@ -6,6 +6,8 @@ pub type Pitch = u8 where 12 <= it <= 127
 // The size of a list that's indexed by pitch.
 pub const count = 128
 
+pub const lowest = 12
+
 pub const octave = 12
 
 // How a black key is written.

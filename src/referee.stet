@@ -8,7 +8,8 @@
 // Rearranging any of this arithmetic changes which suggestions some scores get.
 import math
 import parallel
-import ./acoustics { strength }
+import cpu/simd512
+import ./acoustics { memory_of, strength }
 import ./instrument { Instrument }
 import ./pitch { Pitch }
 import ./score { Microseconds, Note, Score }
@@ -16,7 +17,13 @@ import ./spectrum { Points }
 import ./voicing { Change }
 
 // One bell's overtones. Their rates are per second, for e^(-rate × t).
-type Tones { hertz: List<F64> = [], amplitudes: List<F64> = [], rates: List<F64> = [] }
+type Tones {
+  hertz: List<F64> = [],
+  amplitudes: List<F64> = [],
+  rates: List<F64> = [],
+  // Earlier strikes don't show even in the last bit of a level.
+  memory: Microseconds = 0,
+}
 
 pub type Referee {
   order: List<Pitch>,  // the bells, as they come in the file
@@ -36,10 +43,11 @@ pub fn Referee.new(instrument: Instrument, horizon: Microseconds) -> Referee {
       hertz: bell.overtones.map(overtone => overtone.hertz),
       amplitudes: bell.overtones.map(overtone => 10.0.pow((overtone.decibels - loudest) / 20.0)),
       rates: bell.overtones.map(overtone => 1000.0.ln() / overtone.decay_seconds),
+      memory: memory_of(bell.horizon()),
     }
   }
 
-  Referee { order: instrument.bells.keys(), bells, memory: horizon + horizon / 2 }
+  Referee { order: instrument.bells.keys(), bells, memory: memory_of(horizon) }
 }
 
 // What `change` to the note at `index` saves if it's the only one.
@@ -64,7 +72,9 @@ fn Referee.levels_after(self, notes: [Note], now: Microseconds) -> List<List<F64
   var gaps = Gaps {}
   for i, note in notes { gaps.add((notes.get(i + 1)?.onset else now) - note.onset) }
   parallel.filled_by(pitch.count, key => {
-    first = notes.find_where(note => note.pitch == key) else notes.size
+    recent = notes.partition_point(note => now - note.onset > @bells[key].memory)
+    first =
+      recent + (notes[recent..].find_where(note => note.pitch == key) else notes.size - recent)
     ring(@bells[key].rates, key, notes[first..], gaps.steps[first..], gaps.distinct)
   })
 }
@@ -148,6 +158,7 @@ fn Referee.prepare(edit self, bell: Pitch, others: [Pitch]) {
 
 // Adds up the weights between two bells, for each overtone of `b`, and for each of `a`.
 simd fn compare(a: Tones, b: Tones) -> (List<Points>, List<Points>) {
+  simd512.enable()
   count = b.hertz.size
   (hertz, amplitudes, rates) = (b.hertz[..], b.amplitudes[..count], b.rates[..count])
   var row = List.filled(count, 0.0), weights = List.filled(count, 0.0), mirror = List<Points>()
@@ -190,6 +201,7 @@ simd fn ring(
   steps: [Size],
   gaps: [Microseconds],
 ) -> List<F64> {
+  simd512.enable()
   var levels = List.filled(rates.size, 0.0)
   if notes.is_empty() { return levels }
 
@@ -221,6 +233,7 @@ simd fn look_ahead(rates: [F64], met: [[Points]], later: [Note], gaps: Gaps) -> 
 
 // For each gap in turn, the part of each amplitude that's left after it.
 simd fn fades(rates: [F64], gaps: [Microseconds]) -> List<F64> {
+  simd512.enable()
   var factors = List.filled(gaps.size * rates.size, 0.0)
   for step, gap in gaps {
     seconds = F64(gap) / F64(score.second)

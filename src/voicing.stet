@@ -96,7 +96,7 @@ pub fn Revision.allows(self, i: Size, change: Change) -> Bool {
   if not @bells.has(key) or not note.limb.lowest <= key <= note.limb.highest { return false }
 
   // Notes further off than this are in reach wherever they are.
-  window = crossing_time(note.limb)
+  window = crossing_time(note.limb, key)
   for j in reverse 0..i {
     if note.onset - @notes[j].onset > window { break }
     if not fits(note, key, @notes[j], @changes[j]) { return false }
@@ -110,8 +110,10 @@ pub fn Revision.allows(self, i: Size, change: Change) -> Bool {
   true
 }
 
-// How long a limb takes to cross the widest keyboard that there could be.
-fn crossing_time(limb: Limb) -> Int { pitch.count * second / Int(limb.travel) }
+// How long a limb takes to get from `key` to the further end of the widest keyboard there could be.
+fn crossing_time(limb: Limb, key: Pitch) -> Int {
+  max(Int(key) - pitch.lowest, pitch.count - Int(key)) * second / Int(limb.travel)
+}
 
 fn fits(note: Note, key: Pitch, other: Note, change: Change?) -> Bool {
   claim result == fits_either_way(note, key, other, change)
@@ -119,9 +121,18 @@ fn fits(note: Note, key: Pitch, other: Note, change: Change?) -> Bool {
   gap = (note.onset - other.onset).abs()
   (written, changed) =
     ((Int(key) - other.pitch).abs(), (Int(key) - pitch_after(other, change)).abs())
-  if gap == 0 and min(written, changed) == 0 { return false }
-  note.limb != other.limb
-    or (max(written, changed) - note.limb.stretch) * second <= note.limb.travel * gap
+  is_in_reach = (max(written, changed) - note.limb.stretch) * second <= note.limb.travel * gap
+
+  // Nearly every note fits, for one reason or another, so this is worked out without branches.
+  ((gap > 0) | (min(written, changed) > 0)) & (is_in_reach | are_different(note.limb, other.limb))
+}
+
+inline fn are_different(a: Limb, b: Limb) -> Bool {
+  (a.id != b.id)
+    | (a.lowest != b.lowest)
+    | (a.highest != b.highest)
+    | (a.stretch != b.stretch)
+    | (a.travel != b.travel)
 }
 
 pub fn Revision.add(edit self, i: Size, change: Change) {
