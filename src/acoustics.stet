@@ -62,7 +62,7 @@ const lowest_floor = 1e-45
 const floor_for_each_point = 1e-14
 
 // Fills in a bell's profile, apart from the lower bells' part of its row. Returns its own part of
-// each higher key's row, one after another.
+// each higher bell's row, from the top bell down.
 fn compare_upward(spectrum: Spectrum, key: Int, edit profile: Profile) -> List<Pack> {
   span = spectrum.spans[key]
   count = span.end - span.start
@@ -74,7 +74,10 @@ fn compare_upward(spectrum: Spectrum, key: Int, edit profile: Profile) -> List<P
   floor = (own * floor_for_each_point).clamp(lowest_floor, highest_floor).log2()
 
   var mirrors = List<Pack>()
-  for upper in spectrum.spans[key + 1..] {
+  higher = spectrum.bells[spectrum.bells.partition_point(bell => bell <= key)..]
+  mirrors.reserve_exact(higher.size * count)
+  for bell in reverse higher {
+    upper = spectrum.spans[bell]
     mirrors.grow_by(count, packs.zeros)
     compare(spectrum, span, upper, floor, edit row, edit mirrors.last_items(count))
   }
@@ -93,11 +96,10 @@ fn compare_upward(spectrum: Spectrum, key: Int, edit profile: Profile) -> List<P
 // Fills in the rest of a profile, from the lower bells' mirrors.
 simd fn complete(spectrum: Spectrum, mirrors: [List<Pack>], key: Int, edit profile: Profile) {
   if profile.row.is_empty() { return }
+  from_the_top = spectrum.bells.count(bell => bell > key)
   for lower, span in spectrum.spans[..key] {
     count = span.end - span.start
-    profile.row[span.start..span.end].copy_from(
-      mirrors[lower][(key - lower - 1) * count..][..count]
-    )
+    profile.row[span.start..span.end].copy_from(mirrors[lower][from_the_top * count..][..count])
   }
 
   profile.at_once = spectrum.spans.map(span => packs.total_of(profile.row[span.start..span.end]))

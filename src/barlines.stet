@@ -144,6 +144,8 @@ simd fn follow(
 ) -> Bell {
   // For each barline, the time since the last strike, and for each strike, until the next barline.
   var ages = [Int.max_value(); most], waits = List<Int>(), struck_by = List<Size>()
+  waits.reserve_exact(strikes.size)
+  struck_by.reserve_exact(times.size)
   for barline, time in times {
     while strikes.get(waits.size) is some(strike) and strike.onset < time {
       waits.push(time - strike.onset)
