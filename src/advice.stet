@@ -6,6 +6,7 @@ import ./ledger { Ledger }
 import ./pitch { Pitch }
 import ./score { Score }
 import ./spectrum { Points }
+import ./ties { TieBreak }
 import ./voicing { Change, Revision }
 
 pub data Suggestion {
@@ -41,8 +42,9 @@ pub fn advise(
   var revision = Revision(instrument, score), suggestions = List<Suggestion>()
   var ledger =
     Ledger(instrument, acoustics, score, is_crowded: min(limit, score.notes.size) > few_changes)
+  var ties = TieBreak(instrument, acoustics, score)
   while suggestions.size < limit {
-    candidate = candidates.next() else break
+    candidate = ties.next(edit candidates) else break
     (note, change) = (candidate.note, candidate.change)
     if revision.changes[note] is not none or ledger.is_blocked(note, change) { continue }
 

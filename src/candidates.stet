@@ -20,6 +20,18 @@ pub data Candidate {
 
 pub inline fn Candidate.saving(self) -> Points { @merit * intrusion(@change, @is_doubled) }
 
+// Its merit if its saving is worked out to be this instead.
+pub fn Candidate.merit_of(self, saving: Points) -> F64 { saving / intrusion(@change, @is_doubled) }
+
+// Among a note's candidates of equal merit, the order in which they're offered.
+pub fn Candidate.rank_for(self, note: Note) -> Int {
+  match @change {
+    :soften(_) => 0
+    :omit => 1
+    :shift(key) => if key > note.pitch { 2 } else { 3 }
+  }
+}
+
 // How much of the music a change gives up, next to softening. These are a matter of taste.
 table intrusion(change: Change, is_doubled: Bool) -> F64 {
   :soften(_) | _     => 1.0
@@ -103,8 +115,11 @@ inline fn Candidates.enter(edit self, index: Size) {
   }
 }
 
+// It's 0 if none is left.
+pub inline fn Candidates.best_merit(self) -> F64 { @merits[1] }
+
 pub fn Candidates.next(edit self) -> Candidate? {
-  if @merits[1] == no_merit { return none }
+  if @best_merit() == no_merit { return none }
   index = @winners[1]
   edit shortlist = @shortlists[index]
   candidate = shortlist.best[shortlist.used]

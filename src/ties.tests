@@ -1,0 +1,36 @@
+import ./candidates { Kind }
+import ./pieces { Piece }
+
+fn line_up(piece: Piece, effort_left: Int) -> List<Candidate> {
+  var (found, _) = candidates.find(piece.acoustics, piece.score, Kind.all, 4)
+  var listed = List<Candidate>()
+  var ties = TieBreak { ..TieBreak(piece.instrument, piece.acoustics, piece.score), effort_left }
+  while ties.next(edit found) is some(candidate) { listed.push(candidate) }
+  listed
+}
+
+// Omitting either note of a duet saves the same.
+fn duets(hertz: Int) -> Piece {
+  duet = "1 C4 p hand\n1.5 D4 f hand\n"
+  pieces.of(
+    "C4 262 0 2\nD4 {hertz} -3 1",
+    "reach hand C4 D4 stretch 2 travel 9\nbar 1 beats 99 tempo 60\n{duet}bar 2\n{duet}",
+  )
+}
+
+test "tied candidates come in the referee's order" {
+  piece = duets(each(270..300))
+  var referee = Referee(piece.instrument, piece.acoustics.horizon)
+  keys = line_up(piece, effort_in_all).map(each => {
+    (-each.merit_of(referee.saving(piece.score, each.note, each.change)), each.note)
+  })
+
+  expect keys.size == 8 and keys.is_sorted()
+}
+
+test "no candidate is lost when the effort runs out" {
+  piece = duets(294)
+  all = line_up(piece, 0).sorted_by(each => (each.note, each.merit))
+  listed = line_up(piece, each(0..10) * effort_for_a_call)
+  expect listed.sorted_by(each => (each.note, each.merit)) == all
+}
