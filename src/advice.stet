@@ -32,12 +32,14 @@ pub fn advise(
   limit: Size,
 ) -> Advice {
   // Every suggestion has passed the rules in voicing.stet, for this score and this instrument.
-  tested claim result.revision.notes == score.notes
-  tested claim every key: Pitch { result.revision.bells.has(key) == instrument.bells.has(key) }
-  tested claim every suggestion in result.suggestions { is_in(result.revision, suggestion) }
+  claim result.revision.notes == score.notes
+  claim every key: Pitch { result.revision.bells.has(key) == instrument.bells.has(key) }
+  claim every suggestion in result.suggestions { is_in(result.revision, suggestion) }
 
-  // And each is worked out to save something, whichever others are taken.
-  tested claim every suggestion in result.suggestions { suggestion.sure_saving > 0.0 }
+  // And each is worked out to save something. That it does whichever others are taken is checked on
+  // every call, as the ledger makes a SureSaving.
+  claim every suggestion in result.suggestions { suggestion.saving > 0.0 }
+  claim every suggestion in result.suggestions { suggestion.sure_saving > 0.0 }
 
   var revision = Revision(instrument, score), suggestions = List<Suggestion>()
   var ledger =

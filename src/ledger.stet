@@ -143,6 +143,8 @@ pub simd fn Ledger.is_blocked(edit self, note: Size, change: Change) -> Bool {
 
 // Lets a change in if there's room for it. Its note mustn't have one already.
 pub simd fn Ledger.admit(edit self, note: Size, change: Change, saving: Points) -> Bool {
+  claim if result { saving >= noticeable }
+
   if not saving >= noticeable { return false }
 
   (page, offset) = (note / notes_on_a_page, u8(note % notes_on_a_page))
