@@ -13,7 +13,7 @@ pub data Suggestion {
   note: Size,  // an index into the score's notes
   change: Change,
   saving: Points,       // if it's the only one that's taken
-  sure_saving: Points,  // if the others that are taken are the worst ones for it
+  sure_saving: Points,  // at least, even if the others that are taken are the worst for it
 }
 
 pub data Advice { revision: Revision, suggestions: List<Suggestion> }
