@@ -12,7 +12,7 @@ import cpu/simd512
 import ./acoustics { memory_of, strength }
 import ./instrument { Instrument }
 import ./pitch { Pitch }
-import ./score { Microseconds, Note, Score }
+import ./score { Microseconds, Note, Score, Span }
 import ./spectrum { Points }
 import ./voicing { Change }
 
@@ -50,15 +50,37 @@ pub fn Referee.new(instrument: Instrument, horizon: Microseconds) -> Referee {
   Referee { order: instrument.bells.keys(), bells, memory: memory_of(horizon) }
 }
 
+// The notes that can show in what a change to the one at `index` saves, itself included.
+pub fn Referee.heard_with(self, score: Score, index: Size) -> Span {
+  onset = score.notes[index].onset
+  Span {
+    start: score.first_note_from(onset - @memory),
+    end: score.first_note_from(onset + @memory + 1),
+  }
+}
+
+// Whether two notes and all that's heard with them are the same, so that a change saves the same.
+pub fn Referee.hears_alike(self, score: Score, a: Size, b: Size) -> Bool {
+  (around_a, around_b) = (@heard_with(score, a), @heard_with(score, b))
+  (step, delay) = (b - a, score.notes[b].onset - score.notes[a].onset)
+  if (around_b.start - around_a.start, around_b.end - around_a.end) != (step, step) { return false }
+  for i in around_a.start..around_a.end {
+    (note, other) = (score.notes[i], score.notes[i + step])
+    if (note.onset + delay, note.pitch, note.dynamic) != (other.onset, other.pitch, other.dynamic) {
+      return false
+    }
+  }
+
+  true
+}
+
 // What `change` to the note at `index` saves if it's the only one.
 pub fn Referee.saving(edit self, score: Score, index: Size, change: Change) -> Points {
   note = score.notes[index]
-  earlier = score.notes[score.first_note_from(note.onset - @memory)..index]
-  later = score.notes[index + 1..score.first_note_from(note.onset + @memory + 1)]
+  heard = @heard_with(score, index)
+  (earlier, later) = (score.notes[heard.start..index], score.notes[index + 1..heard.end])
   var is_struck = [false; pitch.count]
-  for other in score.notes[index - earlier.size..index + 1 + later.size] {
-    is_struck[other.pitch] = true
-  }
+  for other in score.notes[heard.start..heard.end] { is_struck[other.pitch] = true }
 
   struck = @order.filter(bell => is_struck[bell])
   levels = @levels_after(earlier, note.onset)

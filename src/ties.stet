@@ -1,8 +1,9 @@
 // Has the referee order the candidates whose merits agree to within rounding, as those of two notes
 // do if they clash only with each other.
 //
-// A piece that repeats itself can have thousands of such ties, all as good as each other, so
-// there's only so much effort for them. After that they're left in the order of the fast sums.
+// A piece that repeats itself can have thousands of such ties, all as good as each other. Repeats
+// share one verdict, and there's only so much effort for the rest. After that, ties go to the
+// earlier note.
 import ./acoustics { Acoustics }
 import ./candidates { Candidate, Candidates }
 import ./instrument { Instrument }
@@ -10,9 +11,11 @@ import ./packs
 import ./referee { Referee }
 import ./score { Score }
 
-// Effort is counted in overtones times notes. All of it takes a few milliseconds.
-const effort_in_all = 100_000_000
-const effort_for_a_call = 100_000
+// Effort is counted in overtones times notes. All of it takes some tens of milliseconds at most.
+const effort_in_all = 1_000_000_000
+const effort_for_a_call = 500_000
+const effort_for_a_comparison = 2_000
+const effort_to_compare_a_note = 16
 
 pub type TieBreak {
   instrument: read Instrument,
@@ -20,6 +23,8 @@ pub type TieBreak {
   score: read Score,
   effort_left: Int = effort_in_all,
   referee: Referee? = none,
+  // The candidates that the referee has seen, with the merit that it gave them.
+  verdicts: List<(Candidate, F64)> = [],
   // The rest of the latest tie, with the next one last.
   waiting: List<Candidate> = [],
 }
@@ -33,7 +38,7 @@ pub inline fn TieBreak.next(edit self, edit candidates: Candidates) -> Candidate
 
   if @waiting.pop() is some(candidate) { return candidate }
   candidate = try candidates.next()
-  if @effort_left <= 0 or not are_tied(candidate, candidates) { return candidate }
+  if not are_tied(candidate, candidates) { return candidate }
 
   @settle(candidate, edit candidates)
   @waiting.pop()
@@ -47,27 +52,38 @@ fn TieBreak.settle(edit self, first: Candidate, edit candidates: Candidates) {
   from constants
 
   var tied: List<Candidate> = [first]
-  @charge(first)
-  while @effort_left > 0 and are_tied(tied[tied.size - 1], candidates) {
-    next = candidates.next() else panic("a tie is with a candidate")
-    @charge(next)
-    tied.push(next)
+  while are_tied(tied[tied.size - 1], candidates) {
+    tied.push(candidates.next() else panic("a tie is with a candidate"))
   }
 
-  if @effort_left > 0 {
-    if @referee is none { @referee = Referee(@instrument, @acoustics.horizon) }
-    edit referee = @referee else panic("it was just made")
-    var judged =
-      tied.map(each => (each.merit_of(referee.saving(@score, each.note, each.change)), each))
-    judged.sort_by(((merit, each)) => (-merit, each.note, each.rank_for(@score.notes[each.note])))
-    tied = judged.map(each => each.1)
-  }
-
-  @waiting = tied.reversed()
+  tied.sort_by(each => (each.note, each.rank_for(@score.notes[each.note])))
+  @waiting = (@refereed(tied) else tied).reversed()
 }
 
-fn TieBreak.charge(edit self, candidate: Candidate) {
-  (onset, horizon) = (@score.notes[candidate.note].onset, @acoustics.horizon)
-  notes = @score.first_note_from(onset + horizon) - @score.first_note_from(onset - horizon)
-  @effort_left -= effort_for_a_call + @acoustics.groups().size * packs.size * notes
+// Sorts candidates by the referee's merits, unless the effort runs out. Equals keep their order.
+fn TieBreak.refereed(edit self, tied: [Candidate]) -> List<Candidate>? {
+  var merits = List<(F64, Size)>()
+  for i, candidate in tied {
+    if @effort_left <= 0 { return none }
+    merits.push((-@verdict(candidate), i))
+  }
+
+  merits.sorted().map(each => tied[each.1])
+}
+
+fn TieBreak.verdict(edit self, candidate: Candidate) -> F64 {
+  if @referee is none { @referee = Referee(@instrument, @acoustics.horizon) }
+  edit referee = @referee else panic("it was just made")
+  around = referee.heard_with(@score, candidate.note)
+  heard = around.end - around.start
+  for (other, merit) in @verdicts.reversed() {
+    @effort_left -= effort_for_a_comparison + effort_to_compare_a_note * heard
+    is_alike = (other.change, other.is_doubled) == (candidate.change, candidate.is_doubled)
+    if is_alike and referee.hears_alike(@score, other.note, candidate.note) { return merit }
+  }
+
+  @effort_left -= effort_for_a_call + @acoustics.groups().size * packs.size * heard
+  merit = candidate.merit_of(referee.saving(@score, candidate.note, candidate.change))
+  @verdicts.push((candidate, merit))
+  merit
 }

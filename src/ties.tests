@@ -34,3 +34,29 @@ test "no candidate is lost when the effort runs out" {
   listed = line_up(piece, each(0..10) * effort_for_a_call)
   expect listed.sorted_by(each => (each.note, each.merit)) == all
 }
+
+fn refrain(bar_count: Int) -> Piece {
+  var text = "reach hand C4 D4 stretch 2 travel 9\n"
+  for bar in 1..bar_count + 1 {
+    text += "bar {bar} beats 2 tempo 60\n1 C4 p hand\n1.5 D4 f hand\n"
+  }
+
+  pieces.of("C4 262 0 2\nD4 294 -3 1", text)
+}
+
+test "repeats share a verdict, so a long refrain is in the referee's order too" {
+  piece = refrain(1000)
+  var referee = Referee(piece.instrument, piece.acoustics.horizon)
+  keys = line_up(piece, effort_in_all).map(each => {
+    (-each.merit_of(referee.saving(piece.score, each.note, each.change)), each.note)
+  })
+
+  expect keys.size == 4000 and keys.is_sorted()
+}
+
+test "with no effort left, repeats come in the order of the score" {
+  notes = line_up(refrain(1000), 0)
+    .filter(each => each.change is :omit and each.note % 2 == 0 and 100 <= each.note < 1900)
+    .map(each => each.note)
+  expect notes.size == 900 and notes.is_sorted()
+}
