@@ -17,7 +17,8 @@
 4. Every note that's suggested is within my reach, whichever other suggestions I take.
 5. Every suggestion makes the whole piece less rough, later bars included, whichever others I take.
 6. The roughness that's charted counts every pair of ringing overtones, however long ago they were
-   struck, and the bells that are named are the ones that cause it.
+   struck, and the bells that are named are the ones that cause it. A pair is left out only where it
+   would add less than rounding loses.
 
 ## Other rules
 - A second strike of a ringing bell adds to its sound. Nothing damps a bell.
@@ -29,7 +30,9 @@
 - A note gets at most one suggestion. To go further, run the command on the revised score.
 - Changes are ranked by their saving, divided by 1 for softening, 1.5 for a shift, 4 for an omission,
   and 2 for omitting a note that its chord has in the melody or in a lower octave. The list is built
-  greedily, and isn't the best that there could be.
+  greedily, and isn't the best that there could be. Ties go to the earlier note.
+- Rounding may decide the order of bars, or of changes, whose figures agree to about 12 digits, as
+  they can in a piece that repeats itself exactly.
 - A shift never reaches or crosses the latest melody note, or lands on a key that's struck on the
   same beat.
 - A note may be written out of reach. It can then be omitted, or shifted into reach, but not softened.

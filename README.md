@@ -67,9 +67,25 @@ Two overtones are as rough as Sethares's fit of the Plomp-Levelt curve says, tim
 That's integrated exactly, from the first strike until the bells are silent. Two overtones as loud as
 the instrument's loudest, at their worst spacing, make about 100 points a second.
 
-The sums run in SIMD loops. On four cores, with 77 bells of 40 overtones each, 2,000 notes take
-0.15 s, and 100,000 take 2.3 s and 120 MB. Charting every bar of those takes 16 s, and asking for
-every change takes 27 s. Memory grows with the square of the number of overtones.
+## Speed
+The sums run in SIMD loops, on all cores. They pass over overtones that are too far apart, or have
+faded too far, to add more than rounding would lose, and bars that can't be rough enough to chart.
+
+`slow/load.sh` writes the load that it's tuned on: 77 bells of 40 overtones each, and 42,000 notes
+in 3,000 bars.
+
+    stet build -o tmp/clash && cd tmp && ../slow/load.sh
+    time ./clash bells score > report
+    time ./clash bells score --bars 3000 --changes 100000 --out gentler > report
+
+| On four cores with AVX-512 | Default options | Every bar and change |
+|-|-|-|
+| That load | 13 ms, 17 MB | 48 ms, 25 MB |
+| The 100,000 notes of `test/large.sh` | 48 ms, 28 MB | 135 ms, 38 MB |
+| The example | 2 ms, 4 MB | 2 ms, 4 MB |
+
+Without AVX-512 it takes up to 60% longer. Memory grows with the notes, and with the number of bells
+times the number of overtones.
 
 ## What's proved, and what's tested
 Proved, of the score and the instrument once they've been read, and for any selection of the
@@ -80,11 +96,15 @@ suggestions:
   twice at once.
 
 It's also proved that a suggestion is only offered if the saving that was worked out for it is above
-zero. That this figure is right is only tested.
+zero. That the figure for its worst selection of the others is above zero too is checked on every
+call. That these figures are right is only tested.
 
 Only tested:
 - The roughness of each bar, the bells responsible, and that each suggestion really keeps half of
   its saving under every selection of the others. These are compared, on generated pieces, with a
   plain sum over every pair of overtones.
+- That the shortcuts taken for speed change no answer by more than rounding. They're compared with
+  plain versions on generated pieces, and `test/load.sh` checks that the load's reports and revised
+  score are byte for byte what they were before tuning.
 - Reading the files, choosing among the allowed changes, printing the report and saving the revised
   score, including that no note is added.
