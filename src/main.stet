@@ -50,7 +50,7 @@ fn check_output(options: Options) {
 fn run(options: Options) {
   check_output(options)
   bells_text = io.read_text(options.bells.path())
-  score_text = io.read_text(options.score.path())
+  var score_text = io.read_text(options.score.path())
   instrument = instrument.parse(bells_text) catch e { fail invalid_file(options.bells, e) }
   (score, acoustics) = parallel.both_complete(
     () => score_file.parse(score_text, instrument),
@@ -58,6 +58,9 @@ fn run(options: Options) {
   ) catch e {
     fail invalid_file(options.score, e)
   }
+
+  // Only a revised score needs the text again.
+  if options.out is none { score_text = "" }
 
   Findings { measured, culprits, advice, added } =
     take examine(instrument, acoustics, score, options)
