@@ -46,6 +46,10 @@ test "two notes that clash aren't both shifted, to clash again an octave up" {
   expect changes_in(bells, "1 C4 mf hand\n1 C#4 mf hand", [:shift]).size == 1
 }
 
+fn changes_of(suggestions: [Suggestion]) -> List<(Int, Change)> {
+  suggestions.map(each => (each.note, each.change))
+}
+
 fn selected(suggestions: [Suggestion], selection: Int) -> List<(Int, Change)> {
   var changes = List<(Int, Change)>()
   for i, suggestion in suggestions {
@@ -68,6 +72,8 @@ test "whichever others are taken, each suggestion lowers the plain total by half
     plain.total(piece.instrument, plain.revise(piece.score.notes, selected(suggestions, selection)))
   })
 
+  // The longer lists below rely on `plain.savings`, so it's checked here too.
+  found = plain.savings(piece.instrument, piece.score.notes, changes_of(suggestions))
   for i, suggestion in suggestions {
     var least = F64.infinity()
     for selection, total in totals {
@@ -77,5 +83,50 @@ test "whichever others are taken, each suggestion lowers the plain total by half
     expect plain.agree(suggestion.saving, totals[0] - totals[1 << i], totals[0])
     expect plain.agree(suggestion.sure_saving, least, totals[0])
     expect least > 0.0 and least >= 0.499_999 * suggestion.saving
+    expect plain.agree(found[i].alone, totals[0] - totals[1 << i], totals[0])
+    expect plain.agree(found[i].at_worst, least, totals[0])
   }
+}
+
+// Sets each suggestion beside the plain sum, under the worst selection of the others.
+fn check_every_selection(piece: Piece, limit: Size) -> List<Suggestion> {
+  suggestions = suggestions_for(piece, limit: limit)
+  is_estimated = min(limit, piece.score.notes.size) > few_changes
+  for i, found in plain.savings(piece.instrument, piece.score.notes, changes_of(suggestions)) {
+    (saving, sure_saving) = (suggestions[i].saving, suggestions[i].sure_saving)
+    scale = 1.0 + found.alone
+    expect plain.agree(saving, found.alone, scale)
+    expect found.at_worst >= 0.009_999 and found.at_worst >= 0.499_999 * found.alone
+    expect plain.agree(sure_saving, found.at_worst, scale)
+      or is_estimated and 0.499_999 * found.alone <= sure_saving < found.at_worst
+  }
+
+  suggestions
+}
+
+test "so does each of some dozens of suggestions" (seed: u64, is_wide: Bool) {
+  piece = if is_wide {
+    pieces.generate_wide(seed, bar_count: 20)
+  } else {
+    pieces.generate(seed, bar_count: 40, notes_per_bar: 6)
+  }
+
+  _ = check_every_selection(piece, few_changes)
+}
+
+test "so does each of more than 200, where the overlaps are estimated" (seed: u64) {
+  set_time_limit(120s)
+  piece = pieces.generate(seed, bar_count: 300, notes_per_bar: 6)
+  suggestions = check_every_selection(piece, 9999)
+  expect suggestions.size > few_changes
+
+  // Estimating turns away no change that counting would let in.
+  expect changes_of(suggestions[..few_changes])
+    == changes_of(suggestions_for(piece, limit: few_changes))
+}
+
+test "so does each of more than 200, on bells of many overtones" {
+  set_time_limit(120s)
+  piece = pieces.generate_wide(1, bar_count: 200)
+  expect check_every_selection(piece, 9999).size > few_changes
 }

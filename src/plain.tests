@@ -64,9 +64,7 @@ pub fn sum_pairs(all: [Tone], f: fn(Tone, Tone) -> F64) -> F64 {
   sum
 }
 
-pub fn total(instrument: Instrument, notes: [Note]) -> F64 {
-  sum_pairs(tones(instrument, notes), (a, b) => pair_during(a, b, 0.0, F64.infinity()))
-}
+pub fn total(instrument: Instrument, notes: [Note]) -> F64 { among(tones(instrument, notes)) }
 
 // Whether two results differ by no more than rounding in a piece whose total is `whole`.
 pub fn agree(a: F64, b: F64, whole: F64) -> Bool { (a - b).abs() <= 1e-11 * whole + 1e-40 }
@@ -84,4 +82,38 @@ pub fn revise(notes: [Note], changes: [(Int, Change)]) -> List<Note> {
   }
 
   revised
+}
+
+// What two strikes make together, from their tones.
+pub fn between(first: [Tone], second: [Tone]) -> F64 {
+  first.sum(a => second.sum(b => pair_during(a, b, 0.0, F64.infinity())))
+}
+
+fn among(all: [Tone]) -> F64 { sum_pairs(all, (a, b) => pair_during(a, b, 0.0, F64.infinity())) }
+
+// What a change saves if it's the only one, and if the others that are taken are the worst for it.
+pub data Savings { alone: F64, at_worst: F64 }
+
+// A change only affects the pairs that its note is in, and each of those has one other note. So its
+// worst selection is found a note at a time, and that covers every selection however many there are.
+pub fn savings(instrument: Instrument, notes: [Note], changes: [(Int, Change)]) -> List<Savings> {
+  written = notes.map(note => tones(instrument, [note]))
+  var changed: List<List<Tone>?> = List.filled(notes.size, none)
+  for (i, change) in changes { changed[i] = tones(instrument, revise([notes[i]], [(0, change)])) }
+
+  changes.map(((i, _)) => {
+    (before, after) = (written[i], changed[i] else panic("it has a change"))
+    var alone = among(before) - among(after), at_worst = among(before) - among(after)
+    for j, other in written {
+      if j == i { continue }
+      relief = between(before, other) - between(after, other)
+      alone += relief
+      at_worst += match changed[j] {
+        none => relief
+        some(instead) => min(relief, between(before, instead) - between(after, instead))
+      }
+    }
+
+    Savings { alone, at_worst }
+  })
 }
