@@ -130,3 +130,14 @@ test "so does each of more than 200, on bells of many overtones" {
   piece = pieces.generate_wide(1, bar_count: 200)
   expect check_every_selection(piece, 9999).size > few_changes
 }
+
+test "so does each suggestion over the whole range of levels, decay times and frequencies" (
+  seed: u64,
+) {
+  _ = check_every_selection(pieces.generate_extreme(seed, bar_count: 12), few_changes)
+}
+
+test "so does each of more than 200 there" (seed: u64) {
+  set_time_limit(120s)
+  _ = check_every_selection(pieces.generate_extreme(seed, bar_count: 140), 9999)
+}

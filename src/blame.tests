@@ -39,6 +39,10 @@ test "so they are for bells with many overtones" (seed: u64) {
   check_against_plain(pieces.generate_wide(seed, bar_count: 2))
 }
 
+test "so they are over the whole range of levels, decay times and frequencies" (seed: u64) {
+  check_against_plain(pieces.generate_extreme(seed, bar_count: 3))
+}
+
 test "asking for fewer clashes gives the worst of them" (seed: u64) {
   piece = pieces.generate_wide(seed, bar_count: 12)
   count = each(1, 3)
@@ -51,8 +55,7 @@ fn check_against_plain(piece: Piece) {
   tones = plain.tones(piece.instrument, piece.score.notes)
   total = plain.total(piece.instrument, piece.score.notes)
   for index, clashes in clashes_by_bar(piece, 1000) {
-    (from, until) =
-      (F64(piece.score.bars[index].start) / 1e6, F64(piece.score.bars[index].end) / 1e6)
+    (from, until) = (F64(piece.score.bars[index].start), F64(piece.score.bars[index].end))
     expect clashes.map(clash => -clash.points).is_sorted()
     for lower, _ in piece.instrument.bells {
       for upper, _ in piece.instrument.bells {

@@ -1,17 +1,40 @@
-import ./pieces
+import ./pieces { Piece }
+import ./plain
+import ./voicing { Change }
 
 test "no choice of far changes overlaps a change by more than its ceiling" (seed: u64, tenths: u8) {
   piece = pieces.generate_wide(seed, bar_count: 20)
-  (acoustics, notes, distance) = (piece.acoustics, piece.score.notes[..], Int(tenths) * 100_000)
+  check_ceilings(piece, Int(tenths) * 100_000, 0.0, (a, b) => {
+    overlaps.between(piece.acoustics, Swap(a.0, a.1), Swap(b.0, b.1))
+  })
+}
+
+// The ceilings leave out what has faded. The ledger allows 1e-11 for that, and for rounding.
+test "nor by the plain sum, over the whole range of levels, decay times and frequencies" (
+  seed: u64,
+  part: u8,
+) {
+  piece = pieces.generate_extreme(seed, bar_count: 6)
+  distance = piece.acoustics.horizon * part * part / 255 / 255
+  check_ceilings(piece, distance, 1e-12, (a, b) => plain.overlap(piece.instrument, a, b))
+}
+
+fn check_ceilings(
+  piece: Piece,
+  distance: Microseconds,
+  slack: Points,
+  overlap: fn((Note, Change), (Note, Change)) -> Points,
+) {
+  (acoustics, notes) = (piece.acoustics, piece.score.notes[..])
   ceilings = Crowding(acoustics, notes).beyond(acoustics, distance)
-  swaps = piece.every_change().map(((i, change)) => (i, Swap(notes[i], change)))
-  for (_, swap) in swaps {
+  changes = piece.every_change()
+  for (own, change) in changes {
     var worst = List.filled(notes.size, 0.0)
-    for (i, other) in swaps {
-      if (other.onset - swap.onset).abs() <= distance { continue }
-      worst[i] = max(worst[i], overlaps.between(acoustics, swap, other))
+    for (i, other) in changes {
+      if (notes[i].onset - notes[own].onset).abs() <= distance { continue }
+      worst[i] = max(worst[i], overlap((notes[own], change), (notes[i], other)))
     }
 
-    expect worst.sum() <= ceilings.of(swap) * (1.0 + 1e-12)
+    expect worst.sum() <= ceilings.of(Swap(notes[own], change)) * (1.0 + 1e-12) + slack
   }
 }

@@ -94,6 +94,64 @@ pub fn generate_wide(seed: u64, bar_count: Int) -> Piece {
   of(wide_bells(seed, keys), text)
 }
 
+// From `low` to `high`, with each order of magnitude as likely as the next, and often at an end.
+fn any_magnitude(edit rng: random.Rng, low: F64, high: F64) -> F64 {
+  match rng.below(8) {
+    0 => low
+    1 => high
+    else => (low * (high / low).pow(rng.float())).clamp(low, high)
+  }
+}
+
+// Bells from the whole of each range that the file allows. Some overtones are loud and near their
+// keys, so that there's something to suggest. Some bells are faint or brief throughout.
+pub fn extreme_bells(seed: u64, keys: [Int]) -> Text {
+  var rng = random.new(seed), text = ""
+  for key in keys {
+    name = pitch.name(pitch.Pitch(key), :sharp)
+    loudest = if rng.below(3) == 0 { 200.0 - any_magnitude(edit rng, 10.0, 400.0) } else { 200.0 }
+    longest = if rng.below(3) == 0 { any_magnitude(edit rng, 0.001, 1000.0) } else { 1000.0 }
+    for i in 0..[1, 2, 3, 9, 18][rng.below(5)] {
+      hertz = if rng.below(2) == 0 {
+        440.0 * (F64(key - 69) / 12.0).exp2() * (0.5 + rng.float())
+      } else {
+        any_magnitude(edit rng, 1.0, 100_000.0)
+      }
+
+      decibels = max(loudest + 1.0 - any_magnitude(edit rng, 1.0, 401.0), -200.0)
+      decay = any_magnitude(edit rng, 0.001, longest)
+      text.add("{name} {hertz} {decibels} {decay} overtone {i}\n")
+    }
+  }
+
+  text
+}
+
+// Such bells, in bars that last from 12 microseconds to 17 hours.
+pub fn generate_extreme(seed: u64, bar_count: Int) -> Piece {
+  keys = [12, 24, 60, 61, 72, 115, 127]
+  var rng = random.new(seed), text = "reach a C0 G9 stretch 127 travel 1\n"
+
+  // Each piece keeps to a part of that range, or else its longest bars would silence everything.
+  most_beats = any_magnitude(edit rng, 0.01, 1000.0)
+  least_tempo = any_magnitude(edit rng, 1.0, 1000.0)
+  for bar in 1..=bar_count {
+    beats = any_magnitude(edit rng, 0.0002, most_beats)
+    tempo = any_magnitude(edit rng, least_tempo, 1000.0)
+    text.add("bar {bar} beats {beats.to_fixed(4)} tempo {tempo.to_fixed(4)}\n")
+    for beat in [1.0, 1.0001 + rng.float() * (beats - 0.0002)] {
+      first = rng.below(keys.size)
+      for i in 0..[0, 0, 1, 1, 2, 5][rng.below(6)] {
+        name = pitch.name(pitch.Pitch(keys[(first + i) % keys.size]), :sharp)
+        role = if rng.below(4) == 0 { " melody" } else { "" }
+        text.add("{beat.to_fixed(4)} {name} {Dynamic.all[rng.below(6)].name} a{role}\n")
+      }
+    }
+  }
+
+  of(extreme_bells(seed, keys), text)
+}
+
 pub fn Piece.every_change(self) -> List<(Int, Change)> {
   var found = List<(Int, Change)>()
   for i, note in @score.notes {

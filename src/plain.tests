@@ -1,5 +1,8 @@
 // The plain version of the roughness sum, which the tests compare the fast one with. It lists every
 // overtone of every strike and visits every pair. It must call nothing of the code that it checks.
+//
+// Times are in microseconds. In seconds they'd be rounded, which shows in an overtone that dies in
+// a millisecond, hours into a piece.
 import ./instrument { Instrument }
 import ./score { Note }
 import ./voicing { Change }
@@ -26,7 +29,7 @@ pub fn tones(instrument: Instrument, notes: [Note]) -> List<Tone> {
       found.push(Tone {
         bell: note.pitch,
         name: overtone.name,
-        struck: F64(note.onset) / 1e6,
+        struck: F64(note.onset),
         hertz: overtone.hertz,
         amplitude: 10.0.pow((overtone.decibels - loudest + 4.0 * F64(steps - 3)) / 20.0),
         decay_seconds: overtone.decay_seconds,
@@ -38,7 +41,11 @@ pub fn tones(instrument: Instrument, notes: [Note]) -> List<Tone> {
 }
 
 fn Tone.amplitude_at(self, time: F64) -> F64 {
-  if time < @struck { 0.0 } else { @amplitude * 0.001.pow((time - @struck) / @decay_seconds) }
+  if time < @struck {
+    0.0
+  } else {
+    @amplitude * 0.001.pow((time - @struck) / 1e6 / @decay_seconds)
+  }
 }
 
 // In points a second.
@@ -89,17 +96,20 @@ pub fn between(first: [Tone], second: [Tone]) -> F64 {
   first.sum(a => second.sum(b => pair_during(a, b, 0.0, F64.infinity())))
 }
 
-fn among(all: [Tone]) -> F64 { sum_pairs(all, (a, b) => pair_during(a, b, 0.0, F64.infinity())) }
+fn among(all: [Tone]) -> F64 {
+  sum_pairs(all, (a, b) => pair_during(a, b, 0.0, F64.infinity()))
+}
 
 // What a change saves if it's the only one, and if the others that are taken are the worst for it.
 pub data Savings { alone: F64, at_worst: F64 }
 
 // A change only affects the pairs that its note is in, and each of those has one other note. So its
-// worst selection is found a note at a time, and that covers every selection however many there are.
+// worst selection is found a note at a time, and that covers every selection however many there
+// are.
 pub fn savings(instrument: Instrument, notes: [Note], changes: [(Int, Change)]) -> List<Savings> {
   written = notes.map(note => tones(instrument, [note]))
   var changed: List<List<Tone>?> = List.filled(notes.size, none)
-  for (i, change) in changes { changed[i] = tones(instrument, revise([notes[i]], [(0, change)])) }
+  for (i, change) in changes { changed[i] = tones_after(instrument, notes[i], change) }
 
   changes.map(((i, _)) => {
     (before, after) = (written[i], changed[i] else panic("it has a change"))
@@ -116,4 +126,16 @@ pub fn savings(instrument: Instrument, notes: [Note], changes: [(Int, Change)]) 
 
     Savings { alone, at_worst }
   })
+}
+
+// How much less the changes to two notes save together than apart.
+pub fn overlap(instrument: Instrument, a: (Note, Change), b: (Note, Change)) -> F64 {
+  (a_written, a_changed) = (tones(instrument, [a.0]), tones_after(instrument, a.0, a.1))
+  (b_written, b_changed) = (tones(instrument, [b.0]), tones_after(instrument, b.0, b.1))
+  (between(a_written, b_written) - between(a_changed, b_written))
+    - (between(a_written, b_changed) - between(a_changed, b_changed))
+}
+
+fn tones_after(instrument: Instrument, note: Note, change: Change) -> List<Tone> {
+  tones(instrument, revise([note], [(0, change)]))
 }

@@ -13,7 +13,7 @@ fn check_against_plain(piece: Piece) {
   expect plain.agree(measured.sum(reading => reading.points) + summary.ring_out, total, total)
   expect measured.size == piece.score.bars.size
   for i, bar in piece.score.bars {
-    (from, until) = (F64(bar.start) / 1e6, F64(bar.end) / 1e6)
+    (from, until) = (F64(bar.start), F64(bar.end))
     expected = plain.sum_pairs(tones, (a, b) => plain.pair_during(a, b, from, until))
     expect plain.agree(measured[i].points, expected, total)
   }
@@ -25,6 +25,10 @@ test "each bar's roughness is the plain sum over all pairs" (seed: u64) {
 
 test "so it is for bells with many overtones" (seed: u64) {
   check_against_plain(pieces.generate_wide(seed, bar_count: 5))
+}
+
+test "so it is over the whole range of levels, decay times and frequencies" (seed: u64) {
+  check_against_plain(pieces.generate_extreme(seed, bar_count: 6))
 }
 
 test "bells ring on from one batch of bars to the next" {
@@ -57,7 +61,7 @@ test "a bar's roughness is the area under the roughness at each instant" {
   tones = plain.tones(piece.instrument, piece.score.notes)
   var area = 0.0
   for step in 2000..4000 {
-    area += plain.sum_pairs(tones, (a, b) => plain.pair_at(a, b, (F64(step) + 0.5) / 1e3)) / 1e3
+    area += plain.sum_pairs(tones, (a, b) => plain.pair_at(a, b, (F64(step) + 0.5) * 1e3)) / 1e3
   }
 
   expect area > 1.0 and piece.measure()[1].points.is_near(area, 1e-4)

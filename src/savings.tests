@@ -42,3 +42,29 @@ test "savings are right where passages meet, with bells of many overtones" (seed
     expect plain.agree(saving, referee.saving(piece.score, i, change), 1.0 + whole)
   }
 }
+
+// Each is held to the roughness that its own notes are part of, however rough the rest may be.
+test "savings and overlaps are the plain sum's over the whole range, and so are the referee's" (
+  seed: u64,
+) {
+  piece = pieces.generate_extreme(seed, bar_count: 4)
+  (instrument, notes) = (piece.instrument, piece.score.notes[..])
+  var referee = Referee(instrument, piece.acoustics.horizon), whole = 0.0
+  found = piece.savings()
+  for (i, change, saving) in found {
+    expected = plain.savings(instrument, notes, [(i, change)])[0].alone
+    if change is :omit { whole = expected }
+    scale = 1.0 + whole + expected.abs()
+    expect plain.agree(saving, expected, scale)
+    expect plain.agree(referee.saving(piece.score, i, change), expected, scale)
+    for (j, other, other_saving) in found {
+      if j >= i { break }
+      a = (notes[i], change)
+      b = (notes[j], other)
+      overlap = plain.overlap(instrument, a, b)
+      both = scale + other_saving.abs() + overlap.abs()
+      fast = overlaps.between(piece.acoustics, Swap(notes[i], change), Swap(notes[j], other))
+      expect plain.agree(fast, overlap, both) and plain.agree(referee.overlap(a, b), overlap, both)
+    }
+  }
+}

@@ -1,9 +1,38 @@
 import ./pieces
 import ./plain
 
-test "each weight is the plain one, and no two groups' weights pass their ceiling" (seed: u64) {
+const keys = [48, 50, 72]
+
+test "each weight is the plain one, and no two groups' weights pass their ceiling" (
+  seed: u64,
+  is_extreme: Bool,
+) {
+  check_weights(
+    if is_extreme { pieces.extreme_bells(seed, keys) } else { pieces.wide_bells(seed, keys) }
+  )
+}
+
+test "so they are for overtones that are nearly in unison" {
+  check_weights(pieces.wide_bells(579_062_169_143_846_941, keys))
+  check_weights("C3 1 0 886\nD3 1.0001322907528254 -23 0.001\nC5 1 0 1")
+}
+
+test "so they are where a ceiling is reached" {
+  check_weights(pieces.extreme_bells(11_598_931_464_356_782_196, keys))
+}
+
+// Near a unison the curve is the difference of two numbers close to 1, in the plain sum too. So
+// it's rounded no more finely there than it is a little further out.
+fn scale_of(a: plain.Tone, b: plain.Tone) -> F64 {
+  close = 1e-5 * (a.hertz + 1000.0)
+  is_close = 0.0 < (a.hertz - b.hertz).abs() < close
+  hertz = if is_close { a.hertz + close } else { b.hertz }
+  plain.pair_during(a, plain.Tone { ..b, hertz }, 0.0, F64.infinity())
+}
+
+fn check_weights(bells: Str) {
   piece = pieces.of(
-    pieces.wide_bells(seed, [48, 50, 72]),
+    bells,
     "reach h C3 C5 stretch 24 travel 1\nbar 1 beats 1 tempo 60\n1 C3 mf h\n1 D3 mf h\n1 C5 mf h",
   )
   spectrum = Spectrum(piece.instrument)
@@ -24,12 +53,13 @@ test "each weight is the plain one, and no two groups' weights pass their ceilin
           } else {
             (a, b) = (tones[p][first.positions[i]], tones[q][second.positions[j]])
             expected = plain.pair_during(a, b, 0.0, F64.infinity())
-            expect plain.agree(weight, expected, expected)
+            expect plain.agree(weight, expected, scale_of(a, b))
           }
         }
       }
 
-      expect sum <= spectrum.ceiling(p, q).exp2() + 1e-50
+      // Two lone overtones that decay alike can reach their ceiling, and its logarithm is rounded.
+      expect sum <= spectrum.ceiling(p, q).exp2() * (1.0 + 1e-13) + 1e-50
     }
   }
 }
