@@ -139,3 +139,20 @@ pub fn overlap(instrument: Instrument, a: (Note, Change), b: (Note, Change)) -> 
 fn tones_after(instrument: Instrument, note: Note, change: Change) -> List<Tone> {
   tones(instrument, revise([note], [(0, change)]))
 }
+
+// The tones that are heard between two times, in a piece that may be long. The earlier strikes of
+// an overtone are in unison, and so they count as one tone with the sum of their amplitudes.
+pub fn heard(all: [Tone], from: F64, until: F64) -> List<Tone> {
+  var ringing = Map<(Int, Text?, u64, u64), Tone>(), struck = List<Tone>()
+  for tone in all {
+    if tone.struck < from {
+      key = (tone.bell, tone.name, tone.hertz.bits(), tone.decay_seconds.bits())
+      edit sum = ringing.get_or_insert(key, Tone { ..tone, struck: from, amplitude: 0.0 })
+      sum.amplitude += tone.amplitude_at(from)
+    } else if tone.struck < until {
+      struck.push(tone)
+    }
+  }
+
+  ringing.values() + struck
+}

@@ -16,6 +16,11 @@ fn check_against_plain(piece: Piece) {
     (from, until) = (F64(bar.start), F64(bar.end))
     expected = plain.sum_pairs(tones, (a, b) => plain.pair_during(a, b, from, until))
     expect plain.agree(measured[i].points, expected, total)
+
+    // The long pieces below rely on `plain.heard`, so it's checked here too.
+    heard = plain.heard(tones, from, until)
+    merged = plain.sum_pairs(heard, (a, b) => plain.pair_during(a, b, from, until))
+    expect plain.agree(merged, expected, total)
   }
 }
 
@@ -29,6 +34,44 @@ test "so it is for bells with many overtones" (seed: u64) {
 
 test "so it is over the whole range of levels, decay times and frequencies" (seed: u64) {
   check_against_plain(pieces.generate_extreme(seed, bar_count: 6))
+}
+
+// Holds each bar to the roughness that's ringing in it, however rough the rest of the piece may be.
+fn check_long(piece: Piece) {
+  (measured, tones) = (piece.measure(), plain.tones(piece.instrument, piece.score.notes))
+  var total = 0.0
+  for i, bar in piece.score.bars {
+    (from, until) = (F64(bar.start), F64(bar.end))
+    heard = plain.heard(tones, from, until)
+    expected = plain.sum_pairs(heard, (a, b) => plain.pair_during(a, b, from, until))
+    pending = plain.sum_pairs(heard, (a, b) => plain.pair_during(a, b, until, F64.infinity()))
+    expect plain.agree(measured[i].points, expected, 1.0 + expected + pending)
+    expect plain.agree(measured[i].pending_at_end, pending, 1.0 + pending)
+    total += expected + if i == measured.size - 1 { pending } else { 0.0 }
+  }
+
+  expect plain.agree(survey(piece.acoustics, piece.score, piece.added(), 1, 0).total, total, total)
+}
+
+test "so it is in a piece of several passages and batches" (seed: u64, is_extreme: Bool) {
+  check_long(
+    if is_extreme {
+      pieces.generate_extreme(seed, bar_count: 140)
+    } else {
+      pieces.generate_wide(seed, bar_count: 140)
+    }
+  )
+}
+
+test "so it is when thousands of strikes pile up, and a bell comes in as they fade" {
+  var text = "reach h C4 D4 stretch 2 travel 9\nbar 1 beats 1 tempo 1000\n"
+  for bar in 2..=200 {
+    text.add("bar {bar}\n")
+    for tenth in 0..10 { text.add("1.{tenth} C4 ff h\n") }
+  }
+
+  for bar in 201..=270 { text.add("bar {bar} beats 2 tempo 1\n2 D4 ff h\n") }
+  check_long(pieces.of("C4 262 200 1000\nD4 294 {each(200, 100, 0, -200)} {each(1, 1000)}", text))
 }
 
 test "bells ring on from one batch of bars to the next" {
@@ -86,19 +129,45 @@ test "no bar passes its ceiling, and a few bars come out as they do among all" (
     pieces.generate(seed, bar_count: 400, notes_per_bar: 3)
   }
 
+  (few, among_all) = roughest_both_ways(piece, 1 + Size(seed % 9))
+  expect few == among_all
+}
+
+// A batch of all the bars remembers strikes for longer, and out here that can show in the last bit.
+test "so they do over the whole range" (seed: u64) {
+  (few, among_all) =
+    roughest_both_ways(pieces.generate_extreme(seed, bar_count: 150), 1 + Size(seed % 9))
+  expect few.size == among_all.size
+  for i, reading in among_all {
+    (other, scale) = (few[i], reading.points + reading.pending_at_end)
+    expect other.bar == reading.bar and plain.agree(other.points, reading.points, scale)
+    expect plain.agree(other.pending_at_end, reading.pending_at_end, scale)
+    expect other.clashes.map(clash => (clash.lower, clash.upper))
+      == reading.clashes.map(clash => (clash.lower, clash.upper))
+    for rank, clash in reading.clashes {
+      expect plain.agree(other.clashes[rank].points, clash.points, scale)
+    }
+  }
+}
+
+fn roughest_both_ways(piece: Piece, count: Size) -> (List<Reading>, List<Reading>) {
   var all = piece.measure(3)
   added = piece.added()
   for bar, ceiling in ceilings(piece.acoustics, piece.score, added) {
     expect all[bar].points <= ceiling + 1e-11
   }
 
-  count = 1 + Size(seed % 9)
   keep_roughest(edit all, count)
-  expect survey(piece.acoustics, piece.score, added, count, 3).roughest == all
+  (survey(piece.acoustics, piece.score, added, count, 3).roughest, all)
 }
 
-test "a quick reading is within its tolerance" (seed: u64) {
-  piece = pieces.generate_wide(seed, bar_count: 20)
+test "a quick reading is within its tolerance" (seed: u64, is_extreme: Bool) {
+  piece = if is_extreme {
+    pieces.generate_extreme(seed, bar_count: 20)
+  } else {
+    pieces.generate_wide(seed, bar_count: 20)
+  }
+
   (exact, tolerance) = (piece.measure(), each(0.001, 1.0, 300.0))
   bars = exact.map(reading => reading.bar)
   quick = measure(
