@@ -40,7 +40,25 @@ test "the ledger lets in just the changes that counting every overlap would" (
   is_crowded: Bool,
 ) {
   piece = pieces.generate_wide(seed, bar_count: 60)
-  offers = offers_for(piece, seed)
+  _ = check_ledger(piece, offers_for(piece, seed), is_crowded, 0.0)
+}
+
+// Savings run to millions of points here, so there's more to lose in rounding.
+test "so it does over the whole range of levels, decay times and frequencies" (
+  seed: u64,
+  is_crowded: Bool,
+) {
+  piece = pieces.generate_extreme(seed, bar_count: 30)
+  _ = check_ledger(piece, offers_for(piece, seed), is_crowded, 1e-12)
+}
+
+// Returns the ledger once it has had every offer. Its figures may be out by `part` of a saving.
+fn check_ledger(
+  piece: Piece,
+  offers: [(Size, Change, Points)],
+  is_crowded: Bool,
+  part: F64,
+) -> Ledger {
   var ledger = Ledger(piece.instrument, piece.acoustics, piece.score, is_crowded)
   var let_in = List<Int>()
   for offer, (note, change, saving) in offers {
@@ -56,9 +74,12 @@ test "the ledger lets in just the changes that counting every overlap would" (
   expect let_in == expected.map(account => account.0)
   for (offer, sure) in expected {
     (note, _, saving) = offers[offer]
-    expect saving / 2.0 - 1e-9 <= ledger.sure_saving(note) <= sure + 1e-9
-    expect is_crowded or ledger.sure_saving(note).is_near(sure, 1e-9)
+    slack = 1e-9 + part * saving
+    expect saving / 2.0 - slack <= ledger.sure_saving(note) <= sure + slack
+    expect is_crowded or ledger.sure_saving(note).is_near(sure, slack)
   }
+
+  ledger
 }
 
 // Each note's overlap with the other is exactly all that the two make together.
@@ -77,4 +98,31 @@ test "a call that's within rounding goes to the referee" {
 
   // The referee finds that the saving is really just the overlap.
   expect not ledger.admit(1, :omit, 3.0 * overlap) and ledger.referee is not none
+}
+
+// The D clashes as much with the C before it as with the one after, so omitting either C leaves the
+// D with just half of its saving. There's only room to omit the B too if it comes so late that its
+// overlap with the D is lost in rounding. The C and the B have plenty of roughness of their own.
+fn close_call(last_beat: Int) -> Piece {
+  pieces.of(
+    "C4 262 0 9\nC4 9000 9 9\nC4 9200 9 9\nD4 294 0 9\nB5 988 0 1\nB5 1047 0 1",
+    "reach h C4 B5 stretch 30 travel 9\nbar 1 beats 99 tempo 60\n"
+      + "1 C4 mf h\n2 D4 mf h\n3 C4 mf h\n{last_beat} B5 mf h",
+  )
+}
+
+test "the referee decides what a suggestion with nothing to spare can afford" {
+  var outcomes = Set<Size>()
+  is_crowded = each(true, false)
+  order: [Size; 4] = each([1, 0, 2, 3], [0, 1, 2, 3], [1, 3, 0, 2], [3, 1, 2, 0])
+  for last_beat in 10..30 {
+    piece = close_call(last_beat)
+    var referee = Referee(piece.instrument, piece.acoustics.horizon)
+    offers = order.map(i => (i, Change.omit, referee.saving(piece.score, i, :omit)))
+    ledger = check_ledger(piece, offers, is_crowded, 0.0)
+    expect ledger.pages[0].accounts.any(account => ledger.is_refereed(account))
+    outcomes.add(ledger.count)
+  }
+
+  expect outcomes == Set.of([2, 3])
 }
