@@ -95,9 +95,9 @@ suggestions:
 - It's within that limb's stretch and travel of each of its other notes, and its key isn't struck
   twice at once.
 
-It's also proved that a suggestion is only offered if the saving that was worked out for it is above
-zero. That the figure for its worst selection of the others is above zero too is checked on every
-call. That these figures are right is only tested.
+It's also proved that the figures worked out for each suggestion are at least 0.01 points, both on
+its own and under its worst selection of the others. Letting a change in never takes an earlier
+one's figure below that. That these figures are right is only tested.
 
 Only tested:
 - The roughness of each bar, the bells responsible, and that each suggestion really keeps half of

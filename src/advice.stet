@@ -1,5 +1,5 @@
 // Chooses the changes to suggest: the best candidates that are playable, and are sure to help.
-import ./acoustics { Acoustics }
+import ./acoustics { Acoustics, noticeable }
 import ./candidates { Candidates }
 import ./instrument { Instrument }
 import ./ledger { Ledger }
@@ -36,10 +36,9 @@ pub fn advise(
   claim every key: Pitch { result.revision.bells.has(key) == instrument.bells.has(key) }
   claim every suggestion in result.suggestions { is_in(result.revision, suggestion) }
 
-  // And each is worked out to save something. That it does whichever others are taken is checked on
-  // every call, as the ledger makes a SureSaving.
-  claim every suggestion in result.suggestions { suggestion.saving > 0.0 }
-  claim every suggestion in result.suggestions { suggestion.sure_saving > 0.0 }
+  // And each is worked out to save something, whichever others are taken.
+  claim every suggestion in result.suggestions { suggestion.saving >= noticeable }
+  claim every suggestion in result.suggestions { suggestion.sure_saving >= noticeable }
 
   var revision = Revision(instrument, score), suggestions = List<Suggestion>()
   var ledger =

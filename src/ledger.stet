@@ -24,7 +24,7 @@ type Account {
   saving: Points,
   // Its saving, less the overlaps that have been counted. It's sure of no more than this.
   balance: Points,
-  // It's sure of at least this much more than it has to keep.
+  // It's sure of at least this much more than it has to keep. Only a newcomer's can be below zero.
   spare: Points = 0.0,
   // How many were let in before it.
   turn: Size,
@@ -39,7 +39,10 @@ type Account {
 inline fn Account.least(self) -> Points { greater(noticeable, @saving / 2.0) }
 
 // The fast sums and the referee's differ by far less than this.
-inline fn Account.doubt(self) -> Points { @saving.mul_add(1e-13, 1e-11) }
+inline fn Account.doubt(self) -> Points { @saving * 1e-13 + 1e-11 }
+
+// Whether it's sure of what it has to keep.
+inline fn Account.is_covered(self) -> Bool { @saving >= noticeable and @spare >= 0.0 }
 
 inline fn Account.cannot_afford(self, overlap: Points) -> Bool {
   @balance - overlap < @least() - @doubt()
@@ -67,9 +70,14 @@ type Page {
   // The tight accounts whose radius reaches it.
   watchers: List<Place> = [],
 }
+  // No account is ever left short, whatever is let in after it.
+  claim every account in @accounts { account.is_covered() }
 
 // Bounds on a newcomer's overlap with an account. An overlap below zero counts as none.
 type Debit { place: Place, least: Points = 0.0, most: Points = 0.0 }
+
+// What an account will be left with once it has paid its debit. It's stored as it was checked.
+type Posting { place: Place, balance: Points = 0.0, spare: Points = 0.0 }
 
 pub type Ledger {
   instrument: read Instrument,
@@ -81,7 +89,9 @@ pub type Ledger {
   pages: List<Page>,
   count: Size = 0,
   referee: Referee? = none,
-  debits: List<Debit> = [],  // scratch space
+  // Scratch space.
+  debits: List<Debit> = [],
+  postings: List<Posting> = [],
 }
 
 // With `is_crowded` false, every account counts everything, which is quicker if there are few.
@@ -111,18 +121,32 @@ pub fn Ledger.new(
   Ledger { instrument, acoustics, score, tiers, estimates, pages }
 }
 
-pub type SureSaving = Points where it > 0.0
+// Whether a change to the note has been let in.
+pub spec fn Ledger.has_account(self, note: Size) -> Bool {
+  note / notes_on_a_page < @pages.size
+    and @pages[note / notes_on_a_page].accounts.any(each => each.offset == note % notes_on_a_page)
+}
 
-// What the change to a note is sure to save, at least. It has to have been let in.
-pub fn Ledger.sure_saving(self, note: Size) -> SureSaving {
+// Whether no account has been opened, closed or given to another note.
+spec fn have_same_notes(pages: [Page], before: [Page]) -> Bool {
+  pages.size == before.size and every at in 0..pages.size {
+    pages[at].accounts.size == before[at].accounts.size and every i in 0..pages[at].accounts.size {
+      pages[at].accounts[i].offset == before[at].accounts[i].offset
+    }
+  }
+}
+
+// What the change to a note is sure to save, at least.
+pub fn Ledger.sure_saving(self, note: Size) -> Points {
+  proved require @has_account(note)
+  claim never panics
+  claim result >= noticeable
+
   account = @pages[note / notes_on_a_page].accounts.first_where(
     account => account.offset == note % notes_on_a_page
   ) else panic("the note has an account")
-  if @is_refereed(account) {
-    account.balance
-  } else {
-    account.least() + account.doubt() + account.spare
-  }
+  prove account.least() >= noticeable and account.doubt() >= 0.0
+  account.least() + (if @is_refereed(account) { 0.0 } else { account.doubt() }) + account.spare
 }
 
 // A quick look, which finds most of the changes that `admit` would turn away.
@@ -143,7 +167,12 @@ pub simd fn Ledger.is_blocked(edit self, note: Size, change: Change) -> Bool {
 
 // Lets a change in if there's room for it. Its note mustn't have one already.
 pub simd fn Ledger.admit(edit self, note: Size, change: Change, saving: Points) -> Bool {
-  claim if result { saving >= noticeable }
+  claim if result { saving >= noticeable and @has_account(note) }
+
+  // Whether or not it's let in, every earlier one is still sure to save something.
+  claim every other: Size {
+    if (old self).has_account(other) { @has_account(other) and @sure_saving(other) >= noticeable }
+  }
 
   if not saving >= noticeable { return false }
 
@@ -159,15 +188,16 @@ pub simd fn Ledger.admit(edit self, note: Size, change: Change, saving: Points) 
     tier: loose,
   }
 
-  var debits = @debits.take()
+  var debits = @debits.take(), postings = @postings.take()
   has_room = @list_debits(page, edit newcomer, edit debits)
     and @settle(page, edit newcomer, 0.0)
-    and @settle_all((page, newcomer), edit debits)
+    and @settle_all((page, newcomer), debits, edit postings)
   if has_room {
-    for debit in debits {
-      edit account = @account(debit.place)
-      account.balance -= debit.least
-      account.spare -= debit.most
+    for posting in postings {
+      invariant have_same_notes(@pages, old @pages)
+
+      edit account = @account(posting.place)
+      (account.balance, account.spare) = (posting.balance, posting.spare)
     }
 
     @pages[page].accounts.push(newcomer)
@@ -175,7 +205,7 @@ pub simd fn Ledger.admit(edit self, note: Size, change: Change, saving: Points) 
     @count += 1
   }
 
-  @debits = debits
+  (@debits, @postings) = (debits, postings)
   has_room
 }
 
@@ -210,6 +240,8 @@ inline fn Ledger.list_debits(
   edit newcomer: Account,
   edit debits: List<Debit>,
 ) -> Bool {
+  claim newcomer.offset == old newcomer.offset and identical(newcomer.saving, old newcomer.saving)
+
   if @estimates is some(table) {
     newcomer.sketch = table.sketch(newcomer.swap)
     @estimate_debits(table, page, edit newcomer, edit debits)
@@ -223,7 +255,10 @@ inline fn Ledger.list_debits(
     if not @sees(other, newcomer.swap) { continue }
     overlap = greater(overlaps.between(@acoustics, newcomer.swap, other.swap), 0.0)
     if other.cannot_afford(overlap) { return false }
-    debits.push(Debit { place, least: overlap, most: overlap })
+
+    // Only the referee can say what one of its accounts owes.
+    most = if @is_refereed(other) { F64.infinity() } else { overlap }
+    debits.push(Debit { place, least: overlap, most })
   }
 
   true
@@ -265,40 +300,73 @@ type Paged = (Size, Account)
 
 fn note_of(paged: Paged) -> Size { paged.0 * notes_on_a_page + paged.1.offset }
 
-// Whether every account can afford its debit. Where that's in doubt, the debit is made exact.
-inline fn Ledger.settle_all(edit self, newcomer: Paged, edit debits: [Debit]) -> Bool {
-  for edit debit in debits {
-    if debit.most <= @account(debit.place).spare { continue }
-    if @account(debit.place).cannot_afford(debit.least)
-        or not @settle_closely(newcomer, edit debit) {
-      return false
-    }
+// Works out a posting for each debit. Returns false if an account can't afford its own.
+inline fn Ledger.settle_all(
+  edit self,
+  newcomer: Paged,
+  debits: [Debit],
+  edit postings: List<Posting>,
+) -> Bool {
+  claim if result {
+    every posting in postings { posting.spare >= 0.0 }
+  }
+
+  claim have_same_notes(@pages, old @pages)
+
+  postings.grow_to(debits.size, Posting { place: 0 })
+  postings.truncate(debits.size)
+  for i, debit in debits {
+    account = @account(debit.place)
+    postings[i] = account.after(debit)
+    if postings[i].spare >= 0.0 { continue }
+    if account.cannot_afford(debit.least) { return false }
+    postings[i] = @settle_closely(newcomer, debit.place) else return false
   }
 
   true
 }
 
-simd fn Ledger.settle_closely(edit self, newcomer: Paged, edit debit: Debit) -> Bool {
-  var account = @account(debit.place)
-  (page, tier) = (debit.place / notes_on_a_page, account.tier)
-  overlap = greater(overlaps.between(@acoustics, newcomer.1.swap, account.swap), 0.0)
-  (debit.least, debit.most) = (overlap, overlap)
-  has_room = @settle(page, edit account, overlap)
-  @account(debit.place) = account
-  @watch(debit.place, tier)
-  if not has_room or not @is_refereed(account) { return has_room }
+inline fn Account.after(self, debit: Debit) -> Posting {
+  Posting { place: debit.place, balance: @balance - debit.least, spare: @spare - debit.most }
+}
 
-  debit.least = @refereed_overlap(newcomer, (page, account))
-  account.balance - debit.least >= account.least()
+// Makes a debit exact, where its bounds leave it in doubt. It's none if it can't be afforded.
+simd fn Ledger.settle_closely(edit self, newcomer: Paged, place: Place) -> Posting? {
+  claim if result is some(posting) { posting.spare >= 0.0 }
+  claim have_same_notes(@pages, old @pages)
+
+  var account = @account(place)
+  (page, tier) = (place / notes_on_a_page, account.tier)
+  overlap = greater(overlaps.between(@acoustics, newcomer.1.swap, account.swap), 0.0)
+  has_room = @settle(page, edit account, overlap)
+
+  // If the referee's rounding leaves it a hair short, it stays with the sums that let it in.
+  if not account.is_covered() { return none }
+  @account(place) = account
+  @watch(place, tier)
+  if not has_room { return none }
+
+  var posting = account.after(Debit { place, least: overlap, most: overlap })
+  if @is_refereed(account) {
+    posting.balance = account.balance - @refereed_overlap(newcomer, (page, account))
+    posting.spare = posting.balance - account.least()
+  }
+
+  if posting.spare >= 0.0 { posting } else { none }
 }
 
 // Whether an account can afford `overlap`. It moves to a higher tier if that's needed to tell. Once
 // the referee has it, the overlap is left for the caller to ask about.
 fn Ledger.settle(edit self, page: Size, edit account: Account, overlap: Points) -> Bool {
+  claim identical(@pages, old @pages) and account.offset == old account.offset
+  claim if result and overlap >= 0.0 and old account.saving >= noticeable { account.is_covered() }
+
   loop {
+    invariant @is_refereed(account) or identical(account.saving, old account.saving)
+
     if account.cannot_afford(overlap) { return false }
+    if @is_refereed(account) { return account.is_covered() }
     if overlap <= account.spare { return true }
-    if @is_refereed(account) { return account.balance >= account.least() }
     if account.tier + 2 < @tiers.size {
       @widen(page, edit account)
     } else {
@@ -309,6 +377,8 @@ fn Ledger.settle(edit self, page: Size, edit account: Account, overlap: Points) 
 
 // Has a tight account watch the pages that it didn't in its earlier tier.
 fn Ledger.watch(edit self, place: Place, earlier_tier: u8) {
+  claim have_same_notes(@pages, old @pages)
+
   (page, onset, tier) = (place / notes_on_a_page, @account(place).swap.onset, @account(place).tier)
   if tier == earlier_tier { return }
   watched = if earlier_tier == loose {
@@ -370,15 +440,7 @@ fn Ledger.hand_to_referee(edit self, page: Size, edit account: Account) {
   edit referee = @referee else panic("it was just made")
   saving = referee.saving(@score, note_of((page, account)), account.change)
 
-  // With nothing to spare, it has the referee look at every debit.
-  account = Account {
-    ..account,
-    saving,
-    balance: saving,
-    spare: -F64.infinity(),
-    tier: account.tier + 1,
-  }
-
+  account = Account { ..account, saving, balance: saving, tier: u8(@tiers.size - 1) }
   own = (page, account)
   for other in others {
     account.balance -= if other.1.turn < turn {
@@ -387,6 +449,8 @@ fn Ledger.hand_to_referee(edit self, page: Size, edit account: Account) {
       @refereed_overlap(other, own)
     }
   }
+
+  account.spare = account.balance - account.least()
 }
 
 fn Ledger.refereed_overlap(edit self, newcomer: Paged, other: Paged) -> Points {

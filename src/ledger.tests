@@ -100,6 +100,21 @@ test "a call that's within rounding goes to the referee" {
   expect not ledger.admit(1, :omit, 3.0 * overlap) and ledger.referee is not none
 }
 
+test "an account that the referee would leave short pays nothing more, and keeps its figure" {
+  piece = pieces.of(
+    "C4 262 0 9\nD4 294 -80 9",
+    "reach h C4 D4 stretch 2 travel 9\nbar 1 beats 2 tempo 60\n1 C4 mf h\n1 D4 mf h",
+  )
+  (first, second) = (Swap(piece.score.notes[0], :omit), Swap(piece.score.notes[1], :omit))
+  saving = 0.01 + overlaps.between(piece.acoustics, first, second)
+  var ledger = Ledger(piece.instrument, piece.acoustics, piece.score, each(true, false))
+  expect ledger.admit(0, :omit, saving)
+
+  before = ledger.sure_saving(0)
+  expect not ledger.admit(1, :omit, 1.0) and ledger.referee is not none
+  expect ledger.sure_saving(0) == before
+}
+
 // The D clashes as much with the C before it as with the one after, so omitting either C leaves the
 // D with just half of its saving. There's only room to omit the B too if it comes so late that its
 // overlap with the D is lost in rounding. The C and the B have plenty of roughness of their own.
