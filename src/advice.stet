@@ -3,6 +3,7 @@ import ./acoustics { Acoustics, noticeable }
 import ./candidates { Candidates }
 import ./instrument { Instrument }
 import ./ledger { Ledger }
+import ./performance { Performance }
 import ./pitch { Pitch }
 import ./score { Score }
 import ./spectrum { Points }
@@ -16,7 +17,34 @@ pub data Suggestion {
   sure_saving: Points,  // at least, even if the others that are taken are the worst for it
 }
 
-pub data Advice { revision: Revision, suggestions: List<Suggestion> }
+// The report lists the suggestions. The revised figures and the saved score follow the revision.
+pub type Advice {
+  pub readonly score: read Score,
+  pub readonly revision: Revision,
+  pub readonly suggestions: List<Suggestion>,
+}
+  claim @revision.notes == @score.notes
+
+  // The two agree: each suggestion is made, once, and nothing else is changed.
+  claim lists_exactly(@suggestions, @revision)
+
+  // Each suggestion is worked out to save something, whichever others are taken.
+  claim every each in @suggestions { each.saving >= noticeable and each.sure_saving >= noticeable }
+
+pub spec fn lists_exactly(suggestions: [Suggestion], revision: Revision) -> Bool {
+  every suggestion in suggestions { is_in(revision, suggestion) }
+    and suggestions.all_distinct(suggestion => suggestion.note)
+    and every note, change in revision.changes {
+      change is none or any suggestion in suggestions { suggestion.note == note }
+    }
+}
+
+// The score with every suggestion taken.
+pub fn Advice.performance(self) -> Performance {
+  claim result.revision is some(revision) and identical(revision, @revision)
+
+  performance.revised(@score, @revision)
+}
 
 const few_changes = 200
 
@@ -34,11 +62,7 @@ pub fn advise(
   // Every suggestion has passed the rules in voicing.stet, for this score and this instrument.
   claim result.revision.notes == score.notes
   claim every key: Pitch { result.revision.bells.has(key) == instrument.bells.has(key) }
-  claim every suggestion in result.suggestions { is_in(result.revision, suggestion) }
-
-  // And each is worked out to save something, whichever others are taken.
-  claim every suggestion in result.suggestions { suggestion.saving >= noticeable }
-  claim every suggestion in result.suggestions { suggestion.sure_saving >= noticeable }
+  claim result.suggestions.size <= limit
 
   var revision = Revision(instrument, score), suggestions = List<Suggestion>()
   var ledger =
@@ -59,7 +83,7 @@ pub fn advise(
     suggestion.sure_saving = ledger.sure_saving(suggestion.note)
   }
 
-  Advice { revision, suggestions }
+  Advice { score, revision, suggestions }
 }
 
 pub spec fn is_in(revision: Revision, suggestion: Suggestion) -> Bool {

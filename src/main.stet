@@ -8,7 +8,6 @@ import ./advice { Advice }
 import ./candidates { Kind }
 import ./instrument { Instrument }
 import ./lines { Mistake }
-import ./performance { Performance }
 import ./report { Section }
 import ./rewrite
 import ./roughness { Roughness }
@@ -64,10 +63,10 @@ fn run(options: Options) {
 
   Findings { measured, culprits, advice, added } =
     take examine(instrument, acoustics, score, options)
-  played = Performance { score, changes: advice.revision.changes }
+  played = advice.performance()
   ((suggestions, revised_text), revised) = parallel.both_complete(
     () => (
-      report.suggestions(score, advice),
+      report.suggestions(advice),
       if options.out is none { "" } else { rewrite.apply(score_text, advice.revision) },
     ),
     () => roughness.revise(acoustics, played, added, measured.roughest),
@@ -107,7 +106,7 @@ fn examine(
   (added, (measured, culprits)) = parallel.both_complete(
     () => {
       advice = advice.advise(instrument, acoustics, score, edit found, options.changes)
-      played = Performance { score, changes: advice.revision.changes }
+      played = advice.performance()
       added = roughness.added_after_changes(acoustics, played, as_written)
       advised = advice
       added

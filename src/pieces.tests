@@ -4,7 +4,7 @@ import ./acoustics { Acoustics }
 import ./advice { Advice }
 import ./candidates { Kind }
 import ./instrument { Instrument }
-import ./performance { Performance }
+import ./performance
 import ./pitch
 import ./roughness { Reading }
 import ./savings
@@ -192,7 +192,7 @@ pub fn Piece.added(self) -> List<Added> { candidates.find(@acoustics, @score, []
 // Measures every bar as it's written.
 pub fn Piece.measure(self, clash_count: Size = 0) -> List<Reading> {
   bars = List.filled_by(@score.bars.size, bar => Size(bar))
-  roughness.measure(@acoustics, Performance { score: @score }, @added(), bars, roughness.Options {
+  roughness.measure(@acoustics, performance.as_written(@score), @added(), bars, roughness.Options {
     clash_count,
   })
 }

@@ -112,9 +112,10 @@ fn label(overtone: Overtone) -> Text {
 }
 
 // Lists the suggestions in the score's order.
-pub fn suggestions(score: Score, advice: Advice) -> Section {
+pub fn suggestions(advice: Advice) -> Section {
   if advice.suggestions.is_empty() { return copy "No change to suggest.\n".bytes }
 
+  score = advice.score
   var in_order = copy advice.suggestions, bar = 0
   in_order.sort_by_int(suggestion => suggestion.note)
   var rows = Columns([:left, :left, :left, :left, :left, :right])

@@ -1,6 +1,5 @@
 import random
 import ./candidates { Kind }
-import ./performance { Performance }
 import ./pieces { Piece }
 import ./pitch
 import ./plain
@@ -31,7 +30,7 @@ test "the rewritten score reads back as the written one with the suggestions tak
 
   expect read_back.bars == piece.score.bars
   expect read_back.notes == plain.revise(piece.score.notes, changes)
-  performance = Performance { score: piece.score, changes: found.revision.changes }
+  performance = found.performance()
   played = List.filled_by(piece.score.notes.size, i => performance.note(i))
   expect read_back.notes == played.filter_map(note => note)
 }

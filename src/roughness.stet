@@ -10,7 +10,7 @@ import ./barlines { Batch }
 import ./blame { Clash, Inquiry }
 import ./performance { Performance }
 import ./ringing { Ringing }
-import ./score { Score }
+import ./score { Score, Span }
 import ./spectrum { Points }
 import ./sweep { Added }
 
@@ -41,7 +41,8 @@ pub fn survey(
     contenders(acoustics, score, added, count)
   }
 
-  var readings = measure(acoustics, Performance { score }, added, bars, Options { clash_count })
+  var readings =
+    measure(acoustics, performance.as_written(score), added, bars, Options { clash_count })
   ring_out = readings[bars.size - 1].pending_at_end
   keep_roughest(edit readings, count)
   Roughness { total: total(added), ring_out, roughest: readings }
@@ -68,7 +69,7 @@ fn contenders(acoustics: Acoustics, score: Score, added: [Added], count: Size) -
   tolerance = roughly * added[likely[count - 1]].points + noticeable / 100.0
   likely.sort()
 
-  written = Performance { score }
+  written = performance.as_written(score)
   var readings = measure(acoustics, written, added, likely, Options { tolerance })
   standard = standard_of(readings, count, tolerance)
   var ceilings = ceilings(acoustics, score, added), rest = List<Size>()
@@ -187,7 +188,7 @@ pub fn added_after_changes(
   parallel
     .map(sweep.passages(score), passage => {
       first = score.first_note_from(score.bars[passage.start].start - acoustics.memory)
-      if performance.changes[first..score.notes_of(passage).end].all(change => change is none) {
+      if performance.is_as_written(Span { start: first, end: score.notes_of(passage).end }) {
         return written[passage.start..passage.end].list()
       }
 

@@ -172,7 +172,7 @@ test "a quick reading is within its tolerance" (seed: u64, is_extreme: Bool) {
   bars = exact.map(reading => reading.bar)
   quick = measure(
     piece.acoustics,
-    Performance { score: piece.score },
+    performance.as_written(piece.score),
     piece.added(),
     bars,
     Options { tolerance },
@@ -189,7 +189,7 @@ test "the revised figures are those of the revised notes" (seed: u64, limit: u8)
     score: Score(piece.score.bars, plain.revise(piece.score.notes, changes)),
   }
 
-  played = Performance { score: piece.score, changes: found.revision.changes }
+  played = found.performance()
   left = added_after_changes(piece.acoustics, played, piece.added())
   revised = revise(piece.acoustics, played, left, piece.measure())
 

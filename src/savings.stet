@@ -4,7 +4,7 @@
 // The total is a sum over pairs of strikes. So a change affects only the pairs that its note is in,
 // and a set of changes saves the sum of their savings, less the overlap of each two of them.
 import ./acoustics { Acoustics, strength }
-import ./performance { Performance }
+import ./performance
 import ./pitch { Pitch, octave }
 import ./ringing { Ringing }
 import ./score { Note, Score, Span }
@@ -35,7 +35,8 @@ pub inline fn each_note(
     name_bells(note, bell => { exposures[i - notes.start][side(note, bell)] = clash(bell) })
   })
 
-  sweep.forward(acoustics, Performance { score }, passage, edit ringing, (i, earlier, clash) => {
+  as_written = performance.as_written(score)
+  sweep.forward(acoustics, as_written, passage, edit ringing, (i, earlier, clash) => {
     (note, later) = (score.notes[i], exposures[i - notes.start])
     written = earlier + later[side(note, note.pitch)]
     before = acoustics.cost(note.pitch, strength(note.dynamic), written)

@@ -145,7 +145,7 @@ pub fn Revision.add(edit self, i: Size, change: Change) {
 }
 
 // What's played for note `i`, if the player takes its change or leaves it.
-pub fn Revision.played(self, i: Size, is_taken: Bool = true) -> Note? {
+pub inline fn Revision.played(self, i: Size, is_taken: Bool = true) -> Note? {
   require i < @notes.size
   claim if @notes[i].is_melody or not is_taken { result == @notes[i] }
   claim if result is some(note) {
@@ -156,7 +156,21 @@ pub fn Revision.played(self, i: Size, is_taken: Bool = true) -> Note? {
     @bells.has(note.pitch) and note.limb.lowest <= note.pitch <= note.limb.highest
   }
 
+  // A change that's taken does what it says and no more, and any other note is left alone.
+  claim if is_taken { is_outcome(@notes[i], @changes[i], result) }
+  claim (result == @notes[i]) == (not is_taken or @changes[i] is none)
+
   if is_taken { apply(@notes[i], @changes[i]) } else { @notes[i] }
+}
+
+spec fn is_outcome(written: Note, change: Change?, played: Note?) -> Bool {
+  note = played else return change is some(:omit)
+  Note { ..note, pitch: written.pitch, dynamic: written.dynamic } == written and match change {
+    none => note == written
+    some(:soften(dynamic)) => note.dynamic == dynamic and note.pitch == written.pitch
+    some(:shift(key)) => note.pitch == key and note.dynamic == written.dynamic
+    some(:omit) => false
+  }
 }
 
 // No choice among the changes leaves the player with two notes that they can't play, unless both
