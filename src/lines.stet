@@ -1,5 +1,6 @@
 // What the bells file and the score have in common: lines of words, comments and mistakes.
 import ./pitch { Pitch, Spelling }
+import ./words
 
 // A mistake in an input file. It has no line if it's about the whole file.
 pub data Mistake { line: Int?, message: Text }
@@ -21,6 +22,8 @@ pub fn each_line<E>(text: Str, handle: fn(Line) fails E) {
 // Becomes the line that starts at `start`, and returns where the next one does.
 pub inline fn Line.advance(edit self, text: Str, start: Size) -> Size {
   from text
+  claim @number == old @number + 1 and result == start + text.bytes[start..].find_or_end('\n') + 1
+  claim @words.map(word => word.bytes) == words.of(text.bytes[start..result - 1])
 
   end = start + text.bytes[start..].find_or_end('\n')
   @number += 1
@@ -29,13 +32,12 @@ pub inline fn Line.advance(edit self, text: Str, start: Size) -> Size {
   end + 1
 }
 
-// Only a word that begins with # starts a comment, since F#4 has one inside it.
-inline fn add_words(edit words: List<Str>, line: Str) {
+inline fn add_words(edit found: List<Str>, line: Str) {
   from line
 
   for word in line.words() {
     if word[0] == '#' { break }
-    words.push(word)
+    found.push(word)
   }
 }
 
