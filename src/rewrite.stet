@@ -1,5 +1,4 @@
 // Writes changes back into the score's own text, so that its layout and comments survive.
-import ./lines
 import ./score { Note }
 import ./voicing { Revision }
 import ./words
@@ -10,51 +9,108 @@ const dynamic_word = 2
 
 // `text` has to be what the revision's notes were read from.
 pub fn apply(text: Str, revision: Revision) -> Text {
-  var changed = List<Size>()
-  for i, change in revision.changes {
-    if change is not none { changed.push(i) }
+  claim is_saved_as(result.parts('\n'), text.lines(), revision)
+
+  // The player finds the melody just as they wrote it.
+  claim every note in revision.notes {
+    if note.is_melody and 0 < note.line <= text.lines().size {
+      result.parts('\n')[note.line - 1] == text.lines()[note.line - 1]
+    }
   }
 
-  changed.sort_by_int(i => revision.notes[i].line)
-  var out = "", at = lines.start_of(text), number = 1
-  out.reserve(text.size + changed.size * "# omitted: ".size + 1)
-  for i in changed {
-    note = revision.notes[i]
-    start = at + size_of_lines(text.bytes[at..], note.line - number)
-    add_lines(edit out, text[at..start])
-    (line, rest) = text[start..].cut('\n')
-    add_revised(
-      edit out,
-      if rest is none { line } else { line.trim_suffix("\r") },
-      note,
-      revision.played(i),
-    )
+  rows = text.lines()
+  changed = changed_by_line(revision, rows.size)
+  var out = ""
+  out.reserve(text.size + changed.count(i => i is not none) * "# omitted: ".size + 1)
+  for at, row in rows {
+    invariant out.is_empty() or out[out.size - 1] == '\n'
+    invariant is_saved_as(out.parts('\n'), rows[..at], revision)
+
+    spec before = out
+    if changed[at] is some(i) {
+      add_revised(edit out, row, revision.notes[i], revision.played(i))
+    } else {
+      out.add(row)
+    }
+
+    spec saved = out.bytes[before.size..]
+    prove is_line_saved_as(saved, row, at + 1, revision)
     out.push('\n')
-    (at, number) = (text.size - (rest?.size else 0), note.line + 1)
+    prove out.bytes == before.bytes + saved + "\n"
+    proof one_more_line(before, saved)
   }
 
-  add_lines(edit out, text[at..])
-  if not out.ends_with("\n") { out.push('\n') }
   out
 }
 
-fn size_of_lines(text: [u8], count: Int) -> Size {
-  var size: Size = 0
-  for _ in 0..count { size += text[size..].find_or_end('\n') + 1 }
-  size
+// No line is added, lost or moved, and each ends in LF. A changed note's line says what's now
+// played, and every other line is as it was, letter for letter.
+pub spec fn is_saved_as(saved: [[u8]], written: [Str], revision: Revision) -> Bool {
+  saved.size == written.size + 1
+    and saved[written.size].is_empty()
+    and every at, line in written { is_line_saved_as(saved[at], line, at + 1, revision) }
 }
 
-fn add_lines(edit out: Text, text: Str) {
-  if text.has('\r') { out.add(text.replace("\r\n", "\n")) } else { out.add(text) }
+spec fn is_line_saved_as(saved: [u8], line: [u8], number: Int, revision: Revision) -> Bool {
+  (saved == line
+      or any i, note in revision.notes { note.line == number and revision.changes[i] is not none })
+    and every i, note in revision.notes {
+      if note.line == number {
+        if revision.changes[i] is none {
+          saved == line
+        } else {
+          reads_as(saved, line, note, revision.played(i))
+        }
+      }
+    }
+}
+
+proof fn one_more_line(text: [u8], line: [u8]) {
+  require text.is_empty() or text[text.size - 1] == '\n', not line.has('\n')
+  claim (text + line + "\n").parts('\n')
+    == text.parts('\n').without(text.parts('\n').size - 1) + [line, []]
+
+  parts_join(line, '\n', [])
+  if not text.is_empty() {
+    parts_join(text[..text.size - 1], '\n', [])
+    parts_join(text[..text.size - 1], '\n', line + "\n")
+    prove text[..text.size - 1] + "\n" + [] == text
+    prove text[..text.size - 1] + "\n" + (line + "\n") == text + line + "\n"
+  }
+}
+
+// For each line, the index of the changed note that's on it.
+fn changed_by_line(revision: Revision, line_count: Size) -> List<Size?> {
+  claim result.size == line_count
+  claim every at, found in result {
+    if found is some(i) {
+      i < revision.notes.size
+        and revision.notes[i].line == at + 1
+        and revision.changes[i] is not none
+    }
+  }
+
+  claim every i, change in revision.changes {
+    change is none
+      or (0 < revision.notes[i].line <= line_count and result[revision.notes[i].line - 1] == i)
+  }
+
+  var changed: List<Size?> = List.filled(line_count, none)
+  for i, change in revision.changes {
+    if change is not none { changed[revision.notes[i].line - 1] = i }
+  }
+
+  changed
 }
 
 // Whether a note's line, as it's saved, says just what it did before but for what's now played.
+// Its words are a beat, a bell, a dynamic and a limb. This counts them apart from the code.
 pub spec fn reads_as(saved: [u8], line: [u8], written: Note, played: Note?) -> Bool {
   note = played else return words.of(saved).is_empty()
   if note.pitch != written.pitch {
-    has_word_replaced(saved, line, pitch_word, note.name())
+    has_word_replaced(saved, line, 1, note.name())
   } else {
-    has_word_replaced(saved, line, dynamic_word, note.dynamic.name)
+    has_word_replaced(saved, line, 2, note.dynamic.name)
   }
 }
 

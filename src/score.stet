@@ -65,7 +65,7 @@ pub type Score {
   // How many notes come before each barline.
   counts: List<Size>,
 }
-  claim is_in_time_order(@notes)
+  claim is_in_time_order(@notes) and have_own_lines(@notes)
 
 pub spec fn is_in_time_order(notes: [Note]) -> Bool {
   every later in 0..notes.size {
@@ -73,7 +73,12 @@ pub spec fn is_in_time_order(notes: [Note]) -> Bool {
   }
 }
 
+// So rewriting one note's line can't change another note.
+pub spec fn have_own_lines(notes: [Note]) -> Bool { notes.all_distinct(note => note.line) }
+
 pub fn Score.new(take bars: List<Bar>, take notes: List<Note>) -> Score {
+  proved require have_own_lines(notes)
+
   sorted = if notes.is_sorted_by(note => note.onset) {
     notes
   } else {

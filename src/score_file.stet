@@ -4,7 +4,7 @@ import ./instrument { Instrument }
 import ./lines { Line, Mistake }
 import ./memo { Key, Memo }
 import ./pitch
-import ./score { Bar, Beats, Dynamic, Limb, Note, Score, Stretch, Tempo, Travel }
+import ./score { Bar, Beats, Dynamic, Limb, Note, Score, Stretch, Tempo, Travel, have_own_lines }
 
 type Reader {
   limbs: Map<Text, Limb> = Map(),
@@ -23,6 +23,11 @@ type Reader {
   strikes: Memo<Note> = Memo(),
 }
 
+// Whether each note comes from a line of its own, and none from after `last`.
+spec fn are_read_by(notes: [Note], last: Int) -> Bool {
+  have_own_lines(notes) and every note in notes { note.line <= last }
+}
+
 data Meter { beats: Beats, tempo: Tempo }
 
 inline fn Meter.has(self, beat: Beats) -> Bool { 1 <= beat < @beats + 1 }
@@ -33,6 +38,8 @@ pub fn parse(text: Str, instrument: Instrument) -> Score {
   var reader = Reader {}, line = Line { number: 0, words: [] }, at = lines.start_of(text)
   reader.notes.reserve_exact(text.bytes.count(byte => byte == '\n') + 1)
   while at < text.size {
+    invariant are_read_by(reader.notes, line.number)
+
     at = reader.add_familiar_notes(text, at, edit line.number)
     if at == text.size { break }
 
@@ -86,6 +93,8 @@ simd fn Reader.add_familiar_notes(
   start: Size,
   edit line_number: Int,
 ) -> Size {
+  claim if are_read_by(old @notes, old line_number) { are_read_by(@notes, line_number) }
+
   (some(bar), some(meter)) = (@bars.last(), @meter) else return start
   var at = start
   while at < text.size {
@@ -107,6 +116,8 @@ simd fn Reader.add_familiar_notes(
 
 // Puts the current bar's notes in time order, so that the whole score needn't be sorted.
 fn Reader.sort_bar(edit self) {
+  claim is_permutation(@notes, old @notes)
+
   @notes[@bar_start..].sort_with((a, b) => a.onset < b.onset)
   @bar_start = @notes.size
 }
@@ -134,6 +145,8 @@ fn whole_number(line: Line, word: Str, wanted: Str, low: Int, high: Int) -> Int 
 }
 
 fn Reader.add_bar(edit self, line: Line) {
+  claim is_permutation(@notes, old @notes)
+
   if line.words.size % 2 != 0 {
     fail line.mistake("expected a line such as: bar 1 beats 4 tempo 72")
   }
@@ -176,6 +189,10 @@ fn read_tempo(line: Line, word: Str) -> Tempo {
 }
 
 fn Reader.add_note(edit self, line: Line, instrument: Instrument) -> (Beats, Note) {
+  claim if succeeds {
+    @notes == old @notes + [result.1] and result.1.line == line.number
+  }
+
   beat = Beats.read(line.words[0])
     else fail line.expected("reach, bar, or a beat with up to 4 decimal places", line.words[0])
   (name, dynamic, limb, is_melody) = match line.words {

@@ -2,7 +2,7 @@
 // whose claims then hold whatever the search did.
 import ./instrument { Instrument }
 import ./pitch { Pitch, octave }
-import ./score { Dynamic, Limb, Note, Score, is_in_time_order, second }
+import ./score { Dynamic, Limb, Note, Score, have_own_lines, is_in_time_order, second }
 
 pub type Change = soften(Dynamic) | shift(Pitch) | omit
 
@@ -27,7 +27,7 @@ pub type Revision {
   pub readonly notes: [Note],
   pub readonly changes: List<Change?>,
 }
-  claim @changes.size == @notes.size and is_in_time_order(@notes)
+  claim @changes.size == @notes.size and is_in_time_order(@notes) and have_own_lines(@notes)
   claim every i in 0..@notes.size {
     if @changes[i] is some(change) { is_allowed(@bells, @notes, @changes, i, change) }
   }
