@@ -13,12 +13,18 @@ import ./score_file
 import ./sweep { Added }
 import ./voicing { Change }
 
-pub data Piece { instrument: Instrument, acoustics: Acoustics, score: Score, score_text: Text }
+pub data Piece {
+  instrument: Instrument,
+  acoustics: Acoustics,
+  score: Score,
+  bells_text: Text,
+  score_text: Text,
+}
 
 pub fn of(bells_text: Str, score_text: Str) -> Piece {
   instrument = instrument.parse(bells_text)
   score = score_file.parse(score_text, instrument)
-  Piece { instrument, acoustics: Acoustics(instrument), score, score_text }
+  Piece { instrument, acoustics: Acoustics(instrument), score, bells_text, score_text }
 }
 
 // A few neighboring bells in three octaves, so that notes clash and can often be shifted. Some
