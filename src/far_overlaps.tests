@@ -19,6 +19,20 @@ test "nor by the plain sum, over the whole range of levels, decay times and freq
   check_ceilings(piece, distance, 1e-12, (a, b) => plain.overlap(piece.instrument, a, b))
 }
 
+// Looking back, the stream never adds to the burst before it. Looking forward from the D, it does.
+test "nor when the strikes pile up higher ahead than behind" {
+  var text = "reach h C4 D4 stretch 2 travel 9\nbar 1 beats 200 tempo 60\n31 D4 pp h\n"
+  for i in 0..160 {
+    text.add("1.{i.zero_pad(4)} C4 pp h\n61.{i.zero_pad(4)} C4 pp h\n")
+  }
+
+  for i in 0..320 { text.add("{62.0 + F64(i) / 16.0} C4 pp h\n") }
+  piece = pieces.of("C4 262 0 69\nD4 294 0 69", text)
+  check_ceilings(piece, 29_000_000, 0.0, (a, b) => {
+    overlaps.between(piece.acoustics, Swap(a.0, a.1), Swap(b.0, b.1))
+  })
+}
+
 fn check_ceilings(
   piece: Piece,
   distance: Microseconds,

@@ -179,6 +179,11 @@ test "a player who follows the report gets the saved score, and the figures of t
     revised = plain.revise(written, changes)
     saved = read_file("gentler") else panic("it was saved")
     expect score_file.parse(saved, instrument).notes == revised
+    for i, (note, change) in changes {
+      // A new bell or dynamic is spelled the same in both.
+      line = saved.lines()[written[note].line - 1]
+      expect change is :omit or line.words().has(suggestions[i][suggestions[i].size - 3])
+    }
 
     expect is_printed_as(figure_after(report, "roughness: "), plain.total(instrument, written))
     if not changes.is_empty() {

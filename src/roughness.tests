@@ -1,3 +1,4 @@
+import random
 import ./candidates { Kind }
 import ./pieces { Piece }
 import ./plain
@@ -148,6 +149,18 @@ test "so they do over the whole range" (seed: u64) {
       expect plain.agree(other.clashes[rank].points, clash.points, scale)
     }
   }
+}
+
+test "so they do when many bars are nearly as rough as each other" (seed: u64) {
+  var rng = random.new(seed), text = "reach hand C3 D6 stretch 38 travel 9\n"
+  for bar in 1..=100 {
+    text.add("bar {bar} beats 2 tempo 70.{rng.below(1000).zero_pad(3)}\n1 C3 f hand\n2 D3 f hand\n")
+    text.add("2.{rng.below(9)} C5 pp hand\n")
+  }
+
+  piece = pieces.of(pieces.wide_bells(seed, [48, 50, 72]), text)
+  (few, among_all) = roughest_both_ways(piece, 1 + Size(seed % 9))
+  expect few == among_all
 }
 
 fn roughest_both_ways(piece: Piece, count: Size) -> (List<Reading>, List<Reading>) {

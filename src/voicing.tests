@@ -57,3 +57,12 @@ test "a shift can't rely on an omission, which the player may not take" {
   revision.add(1, :omit)
   expect revision.played(1) is none and not revision.allows(0, :shift(72))
 }
+
+test "two hands with the same reach are still two hands" {
+  piece = pieces.of(
+    "C4 262 0 9\nE4 330 0 9\nC5 523 0 9",
+    "reach a C4 C5 stretch 0 travel 1\nreach b C4 C5 stretch 0 travel 1\n"
+      + "bar 1 beats 1 tempo 60\n1 C4 f a\n1 E4 f b",
+  )
+  expect Revision(piece.instrument, piece.score).allows(0, :shift(72))
+}
