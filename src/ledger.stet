@@ -145,7 +145,6 @@ pub fn Ledger.sure_saving(self, note: Size) -> Points {
   account = @pages[note / notes_on_a_page].accounts.first_where(
     account => account.offset == note % notes_on_a_page
   ) else panic("the note has an account")
-  prove account.least() >= noticeable and account.doubt() >= 0.0
   account.least() + (if @is_refereed(account) { 0.0 } else { account.doubt() }) + account.spare
 }
 

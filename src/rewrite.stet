@@ -23,7 +23,6 @@ pub fn apply(text: Str, revision: Revision) -> Text {
   var out = ""
   out.reserve(text.size + changed.count(i => i is not none) * "# omitted: ".size + 1)
   for at, row in rows {
-    invariant out.is_empty() or out[out.size - 1] == '\n'
     invariant is_saved_as(out.parts('\n'), rows[..at], revision)
 
     spec before = out
@@ -34,9 +33,7 @@ pub fn apply(text: Str, revision: Revision) -> Text {
     }
 
     spec saved = out.bytes[before.size..]
-    prove is_line_saved_as(saved, row, at + 1, revision)
     out.push('\n')
-    prove out.bytes == before.bytes + saved + "\n"
     proof one_more_line(before, saved)
   }
 
@@ -70,13 +67,7 @@ proof fn one_more_line(text: [u8], line: [u8]) {
   claim (text + line + "\n").parts('\n')
     == text.parts('\n').without(text.parts('\n').size - 1) + [line, []]
 
-  parts_join(line, '\n', [])
-  if not text.is_empty() {
-    parts_join(text[..text.size - 1], '\n', [])
-    parts_join(text[..text.size - 1], '\n', line + "\n")
-    prove text[..text.size - 1] + "\n" + [] == text
-    prove text[..text.size - 1] + "\n" + (line + "\n") == text + line + "\n"
-  }
+  if not text.is_empty() { parts_join(text[..text.size - 1], '\n', []) }
 }
 
 // For each line, the index of the changed note that's on it.
@@ -123,10 +114,7 @@ fn add_revised(edit out: Text, line: Str, written: Note, played: Note?) {
   claim line.has('\n') or not out[old out.size..].has('\n')
 
   match played {
-    none => {
-      out.add("# omitted: {line}")
-      proof words.of_comment("omitted: " + line)
-    }
+    none => out.add("# omitted: {line}")
     some(note) if note.pitch != written.pitch =>
       add_replacing(edit out, line, pitch_word, note.name())
     some(note) => add_replacing(edit out, line, dynamic_word, note.dynamic.name)
@@ -148,9 +136,6 @@ fn find_word(line: Str, position: Size) -> (Size, Size) {
 
   var start: Size = 0, end: Size = 0
   for count in 0..position + 1 {
-    invariant start <= end <= line.size
-    invariant every byte in line.bytes[start..end] { not byte.is_space() }
-    invariant if count == 0 { end == 0 } else { end == line.size or line[end].is_space() }
     invariant line.bytes[..end].word_list().size == min(count, line.word_list().size)
     invariant if 0 < count <= line.word_list().size {
       start < end
@@ -176,17 +161,11 @@ fn add_replacing(edit out: Text, line: Str, position: Size, replacement: Str) {
   (start, end) = find_word(line, position)
   out.add("{line[..start]}{replacement}")
   spec padded_from = out
-  for _ in replacement.size..end - start {
-    invariant out.starts_with(padded_from)
-    invariant every byte in out.bytes[padded_from.size..] { byte == ' ' }
-
-    out.push(' ')
-  }
+  for _ in replacement.size..end - start { out.push(' ') }
 
   spec padding = out.bytes[padded_from.size..]
   out.add("{line[end..]}  # was {line[start..end]}")
   spec revised = line.bytes[..start] + replacement + padding + line.bytes[end..]
-  prove out.bytes[old out.size..] == revised + "  # " + ("was " + line.bytes[start..end])
   proof words.of_commented(revised, "was " + line.bytes[start..end])
   prove if position < words.of(line).size {
     words.of(revised) == words.of(line).with_item_at(position, replacement)

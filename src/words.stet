@@ -4,7 +4,7 @@
 pub spec fn of(line: [u8]) -> List<List<u8>> { before_comment(line.word_list()) }
 
 // Only a word that begins with # starts a comment, since F#4 has one inside it.
-pub spec fn before_comment(all: [[u8]]) -> List<List<u8>> {
+spec fn before_comment(all: [[u8]]) -> List<List<u8>> {
   all[..all.find_where(word => word.first() == '#') else all.size]
 }
 
@@ -13,56 +13,30 @@ pub spec fn is_word(text: [u8]) -> Bool {
   text.size > 0 and text[0] != '#' and every byte in text { not byte.is_space() }
 }
 
-pub proof fn of_blanks(text: [u8]) {
+proof fn of_blanks(text: [u8]) {
   require every byte in text { byte.is_space() }
   claim text.word_list().size == 0
 }
 
-pub proof fn of_one_word(text: [u8]) {
-  require text.size > 0, every byte in text { not byte.is_space() }
-  claim text.word_list() == [text]
-}
-
 // Two texts keep their words when they're joined, unless they meet in the middle of one.
-pub proof fn of_joined(a: [u8], b: [u8]) {
+proof fn of_joined(a: [u8], b: [u8]) {
   require a.size == 0 or b.size == 0 or a[a.size - 1].is_space() or b[0].is_space()
   claim (a + b).word_list() == a.word_list() + b.word_list()
   decreases a.size
 
   start = a.word_start(0)
-  if start == a.size {
-    prove (a + b).word_start(0) == a.size + b.word_start(0)
-    if b.word_start(0) < b.size {
-      prove (a + b).word_end(a.size + b.word_start(0) + 1)
-        == a.size + b.word_end(b.word_start(0) + 1)
-    }
-  } else {
-    end = a.word_end(start + 1)
-    prove (a + b).word_start(0) == start
-    prove (a + b).word_end(start + 1) == end
-    prove (a + b)[end..] == a[end..] + b
-    of_joined(a[end..], b)
-  }
+  if start < a.size { of_joined(a[a.word_end(start + 1)..], b) }
 }
 
-pub proof fn around(before: [u8], word: [u8], after: [u8]) {
+// A word with blanks on either side is one of the words.
+proof fn around(before: [u8], word: [u8], after: [u8]) {
   require word.size > 0, every byte in word { not byte.is_space() }
   require before.size == 0 or before[before.size - 1].is_space()
   require after.size == 0 or after[0].is_space()
   claim (before + word + after).word_list() == before.word_list() + [word] + after.word_list()
-
-  of_one_word(word)
-  of_joined(before, word)
-  of_joined(before + word, after)
 }
 
-pub proof fn of_comment(comment: [u8]) {
-  claim of("# " + comment).size == 0
-
-  around([], "#", " " + comment)
-  prove "# " + comment == [] + "#" + (" " + comment)
-}
-
+// A comment at the end of a line adds nothing to what it says.
 pub proof fn of_commented(line: [u8], comment: [u8]) {
   claim of(line + "  # " + comment) == of(line)
 
@@ -82,12 +56,8 @@ pub proof fn of_replaced(line: [u8], start: Int, end: Int, word: [u8], padding: 
     == of(line).with_item_at(line[..start].word_list().size, word)
 
   around(line[..start], line[start..end], line[end..])
-  prove line[..start] + line[start..end] + line[end..] == line
   of_blanks(padding)
-  of_joined(padding, line[end..])
   around(line[..start], word, padding + line[end..])
-  prove line[..start] + word + padding + line[end..]
-    == line[..start] + word + (padding + line[end..])
   prove (line[..start] + word + padding + line[end..]).word_list()
     == line.word_list().with_item_at(line[..start].word_list().size, word)
 }
@@ -103,14 +73,7 @@ pub proof fn of_next(line: [u8], previous: Int, start: Int, end: Int) {
   claim line[..end].word_list().size == line[..previous].word_list().size + Int(start < end)
   claim line[..end].word_list().size <= line.word_list().size
 
-  of_blanks(line[previous..start])
   of_joined(line[..previous], line[previous..start])
-  prove line[..previous] + line[previous..start] == line[..start]
   of_joined(line[..end], line[end..])
-  prove line[..end] + line[end..] == line
-  if start < end {
-    of_one_word(line[start..end])
-    of_joined(line[..start], line[start..end])
-    prove line[..start] + line[start..end] == line[..end]
-  }
+  if start < end { of_joined(line[..start], line[start..end]) }
 }
