@@ -142,6 +142,11 @@ pub fn Ledger.sure_saving(self, note: Size) -> Points {
   claim never panics
   claim result >= noticeable
 
+  // It's also at least half of the saving in the note's own account.
+  claim any account in @pages[note / notes_on_a_page].accounts {
+    account.offset == note % notes_on_a_page and result >= account.saving / 2.0
+  }
+
   account = @pages[note / notes_on_a_page].accounts.first_where(
     account => account.offset == note % notes_on_a_page
   ) else panic("the note has an account")
