@@ -88,23 +88,42 @@ Without AVX-512 it takes up to 60% longer. Memory grows with the notes, and with
 times the number of overtones.
 
 ## What's proved, and what's tested
-Proved, of the score and the instrument once they've been read, and for any selection of the
-suggestions:
+The proofs start from the score and the instrument once they've been read. Proved, for any selection
+of the suggestions:
 - No melody note is changed or omitted, and every note that's played keeps its onset and its limb.
 - Every softened or shifted note is a bell of the instrument, and within its limb's range.
 - It's within that limb's stretch and travel of each of its other notes, and its key isn't struck
   twice at once.
 
-It's also proved that the figures worked out for each suggestion are at least 0.01 points, both on
-its own and under its worst selection of the others. Letting a change in never takes an earlier
-one's figure below that. That these figures are right is only tested.
+Proved of the savings:
+- The figures that are worked out for each suggestion are at least 0.01 points, both on its own and
+  under its worst selection of the others. Letting a change in never takes an earlier one's figure
+  below that.
+- That's where this proof stops. That the figures are right, that they count every overlap, and that
+  a change which fits isn't turned away, are only tested.
+
+Proved of the revised score:
+- It has every suggestion, and no other change. The revised chart and total are given just those
+  notes. Their sums are only tested.
+- The text for `--out` has the same lines in the same order. Each line without a suggestion, and so
+  every melody note's, is as it was written, apart from its line ending and any byte order mark.
+- An omitted note's line becomes a comment. A shifted or softened note's line differs only in its
+  bell or its dynamic, its spacing and its comment.
+- No two notes are taken to be on the same line. That each is taken to be on the right line, and that
+  a bell's name reads back as that bell, are only tested.
 
 Only tested:
 - The roughness of each bar, the bells responsible, and that each suggestion really keeps half of
   its saving under every selection of the others. These are compared, on generated pieces, with a
-  plain sum over every pair of overtones.
-- That the shortcuts taken for speed change no answer by more than rounding. They're compared with
-  plain versions on generated pieces, and `test/load.sh` checks that the load's reports and revised
-  score are byte for byte what they were before tuning.
-- Reading the files, choosing among the allowed changes, printing the report and saving the revised
-  score, including that no note is added.
+  plain sum over every pair of overtones. Up to 6 suggestions, each selection is added up in turn.
+  For longer lists, including those of more than 200, where the command estimates, the plain sum
+  finds each suggestion's worst selection.
+- That the shortcuts for faint, faded and far overtones change no answer by more than rounding. The
+  generated pieces cover all that the files allow: levels 400 dB apart, decay times of 0.001 to
+  1,000 s, and 1 to 100,000 Hz. `test/load.sh` checks that the load's reports and revised score are
+  byte for byte what they were before tuning.
+- Reading the files, choosing among the allowed changes, printing the report and writing the file.
+  One test follows the printed suggestions as a player would, and has to arrive at the saved score
+  and at the printed figures.
+
+No rule rests on a check at run time.
