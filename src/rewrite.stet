@@ -66,8 +66,6 @@ proof fn one_more_line(text: [u8], line: [u8]) {
   require text.is_empty() or text[text.size - 1] == '\n', not line.has('\n')
   claim (text + line + "\n").parts('\n')
     == text.parts('\n').without(text.parts('\n').size - 1) + [line, []]
-
-  if not text.is_empty() { parts_join(text[..text.size - 1], '\n', []) }
 }
 
 // For each line, the index of the changed note that's on it.
