@@ -137,7 +137,17 @@ test "so does each suggestion over the whole range of levels, decay times and fr
   _ = check_every_selection(pieces.generate_extreme(seed, bar_count: 12), few_changes)
 }
 
-test "so does each of more than 200 there" (seed: u64) {
+// It's the number of notes and the limit that turn estimating on, however few changes are found.
+test "so does each there, where the overlaps are estimated" (seed: u64) {
   set_time_limit(120s)
-  _ = check_every_selection(pieces.generate_extreme(seed, bar_count: 140), 9999)
+  _ = check_every_selection(pieces.generate_extreme(seed, bar_count: 80), 9999)
+}
+
+test "so does each of more than 200 there" {
+  set_time_limit(120s)
+
+  // Most such pieces have too many faint bells to give that many.
+  (seed, bar_count) = each((u64(0), 240), (9, 300), (11, 340))
+  piece = pieces.generate_extreme(seed, bar_count)
+  expect check_every_selection(piece, 9999).size > few_changes
 }
