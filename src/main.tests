@@ -53,6 +53,26 @@ test "a mistake names its file and line, and each kind of failure has its exit c
   })
 }
 
+test "a note that's marked as melody is never changed, even if a limb has that name"
+    with scenarios {
+  with_example(() => {
+    write_file(
+      "tune",
+      """
+        reach melody C3 C6 stretch 5 travel 30
+        reach left C3 C6 stretch 5 travel 30
+        bar 1 beats 4 tempo 60
+        1 E4 f melody
+        1 C4 f left
+        """,
+    )
+    expect run_command("bells tune") == CommandResult {
+      exit_code: 1,
+      stderr: "clash: tune:4: expected the limb that plays the note before \"melody\"\n",
+    }
+  })
+}
+
 fn count_lines(report: Str, words: Str) -> Int {
   report.lines().count(line => line.contains(words))
 }
