@@ -193,6 +193,9 @@ fn Reader.add_note(edit self, line: Line, instrument: Instrument) -> (Beats, Not
     @notes == old @notes + [result.1] and result.1.line == line.number
   }
 
+  // What the player marked as melody is what's kept safe as melody.
+  claim if succeeds { result.1.is_melody == (line.words.last() == "melody") }
+
   beat = Beats.read(line.words[0])
     else fail line.expected("reach, bar, or a beat with up to 4 decimal places", line.words[0])
   (name, dynamic, limb, is_melody) = match line.words {
