@@ -37,6 +37,7 @@
   same beat.
 - A note may be written out of reach. It can then be omitted, or shifted into reach, but not softened.
 - A score is refused if it has a note that the instrument lacks, or strikes a key twice on one beat.
+- `melody` at the end of a note always marks the melody, so the note is refused if it has no limb too.
 - A suggestion lowers the total, but may leave a single bar rougher.
 - `--out` refuses to overwrite an input. Its lines end in LF.
 - Numbers are refused outside these ranges: notes C0 to G9, 1 to 100,000 Hz, -200 to 200 dB, decay

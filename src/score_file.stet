@@ -199,6 +199,8 @@ fn Reader.add_note(edit self, line: Line, instrument: Instrument) -> (Beats, Not
   beat = Beats.read(line.words[0])
     else fail line.expected("reach, bar, or a beat with up to 4 decimal places", line.words[0])
   (name, dynamic, limb, is_melody) = match line.words {
+    [_, _, _, "melody"] =>
+      fail line.mistake("expected the limb that plays the note before \"melody\"")
     [_, name, dynamic, limb] => (name, dynamic, limb, false)
     [_, name, dynamic, limb, "melody"] => (name, dynamic, limb, true)
     else => fail line.mistake("expected a beat, a note, a dynamic, a limb and perhaps \"melody\"")
