@@ -73,6 +73,20 @@ test "a note that's marked as melody is never changed, even if a limb has that n
   })
 }
 
+test "lines that end in a bare CR are refused, and not passed over" with scenarios {
+  with_example(() => {
+    opening = "reach h C3 C6 stretch 5 travel 30\nbar 1 beats 4 tempo 60\n"
+    write_file("old_bells", "C4 262 80 9 prime\rC4 311 85 9 tierce\r")
+    write_file("solo", "{opening}1 C4 f h")
+    write_file("old_duet", "{opening}1 C4 f h # bass\r1 D4 f h\r")
+    (command, place) = each(("old_bells solo", "old_bells:1"), ("bells old_duet", "old_duet:3"))
+    expect run_command(command) == CommandResult {
+      exit_code: 1,
+      stderr: "clash: {place}: lines have to end in LF or CR LF, and not in CR alone\n",
+    }
+  })
+}
+
 fn count_lines(report: Str, words: Str) -> Int {
   report.lines().count(line => line.contains(words))
 }
