@@ -39,6 +39,7 @@
 - A score is refused if it has a note that the instrument lacks, or strikes a key twice on one beat.
 - `melody` at the end of a note always marks the melody, so the note is refused if it has no limb too.
 - A suggestion lowers the total, but may leave a single bar rougher.
+- Lines end in LF or CR LF. A file is refused if a CR alone would hide one of its lines.
 - `--out` refuses to overwrite an input. Its lines end in LF.
 - Numbers are refused outside these ranges: notes C0 to G9, 1 to 100,000 Hz, -200 to 200 dB, decay
   times of 0.001 to 1,000 s, tempos of 1 to 1,000, bars of up to 1,000 beats, a stretch of 0 to 127

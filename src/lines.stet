@@ -14,7 +14,9 @@ pub fn start_of(text: Str) -> Size { text.size - text.trim_prefix("\u{feff}").si
 pub fn each_line<E>(text: Str, handle: fn(Line) fails E) {
   var line = Line { number: 0, words: [] }, at = start_of(text)
   while at < text.size {
-    at = line.advance(text, at)
+    start = at
+    at = line.advance(text, start)
+    line.refuse_bare_cr(text.bytes[start..at - 1])
     if not line.words.is_empty() { handle(line) }
   }
 }
@@ -38,6 +40,22 @@ inline fn add_words(edit found: List<Str>, line: Str) {
   for word in line.words() {
     if word[0] == '#' { break }
     found.push(word)
+  }
+}
+
+// A line's comment, which is empty if it has none.
+pub fn comment_of(line: [u8]) -> [u8] {
+  for at, byte in line {
+    if byte == '#' and (at == 0 or line[at - 1].is_space()) { return line[at..] }
+  }
+
+  []
+}
+
+// Where any words are allowed, a line that came after a bare CR would be taken for more of them.
+pub fn Line.refuse_bare_cr(self, part: [u8]) {
+  if part.trim().has('\r') {
+    fail @mistake("lines have to end in LF or CR LF, and not in CR alone")
   }
 }
 

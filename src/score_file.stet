@@ -45,6 +45,7 @@ pub fn parse(text: Str, instrument: Instrument) -> Score {
 
     start = at
     at = line.advance(text, start)
+    line.refuse_bare_cr(lines.comment_of(text.bytes[start..at - 1]))
     match line.words.first() else continue {
       "reach" => reader.add_limb(line)
       "bar" => reader.add_bar(line)
