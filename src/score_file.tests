@@ -72,6 +72,12 @@ test complaint_after_opening {
   "1 Eb4 mf hand\n1.0 D#4 p hand"        => "4: line 3 already strikes D#4 on this beat"
 }
 
+test "a score that lasts too long to count in microseconds is refused" {
+  var text = "bar 1 beats 1000 tempo 1\n"
+  for bar in 2..=1_200_960 { text.add("bar {bar}\n") }
+  expect complaint(text) == "1200960: the score lasts more than 2,283 years"
+}
+
 // Lines that mostly repeat one another's halves. A few are mistakes, or only look familiar.
 fn any_lines(seed: u64) -> List<Text> {
   var rng = random.new(seed), found = opening.lines().map(line => copy line), bar = 1
