@@ -1,4 +1,6 @@
 // The score's text format, which README.md describes.
+must only panic explicitly
+
 import masks
 import ./instrument { Instrument }
 import ./lines { Line, Mistake }
