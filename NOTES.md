@@ -43,4 +43,4 @@
 - `--out` refuses to overwrite an input. Its lines end in LF.
 - Numbers are refused outside these ranges: notes C0 to G9, 1 to 100,000 Hz, -200 to 200 dB, decay
   times of 0.001 to 1,000 s, tempos of 1 to 1,000, bars of up to 1,000 beats, a stretch of 0 to 127
-  and a travel of 1 to 10,000.
+  and a travel of 1 to 10,000. So is a score that lasts more than 2,283 years.

@@ -6,7 +6,9 @@ import ./instrument { Instrument }
 import ./lines { Line, Mistake }
 import ./memo { Key, Memo }
 import ./pitch
-import ./score { Bar, Beats, Dynamic, Limb, Note, Score, Stretch, Tempo, Travel, have_own_lines }
+import ./score {
+  Bar, Beats, Dynamic, Limb, Microseconds, Note, Score, Stretch, Tempo, Travel, have_own_lines,
+}
 
 type Reader {
   limbs: Map<Text, Limb> = Map(),
@@ -24,13 +26,24 @@ type Reader {
   beats: Memo<Beats> = Memo(),
   strikes: Memo<Note> = Memo(),
 }
+  claim @bar_start + @struck.size <= @notes.size
+
+  // So any beat of the current bar comes at a time that can be counted.
+  claim if (@bars.last(), @meter) is (some(bar), some(meter)) {
+    bar.end == bar.start + meter.duration(meter.beats)
+  }
 
 // Whether each note comes from a line of its own, and none from after `last`.
 spec fn are_read_by(notes: [Note], last: Int) -> Bool {
   have_own_lines(notes) and every note in notes { note.line <= last }
 }
 
-data Meter { beats: Beats, tempo: Tempo }
+type BarLength = Beats where 0 < it <= 1000
+
+// Even at the fastest, different beats fall on different microseconds.
+type BarTempo = Tempo where 1 <= it <= 1000
+
+data Meter { beats: BarLength, tempo: BarTempo }
 
 inline fn Meter.has(self, beat: Beats) -> Bool { 1 <= beat < @beats + 1 }
 
@@ -62,7 +75,7 @@ pub fn parse(text: Str, instrument: Instrument) -> Score {
   }
 
   if reader.bars.is_empty() { fail Mistake { line: none, message: "there are no bars" } }
-  reader.sort_bar()
+  reader.close_bar()
   Score(reader.bars, reader.notes)
 }
 
@@ -118,11 +131,12 @@ simd fn Reader.add_familiar_notes(
 }
 
 // Puts the current bar's notes in time order, so that the whole score needn't be sorted.
-fn Reader.sort_bar(edit self) {
+fn Reader.close_bar(edit self) {
   claim is_permutation(@notes, old @notes)
 
   @notes[@bar_start..].sort_with((a, b) => a.onset < b.onset)
   @bar_start = @notes.size
+  if not @struck.is_empty() { @struck.clear() }
 }
 
 fn Reader.add_limb(edit self, line: Line) {
@@ -148,6 +162,7 @@ fn whole_number(line: Line, word: Str, wanted: Str, low: Int, high: Int) -> Int 
 }
 
 fn Reader.add_bar(edit self, line: Line) {
+  require not line.words.is_empty()
   claim is_permutation(@notes, old @notes)
 
   if line.words.size % 2 != 0 {
@@ -174,24 +189,25 @@ fn Reader.add_bar(edit self, line: Line) {
   }
 
   start = @bars.last()?.end else 0
-  @bars.push(Bar { number, start, end: start + meter.duration(meter.beats), tempo: meter.tempo })
+  end = Microseconds.of(start + meter.duration(meter.beats))
+    else fail line.mistake("the score lasts more than 2,283 years")
+  @bars.push(Bar { number, start, end, tempo: meter.tempo })
   @meter = meter
-  if not @struck.is_empty() { @struck.clear() }
-  @sort_bar()
+  @close_bar()
 }
 
-fn read_beats(line: Line, word: Str) -> Beats {
-  if Beats.read(word) is some(beats) and 0 < beats <= 1000 { return beats }
+fn read_beats(line: Line, word: Str) -> BarLength {
+  if Beats.read(word) is some(number) and BarLength.of(number) is some(beats) { return beats }
   fail line.expected("a number of beats above 0 and up to 1000", word)
 }
 
-// Even at the fastest tempo, different beats fall on different microseconds.
-fn read_tempo(line: Line, word: Str) -> Tempo {
-  if Tempo.read(word) is some(tempo) and 1 <= tempo <= 1000 { return tempo }
+fn read_tempo(line: Line, word: Str) -> BarTempo {
+  if Tempo.read(word) is some(number) and BarTempo.of(number) is some(tempo) { return tempo }
   fail line.expected("a tempo from 1 to 1000 beats a minute", word)
 }
 
 fn Reader.add_note(edit self, line: Line, instrument: Instrument) -> (Beats, Note) {
+  require not line.words.is_empty()
   claim if succeeds {
     @notes == old @notes + [result.1] and result.1.line == line.number
   }
