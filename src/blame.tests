@@ -1,3 +1,4 @@
+import sim
 import ./pieces { Piece }
 import ./plain { Tone }
 
@@ -11,6 +12,19 @@ test "a bell that's still ringing from an earlier bar is named" {
 
   expect describe(piece, clash.lower) == ("C4", 1, 1)
   expect describe(piece, clash.upper) == ("D4", 3, 0)
+}
+
+test "naming a clash doesn't keep a weight for each pair of overtones" {
+  count = 1000
+  var bells = ""
+  for i in 0..count { bells.add("C4 {200 + i} 0 9\nD4 {200 + i}.5 0 9\n") }
+  piece = pieces.of(
+    bells,
+    "reach hand C4 D4 stretch 2 travel 9\nbar 1 beats 2 tempo 60\n1 C4 f hand\n1 D4 f hand",
+  )
+
+  used = sim.bytes_allocated(() => { expect clashes_by_bar(piece, 3)[0].size == 3 })
+  expect used < count * count
 }
 
 fn clashes_by_bar(piece: Piece, count: Size) -> List<List<Clash>> {
