@@ -1,4 +1,5 @@
 // These tests run the real main on a simulated machine.
+import sim
 import server/scenarios { CommandResult, check_all_or_nothing, read_file, run_command, write_file }
 import ./pieces { Piece }
 import ./pitch
@@ -149,6 +150,35 @@ test "the ends of every range give a finite report" with scenarios {
     outcome = run_command("odd extremes")
     expect outcome.exit_code == 0 and outcome.stdout.contains("Total roughness: 81569.86 points")
     expect outcome.stdout.contains("shift G9 down to G8")
+  })
+}
+
+// All the memory that a whole run asks for, with every bar charted and every change suggested.
+fn bytes_for(overtone_count: Int, bar_count: Int, beat_count: Int) -> Int {
+  var spectra = "", duet = "reach h C4 C5 stretch 12 travel 9\n"
+  for i in 0..overtone_count {
+    spectra.add("C4 {200 + i} 0 2\nD4 {230 + i} 0 2\nC5 {400 + i} 0 1\n")
+  }
+
+  for bar in 1..=bar_count {
+    duet.add("bar {bar} beats {beat_count} tempo 60\n")
+    for beat in 1..=beat_count { duet.add("{beat} C4 f h\n{beat} D4 p h\n") }
+  }
+
+  write_file("spectra", spectra)
+  write_file("duet", duet)
+  sim.bytes_allocated(() => {
+    expect run_command("spectra duet --bars 9999 --changes 9999 --out gentler").exit_code == 0
+  })
+}
+
+test "four times the overtones, the bars or a bar's notes take about four times the memory at most"
+    with scenarios {
+  (overtones, bars, beats) = each((200, 0, 0), (0, 200, 0), (0, 0, 200))
+  scenarios.run(main, autostart: false, () => {
+    small = bytes_for(2 + overtones, 2 + bars, 2 + beats)
+    large = bytes_for(2 + 4 * overtones, 2 + 4 * bars, 2 + 4 * beats)
+    expect small < large < 5 * small
   })
 }
 
