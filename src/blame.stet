@@ -22,6 +22,8 @@ pub data Clash { lower: Culprit, upper: Culprit, points: Points }
 // Two bells, by their places among the batch's, in the bar that starts at a barline.
 type Suspect { lower: u8, upper: u8, barline: u8, points: Points }
 
+fn Suspect.pair(self) -> Int { Int(@lower) * 256 + @upper }
+
 // Keeps the worst clashes in each bar of a batch, as the pairs of bells go by.
 pub type Inquiry {
   acoustics: read Acoustics,
@@ -137,14 +139,12 @@ inline fn Inquiry.met(self, ringing: Bell, nth: Size, struck: Bell, barline: Siz
 // The clashes in each of the batch's bars, worst first.
 pub fn Inquiry.clashes(self) -> List<List<Clash>> {
   // They're taken a pair of bells at a time, so that its weights are only worked out once.
-  var places = List<(u8, Size)>()
-  for barline, worst in @worst {
-    for rank in 0..worst.size { places.push((u8(barline), rank)) }
+  var ranked = List<(Suspect, Size)>()
+  for worst in @worst {
+    for rank, suspect in worst { ranked.push((suspect, rank)) }
   }
 
-  places.sort_by_int(((barline, rank)) => {
-    Int(@worst[barline][rank].lower) * @bells.size + @worst[barline][rank].upper
-  })
+  ranked.sort_by_int(((suspect, _)) => suspect.pair())
 
   unknown = Culprit { note: 0, overtone: 0 }
   var found = @worst.map(worst => List.filled(worst.size, Clash {
@@ -153,99 +153,96 @@ pub fn Inquiry.clashes(self) -> List<List<Clash>> {
     points: 0.0,
   }))
 
-  var tiles = List<Tile>(), pair = (u8.max_value(), u8.max_value()), heard = List<Heard>()
-  for (barline, rank) in places {
-    suspect = @worst[barline][rank]
-    (lower, upper) = (@bells[suspect.lower], @bells[suspect.upper])
-    if pair != (suspect.lower, suspect.upper) {
-      pair = (suspect.lower, suspect.upper)
-      list_tiles(@acoustics, lower, upper, edit tiles)
-    }
-
-    (i, j) = @roughest_overtones(lower, upper, barline, tiles, edit heard)
-    found[barline][rank] = Clash {
-      lower: Culprit { note: lower.latest_before(barline + 1), overtone: i },
-      upper: Culprit { note: upper.latest_before(barline + 1), overtone: j },
-      points: suspect.points,
+  for run in ranked.chunks_by(((suspect, _)) => suspect.pair()) {
+    (lower, upper) = (@bells[run[0].0.lower], @bells[run[0].0.upper])
+    overtones = @roughest_overtones(lower, upper, run.map(((suspect, _)) => suspect.barline))
+    for nth, (suspect, rank) in run {
+      (barline, (i, j)) = (suspect.barline, overtones[nth])
+      found[barline][rank] = Clash {
+        lower: Culprit { note: lower.latest_before(barline + 1), overtone: i },
+        upper: Culprit { note: upper.latest_before(barline + 1), overtone: j },
+        points: suspect.points,
+      }
     }
   }
 
   @batch.bars.map(((_, barline)) => found[barline].take())
 }
 
-// The weights between the `lower`th group of one bell and the `upper`th of another.
-type Tile { weights: [Pack; packs.size], lower: Size, upper: Size }
-
-simd fn list_tiles(acoustics: Acoustics, lower: Bell, upper: Bell, edit tiles: List<Tile>) {
-  tiles.clear()
-  (first, second) = (acoustics.span(lower.pitch), acoustics.span(upper.pitch))
-  for p in first.start..first.end {
-    for q in max(p, second.start)..second.end {
-      if acoustics.spectrum.ceiling(p, q) < acoustics.floor(lower.pitch) { continue }
-      var weights = [packs.zeros; packs.size]
-      for j in 0..packs.size {
-        weights[j] = acoustics.groups()[p].weights_with(acoustics.groups()[q], j)
-      }
-
-      tiles.push(Tile { weights, lower: p - first.start, upper: q - second.start })
-    }
-  }
+// A bar's roughness for each pair of overtones, from the `lower`th group of one bell and the
+// `upper`th of another.
+type Tile {
+  points: [Pack; packs.size] = [packs.zeros; packs.size],
+  lower: Size = 0,
+  upper: Size = 0,
 }
 
 // What one group did in a bar, with the other bell of a pair.
 type Heard { opening: Pack, closing: Pack, met: Pack }
 
-// Returns positions within each bell's list of overtones. `heard` is scratch space.
+// For the bar at each of `starts`, returns positions within each bell's list of overtones.
 simd fn Inquiry.roughest_overtones(
   self,
   lower: Bell,
   upper: Bell,
-  barline: Size,
-  tiles: [Tile],
-  edit heard: List<Heard>,
-) -> (Size, Size) {
-  heard.clear()
-  @listen(lower, upper, barline, edit heard)
-  lower_count = heard.size
-  @listen(upper, lower, barline, edit heard)
+  starts: [u8],
+) -> List<(Size, Size)> {
+  (first, second) = (@acoustics.span(lower.pitch), @acoustics.span(upper.pitch))
+  (below, above) = (@listen(lower, upper, starts), @listen(upper, lower, starts))
 
-  var worst = 0.0, worst_tile: Size = 0
-  for t, tile in tiles {
-    (a, b) = (heard[tile.lower], heard[lower_count + tile.upper])
-    var most = packs.zeros
-    for j in 0..packs.size { most = packs.larger(most, points_of(tile, a, b, j)) }
-    if packs.largest(most) > worst { (worst, worst_tile) = (packs.largest(most), t) }
-  }
+  // By bar, the roughest pair's points so far, and the tile that it's in.
+  var worst = List.filled(starts.size, (0.0, Tile {}))
+  for p in first.start..first.end {
+    for q in max(p, second.start)..second.end {
+      if @acoustics.spectrum.ceiling(p, q) < @acoustics.floor(lower.pitch) { continue }
+      var weights = [packs.zeros; packs.size]
+      for j in 0..packs.size {
+        weights[j] = @acoustics.groups()[p].weights_with(@acoustics.groups()[q], j)
+      }
 
-  tile = tiles[worst_tile]
-  var at_worst: u64 = 0
-  for j in 0..packs.size {
-    points = points_of(tile, heard[tile.lower], heard[lower_count + tile.upper], j)
-    for i in 0..packs.size {
-      at_worst |= if points[i] == worst { u64(1) << (j * packs.size + i) } else { 0 }
+      var tile = Tile { lower: p - first.start, upper: q - second.start }
+      for bar, edit so_far in worst {
+        (a, b) = (below[tile.lower * starts.size + bar], above[tile.upper * starts.size + bar])
+        var most = packs.zeros
+        for j in 0..packs.size {
+          tile.points[j] = points_of(weights[j], a, b, j)
+          most = packs.larger(most, tile.points[j])
+        }
+
+        if packs.largest(most) > so_far.0 { so_far = (packs.largest(most), tile) }
+      }
     }
   }
 
-  at = masks.first_set_bit(at_worst)
-  i = @position(lower, tile.lower, at % packs.size)
-  j = @position(upper, tile.upper, at / packs.size)
-  if lower.pitch == upper.pitch { (min(i, j), max(i, j)) } else { (i, j) }
+  worst.map(((points, tile)) => {
+    at = masks.first_set_bit(
+      masks.bitmask_x64(k => tile.points[k / packs.size][k % packs.size] == points)
+    )
+    i = @position(lower, tile.lower, at % packs.size)
+    j = @position(upper, tile.upper, at / packs.size)
+    if lower.pitch == upper.pitch { (min(i, j), max(i, j)) } else { (i, j) }
+  })
 }
 
-inline fn Inquiry.listen(self, bell: Bell, other: Bell, barline: Size, edit heard: List<Heard>) {
+// By group, and then by bar.
+inline fn Inquiry.listen(self, bell: Bell, other: Bell, starts: [u8]) -> List<Heard> {
   span = @acoustics.span(bell.pitch)
+  var heard = List<Heard>()
+  heard.reserve_exact((span.end - span.start) * starts.size)
   for nth in 0..span.end - span.start {
-    (opening, closing) = (bell.levels(nth, barline), bell.levels(nth, barline + 1))
-    heard.push(Heard { opening, closing, met: @met(bell, nth, other, barline) })
+    for barline in starts {
+      (opening, closing) = (bell.levels(nth, barline), bell.levels(nth, barline + 1))
+      heard.push(Heard { opening, closing, met: @met(bell, nth, other, barline) })
+    }
   }
+
+  heard
 }
 
 // The roughness in a bar between each overtone of `a` and overtone `j` of `b`.
-inline fn points_of(tile: Tile, a: Heard, b: Heard, j: Int) -> Pack {
+inline fn points_of(weights: Pack, a: Heard, b: Heard, j: Int) -> Pack {
   (opening, closing, met) = (b.opening[j], b.closing[j], b.met[j])
-  packs.of(
-    i => tile.weights[j][i] * (a.opening[i] * opening - a.closing[i] * closing + (a.met[i] + met))
-  )
+  packs.of(i => weights[i] * (a.opening[i] * opening - a.closing[i] * closing + (a.met[i] + met)))
 }
 
 fn Inquiry.position(self, bell: Bell, nth: Size, lane: Int) -> Size {
