@@ -8,6 +8,7 @@ import ./advice { Advice }
 import ./candidates { Kind }
 import ./instrument { Instrument }
 import ./lines { Mistake }
+import ./pitch { Pitch }
 import ./report { Section }
 import ./rewrite
 import ./roughness { Roughness }
@@ -96,6 +97,12 @@ fn examine(
   score: Score,
   options: Options,
 ) -> Findings {
+  // The advice is for this score and this instrument.
+  claim result.advice.revision.notes == score.notes
+  claim every key: Pitch {
+    result.advice.revision.bells.has(key) == instrument.bells.has(key)
+  }
+
   kinds: [Kind] = if options.only.is_empty() { Kind.all } else { options.only }
   var (found, as_written) =
     candidates.find(acoustics, score, kinds, advice.candidates_needed(options.changes))

@@ -156,6 +156,12 @@ pub inline fn Revision.played(self, i: Size, is_taken: Bool = true) -> Note? {
     @bells.has(note.pitch) and note.limb.lowest <= note.pitch <= note.limb.highest
   }
 
+  // A note is still the same note, an octave away at most, and at most one step softer.
+  claim if result is some(note) {
+    (Int(note.pitch) - @notes[i].pitch) is -12 | 0 | 12
+      and (Int(@notes[i].dynamic) - Int(note.dynamic)) is 0 | 1
+  }
+
   // A change that's taken does what it says and no more, and any other note is left alone.
   claim if is_taken { is_outcome(@notes[i], @changes[i], result) }
   claim (result == @notes[i]) == (not is_taken or @changes[i] is none)
