@@ -9,6 +9,15 @@
   no accompaniment at all. The command offers a short list, and favors the smaller changes.
 - **Must the player take every suggestion?** It's assumed that they pick and choose, so the rules
   below hold for any selection.
+- **May a shift put the accompaniment above the tune?** Only crossing the latest melody note is ruled
+  out. So C4 can go up to C5 just before a melody E4, and so can a note on the melody's own key. The
+  alternative is to keep on the same side of the next melody note too, which offers fewer shifts.
+- **Is a leap at exactly the stated travel in reach?** Onsets are rounded to a microsecond, so it can
+  depend on the beat. With stretch 5, travel 30 and tempo 90, 15 semitones in half a beat are allowed
+  from beat 2, but not from beat 1. The alternative is a little slack, which loosens the proved rule.
+- **Should the 0.01 points that are worth showing depend on the piece?** Points are scaled to the
+  instrument's loudest overtone, even if its bell is never struck. So one level that's 50 dB too high
+  hides most suggestions. The alternative is a share of the piece's total.
 
 ## Rules that must always hold
 1. My melody stays exactly as I wrote it.
@@ -25,6 +34,9 @@
 - A bell's overtones also beat with each other, and that counts.
 - Bars are ranked by all the roughness that's heard in them, so a longer bar ranks higher than a
   short one that's as muddy. Ties go to the earlier bar.
+- A bell is said to be "from bar N" if that's where it was last struck. If it's struck again in the
+  charted bar, no earlier bar is named, even where the earlier strike makes most of the clash.
+- E#, Fb, B# and Cb are reported, and saved after a shift, as F, E, C and B.
 - A bar or a clash of less than 0.01 points isn't shown.
 - A change has to save at least 0.01 points, and a tenth of the roughness that its note is part of.
 - A note gets at most one suggestion. To go further, run the command on the revised score.

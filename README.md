@@ -91,6 +91,7 @@ times the number of overtones.
 The proofs start from the score and the instrument once they've been read. Proved, for any selection
 of the suggestions:
 - No melody note is changed or omitted, and every note that's played keeps its onset and its limb.
+- A note moves by an octave or not at all, and is at most one step softer, and never louder.
 - Every softened or shifted note is a bell of the instrument, and within its limb's range.
 - It's within that limb's stretch and travel of each of its other notes, and its key isn't struck
   twice at once.
@@ -98,19 +99,25 @@ of the suggestions:
 Proved of the savings:
 - The figures that are worked out for each suggestion are at least 0.01 points, both on its own and
   under its worst selection of the others. Letting a change in never takes an earlier one's figure
-  below that.
+  below that. Both hold because they're checked for every change, and one that fails is turned away.
 - That's where this proof stops. That the figures are right, that they count every overlap, and that
   a change which fits isn't turned away, are only tested.
 
 Proved of the revised score:
-- It has every suggestion, and no other change. The revised chart and total are given just those
-  notes. Their sums are only tested.
+- It has every suggestion, and no other change. That the revised chart and total are worked out from
+  those notes, and correctly, is only tested.
 - The text for `--out` has the same lines in the same order. Each line without a suggestion, and so
   every melody note's, is as it was written, apart from its line ending and any byte order mark.
 - An omitted note's line becomes a comment. A shifted or softened note's line differs only in its
   bell or its dynamic, its spacing and its comment.
 - No two notes are taken to be on the same line. That each is taken to be on the right line, and that
   a bell's name reads back as that bell, are only tested.
+
+Proved of reading the score:
+- A note's line is read as melody just when its last word is `melody`. Lines like an earlier one take
+  a shortcut, and that it gives the same note is only tested.
+- No score makes an index or a sum in `src/score_file.stet` go out of range. That nothing else crashes
+  is only tested.
 
 Only tested:
 - The roughness of each bar, the bells responsible, and that each suggestion really keeps half of
@@ -125,5 +132,4 @@ Only tested:
 - Reading the files, choosing among the allowed changes, printing the report and writing the file.
   One test follows the printed suggestions as a player would, and has to arrive at the saved score
   and at the printed figures.
-
-No rule rests on a check at run time.
+- That memory grows no faster than a bell's overtones, the bars or the notes.
