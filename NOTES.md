@@ -1,23 +1,13 @@
 # Notes
 
 ## Open questions about the spec
-- **Which roughness formula?** The spec names none. This uses Sethares's fit of the Plomp-Levelt
-  curve, weighted by the product of the two amplitudes. It hasn't been tried on listeners.
-- **What is a player's reach?** It's taken to be three things for each hand or foot: the keys that
-  it can get to, the widest interval that it can strike at once, and how fast it can move.
-- **How much should be changed?** Every omission lowers roughness, so the smoothest arrangement has
-  no accompaniment at all. The command offers a short list, and favors the smaller changes.
-- **Must the player take every suggestion?** It's assumed that they pick and choose, so the rules
-  below hold for any selection.
-- **May a shift put the accompaniment above the tune?** Only crossing the latest melody note is ruled
-  out. So C4 can go up to C5 just before a melody E4, and so can a note on the melody's own key. The
-  alternative is to keep on the same side of the next melody note too, which offers fewer shifts.
-- **Is a leap at exactly the stated travel in reach?** Onsets are rounded to a microsecond, so it can
-  depend on the beat. With stretch 5, travel 30 and tempo 90, 15 semitones in half a beat are allowed
-  from beat 2, but not from beat 1. The alternative is a little slack, which loosens the proved rule.
-- **Should the 0.01 points that are worth showing depend on the piece?** Points are scaled to the
-  instrument's loudest overtone, even if its bell is never struck. So one level that's 50 dB too high
-  hides most suggestions. The alternative is a share of the piece's total.
+- **Is a first ending with no second one played once?** A section is played once for each number of
+  its endings, so it is, and its backward sign does nothing. The alternative is to refuse the piece,
+  or to play the section again without that ending.
+- **Should `times` have to agree with the endings?** Where a section has endings, they alone count
+  its passes. The alternative is to refuse a piece in which the two differ.
+- **Does an `offset` move a mark?** It's ignored, so a dynamic or a tempo takes effect where it stands
+  among the notes. The alternative is to follow an offset that says `sound="yes"`.
 
 ## Rules that must always hold
 1. My melody stays exactly as I wrote it.
@@ -28,8 +18,17 @@
 6. The roughness that's charted counts every pair of ringing overtones, however long ago they were
    struck, and the bells that are named are the ones that cause it. A pair is left out only where it
    would add less than rounding loses.
+7. Each struck note of a piece that I import is in the score at its written key and time, each time
+   it's played, and no other is. My melody is marked as melody.
+8. The command accepts any score that it has imported, with the same bells.
+9. A score that worked before gives the same answers.
 
 ## Other rules
+- Roughness is Sethares's fit of the Plomp-Levelt curve, weighted by the product of the amplitudes.
+- Points are scaled to the instrument's loudest overtone, even if its bell is never struck. So one
+  level that's far too high hides most suggestions.
+- Onsets are rounded to a microsecond, so a leap at exactly the stated travel can be in reach from
+  one beat and not from another.
 - A second strike of a ringing bell adds to its sound. Nothing damps a bell.
 - A bell's overtones also beat with each other, and that counts.
 - Bars are ranked by all the roughness that's heard in them, so a longer bar ranks higher than a
@@ -46,7 +45,7 @@
 - Rounding may decide the order of bars, or of changes, whose figures agree to about 12 digits, as
   they can in a piece that repeats itself exactly.
 - A shift never reaches or crosses the latest melody note, or lands on a key that's struck on the
-  same beat.
+  same beat. It may cross the next melody note.
 - A note may be written out of reach. It can then be omitted, or shifted into reach, but not softened.
 - A score is refused if it has a note that the instrument lacks, or strikes a key twice on one beat.
 - `melody` at the end of a note always marks the melody, so the note is refused if it has no limb too.
@@ -56,3 +55,25 @@
 - Numbers are refused outside these ranges: notes C0 to G9, 1 to 100,000 Hz, -200 to 200 dB, decay
   times of 0.001 to 1,000 s, tempos of 1 to 1,000, bars of up to 1,000 beats, a stretch of 0 to 127
   and a travel of 1 to 10,000. So is a score that lasts more than 2,283 years.
+- "From bar N" gives no measure. Only the start of a row does.
+
+When a piece is imported:
+- A chord is the notes that `chord` joins, and lasts as long as its first note. Its highest is found
+  among each voice's own notes, leaving out cue notes.
+- Rests, cue notes and `forward` count toward a bar's length.
+- "On one beat" and "a change of tempo" are judged after rounding. A key that's written twice takes
+  its limb, dynamic and name from the note that wins, and a note that isn't struck never wins.
+- Dynamics and tempos carry on in written order, whatever the order of playing. One at the very end of
+  a measure counts as at the start of the next. Of two at one moment, on one staff if they're
+  dynamics, the later in the file wins.
+- A dynamic that's attached to a note, and not in a `direction`, is one of the "other dynamics". A
+  hairpin is named in the measures that have a `wedge`, and not in those that it only passes through.
+- A forward sign that's never closed repeats nothing. One inside a section or an ending is nested.
+- A section's endings follow one another with no gap, and one at least ends in a backward sign. An
+  ending with no stop runs to the next backward sign or ending, or to the end of the piece.
+- A barline with no `location` is the right one, but a forward sign or an ending's start in it is on
+  the left if it comes before the measure's notes.
+- A jump is a `sound` with `dacapo`, `dalsegno` or `tocoda`, or words that begin with D.C., D.S., da
+  capo, dal segno or to coda. A segno, a coda sign or a fine alone is ignored.
+- Also refused: a repeat sign or an ending in the middle of a measure, `times="0"`, a `backup` to
+  before the barline, a struck note with no pitch, and a measure whose number can't be a NAME.
