@@ -57,7 +57,9 @@ comment.
   is the widest interval that it can strike at once, in semitones. `travel` is how many semitones
   further it can get for each second between two notes.
 - **`bar`** starts a bar. Number them in order, and include empty ones. `beats` and `tempo`, in beats
-  a minute, last until they're changed.
+  a minute, last until they're changed. `measure 12a` gives that one bar its name in your sheet
+  music, which is a word of up to 16 printable ASCII characters. The bar's rows in the report then
+  begin `bar 9 (measure 12a)`.
 - **A note** has a beat, a bell, a dynamic, the limb that plays it, and `melody` if it mustn't change.
   Beats count from 1 and have up to four decimal places, as in 1.3333. The dynamics are `pp`, `p`,
   `mp`, `mf`, `f` and `ff`, 4 dB apart. A bar's notes can come in any order.

@@ -39,6 +39,44 @@ test "a score with no notes has no roughness" with scenarios {
   })
 }
 
+test "a bar's rows begin with its measure, and still line up" with scenarios {
+  with_example(() => {
+    write_file("three", "C4 261.6 80 8 prime\nD4 293.7 80 8 prime\nE4 329.6 80 8 prime\n")
+    write_file(
+      "named",
+      """
+        reach left C4 C5 stretch 7 travel 30
+        bar 8 beats 2 tempo 60 measure 12a
+        1 E4 f left melody
+        1 D4 mf left
+        bar 9
+        1 C4 mf left melody
+        """,
+    )
+    expect run_command("three named").stdout == """
+      3 notes in 2 bars. Total roughness: 98.25 points, 0.60 of them after the last bar.
+
+      Roughest bars
+                             written  revised  █ remains  ░ removed
+        bar 8 (measure 12a)    79.35    50.07  █████████████████████████░░░░░░░░░░░░░░░
+        bar 9                  18.29    13.95  ███████░░
+
+      Bells responsible
+        bar 8 (measure 12a)  100.0%  D4 with E4                            prime 294 Hz against prime 330 Hz
+        bar 9                 50.7%  C4 with D4 (from bar 8)               prime 262 Hz against prime 294 Hz
+                              35.6%  C4 with E4 (from bar 8)               prime 262 Hz against prime 330 Hz
+                              13.7%  D4 (from bar 8) with E4 (from bar 8)  prime 294 Hz against prime 330 Hz
+
+      Suggestions
+        bar 8 (measure 12a)  beat 1  line 4  soften D4 from mf to mp  saves  33.78
+
+      With all of them, the total is 64.47 points, which is 34.4% less.
+      Take any that you like: each keeps at least half of its saving, whichever others you take.
+
+      """
+  })
+}
+
 test "a mistake names its file and line, and each kind of failure has its exit code"
     with scenarios {
   with_example(() => {

@@ -5,7 +5,7 @@ import ./columns { Columns }
 import ./instrument { Instrument, Overtone }
 import ./pitch
 import ./roughness { Revised, Roughness }
-import ./score { Note, Score }
+import ./score { Bar, Note, Score }
 import ./spectrum { Points }
 import ./voicing { Change }
 
@@ -20,6 +20,12 @@ const longest_drawing: Text = "█".repeat(chart_width) + "░".repeat(chart_wid
 fn points(amount: Points) -> Text { amount.to_fixed(2) }
 
 fn percent(part: Points, whole: Points) -> Text { (100.0 * part / whole).to_fixed(1) }
+
+// How each of a bar's rows begins.
+fn add_bar(edit text: Text, bar: Bar) {
+  text.add("  bar {bar.number}")
+  if bar.measure is some(name) { text.add(" (measure {name})") }
+}
 
 pub fn summary(score: Score, measured: Roughness) -> Section {
   size =
@@ -38,7 +44,7 @@ pub fn chart(score: Score, measured: Roughness, revised: Revised) -> Section {
   for i, reading in measured.roughest {
     (before, after) = (reading.points, revised.charted[i])
     (length, kept) = (cells(before * scale), cells(min(before, after) * scale))
-    rows.text.add("  bar {score.bars[reading.bar].number}")
+    add_bar(edit rows.text, score.bars[reading.bar])
     rows.end_cell()
     rows.add_cell(points(before))
     rows.add_cell(points(after))
@@ -58,7 +64,7 @@ pub fn culprits(instrument: Instrument, score: Score, measured: Roughness) -> Se
   for reading in measured.roughest {
     bar = score.bars[reading.bar]
     for rank, clash in reading.clashes {
-      if rank == 0 { rows.text.add("  bar {bar.number}") }
+      if rank == 0 { add_bar(edit rows.text, bar) }
       rows.end_cell()
       rows.text.add("{percent(clash.points, reading.points)}%")
       rows.end_cell()
@@ -122,7 +128,7 @@ pub fn suggestions(advice: Advice) -> Section {
   for suggestion in in_order {
     note = score.notes[suggestion.note]
     while score.bars[bar].end <= note.onset { bar += 1 }
-    rows.text.add("  bar {score.bars[bar].number}")
+    add_bar(edit rows.text, score.bars[bar])
     rows.end_cell()
     rows.text.add("beat {score.bars[bar].beat_at(note.onset).text().without_trailing_zeros()}")
     rows.end_cell()

@@ -48,8 +48,18 @@ pub data Note {
 
 pub fn Note.name(self) -> Str { pitch.name(@pitch, @spelling) }
 
+// What a bar is called in the player's sheet music. It's one word, and isn't a comment.
+pub type MeasureName = Text
+  where 1 <= it.size <= 16 and it[0] != '#' and it.bytes.all(byte => byte is '!'..='~')
+
 // Each bar starts where the one before it ends, and the first starts at 0.
-pub data Bar { number: Int, start: Microseconds, end: Microseconds, tempo: Tempo }
+pub data Bar {
+  number: Int,
+  measure: MeasureName?,
+  start: Microseconds,
+  end: Microseconds,
+  tempo: Tempo,
+}
 
 // The beat of a note that's struck at `onset`. `duration` rounds down, so this rounds up.
 pub fn Bar.beat_at(self, onset: Microseconds) -> Beats {
@@ -115,7 +125,7 @@ pub fn Score.bar_at(self, time: Int) -> Size {
   min(@bars.partition_point(bar => bar.end <= time), @bars.size - 1)
 }
 
-pub fn Score.bar_of(self, note: Note) -> Bar { @bars[@bar_at(note.onset)] }
+pub fn Score.bar_of(self, note: Note) -> read Bar { @bars[@bar_at(note.onset)] }
 
 // The index of the first note that's struck at `time` or later.
 pub fn Score.first_note_from(self, time: Int) -> Size {

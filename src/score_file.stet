@@ -7,7 +7,8 @@ import ./lines { Line, Mistake }
 import ./memo { Key, Memo }
 import ./pitch
 import ./score {
-  Bar, Beats, Dynamic, Limb, Microseconds, Note, Score, Stretch, Tempo, Travel, have_own_lines,
+  Bar, Beats, Dynamic, Limb, MeasureName, Microseconds, Note, Score, Stretch, Tempo, Travel,
+  have_own_lines,
 }
 
 type Reader {
@@ -174,12 +175,13 @@ fn Reader.add_bar(edit self, line: Line) {
     fail line.mistake("bar {number} can't follow bar {previous.number}")
   }
 
-  var beats = @meter?.beats, tempo = @meter?.tempo
+  var beats = @meter?.beats, tempo = @meter?.tempo, measure: MeasureName? = none
   for setting in line.words[2..].chunks(2) {
     match setting[0] {
       "beats" => beats = read_beats(line, setting[1])
       "tempo" => tempo = read_tempo(line, setting[1])
-      else => fail line.expected("beats or tempo", setting[0])
+      "measure" => measure = read_measure(line, setting[1])
+      else => fail line.expected("measure, beats or tempo", setting[0])
     }
   }
 
@@ -191,7 +193,7 @@ fn Reader.add_bar(edit self, line: Line) {
   start = @bars.last()?.end else 0
   end = Microseconds.of(start + meter.duration(meter.beats))
     else fail line.mistake("the score lasts more than 2,283 years")
-  @bars.push(Bar { number, start, end, tempo: meter.tempo })
+  @bars.push(Bar { number, measure, start, end, tempo: meter.tempo })
   @meter = meter
   @close_bar()
 }
@@ -204,6 +206,11 @@ fn read_beats(line: Line, word: Str) -> BarLength {
 fn read_tempo(line: Line, word: Str) -> BarTempo {
   if Tempo.read(word) is some(number) and BarTempo.of(number) is some(tempo) { return tempo }
   fail line.expected("a tempo from 1 to 1000 beats a minute", word)
+}
+
+pub fn read_measure(line: Line, word: Str) -> MeasureName {
+  MeasureName.of(word)
+    else fail line.expected("a measure's name, as a word of up to 16 ASCII characters", word)
 }
 
 fn Reader.add_note(edit self, line: Line, instrument: Instrument) -> (Beats, Note) {

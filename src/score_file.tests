@@ -58,7 +58,7 @@ test complaint_after_opening {
   "bar"                                  => "3: expected a line such as: bar 1 beats 4 tempo 72"
   "bar two"                              => `3: expected a bar number, but found "two"`
   "bar 3"                                => "3: bar 3 can't follow bar 1"
-  "bar 2 key G"                          => `3: expected beats or tempo, but found "key"`
+  "bar 2 key G"                          => `3: expected measure, beats or tempo, but found "key"`
   "bar 2 beats 0"                        => `3: expected a number of beats above 0 and up to 1000, but found "0"`
   "bar 2 tempo 0"                        => `3: expected a tempo from 1 to 1000 beats a minute, but found "0"`
   "tempo 60"                             => `3: expected reach, bar, or a beat with up to 4 decimal places, but found "tempo"`
@@ -70,6 +70,19 @@ test complaint_after_opening {
   "1 C4 fff hand"                        => `3: expected pp, p, mp, mf, f or ff, but found "fff"`
   "1 C4 mf foot"                         => `3: no reach has been given for "foot"`
   "1 Eb4 mf hand\n1.0 D#4 p hand"        => "4: line 3 already strikes D#4 on this beat"
+}
+
+test "a measure's name lasts one bar" {
+  text = "{opening}bar 2 measure 12a tempo 60\nbar 3\nbar 4 measure !234567890#2345~ # the longest"
+  expect parse(text, instrument.parse(bells)).bars.map(bar => bar.measure else "none")
+    == ["none", "12a", "none", "!234567890#2345~"]
+}
+
+test "a measure's name is a short word in printable ASCII" {
+  name = each("12345678901234567", "1ß", "1\u{7f}", "\u{1b}[m")
+  expect complaint_after_opening("bar 2 measure {name}")
+    == "3: expected a measure's name, as a word of up to 16 ASCII characters, but found \"{name}\""
+  expect complaint_after_opening("bar 2 measure #1").starts_with("3: expected a line such as")
 }
 
 test "a score that lasts too long to count in microseconds is refused" {
