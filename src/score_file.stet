@@ -63,7 +63,7 @@ pub fn parse(text: Str, instrument: Instrument) -> Score {
     at = line.advance(text, start)
     line.refuse_bare_cr(lines.comment_of(text.bytes[start..at - 1]))
     match line.words.first() else continue {
-      "reach" => reader.add_limb(line)
+      "reach" => add_limb(edit reader.limbs, line)
       "bar" => reader.add_bar(line)
       else => {
         (beat, note) = reader.add_note(line, instrument)
@@ -140,13 +140,13 @@ fn Reader.close_bar(edit self) {
   if not @struck.is_empty() { @struck.clear() }
 }
 
-fn Reader.add_limb(edit self, line: Line) {
+pub fn add_limb(edit limbs: Map<Text, Limb>, line: Line) {
   [_, name, low, high, "stretch", stretch, "travel", travel] = line.words
     else fail line.mistake("expected a line such as: reach left C3 C6 stretch 5 travel 30")
 
-  if @limbs.has(name) { fail line.mistake("\"{name}\" already has a reach") }
+  if limbs.has(name) { fail line.mistake("\"{name}\" already has a reach") }
   limb = Limb {
-    id: u32(@limbs.size),
+    id: u32(limbs.size),
     lowest: line.pitch(low).0,
     highest: line.pitch(high).0,
     stretch: Stretch(whole_number(line, stretch, "a stretch in semitones", 0, 127)),
@@ -154,7 +154,7 @@ fn Reader.add_limb(edit self, line: Line) {
   }
 
   if limb.lowest > limb.highest { fail line.mistake("{low} is above {high}") }
-  @limbs[name] = limb
+  limbs[name] = limb
 }
 
 fn whole_number(line: Line, word: Str, wanted: Str, low: Int, high: Int) -> Int {
