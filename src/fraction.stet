@@ -52,6 +52,10 @@ pub fn Fraction.is_below(self, other: Fraction) -> Bool {
 
 pub fn Fraction.is_whole(self) -> Bool { @denominator.to_int() == 1 }
 
+pub fn Fraction.to_int(self) -> Int? {
+  if @is_whole() { @numerator.to_int() } else { none }
+}
+
 // Rounds half up. It's none if it's too large for D.
 pub fn Fraction.rounded<D: Decimal>(self) -> D? {
   D.units(try divide(@numerator.mul_int(10.pow(D.places)), @denominator).to_int())

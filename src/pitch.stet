@@ -16,7 +16,7 @@ pub type Spelling = sharp | flat
 const sharp_names = ["C", "C#", "D", "D#", "E", "F", "F#", "G", "G#", "A", "A#", "B"]
 const flat_names = ["C", "Db", "D", "Eb", "E", "F", "Gb", "G", "Ab", "A", "Bb", "B"]
 
-table semitones_above_c(letter: u8) -> Int? {
+pub table semitones_above_c(letter: u8) -> Int? {
   'C'  => 0
   'D'  => 2
   'E'  => 4

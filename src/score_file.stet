@@ -208,7 +208,7 @@ fn read_tempo(line: Line, word: Str) -> BarTempo {
   fail line.expected("a tempo from 1 to 1000 beats a minute", word)
 }
 
-pub fn read_measure(line: Line, word: Str) -> MeasureName {
+fn read_measure(line: Line, word: Str) -> MeasureName {
   MeasureName.of(word)
     else fail line.expected("a measure's name, as a word of up to 16 ASCII characters", word)
 }

@@ -23,6 +23,14 @@ pub fn Element.text_of(self, name: Str) -> Str? { (try @child(name)).text }
 
 pub fn Element.mistake(self, message: Str) -> Mistake { Mistake { line: @line, message } }
 
+pub fn Element.expected(self, wanted: Str, found: Str) -> Mistake {
+  @mistake("expected {wanted}, but found \"{found}\"")
+}
+
+pub fn Element.required(self, name: Str) -> read Element {
+  @child(name) else fail @mistake("<{@name}> has no <{name}>")
+}
+
 // Returns the root.
 pub fn parse(bytes: [u8]) -> Element {
   text = decode(bytes)

@@ -1,0 +1,185 @@
+// Reads what each measure of a MusicXML piece says, in written order.
+import ./fraction { Fraction }
+import ./lines { Mistake }
+import ./pitch { Pitch, Spelling }
+import ./score { MeasureName }
+import ./xml_file { Element }
+
+// Quarter notes since the start of a measure.
+pub type Position = Fraction
+
+// A note that's struck.
+pub data WrittenNote {
+  onset: Position,
+  pitch: Pitch,
+  spelling: Spelling,
+  voice: Text,
+  staff: Int,
+  is_highest: Bool,  // of its voice's notes in its chord, including any that are tied over
+  line: Int,
+}
+
+pub data Measure {
+  name: MeasureName,
+  line: Int,
+  length: Position = Fraction(0),
+  notes: List<WrittenNote> = [],  // in the file's order
+}
+
+pub fn Measure.mistake(self, line: Int?, message: Str) -> Mistake {
+  Mistake { line, message: "measure {@name}: {message}" }
+}
+
+pub fn parse(bytes: [u8]) -> List<Measure> {
+  root = xml_file.parse(bytes)
+  if root.name != "score-partwise" {
+    fail root.mistake("expected <score-partwise>, but found <{root.name}>")
+  }
+
+  parts = root.children.count(child => child.name == "part")
+  if parts > 1 {
+    fail Mistake { line: none, message: "expected one part, but found {parts}" }
+  }
+
+  var measures = List<Measure>(), divisions: Fraction? = none
+  for child in root.required("part").children {
+    if child.name == "measure" { measures.push(read_measure(child, edit divisions)) }
+  }
+
+  if measures.is_empty() {
+    fail Mistake { line: none, message: "there are no measures" }
+  }
+
+  measures
+}
+
+type Reader {
+  measure: Measure,
+  divisions: Fraction?,  // of a quarter note
+  position: Position = Fraction(0),
+  chord: Chord? = none,  // the latest, which more notes may join
+}
+
+type Chord {
+  onset: Position,
+  first: Size,                           // where its struck notes start among the measure's
+  highest: Map<Text, Fraction> = Map(),  // by voice
+}
+
+fn read_measure(element: Element, edit divisions: Fraction?) -> Measure {
+  number = element.attribute("number") else ""
+  name = MeasureName.of(number)
+    else fail element.expected("a measure's number, as a word of up to 16 ASCII characters", number)
+
+  var reader = Reader { measure: Measure { name, line: element.line }, divisions }
+  for child in element.children {
+    reader.add(child) catch e { fail reader.measure.mistake(e.line, e.message) }
+  }
+
+  reader.close_chord()
+  divisions = reader.divisions
+  reader.measure
+}
+
+fn Reader.add(edit self, element: Element) {
+  match element.name {
+    "attributes" => if element.child("divisions") is some(divisions) {
+      @divisions = read_divisions(divisions)
+    }
+    "note" => @add_note(element)
+    "forward" => @advance(@duration_of(element))
+    "backup" => {
+      @position = @position.minus(@duration_of(element))
+      if @position.sign() < 0 {
+        fail element.mistake("a backup goes past the start of the measure")
+      }
+    }
+    else => {}
+  }
+}
+
+fn read_divisions(element: Element) -> Fraction {
+  if fraction.read(element.text) is some(number) and number.sign() > 0 { return number }
+  fail element.expected("a number of divisions above 0", element.text)
+}
+
+fn Reader.duration_of(self, element: Element) -> Fraction {
+  duration = element.required("duration")
+  divisions = @divisions else fail duration.mistake("a duration comes before any <divisions>")
+  if fraction.read(duration.text) is some(number) and number.sign() >= 0 {
+    return number.over(divisions)
+  }
+
+  fail duration.expected("a duration", duration.text)
+}
+
+fn Reader.advance(edit self, duration: Fraction) {
+  @position = @position.plus(duration)
+  if @measure.length.is_below(@position) { @measure.length = @position }
+}
+
+fn Reader.add_note(edit self, note: Element) {
+  if not note.has("chord") { @close_chord() }
+  if note.has("grace") { return }
+  if not note.has("chord") {
+    @chord = Chord { onset: @position, first: @measure.notes.size }
+    @advance(@duration_of(note))
+  }
+
+  edit chord = @chord else fail note.mistake("a <chord> has no note before it")
+  if note.has("rest") or note.has("cue") { return }
+
+  written = note.required("pitch")
+  (height, spelling) = read_pitch(written)
+  voice = note.text_of("voice") else "1"
+  edit highest = chord.highest.get_or_insert(voice, height)
+  if highest.is_below(height) { highest = height }
+  if note.children.any(child => child.name == "tie" and child.attribute("type") == "stop") {
+    return
+  }
+
+  @measure.notes.push(WrittenNote {
+    onset: chord.onset,
+    pitch: key_at(height, written),
+    spelling,
+    voice,
+    staff: staff_of(note),
+    is_highest: false,
+    line: note.line,
+  })
+}
+
+fn Reader.close_chord(edit self) {
+  chord = @chord.take() else return
+  for edit note in @measure.notes[chord.first..] {
+    note.is_highest = chord.highest.get(note.voice) == Fraction(note.pitch)
+  }
+}
+
+// Counts semitones as a Pitch does, but may be between two keys, or beyond them.
+fn read_pitch(element: Element) -> (Fraction, Spelling) {
+  (step, octave) = (element.required("step").text, element.required("octave").text)
+  if step.size == 1
+      and pitch.semitones_above_c(step[0]) is some(semitones)
+      and octave.to_int() is some(number)
+      and 0 <= number <= 9 {
+    alter = element.text_of("alter") else "0"
+    by = fraction.read(alter) else fail element.expected("a number of semitones", alter)
+    natural = Fraction((number + 1) * pitch.octave + semitones)
+    return (natural.plus(by), if by.sign() < 0 { :flat } else { :sharp })
+  }
+
+  fail element.expected("a step from A to G and an octave from 0 to 9", "{step}{octave}")
+}
+
+fn key_at(height: Fraction, element: Element) -> Pitch {
+  if not height.is_whole() { fail element.mistake("a note is between two keys") }
+  if height.to_int() is some(number) and Pitch.of(number) is some(key) { return key }
+  fail element.mistake("a note is below C0 or above G9")
+}
+
+fn staff_of(element: Element) -> Int {
+  staff = element.child("staff") else return 1
+  if staff.text.to_int() is some(number) and number >= 1 { return number }
+  fail staff.expected("a staff's number", staff.text)
+}

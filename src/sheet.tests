@@ -1,0 +1,30 @@
+// Writes MusicXML for tests.
+
+// Each measure is on a line of its own, and has that line's number. A quarter note lasts 6.
+pub fn piece(measures: [Str]) -> Text {
+  var text = "<score-partwise><part>"
+  for i, measure in measures {
+    opening = if i == 0 { divisions("6") } else { "" }
+    text.add("<measure number='{i + 1}'>{opening}{measure}</measure>\n")
+  }
+
+  text + "</part></score-partwise>"
+}
+
+pub fn divisions(count: Str) -> Text { "<attributes><divisions>{count}</divisions></attributes>" }
+
+// `key` is a step, an octave and any alteration, as in C4 or B3-1.
+pub fn note(key: Str, duration: Int = 6, more: Str = "") -> Text {
+  alter = if key.size > 2 { "<alter>{key[2..]}</alter>" } else { "" }
+  written = "<pitch><step>{key[..1]}</step>{alter}<octave>{key[1..2]}</octave></pitch>"
+  "<note>{written}<duration>{duration}</duration>{more}</note>"
+}
+
+pub fn rest(duration: Int) -> Text { "<note><rest/><duration>{duration}</duration></note>" }
+
+pub fn backup(duration: Int) -> Text { "<backup><duration>{duration}</duration></backup>" }
+
+pub fn forward(duration: Int) -> Text { "<forward><duration>{duration}</duration></forward>" }
+
+pub const chord = "<chord/>"
+pub const tied = "<tie type='stop'/>"
