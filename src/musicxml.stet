@@ -2,7 +2,7 @@
 import ./fraction { Fraction }
 import ./lines { Mistake }
 import ./pitch { Pitch, Spelling }
-import ./score { MeasureName }
+import ./score { MeasureName, Tempo }
 import ./xml_file { Element }
 
 // Quarter notes since the start of a measure.
@@ -19,11 +19,17 @@ pub data WrittenNote {
   line: Int,
 }
 
+pub type Setting = tempo(Tempo)
+
+pub data Mark { at: Position, setting: Setting, line: Int }
+
 pub data Measure {
   name: MeasureName,
   line: Int,
   length: Position = Fraction(0),
-  notes: List<WrittenNote> = [],  // in the file's order
+  // These are in the file's order.
+  notes: List<WrittenNote> = [],
+  marks: List<Mark> = [],
 }
 
 pub fn Measure.mistake(self, line: Int?, message: Str) -> Mistake {
@@ -87,6 +93,10 @@ fn Reader.add(edit self, element: Element) {
       @divisions = read_divisions(divisions)
     }
     "note" => @add_note(element)
+    "sound" => @add_sound(element)
+    "direction" => for child in element.children {
+      if child.name == "sound" { @add_sound(child) }
+    }
     "forward" => @advance(@duration_of(element))
     "backup" => {
       @position = @position.minus(@duration_of(element))
@@ -116,6 +126,17 @@ fn Reader.duration_of(self, element: Element) -> Fraction {
 fn Reader.advance(edit self, duration: Fraction) {
   @position = @position.plus(duration)
   if @measure.length.is_below(@position) { @measure.length = @position }
+}
+
+fn Reader.add_mark(edit self, setting: Setting, element: Element) {
+  @measure.marks.push(Mark { at: @position, setting, line: element.line })
+}
+
+fn Reader.add_sound(edit self, sound: Element) {
+  word = sound.attribute("tempo") else return
+  tempo = fraction.read(word)?.rounded<Tempo>()
+    else fail sound.expected("a tempo from 1 to 1000 beats a minute", word)
+  @add_mark(:tempo(tempo), sound)
 }
 
 fn Reader.add_note(edit self, note: Element) {

@@ -26,5 +26,9 @@ pub fn backup(duration: Int) -> Text { "<backup><duration>{duration}</duration><
 
 pub fn forward(duration: Int) -> Text { "<forward><duration>{duration}</duration></forward>" }
 
+pub fn voice(number: Int) -> Text { "<voice>{number}</voice>" }
+
+pub fn tempo(beats_a_minute: Str) -> Text { "<sound tempo='{beats_a_minute}'/>" }
+
 pub const chord = "<chord/>"
 pub const tied = "<tie type='stop'/>"

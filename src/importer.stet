@@ -1,0 +1,106 @@
+// Makes a score from a MusicXML piece.
+import ./fraction { Fraction }
+import ./instrument { Instrument }
+import ./lines { Mistake }
+import ./marks { Marks, Playing }
+import ./musicxml { Measure }
+import ./pitch { Pitch, Spelling }
+import ./player { Player }
+import ./score { Beats, Dynamic }
+import ./score_file
+
+pub data Imported { score: Text }
+
+data Strike {
+  beat: Beats,
+  pitch: Pitch,
+  spelling: Spelling,
+  dynamic: Dynamic,
+  limb: Text,
+  is_melody: Bool,
+  line: Int,  // in the piece
+}
+
+// A measure as the score has it: its bar's line from "beats" on, and then a line for each strike.
+data Printed { text: Text, strikes: List<Strike> }
+
+pub fn convert(piece: [u8], player: Player, instrument: Instrument) -> Imported {
+  measures = musicxml.parse(piece)
+  var marks = Marks()
+  printed = measures.map(measure => print_measure(measure, marks.follow(measure), player))
+  order = List.filled_by(measures.size, i => Size(i))
+
+  var score = player.reach_lines
+  for i, at in order { score.add("bar {i + 1} {printed[at].text}") }
+
+  // The score's own reader decides, so whatever is imported can be read.
+  _ = score_file.parse(score, instrument) catch e {
+    line = e.line else fail e
+    var skipped = line - 1 - player.reach_lines.count("\n")
+    for at in order {
+      (measure, strikes) = (measures[at], printed[at].strikes[..])
+      if skipped <= strikes.size {
+        fail measure.mistake(strikes.get(skipped - 1)?.line else measure.line, e.message)
+      }
+
+      skipped -= 1 + strikes.size
+    }
+
+    panic("the mistake is on a line of the score")
+  }
+
+  Imported { score }
+}
+
+fn print_measure(measure: Measure, playing: Playing, player: Player) -> Printed {
+  (beats, tempo) = (to_beats(measure.length, measure), playing.tempo)
+  var text = "beats {trimmed(beats)} tempo {trimmed(tempo)} measure {measure.name}\n"
+  strikes = each_key_once(strikes_of(measure, player))
+  for strike in strikes {
+    bell = pitch.name(strike.pitch, strike.spelling)
+    text.add("{trimmed(strike.beat)} {bell} {strike.dynamic.name} {strike.limb}")
+    text.add(if strike.is_melody { " melody\n" } else { "\n" })
+  }
+
+  Printed { text, strikes }
+}
+
+fn trimmed<D: Decimal>(number: D) -> Text { number.text().without_trailing_zeros() }
+
+fn to_beats(exact: Fraction, measure: Measure) -> Beats {
+  exact.rounded<Beats>() else fail measure.mistake(measure.line, "it has over 1000 beats")
+}
+
+fn strikes_of(measure: Measure, player: Player) -> List<Strike> {
+  var strikes = List<Strike>()
+  for note in measure.notes {
+    voice = player.voices.get(note.voice)
+      else fail measure.mistake(note.line, "the player's file has no line for voice {note.voice}")
+    strikes.push(Strike {
+      beat: to_beats(note.onset.plus(Fraction(1)), measure),
+      pitch: note.pitch,
+      spelling: note.spelling,
+      dynamic: :mf,
+      limb: voice.limb,
+      is_melody: voice.is_melody and note.is_highest,
+      line: note.line,
+    })
+  }
+
+  strikes
+}
+
+// A key that's written twice on one beat is struck as melody if either is, and else as the first.
+// The result is in order of beat, and then from low to high.
+fn each_key_once(written: [Strike]) -> List<Strike> {
+  var kept = List<Strike>()
+  for strike in written.sorted_by(each => (each.beat, each.pitch)) {
+    if edit kept.last() is some(last) and (last.beat, last.pitch) == (strike.beat, strike.pitch) {
+      if strike.is_melody and not last.is_melody { last = strike }
+    } else {
+      kept.push(strike)
+    }
+  }
+
+  kept
+}

@@ -1,0 +1,89 @@
+import ./sheet { backup, chord, divisions, forward, note, piece, rest, tempo, tied, voice }
+
+const bells = "C4 262 0 9\nD4 294 0 9\nEb4 311 0 8\nE4 330 0 8\nG4 392 0 7"
+const player_text = """
+  reach r C4 G4 stretch 5 travel 30
+  reach l C4 G4 stretch 5 travel 30
+  reach melody C4 G4 stretch 5 travel 30
+  voice 1 r melody
+  voice 2 l
+  voice 3 r
+  voice 4 melody melody
+  """
+
+// The score after its reach lines, on one line, or else why it's refused.
+fn outcome(measures: [Str]) -> Text {
+  imported = convert(piece(measures), player.parse(player_text), instrument.parse(bells)) catch e {
+    return "{e.line else 0}: {e.message}"
+  }
+
+  imported.score.lines()[3..].join("; ")
+}
+
+// The notes of a piece with one measure.
+fn notes_of(parts: [Text]) -> Text {
+  outcome([tempo("60") + parts.join("")]).cut_text("measure 1; ").1 else panic("it has notes")
+}
+
+test "notes follow by beat, then from low to high, and only a chord's highest is melody" {
+  lower = note("D4", 3, voice(2)) + note("C4", 3, voice(2))
+  expect notes_of([note("G4"), note("E4-1", 6, chord), backup(6), lower])
+    == "1 D4 mf l; 1 Eb4 mf r; 1 G4 mf r melody; 1.5 C4 mf l"
+}
+
+test "a key that's written twice is struck as melody if either is, and else as the first" {
+  (sharp, flat) = (note("D4+1", 6, voice(2)), note("E4-1", 6, voice(3)))
+  expect notes_of([sharp, backup(6), flat]) == "1 D#4 mf l"
+  expect notes_of([flat, backup(6), sharp]) == "1 Eb4 mf r"
+  expect notes_of([sharp, backup(6), note("E4-1"), backup(6), note("D4+1")]) == "1 Eb4 mf r melody"
+  expect notes_of([note("E4-1", 6, tied), backup(6), sharp]) == "1 D#4 mf l"
+
+  // These two are on one beat once it's rounded.
+  late = forward(1) + note("C4", 99_999, voice(3))
+  expect notes_of([divisions("100000"), late, backup(100_000), note("C4", 9, voice(2))])
+    == "1 C4 mf r"
+}
+
+test "a tempo lasts until the next, which has to come at a barline" {
+  restated = rest(3) + tempo("60.00004") + rest(3) + tempo("72.50")
+  expect outcome([tempo("50") + rest(6) + backup(6) + tempo("60"), restated, rest(2)])
+    == "bar 1 beats 1 tempo 60 measure 1; bar 2 beats 1 tempo 60 measure 2; "
+      + "bar 3 beats 0.3333 tempo 72.5 measure 3"
+  expect outcome([tempo("60") + rest(6), rest(3) + tempo("61") + rest(3)])
+    == "2: measure 2: the tempo changes inside the measure"
+  expect outcome([each(rest(6), rest(3) + tempo("60") + rest(3)), tempo("60") + rest(6)])
+    == "1: measure 1: the first measure has to start with a tempo"
+}
+
+test "only a note that's struck needs its voice's line, and its bell" {
+  unstruck = note("B7", 6, voice(9) + each(tied, "<cue/>"))
+  expect outcome([tempo("60") + unstruck]) == "bar 1 beats 1 tempo 60 measure 1"
+  expect outcome([tempo("60") + note("C4") + backup(6) + note("C4", 6, voice(9))])
+    == "1: measure 1: the player's file has no line for voice 9"
+}
+
+test "what a typed score is refused for is traced to its place in the piece" {
+  (written, message) = each(
+    (note("C4") + "\n" + note("C3+1"), "3: measure 2: the instrument has no C#3"),
+    ("", `2: measure 2: expected a number of beats above 0 and up to 1000, but found "0"`),
+    (
+      rest(6006),
+      `2: measure 2: expected a number of beats above 0 and up to 1000, but found "1001"`,
+    ),
+    (rest(Int.max_value()), "2: measure 2: it has over 1000 beats"),
+    (
+      tempo("0") + rest(6),
+      `2: measure 2: expected a tempo from 1 to 1000 beats a minute, but found "0"`,
+    ),
+    (
+      tempo("fast"),
+      `2: measure 2: expected a tempo from 1 to 1000 beats a minute, but found "fast"`,
+    ),
+    (rest(6) + note("C4", 0), "2: measure 2: bar 2 has no beat 2"),
+    (
+      note("C4", 6, voice(4)) + note("G4", 6, chord + voice(4)),
+      `2: measure 2: expected the limb that plays the note before "melody"`,
+    ),
+  )
+  expect outcome([tempo("60") + note("C4") + note("D4"), written, note("C4")]) == message
+}
