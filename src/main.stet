@@ -1,4 +1,5 @@
-// The command: reads the two files, prints the report, and may save a revised score.
+// The command: reads the two files, prints the report, and may save a revised score. Or else it
+// imports a score.
 import cli
 import io
 import parallel
@@ -6,9 +7,11 @@ import system
 import ./acoustics { Acoustics }
 import ./advice { Advice }
 import ./candidates { Kind }
+import ./importer
 import ./instrument { Instrument }
 import ./lines { Mistake }
 import ./pitch { Pitch }
+import ./player
 import ./report { Section }
 import ./rewrite
 import ./roughness { Roughness }
@@ -18,18 +21,25 @@ import ./sweep { Added }
 
 // Finds the muddy moments in a carillon arrangement, and proposes gentler voicings.
 data Options {
-  bells: cli.File,     // each bell's measured overtones and decay times
-  score: cli.File,     // the arrangement, and the player's reach
-  bars: BarCount = 5,  // how many of the roughest bars to chart
-  changes: Size = 10,  // the most changes to suggest
-  only: List<Kind>,    // suggest only this kind of change
-  out: cli.File?,      // save a copy of the score with every suggestion taken
+  bells: cli.File,   // each bell's measured overtones and decay times
+  score: cli.File,   // the arrangement and the player's reach, or with --import, the player's file
+  bars: BarCount?,   // how many of the roughest bars to chart (5 by default)
+  changes: Size?,    // the most changes to suggest (10 by default)
+  only: List<Kind>,  // suggest only this kind of change
+  out: cli.File?,    // save a copy of the score with every suggestion taken, or the imported score
+  piece: cli.File?,  // print a score made from this MusicXML file, and no report
 }
+  where piece is none or (bars is none and changes is none and only.is_empty()),
+    "--import takes no other option but --out"
 
 type BarCount = Int where it >= 1
 
-Options is cli.Cli { bells as "BELLS", score as "SCORE" }
+Options is cli.Cli {
+  bells as "BELLS", score as "SCORE", piece as "--import PIECE"
+}
 
+const default_bars = 5
+const default_changes = 10
 const clashes_per_bar = 3
 
 data InvalidFile { message: Text }
@@ -44,11 +54,33 @@ fn check_output(options: Options) {
   out = options.out else return
   is_input = io.is_same_file(out.path(), options.bells.path())
     or io.is_same_file(out.path(), options.score.path())
+    or (options.piece is some(piece) and io.is_same_file(out.path(), piece.path()))
   if is_input { fail OutputIsInput {} }
 }
 
 fn run(options: Options) {
   check_output(options)
+  if options.piece is some(piece) { import_piece(options, piece) } else { find_clashes(options) }
+}
+
+fn import_piece(options: Options, piece: cli.File) {
+  bells_text = io.read_text(options.bells.path())
+  player_text = io.read_text(options.score.path())
+  piece_bytes = io.read(piece.path())
+  instrument = instrument.parse(bells_text) catch e { fail invalid_file(options.bells, e) }
+  player = player.parse(player_text) catch e { fail invalid_file(options.score, e) }
+  imported = importer.convert(piece_bytes, player, instrument) catch e {
+    fail invalid_file(piece, e)
+  }
+
+  if options.out is some(out) {
+    io.save_or_print(out.path(), add => add(imported.score))
+  } else {
+    io.write_stdout(imported.score)
+  }
+}
+
+fn find_clashes(options: Options) {
   bells_text = io.read_text(options.bells.path())
   var score_text = io.read_text(options.score.path())
   instrument = instrument.parse(bells_text) catch e { fail invalid_file(options.bells, e) }
@@ -104,15 +136,16 @@ fn examine(
   }
 
   kinds: [Kind] = if options.only.is_empty() { Kind.all } else { options.only }
+  changes = options.changes else default_changes
   var (found, as_written) =
-    candidates.find(acoustics, score, kinds, advice.candidates_needed(options.changes))
-  bar_count = min(options.bars, score.bars.size)
+    candidates.find(acoustics, score, kinds, advice.candidates_needed(changes))
+  bar_count = min(options.bars else default_bars, score.bars.size)
 
   // It borrows the score, and so it can't be a result.
   var advised: Advice? = none
   (added, (measured, culprits)) = parallel.both_complete(
     () => {
-      advice = advice.advise(instrument, acoustics, score, edit found, options.changes)
+      advice = advice.advise(instrument, acoustics, score, edit found, changes)
       played = advice.performance()
       added = roughness.added_after_changes(acoustics, played, as_written)
       advised = advice

@@ -302,3 +302,81 @@ test "a player who follows the report gets the saved score, and the figures of t
     }
   })
 }
+
+const samples: [(Str, [u8])] = embed "../test/pieces/"
+
+fn sample(name: Str) -> Text {
+  (samples.first_where(each => each.0 == name) else panic("it's in the folder")).1.utf8_lossy()
+}
+
+fn with_piece(name: Str, scene: fn()) {
+  scenarios.run(main, autostart: false, () => {
+    write_file("bells", sample("bells.txt"))
+    write_file("player", sample("player.txt"))
+    write_file("piece", sample("{name}.musicxml"))
+    scene()
+  })
+}
+
+test "a piece is imported as a score, which the command then accepts" with scenarios {
+  name = each("rhythms", "chords")
+  with_piece(name, () => {
+    expect run_command("bells player --import piece")
+      == CommandResult { stdout: sample("{name}.txt") }
+    expect run_command("bells player --import piece --out score") == CommandResult {}
+    expect read_file("score") == sample("{name}.txt") and run_command("bells score").exit_code == 0
+  })
+}
+
+test "a refusal names the file and the place, and prints and saves nothing" with scenarios {
+  (name, message) = each(
+    ("missing-bell", "piece:15: measure 2: the instrument has no C#3"),
+    ("slowing", "piece:11: measure 1: the tempo changes inside the measure"),
+  )
+  with_piece(name, () => {
+    expect run_command("bells player --import piece{each("", " --out score")}")
+      == CommandResult { exit_code: 1, stderr: "clash: {message}\n" }
+    expect read_file("score") is none
+  })
+}
+
+test "a compressed piece and a wrong player's file are mistakes in those files" with scenarios {
+  with_piece("chords", () => {
+    write_file("piece.mxl", concat(["PK", [3, 4, 0x9c, 0xff]]))
+    write_file("ode", ode)
+    expect run_command("bells player --import piece.mxl") == CommandResult {
+      exit_code: 1,
+      stderr: "clash: piece.mxl: expected uncompressed MusicXML, but this isn't text\n",
+    }
+
+    outcome = run_command("bells ode --import piece")
+    expect outcome.exit_code == 1 and outcome.stderr.starts_with("clash: ode:")
+    expect run_command("bells player --import absent").exit_code == 2
+  })
+}
+
+test "an import takes no other option, even at its default, and overwrites no input"
+    with scenarios {
+  option = each(
+    "--changes 3",
+    "--changes 10",
+    "--bars 5",
+    "--only omit",
+    "--out bells",
+    "--out player",
+    "--out ./piece",
+  )
+  with_piece("chords", () => {
+    outcome = run_command("bells player --import piece {option}")
+    expect outcome.exit_code == 2 and outcome.stdout == ""
+    expect read_file("bells") == sample("bells.txt") and read_file("player") == sample("player.txt")
+    expect read_file("piece") == sample("chords.musicxml")
+  })
+}
+
+test "whatever fails, the imported score is saved whole or not at all" with scenarios {
+  with_piece("chords", () => {
+    write_file("score", "an earlier version")
+    check_all_or_nothing("bells player --import piece --out score")
+  })
+}

@@ -1,0 +1,30 @@
+<?xml version="1.0" encoding="UTF-8"?>
+<!DOCTYPE score-partwise PUBLIC "-//Recordare//DTD MusicXML 4.0 Partwise//EN" "partwise.dtd">
+<score-partwise version="4.0">
+<work><work-title>Air &amp; Variation</work-title></work>
+<part-list><score-part id="P1"><part-name>Carillon</part-name></score-part></part-list>
+<part id="P1">
+<measure number="1">
+  <attributes><divisions>1</divisions></attributes>
+  <direction><direction-type><words>Tempo</words></direction-type><sound tempo="60"/></direction>
+  <note><pitch><step>C</step><octave>5</octave></pitch><duration>1</duration><voice>2</voice></note>
+  <note><pitch><step>G</step><octave>4</octave></pitch><duration>1</duration><voice>2</voice></note>
+  <note><pitch><step>C</step><octave>4</octave></pitch><duration>2</duration><voice>2</voice></note>
+  <backup><duration>4</duration></backup>
+  <note><pitch><step>C</step><octave>5</octave></pitch><duration>1</duration><voice>1</voice></note>
+  <note><pitch><step>G</step><octave>4</octave></pitch><duration>1</duration><voice>1</voice></note>
+  <note><chord/><pitch><step>E</step><octave>5</octave></pitch><duration>1</duration><voice>1</voice></note>
+  <note><pitch><step>C</step><octave>5</octave></pitch><duration>2</duration><voice>1</voice></note>
+  <note><chord/><pitch><step>G</step><octave>5</octave></pitch><duration>2</duration><tie type="start"/><voice>1</voice></note>
+  <backup><duration>4</duration></backup>
+  <note><pitch><step>C</step><octave>3</octave></pitch><duration>2</duration><voice>5</voice><staff>2</staff></note>
+  <note><pitch><step>C</step><octave>4</octave></pitch><duration>2</duration><voice>5</voice><staff>2</staff></note>
+</measure>
+<measure number="2">
+  <note><pitch><step>B</step><octave>4</octave></pitch><duration>2</duration><voice>1</voice></note>
+  <note><chord/><pitch><step>G</step><octave>5</octave></pitch><duration>2</duration><tie type="stop"/><voice>1</voice></note>
+  <note><cue/><pitch><step>D</step><octave>5</octave></pitch><duration>1</duration><voice>1</voice></note>
+  <note><pitch><step>C</step><octave>5</octave></pitch><duration>1</duration><voice>1</voice></note>
+</measure>
+</part>
+</score-partwise>
