@@ -9,7 +9,10 @@ import ./player { Player }
 import ./score { Beats, Dynamic }
 import ./score_file
 
-pub data Imported { score: Text }
+pub data Imported {
+  score: Text,
+  warnings: List<Text>,  // one for each written measure from which something is left out
+}
 
 data Strike {
   beat: Beats,
@@ -49,13 +52,18 @@ pub fn convert(piece: [u8], player: Player, instrument: Instrument) -> Imported 
     panic("the mistake is on a line of the score")
   }
 
-  Imported { score }
+  Imported { score, warnings: measures.filter_map(warning) }
+}
+
+fn warning(measure: Measure) -> Text? {
+  if measure.left_out.is_empty() { return none }
+  "measure {measure.name}: left out {measure.left_out.map(kind => kind.words).join(", ")}"
 }
 
 fn print_measure(measure: Measure, playing: Playing, player: Player) -> Printed {
   (beats, tempo) = (to_beats(measure.length, measure), playing.tempo)
   var text = "beats {trimmed(beats)} tempo {trimmed(tempo)} measure {measure.name}\n"
-  strikes = each_key_once(strikes_of(measure, player))
+  strikes = each_key_once(strikes_of(measure, playing, player))
   for strike in strikes {
     bell = pitch.name(strike.pitch, strike.spelling)
     text.add("{trimmed(strike.beat)} {bell} {strike.dynamic.name} {strike.limb}")
@@ -71,16 +79,16 @@ fn to_beats(exact: Fraction, measure: Measure) -> Beats {
   exact.rounded<Beats>() else fail measure.mistake(measure.line, "it has over 1000 beats")
 }
 
-fn strikes_of(measure: Measure, player: Player) -> List<Strike> {
+fn strikes_of(measure: Measure, playing: Playing, player: Player) -> List<Strike> {
   var strikes = List<Strike>()
-  for note in measure.notes {
+  for i, note in measure.notes {
     voice = player.voices.get(note.voice)
       else fail measure.mistake(note.line, "the player's file has no line for voice {note.voice}")
     strikes.push(Strike {
       beat: to_beats(note.onset.plus(Fraction(1)), measure),
       pitch: note.pitch,
       spelling: note.spelling,
-      dynamic: :mf,
+      dynamic: playing.dynamics[i],
       limb: voice.limb,
       is_melody: voice.is_melody and note.is_highest,
       line: note.line,

@@ -1,4 +1,7 @@
-import ./sheet { backup, chord, divisions, forward, note, piece, rest, tempo, tied, voice }
+import ./sheet {
+  backup, chord, direction, divisions, dynamic, forward, note, piece, rest, staff, tempo, tied,
+  voice,
+}
 
 const bells = "C4 262 0 9\nD4 294 0 9\nEb4 311 0 8\nE4 330 0 8\nG4 392 0 7"
 const player_text = """
@@ -86,4 +89,46 @@ test "what a typed score is refused for is traced to its place in the piece" {
     ),
   )
   expect outcome([tempo("60") + note("C4") + note("D4"), written, note("C4")]) == message
+}
+
+fn imported(measures: [Text]) -> Imported {
+  text = piece(measures.map(each => each[..]))
+  convert(text, player.parse(player_text), instrument.parse(bells))
+}
+
+fn dynamics_of(measures: [Text]) -> Text {
+  notes = imported(measures).score.lines().filter(line => line[0].is_digit())
+  notes.map(line => copy line.words().list()[2]).join(" ")
+}
+
+test "staff 1's dynamic sets every staff, and another's sets its own and wins at the same moment" {
+  // One beat on three staves, from low to high.
+  beat = note("C4") + note("D4", 6, chord + staff(2)) + note("E4", 6, chord + staff(3))
+  (start, soft, loud) = (tempo("60") + beat, dynamic("pppp", staff(2)), dynamic("ffffff"))
+  expect dynamics_of([start + soft + beat, beat + loud + beat])
+    == "mf mf mf mf pp mf mf pp mf ff ff ff"
+
+  // The end of one measure is the same moment as the start of the next.
+  (before, after) = each(("", soft + loud), ("", loud + soft), (soft, loud), (loud, soft))
+  expect dynamics_of([start + before, after + beat]) == "mf mf mf ff pp ff"
+}
+
+test "a dynamic goes by its moment, and not by its place in the file" {
+  late = forward(9) + dynamic("p") + backup(3) + dynamic("mp") + dynamic("f") + backup(6)
+  expect dynamics_of([tempo("60") + late + note("C4") + note("D4"), note("C4")]) == "mf f p"
+}
+
+test "each measure from which something is left out is named once" {
+  (sign, words) = each(
+    (note("G4", 6, "<grace/>"), "grace notes"),
+    (note("G4", 6, "<notations><ornaments><turn/></ornaments></notations>"), "ornaments"),
+    (note("G4", 6, "<notations/><notations><arpeggiate/></notations>"), "arpeggio signs"),
+    (note("G4", 6, "<notations><dynamics><f/></dynamics></notations>"), "other dynamics"),
+    (direction("<wedge type='crescendo'/>"), "hairpins"),
+    (dynamic("fp"), "other dynamics"),
+  )
+  plain = tempo("60") + note("C4", 6, "<notations><ornaments/><fermata/></notations>")
+  measures: List<Text> = [plain, sign + sign + plain, plain]
+  expect imported(measures).warnings == ["measure 2: left out {words}"]
+  expect dynamics_of(measures).words().all(word => word == "mf")
 }

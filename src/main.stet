@@ -78,6 +78,10 @@ fn import_piece(options: Options, piece: cli.File) {
   } else {
     io.write_stdout(imported.score)
   }
+
+  for warning in imported.warnings {
+    Log.line("clash: {system.unquoted_line("{piece.text()}: {warning}")}")
+  }
 }
 
 fn find_clashes(options: Options) {

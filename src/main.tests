@@ -328,6 +328,15 @@ test "a piece is imported as a score, which the command then accepts" with scena
   })
 }
 
+test "what's left out is named on standard error" with scenarios {
+  with_piece("dynamics", () => {
+    expect run_command("bells player --import piece") == CommandResult {
+      stdout: sample("dynamics.txt"),
+      stderr: "clash: piece: measure 2: left out other dynamics, grace notes, ornaments\n",
+    }
+  })
+}
+
 test "a refusal names the file and the place, and prints and saves nothing" with scenarios {
   (name, message) = each(
     ("missing-bell", "piece:15: measure 2: the instrument has no C#3"),

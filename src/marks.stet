@@ -1,11 +1,14 @@
 // Follows a piece's marks from one measure to the next, in written order.
 import ./fraction { Fraction }
 import ./musicxml { Mark, Measure }
-import ./score { Tempo }
+import ./score { Dynamic, Tempo }
 
 // What's in force at a barline.
 pub type Marks {
   tempo: Tempo? = none,
+  dynamic: Dynamic = :mf,  // staff 1's
+  // Those that other staves have been given since then.
+  own_dynamics: Map<Int, Dynamic> = Map(),
   // Those at the very end of the last measure, which is the same moment as the start of the next.
   carried: List<Mark> = [],
 }
@@ -13,7 +16,10 @@ pub type Marks {
 pub fn Marks.new() -> Marks { Marks {} }
 
 // How a measure is played, each time.
-pub data Playing { tempo: Tempo }
+pub data Playing {
+  tempo: Tempo,
+  dynamics: List<Dynamic>,  // one for each note
+}
 
 pub fn Marks.follow(edit self, measure: Measure) -> Playing {
   var marks = replace(edit @carried, [])
@@ -25,13 +31,15 @@ pub fn Marks.follow(edit self, measure: Measure) -> Playing {
     }
   }
 
+  // Staff 1's dynamic goes first at any moment, so that another staff's own wins.
+  marks.sort_by(mark => mark.setting is not :dynamic(_, 1))
   marks.sort_with((a, b) => a.at.is_below(b.at))
-  Playing { tempo: @follow_tempo(measure, marks) }
+  Playing { tempo: @follow_tempo(measure, marks), dynamics: @follow_dynamics(measure, marks) }
 }
 
 fn Marks.follow_tempo(edit self, measure: Measure, marks: [Mark]) -> Tempo {
   for mark in marks {
-    :tempo(tempo) = mark.setting
+    :tempo(tempo) = mark.setting else continue
     if mark.at.sign() == 0 {
       @tempo = tempo
     } else if @tempo is some(current) and current != tempo {
@@ -40,4 +48,31 @@ fn Marks.follow_tempo(edit self, measure: Measure, marks: [Mark]) -> Tempo {
   }
 
   @tempo else fail measure.mistake(measure.line, "the first measure has to start with a tempo")
+}
+
+fn Marks.follow_dynamics(edit self, measure: Measure, marks: [Mark]) -> List<Dynamic> {
+  notes = measure.notes[..]
+  var by_onset = List.filled_by(notes.size, i => Size(i))
+  by_onset.sort_with((a, b) => notes[a].onset.is_below(notes[b].onset))
+
+  var dynamics = List.filled(notes.size, @dynamic), next: Size = 0
+  for i in by_onset {
+    while next < marks.size and not notes[i].onset.is_below(marks[next].at) {
+      @set_dynamic(marks[next])
+      next += 1
+    }
+
+    dynamics[i] = @own_dynamics.get(notes[i].staff) else @dynamic
+  }
+
+  for mark in marks[next..] { @set_dynamic(mark) }
+  dynamics
+}
+
+fn Marks.set_dynamic(edit self, mark: Mark) {
+  match mark.setting {
+    :dynamic(dynamic, 1) => (@dynamic, @own_dynamics) = (dynamic, Map())
+    :dynamic(dynamic, staff) => @own_dynamics[staff] = dynamic
+    :tempo(_) => {}
+  }
 }

@@ -2,7 +2,7 @@
 import ./fraction { Fraction }
 import ./lines { Mistake }
 import ./pitch { Pitch, Spelling }
-import ./score { MeasureName, Tempo }
+import ./score { Dynamic, MeasureName, Tempo }
 import ./xml_file { Element }
 
 // Quarter notes since the start of a measure.
@@ -19,7 +19,16 @@ pub data WrittenNote {
   line: Int,
 }
 
-pub type Setting = tempo(Tempo)
+pub type Setting = tempo(Tempo) | dynamic(Dynamic, staff: Int)
+
+// What a score has no way to say.
+pub table LeftOut | words: Str {
+  grace           | "grace notes"
+  ornament        | "ornaments"
+  arpeggio        | "arpeggio signs"
+  hairpin         | "hairpins"
+  dynamic         | "other dynamics"
+}
 
 pub data Mark { at: Position, setting: Setting, line: Int }
 
@@ -30,6 +39,7 @@ pub data Measure {
   // These are in the file's order.
   notes: List<WrittenNote> = [],
   marks: List<Mark> = [],
+  left_out: List<LeftOut> = [],  // each kind once
 }
 
 pub fn Measure.mistake(self, line: Int?, message: Str) -> Mistake {
@@ -94,9 +104,7 @@ fn Reader.add(edit self, element: Element) {
     }
     "note" => @add_note(element)
     "sound" => @add_sound(element)
-    "direction" => for child in element.children {
-      if child.name == "sound" { @add_sound(child) }
-    }
+    "direction" => @add_direction(element)
     "forward" => @advance(@duration_of(element))
     "backup" => {
       @position = @position.minus(@duration_of(element))
@@ -139,7 +147,52 @@ fn Reader.add_sound(edit self, sound: Element) {
   @add_mark(:tempo(tempo), sound)
 }
 
+table dynamic_named(name: Str) -> Dynamic? {
+  "ppp" or "pppp" or "ppppp" or "pppppp" => :pp
+  "fff" or "ffff" or "fffff" or "ffffff" => :ff
+  else                                   => Dynamic.from_name(name)
+}
+
+fn Reader.add_direction(edit self, direction: Element) {
+  for child in direction.children {
+    if child.name == "sound" { @add_sound(child) }
+    if child.name != "direction-type" { continue }
+    for sign in child.children {
+      match sign.name {
+        "dynamics" => @add_dynamics(sign, staff_of(direction))
+        "wedge" => @measure.left_out.push_unique(:hairpin)
+        else => {}
+      }
+    }
+  }
+}
+
+fn Reader.add_dynamics(edit self, dynamics: Element, staff: Int) {
+  for sign in dynamics.children {
+    match dynamic_named(sign.name) {
+      some(dynamic) => @add_mark(:dynamic(dynamic, staff), sign)
+      none => @measure.left_out.push_unique(:dynamic)
+    }
+  }
+}
+
+fn Reader.leave_out_signs(edit self, note: Element) {
+  if note.has("grace") { @measure.left_out.push_unique(:grace) }
+  for child in note.children {
+    if child.name != "notations" { continue }
+    for sign in child.children {
+      @measure.left_out.push_unique(match sign.name {
+        "ornaments" if not sign.children.is_empty() => :ornament
+        "dynamics" if not sign.children.is_empty() => :dynamic
+        "arpeggiate" => :arpeggio
+        else => continue
+      })
+    }
+  }
+}
+
 fn Reader.add_note(edit self, note: Element) {
+  @leave_out_signs(note)
   if not note.has("chord") { @close_chord() }
   if note.has("grace") { return }
   if not note.has("chord") {

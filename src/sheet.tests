@@ -30,5 +30,15 @@ pub fn voice(number: Int) -> Text { "<voice>{number}</voice>" }
 
 pub fn tempo(beats_a_minute: Str) -> Text { "<sound tempo='{beats_a_minute}'/>" }
 
+pub fn staff(number: Int) -> Text { "<staff>{number}</staff>" }
+
+pub fn direction(signs: Str, more: Str = "") -> Text {
+  "<direction><direction-type>{signs}</direction-type>{more}</direction>"
+}
+
+pub fn dynamic(name: Str, more: Str = "") -> Text {
+  direction("<dynamics><{name}/></dynamics>", more)
+}
+
 pub const chord = "<chord/>"
 pub const tied = "<tie type='stop'/>"
