@@ -6,6 +6,7 @@ import ./marks { Marks, Playing }
 import ./musicxml { Measure }
 import ./pitch { Pitch, Spelling }
 import ./player { Player }
+import ./repeats
 import ./score { Beats, Dynamic }
 import ./score_file
 
@@ -31,7 +32,7 @@ pub fn convert(piece: [u8], player: Player, instrument: Instrument) -> Imported 
   measures = musicxml.parse(piece)
   var marks = Marks()
   printed = measures.map(measure => print_measure(measure, marks.follow(measure), player))
-  order = List.filled_by(measures.size, i => Size(i))
+  order = repeats.playing_order(measures)
 
   var score = player.reach_lines
   for i, at in order { score.add("bar {i + 1} {printed[at].text}") }

@@ -132,3 +132,10 @@ test "each measure from which something is left out is named once" {
   expect imported(measures).warnings == ["measure 2: left out {words}"]
   expect dynamics_of(measures).words().all(word => word == "mf")
 }
+
+test "a repeated measure is named once, and a mistake after it is still traced to its own" {
+  twice =
+    tempo("60") + note("C4") + dynamic("sfz") + sheet.barline("right", sheet.backward_sign(""))
+  expect imported([twice]).warnings == ["measure 1: left out other dynamics"]
+  expect outcome([twice, note("C3"), note("C4")]) == "2: measure 2: the instrument has no C3"
+}

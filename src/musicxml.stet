@@ -32,10 +32,22 @@ pub table LeftOut | words: Str {
 
 pub data Mark { at: Position, setting: Setting, line: Int }
 
+// Which time through a repeated section, or how many times.
+pub type Pass = Int where 1 <= it <= 99
+
+pub data Barline {
+  stops_ending: Bool = false,
+  backward: Pass? = none,  // its `times`
+  has_forward: Bool = false,
+  ending: List<Pass> = [],  // the numbers of one that starts here
+}
+
 pub data Measure {
   name: MeasureName,
   line: Int,
   length: Position = Fraction(0),
+  left: Barline = Barline {},
+  right: Barline = Barline {},
   // These are in the file's order.
   notes: List<WrittenNote> = [],
   marks: List<Mark> = [],
@@ -105,6 +117,7 @@ fn Reader.add(edit self, element: Element) {
     "note" => @add_note(element)
     "sound" => @add_sound(element)
     "direction" => @add_direction(element)
+    "barline" => @add_barline(element)
     "forward" => @advance(@duration_of(element))
     "backup" => {
       @position = @position.minus(@duration_of(element))
@@ -140,7 +153,20 @@ fn Reader.add_mark(edit self, setting: Setting, element: Element) {
   @measure.marks.push(Mark { at: @position, setting, line: element.line })
 }
 
+const no_jumps = "da capo, dal segno and coda jumps can't be imported"
+
+// Some programs write a jump only in words.
+fn is_jump(words: Str) -> Bool {
+  joined = words.lower_ascii().words().list().join("")
+  ["d.c.", "d.s.", "dacapo", "dalsegno", "tocoda"].any(start => joined.starts_with(start))
+}
+
 fn Reader.add_sound(edit self, sound: Element) {
+  if sound.attribute("dacapo") == "yes"
+      or ["dalsegno", "tocoda"].any(name => sound.attributes.has(name)) {
+    fail sound.mistake(no_jumps)
+  }
+
   word = sound.attribute("tempo") else return
   tempo = fraction.read(word)?.rounded<Tempo>()
     else fail sound.expected("a tempo from 1 to 1000 beats a minute", word)
@@ -160,6 +186,7 @@ fn Reader.add_direction(edit self, direction: Element) {
     for sign in child.children {
       match sign.name {
         "dynamics" => @add_dynamics(sign, staff_of(direction))
+        "words" if is_jump(sign.text) => fail sign.mistake(no_jumps)
         "wedge" => @measure.left_out.push_unique(:hairpin)
         else => {}
       }
@@ -174,6 +201,42 @@ fn Reader.add_dynamics(edit self, dynamics: Element, staff: Int) {
       none => @measure.left_out.push_unique(:dynamic)
     }
   }
+}
+
+fn Reader.add_barline(edit self, element: Element) {
+  for sign in element.children {
+    kind = match sign.name {
+      "repeat" => sign.attribute("direction") else ""
+      "ending" => sign.attribute("type") else ""
+      else => continue
+    }
+
+    is_opening = kind is "forward" | "start" and @measure.length.sign() == 0
+    is_left = match element.attribute("location") {
+      none => is_opening
+      some("left") => true
+      some("right") => false
+      else => fail sign.mistake(
+        "a repeat sign or an ending has to be at the left or the right of its measure"
+      )
+    }
+
+    edit barline = if is_left { @measure.left } else { @measure.right }
+    match (sign.name[..], kind) {
+      ("repeat", "forward") => barline.has_forward = true
+      ("repeat", "backward") => barline.backward = read_pass(sign, sign.attribute("times") else "2")
+      ("ending", "start") => for number in (sign.attribute("number") else "").split(',') {
+        barline.ending.push(read_pass(sign, number.trim()))
+      }
+      ("ending", "stop" | "discontinue") => barline.stops_ending = true
+      else => fail sign.expected("a kind of {sign.name}", kind)
+    }
+  }
+}
+
+fn read_pass(sign: Element, word: Str) -> Pass {
+  if word.to_int() is some(number) and Pass.of(number) is some(pass) { return pass }
+  fail sign.expected("a pass from 1 to 99", word)
 }
 
 fn Reader.leave_out_signs(edit self, note: Element) {

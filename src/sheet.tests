@@ -40,5 +40,16 @@ pub fn dynamic(name: Str, more: Str = "") -> Text {
   direction("<dynamics><{name}/></dynamics>", more)
 }
 
+pub fn barline(location: Str, signs: Str) -> Text {
+  "<barline location='{location}'>{signs}</barline>"
+}
+
+pub fn ending(numbers: Str, kind: Str) -> Text { "<ending number='{numbers}' type='{kind}'/>" }
+
+pub fn backward_sign(times: Str) -> Text {
+  "<repeat direction='backward'{if times.is_empty() { "" } else { " times='{times}'" }}/>"
+}
+
+pub const forward_sign = "<repeat direction='forward'/>"
 pub const chord = "<chord/>"
 pub const tied = "<tie type='stop'/>"

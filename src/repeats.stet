@@ -1,0 +1,99 @@
+// Plays out a piece's repeats.
+import ./lines { Mistake }
+import ./musicxml { Barline, Measure, Pass }
+
+// The measures since the last repeat was played out.
+type Section {
+  start: Size,
+  has_forward: Bool = false,
+  // For each measure so far, the numbers of the ending that it's in, if any.
+  endings: List<List<Pass>> = [],
+  numbers: List<Pass> = [],    // of all of its endings
+  has_backward: Bool = false,  // after one of its endings
+}
+
+// The index of each bar's measure.
+pub fn playing_order(measures: [Measure]) -> List<Size> {
+  var order = List<Size>(), section = Section { start: 0 }, ending = List<Pass>()
+  for at in 0..=measures.size {
+    (barline, is_last) = (barline_before(measures, at), at == measures.size)
+    if barline.stops_ending and ending.is_empty() {
+      fail fault(measures, at - 1, "an ending stops, but none is open")
+    }
+
+    if barline.stops_ending or barline.backward is not none or is_last { ending = [] }
+    if barline.has_forward and not ending.is_empty() { fail fault(measures, at, nested) }
+
+    if section.numbers.is_empty() {
+      if barline.backward is some(times) { section.play(times, edit order) }
+    } else {
+      section.has_backward = section.has_backward or barline.backward is not none
+      if ending.is_empty() and (barline.ending.is_empty() or barline.has_forward) {
+        section.play(section.count_passes(measures), edit order)
+      }
+    }
+
+    if barline.has_forward {
+      if section.has_forward { fail fault(measures, at, nested) }
+      section.play(1, edit order)
+      section.has_forward = true
+    }
+
+    if not barline.ending.is_empty() {
+      if is_last {
+        fail fault(measures, at, "an ending starts after the last measure")
+      }
+
+      ending = barline.ending
+      section.numbers.extend(ending)
+    }
+
+    if not is_last { section.endings.push(ending) }
+  }
+
+  section.play(1, edit order)
+  order
+}
+
+const nested = "a repeat starts inside another"
+
+// Names the measure at `index`, or the nearest one.
+fn fault(measures: [Measure], index: Int, message: Str) -> Mistake {
+  measure = measures[index.clamp(0, measures.size - 1)]
+  measure.mistake(measure.line, message)
+}
+
+// A barline's signs may be written in the measure on either side of it.
+fn barline_before(measures: [Measure], at: Size) -> Barline {
+  (a, b) = (measures.get(at - 1)?.right else Barline {}, measures.get(at)?.left else Barline {})
+  Barline {
+    stops_ending: a.stops_ending or b.stops_ending,
+    backward: a.backward else b.backward,
+    has_forward: a.has_forward or b.has_forward,
+    ending: a.ending + b.ending,
+  }
+}
+
+fn Section.count_passes(self, measures: [Measure]) -> Pass {
+  first = @start + (@endings.find_where(numbers => not numbers.is_empty()) else panic("it has one"))
+  if not @numbers.all(number => number <= @numbers.size) or Set.of(@numbers).size < @numbers.size {
+    fail fault(measures, first, "the endings don't number each pass once")
+  }
+
+  if not @has_backward {
+    fail fault(measures, first, "the endings have no backward repeat sign")
+  }
+
+  Pass(@numbers.size)
+}
+
+// Adds the section's bars, and starts the next section.
+fn Section.play(edit self, passes: Pass, edit order: List<Size>) {
+  for pass in 1..=passes {
+    for i, numbers in @endings {
+      if numbers.is_empty() or numbers.has(pass) { order.push(@start + i) }
+    }
+  }
+
+  self = Section { start: @start + @endings.size }
+}

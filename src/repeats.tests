@@ -1,0 +1,86 @@
+import ./sheet
+
+// Each letter is a measure, which signs such as |: and [1,2 come before, and ] and :|3 after.
+fn played(outline: Str) -> Text {
+  var measures = List<Text>(), left = ""
+  for word in outline.words() {
+    if word == "|:" {
+      left.add(sheet.barline("left", sheet.forward_sign))
+    } else if word.strip_prefix("[") is some(numbers) {
+      left.add(sheet.barline("left", sheet.ending(numbers, "start")))
+    } else if word.strip_prefix(":|") is some(times) {
+      measures[measures.size - 1].add(sheet.barline("right", sheet.backward_sign(times)))
+    } else if word == "]" {
+      measures[measures.size - 1].add(sheet.barline("right", sheet.ending("", "stop")))
+    } else {
+      measures.push(replace(edit left, "") + sheet.rest(6))
+    }
+  }
+
+  outcome(measures.map(measure => measure[..]))
+}
+
+fn outcome(measures: [Str]) -> Text {
+  order = playing_order(musicxml.parse(sheet.piece(measures))) catch e { return e.message }
+  order.map(at => "{Char(u8(at) + 'A')}").join("")
+}
+
+test played {
+  "A B"                                         => "AB"
+  "A B :| C"                                    => "ABABC"
+  "A |: B :|3 C :| D |: E :|1"                  => "ABBBCCDE"
+  "|: A :| |: B :|"                             => "AABB"
+  "A |: B C"                                    => "ABC"
+  "A [1 B C ] :| [2 D ] E :|"                   => "ABCADEE"
+  "A |: B [1,3 C ] :| [2 D ] :| [4 E ] |: F :|" => "ABCBDBCBEFF"
+  "A [1,2 B ] :|5 C"                            => "ABABC"
+  "A [1 B :| [2 C D"                            => "ABACD"
+  "A [1 B ] :| [2 C ] |: [1 D ] :| [2 E ]"      => "ABACDE"
+  "A [1 B ] :| C"                               => "ABC"
+  "|: A |: B :| C :|"                           => "measure 2: a repeat starts inside another"
+  "A [1 B ] :| [2 C |: D ] :|"                  => "measure 4: a repeat starts inside another"
+  "A [1 B ] :| [3 C ]"                          => "measure 2: the endings don't number each pass once"
+  "A [1,2 B ] :| [2 C ]"                        => "measure 2: the endings don't number each pass once"
+  "A [1 B ] :| C [2 D ]"                        => "measure 4: the endings don't number each pass once"
+  "A [1 B ] [2 C ] D :|"                        => "measure 2: the endings have no backward repeat sign"
+  "A [1 B :| C ]"                               => "measure 3: an ending stops, but none is open"
+}
+
+test "a section is played up to 99 times" {
+  numbers = List.filled_by(98, i => "{i + 1}").join(",")
+  expect played("A :|99") == "A".repeat(99)
+  expect played("A [{numbers} B ] :| [99 C ]") == "AB".repeat(98) + "AC"
+
+  (outline, word) = each(
+    ("A B :|100", "100"),
+    ("A B :|0", "0"),
+    ("A [{numbers},99,100 B ] :|", "100"),
+    ("A [ B ] :|", ""),
+  )
+  expect played(outline) == "measure 2: expected a pass from 1 to 99, but found \"{word}\""
+}
+
+test "a sign may be written on either side of its barline, but not in the middle of a measure" {
+  (beat, forward, backward) = (sheet.rest(6), sheet.forward_sign, sheet.backward_sign(""))
+  (opening, closing) = (sheet.barline("right", forward), sheet.barline("left", backward))
+  expect outcome([beat + opening, beat, closing + beat]) == "ABBC"
+  expect outcome([beat, "<barline>{forward}</barline>{beat}<barline>{backward}</barline>"]) == "ABB"
+  expect outcome([beat + sheet.barline("middle", "") + beat]) == "A"
+  expect outcome([beat + sheet.barline("middle", backward) + beat])
+    == "measure 1: a repeat sign or an ending has to be at the left or the right of its measure"
+  expect outcome([beat + sheet.barline("right", sheet.ending("1", "start"))])
+    == "measure 1: an ending starts after the last measure"
+}
+
+test "a jump is refused, whether it's a sound or only words" {
+  jump = each(
+    "<sound dacapo='yes'/>",
+    "<sound tocoda='c'/>",
+    sheet.direction("", "<sound dalsegno='s'/>"),
+    sheet.direction("<words>D. S. al Coda</words>"),
+    sheet.direction("<words>Da capo</words>"),
+  )
+  expect outcome([jump]) == "measure 1: da capo, dal segno and coda jumps can't be imported"
+  expect outcome([sheet.direction("<words>dolce</words>", "<sound dacapo='no' fine='yes'/>")])
+    == "A"
+}
