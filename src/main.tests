@@ -1,6 +1,7 @@
 // These tests run the real main on a simulated machine.
 import sim
 import server/scenarios { CommandResult, check_all_or_nothing, read_file, run_command, write_file }
+import ./arranger
 import ./pieces { Piece }
 import ./pitch
 import ./plain
@@ -387,5 +388,17 @@ test "whatever fails, the imported score is saved whole or not at all" with scen
   with_piece("chords", () => {
     write_file("score", "an earlier version")
     check_all_or_nothing("bells player --import piece --out score")
+  })
+}
+
+test "any piece is imported as the plain rules say, and the command accepts the score" (seed: u64)
+    with scenarios {
+  arrangement = arranger.generate(seed)
+  scenarios.run(main, autostart: false, () => {
+    write_file("bells", arranger.bells_text)
+    write_file("player", arranger.player_text)
+    write_file("piece", arrangement.xml)
+    expect run_command("bells player --import piece --out score").exit_code == 0
+    expect read_file("score") == arrangement.score and run_command("bells score").exit_code == 0
   })
 }

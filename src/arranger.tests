@@ -1,0 +1,199 @@
+// Makes up a piece, writes it as MusicXML, and works out its score the plain way, from the ticket's
+// rules and with none of the importer's code. Time is in ticks from the start of the written piece.
+import random { Rng }
+import ./sheet
+
+const ticks_per_beat = 21
+
+pub const player_text = """
+  reach right C4 C5 stretch 5 travel 30
+  reach left C4 C5 stretch 5 travel 30
+  voice 1 right melody
+  voice 2 left
+  voice 3 left melody
+  voice 4 right
+
+  """
+
+// As it's written, as it's printed, and its height. Some are the same key.
+const keys: [(Str, Str, Int)] = [
+  ("B3+1", "C4", 0),
+  ("C4", "C4", 0),
+  ("C4+1", "C#4", 1),
+  ("D4-1", "Db4", 1),
+  ("E4-2", "D4", 2),
+  ("F4-1", "E4", 4),
+  ("E4+2", "F#4", 6),
+]
+
+pub const bells_text = "C4 262 0 9\nC#4 277 0 9\nD4 294 0 8\nE4 330 0 8\nF#4 370 0 7"
+
+const dynamics: [(Str, Str)] = [
+  ("ppp", "pp"),
+  ("p", "p"),
+  ("mp", "mp"),
+  ("mf", "mf"),
+  ("f", "f"),
+  ("ffff", "ff"),
+]
+
+data Head { time: Int, chord: Int, key: Int, voice: Int, staff: Int, is_tied: Bool }
+data Level { time: Int, staff: Int, name: Text }
+data Written { xml: Text, start: Int, end: Int, tempo: Int }
+
+type Draft {
+  rng: Rng,
+  measures: List<Written> = [],
+  heads: List<Head> = [],  // in the file's order
+  levels: List<Level> = [],
+  order: List<Int> = [],
+}
+
+pub data Arrangement { xml: Text, score: Text }
+
+pub fn generate(seed: u64) -> Arrangement {
+  var draft = Draft { rng: random.new(seed) }, follows_section = true
+  for _ in 0..=draft.rng.below(4) {
+    if draft.rng.below(3) == 0 {
+      draft.order.extend(draft.add_measures("", ""))
+      follows_section = false
+    } else {
+      draft.add_section(not follows_section or draft.rng.below(2) == 0)
+      follows_section = true
+    }
+  }
+
+  Arrangement { xml: sheet.piece(draft.measures.map(each => each.xml[..])), score: draft.score() }
+}
+
+fn Draft.add_section(edit self, has_forward: Bool) {
+  (opening, passes) = (if has_forward { sheet.forward_sign } else { "" }, 2 + @rng.below(3))
+  if @rng.below(2) == 0 {
+    body = @add_measures(opening, sheet.backward_sign(if passes == 2 { "" } else { "{passes}" }))
+    for _ in 0..passes { @order.extend(body) }
+    return
+  }
+
+  // The last pass has an ending of its own, and the others share two.
+  body = @add_measures(opening, "")
+  choices = List.filled_by(passes, i => if i == passes - 1 { 2 } else { @rng.below(2) })
+  var endings = List<List<Int>>()
+  for choice in 0..3 {
+    var numbers = List<Text>()
+    for i, each in choices {
+      if each == choice { numbers.push("{i + 1}") }
+    }
+
+    (start, stop) = (sheet.ending(numbers.join(", "), "start"), sheet.ending("", "stop"))
+    closing = if choice == 2 { stop } else { stop + sheet.backward_sign("") }
+    endings.push(if numbers.is_empty() { [] } else { @add_measures(start, closing) })
+  }
+
+  for choice in choices { @order.extend(body + endings[choice]) }
+}
+
+// Adds one or two, between the signs, and returns their indexes.
+fn Draft.add_measures(edit self, left: Str, right: Str) -> List<Int> {
+  added = List.filled_by(1 + @rng.below(2), i => @measures.size + i)
+  for _ in added { @add_measure() }
+  @measures[added[0]].xml.insert(0, sheet.barline("left", left))
+  @measures[@measures.size - 1].xml.add(sheet.barline("right", right))
+  added
+}
+
+fn Draft.add_measure(edit self) {
+  start = @measures.last()?.end else 0
+  var measure = Written { xml: "", start, end: start, tempo: @measures.last()?.tempo else 0 }
+  if measure.tempo == 0 or @rng.below(3) == 0 {
+    measure.tempo = 60 + @rng.below(60)
+    measure.xml.add(sheet.tempo("{measure.tempo}"))
+  }
+
+  for _ in 0..=@rng.below(4) {
+    (voice, scale) = (1 + @rng.below(4), 1 + @rng.below(3))
+    measure.xml.add(sheet.divisions("{ticks_per_beat * scale}"))
+    var time = start
+    for _ in 0..=@rng.below(4) {
+      ticks = [3, 7, 7, 14, 21][@rng.below(5)]
+      measure.xml.add(@any_dynamic(time))
+      measure.xml.add(@any_event(time, voice, ticks * scale))
+      time += ticks
+    }
+
+    measure.xml.add(@any_dynamic(time) + sheet.backup((time - start) * scale))
+    measure.end = max(measure.end, time)
+  }
+
+  @measures.push(measure)
+}
+
+fn Draft.any_dynamic(edit self, time: Int) -> Text {
+  if @rng.below(4) > 0 { return "" }
+  ((written, name), staff) = (dynamics[@rng.below(dynamics.size)], 1 + @rng.below(3))
+  @levels.push(Level { time, staff, name })
+  sheet.dynamic(written, sheet.staff(staff))
+}
+
+fn Draft.any_event(edit self, time: Int, voice: Int, duration: Int) -> Text {
+  match @rng.below(8) {
+    0 => return sheet.rest(duration)
+    1 => return sheet.forward(duration)
+    2 => return sheet.note("G4", duration, "<cue/>")
+    else => {}
+  }
+
+  var xml = if @rng.below(6) == 0 { sheet.note("G4", 1, "<grace/>") } else { "" }
+  chord = @heads.size
+  for i in 0..=@rng.below(3) {
+    (key, staff, is_tied) = (@rng.below(keys.size), 1 + @rng.below(3), @rng.below(4) == 0)
+    @heads.push(Head { time, chord, key, voice, staff, is_tied })
+    var more = sheet.voice(voice) + sheet.staff(staff)
+    if i > 0 { more.add(sheet.chord) }
+    if is_tied { more.add(sheet.tied) }
+    xml.add(sheet.note(keys[key].0, duration, more))
+  }
+
+  xml
+}
+
+fn Head.height(self) -> Int { keys[@key].2 }
+
+fn Draft.is_melody(self, head: Head) -> Bool {
+  head.voice is 1 | 3
+    and not @heads.any(other => other.chord == head.chord and other.height() > head.height())
+}
+
+fn Draft.dynamic_of(self, head: Head) -> Text {
+  var latest = Level { time: -1, staff: 1, name: "mf" }
+  for level in @levels {
+    if level.time > head.time or (level.staff != 1 and level.staff != head.staff) { continue }
+    if (level.time, level.staff) >= (latest.time, latest.staff) { latest = level }
+  }
+
+  latest.name
+}
+
+fn in_beats(ticks: Int) -> Text {
+  units = (20_000 * ticks + ticks_per_beat) / (2 * ticks_per_beat)
+  "{F64(units) / 10_000.0}"
+}
+
+fn Draft.score(self) -> Text {
+  var text = player_text.cut_text("voice").0 + ""
+  for i, at in @order {
+    Written { start, end, tempo, .. } = @measures[at]
+    text.add("bar {i + 1} beats {in_beats(end - start)} tempo {tempo} measure {at + 1}\n")
+    for time in start..end {
+      struck = @heads.filter(head => head.time == time and not head.is_tied)
+      for height in 0..12 {
+        same = struck.filter(head => head.height() == height)
+        head = same.first_where(each => @is_melody(each)) else same.first() else continue
+        limb = if head.voice is 1 | 4 { "right" } else { "left" }
+        text.add("{in_beats(time - start + ticks_per_beat)} {keys[head.key].1} {@dynamic_of(head)}")
+        text.add(" {limb}{if @is_melody(head) { " melody" } else { "" }}\n")
+      }
+    }
+  }
+
+  text
+}
