@@ -29,6 +29,9 @@ data Strike {
 data Printed { text: Text, strikes: List<Strike> }
 
 pub fn convert(piece: [u8], player: Player, instrument: Instrument) -> Imported {
+  // The command accepts any score that it has imported, with the same bells.
+  claim if succeeds { score_file.parse(result.score, instrument) succeeds }
+
   measures = musicxml.parse(piece)
   var marks = Marks()
   printed = measures.map(measure => print_measure(measure, marks.follow(measure), player))
@@ -81,6 +84,16 @@ fn to_beats(exact: Fraction, measure: Measure) -> Beats {
 }
 
 fn strikes_of(measure: Measure, playing: Playing, player: Player) -> List<Strike> {
+  // Each note keeps its key, and is melody just if it tops its chord in a melody voice.
+  claim if succeeds {
+    result.size == measure.notes.size and every i, note in measure.notes {
+      player.voices.get(note.voice) is some(voice)
+        and result[i].pitch == note.pitch
+        and result[i].limb == voice.limb
+        and result[i].is_melody == (voice.is_melody and note.is_highest)
+    }
+  }
+
   var strikes = List<Strike>()
   for i, note in measure.notes {
     voice = player.voices.get(note.voice)
@@ -102,8 +115,21 @@ fn strikes_of(measure: Measure, playing: Playing, player: Player) -> List<Strike
 // A key that's written twice on one beat is struck as melody if either is, and else as the first.
 // The result is in order of beat, and then from low to high.
 fn each_key_once(written: [Strike]) -> List<Strike> {
+  // No strike is made up, none is lost, and melody stays melody.
+  claim every strike in result { written.has(strike) }
+  claim every strike in written { result.any(kept => stands_for(kept, strike)) }
+  claim every i in 1..result.size {
+    (result[i - 1].beat, result[i - 1].pitch) < (result[i].beat, result[i].pitch)
+  }
+
   var kept = List<Strike>()
-  for strike in written.sorted_by(each => (each.beat, each.pitch)) {
+  sorted = written.sorted_by(each => (each.beat, each.pitch))
+  for at, strike in sorted {
+    invariant every done in sorted[..at] { kept.any(each => stands_for(each, done)) }
+    invariant if kept.last() is some(last) {
+      at > 0 and last.beat == sorted[at - 1].beat and last.pitch == sorted[at - 1].pitch
+    }
+
     if edit kept.last() is some(last) and (last.beat, last.pitch) == (strike.beat, strike.pitch) {
       if strike.is_melody and not last.is_melody { last = strike }
     } else {
@@ -112,4 +138,10 @@ fn each_key_once(written: [Strike]) -> List<Strike> {
   }
 
   kept
+}
+
+spec fn stands_for(kept: Strike, written: Strike) -> Bool {
+  kept.beat == written.beat
+    and kept.pitch == written.pitch
+    and (kept.is_melody or not written.is_melody)
 }

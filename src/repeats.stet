@@ -14,8 +14,22 @@ type Section {
 
 // The index of each bar's measure.
 pub fn playing_order(measures: [Measure]) -> List<Size> {
+  // Whatever the signs, no measure goes unplayed.
+  claim if succeeds {
+    every i in 0..measures.size { result.has(i) }
+  }
+
   var order = List<Size>(), section = Section { start: 0 }, ending = List<Pass>()
-  for at in 0..=measures.size {
+  for at in 0..measures.size + 1 {
+    invariant section.start + section.endings.size == min(at, measures.size)
+    invariant every i in 0..section.start { order.has(i) }
+    invariant every pass in ending { section.numbers.has(pass) }
+    invariant every numbers in section.endings {
+      every pass in numbers { section.numbers.has(pass) }
+    }
+
+    invariant at <= measures.size or section.numbers.is_empty()
+
     (barline, is_last) = (barline_before(measures, at), at == measures.size)
     if barline.stops_ending and ending.is_empty() {
       fail fault(measures, at - 1, "an ending stops, but none is open")
@@ -75,6 +89,10 @@ fn barline_before(measures: [Measure], at: Size) -> Barline {
 }
 
 fn Section.count_passes(self, measures: [Measure]) -> Pass {
+  claim if succeeds {
+    every number in @numbers { number <= result }
+  }
+
   first = @start + (@endings.find_where(numbers => not numbers.is_empty()) else panic("it has one"))
   if not @numbers.all(number => number <= @numbers.size) or Set.of(@numbers).size < @numbers.size {
     fail fault(measures, first, "the endings don't number each pass once")
@@ -89,8 +107,24 @@ fn Section.count_passes(self, measures: [Measure]) -> Pass {
 
 // Adds the section's bars, and starts the next section.
 fn Section.play(edit self, passes: Pass, edit order: List<Size>) {
-  for pass in 1..=passes {
+  proved require every numbers in @endings { numbers.is_empty() or numbers[0] <= passes }
+  claim @start == old @start + old @endings.size and @endings.is_empty() and @numbers.is_empty()
+  claim every i in old order { order.has(i) }
+  claim every i in old @start..@start { order.has(i) }
+
+  for pass in 1..passes + 1 {
+    invariant every i in old order { order.has(i) }
+    invariant every i in @start..@start + @endings.size {
+      if (@endings[i - @start].first() else 1) < pass { order.has(i) }
+    }
+
+    spec before = order
     for i, numbers in @endings {
+      invariant every j in before { order.has(j) }
+      invariant every j in @start..@start + i {
+        if (@endings[j - @start].first() else 1) == pass { order.has(j) }
+      }
+
       if numbers.is_empty() or numbers.has(pass) { order.push(@start + i) }
     }
   }
