@@ -113,14 +113,11 @@ fn Section.play(edit self, passes: Pass, edit order: List<Size>) {
   claim every i in old @start..@start { order.has(i) }
 
   for pass in 1..passes + 1 {
-    invariant every i in old order { order.has(i) }
     invariant every i in @start..@start + @endings.size {
       if (@endings[i - @start].first() else 1) < pass { order.has(i) }
     }
 
-    spec before = order
     for i, numbers in @endings {
-      invariant every j in before { order.has(j) }
       invariant every j in @start..@start + i {
         if (@endings[j - @start].first() else 1) == pass { order.has(j) }
       }
