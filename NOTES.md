@@ -75,5 +75,7 @@ When a piece is imported:
   the left if it comes before the measure's notes.
 - A jump is a `sound` with `dacapo`, `dalsegno` or `tocoda`, or words that begin with D.C., D.S., da
   capo, dal segno or to coda. A segno, a coda sign or a fine alone is ignored.
+- What's inside the XML declaration and the DOCTYPE isn't checked.
 - Also refused: a repeat sign or an ending in the middle of a measure, `times="0"`, a `backup` to
-  before the barline, a struck note with no pitch, and a measure whose number can't be a NAME.
+  before the barline, a note with no pitch that isn't a rest or a cue, and a measure whose number
+  can't be a NAME.

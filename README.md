@@ -32,6 +32,7 @@ others you take.
 | `--changes N` | Suggest at most N changes (10 by default). |
 | `--only KIND` | Suggest only `soften`, `shift` or `omit`. It can be repeated. |
 | `--out FILE` | Save a copy of the score with every suggestion taken. |
+| `--import PIECE` | Print [a score made from a MusicXML file](#importing-musicxml), and no report. |
 
 It exits with 1 for a mistake in a file, and with 2 for a wrong option or a file that can't be read
 or written.
@@ -39,7 +40,7 @@ or written.
 ## The bells file
 Each line is one overtone: its bell, its frequency in Hz, its level in dB just after a mezzo-forte
 strike, the seconds that it takes to fall by 60 dB, and a name if you like. Levels can be on any
-scale that all the bells share. C4 is middle C. In both files, a word that begins with `#` starts a
+scale that all the bells share. C4 is middle C. In every file but a piece, a word that begins with `#` starts a
 comment.
 
     C4  130.8  79  26.0  hum
@@ -64,6 +65,57 @@ comment.
   Beats count from 1 and have up to four decimal places, as in 1.3333. The dynamics are `pp`, `p`,
   `mp`, `mf`, `f` and `ff`, 4 dB apart. A bar's notes can come in any order.
 
+## Importing MusicXML
+    tmp/clash examples/bells.txt examples/player.txt --import examples/chime.musicxml
+
+The player's file takes the score's place. It has only comments, `reach` lines, and at most one line
+for each of the piece's voices, which names its limb and comes after that limb's reach.
+
+    reach right G4 C6 stretch 5 travel 30
+    reach feet  C3 G4 stretch 12 travel 15
+    voice 1 right melody
+    voice 5 feet
+
+[That piece](examples/chime.musicxml) is one repeated measure, and this is its score. `--out FILE`
+saves it instead, never over an input. Any other option exits with 2.
+
+    reach right G4 C6 stretch 5 travel 30
+    reach feet C3 G4 stretch 12 travel 15
+    bar 1 beats 2 tempo 96 measure 1
+    1 C3 f feet
+    1 E5 f right melody
+    2.5 Bb4 f right melody
+    bar 2 beats 2 tempo 96 measure 1
+    1 C3 f feet
+    1 E5 f right melody
+    2.5 Bb4 f right melody
+
+- **Notes.** A beat is a quarter note, and a bar is as long as its longest voice. Beats and tempos
+  are rounded half up to four places. Keys are as `pitch` gives them, with no transposing. Rests, cue
+  notes and notes that end a tie aren't struck. `voice` and `staff` are 1 by default.
+- **Melody.** In a melody voice, only each chord's highest note is melody, even if it's tied over. A
+  key that's written twice on one beat is struck once: as melody if either is, and else as the first.
+- **Marks.** A `sound` gives the tempo. Dynamics start at mf. One on staff 1 sets every staff, and one
+  on another sets only that staff, and wins at the same moment. ppp or softer is pp, and fff or louder
+  is ff.
+- **Left out** are grace notes, ornaments, arpeggio signs, hairpins and other dynamics, such as sfz.
+  Standard error names each measure that has any.
+- **Repeats** are played out. A section runs to its backward sign from its forward sign, or else from
+  the end of the previous section and its endings, or from the start. It's played `times` times (2 by
+  default), or once for each number of its endings. A measure is the same each time.
+
+These are refused with exit code 1. The message names the file, and any line or measure at fault,
+and nothing is printed or saved. NOTES.md has the finer points.
+- Broken XML, and anything but uncompressed, partwise MusicXML with one part. So export `.musicxml`,
+  and not `.mxl`. UTF-8, UTF-16 and declared encodings such as Latin-1 are read.
+- Entities that a DOCTYPE declares, since it's passed over, elements that are nested more than 256
+  deep, and numbers of more than 5,000 digits.
+- A struck note whose voice has no line, or that's between two keys.
+- A first measure with no tempo, or a change of tempo inside a measure.
+- Da capo, dal segno and coda jumps, nested repeats, endings that don't number each pass once, and
+  more than 99 passes.
+- Anything that a typed score is refused for, such as a missing bell or an empty measure.
+
 ## How roughness is measured
 Two overtones are as rough as Sethares's fit of the Plomp-Levelt curve says, times both amplitudes.
 That's integrated exactly, from the first strike until the bells are silent. Two overtones as loud as
@@ -87,10 +139,11 @@ in 3,000 bars.
 | The example | 2 ms, 4 MB | 2 ms, 4 MB |
 
 Without AVX-512 it takes up to 60% longer. Memory grows with the notes, and with the number of bells
-times the number of overtones.
+times the number of overtones. Importing the 100,000 notes of `test/large_import.sh`, which are 13 MB
+of MusicXML, takes 0.3 s and 190 MB.
 
 ## What's proved, and what's tested
-The proofs start from the score and the instrument once they've been read. Proved, for any selection
+The proofs about suggestions start from the score and the instrument once they've been read. Proved, for any selection
 of the suggestions:
 - No melody note is changed or omitted, and every note that's played keeps its onset and its limb.
 - A note moves by an octave or not at all, and is at most one step softer, and never louder.
@@ -121,7 +174,19 @@ Proved of reading the score:
 - No score makes an index or a sum in `src/score_file.stet` go out of range. That nothing else crashes
   is only tested.
 
+Proved of importing:
+- The score's reader accepts the imported text, with the same bells. That holds because it's checked
+  on every import.
+- If the repeats are accepted, every measure is played at least once.
+- Once a measure's struck notes have been read, each keeps its key, and is melody just when it was
+  read as its chord's highest in a melody voice. Merging keys that are written twice makes up no
+  strike, loses no key from any beat, and keeps melody as melody.
+- A voice's line is read as melody just when its last word is `melody`.
+
 Only tested:
+- The rest of importing: reading the XML, which notes are struck and highest, their keys, beats,
+  dynamics and tempos, the order and number of the passes, the printing, and what's refused. The
+  saved score is compared, on generated pieces, with one that's worked out from the plain rules.
 - The roughness of each bar, the bells responsible, and that each suggestion really keeps half of
   its saving under every selection of the others. These are compared, on generated pieces, with a
   plain sum over every pair of overtones. Up to 6 suggestions, each selection is added up in turn.

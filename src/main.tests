@@ -402,3 +402,26 @@ test "any piece is imported as the plain rules say, and the command accepts the 
     expect read_file("score") == arrangement.score and run_command("bells score").exit_code == 0
   })
 }
+
+const chime: [u8] = embed "../examples/chime.musicxml"
+const chime_player: [u8] = embed "../examples/player.txt"
+
+test "the example's import" with scenarios {
+  with_example(() => {
+    write_file("chime", chime)
+    write_file("player", chime_player)
+    expect run_command("bells player --import chime").stdout == """
+      reach right G4 C6 stretch 5 travel 30
+      reach feet C3 G4 stretch 12 travel 15
+      bar 1 beats 2 tempo 96 measure 1
+      1 C3 f feet
+      1 E5 f right melody
+      2.5 Bb4 f right melody
+      bar 2 beats 2 tempo 96 measure 1
+      1 C3 f feet
+      1 E5 f right melody
+      2.5 Bb4 f right melody
+
+      """
+  })
+}
