@@ -114,15 +114,29 @@ test "so does each of some dozens of suggestions" (seed: u64, is_wide: Bool) {
   _ = check_every_selection(piece, few_changes)
 }
 
-test "so does each of more than 200, where the overlaps are estimated" (seed: u64) {
-  set_time_limit(120s)
+// Returns how many suggestions there are.
+fn check_long_piece(seed: u64) -> Size {
   piece = pieces.generate(seed, bar_count: 300, notes_per_bar: 6)
+  expect piece.score.notes.size > few_changes
   suggestions = check_every_selection(piece, 9999)
-  expect suggestions.size > few_changes
 
   // Estimating turns away no change that counting would let in.
-  expect changes_of(suggestions[..few_changes])
+  expect changes_of(suggestions.first_items(few_changes))
     == changes_of(suggestions_for(piece, limit: few_changes))
+  suggestions.size
+}
+
+test "so does each in a long piece, where the overlaps are estimated" (seed: u64) {
+  set_time_limit(120s)
+  _ = check_long_piece(seed)
+}
+
+test "so does each of more than 200, where the overlaps are estimated" {
+  set_time_limit(120s)
+  for seed in [u64(0), 1, 2] { expect check_long_piece(seed) > few_changes }
+
+  // This one has five bells of one overtone each, which seldom clash.
+  expect check_long_piece(300_647_710_794) == 176
 }
 
 test "so does each of more than 200, on bells of many overtones" {
