@@ -1,13 +1,10 @@
 # Notes
 
 ## Open questions about the spec
-- **Is a first ending with no second one played once?** A section is played once for each number of
-  its endings, so it is, and its backward sign does nothing. The alternative is to refuse the piece,
-  or to play the section again without that ending.
-- **Should `times` have to agree with the endings?** Where a section has endings, they alone count
-  its passes. The alternative is to refuse a piece in which the two differ.
-- **Does an `offset` move a mark?** It's ignored, so a dynamic or a tempo takes effect where it stands
-  among the notes. The alternative is to follow an offset that says `sound="yes"`.
+- **May a change help my passage at the cost of the whole piece?** A shift can ring on into later
+  bars, and add more there than it takes off the passage. Rule 5 and SPEC.md forbid that, so it isn't
+  suggested, however well it ranks. Nor is a change that could do that to an earlier suggestion. The
+  alternative is to judge by the passage alone, and give up rule 5 with `--from` and `--to`.
 
 ## Rules that must always hold
 1. My melody stays exactly as I wrote it.
@@ -21,7 +18,9 @@
 7. Each struck note of a piece that I import is in the score at its written key and time, each time
    it's played, and no other is. My melody is marked as melody.
 8. The command accepts any score that it has imported, with the same bells.
-9. A score that worked before gives the same answers.
+9. Without `--from` and `--to`, a score that worked before gives the same answers.
+10. No note outside my passage is changed.
+11. Each suggestion keeps at least half of its printed saving in my passage, whichever others I take.
 
 ## Other rules
 - Roughness is Sethares's fit of the Plomp-Levelt curve, weighted by the product of the amplitudes.
@@ -57,6 +56,16 @@
   and a travel of 1 to 10,000. So is a score that lasts more than 2,283 years.
 - "From bar N" gives no measure. Only the start of a row does.
 
+With `--from` or `--to`:
+- A passage's roughness is what's heard from its first barline to its last. Bells that were struck
+  earlier count. What rings on afterward doesn't, even if the passage ends with the score.
+- The 0.01 points, the tenth and the ranking all go by the passage's figures. For rule 5, a change
+  also has to take 0.01 points off the whole piece, whichever others are taken, but no more than that.
+- Reach, and the melody note that a shift mustn't cross, are judged with the notes outside the passage
+  too.
+- A line outside the passage is saved as any unchanged line is, so it ends in LF.
+- If a bar is missing and `--from` is also after `--to`, the message is about the missing bar.
+
 When a piece is imported:
 - A chord is the notes that `chord` joins, and lasts as long as its first note. Its highest is found
   among each voice's own notes, leaving out cue notes.
@@ -71,6 +80,10 @@ When a piece is imported:
 - A forward sign that's never closed repeats nothing. One inside a section or an ending is nested.
 - A section's endings follow one another with no gap, and one at least ends in a backward sign. An
   ending with no stop runs to the next backward sign or ending, or to the end of the piece.
+- A section with just one ending is played once more after that ending's passes, without it, so a
+  lone "1, 2" gives three passes. The limit of 99 counts that last pass.
+- Where a section has endings, `times` is ignored. So is an `offset`: a dynamic or a tempo takes
+  effect where it stands among the notes.
 - A barline with no `location` is the right one, but a forward sign or an ending's start in it is on
   the left if it comes before the measure's notes.
 - A jump is a `sound` with `dacapo`, `dalsegno` or `tocoda`, or words that begin with D.C., D.S., da
