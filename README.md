@@ -102,7 +102,8 @@ saves it instead, never over an input. Any other option exits with 2.
   Standard error names each measure that has any.
 - **Repeats** are played out. A section runs to its backward sign from its forward sign, or else from
   the end of the previous section and its endings, or from the start. It's played `times` times (2 by
-  default), or once for each number of its endings. A measure is the same each time.
+  default), or once for each number of its endings. If it has just one ending, it's then played once
+  more without it. A measure is the same each time.
 
 These are refused with exit code 1. The message names the file, and any line or measure at fault,
 and nothing is printed or saved. NOTES.md has the finer points.

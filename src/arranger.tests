@@ -74,8 +74,17 @@ fn Draft.add_section(edit self, has_forward: Bool) {
     return
   }
 
-  // The last pass has an ending of its own, and the others share two.
   body = @add_measures(opening, "")
+  if @rng.below(3) == 0 {
+    // A lone ending is for every pass but the last.
+    start = sheet.ending(List.filled_by(passes - 1, i => "{i + 1}").join(", "), "start")
+    ending = @add_measures(start, sheet.ending("", "stop") + sheet.backward_sign(""))
+    for _ in 1..passes { @order.extend(body + ending) }
+    @order.extend(body)
+    return
+  }
+
+  // The last pass has an ending of its own, and the others share two.
   choices = List.filled_by(passes, i => if i == passes - 1 { 2 } else { @rng.below(2) })
   var endings = List<List<Int>>()
   for choice in 0..3 {

@@ -329,6 +329,15 @@ test "a piece is imported as a score, which the command then accepts" with scena
   })
 }
 
+test "a first ending with no second gives two passes" with scenarios {
+  with_piece("lone-ending", () => {
+    write_file("bells", "A4 440 75 1 prime\nC5 523 74 1 prime\nE5 659 73 1 prime\n")
+    write_file("player", "reach right A4 C6 stretch 5 travel 30\nvoice 1 right melody\n")
+    expect run_command("bells player --import piece")
+      == CommandResult { stdout: sample("lone-ending.txt") }
+  })
+}
+
 test "what's left out is named on standard error" with scenarios {
   with_piece("dynamics", () => {
     expect run_command("bells player --import piece") == CommandResult {

@@ -8,7 +8,8 @@ type Section {
   has_forward: Bool = false,
   // For each measure so far, the numbers of the ending that it's in, if any.
   endings: List<List<Pass>> = [],
-  numbers: List<Pass> = [],    // of all of its endings
+  numbers: List<Pass> = [],  // of all of its endings
+  ending_count: Int = 0,
   has_backward: Bool = false,  // after one of its endings
 }
 
@@ -60,6 +61,7 @@ pub fn playing_order(measures: [Measure]) -> List<Size> {
 
       ending = barline.ending
       section.numbers.extend(ending)
+      section.ending_count += 1
     }
 
     if not is_last { section.endings.push(ending) }
@@ -102,7 +104,9 @@ fn Section.count_passes(self, measures: [Measure]) -> Pass {
     fail fault(measures, first, "the endings have no backward repeat sign")
   }
 
-  Pass(@numbers.size)
+  // After a lone ending's passes, the section is played once more without it.
+  Pass.of(@numbers.size + Int(@ending_count == 1))
+    else fail fault(measures, first, "with the pass after its only ending, there are more than 99")
 }
 
 // Adds the section's bars, and starts the next section.

@@ -33,10 +33,14 @@ test played {
   "A |: B C"                                    => "ABC"
   "A [1 B C ] :| [2 D ] E :|"                   => "ABCADEE"
   "A |: B [1,3 C ] :| [2 D ] :| [4 E ] |: F :|" => "ABCBDBCBEFF"
-  "A [1,2 B ] :|5 C"                            => "ABABC"
+  "A [1,2 B ] :|5 C"                            => "ABABAC"
   "A [1 B :| [2 C D"                            => "ABACD"
   "A [1 B ] :| [2 C ] |: [1 D ] :| [2 E ]"      => "ABACDE"
-  "A [1 B ] :| C"                               => "ABC"
+  "A [1 B ] :| C"                               => "ABAC"
+  "A |: B [1 C D :|"                            => "ABCDB"
+  "A [1 B ] :| C [1 D ] :| E :|"                => "ABACDCEE"
+  "A [1 B ] :| [2 C ] :| D"                     => "ABACD"
+  "A [2 B ] :| C"                               => "measure 2: the endings don't number each pass once"
   "|: A |: B :| C :|"                           => "measure 2: a repeat starts inside another"
   "A [1 B ] :| [2 C |: D ] :|"                  => "measure 4: a repeat starts inside another"
   "A [1 B ] :| [3 C ]"                          => "measure 2: the endings don't number each pass once"
@@ -50,6 +54,9 @@ test "a section is played up to 99 times" {
   numbers = List.filled_by(98, i => "{i + 1}").join(",")
   expect played("A :|99") == "A".repeat(99)
   expect played("A [{numbers} B ] :| [99 C ]") == "AB".repeat(98) + "AC"
+  expect played("A [{numbers} B ] :| C") == "AB".repeat(98) + "AC"
+  expect played("A [{numbers},99 B ] :| C")
+    == "measure 2: with the pass after its only ending, there are more than 99"
 
   (outline, word) = each(
     ("A B :|100", "100"),
