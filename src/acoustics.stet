@@ -175,6 +175,9 @@ pub inline fn Acoustics.has(self, bell: Pitch) -> Bool { not @profiles[bell].row
 
 pub inline fn Acoustics.span(self, bell: Pitch) -> Span { @spectrum.spans[bell] }
 
+// How long after a strike any of a bell's overtones still counts.
+pub inline fn Acoustics.life_of(self, bell: Pitch) -> Microseconds { @lives[@span(bell).start] }
+
 // Roughness of less than 2 to this power is lost in rounding, wherever `bell` is struck.
 pub inline fn Acoustics.floor(self, bell: Pitch) -> F64 { @profiles[bell].floor }
 

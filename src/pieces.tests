@@ -8,7 +8,7 @@ import ./performance
 import ./pitch
 import ./roughness { Reading }
 import ./savings
-import ./score { Dynamic, Score }
+import ./score { Dynamic, Score, Span }
 import ./score_file
 import ./sweep { Added }
 import ./voicing { Change }
@@ -156,6 +156,12 @@ pub fn generate_extreme(seed: u64, bar_count: Int) -> Piece {
   }
 
   of(extreme_bells(seed, keys), text)
+}
+
+pub fn Piece.any_passage(self, seed: u64) -> Span {
+  var rng = random.new(seed +% 1)
+  (a, b) = (rng.below(@score.bars.size), rng.below(@score.bars.size))
+  Span { start: min(a, b), end: max(a, b) + 1 }
 }
 
 pub fn Piece.every_change(self) -> List<(Int, Change)> {

@@ -73,6 +73,11 @@ pub fn sum_pairs(all: [Tone], f: fn(Tone, Tone) -> F64) -> F64 {
 
 pub fn total(instrument: Instrument, notes: [Note]) -> F64 { among(tones(instrument, notes)) }
 
+// All the roughness that's heard between two times.
+pub fn during(instrument: Instrument, notes: [Note], from: F64, until: F64) -> F64 {
+  sum_pairs(tones(instrument, notes), (a, b) => pair_during(a, b, from, until))
+}
+
 // Whether two results differ by no more than rounding in a piece whose total is `whole`.
 pub fn agree(a: F64, b: F64, whole: F64) -> Bool { (a - b).abs() <= 1e-11 * whole + 1e-40 }
 
@@ -92,8 +97,8 @@ pub fn revise(notes: [Note], changes: [(Int, Change)]) -> List<Note> {
 }
 
 // What two strikes make together, from their tones.
-pub fn between(first: [Tone], second: [Tone]) -> F64 {
-  first.sum(a => second.sum(b => pair_during(a, b, 0.0, F64.infinity())))
+pub fn between(first: [Tone], second: [Tone], until: F64 = F64.infinity()) -> F64 {
+  first.sum(a => second.sum(b => pair_during(a, b, 0.0, until)))
 }
 
 fn among(all: [Tone]) -> F64 {
@@ -129,11 +134,16 @@ pub fn savings(instrument: Instrument, notes: [Note], changes: [(Int, Change)]) 
 }
 
 // How much less the changes to two notes save together than apart.
-pub fn overlap(instrument: Instrument, a: (Note, Change), b: (Note, Change)) -> F64 {
+pub fn overlap(
+  instrument: Instrument,
+  a: (Note, Change),
+  b: (Note, Change),
+  until: F64 = F64.infinity(),
+) -> F64 {
   (a_written, a_changed) = (tones(instrument, [a.0]), tones_after(instrument, a.0, a.1))
   (b_written, b_changed) = (tones(instrument, [b.0]), tones_after(instrument, b.0, b.1))
-  (between(a_written, b_written) - between(a_changed, b_written))
-    - (between(a_written, b_changed) - between(a_changed, b_changed))
+  (between(a_written, b_written, until) - between(a_changed, b_written, until))
+    - (between(a_written, b_changed, until) - between(a_changed, b_changed, until))
 }
 
 fn tones_after(instrument: Instrument, note: Note, change: Change) -> List<Tone> {
