@@ -2,6 +2,7 @@
 // loss of music. Whether they're playable is left to the Revision.
 import parallel
 import ./acoustics { Acoustics, noticeable }
+import ./focus { Focus }
 import ./pitch { Pitch, octave }
 import ./savings
 import ./score { Note, Score, Span }
@@ -64,6 +65,7 @@ inline fn Shortlist.next_merit(self) -> F64 { @best.get(@used)?.merit else no_me
 pub type Candidates {
   acoustics: read Acoustics,
   score: read Score,
+  focus: read Focus,
   kinds: [Kind],
   shortlists: List<Shortlist>,
   // A knockout among the shortlists' next candidates. Node n holds the winner of 2n and 2n + 1, and
@@ -77,6 +79,7 @@ pub type Candidates {
 pub fn find(
   acoustics: Acoustics,
   score: Score,
+  focus: Focus,
   kinds: [Kind],
   room: Size,
 ) -> (Candidates, List<Added>) {
@@ -93,13 +96,13 @@ pub fn find(
 
   var added = List.filled(shortlists.size, List<Added>())
   parallel.each_index(shortlists.size, i => {
-    added[i] = shortlists[i].fill(acoustics, score, kinds)
+    added[i] = shortlists[i].fill(acoustics, score, focus, kinds)
   })
 
   entrants = 1 << (shortlists.size - 1).bit_width()
   merits = List.filled(2 * entrants, no_merit)
   winners = List.filled_by(2 * entrants, node => Size(node % entrants))
-  var found = Candidates { acoustics, score, kinds, shortlists, merits, winners }
+  var found = Candidates { acoustics, score, focus, kinds, shortlists, merits, winners }
   for index in 0..found.shortlists.size { found.enter(index) }
   (found, added.flatten())
 }
@@ -126,7 +129,7 @@ pub fn Candidates.next(edit self) -> Candidate? {
   shortlist.used += 1
   if shortlist.used == shortlist.best.size and shortlist.cutoff > 0.0 {
     shortlist.room *= 16
-    _ = shortlist.fill(@acoustics, @score, @kinds)
+    _ = shortlist.fill(@acoustics, @score, @focus, @kinds)
   }
 
   // Its next note is likely to be wanted soon, and is nowhere near this one.
@@ -140,6 +143,7 @@ simd fn Shortlist.fill(
   edit self,
   acoustics: Acoustics,
   score: Score,
+  focus: Focus,
   kinds: [Kind],
 ) -> List<Added> {
   (@best, @cutoff) = ([], 0.0)
@@ -147,11 +151,11 @@ simd fn Shortlist.fill(
   var chord: [Note] = []
   (can_soften, can_omit, can_shift) = (kinds.has(:soften), kinds.has(:omit), kinds.has(:shift))
   passage = copy @passage
-  added = savings.each_note(acoustics, score, passage, (i, saving_of) => {
+  added = savings.each_note(acoustics, score, focus, passage, (i, saving_of) => {
     note = score.notes[i]
     if chord.first()?.onset != note.onset { chord = score.chord_of(i) }
     if chord.any(other => other.is_melody) { melody = chord }
-    if not note.is_melody {
+    if not note.is_melody and focus.has(note) {
       whole = saving_of(:omit, 0.0)
       least = max(noticeable, least_share * whole)
 

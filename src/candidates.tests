@@ -40,9 +40,22 @@ test "every candidate comes out in order, however little room the shortlists sta
   seed: u64,
   only_shifts: Bool,
 ) {
-  piece = pieces.generate(seed, bar_count: 140, notes_per_bar: 3)
+  check_order(pieces.generate(seed, bar_count: 140, notes_per_bar: 3), only_shifts)
+}
+
+test "so does every candidate in a passage, by the passage's figures" (
+  seed: u64,
+  only_shifts: Bool,
+) {
+  check_order(
+    pieces.generate(seed, bar_count: 140, notes_per_bar: 3).aimed_anywhere(seed),
+    only_shifts,
+  )
+}
+
+fn check_order(piece: Piece, only_shifts: Bool) {
   kinds: [Kind] = if only_shifts { [Kind.shift][..] } else { Kind.all }
-  var (found, _) = find(piece.acoustics, piece.score, kinds, each(1, 1000))
+  var (found, _) = find(piece.acoustics, piece.score, piece.focus, kinds, each(1, 1000))
   var listed = List<(Int, Change)>()
   while found.next() is some(candidate) { listed.push((candidate.note, candidate.change)) }
 

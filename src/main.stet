@@ -7,6 +7,7 @@ import system
 import ./acoustics { Acoustics }
 import ./advice { Advice }
 import ./candidates { Kind }
+import ./focus
 import ./importer
 import ./instrument { Instrument }
 import ./lines { Mistake }
@@ -142,7 +143,7 @@ fn examine(
   kinds: [Kind] = if options.only.is_empty() { Kind.all } else { options.only }
   changes = options.changes else default_changes
   var (found, as_written) =
-    candidates.find(acoustics, score, kinds, advice.candidates_needed(changes))
+    candidates.find(acoustics, score, focus.whole_piece, kinds, advice.candidates_needed(changes))
   bar_count = min(options.bars else default_bars, score.bars.size)
 
   // It borrows the score, and so it can't be a result.

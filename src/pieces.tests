@@ -3,6 +3,7 @@ import random
 import ./acoustics { Acoustics }
 import ./advice { Advice }
 import ./candidates { Kind }
+import ./focus { Focus }
 import ./instrument { Instrument }
 import ./performance
 import ./pitch
@@ -19,6 +20,7 @@ pub data Piece {
   score: Score,
   bells_text: Text,
   score_text: Text,
+  focus: Focus = focus.whole_piece,
 }
 
 pub fn of(bells_text: Str, score_text: Str) -> Piece {
@@ -164,10 +166,17 @@ pub fn Piece.any_passage(self, seed: u64) -> Span {
   Span { start: min(a, b), end: max(a, b) + 1 }
 }
 
+pub fn Piece.aimed_at(self, bars: Span) -> Piece {
+  Piece { ..self, focus: focus.passage(@acoustics, @score, bars) }
+}
+
+pub fn Piece.aimed_anywhere(self, seed: u64) -> Piece { @aimed_at(@any_passage(seed)) }
+
+// To the notes in the focus.
 pub fn Piece.every_change(self) -> List<(Int, Change)> {
   var found = List<(Int, Change)>()
   for i, note in @score.notes {
-    if note.is_melody { continue }
+    if note.is_melody or not @focus.has(note) { continue }
     found.push((i, :omit))
     if note.dynamic.softer is some(softer) { found.push((i, :soften(softer))) }
     for bell, _ in @instrument.bells {
@@ -183,7 +192,7 @@ pub fn Piece.savings(self) -> List<(Int, Change, F64)> {
   var found = List<(Int, Change, F64)>()
   changes = @every_change()
   for passage in sweep.passages(@score) {
-    _ = savings.each_note(@acoustics, @score, passage, (i, saving_of) => {
+    _ = savings.each_note(@acoustics, @score, @focus, passage, (i, saving_of) => {
       while changes.get(found.size) is some((note, change)) and note == i {
         found.push((i, change, saving_of(change, -F64.infinity())))
       }
@@ -195,11 +204,12 @@ pub fn Piece.savings(self) -> List<(Int, Change, F64)> {
 }
 
 pub fn Piece.advise(self, kinds: [Kind], limit: Size) -> Advice {
-  var (found, _) = candidates.find(@acoustics, @score, kinds, advice.candidates_needed(limit))
+  var (found, _) =
+    candidates.find(@acoustics, @score, @focus, kinds, advice.candidates_needed(limit))
   advice.advise(@instrument, @acoustics, @score, edit found, limit)
 }
 
-pub fn Piece.added(self) -> List<Added> { candidates.find(@acoustics, @score, [], 1).1 }
+pub fn Piece.added(self) -> List<Added> { candidates.find(@acoustics, @score, @focus, [], 1).1 }
 
 // Measures every bar as it's written.
 pub fn Piece.measure(self, clash_count: Size = 0) -> List<Reading> {

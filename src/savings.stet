@@ -1,9 +1,11 @@
-// What a change would take off the total roughness, from the first bar until the last bell is
-// silent.
+// What a change would take off the roughness in a focus. For the whole piece, that's from the first
+// bar until the last bell is silent.
 //
 // The total is a sum over pairs of strikes. So a change affects only the pairs that its note is in,
 // and a set of changes saves the sum of their savings, less the overlap of each two of them.
 import ./acoustics { Acoustics, strength }
+import ./focus { Focus }
+import ./overlaps { Swap }
 import ./performance
 import ./pitch { Pitch, octave }
 import ./ringing { Ringing }
@@ -18,12 +20,13 @@ type Exposure = [Points; 3]
 
 // Goes through a passage in order, and returns what each bar's strikes add to the roughness.
 //
-// `visit` gets each note's index. Unless it's a melody note, it can ask what a change would save if
-// it were the only one. That's negative if it makes things worse. It also says the least saving
-// that's of interest, and below that the answer may be too high.
+// `visit` gets each note's index. For an accompanying note in the focus, it can ask what a change
+// would save if it were the only one. That's negative if it makes things worse. It also says the
+// least saving that's of interest, and below that the answer may be too high.
 pub inline fn each_note(
   acoustics: Acoustics,
   score: Score,
+  focus: Focus,
   passage: Span,
   visit: fn(Size, fn(Change, Points) -> Points),
 ) -> List<Added> {
@@ -39,17 +42,20 @@ pub inline fn each_note(
   sweep.forward(acoustics, as_written, passage, edit ringing, (i, earlier, clash) => {
     (note, later) = (score.notes[i], exposures[i - notes.start])
     written = earlier + later[side(note, note.pitch)]
-    before = acoustics.cost(note.pitch, strength(note.dynamic), written)
-    visit(i, (change, least) => match change {
-      :omit => before
-      :soften(dynamic) => before - acoustics.cost(note.pitch, strength(dynamic), written)
-      :shift(bell) => {
-        at_most = before - acoustics.cost(bell, strength(note.dynamic), later[side(note, bell)])
-        if at_most < least {
-          at_most
-        } else {
-          before
-            - acoustics.cost(bell, strength(note.dynamic), clash(bell) + later[side(note, bell)])
+    cost = acoustics.cost(note.pitch, strength(note.dynamic), written)
+    visit(i, (change, least) => {
+      before = cost - focus.saving_beyond(acoustics, Swap(note, change))
+      match change {
+        :omit => before
+        :soften(dynamic) => before - acoustics.cost(note.pitch, strength(dynamic), written)
+        :shift(bell) => {
+          at_most = before - acoustics.cost(bell, strength(note.dynamic), later[side(note, bell)])
+          if at_most < least {
+            at_most
+          } else {
+            before
+              - acoustics.cost(bell, strength(note.dynamic), clash(bell) + later[side(note, bell)])
+          }
         }
       }
     })

@@ -13,6 +13,18 @@ test "a change saves what the plain total falls by" (seed: u64) {
   }
 }
 
+test "in a passage, it saves what the plain sum over those bars falls by" (seed: u64) {
+  piece = pieces.generate(seed, bar_count: 6, notes_per_bar: 4).aimed_anywhere(seed)
+  (notes, from, until) = (piece.score.notes[..], F64(piece.focus.start), F64(piece.focus.end))
+  before = plain.during(piece.instrument, notes, from, until)
+  for (i, change, saving) in piece.savings() {
+    revised = plain.revise(notes, [(i, change)])
+    after = plain.during(piece.instrument, revised, from, until)
+    whole = plain.total(piece.instrument, notes) + plain.total(piece.instrument, revised)
+    expect plain.agree(saving, before - after, 1.0 + whole)
+  }
+}
+
 test "two changes save the sum of their savings, less their overlap" (seed: u64) {
   piece = pieces.generate(seed, bar_count: 2, notes_per_bar: 4)
   (acoustics, notes) = (piece.acoustics, piece.score.notes)

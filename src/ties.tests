@@ -2,7 +2,7 @@ import ./candidates { Kind }
 import ./pieces { Piece }
 
 fn line_up(piece: Piece, effort_left: Int) -> List<Candidate> {
-  var (found, _) = candidates.find(piece.acoustics, piece.score, Kind.all, 4)
+  var (found, _) = candidates.find(piece.acoustics, piece.score, piece.focus, Kind.all, 4)
   var listed = List<Candidate>()
   var ties = TieBreak { ..TieBreak(piece.instrument, piece.acoustics, piece.score), effort_left }
   while ties.next(edit found) is some(candidate) { listed.push(candidate) }
