@@ -1,6 +1,7 @@
 // Chooses the changes to suggest: the best candidates that are playable, and are sure to help.
 import ./acoustics { Acoustics, noticeable }
 import ./candidates { Candidates }
+import ./focus { Focus }
 import ./instrument { Instrument }
 import ./ledger { Ledger }
 import ./performance { Performance }
@@ -13,6 +14,7 @@ import ./voicing { Change, Revision }
 pub data Suggestion {
   note: Size,  // an index into the score's notes
   change: Change,
+  // What it takes off the roughness in the focus.
   saving: Points,       // if it's the only one that's taken
   sure_saving: Points,  // at least, even if the others that are taken are the worst for it
 }
@@ -56,6 +58,7 @@ pub fn advise(
   instrument: Instrument,
   acoustics: Acoustics,
   score: Score,
+  focus: Focus,
   edit candidates: Candidates,
   limit: Size,
 ) -> Advice {
@@ -64,13 +67,22 @@ pub fn advise(
   claim every key: Pitch { result.revision.bells.has(key) == instrument.bells.has(key) }
   claim result.suggestions.size <= limit
 
+  // No note outside the focus is changed.
+  claim every i, note in score.notes { focus.has(note) or result.revision.changes[i] is none }
+
   var revision = Revision(instrument, score), suggestions = List<Suggestion>()
-  var ledger =
-    Ledger(instrument, acoustics, score, is_crowded: min(limit, score.notes.size) > few_changes)
-  var ties = TieBreak(instrument, acoustics, score)
+  var ledger = Ledger(
+    instrument,
+    acoustics,
+    score,
+    focus,
+    is_crowded: min(limit, score.notes.size) > few_changes,
+  )
+  var ties = TieBreak(instrument, acoustics, score, focus)
   while suggestions.size < limit {
     candidate = ties.next(edit candidates) else break
     (note, change) = (candidate.note, candidate.change)
+    if not focus.has(score.notes[note]) { panic("every candidate is in the focus") }
     if revision.changes[note] is not none or ledger.is_blocked(note, change) { continue }
 
     saving = candidate.saving()

@@ -165,3 +165,49 @@ test "so does each of more than 200 there" {
   piece = pieces.generate_extreme(seed, bar_count)
   expect check_every_selection(piece, 9999).size > few_changes
 }
+
+fn check_passage(piece: Piece, limit: Size) -> List<Suggestion> {
+  (notes, suggestions) = (piece.score.notes[..], suggestions_for(piece, limit: limit))
+  within = plain.savings(piece.instrument, notes, changes_of(suggestions), F64(piece.focus.end))
+  overall = plain.savings(piece.instrument, notes, changes_of(suggestions))
+  for i, suggestion in suggestions {
+    expect piece.focus.start <= notes[suggestion.note].onset < piece.focus.end
+    scale = 1.0 + within[i].alone + overall[i].alone.abs()
+    expect plain.agree(suggestion.saving, within[i].alone, scale)
+    expect within[i].at_worst >= 0.009_999 and within[i].at_worst >= 0.499_999 * within[i].alone
+    expect suggestion.sure_saving <= within[i].at_worst + 1e-11 * scale
+  }
+
+  suggestions
+}
+
+test "in a passage, each suggestion keeps half of its saving there, whichever others are taken" (
+  seed: u64,
+  kind: u8,
+) {
+  set_time_limit(120s)
+  piece = match kind % 3 {
+    0 => pieces.generate(seed, bar_count: 40, notes_per_bar: 6)
+    1 => pieces.generate_wide(seed, bar_count: 20)
+    else => pieces.generate_extreme(seed, bar_count: 12)
+  }
+
+  _ = check_passage(piece.aimed_anywhere(seed), few_changes)
+}
+
+test "so does each in a passage of a long piece, where the overlaps are estimated" (
+  seed: u64,
+  is_extreme: Bool,
+) {
+  set_time_limit(120s)
+  whole = if is_extreme {
+    pieces.generate_extreme(seed, bar_count: 80)
+  } else {
+    pieces.generate(seed, bar_count: 200, notes_per_bar: 6)
+  }
+
+  // Estimating turns away no change that counting would let in.
+  piece = whole.aimed_anywhere(seed)
+  expect changes_of(check_passage(piece, 9999).first_items(few_changes))
+    == changes_of(suggestions_for(piece, limit: few_changes))
+}

@@ -1,4 +1,4 @@
-// Keeps account of what each suggestion is sure to save, whichever others are taken.
+// Keeps account of what each suggestion is sure to save in a focus, whichever others are taken.
 //
 // That's its own saving, less its overlap with each other one. Two changes may also help each
 // other, but neither can count on the other being taken. A change is let in if it and all the
@@ -11,6 +11,7 @@
 import ./acoustics { Acoustics, noticeable }
 import ./estimates { Estimates, Sketch }
 import ./far_overlaps { Ceilings, Crowding }
+import ./focus { Focus }
 import ./instrument { Instrument }
 import ./overlaps { Swap }
 import ./packs { greater }
@@ -83,6 +84,7 @@ pub type Ledger {
   instrument: read Instrument,
   acoustics: read Acoustics,
   score: read Score,
+  focus: read Focus,
   tiers: List<Tier>,
   // Without them, no account is loose.
   estimates: Estimates?,
@@ -99,6 +101,7 @@ pub fn Ledger.new(
   instrument: Instrument,
   acoustics: Acoustics,
   score: Score,
+  focus: Focus,
   is_crowded: Bool,
 ) -> Ledger {
   everything = Tier { radius: acoustics.horizon, beyond: far_overlaps.nothing_left }
@@ -118,7 +121,7 @@ pub fn Ledger.new(
   tiers.grow_by(2, everything)
   pages = score.notes.chunks(notes_on_a_page)
     .map(notes => Page { start: notes[0].onset, end: notes[notes.size - 1].onset })
-  Ledger { instrument, acoustics, score, tiers, estimates, pages }
+  Ledger { instrument, acoustics, score, focus, tiers, estimates, pages }
 }
 
 // Whether a change to the note has been let in.
@@ -159,7 +162,7 @@ pub simd fn Ledger.is_blocked(edit self, note: Size, change: Change) -> Bool {
   page = note / notes_on_a_page
   for i in 0..@pages[page].watchers.size {
     other = @account(@pages[page].watchers[i])
-    if @sees(other, swap) and other.cannot_afford(overlaps.between(@acoustics, swap, other.swap)) {
+    if @sees(other, swap) and other.cannot_afford(@overlap(swap, other.swap)) {
       // It's likely to block the next one too.
       @pages[page].watchers.swap(0, i)
       return true
@@ -217,6 +220,10 @@ inline fn Ledger.account(self, place: Place) -> edit Account {
   @pages[place / notes_on_a_page].accounts[place % notes_on_a_page]
 }
 
+inline fn Ledger.overlap(self, a: Swap, b: Swap) -> Points {
+  overlaps.between(@acoustics, a, b) - @focus.overlap_beyond(@acoustics, a, b)
+}
+
 inline fn Ledger.sees(self, account: Account, swap: Swap) -> Bool {
   (account.swap.onset - swap.onset).abs() <= @tiers[account.tier].radius
 }
@@ -249,6 +256,11 @@ inline fn Ledger.list_debits(
   if @estimates is some(table) {
     newcomer.sketch = table.sketch(newcomer.swap)
     @estimate_debits(table, page, edit newcomer, edit debits)
+
+    // The table's overlaps run on past the focus, so an account that does too can't be loose.
+    if @focus.is_outlasted_by(@acoustics, newcomer.swap) {
+      (newcomer.balance, newcomer.spare) = (newcomer.saving, -F64.infinity())
+    }
   } else {
     debits.clear()
     newcomer.spare = -F64.infinity()
@@ -257,7 +269,7 @@ inline fn Ledger.list_debits(
   for place in @pages[page].watchers {
     other = @account(place)
     if not @sees(other, newcomer.swap) { continue }
-    overlap = greater(overlaps.between(@acoustics, newcomer.swap, other.swap), 0.0)
+    overlap = greater(@overlap(newcomer.swap, other.swap), 0.0)
     if other.cannot_afford(overlap) { return false }
 
     // Only the referee can say what one of its accounts owes.
@@ -341,7 +353,7 @@ simd fn Ledger.settle_closely(edit self, newcomer: Paged, place: Place) -> Posti
 
   var account = @account(place)
   (page, tier) = (place / notes_on_a_page, account.tier)
-  overlap = greater(overlaps.between(@acoustics, newcomer.1.swap, account.swap), 0.0)
+  overlap = greater(@overlap(newcomer.1.swap, account.swap), 0.0)
   has_room = @settle(page, edit account, overlap)
 
   // If the referee's rounding leaves it a hair short, it stays with the sums that let it in.
@@ -425,7 +437,7 @@ simd fn Ledger.widen(self, page: Size, edit account: Account) {
 
   account.tier += 1
   @each_near((page, account), seen, @tiers[account.tier].radius, (_, other) => {
-    balance -= greater(overlaps.between(@acoustics, account.swap, other.swap), 0.0)
+    balance -= greater(@overlap(account.swap, other.swap), 0.0)
   })
 
   // What it was sure of before still holds.
@@ -443,6 +455,7 @@ fn Ledger.hand_to_referee(edit self, page: Size, edit account: Account) {
   if @referee is none { @referee = Referee(@instrument, @acoustics.horizon) }
   edit referee = @referee else panic("it was just made")
   saving = referee.saving(@score, note_of((page, account)), account.change)
+    - @focus.saving_beyond(@acoustics, account.swap)
 
   account = Account { ..account, saving, balance: saving, tier: u8(@tiers.size - 1) }
   own = (page, account)
@@ -460,6 +473,7 @@ fn Ledger.hand_to_referee(edit self, page: Size, edit account: Account) {
 fn Ledger.refereed_overlap(edit self, newcomer: Paged, other: Paged) -> Points {
   (a, b) = (@score.notes[note_of(newcomer)], @score.notes[note_of(other)])
   if b.onset >= a.onset + @acoustics.horizon { return 0.0 }
+  beyond = @focus.overlap_beyond(@acoustics, newcomer.1.swap, other.1.swap)
   edit referee = @referee else panic("it has an account")
-  max(referee.overlap((a, newcomer.1.change), (b, other.1.change)), 0.0)
+  max(referee.overlap((a, newcomer.1.change), (b, other.1.change)) - beyond, 0.0)
 }

@@ -1,5 +1,6 @@
 import random
 import ./pieces { Piece }
+import ./plain
 
 // Offers every change that saves something, in a shuffled order.
 fn offers_for(piece: Piece, seed: u64) -> List<(Size, Change, Points)> {
@@ -13,8 +14,8 @@ fn offers_for(piece: Piece, seed: u64) -> List<(Size, Change, Points)> {
   offers
 }
 
-// The plain way to keep the accounts: the referee counts every overlap. Returns, for each change
-// that's let in, its offer and what it's sure to save.
+// The plain way to keep the accounts: the referee counts every overlap, or in a passage the plain
+// sum does. Returns, for each change that's let in, its offer and what it's sure to save.
 fn plain_accounts(piece: Piece, offers: [(Size, Change, Points)]) -> List<(Int, Points)> {
   var referee = Referee(piece.instrument, piece.acoustics.horizon), accounts = List<(Int, Points)>()
   for offer, (note, change, saving) in offers {
@@ -22,8 +23,14 @@ fn plain_accounts(piece: Piece, offers: [(Size, Change, Points)]) -> List<(Int, 
     var after = copy accounts, own = saving
     for edit account in after {
       (other, other_change, _) = offers[account.0]
-      overlap =
-        referee.overlap((piece.score.notes[note], change), (piece.score.notes[other], other_change))
+      a = (piece.score.notes[note], change)
+      b = (piece.score.notes[other], other_change)
+      overlap = if piece.focus.is_whole_piece() {
+        referee.overlap(a, b)
+      } else {
+        plain.overlap(piece.instrument, a, b, F64(piece.focus.end))
+      }
+
       account.1 -= max(overlap, 0.0)
       own -= max(overlap, 0.0)
     }
@@ -52,6 +59,11 @@ test "so it does over the whole range of levels, decay times and frequencies" (
   _ = check_ledger(piece, offers_for(piece, seed), is_crowded, 1e-12)
 }
 
+test "so it does in a passage" (seed: u64, is_crowded: Bool) {
+  piece = pieces.generate(seed, bar_count: 60, notes_per_bar: 4).aimed_anywhere(seed)
+  _ = check_ledger(piece, offers_for(piece, seed), is_crowded, 0.0)
+}
+
 // Returns the ledger once it has had every offer. Its figures may be out by `part` of a saving.
 fn check_ledger(
   piece: Piece,
@@ -59,7 +71,7 @@ fn check_ledger(
   is_crowded: Bool,
   part: F64,
 ) -> Ledger {
-  var ledger = Ledger(piece.instrument, piece.acoustics, piece.score, is_crowded)
+  var ledger = Ledger(piece.instrument, piece.acoustics, piece.score, piece.focus, is_crowded)
   var let_in = List<Int>()
   for offer, (note, change, saving) in offers {
     if let_in.any(earlier => offers[earlier].0 == note) { continue }
@@ -93,11 +105,37 @@ test "a call that's within rounding goes to the referee" {
     Swap(piece.score.notes[0], :omit),
     Swap(piece.score.notes[1], :omit),
   )
-  var ledger = Ledger(piece.instrument, piece.acoustics, piece.score, each(true, false))
+  var ledger =
+    Ledger(piece.instrument, piece.acoustics, piece.score, piece.focus, each(true, false))
   expect ledger.admit(0, :omit, 2.0 * overlap) and ledger.referee is none
 
   // The referee finds that the saving is really just the overlap.
   expect not ledger.admit(1, :omit, 3.0 * overlap) and ledger.referee is not none
+}
+
+test "in a passage, the referee counts only what's heard there" {
+  piece = pieces.of(
+    "C4 262 0 9\nD4 294 0 9\nD4 9000 0 9\nD4 9200 0 9",
+    "reach h C4 D4 stretch 2 travel 9\nbar 1 beats 1 tempo 600\n1 C4 mf h\n1 D4 mf h\nbar 2",
+  ).aimed_at(Span { start: 0, end: 1 })
+  (notes, end) = (piece.score.notes[..], F64(piece.focus.end))
+  var ledger =
+    Ledger(piece.instrument, piece.acoustics, piece.score, piece.focus, each(true, false))
+  expect ledger.admit(0, :soften(:mp), 99.0)
+
+  var account = Account {
+    ..ledger.account(0),
+    swap: Swap(notes[1], :omit),
+    offset: 1,
+    turn: 1,
+    change: :omit,
+  }
+
+  ledger.hand_to_referee(0, edit account)
+  saving = plain.during(piece.instrument, notes, 0.0, end)
+    - plain.during(piece.instrument, notes[..1], 0.0, end)
+  overlap = plain.overlap(piece.instrument, (notes[0], :soften(:mp)), (notes[1], :omit), end)
+  expect account.saving.is_near(saving, 1e-11) and account.balance.is_near(saving - overlap, 1e-11)
 }
 
 test "an account that the referee would leave short pays nothing more, and keeps its figure" {
@@ -107,7 +145,8 @@ test "an account that the referee would leave short pays nothing more, and keeps
   )
   (first, second) = (Swap(piece.score.notes[0], :omit), Swap(piece.score.notes[1], :omit))
   saving = 0.01 + overlaps.between(piece.acoustics, first, second)
-  var ledger = Ledger(piece.instrument, piece.acoustics, piece.score, each(true, false))
+  var ledger =
+    Ledger(piece.instrument, piece.acoustics, piece.score, piece.focus, each(true, false))
   expect ledger.admit(0, :omit, saving)
 
   before = ledger.sure_saving(0)

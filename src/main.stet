@@ -150,7 +150,7 @@ fn examine(
   var advised: Advice? = none
   (added, (measured, culprits)) = parallel.both_complete(
     () => {
-      advice = advice.advise(instrument, acoustics, score, edit found, changes)
+      advice = advice.advise(instrument, acoustics, score, focus.whole_piece, edit found, changes)
       played = advice.performance()
       added = roughness.added_after_changes(acoustics, played, as_written)
       advised = advice

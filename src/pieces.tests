@@ -206,7 +206,7 @@ pub fn Piece.savings(self) -> List<(Int, Change, F64)> {
 pub fn Piece.advise(self, kinds: [Kind], limit: Size) -> Advice {
   var (found, _) =
     candidates.find(@acoustics, @score, @focus, kinds, advice.candidates_needed(limit))
-  advice.advise(@instrument, @acoustics, @score, edit found, limit)
+  advice.advise(@instrument, @acoustics, @score, @focus, edit found, limit)
 }
 
 pub fn Piece.added(self) -> List<Added> { candidates.find(@acoustics, @score, @focus, [], 1).1 }

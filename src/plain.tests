@@ -101,8 +101,8 @@ pub fn between(first: [Tone], second: [Tone], until: F64 = F64.infinity()) -> F6
   first.sum(a => second.sum(b => pair_during(a, b, 0.0, until)))
 }
 
-fn among(all: [Tone]) -> F64 {
-  sum_pairs(all, (a, b) => pair_during(a, b, 0.0, F64.infinity()))
+fn among(all: [Tone], until: F64 = F64.infinity()) -> F64 {
+  sum_pairs(all, (a, b) => pair_during(a, b, 0.0, until))
 }
 
 // What a change saves if it's the only one, and if the others that are taken are the worst for it.
@@ -110,22 +110,29 @@ pub data Savings { alone: F64, at_worst: F64 }
 
 // A change only affects the pairs that its note is in, and each of those has one other note. So its
 // worst selection is found a note at a time, and that covers every selection however many there
-// are.
-pub fn savings(instrument: Instrument, notes: [Note], changes: [(Int, Change)]) -> List<Savings> {
+// are. What's heard after `until` isn't counted.
+pub fn savings(
+  instrument: Instrument,
+  notes: [Note],
+  changes: [(Int, Change)],
+  until: F64 = F64.infinity(),
+) -> List<Savings> {
   written = notes.map(note => tones(instrument, [note]))
   var changed: List<List<Tone>?> = List.filled(notes.size, none)
   for (i, change) in changes { changed[i] = tones_after(instrument, notes[i], change) }
 
   changes.map(((i, _)) => {
     (before, after) = (written[i], changed[i] else panic("it has a change"))
-    var alone = among(before) - among(after), at_worst = among(before) - among(after)
+    own = among(before, until) - among(after, until)
+    var alone = own, at_worst = own
     for j, other in written {
       if j == i { continue }
-      relief = between(before, other) - between(after, other)
+      relief = between(before, other, until) - between(after, other, until)
       alone += relief
       at_worst += match changed[j] {
         none => relief
-        some(instead) => min(relief, between(before, instead) - between(after, instead))
+        some(instead) =>
+          min(relief, between(before, instead, until) - between(after, instead, until))
       }
     }
 

@@ -3,9 +3,10 @@
 //
 // A piece that repeats itself can have thousands of such ties, all as good as each other. Repeats
 // share one verdict, and there's only so much effort for the rest. After that, ties go to the
-// earlier note.
+// earlier note. So they do in a passage, since the referee's merits are for the whole piece.
 import ./acoustics { Acoustics }
 import ./candidates { Candidate, Candidates }
+import ./focus { Focus }
 import ./instrument { Instrument }
 import ./packs
 import ./referee { Referee }
@@ -21,7 +22,7 @@ pub type TieBreak {
   instrument: read Instrument,
   acoustics: read Acoustics,
   score: read Score,
-  effort_left: Int = effort_in_all,
+  effort_left: Int,
   referee: Referee? = none,
   // The candidates that the referee has seen, with the merit that it gave them.
   verdicts: List<(Candidate, F64)> = [],
@@ -29,8 +30,14 @@ pub type TieBreak {
   waiting: List<Candidate> = [],
 }
 
-pub fn TieBreak.new(instrument: Instrument, acoustics: Acoustics, score: Score) -> TieBreak {
-  TieBreak { instrument, acoustics, score }
+pub fn TieBreak.new(
+  instrument: Instrument,
+  acoustics: Acoustics,
+  score: Score,
+  focus: Focus,
+) -> TieBreak {
+  effort_left = if focus.is_whole_piece() { effort_in_all } else { 0 }
+  TieBreak { instrument, acoustics, score, effort_left }
 }
 
 pub inline fn TieBreak.next(edit self, edit candidates: Candidates) -> Candidate? {

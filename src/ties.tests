@@ -1,10 +1,15 @@
 import ./candidates { Kind }
 import ./pieces { Piece }
+import ./score { Span }
 
 fn line_up(piece: Piece, effort_left: Int) -> List<Candidate> {
   var (found, _) = candidates.find(piece.acoustics, piece.score, piece.focus, Kind.all, 4)
   var listed = List<Candidate>()
-  var ties = TieBreak { ..TieBreak(piece.instrument, piece.acoustics, piece.score), effort_left }
+  var ties = TieBreak {
+    ..TieBreak(piece.instrument, piece.acoustics, piece.score, piece.focus),
+    effort_left,
+  }
+
   while ties.next(edit found) is some(candidate) { listed.push(candidate) }
   listed
 }
@@ -26,6 +31,11 @@ test "tied candidates come in the referee's order" {
   })
 
   expect keys.size == 8 and keys.is_sorted()
+}
+
+test "in a passage, they come in the order of the score" {
+  piece = duets(each(270..300)).aimed_at(Span { start: 1, end: 2 })
+  expect piece.advise([:omit], 1).suggestions.map(each => each.note) == [2]
 }
 
 test "no candidate is lost when the effort runs out" {
