@@ -1,9 +1,10 @@
 // Chooses the changes to suggest: the best candidates that are playable, and are sure to help.
 import ./acoustics { Acoustics, noticeable }
 import ./candidates { Candidates }
-import ./focus { Focus }
+import ./focus { Focus, whole_piece }
 import ./instrument { Instrument }
 import ./ledger { Ledger }
+import ./overlaps { Swap }
 import ./performance { Performance }
 import ./pitch { Pitch }
 import ./score { Score }
@@ -17,6 +18,8 @@ pub data Suggestion {
   // What it takes off the roughness in the focus.
   saving: Points,       // if it's the only one that's taken
   sure_saving: Points,  // at least, even if the others that are taken are the worst for it
+  // What it's as sure to take off the whole piece.
+  sure_overall: Points,
 }
 
 // The report lists the suggestions. The revised figures and the saved score follow the revision.
@@ -32,6 +35,9 @@ pub type Advice {
 
   // Each suggestion is worked out to save something, whichever others are taken.
   claim every each in @suggestions { each.saving >= noticeable and each.sure_saving >= noticeable }
+
+  // That goes for the whole piece too, whatever the focus.
+  claim every each in @suggestions { each.sure_overall >= noticeable }
 
 pub spec fn lists_exactly(suggestions: [Suggestion], revision: Revision) -> Bool {
   every suggestion in suggestions { is_in(revision, suggestion) }
@@ -71,13 +77,16 @@ pub fn advise(
   claim every i, note in score.notes { focus.has(note) or result.revision.changes[i] is none }
 
   var revision = Revision(instrument, score), suggestions = List<Suggestion>()
-  var ledger = Ledger(
-    instrument,
-    acoustics,
-    score,
-    focus,
-    is_crowded: min(limit, score.notes.size) > few_changes,
-  )
+  is_crowded = min(limit, score.notes.size) > few_changes
+  var ledger = Ledger(instrument, acoustics, score, focus, is_crowded)
+
+  // A shift can help a passage and harm the bars after it. So the whole piece has its own accounts.
+  var overall = if focus.is_whole_piece() {
+    none
+  } else {
+    Ledger(instrument, acoustics, score, whole_piece, is_crowded, keeps_half: false)
+  }
+
   var ties = TieBreak(instrument, acoustics, score, focus)
   while suggestions.size < limit {
     candidate = ties.next(edit candidates) else break
@@ -86,13 +95,25 @@ pub fn advise(
     if revision.changes[note] is not none or ledger.is_blocked(note, change) { continue }
 
     saving = candidate.saving()
-    if not revision.allows(note, change) or not ledger.admit(note, change, saving) { continue }
+    if not revision.allows(note, change) { continue }
+    entry = ledger.review(note, change, saving) else continue
+    if edit overall is some(accounts) {
+      beyond = focus.saving_beyond(acoustics, Swap(score.notes[note], change))
+      if not accounts.admit(note, change, saving + beyond) { continue }
+    }
+
+    ledger.enter(entry)
     revision.add(note, change)
-    suggestions.push(Suggestion { note, change, saving, sure_saving: saving })
+    suggestions.push(Suggestion { note, change, saving, sure_saving: saving, sure_overall: saving })
   }
 
   for edit suggestion in suggestions {
     suggestion.sure_saving = ledger.sure_saving(suggestion.note)
+    suggestion.sure_overall = if overall is some(accounts) {
+      accounts.sure_saving(suggestion.note)
+    } else {
+      suggestion.sure_saving
+    }
   }
 
   Advice { score, revision, suggestions }

@@ -1,6 +1,7 @@
-import ./candidates { Kind }
+import ./candidates { Candidate, Kind }
 import ./pieces { Piece }
 import ./plain
+import ./score { Span }
 
 fn suggestions_for(piece: Piece, kinds: [Kind] = Kind.all, limit: Size = 99) -> List<Suggestion> {
   piece.advise(kinds, limit).suggestions
@@ -176,12 +177,14 @@ fn check_passage(piece: Piece, limit: Size) -> List<Suggestion> {
     expect plain.agree(suggestion.saving, within[i].alone, scale)
     expect within[i].at_worst >= 0.009_999 and within[i].at_worst >= 0.499_999 * within[i].alone
     expect suggestion.sure_saving <= within[i].at_worst + 1e-11 * scale
+    expect overall[i].at_worst >= 0.009_999
+    expect suggestion.sure_overall <= overall[i].at_worst + 1e-11 * scale
   }
 
   suggestions
 }
 
-test "in a passage, each suggestion keeps half of its saving there, whichever others are taken" (
+test "in a passage, each keeps half of its saving there and helps the whole piece, under any selection" (
   seed: u64,
   kind: u8,
 ) {
@@ -210,4 +213,69 @@ test "so does each in a passage of a long piece, where the overlaps are estimate
   piece = whole.aimed_anywhere(seed)
   expect changes_of(check_passage(piece, 9999).first_items(few_changes))
     == changes_of(suggestions_for(piece, limit: few_changes))
+}
+
+// The passage is the first bar.
+fn shifts_in_passage(bells: Str, notes: Str) -> List<Change> {
+  opening = "reach hand C2 C7 stretch 60 travel 99\nbar 1 beats 2 tempo 60\n"
+  piece = pieces.of(bells, "{opening}{notes}").aimed_at(Span { start: 0, end: 1 })
+  suggestions_for(piece, [:shift]).map(each => each.change)
+}
+
+test "a shift that helps a passage isn't offered if it makes the whole piece worse" {
+  bells = "C4 262 0 20\nC5 523 0 20\nC#5 554 0 20\nF5 280 -20 1"
+  first_bar = "1 C4 mf hand\n1 F5 mf hand melody\n"
+
+  expect shifts_in_passage(bells, "{first_bar}bar 2") == [:shift(72)]
+  expect shifts_in_passage(bells, "{first_bar}bar 2\nbar 3\n1 C#5 mf hand melody") == []
+}
+
+test "it's offered if the whole piece gains, though by less than half as much" {
+  bells = "C4 262 0 20\nC5 523 0 20\nC#5 554 -33 20\nF5 280 -20 1"
+  piece = pieces.of(
+    bells,
+    "reach h C2 C7 stretch 60 travel 99\nbar 1 beats 2 tempo 60\n"
+      + "1 C4 mf h\n1 F5 mf h melody\nbar 2\nbar 3\n1 C#5 mf h melody",
+  )
+  [only] = suggestions_for(piece.aimed_at(Span { start: 0, end: 1 }), [:shift]) else panic("one")
+  expect 0.01 < only.sure_overall < only.saving / 2.0
+}
+
+// Each low bell clashes with a melody note. Their upper octaves clash only slightly, but for long.
+test "two shifts that suit a passage aren't both offered if together they harm the whole piece" {
+  low = "C4 262 0 1\nE4 900 0 1\nC6 280 0 1\nE6 950 0 1\n"
+  chord = "1 C4 mf hand\n1 E4 mf hand\n1 C6 mf hand melody\n1 E6 mf hand melody"
+
+  expect shifts_in_passage("{low}C5 3000 -20 1\nE5 3100 -20 1", chord).size == 2
+  expect shifts_in_passage("{low}C5 3000 -20 900\nE5 3100 -20 900", chord).size == 1
+}
+
+// The ticket's rules, by the plain sum over every selection. Candidates come in the order given.
+fn plain_choice(piece: Piece, offers: [Candidate]) -> List<(Int, Change)> {
+  (instrument, notes) = (piece.instrument, piece.score.notes[..])
+  var chosen = List<(Int, Change)>(), revision = Revision(instrument, piece.score)
+  for offer in offers {
+    if not revision.allows(offer.note, offer.change) { continue }
+    var tried = copy chosen
+    tried.push((offer.note, offer.change))
+    keeps_half = plain.savings(instrument, notes, tried, F64(piece.focus.end))
+      .all(each => each.at_worst >= max(0.01, each.alone / 2.0))
+    if keeps_half and plain.savings(instrument, notes, tried).all(each => each.at_worst >= 0.01) {
+      revision.add(offer.note, offer.change)
+      chosen = tried
+    }
+  }
+
+  chosen
+}
+
+test "in a passage, no change is turned away that meets both rules" (seed: u64, only_shifts: Bool) {
+  piece = pieces.generate(seed, bar_count: 6, notes_per_bar: 6).aimed_anywhere(seed)
+  kinds: [Kind] = if only_shifts { [Kind.shift][..] } else { Kind.all }
+  var (found, _) = candidates.find(piece.acoustics, piece.score, piece.focus, kinds, 99)
+  var ties = TieBreak(piece.instrument, piece.acoustics, piece.score, piece.focus)
+  var offers = List<Candidate>()
+  while ties.next(edit found) is some(candidate) { offers.push(candidate) }
+
+  expect changes_of(suggestions_for(piece, kinds)) == plain_choice(piece, offers)
 }

@@ -36,18 +36,11 @@ type Account {
   tier: u8,
 }
 
-// Keeping half spreads the suggestions over different clashes, and is a wide margin for rounding.
-inline fn Account.least(self) -> Points { greater(noticeable, @saving / 2.0) }
-
 // The fast sums and the referee's differ by far less than this.
 inline fn Account.doubt(self) -> Points { @saving * 1e-13 + 1e-11 }
 
 // Whether it's sure of what it has to keep.
 inline fn Account.is_covered(self) -> Bool { @saving >= noticeable and @spare >= 0.0 }
-
-inline fn Account.cannot_afford(self, overlap: Points) -> Bool {
-  @balance - overlap < @least() - @doubt()
-}
 
 // Its accounts count the overlaps within a radius.
 type Tier { radius: Microseconds, beyond: Ceilings }
@@ -80,11 +73,20 @@ type Debit { place: Place, least: Points = 0.0, most: Points = 0.0 }
 // What an account will be left with once it has paid its debit. It's stored as it was checked.
 type Posting { place: Place, balance: Points = 0.0, spare: Points = 0.0 }
 
+// A change that there's room for, with what letting it in does to the other accounts.
+pub type Entry { page: Size, newcomer: Account, postings: List<Posting> }
+  claim @newcomer.is_covered() and @newcomer.offset < notes_on_a_page
+  claim every posting in @postings { posting.spare >= 0.0 }
+
+pub spec fn Entry.note(self) -> Int { @page * notes_on_a_page + @newcomer.offset }
+
 pub type Ledger {
   instrument: read Instrument,
   acoustics: read Acoustics,
   score: read Score,
   focus: read Focus,
+  // Whether each account has to keep half of its saving, and not just a noticeable part.
+  pub readonly keeps_half: Bool,
   tiers: List<Tier>,
   // Without them, no account is loose.
   estimates: Estimates?,
@@ -103,6 +105,7 @@ pub fn Ledger.new(
   score: Score,
   focus: Focus,
   is_crowded: Bool,
+  keeps_half: Bool = true,
 ) -> Ledger {
   everything = Tier { radius: acoustics.horizon, beyond: far_overlaps.nothing_left }
   var tiers = List<Tier>(), estimates: Estimates? = none
@@ -121,7 +124,7 @@ pub fn Ledger.new(
   tiers.grow_by(2, everything)
   pages = score.notes.chunks(notes_on_a_page)
     .map(notes => Page { start: notes[0].onset, end: notes[notes.size - 1].onset })
-  Ledger { instrument, acoustics, score, focus, tiers, estimates, pages }
+  Ledger { instrument, acoustics, score, focus, keeps_half, tiers, estimates, pages }
 }
 
 // Whether a change to the note has been let in.
@@ -145,15 +148,15 @@ pub fn Ledger.sure_saving(self, note: Size) -> Points {
   claim never panics
   claim result >= noticeable
 
-  // It's also at least half of the saving in the note's own account.
-  claim any account in @pages[note / notes_on_a_page].accounts {
+  // Where half has to be kept, it's also at least half of the saving in the note's own account.
+  claim not @keeps_half or any account in @pages[note / notes_on_a_page].accounts {
     account.offset == note % notes_on_a_page and result >= account.saving / 2.0
   }
 
   account = @pages[note / notes_on_a_page].accounts.first_where(
     account => account.offset == note % notes_on_a_page
   ) else panic("the note has an account")
-  account.least() + (if @is_refereed(account) { 0.0 } else { account.doubt() }) + account.spare
+  @least(account) + (if @is_refereed(account) { 0.0 } else { account.doubt() }) + account.spare
 }
 
 // A quick look, which finds most of the changes that `admit` would turn away.
@@ -162,7 +165,7 @@ pub simd fn Ledger.is_blocked(edit self, note: Size, change: Change) -> Bool {
   page = note / notes_on_a_page
   for i in 0..@pages[page].watchers.size {
     other = @account(@pages[page].watchers[i])
-    if @sees(other, swap) and other.cannot_afford(@overlap(swap, other.swap)) {
+    if @sees(other, swap) and @cannot_afford(other, @overlap(swap, other.swap)) {
       // It's likely to block the next one too.
       @pages[page].watchers.swap(0, i)
       return true
@@ -173,7 +176,7 @@ pub simd fn Ledger.is_blocked(edit self, note: Size, change: Change) -> Bool {
 }
 
 // Lets a change in if there's room for it. Its note mustn't have one already.
-pub simd fn Ledger.admit(edit self, note: Size, change: Change, saving: Points) -> Bool {
+pub fn Ledger.admit(edit self, note: Size, change: Change, saving: Points) -> Bool {
   claim if result { saving >= noticeable and @has_account(note) }
 
   // Whether or not it's let in, every earlier one is still sure to save something.
@@ -181,7 +184,18 @@ pub simd fn Ledger.admit(edit self, note: Size, change: Change, saving: Points) 
     if (old self).has_account(other) { @has_account(other) and @sure_saving(other) >= noticeable }
   }
 
-  if not saving >= noticeable { return false }
+  @enter(@review(note, change, saving) else return false)
+  true
+}
+
+// Finds whether there's room for a change, without letting it in.
+pub simd fn Ledger.review(edit self, note: Size, change: Change, saving: Points) -> Entry? {
+  claim if result is some(entry) { saving >= noticeable and entry.note() == note }
+  claim every other: Size {
+    if (old self).has_account(other) { @has_account(other) }
+  }
+
+  if not saving >= noticeable { return none }
 
   (page, offset) = (note / notes_on_a_page, u8(note % notes_on_a_page))
   swap = Swap(@score.notes[note], change)
@@ -199,21 +213,40 @@ pub simd fn Ledger.admit(edit self, note: Size, change: Change, saving: Points) 
   has_room = @list_debits(page, edit newcomer, edit debits)
     and @settle(page, edit newcomer, 0.0)
     and @settle_all((page, newcomer), debits, edit postings)
-  if has_room {
-    for posting in postings {
-      invariant have_same_notes(@pages, old @pages)
+  @debits = debits
+  if has_room { return Entry { page, newcomer, postings } }
+  @postings = postings
+  none
+}
 
-      edit account = @account(posting.place)
-      (account.balance, account.spare) = (posting.balance, posting.spare)
-    }
-
-    @pages[page].accounts.push(newcomer)
-    @watch(page * notes_on_a_page + @pages[page].accounts.size - 1, loose)
-    @count += 1
+// Lets in the change that was reviewed last.
+pub simd fn Ledger.enter(edit self, take entry: Entry) {
+  claim @has_account(old entry.note())
+  claim every other: Size {
+    if (old self).has_account(other) { @has_account(other) }
   }
 
-  (@debits, @postings) = (debits, postings)
-  has_room
+  Entry { page, newcomer, postings } = take entry
+  for posting in postings {
+    invariant have_same_notes(@pages, old @pages)
+
+    edit account = @account(posting.place)
+    (account.balance, account.spare) = (posting.balance, posting.spare)
+  }
+
+  @pages[page].accounts.push(newcomer)
+  @watch(page * notes_on_a_page + @pages[page].accounts.size - 1, loose)
+  @count += 1
+  @postings = postings
+}
+
+// Keeping half spreads the suggestions over different clashes, and is a wide margin for rounding.
+inline fn Ledger.least(self, account: Account) -> Points {
+  if @keeps_half { greater(noticeable, account.saving / 2.0) } else { noticeable }
+}
+
+inline fn Ledger.cannot_afford(self, account: Account, overlap: Points) -> Bool {
+  account.balance - overlap < @least(account) - account.doubt()
 }
 
 inline fn Ledger.account(self, place: Place) -> edit Account {
@@ -232,7 +265,7 @@ inline fn Ledger.is_refereed(self, account: Account) -> Bool { account.tier == @
 
 // What an account would have to spare if no overlap within its radius counted.
 inline fn Ledger.allowance(self, account: Account) -> Points {
-  account.saving - account.least() - account.doubt() - @tiers[account.tier].beyond.of(account.swap)
+  account.saving - @least(account) - account.doubt() - @tiers[account.tier].beyond.of(account.swap)
 }
 
 // The pages that may have a note within `radius` of `onset`, which is on `page`.
@@ -270,7 +303,7 @@ inline fn Ledger.list_debits(
     other = @account(place)
     if not @sees(other, newcomer.swap) { continue }
     overlap = greater(@overlap(newcomer.swap, other.swap), 0.0)
-    if other.cannot_afford(overlap) { return false }
+    if @cannot_afford(other, overlap) { return false }
 
     // Only the referee can say what one of its accounts owes.
     most = if @is_refereed(other) { F64.infinity() } else { overlap }
@@ -335,7 +368,7 @@ inline fn Ledger.settle_all(
     account = @account(debit.place)
     postings[i] = account.after(debit)
     if postings[i].spare >= 0.0 { continue }
-    if account.cannot_afford(debit.least) { return false }
+    if @cannot_afford(account, debit.least) { return false }
     postings[i] = @settle_closely(newcomer, debit.place) else return false
   }
 
@@ -365,7 +398,7 @@ simd fn Ledger.settle_closely(edit self, newcomer: Paged, place: Place) -> Posti
   var posting = account.after(Debit { place, least: overlap, most: overlap })
   if @is_refereed(account) {
     posting.balance = account.balance - @refereed_overlap(newcomer, (page, account))
-    posting.spare = posting.balance - account.least()
+    posting.spare = posting.balance - @least(account)
   }
 
   if posting.spare >= 0.0 { posting } else { none }
@@ -380,7 +413,7 @@ fn Ledger.settle(edit self, page: Size, edit account: Account, overlap: Points) 
   loop {
     invariant @is_refereed(account) or identical(account.saving, old account.saving)
 
-    if account.cannot_afford(overlap) { return false }
+    if @cannot_afford(account, overlap) { return false }
     if @is_refereed(account) { return account.is_covered() }
     if overlap <= account.spare { return true }
     if account.tier + 2 < @tiers.size {
@@ -467,7 +500,7 @@ fn Ledger.hand_to_referee(edit self, page: Size, edit account: Account) {
     }
   }
 
-  account.spare = account.balance - account.least()
+  account.spare = account.balance - @least(account)
 }
 
 fn Ledger.refereed_overlap(edit self, newcomer: Paged, other: Paged) -> Points {
