@@ -22,8 +22,8 @@ pub data Reading {
 }
 
 pub data Roughness {
-  total: Points,
-  ring_out: Points,  // what's heard after the last bar
+  total: Points,     // of the whole piece, or of a passage's bars
+  ring_out: Points,  // what's pending as the last of its bars ends
   roughest: List<Reading>,
 }
 
@@ -47,6 +47,24 @@ pub fn survey(
   keep_roughest(edit readings, count)
   Roughness { total: total(added), ring_out, roughest: readings }
 }
+
+// The same, among a passage's bars.
+pub fn survey_passage(
+  acoustics: Acoustics,
+  score: Score,
+  added: [Added],
+  passage: Span,
+  count: Size,
+  clash_count: Size,
+) -> Roughness {
+  written = performance.as_written(score)
+  var readings = measure(acoustics, written, added, passage.indexes(), Options { clash_count })
+  (total, ring_out) = (heard_in(readings), readings[readings.size - 1].pending_at_end)
+  keep_roughest(edit readings, count)
+  Roughness { total, ring_out, roughest: readings }
+}
+
+fn heard_in(readings: [Reading]) -> Points { math.sum(readings.map(reading => reading.points)) }
 
 // Leaves up to `count` readings, with the roughest first.
 fn keep_roughest(edit readings: List<Reading>, count: Size) {
@@ -209,12 +227,15 @@ pub fn revise(
   performance: Performance,
   added: [Added],
   roughest: [Reading],
+  passage: Span? = none,
 ) -> Revised {
-  bars = roughest.map(reading => reading.bar).sorted()
+  bars = passage?.indexes() else roughest.map(reading => reading.bar).sorted()
+  readings = measure(acoustics, performance, added, bars)
   var by_bar = List.filled(added.size, 0.0)
-  for reading in measure(acoustics, performance, added, bars) {
-    by_bar[reading.bar] = reading.points
-  }
+  for reading in readings { by_bar[reading.bar] = reading.points }
 
-  Revised { total: total(added), charted: roughest.map(reading => by_bar[reading.bar]) }
+  Revised {
+    total: if passage is none { total(added) } else { heard_in(readings) },
+    charted: roughest.map(reading => by_bar[reading.bar]),
+  }
 }

@@ -193,6 +193,30 @@ test "a quick reading is within its tolerance" (seed: u64, is_extreme: Bool) {
   for bar, reading in quick { expect reading.points.is_near(exact[bar].points, tolerance) }
 }
 
+test "a passage's figures are those of its own bars, as written and as revised" (seed: u64) {
+  whole = pieces.generate(seed, bar_count: 200, notes_per_bar: 3)
+  bars = whole.any_passage(seed)
+  piece = whole.aimed_at(bars)
+  measured = survey_passage(piece.acoustics, piece.score, piece.added(), bars, 4, 3)
+  var expected = piece.measure(3)[bars.start..bars.end].list()
+  before = expected.sum(reading => reading.points)
+  keep_roughest(edit expected, 4)
+  expect plain.agree(measured.total, before, 1.0 + before)
+  expect measured.roughest.map(each => each.bar) == expected.map(each => each.bar)
+
+  found = piece.advise(Kind.all, 9)
+  changes: List<(Int, Change)> = found.suggestions.map(each => (each.note, each.change))
+  score = Score(piece.score.bars, plain.revise(piece.score.notes, changes))
+  afresh = Piece { ..whole, score }.measure().map(reading => reading.points)
+  played = found.performance()
+  left = added_after_changes(piece.acoustics, played, piece.added())
+  revised = revise(piece.acoustics, played, left, measured.roughest, bars)
+  expect plain.agree(revised.total, afresh[bars.start..bars.end].sum(), 1.0 + before)
+  for i, reading in expected {
+    expect plain.agree(revised.charted[i], afresh[reading.bar], 1.0 + before)
+  }
+}
+
 test "the revised figures are those of the revised notes" (seed: u64, limit: u8) {
   piece = pieces.generate(seed, bar_count: 200, notes_per_bar: 3)
   found = piece.advise(Kind.all, limit % 8)

@@ -69,6 +69,8 @@ pub fn Bar.beat_at(self, onset: Microseconds) -> Beats {
 // The indexes from `start` up to, but not including, `end`.
 pub data Span { start: Size = 0, end: Size = 0 }
 
+pub fn Span.indexes(self) -> List<Size> { List.filled_by(@end - @start, i => Size(@start + i)) }
+
 pub type Score {
   pub readonly bars: List<Bar>,
   pub readonly notes: List<Note>,
