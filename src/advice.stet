@@ -68,6 +68,8 @@ pub fn advise(
   edit candidates: Candidates,
   limit: Size,
 ) -> Advice {
+  from score, instrument
+
   // Every suggestion has passed the rules in voicing.stet, for this score and this instrument.
   claim result.revision.notes == score.notes
   claim every key: Pitch { result.revision.bells.has(key) == instrument.bells.has(key) }

@@ -25,6 +25,7 @@ pub const whole_piece = Focus { start: 0, end: Int.max_value(), exposures: [] }
 
 pub fn passage(acoustics: Acoustics, score: Score, bars: Span) -> Focus {
   require bars.start < bars.end <= score.bars.size
+  claim result.start == score.bars[bars.start].start and result.end == score.bars[bars.end - 1].end
 
   (start, end) = (score.bars[bars.start].start, score.bars[bars.end - 1].end)
   count = score.notes_of(bars).end

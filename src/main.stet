@@ -11,12 +11,13 @@ import ./focus
 import ./importer
 import ./instrument { Instrument }
 import ./lines { Mistake }
+import ./passage
 import ./pitch { Pitch }
 import ./player
 import ./report { Section }
 import ./rewrite
 import ./roughness { Roughness }
-import ./score { Score }
+import ./score { Score, Span }
 import ./score_file
 import ./sweep { Added }
 
@@ -26,11 +27,14 @@ data Options {
   score: cli.File,   // the arrangement and the player's reach, or with --import, the player's file
   bars: BarCount?,   // how many of the roughest bars to chart (5 by default)
   changes: Size?,    // the most changes to suggest (10 by default)
+  from: Int?,        // aim the report at the bars from this number on
+  to: Int?,          // aim the report at the bars up to this number, and including it
   only: List<Kind>,  // suggest only this kind of change
   out: cli.File?,    // save a copy of the score with every suggestion taken, or the imported score
   piece: cli.File?,  // print a score made from this MusicXML file, and no report
 }
-  where piece is none or (bars is none and changes is none and only.is_empty()),
+  where piece is none
+      or (bars is none and changes is none and from is none and to is none and only.is_empty()),
     "--import takes no other option but --out"
 
 type BarCount = Int where it >= 1
@@ -96,27 +100,33 @@ fn find_clashes(options: Options) {
     fail invalid_file(options.score, e)
   }
 
+  passage = if options.from is none and options.to is none {
+    none
+  } else {
+    passage.find(score, options.from, options.to)
+  }
+
   // Only a revised score needs the text again.
   if options.out is none { score_text = "" }
 
   Findings { measured, culprits, advice, added } =
-    take examine(instrument, acoustics, score, options)
+    take examine(instrument, acoustics, score, passage, options)
   played = advice.performance()
   ((suggestions, revised_text), revised) = parallel.both_complete(
     () => (
       report.suggestions(advice),
       if options.out is none { "" } else { rewrite.apply(score_text, advice.revision) },
     ),
-    () => roughness.revise(acoustics, played, added, measured.roughest),
+    () => roughness.revise(acoustics, played, added, measured.roughest, passage),
   )
 
   if options.out is some(out) { io.save_or_print(out.path(), add => add(revised_text)) }
   print([
-    report.summary(score, measured),
+    report.summary(score, passage, measured),
     report.chart(score, measured, revised),
     culprits,
     suggestions,
-    report.outcome(advice, measured, revised),
+    report.outcome(advice, passage, measured, revised),
   ])
 }
 
@@ -132,6 +142,7 @@ fn examine(
   instrument: Instrument,
   acoustics: Acoustics,
   score: Score,
+  passage: Span?,
   options: Options,
 ) -> Findings {
   // The advice is for this score and this instrument.
@@ -140,24 +151,43 @@ fn examine(
     result.advice.revision.bells.has(key) == instrument.bells.has(key)
   }
 
+  // No note is changed that's struck before the passage's first barline, or from its last one on.
+  claim if passage is some(bars) {
+    every i, note in score.notes {
+      result.advice.revision.changes[i] is none
+        or score.bars[bars.start].start <= note.onset < score.bars[bars.end - 1].end
+    }
+  }
+
+  focus = if passage is some(bars) {
+    focus.passage(acoustics, score, bars)
+  } else {
+    focus.whole_piece
+  }
+
   kinds: [Kind] = if options.only.is_empty() { Kind.all } else { options.only }
   changes = options.changes else default_changes
   var (found, as_written) =
-    candidates.find(acoustics, score, focus.whole_piece, kinds, advice.candidates_needed(changes))
+    candidates.find(acoustics, score, focus, kinds, advice.candidates_needed(changes))
   bar_count = min(options.bars else default_bars, score.bars.size)
 
   // It borrows the score, and so it can't be a result.
   var advised: Advice? = none
   (added, (measured, culprits)) = parallel.both_complete(
     () => {
-      advice = advice.advise(instrument, acoustics, score, focus.whole_piece, edit found, changes)
+      advice = advice.advise(instrument, acoustics, score, focus, edit found, changes)
       played = advice.performance()
       added = roughness.added_after_changes(acoustics, played, as_written)
       advised = advice
       added
     },
     () => {
-      measured = roughness.survey(acoustics, score, as_written, bar_count, clashes_per_bar)
+      measured = if passage is some(bars) {
+        roughness.survey_passage(acoustics, score, as_written, bars, bar_count, clashes_per_bar)
+      } else {
+        roughness.survey(acoustics, score, as_written, bar_count, clashes_per_bar)
+      }
+
       culprits = report.culprits(instrument, score, measured)
       (measured, culprits)
     },
@@ -181,6 +211,7 @@ fn main() -> u8 {
     return match failure {
       InvalidFile(e) => io.report(1, "clash: {system.unquoted_line(e.message)}")
       OutputIsInput(_) => cli.report(cli.invalid("clash", "--out is one of the inputs"))
+      passage.Invalid(e) => cli.report(cli.invalid("clash", "{system.unquoted_line(e.message)}"))
       io.Error(e) => io.report(2, "clash: {e}")
     }
   }
