@@ -499,6 +499,58 @@ test "a passage goes by the bars' own numbers, wherever they start" with scenari
   })
 }
 
+test "a player who follows a passage's report gets the saved score, and the plain sum's figures" (
+  seed: u64,
+  is_extreme: Bool,
+) with scenarios {
+  piece = if is_extreme {
+    pieces.generate_extreme(seed, bar_count: 8)
+  } else {
+    pieces.generate(seed, bar_count: 20, notes_per_bar: 5)
+  }
+
+  bars = piece.any_passage(seed)
+  (first, last) = (bars.start + 1, bars.end)
+  (from, until) = (F64(piece.score.bars[first - 1].start), F64(piece.score.bars[last - 1].end))
+  scenarios.run(main, autostart: false, () => {
+    write_file("bells", piece.bells_text)
+    write_file("score", piece.score_text)
+    report = run_command("bells score --from {first} --to {last} --changes 99 --out gentler").stdout
+    (instrument, written) = (piece.instrument, piece.score.notes[..])
+    expect report.starts_with("{written.count(note => from <= F64(note.onset) < until)} note")
+
+    suggestions = rows_of(report, "Suggestions")
+    changes = suggestions.map(row => follow(piece, row))
+    revised = plain.revise(written, changes)
+    saved = read_file("gentler") else panic("it was saved")
+    expect score_file.parse(saved, instrument).notes == revised
+    var bar = 0
+    saved_lines = saved.lines()
+    for i, line in piece.score_text.lines() {
+      bar += Int(line.starts_with("bar "))
+      expect first <= bar <= last or saved_lines[i] == line
+    }
+
+    before = plain.during(instrument, written, from, until)
+    expect is_printed_as(figure_after(report, "Roughness there: "), before)
+    if not changes.is_empty() {
+      after = plain.during(instrument, revised, from, until)
+      expect is_printed_as(figure_after(report, "there is "), after)
+    }
+
+    for i, savings in plain.savings(instrument, written, changes, until) {
+      expect is_printed_as(suggestions[i][suggestions[i].size - 1], savings.alone)
+    }
+
+    expect plain.savings(instrument, written, changes).all(each => each.at_worst > 0.0)
+    for row in rows_of(report, "░ removed") {
+      expect row[1].to_int() is some(number) and first <= number <= last
+      expect is_printed_as(row[2], plain_bar(piece, written, row[1]))
+      expect is_printed_as(row[3], plain_bar(piece, revised, row[1]))
+    }
+  })
+}
+
 const samples: [(Str, [u8])] = embed "../test/pieces/"
 
 fn sample(name: Str) -> Text {

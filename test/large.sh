@@ -50,3 +50,20 @@ written=$(sed -n 's/.*Total roughness: \([0-9.]*\) .*/\1/p' report)
 promised=$(sed -n 's/.*the total is \([0-9.]*\) .*/\1/p' report)
 grep -qF "Total roughness: $promised points" second_report
 awk "BEGIN { exit !($promised < $written) }"
+
+# With every change in a long passage, the lines around it are as written, and it has the roughness
+# that was promised. The whole piece gains too.
+"$PROGRAM" bells score --from 101 --to 6200 --changes 100000 --out gentler > report
+grep -q '^97,600 notes in bars 101 to 6200' report
+test "$(grep -c ' saves ' report)" -gt 10000
+outside='$1 == "bar" { bar = $2 } bar < 101 || bar > 6200'
+awk "$outside" score > kept_before
+awk "$outside" gentler > kept_after
+cmp kept_before kept_after
+
+promised=$(sed -n 's/.*the roughness there is \([0-9.]*\) .*/\1/p' report)
+"$PROGRAM" bells gentler --from 101 --to 6200 --changes 0 > second_report
+grep -qF "Roughness there: $promised points" second_report
+"$PROGRAM" bells gentler --changes 0 > second_report
+revised=$(sed -n 's/.*Total roughness: \([0-9.]*\) .*/\1/p' second_report)
+awk "BEGIN { exit !($revised < $written) }"
