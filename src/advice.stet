@@ -91,6 +91,11 @@ pub fn advise(
 
   var ties = TieBreak(instrument, acoustics, score, focus)
   while suggestions.size < limit {
+    invariant every each in suggestions { ledger.has_account(each.note) }
+    invariant if overall is some(accounts) {
+      every each in suggestions { accounts.has_account(each.note) }
+    }
+
     candidate = ties.next(edit candidates) else break
     (note, change) = (candidate.note, candidate.change)
     if not focus.has(score.notes[note]) { panic("every candidate is in the focus") }
