@@ -61,6 +61,8 @@ With `--from` or `--to`:
   earlier count. What rings on afterward doesn't, even if the passage ends with the score.
 - The 0.01 points, the tenth and the ranking all go by the passage's figures. For rule 5, a change
   also has to take 0.01 points off the whole piece, whichever others are taken, but no more than that.
+- A saving is worked out as the whole piece's, less the part after the passage. So the 12 digits that
+  rounding can't upset are those of the whole piece's figure.
 - Reach, and the melody note that a shift mustn't cross, are judged with the notes outside the passage
   too.
 - A line outside the passage is saved as any unchanged line is, so it ends in LF.

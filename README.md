@@ -30,12 +30,32 @@ others you take.
 |-|-|
 | `--bars N` | Chart the N roughest bars (5 by default). |
 | `--changes N` | Suggest at most N changes (10 by default). |
+| `--from N`, `--to N` | Aim the report at [one passage](#working-on-one-passage). |
 | `--only KIND` | Suggest only `soften`, `shift` or `omit`. It can be repeated. |
 | `--out FILE` | Save a copy of the score with every suggestion taken. |
 | `--import PIECE` | Print [a score made from a MusicXML file](#importing-musicxml), and no report. |
 
 It exits with 1 for a mistake in a file, and with 2 for a wrong option or a file that can't be read
 or written.
+
+## Working on one passage
+    tmp/clash examples/bells.txt examples/ode.txt --from 3 --to 4 --changes 3
+
+These are bar numbers, not measure names, and both are included. Leave one out for the first bar or
+the last. Here is part of what that prints.
+
+    15 notes in bars 3 to 4. Roughness there: 4520.32 points.
+
+    Suggestions
+      bar 3  beat 1  line 30  shift E3 up to E4  saves  999.96
+      bar 3  beat 1  line 31  shift G3 up to G4  saves  619.05
+      bar 3  beat 1  line 32  omit C4            saves  685.57
+
+    With all of them, the roughness there is 2550.07 points, which is 43.6% less.
+
+Only those bars are charted, only their notes get suggestions, and a saving is what the change takes
+off those bars. Each suggestion still makes the whole piece less rough too, whichever others you take.
+`--out` saves the whole score. A bar that the score lacks, or `--from` after `--to`, exits with 2.
 
 ## The bells file
 Each line is one overtone: its bell, its frequency in Hz, its level in dB just after a mezzo-forte
@@ -143,6 +163,10 @@ Without AVX-512 it takes up to 60% longer. Memory grows with the notes, and with
 times the number of overtones. Importing the 100,000 notes of `test/large_import.sh`, which are 13 MB
 of MusicXML, takes 0.3 s and 190 MB.
 
+A short passage takes less time than the whole piece, and a very long one up to twice as much. Asking
+for over 200 changes costs more if thousands of notes ring past the passage's end. With every overtone
+of the load's bells ringing for 1,000 s, every change in 9,000 notes takes 38 s.
+
 ## What's proved, and what's tested
 The proofs about suggestions start from the score and the instrument once they've been read. Proved, for any selection
 of the suggestions:
@@ -151,11 +175,14 @@ of the suggestions:
 - Every softened or shifted note is a bell of the instrument, and within its limb's range.
 - It's within that limb's stretch and travel of each of its other notes, and its key isn't struck
   twice at once.
+- With `--from` or `--to`, the passage's first and last bars have those numbers, and no note that's
+  struck outside it is changed. That holds because it's checked for every change.
 
 Proved of the savings:
 - The figures that are worked out for each suggestion are at least 0.01 points, both on its own and
   under its worst selection of the others. Letting a change in never takes an earlier one's figure
-  below that. Both hold because they're checked for every change, and one that fails is turned away.
+  below that. With a passage, the worst-case figure for the whole piece is at least 0.01 too. These
+  hold because they're checked for every change, and one that fails is turned away.
 - That's where this proof stops. That the figures are right, that they count every overlap, and that
   a change which fits isn't turned away, are only tested.
 
@@ -193,6 +220,8 @@ Only tested:
   plain sum over every pair of overtones. Up to 6 suggestions, each selection is added up in turn.
   For longer lists, including those of more than 200, where the command estimates, the plain sum
   finds each suggestion's worst selection.
+- A passage's figures, that each suggestion keeps half of its saving there, and that it really helps
+  the whole piece. These are compared with the same plain sum, on generated passages.
 - That the shortcuts for faint, faded and far overtones change no answer by more than rounding. The
   generated pieces cover all that the files allow: levels 400 dB apart, decay times of 0.001 to
   1,000 s, and 1 to 100,000 Hz. `test/load.sh` checks that the load's reports and revised score are

@@ -26,6 +26,14 @@ test "the example's report" with scenarios {
   })
 }
 
+test "the example's passage" with scenarios {
+  with_example(() => {
+    report = run_command("bells ode --from 3 --to 4 --changes 3").stdout
+    expect report.starts_with("15 notes in bars 3 to 4. Roughness there: 4520.32 points.\n")
+    expect report.contains("the roughness there is 2550.07 points, which is 43.6% less.\n")
+  })
+}
+
 test "a score with no notes has no roughness" with scenarios {
   with_example(() => {
     write_file("rest", "bar 1 beats 4 tempo 60")
