@@ -247,6 +247,9 @@ test "two shifts that suit a passage aren't both offered if together they harm t
   chord = "1 C4 mf hand\n1 E4 mf hand\n1 C6 mf hand melody\n1 E6 mf hand melody"
 
   expect shifts_in_passage("{low}C5 3000 -20 1\nE5 3100 -20 1", chord).size == 2
+
+  // Here each loses most of what it takes off the whole piece, but not all.
+  expect shifts_in_passage("{low}C5 3000 -20 70\nE5 3100 -20 70", chord).size == 2
   expect shifts_in_passage("{low}C5 3000 -20 900\nE5 3100 -20 900", chord).size == 1
 }
 
