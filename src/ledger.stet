@@ -228,8 +228,6 @@ pub simd fn Ledger.enter(edit self, take entry: Entry) {
 
   Entry { page, newcomer, postings } = take entry
   for posting in postings {
-    invariant have_same_notes(@pages, old @pages)
-
     edit account = @account(posting.place)
     (account.balance, account.spare) = (posting.balance, posting.spare)
   }
