@@ -168,53 +168,57 @@ for over 200 changes costs more if thousands of notes ring past the passage's en
 of the load's bells ringing for 1,000 s, every change in 9,000 notes takes 38 s.
 
 ## What's proved, and what's tested
-The proofs about suggestions start from the score and the instrument once they've been read. Proved, for any selection
-of the suggestions:
+The proofs about suggestions start from the score and the bells once they've been read.
+
+Proved, whichever suggestions you take:
 - No melody note is changed or omitted, and every note that's played keeps its onset and its limb.
 - A note moves by an octave or not at all, and is at most one step softer, and never louder.
-- Every softened or shifted note is a bell of the instrument, and within its limb's range.
-- It's within that limb's stretch and travel of each of its other notes, and its key isn't struck
-  twice at once.
+- Every softened or shifted note is a bell of the instrument, and within its limb's range. The limb
+  can stretch or travel between it and each of its other notes, and its key isn't struck twice at
+  once. Notes that stay as you wrote them may still be out of reach, and nothing warns of that.
 - With `--from` or `--to`, the passage's first and last bars have those numbers, and no note that's
   struck outside it is changed. That holds because it's checked for every change.
 
 Proved of the savings:
-- The figures that are worked out for each suggestion are at least 0.01 points, both on its own and
-  under its worst selection of the others. Letting a change in never takes an earlier one's figure
-  below that. With a passage, the worst-case figure for the whole piece is at least 0.01 too. These
-  hold because they're checked for every change, and one that fails is turned away.
-- That's where this proof stops. That the figures are right, that they count every overlap, and that
-  a change which fits isn't turned away, are only tested.
+- By the command's own figures, each suggestion saves at least 0.01 points, whichever others you
+  take. With a passage, that goes for both the passage and the whole piece. It holds because it's
+  checked for every change, and one that fails is turned away.
+- That those figures are right is only tested. So it isn't proved that a suggestion really lowers the
+  roughness, or keeps half of its printed saving. Nor is it proved that no good change is turned away.
 
 Proved of the revised score:
 - It has every suggestion, and no other change. That the revised chart and total are worked out from
   those notes, and correctly, is only tested.
 - The text for `--out` has the same lines in the same order. Each line without a suggestion, and so
   every melody note's, is as it was written, apart from its line ending and any byte order mark.
-- An omitted note's line becomes a comment. A shifted or softened note's line differs only in its
-  bell or its dynamic, its spacing and its comment.
+- An omitted note's line no longer strikes anything. That the note is kept there as a comment is only
+  tested.
+- A shifted or softened note's line differs only in its bell or its dynamic, its spacing and its
+  comment.
 - No two notes are taken to be on the same line. That each is taken to be on the right line, and that
   a bell's name reads back as that bell, are only tested.
 
 Proved of reading the score:
-- A note's line is read as melody just when its last word is `melody`. Lines like an earlier one take
-  a shortcut, and that it gives the same note is only tested.
-- No score makes an index or a sum in `src/score_file.stet` go out of range. That nothing else crashes
-  is only tested.
+- A note's line is read as melody just when its last word, before any comment, is `melody`. Most
+  lines of a long score resemble an earlier one and take a shortcut, which is only tested.
+- No score makes an index or a sum go out of range in the reader's own code, which is
+  `src/score_file.stet`. That nothing else crashes is only tested.
 
 Proved of importing:
 - The score's reader accepts the imported text, with the same bells. That holds because it's checked
   on every import.
-- If the repeats are accepted, every measure is played at least once.
+- If the repeats are accepted, the order of playing has every measure at least once.
 - Once a measure's struck notes have been read, each keeps its key, and is melody just when it was
-  read as its chord's highest in a melody voice. Merging keys that are written twice makes up no
-  strike, loses no key from any beat, and keeps melody as melody.
-- A voice's line is read as melody just when its last word is `melody`.
+  read as its chord's highest in a melody voice.
+- A key that's written twice on one beat is struck once, and as melody if either is. No other strike
+  is lost or added by that.
+- A voice's line is read as melody just when its last word, before any comment, is `melody`.
 
 Only tested:
 - The rest of importing: reading the XML, which notes are struck and highest, their keys, beats,
-  dynamics and tempos, the order and number of the passes, the printing, and what's refused. The
-  saved score is compared, on generated pieces, with one that's worked out from the plain rules.
+  dynamics and tempos, the order and number of the passes, the printing, and what's refused. So it
+  isn't proved that every note of your piece reaches the score. The saved score is compared, on
+  generated pieces, with one that's worked out from the plain rules.
 - The roughness of each bar, the bells responsible, and that each suggestion really keeps half of
   its saving under every selection of the others. These are compared, on generated pieces, with a
   plain sum over every pair of overtones. Up to 6 suggestions, each selection is added up in turn.
