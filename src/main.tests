@@ -593,6 +593,15 @@ test "a first ending with no second gives two passes" with scenarios {
   })
 }
 
+test "a note that nothing holds is struck, in spite of its tie stop" with scenarios {
+  (name, stderr) =
+    each(("ties", "clash: piece: measure 1: left out grace notes\n"), ("tied-repeat", ""))
+  with_piece(name, () => {
+    expect run_command("bells player --import piece")
+      == CommandResult { stdout: sample("{name}.txt"), stderr }
+  })
+}
+
 test "what's left out is named on standard error" with scenarios {
   with_piece("dynamics", () => {
     expect run_command("bells player --import piece") == CommandResult {

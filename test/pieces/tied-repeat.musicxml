@@ -1,0 +1,23 @@
+<score-partwise><part>
+<measure number="1">
+<attributes><divisions>1</divisions></attributes><sound tempo="60"/>
+<note><pitch><step>C</step><octave>5</octave></pitch><duration>1</duration><tie type="start"/><voice>1</voice></note>
+</measure>
+<measure number="2">
+<barline location="left"><repeat direction="forward"/></barline>
+<note><pitch><step>C</step><octave>5</octave></pitch><duration>1</duration><tie type="stop" time-only="1"/><voice>1</voice></note>
+<note><pitch><step>D</step><octave>5</octave></pitch><duration>1</duration><tie type="start"/><voice>1</voice></note>
+</measure>
+<measure number="3">
+<barline location="left"><ending number="1" type="start"/></barline>
+<note><pitch><step>D</step><octave>5</octave></pitch><duration>1</duration><tie type="stop"/><voice>1</voice></note>
+<note><pitch><step>E</step><octave>5</octave></pitch><duration>1</duration><voice>1</voice></note>
+<barline location="right"><ending number="1" type="stop"/><repeat direction="backward"/></barline>
+</measure>
+<measure number="4">
+<barline location="left"><ending number="2" type="start"/></barline>
+<note><pitch><step>D</step><octave>5</octave></pitch><duration>1</duration><tie type="stop"/><voice>1</voice></note>
+<note><pitch><step>G</step><octave>5</octave></pitch><duration>1</duration><voice>1</voice></note>
+<barline location="right"><ending number="2" type="stop"/></barline>
+</measure>
+</part></score-partwise>
