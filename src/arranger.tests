@@ -37,7 +37,16 @@ const dynamics: [(Str, Str)] = [
   ("ffff", "ff"),
 ]
 
-data Head { time: Int, chord: Int, key: Int, voice: Int, staff: Int, is_tied: Bool }
+data Head {
+  time: Int,
+  chord: Int,
+  key: Int,
+  voice: Int,
+  staff: Int,
+  starts_tie: Bool,
+  stops_tie: Bool,
+}
+
 data Level { time: Int, staff: Int, name: Text }
 data Written { xml: Text, start: Int, end: Int, tempo: Int }
 
@@ -49,7 +58,12 @@ type Draft {
   order: List<Int> = [],
 }
 
-pub data Arrangement { xml: Text, score: Text }
+pub data Arrangement {
+  xml: Text,
+  score: Text,
+  // By its height above C4, the bar and the beat where each key is first played, tied or not.
+  first_played: Map<Int, (Int, Text)>,
+}
 
 pub fn generate(seed: u64) -> Arrangement {
   var draft = Draft { rng: random.new(seed) }, follows_section = true
@@ -63,7 +77,11 @@ pub fn generate(seed: u64) -> Arrangement {
     }
   }
 
-  Arrangement { xml: sheet.piece(draft.measures.map(each => each.xml[..])), score: draft.score() }
+  Arrangement {
+    xml: sheet.piece(draft.measures.map(each => each.xml[..])),
+    score: draft.score(),
+    first_played: draft.first_played(),
+  }
 }
 
 fn Draft.add_section(edit self, has_forward: Bool) {
@@ -147,25 +165,68 @@ fn Draft.any_event(edit self, time: Int, voice: Int, duration: Int) -> Text {
   match @rng.below(8) {
     0 => return sheet.rest(duration)
     1 => return sheet.forward(duration)
-    2 => return sheet.note("G4", duration, "<cue/>")
+    2 => return @any_small_note("<cue/>", voice, duration)
     else => {}
   }
 
-  var xml = if @rng.below(6) == 0 { sheet.note("G4", 1, "<grace/>") } else { "" }
+  var xml = if @rng.below(6) == 0 { @any_small_note("<grace/>", voice, 1) } else { "" }
   chord = @heads.size
   for i in 0..=@rng.below(3) {
-    (key, staff, is_tied) = (@rng.below(keys.size), 1 + @rng.below(3), @rng.below(4) == 0)
-    @heads.push(Head { time, chord, key, voice, staff, is_tied })
+    (key, staff) = (@rng.below(keys.size), 1 + @rng.below(3))
+    (starts_tie, stops_tie) = (@rng.below(3) == 0, @rng.below(3) == 0)
+    @heads.push(Head { time, chord, key, voice, staff, starts_tie, stops_tie })
     var more = sheet.voice(voice) + sheet.staff(staff)
     if i > 0 { more.add(sheet.chord) }
-    if is_tied { more.add(sheet.tied) }
+    if stops_tie { more.add(sheet.tied) }
+    if starts_tie { more.add(sheet.tie_start) }
     xml.add(sheet.note(keys[key].0, duration, more))
   }
 
   xml
 }
 
+// A grace or a cue note. It's never struck, and neither holds a key nor lets one go.
+fn Draft.any_small_note(edit self, kind: Str, voice: Int, duration: Int) -> Text {
+  tie = ["", sheet.tie_start, sheet.tied][@rng.below(3)]
+  sheet.note(keys[@rng.below(keys.size)].0, duration, kind + tie + sheet.voice(voice))
+}
+
 fn Head.height(self) -> Int { keys[@key].2 }
+
+// `bar` counts from 0, in the order of playing.
+fn Draft.heads_in(self, bar: Int) -> List<Head> {
+  measure = @measures[@order.get(bar) else return []]
+  @heads.filter(head => measure.start <= head.time < measure.end)
+}
+
+fn Draft.is_silent(self, bar: Int, head: Head) -> Bool {
+  head.stops_tie and [1, 2, 3, 4].any(voice => {
+    for back in 0..2 {
+      earlier = @heads_in(bar - back).filter(other => {
+        other.voice == voice
+          and other.height() == head.height()
+          and (back == 1 or other.time < head.time)
+      })
+
+      last = earlier.map(other => other.time).max() else continue
+      return earlier.any(other => other.time == last and other.starts_tie)
+    }
+
+    false
+  })
+}
+
+fn Draft.first_played(self) -> Map<Int, (Int, Text)> {
+  var found = Map<Int, (Int, Text)>()
+  for bar, at in @order {
+    for head in @heads_in(bar).sorted_by(each => each.time) {
+      beat = in_beats(head.time - @measures[at].start + ticks_per_beat)
+      if not found.has(head.height()) { found[head.height()] = (bar + 1, beat) }
+    }
+  }
+
+  found
+}
 
 fn Draft.is_melody(self, head: Head) -> Bool {
   head.voice is 1 | 3
@@ -193,7 +254,7 @@ fn Draft.score(self) -> Text {
     Written { start, end, tempo, .. } = @measures[at]
     text.add("bar {i + 1} beats {in_beats(end - start)} tempo {tempo} measure {at + 1}\n")
     for time in start..end {
-      struck = @heads.filter(head => head.time == time and not head.is_tied)
+      struck = @heads.filter(head => head.time == time and not @is_silent(i, head))
       for height in 0..12 {
         same = struck.filter(head => head.height() == height)
         head = same.first_where(each => @is_melody(each)) else same.first() else continue

@@ -1,3 +1,4 @@
+import ./arranger
 import ./sheet {
   backup, chord, direction, divisions, dynamic, forward, note, piece, rest, staff, tempo, tied,
   voice,
@@ -45,6 +46,20 @@ test "a key that's written twice is struck as melody if either is, and else as t
   late = forward(1) + note("C4", 99_999, voice(3))
   expect notes_of([divisions("100000"), late, backup(100_000), note("C4", 9, voice(2))])
     == "1 C4 mf r"
+}
+
+test "a tie never silences a key that wasn't struck earlier" (seed: u64) {
+  arrangement = arranger.generate(seed)
+  (who, carillon) = (player.parse(arranger.player_text), instrument.parse(arranger.bells_text))
+  var first_struck = Map<Int, (Int, Text)>(), bar = 0
+  for line in convert(arrangement.xml, who, carillon).score.lines() {
+    words = line.words().list()
+    bar += Int(words[0] == "bar")
+    (key, _) = pitch.parse(words[1]) else continue
+    if not first_struck.has(Int(key) - 60) { first_struck[Int(key) - 60] = (bar, words[0]) }
+  }
+
+  expect first_struck == arrangement.first_played
 }
 
 test "a tempo lasts until the next, which has to come at a barline" {

@@ -52,4 +52,5 @@ pub fn backward_sign(times: Str) -> Text {
 
 pub const forward_sign = "<repeat direction='forward'/>"
 pub const chord = "<chord/>"
+pub const tie_start = "<tie type='start'/>"
 pub const tied = "<tie type='stop'/>"
