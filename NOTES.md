@@ -21,6 +21,7 @@
 9. Without `--from` and `--to`, a score that worked before gives the same answers.
 10. No note outside my passage is changed.
 11. Each suggestion keeps at least half of its printed saving in my passage, whichever others I take.
+12. A tie never silences a key that wasn't struck earlier.
 
 ## Other rules
 - Roughness is Sethares's fit of the Plomp-Levelt curve, weighted by the product of the amplitudes.
@@ -71,6 +72,8 @@ With `--from` or `--to`:
 When a piece is imported:
 - A chord is the notes that `chord` joins, and lasts as long as its first note. Its highest is found
   among each voice's own notes, leaving out cue notes.
+- For a tie, "earlier" goes by exact time, and not by the file's order, so a note at the same moment
+  holds nothing. If a voice has a key twice at one moment, a `tie` start on either counts.
 - Rests, cue notes and `forward` count toward a bar's length.
 - "On one beat" and "a change of tempo" are judged after rounding. A key that's written twice takes
   its limb, dynamic and name from the note that wins, and a note that isn't struck never wins.

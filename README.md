@@ -111,8 +111,11 @@ saves it instead, never over an input. Any other option exits with 2.
     2.5 Bb4 f right melody
 
 - **Notes.** A beat is a quarter note, and a bar is as long as its longest voice. Beats and tempos
-  are rounded half up to four places. Keys are as `pitch` gives them, with no transposing. Rests, cue
-  notes and notes that end a tie aren't struck. `voice` and `staff` are 1 by default.
+  are rounded half up to four places. Keys are as `pitch` gives them, with no transposing. Rests and
+  cue notes aren't struck. `voice` and `staff` are 1 by default.
+- **Ties.** A note with a `tie` stop is silent if some voice's last earlier note of that key has a
+  `tie` start, and is in the same bar or the one played just before. Grace and cue notes don't count.
+  Otherwise it's struck, so a measure's passes may differ. `tied` and `time-only` are ignored.
 - **Melody.** In a melody voice, only each chord's highest note is melody, even if it's tied over. A
   key that's written twice on one beat is struck once: as melody if either is, and else as the first.
 - **Marks.** A `sound` gives the tempo. Dynamics start at mf. One on staff 1 sets every staff, and one
@@ -123,7 +126,7 @@ saves it instead, never over an input. Any other option exits with 2.
 - **Repeats** are played out. A section runs to its backward sign from its forward sign, or else from
   the end of the previous section and its endings, or from the start. It's played `times` times (2 by
   default), or once for each number of its endings. If it has just one ending, it's then played once
-  more without it. A measure is the same each time.
+  more without it. A measure has the same tempo and dynamics each time.
 
 These are refused with exit code 1. The message names the file, and any line or measure at fault,
 and nothing is printed or saved. NOTES.md has the finer points.

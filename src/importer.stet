@@ -9,6 +9,7 @@ import ./player { Player }
 import ./repeats
 import ./score { Beats, Dynamic }
 import ./score_file
+import ./tied_notes
 
 pub data Imported {
   score: Text,
@@ -25,7 +26,7 @@ data Strike {
   line: Int,  // in the piece
 }
 
-// A measure as the score has it: its bar's line from "beats" on, and then a line for each strike.
+// A bar as the score has it: its line from "beats" on, and then a line for each strike.
 data Printed { text: Text, strikes: List<Strike> }
 
 pub fn convert(piece: [u8], player: Player, instrument: Instrument) -> Imported {
@@ -33,19 +34,24 @@ pub fn convert(piece: [u8], player: Player, instrument: Instrument) -> Imported 
   claim if succeeds { score_file.parse(result.score, instrument) succeeds }
 
   measures = musicxml.parse(piece)
-  var marks = Marks()
-  printed = measures.map(measure => print_measure(measure, marks.follow(measure), player))
-  order = repeats.playing_order(measures)
+  order = repeats.playing_order(measures) catch e {
+    // A mistake inside a measure is named before one in the repeats.
+    _ = print_measures(measures, List.filled_by(measures.size, at => Size(at)), player)
+    fail e
+  }
 
+  printed = print_measures(measures, order, player)
   var score = player.reach_lines
-  for i, at in order { score.add("bar {i + 1} {printed[at].text}") }
+  for i, at in order {
+    score.add("bar {i + 1} {printed[at][order.get(i - 1)].text}")
+  }
 
   // The score's own reader decides, so whatever is imported can be read.
   _ = score_file.parse(score, instrument) catch e {
     line = e.line else fail e
     var skipped = line - 1 - player.reach_lines.count("\n")
-    for at in order {
-      (measure, strikes) = (measures[at], printed[at].strikes[..])
+    for i, at in order {
+      (measure, strikes) = (measures[at], printed[at][order.get(i - 1)].strikes[..])
       if skipped <= strikes.size {
         fail measure.mistake(strikes.get(skipped - 1)?.line else measure.line, e.message)
       }
@@ -64,10 +70,27 @@ fn warning(measure: Measure) -> Text? {
   "measure {measure.name}: left out {measure.left_out.map(kind => kind.words).join(", ")}"
 }
 
-fn print_measure(measure: Measure, playing: Playing, player: Player) -> Printed {
+// Prints each measure once for each that's played just before it, since that may hold its notes.
+fn print_measures(measures: [Measure], order: [Size], player: Player) -> List<Map<Size?, Printed>> {
+  var comes_after = List.filled(measures.size, List<Size?>())
+  for i, at in order { comes_after[at].push_unique(order.get(i - 1)) }
+
+  var printed = List<Map<Size?, Printed>>(), marks = Marks()
+  for at, measure in measures {
+    playing = marks.follow(measure)
+    printed.push(Map.of(comes_after[at], before => {
+      earlier = if before is some(index) { measures[index].notes[..] } else { [] }
+      (before, print_measure(measure, tied_notes.struck(measure.notes, earlier), playing, player))
+    }))
+  }
+
+  printed
+}
+
+fn print_measure(measure: Measure, struck: [Size], playing: Playing, player: Player) -> Printed {
   (beats, tempo) = (to_beats(measure.length, measure), playing.tempo)
   var text = "beats {trimmed(beats)} tempo {trimmed(tempo)} measure {measure.name}\n"
-  strikes = each_key_once(strikes_of(measure, playing, player))
+  strikes = each_key_once(strikes_of(measure, struck, playing, player))
   for strike in strikes {
     bell = pitch.name(strike.pitch, strike.spelling)
     text.add("{trimmed(strike.beat)} {bell} {strike.dynamic.name} {strike.limb}")
@@ -83,10 +106,11 @@ fn to_beats(exact: Fraction, measure: Measure) -> Beats {
   exact.rounded<Beats>() else fail measure.mistake(measure.line, "it has over 1000 beats")
 }
 
-fn strikes_of(measure: Measure, playing: Playing, player: Player) -> List<Strike> {
-  // Each note keeps its key, and is melody just if it tops its chord in a melody voice.
+fn strikes_of(measure: Measure, struck: [Size], playing: Playing, player: Player) -> List<Strike> {
+  // Each struck note keeps its key, and is melody just if it tops its chord in a melody voice.
   claim if succeeds {
-    result.size == measure.notes.size and every i, note in measure.notes {
+    result.size == struck.size and every i, at in struck {
+      note = measure.notes[at]
       player.voices.get(note.voice) is some(voice)
         and result[i].pitch == note.pitch
         and result[i].limb == voice.limb
@@ -95,7 +119,9 @@ fn strikes_of(measure: Measure, playing: Playing, player: Player) -> List<Strike
   }
 
   var strikes = List<Strike>()
-  for i, note in measure.notes {
+  for i in struck {
+    note = measure.notes[i]
+    if note.mistake_if_struck is some(e) { fail measure.mistake(e.line, e.message) }
     voice = player.voices.get(note.voice)
       else fail measure.mistake(note.line, "the player's file has no line for voice {note.voice}")
     strikes.push(Strike {

@@ -1,7 +1,7 @@
 import ./arranger
 import ./sheet {
-  backup, chord, direction, divisions, dynamic, forward, note, piece, rest, staff, tempo, tied,
-  voice,
+  backup, chord, direction, divisions, dynamic, forward, note, piece, rest, staff, tempo, tie_start,
+  tied, voice,
 }
 
 const bells = "C4 262 0 9\nD4 294 0 9\nEb4 311 0 8\nE4 330 0 8\nG4 392 0 7"
@@ -40,12 +40,40 @@ test "a key that's written twice is struck as melody if either is, and else as t
   expect notes_of([sharp, backup(6), flat]) == "1 D#4 mf l"
   expect notes_of([flat, backup(6), sharp]) == "1 Eb4 mf r"
   expect notes_of([sharp, backup(6), note("E4-1"), backup(6), note("D4+1")]) == "1 Eb4 mf r melody"
-  expect notes_of([note("E4-1", 6, tied), backup(6), sharp]) == "1 D#4 mf l"
+  expect notes_of([note("E4-1", 6, tie_start), note("E4-1", 6, tied), backup(6), sharp])
+    == "1 Eb4 mf r melody; 2 D#4 mf l"
 
   // These two are on one beat once it's rounded.
   late = forward(1) + note("C4", 99_999, voice(3))
   expect notes_of([divisions("100000"), late, backup(100_000), note("C4", 9, voice(2))])
     == "1 C4 mf r"
+}
+
+test "a tie stop is silent just if some voice's last earlier note of that key starts a tie" {
+  (start, stop, plain) = (note("C4", 6, tie_start), note("C4", 6, tied), note("C4"))
+  (small, lower) = (note("C4", 6, "<cue/>") + note("C4", 6, "<grace/>"), note("C4", 6, voice(2)))
+  (written, beats) = each(
+    (stop, "1"),
+    (start + stop + stop, "1 3"),
+    (start + plain + stop, "1 2 3"),
+    (start + note("C4", 6, tie_start + tied) + note("B3+1", 6, tied), "1"),
+    (start + small + stop, "1"),
+    (note("C4", 6, "<cue/>{tie_start}") + stop, "2"),
+    (start + lower + stop, "1 2"),
+    (start + note("C4", 6, chord) + stop, "1"),
+    (forward(6) + stop + backup(12) + start, "1"),
+    (stop + start, "1 2"),
+  )
+  expect notes_of([written]).split_text("; ").map(line => copy line.cut(' ').0).join(" ") == beats
+
+  // A note at the same moment isn't earlier.
+  expect notes_of([note("C4", 6, tie_start + voice(2)), backup(6), stop]) == "1 C4 mf r melody"
+}
+
+test "a tie holds a note in the next bar, but not in the one after" {
+  (start, stop) = (tempo("60") + note("C4", 6, tie_start), note("C4", 6, tied))
+  expect outcome([start, stop]).ends_with("measure 2")
+  expect outcome([start, rest(6), stop]).ends_with("measure 3; 1 C4 mf r melody")
 }
 
 test "a tie never silences a key that wasn't struck earlier" (seed: u64) {
@@ -73,11 +101,31 @@ test "a tempo lasts until the next, which has to come at a barline" {
     == "1: measure 1: the first measure has to start with a tempo"
 }
 
-test "only a note that's struck needs its voice's line, and its bell" {
-  unstruck = note("B7", 6, voice(9) + each(tied, "<cue/>"))
-  expect outcome([tempo("60") + unstruck]) == "bar 1 beats 1 tempo 60 measure 1"
+test "only a note that's struck needs its voice's line, its staff and its bell" {
+  cue = note("B7", 6, voice(9) + "<cue/>")
+  expect outcome([tempo("60") + cue]) == "bar 1 beats 1 tempo 60 measure 1"
   expect outcome([tempo("60") + note("C4") + backup(6) + note("C4", 6, voice(9))])
     == "1: measure 1: the player's file has no line for voice 9"
+  expect outcome([tempo("60") + note("B7", 6, tied)]) == "1: measure 1: the instrument has no B7"
+
+  (wrong, message) = each(
+    (voice(9), "the player's file has no line for voice 9"),
+    (staff(0), `expected a staff's number, but found "0"`),
+  )
+  (start, stop) = (tempo("60") + note("C4", 6, tie_start), note("C4", 6, tied + wrong))
+  expect outcome([start, stop]).ends_with("; bar 2 beats 1 tempo 60 measure 2")
+
+  // Nothing holds it the second time.
+  opening = sheet.barline("left", sheet.forward_sign)
+  closing = sheet.barline("right", sheet.backward_sign(""))
+  expect outcome([start, opening + stop + closing]) == "2: measure 2: {message}"
+}
+
+test "a mistake inside a measure is named before one in the repeats" {
+  unopened = tempo("60") + note("C4") + sheet.barline("right", sheet.ending("", "stop"))
+  expect outcome([unopened]) == "1: measure 1: an ending stops, but none is open"
+  expect outcome([unopened, note("C4", 6, voice(9))])
+    == "2: measure 2: the player's file has no line for voice 9"
 }
 
 test "what a typed score is refused for is traced to its place in the piece" {

@@ -8,7 +8,7 @@ import ./xml_file { Element }
 // Quarter notes since the start of a measure.
 pub type Position = Fraction
 
-// A note that's struck.
+// A note that's struck unless a tie holds it. Rests, grace notes and cue notes have none.
 pub data WrittenNote {
   onset: Position,
   pitch: Pitch,
@@ -16,7 +16,10 @@ pub data WrittenNote {
   voice: Text,
   staff: Int,
   is_highest: Bool,  // of its voice's notes in its chord, including any that are tied over
+  starts_tie: Bool,
+  stops_tie: Bool,
   line: Int,
+  mistake_if_struck: Mistake?,
 }
 
 pub type Setting = tempo(Tempo) | dynamic(Dynamic, staff: Int)
@@ -90,7 +93,7 @@ type Reader {
 
 type Chord {
   onset: Position,
-  first: Size,                           // where its struck notes start among the measure's
+  first: Size,                           // where its notes start among the measure's
   highest: Map<Text, Fraction> = Map(),  // by voice
 }
 
@@ -271,19 +274,30 @@ fn Reader.add_note(edit self, note: Element) {
   voice = note.text_of("voice") else "1"
   edit highest = chord.highest.get_or_insert(voice, height)
   if highest.is_below(height) { highest = height }
-  if note.children.any(child => child.name == "tie" and child.attribute("type") == "stop") {
-    return
+
+  // A note that's held needs no dynamic, and so no staff.
+  (key, stops_tie) = (key_at(height, written), has_tie(note, "stop"))
+  (staff, mistake_if_struck): (Int, Mistake?) = (staff_of(note), none) catch e {
+    if not stops_tie { fail e }
+    (1, e)
   }
 
   @measure.notes.push(WrittenNote {
     onset: chord.onset,
-    pitch: key_at(height, written),
+    pitch: key,
     spelling,
     voice,
-    staff: staff_of(note),
+    staff,
     is_highest: false,
+    starts_tie: has_tie(note, "start"),
+    stops_tie,
     line: note.line,
+    mistake_if_struck,
   })
+}
+
+fn has_tie(note: Element, kind: Str) -> Bool {
+  note.children.any(child => child.name == "tie" and child.attribute("type") == kind)
 }
 
 fn Reader.close_chord(edit self) {

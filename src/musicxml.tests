@@ -1,5 +1,5 @@
 import ./score { Beats }
-import ./sheet { backup, chord, divisions, forward, note, piece, rest, tied }
+import ./sheet { backup, chord, divisions, forward, note, piece, rest, tie_start, tied }
 
 fn shown(position: Position) -> Text {
   (position.rounded<Beats>() else panic("it's short")).text().without_trailing_zeros()
@@ -22,17 +22,22 @@ test "a measure is as long as its longest voice, even through a change of divisi
     == "0 C4*, 0.3333 D4*, 1 E4*, 5"
 }
 
-test "cue notes and tied notes take time but aren't struck, and grace notes take none" {
+test "cue notes take time but aren't struck, and grace notes take none" {
   (cue, grace) = (note("D4", 6, "<cue/>"), note("F4", 6, "<grace/>"))
-  both = note("E4", 6, "<tie type='start'/>{tied}")
-  drawn = note("G4", 6, "<tie type='start'/><notations><tied type='stop'/></notations>")
-  expect notes_of([cue, both, grace, drawn]) == "2 G4*, 3"
+  expect notes_of([cue, note("E4"), grace, note("G4")]) == "1 E4*, 2 G4*, 3"
+}
+
+test "a note's ties are its `tie`s, and not what's only drawn" {
+  both = note("E4", 6, tie_start + tied)
+  drawn = note("G4", 6, "{tie_start}<notations><tied type='stop'/></notations>")
+  notes = parse(piece([both + drawn]))[0].notes
+  expect notes.map(each => (each.starts_tie, each.stops_tie)) == [(true, true), (true, false)]
 }
 
 test "a chord's highest note may be tied over, but isn't a cue note or another voice's" {
   (low, high) = (note("C4"), note("G4", 12, chord))
   expect notes_of([low, high, note("E4", 6, chord), low]) == "0 C4, 0 G4*, 0 E4, 1 C4*, 2"
-  expect notes_of([note(each("G4", "C4+0.25"), 6, tied), note("C4", 6, chord)]) == "0 C4, 1"
+  expect notes_of([note("G4", 6, tied), note("C4", 6, chord)]) == "0 G4*, 0 C4, 1"
   expect notes_of([low, note("G4", 6, "{chord}<cue/>")]) == "0 C4*, 1"
   expect notes_of([low, note("G4", 6, "{chord}<voice>2</voice>")]) == "0 C4*, 0 G4*, 1"
 }
@@ -63,6 +68,7 @@ test "a measure's number has to be a name that a score can give" {
 test "a mistake names its line and its measure" {
   (written, message) = each(
     (note("C4+0.5"), "a note is between two keys"),
+    (note("C4+0.25", 6, tied), "a note is between two keys"),
     (note("C0-1"), "a note is below C0 or above G9"),
     (note("H4"), `expected a step from A to G and an octave from 0 to 9, but found "H4"`),
     (note("C4#"), `expected a number of semitones, but found "#"`),
