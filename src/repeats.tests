@@ -91,3 +91,30 @@ test "a jump is refused, whether it's a sound or only words" {
   expect outcome([sheet.direction("<words>dolce</words>", "<sound dacapo='no' fine='yes'/>")])
     == "A"
 }
+
+// The text between bars goes into `words` of its own.
+fn is_refused_as_jump(runs: Str) -> Bool {
+  words = runs.split('|').map(run => "<words>{run}</words>").join("")
+  found = outcome([sheet.rest(6), sheet.rest(6) + sheet.direction(words)])
+  expect found is "AB" | "measure 2: da capo, dal segno and coda jumps can't be imported"
+  found != "AB"
+}
+
+test is_refused_as_jump {
+  "Da&#160;Capo"    => true
+  "Da |Capo"        => true
+  "Da&#160;|Capo"   => true
+  "Menuetto D.C."   => true
+  "Menuetto D.C"    => true
+  "Menuetto |D.|C." => true
+  "Menuetto|D.C."   => true
+  "D.C al Fine"     => true
+  "DS al Coda"      => true
+  "(D.C. al Fine)"  => true
+  "D. S. Miller"    => true
+  "m.d. solo"       => false
+  "soft chords"     => false
+  "pieds|"          => false
+  "D. Scarlatti"    => false
+  "molto coda-like" => false
+}
