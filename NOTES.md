@@ -91,8 +91,9 @@ When a piece is imported:
   effect where it stands among the notes.
 - A barline with no `location` is the right one, but a forward sign or an ending's start in it is on
   the left if it comes before the measure's notes.
-- A jump is a `sound` with `dacapo`, `dalsegno` or `tocoda`, or words that begin with D.C., D.S., da
-  capo, dal segno or to coda. A segno, a coda sign or a fine alone is ignored.
+- A jump is a `sound` with `dacapo`, `dalsegno` or `tocoda`, or the words that README.md gives. Those
+  are joined with nothing between them. A letter is one of any alphabet, and a space may have no width.
+  A segno, a coda sign or a fine alone is ignored.
 - What's inside the XML declaration and the DOCTYPE isn't checked.
 - Also refused: a repeat sign or an ending in the middle of a measure, `times="0"`, a `backup` to
   before the barline, a note with no pitch that isn't a rest or a cue, and a measure whose number

@@ -136,8 +136,12 @@ and nothing is printed or saved. NOTES.md has the finer points.
   deep, and numbers of more than 5,000 digits.
 - A struck note whose voice has no line, or that's between two keys.
 - A first measure with no tempo, or a change of tempo inside a measure.
-- Da capo, dal segno and coda jumps, nested repeats, endings that don't number each pass once, and
-  more than 99 passes.
+- Da capo, dal segno and coda jumps. A direction's `words` are read both singly and joined in order.
+  They're a jump if da capo, dal segno, to coda, DC or DS stands anywhere in them, with no letter just
+  before or after it. Case is ignored, and so are dots and every kind of space within it. So "m.d.
+  solo" and "soft chords" import, and "D. S. Miller" is refused. A jump in any other words is missed,
+  without a warning, unless a `sound` marks it too.
+- Nested repeats, endings that don't number each pass once, and more than 99 passes.
 - Anything that a typed score is refused for, such as a missing bell or an empty measure.
 
 ## How roughness is measured

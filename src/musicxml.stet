@@ -1,5 +1,6 @@
 // Reads what each measure of a MusicXML piece says, in written order.
 import ./fraction { Fraction }
+import ./jumps
 import ./lines { Mistake }
 import ./pitch { Pitch, Spelling }
 import ./score { Dynamic, MeasureName, Tempo }
@@ -133,18 +134,18 @@ fn Reader.add(edit self, element: Element) {
 }
 
 fn read_divisions(element: Element) -> Fraction {
-  if fraction.read(element.text) is some(number) and number.sign() > 0 { return number }
-  fail element.expected("a number of divisions above 0", element.text)
+  if fraction.read(element.text()) is some(number) and number.sign() > 0 { return number }
+  fail element.expected("a number of divisions above 0", element.text())
 }
 
 fn Reader.duration_of(self, element: Element) -> Fraction {
   duration = element.required("duration")
   divisions = @divisions else fail duration.mistake("a duration comes before any <divisions>")
-  if fraction.read(duration.text) is some(number) and number.sign() >= 0 {
+  if fraction.read(duration.text()) is some(number) and number.sign() >= 0 {
     return number.over(divisions)
   }
 
-  fail duration.expected("a duration", duration.text)
+  fail duration.expected("a duration", duration.text())
 }
 
 fn Reader.advance(edit self, duration: Fraction) {
@@ -157,12 +158,6 @@ fn Reader.add_mark(edit self, setting: Setting, element: Element) {
 }
 
 const no_jumps = "da capo, dal segno and coda jumps can't be imported"
-
-// Some programs write a jump only in words.
-fn is_jump(words: Str) -> Bool {
-  joined = words.lower_ascii().words().list().join("")
-  ["d.c.", "d.s.", "dacapo", "dalsegno", "tocoda"].any(start => joined.starts_with(start))
-}
 
 fn Reader.add_sound(edit self, sound: Element) {
   if sound.attribute("dacapo") == "yes"
@@ -183,18 +178,23 @@ table dynamic_named(name: Str) -> Dynamic? {
 }
 
 fn Reader.add_direction(edit self, direction: Element) {
+  // New `words` start wherever the font changes, even in the middle of a jump.
+  var joined = ""
   for child in direction.children {
     if child.name == "sound" { @add_sound(child) }
     if child.name != "direction-type" { continue }
     for sign in child.children {
       match sign.name {
         "dynamics" => @add_dynamics(sign, staff_of(direction))
-        "words" if is_jump(sign.text) => fail sign.mistake(no_jumps)
+        "words" if jumps.is_named_in(sign.full_text) => fail sign.mistake(no_jumps)
+        "words" => joined.add(sign.full_text)
         "wedge" => @measure.left_out.push_unique(:hairpin)
         else => {}
       }
     }
   }
+
+  if jumps.is_named_in(joined) { fail direction.mistake(no_jumps) }
 }
 
 fn Reader.add_dynamics(edit self, dynamics: Element, staff: Int) {
@@ -309,7 +309,7 @@ fn Reader.close_chord(edit self) {
 
 // Counts semitones as a Pitch does, but may be between two keys, or beyond them.
 fn read_pitch(element: Element) -> (Fraction, Spelling) {
-  (step, octave) = (element.required("step").text, element.required("octave").text)
+  (step, octave) = (element.required("step").text(), element.required("octave").text())
   if step.size == 1
       and pitch.semitones_above_c(step[0]) is some(semitones)
       and octave.to_int() is some(number)
@@ -331,6 +331,6 @@ fn key_at(height: Fraction, element: Element) -> Pitch {
 
 fn staff_of(element: Element) -> Int {
   staff = element.child("staff") else return 1
-  if staff.text.to_int() is some(number) and number >= 1 { return number }
-  fail staff.expected("a staff's number", staff.text)
+  if staff.text().to_int() is some(number) and number >= 1 { return number }
+  fail staff.expected("a staff's number", staff.text())
 }

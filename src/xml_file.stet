@@ -7,9 +7,12 @@ pub data Element {
   name: Text,
   line: Int,
   attributes: Map<Text, Text> = Map(),
-  text: Text = "",  // what's directly inside it, without the blanks around it
+  full_text: Text = "",  // what's directly inside it
   children: List<Element> = [],
 }
+
+// Without the blanks around it.
+pub fn Element.text(self) -> Str { @full_text.trim() }
 
 pub fn Element.attribute(self, name: Str) -> Str? { (try @attributes.get(name)).trim() }
 
@@ -19,7 +22,7 @@ pub fn Element.child(self, name: Str) -> read Element? {
 
 pub fn Element.has(self, name: Str) -> Bool { @child(name) is not none }
 
-pub fn Element.text_of(self, name: Str) -> Str? { (try @child(name)).text }
+pub fn Element.text_of(self, name: Str) -> Str? { (try @child(name)).text() }
 
 pub fn Element.mistake(self, message: Str) -> Mistake { Mistake { line: @line, message } }
 
@@ -230,7 +233,7 @@ fn read_element(edit input: Scanner, index: LineIndex) -> Element {
   if read_name(edit input) != element.name { fail input.error("expected </{element.name}>") }
   input.skip_while(blanks)
   skip(edit input, ">")
-  element.text = text.trim()
+  element.full_text = text
   element
 }
 

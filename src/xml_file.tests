@@ -24,7 +24,7 @@ test "UTF-16 is read either way round, and Latin-1 if it's declared" {
   }
 
   latin = concat([`<?xml version="1.0" encoding="ISO-8859-1"?><a>`, [0xe9], "</a>"])
-  expect parse(each(little, big, latin)).text == "é"
+  expect parse(each(little, big, latin)).text() == "é"
   expect complaint(concat([each("<a>", `<?xml encoding="utf-8"?><a>`), [0xe9], "</a>"]))
     == "0: expected uncompressed MusicXML, but this isn't text"
 }
