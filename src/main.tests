@@ -575,7 +575,7 @@ fn with_piece(name: Str, scene: fn()) {
 }
 
 test "a piece is imported as a score, which the command then accepts" with scenarios {
-  name = each("rhythms", "chords", "repeats")
+  name = each("rhythms", "chords", "ending-marks", "repeats")
   with_piece(name, () => {
     expect run_command("bells player --import piece")
       == CommandResult { stdout: sample("{name}.txt") }

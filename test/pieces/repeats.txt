@@ -13,13 +13,13 @@ bar 5 beats 2 tempo 90 measure 3
 1 D5 p right melody
 bar 6 beats 2 tempo 100 measure 2
 1 C5 mf right melody
-bar 7 beats 2 tempo 90 measure 4
-1 E5 p right melody
-bar 8 beats 2 tempo 90 measure 5
-1 F5 p right melody
-bar 9 beats 2 tempo 90 measure 5
-1 F5 p right melody
-bar 10 beats 2 tempo 90 measure 5
-1 F5 p right melody
-bar 11 beats 2 tempo 90 measure 6
-1 C5 p right melody
+bar 7 beats 2 tempo 100 measure 4
+1 E5 mf right melody
+bar 8 beats 2 tempo 100 measure 5
+1 F5 mf right melody
+bar 9 beats 2 tempo 100 measure 5
+1 F5 mf right melody
+bar 10 beats 2 tempo 100 measure 5
+1 F5 mf right melody
+bar 11 beats 2 tempo 100 measure 6
+1 C5 mf right melody
