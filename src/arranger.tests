@@ -47,8 +47,16 @@ data Head {
   stops_tie: Bool,
 }
 
-data Level { time: Int, staff: Int, name: Text }
-data Written { xml: Text, start: Int, end: Int, tempo: Int }
+data Level { measure: Int, time: Int, staff: Int, name: Text }
+
+data Written {
+  xml: Text,
+  start: Int,
+  end: Int,
+  tempo: Int,
+  next_tempo: Int,    // which differs if one is written at its very end
+  heeded: List<Int>,  // the measures whose marks count in it, of which it's the last
+}
 
 type Draft {
   rng: Rng,
@@ -56,6 +64,7 @@ type Draft {
   heads: List<Head> = [],  // in the file's order
   levels: List<Level> = [],
   order: List<Int> = [],
+  heeded: List<Int> = [],  // the measures whose marks count in the next
 }
 
 pub data Arrangement {
@@ -92,18 +101,24 @@ fn Draft.add_section(edit self, has_forward: Bool) {
     return
   }
 
-  body = @add_measures(opening, "")
+  // A section may be nothing but its endings.
+  is_bare = has_forward and @rng.below(4) == 0
+  body: List<Int> = if is_bare { [] } else { @add_measures(opening, "") }
+  var left: Text = if is_bare { opening } else { "" }
+  before = @heeded
   if @rng.below(3) == 0 {
     // A lone ending is for every pass but the last.
     start = sheet.ending(List.filled_by(passes - 1, i => "{i + 1}").join(", "), "start")
-    ending = @add_measures(start, sheet.ending("", "stop") + sheet.backward_sign(""))
+    ending = @add_measures(left + start, sheet.ending("", "stop") + sheet.backward_sign(""))
     for _ in 1..passes { @order.extend(body + ending) }
     @order.extend(body)
+    @heeded = before
     return
   }
 
-  // The last pass has an ending of its own, and the others share two.
-  choices = List.filled_by(passes, i => if i == passes - 1 { 2 } else { @rng.below(2) })
+  // The passes share up to three endings, of which the last written needn't be the last played.
+  var choices = List.filled_by(passes, _ => @rng.below(3))
+  if choices.all(choice => choice == choices[0]) { choices[0] = (choices[0] + 1) % 3 }
   var endings = List<List<Int>>()
   for choice in 0..3 {
     var numbers = List<Text>()
@@ -112,11 +127,15 @@ fn Draft.add_section(edit self, has_forward: Bool) {
     }
 
     (start, stop) = (sheet.ending(numbers.join(", "), "start"), sheet.ending("", "stop"))
-    closing = if choice == 2 { stop } else { stop + sheet.backward_sign("") }
-    endings.push(if numbers.is_empty() { [] } else { @add_measures(start, closing) })
+    closing = if numbers == ["{passes}"] { stop } else { stop + sheet.backward_sign("") }
+    @heeded = before
+    endings.push(
+      if numbers.is_empty() { [] } else { @add_measures(replace(edit left, "") + start, closing) }
+    )
   }
 
   for choice in choices { @order.extend(body + endings[choice]) }
+  @heeded = before + endings[choices[passes - 1]]
 }
 
 // Adds one or two, between the signs, and returns their indexes.
@@ -130,7 +149,9 @@ fn Draft.add_measures(edit self, left: Str, right: Str) -> List<Int> {
 
 fn Draft.add_measure(edit self) {
   start = @measures.last()?.end else 0
-  var measure = Written { xml: "", start, end: start, tempo: @measures.last()?.tempo else 0 }
+  tempo = if @heeded.last() is some(at) { @measures[at].next_tempo } else { 0 }
+  @heeded.push(@measures.size)
+  var measure = Written { xml: "", start, end: start, tempo, next_tempo: 0, heeded: @heeded }
   if measure.tempo == 0 or @rng.below(3) == 0 {
     measure.tempo = 60 + @rng.below(60)
     measure.xml.add(sheet.tempo("{measure.tempo}"))
@@ -151,13 +172,21 @@ fn Draft.add_measure(edit self) {
     measure.end = max(measure.end, time)
   }
 
+  // A tempo may be said again anywhere, and changed at the very end.
+  measure.next_tempo = if @rng.below(4) == 0 { 60 + @rng.below(60) } else { measure.tempo }
+  if measure.next_tempo != measure.tempo {
+    measure.xml.add(sheet.divisions("{ticks_per_beat}") + sheet.forward(1))
+    measure.xml.add(sheet.tempo("{measure.tempo}") + sheet.forward(measure.end - start - 1))
+    measure.xml.add(sheet.tempo("{measure.next_tempo}"))
+  }
+
   @measures.push(measure)
 }
 
 fn Draft.any_dynamic(edit self, time: Int) -> Text {
   if @rng.below(4) > 0 { return "" }
   ((written, name), staff) = (dynamics[@rng.below(dynamics.size)], 1 + @rng.below(3))
-  @levels.push(Level { time, staff, name })
+  @levels.push(Level { measure: @measures.size, time, staff, name })
   sheet.dynamic(written, sheet.staff(staff))
 }
 
@@ -233,11 +262,19 @@ fn Draft.is_melody(self, head: Head) -> Bool {
     and not @heads.any(other => other.chord == head.chord and other.height() > head.height())
 }
 
-fn Draft.dynamic_of(self, head: Head) -> Text {
-  var latest = Level { time: -1, staff: 1, name: "mf" }
-  for level in @levels {
-    if level.time > head.time or (level.staff != 1 and level.staff != head.staff) { continue }
-    if (level.time, level.staff) >= (latest.time, latest.staff) { latest = level }
+fn Draft.dynamic_of(self, at: Int, head: Head) -> Text {
+  // Time is counted as if only the heeded measures had been written.
+  var latest = Level { measure: 0, time: -1, staff: 1, name: "mf" }, elapsed = 0
+  for heeded in @measures[at].heeded {
+    Written { start, end, .. } = @measures[heeded]
+    for level in @levels {
+      if level.measure != heeded or level.time > head.time { continue }
+      if level.staff != 1 and level.staff != head.staff { continue }
+      time = elapsed + level.time - start
+      if (time, level.staff) >= (latest.time, latest.staff) { latest = Level { ..level, time } }
+    }
+
+    elapsed += end - start
   }
 
   latest.name
@@ -259,8 +296,8 @@ fn Draft.score(self) -> Text {
         same = struck.filter(head => head.height() == height)
         head = same.first_where(each => @is_melody(each)) else same.first() else continue
         limb = if head.voice is 1 | 4 { "right" } else { "left" }
-        text.add("{in_beats(time - start + ticks_per_beat)} {keys[head.key].1} {@dynamic_of(head)}")
-        text.add(" {limb}{if @is_melody(head) { " melody" } else { "" }}\n")
+        text.add("{in_beats(time - start + ticks_per_beat)} {keys[head.key].1}")
+        text.add(" {@dynamic_of(at, head)} {limb}{if @is_melody(head) { " melody" } else { "" }}\n")
       }
     }
   }
