@@ -1,10 +1,9 @@
 # Notes
 
 ## Open questions about the spec
-- **May a change help my passage at the cost of the whole piece?** A shift can ring on into later
-  bars, and add more there than it takes off the passage. Rule 5 and SPEC.md forbid that, so it isn't
-  suggested, however well it ranks. Nor is a change that could do that to an earlier suggestion. The
-  alternative is to judge by the passage alone, and give up rule 5 with `--from` and `--to`.
+- **What tempo has a second ending, if the piece opens with the first?** No tempo was written before
+  the first ending, so there's none to start from. Unless it gives its own, it keeps the tempo of the
+  measure that's written before it. The alternative is to refuse the piece.
 
 ## Rules that must always hold
 1. My melody stays exactly as I wrote it.
@@ -62,6 +61,7 @@ With `--from` or `--to`:
   earlier count. What rings on afterward doesn't, even if the passage ends with the score.
 - The 0.01 points, the tenth and the ranking all go by the passage's figures. For rule 5, a change
   also has to take 0.01 points off the whole piece, whichever others are taken, but no more than that.
+  So one that would help the passage at the cost of the whole piece isn't suggested.
 - A saving is worked out as the whole piece's, less the part after the passage. So the 12 digits that
   rounding can't upset are those of the whole piece's figure.
 - Reach, and the melody note that a shift mustn't cross, are judged with the notes outside the passage
@@ -77,9 +77,9 @@ When a piece is imported:
 - Rests, cue notes and `forward` count toward a bar's length.
 - "On one beat" and "a change of tempo" are judged after rounding. A key that's written twice takes
   its limb, dynamic and name from the note that wins, and a note that isn't struck never wins.
-- Dynamics and tempos carry on in written order, whatever the order of playing. One at the very end of
-  a measure counts as at the start of the next. Of two at one moment, on one staff if they're
-  dynamics, the later in the file wins.
+- A dynamic or a tempo at the very end of a measure counts as at the start of whichever measures carry
+  on from it. So one just before a first ending reaches every ending, and one at that ending's very end
+  reaches no other. Of two at one moment, on one staff if they're dynamics, the later in the file wins.
 - A dynamic that's attached to a note, and not in a `direction`, is one of the "other dynamics". A
   hairpin is named in the measures that have a `wedge`, and not in those that it only passes through.
 - A forward sign that's never closed repeats nothing. One inside a section or an ending is nested.
@@ -95,6 +95,8 @@ When a piece is imported:
   are joined with nothing between them. A letter is one of any alphabet, and a space may have no width.
   A segno, a coda sign or a fine alone is ignored.
 - What's inside the XML declaration and the DOCTYPE isn't checked.
+- A mistake inside a measure is named before one in the repeats. If those can't be played out, the
+  measures are judged as if they were played straight through.
 - Also refused: a repeat sign or an ending in the middle of a measure, `times="0"`, a `backup` to
   before the barline, a note with no pitch that isn't a rest or a cue, and a measure whose number
   can't be a NAME.

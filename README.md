@@ -120,7 +120,9 @@ saves it instead, never over an input. Any other option exits with 2.
   key that's written twice on one beat is struck once: as melody if either is, and else as the first.
 - **Marks.** A `sound` gives the tempo. Dynamics start at mf. One on staff 1 sets every staff, and one
   on another sets only that staff, and wins at the same moment. ppp or softer is pp, and fff or louder
-  is ff.
+  is ff. Marks carry on in written order, but every ending starts from those that were written before
+  its section's first ending. After the endings, they carry on from the last pass: from its ending, or
+  from before the endings if it has none.
 - **Left out** are grace notes, ornaments, arpeggio signs, hairpins and other dynamics, such as sfz.
   Standard error names each measure that has any.
 - **Repeats** are played out. A section runs to its backward sign from its forward sign, or else from

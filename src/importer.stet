@@ -6,7 +6,7 @@ import ./marks { Marks, Playing }
 import ./musicxml { Measure }
 import ./pitch { Pitch, Spelling }
 import ./player { Player }
-import ./repeats
+import ./repeats { Route }
 import ./score { Beats, Dynamic }
 import ./score_file
 import ./tied_notes
@@ -34,13 +34,14 @@ pub fn convert(piece: [u8], player: Player, instrument: Instrument) -> Imported 
   claim if succeeds { score_file.parse(result.score, instrument) succeeds }
 
   measures = musicxml.parse(piece)
-  order = repeats.playing_order(measures) catch e {
+  route = repeats.play_out(measures) catch e {
     // A mistake inside a measure is named before one in the repeats.
-    _ = print_measures(measures, List.filled_by(measures.size, at => Size(at)), player)
+    as_written = Route { order: List.filled_by(measures.size, at => Size(at)) }
+    _ = print_measures(measures, as_written, player)
     fail e
   }
 
-  printed = print_measures(measures, order, player)
+  (order, printed) = (route.order[..], print_measures(measures, route, player))
   var score = player.reach_lines
   for i, at in order {
     score.add("bar {i + 1} {printed[at][order.get(i - 1)].text}")
@@ -71,12 +72,15 @@ fn warning(measure: Measure) -> Text? {
 }
 
 // Prints each measure once for each that's played just before it, since that may hold its notes.
-fn print_measures(measures: [Measure], order: [Size], player: Player) -> List<Map<Size?, Printed>> {
+fn print_measures(measures: [Measure], route: Route, player: Player) -> List<Map<Size?, Printed>> {
   var comes_after = List.filled(measures.size, List<Size?>())
-  for i, at in order { comes_after[at].push_unique(order.get(i - 1)) }
+  for i, at in route.order { comes_after[at].push_unique(route.order.get(i - 1)) }
 
-  var printed = List<Map<Size?, Printed>>(), marks = Marks()
+  to_keep = Set.of(route.marks_from.values())
+  var printed = List<Map<Size?, Printed>>(), marks = Marks(), kept = Map<Size, Marks>()
   for at, measure in measures {
+    if to_keep.has(at) { kept[at] = marks }
+    if route.marks_from.get(at) is some(barline) { marks.go_back_to(kept[barline]) }
     playing = marks.follow(measure)
     printed.push(Map.of(comes_after[at], before => {
       earlier = if before is some(index) { measures[index].notes[..] } else { [] }

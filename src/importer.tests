@@ -181,6 +181,24 @@ test "a dynamic goes by its moment, and not by its place in the file" {
   expect dynamics_of([tempo("60") + late + note("C4") + note("D4"), note("C4")]) == "mf f p"
 }
 
+fn in_ending(number: Str, written: Str) -> Text {
+  closing = sheet.ending("", "stop") + sheet.backward_sign("")
+  sheet.barline("left", sheet.ending(number, "start")) + written + sheet.barline("right", closing)
+}
+
+test "a mark at the very end of a measure belongs to that measure's side of an ending" {
+  (first, second) = (note("D4") + dynamic("pp"), note("E4") + dynamic("ff"))
+  body = tempo("60") + note("C4") + dynamic("f")
+  expect dynamics_of([body, in_ending("1", first), in_ending("2", second), note("G4")])
+    == "mf f mf f ff"
+}
+
+test "if a piece opens with its first ending, the second keeps that tempo but not its dynamics" {
+  first = in_ending("1", tempo("60") + dynamic("pp") + note("C4"))
+  expect outcome([first, each(in_ending("2", note("D4")), note("D4"))])
+    .ends_with("; bar 2 beats 1 tempo 60 measure 2; 1 D4 mf r melody")
+}
+
 test "each measure from which something is left out is named once" {
   (sign, words) = each(
     (note("G4", 6, "<grace/>"), "grace notes"),

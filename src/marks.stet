@@ -1,4 +1,4 @@
-// Follows a piece's marks from one measure to the next, in written order.
+// Follows a piece's marks from one measure to the next.
 import ./fraction { Fraction }
 import ./musicxml { Mark, Measure }
 import ./score { Dynamic, Tempo }
@@ -14,6 +14,12 @@ pub type Marks {
 }
 
 pub fn Marks.new() -> Marks { Marks {} }
+
+// Drops the marks that were written since `earlier`. If that's the start of the piece, there's no
+// tempo to go back to, so the present one stays.
+pub fn Marks.go_back_to(edit self, earlier: Marks) {
+  self = Marks { ..earlier, tempo: earlier.tempo else @tempo }
+}
 
 // How a measure is played, each time.
 pub data Playing {

@@ -2,9 +2,17 @@
 import ./lines { Mistake }
 import ./musicxml { Barline, Measure, Pass }
 
+pub data Route {
+  order: List<Size> = [],  // the index of each bar's measure
+  // For each measure that doesn't carry on the marks of the one written before it, the earlier
+  // barline whose marks it starts from. A barline has the index of the measure on its right.
+  marks_from: Map<Size, Size> = Map(),
+}
+
 // The measures since the last repeat was played out.
 type Section {
   start: Size,
+  marks_from: Size = 0,  // the barline at which the last pass before it ended
   has_forward: Bool = false,
   // For each measure so far, the numbers of the ending that it's in, if any.
   endings: List<List<Pass>> = [],
@@ -13,17 +21,16 @@ type Section {
   has_backward: Bool = false,  // after one of its endings
 }
 
-// The index of each bar's measure.
-pub fn playing_order(measures: [Measure]) -> List<Size> {
+pub fn play_out(measures: [Measure]) -> Route {
   // Whatever the signs, no measure goes unplayed.
   claim if succeeds {
-    every i in 0..measures.size { result.has(i) }
+    every i in 0..measures.size { result.order.has(i) }
   }
 
-  var order = List<Size>(), section = Section { start: 0 }, ending = List<Pass>()
+  var route = Route {}, section = Section { start: 0 }, ending = List<Pass>()
   for at in 0..measures.size + 1 {
     invariant section.start + section.endings.size == min(at, measures.size)
-    invariant every i in 0..section.start { order.has(i) }
+    invariant every i in 0..section.start { route.order.has(i) }
     invariant every pass in ending { section.numbers.has(pass) }
     invariant every numbers in section.endings {
       every pass in numbers { section.numbers.has(pass) }
@@ -40,17 +47,17 @@ pub fn playing_order(measures: [Measure]) -> List<Size> {
     if barline.has_forward and not ending.is_empty() { fail fault(measures, at, nested) }
 
     if section.numbers.is_empty() {
-      if barline.backward is some(times) { section.play(times, edit order) }
+      if barline.backward is some(times) { section.play(times, edit route) }
     } else {
       section.has_backward = section.has_backward or barline.backward is not none
       if ending.is_empty() and (barline.ending.is_empty() or barline.has_forward) {
-        section.play(section.count_passes(measures), edit order)
+        section.play(section.count_passes(measures), edit route)
       }
     }
 
     if barline.has_forward {
       if section.has_forward { fail fault(measures, at, nested) }
-      section.play(1, edit order)
+      section.play(1, edit route)
       section.has_forward = true
     }
 
@@ -67,8 +74,8 @@ pub fn playing_order(measures: [Measure]) -> List<Size> {
     if not is_last { section.endings.push(ending) }
   }
 
-  section.play(1, edit order)
-  order
+  section.play(1, edit route)
+  route
 }
 
 const nested = "a repeat starts inside another"
@@ -110,25 +117,33 @@ fn Section.count_passes(self, measures: [Measure]) -> Pass {
 }
 
 // Adds the section's bars, and starts the next section.
-fn Section.play(edit self, passes: Pass, edit order: List<Size>) {
+fn Section.play(edit self, passes: Pass, edit route: Route) {
   proved require every numbers in @endings { numbers.is_empty() or numbers[0] <= passes }
   claim @start == old @start + old @endings.size and @endings.is_empty() and @numbers.is_empty()
-  claim every i in old order { order.has(i) }
-  claim every i in old @start..@start { order.has(i) }
+  claim every i in old route.order { route.order.has(i) }
+  claim every i in old @start..@start { route.order.has(i) }
 
+  var reached = @marks_from
   for pass in 1..passes + 1 {
     invariant every i in @start..@start + @endings.size {
-      if (@endings[i - @start].first() else 1) < pass { order.has(i) }
+      if (@endings[i - @start].first() else 1) < pass { route.order.has(i) }
     }
 
+    // Each pass starts from the same marks, so an ending never has another's.
+    reached = @marks_from
     for i, numbers in @endings {
       invariant every j in @start..@start + i {
-        if (@endings[j - @start].first() else 1) == pass { order.has(j) }
+        if (@endings[j - @start].first() else 1) == pass { route.order.has(j) }
       }
 
-      if numbers.is_empty() or numbers.has(pass) { order.push(@start + i) }
+      if numbers.is_empty() or numbers.has(pass) {
+        at = @start + i
+        route.order.push(at)
+        if reached != at { route.marks_from[at] = reached }
+        reached = at + 1
+      }
     }
   }
 
-  self = Section { start: @start + @endings.size }
+  self = Section { start: @start + @endings.size, marks_from: reached }
 }

@@ -22,8 +22,8 @@ fn played(outline: Str) -> Text {
 }
 
 fn outcome(measures: [Str]) -> Text {
-  order = playing_order(musicxml.parse(sheet.piece(measures))) catch e { return e.message }
-  order.map(at => "{Char(u8(at) + 'A')}").join("")
+  route = play_out(musicxml.parse(sheet.piece(measures))) catch e { return e.message }
+  route.order.map(at => "{Char(u8(at) + 'A')}").join("")
 }
 
 test played {
