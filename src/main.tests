@@ -160,6 +160,29 @@ test "the saved score has the total that the report promised" with scenarios {
   })
 }
 
+test "the saved score is accepted, even if a changed line has a CR to spare" with scenarios {
+  written: [Str] = [
+    "reach left C4 C5 stretch 7 travel 30",
+    "bar 1 beats 2 tempo 60",
+    "1 E4 f left melody",
+    "1 D4 mf left # passing",
+  ]
+
+  (between, last) = each(("\r\n", "\r"), ("\r\r\n", "\r\r\n"), ("\n\r", "\n\r"))
+  with_example(() => {
+    write_file("three", "C4 261.6 80 8 prime\nD4 293.7 80 8 prime\nE4 329.6 80 8 prime\n")
+    write_file("score", written.join(between) + last)
+    expect run_command("three score --only soften --out gentler").stdout
+      .contains("line 4  soften D4 from mf to mp  saves  30.24\n")
+    again = run_command("three gentler --only soften")
+    expect again.exit_code == 0 and again.stdout.contains("Total roughness: 51.70 points")
+    expect again.stdout.contains("line 4  soften D4 from mp to p  saves  19.08\n")
+
+    expect run_command("three score --only omit --out gentler").exit_code == 0
+    expect run_command("three gentler").stdout.starts_with("1 note in 1 bar.")
+  })
+}
+
 test "an input is never overwritten" with scenarios {
   with_example(() => {
     outcome = run_command("bells ode --out {each("./ode", "bells")}")
