@@ -62,19 +62,35 @@ fn replace_word(line: Str, position: Int, replacement: Str) -> Text {
   "{line[..end - replaced.size]}{replacement.pad_end(replaced.size)}{line[end..]}  # was {replaced}"
 }
 
-test "any layout is rewritten as the plain way does it" (seed: u64) {
+// A piece whose score has any spacing, comments and line endings that the reader accepts.
+fn untidy(seed: u64) -> Piece {
   tidy = pieces.generate(seed, bar_count: 6, notes_per_bar: 6)
   var rng = random.new(seed), text: Text = ["", "\u{feff}"][rng.below(2)]
   for i, line in tidy.score_text.lines() {
     if i > 0 {
-      text.add(["\n", "\r\n", "\n\n", " # ß\r\n\r\n", "\r\r\n\t"][rng.below(5)])
+      text.add(["\n", "\r\n", "\n\n", "\r\n\r\n", "\r\r\n\t", "\n\r", "\r \n"][rng.below(7)])
     }
 
-    text.add(line.replace(" ", [" ", "  ", "\t", "\u{c}", " \r"][rng.below(5)]))
+    text.add(line.replace(" ", [" ", "  ", "\t", "\u{c}", " \r", "\r"][rng.below(6)]))
+    text.add(["", "", " # ß", "\r#", "\t# a note  "][rng.below(5)])
   }
 
   text.add(["", "\n", "\r", "\r\n", "\n\n", "\n\r"][rng.below(6)])
-  piece = Piece { ..tidy, score: score_file.parse(text, tidy.instrument) }
+  Piece { ..tidy, score: score_file.parse(text, tidy.instrument), score_text: text }
+}
+
+test "any layout is rewritten as the plain way does it" (seed: u64) {
+  piece = untidy(seed)
   revision = piece.advise(Kind.all, 99).revision
-  expect apply(text, revision) == plain_apply(text, revision)
+  expect apply(piece.score_text, revision) == plain_apply(piece.score_text, revision)
+}
+
+test "whatever its layout, the saved score is accepted, with each note on its line" (seed: u64) {
+  piece = untidy(seed)
+  found = piece.advise(Kind.all, 99)
+  read_back = score_file.parse(apply(piece.score_text, found.revision), piece.instrument)
+  changes: List<(Int, voicing.Change)> = found.suggestions.map(each => (each.note, each.change))
+
+  expect read_back.bars == piece.score.bars
+  expect read_back.notes == plain.revise(piece.score.notes, changes)
 }
