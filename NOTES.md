@@ -16,7 +16,7 @@
    would add less than rounding loses.
 7. Each struck note of a piece that I import is in the score at its written key and time, each time
    it's played, and no other is. My melody is marked as melody.
-8. The command accepts any score that it has imported, with the same bells.
+8. The command accepts any score that it has imported or saved, with the same bells.
 9. Without `--from` and `--to`, a score that worked before gives the same answers.
 10. No note outside my passage is changed.
 11. Each suggestion keeps at least half of its printed saving in my passage, whichever others I take.
@@ -50,7 +50,9 @@
 - `melody` at the end of a note always marks the melody, so the note is refused if it has no limb too.
 - A suggestion lowers the total, but may leave a single bar rougher.
 - Lines end in LF or CR LF. A file is refused if a CR alone would hide one of its lines.
-- `--out` refuses to overwrite an input. Its lines end in LF.
+- `--out` refuses to overwrite an input. Its lines end in LF. A spare CR is kept, unless a change would
+  put it inside a comment. Then the line loses the blanks at its end. If it's omitted, it loses those at
+  its start too, and any other CR becomes a space.
 - Numbers are refused outside these ranges: notes C0 to G9, 1 to 100,000 Hz, -200 to 200 dB, decay
   times of 0.001 to 1,000 s, tempos of 1 to 1,000, bars of up to 1,000 beats, a stretch of 0 to 127
   and a travel of 1 to 10,000. So is a score that lasts more than 2,283 years.

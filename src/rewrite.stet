@@ -1,4 +1,5 @@
 // Writes changes back into the score's own text, so that its layout and comments survive.
+import ./lines
 import ./score { Note }
 import ./voicing { Revision }
 import ./words
@@ -112,11 +113,28 @@ fn add_revised(edit out: Text, line: Str, written: Note, played: Note?) {
   claim line.has('\n') or not out[old out.size..].has('\n')
 
   match played {
-    none => out.add("# omitted: {line}")
+    none => out.add("# omitted: {as_comment(line)}")
     some(note) if note.pitch != written.pitch =>
-      add_replacing(edit out, line, pitch_word, note.name())
-    some(note) => add_replacing(edit out, line, dynamic_word, note.dynamic.name)
+      add_replacing(edit out, before_more_comment(line), pitch_word, note.name())
+    some(note) =>
+      add_replacing(edit out, before_more_comment(line), dynamic_word, note.dynamic.name)
   }
+}
+
+// The reader takes a CR for a blank, except inside a comment, where it's refused. So a line that
+// becomes a comment can only keep those at its end.
+fn as_comment(line: Str) -> Text {
+  if line.trim_end().has('\r') { line.trim().replace("\r", " ") } else { line }
+}
+
+// And a comment that's added to can't keep those either.
+fn before_more_comment(line: Str) -> Str {
+  claim words.of(result) == words.of(line)
+
+  if not lines.comment_of(line).has('\r') { return line }
+  trimmed = line.trim_end()
+  proof words.of_trimmed(line, trimmed.size)
+  trimmed
 }
 
 const blanks = ascii_set(" \t\r\n\u{c}")

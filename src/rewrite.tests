@@ -22,6 +22,20 @@ test "only the changed words differ, and each change leaves a comment" {
       + "4 Eb4 f f melody\n"
 }
 
+test "a changed line loses its CRs only if one would be inside its comment" {
+  (written, softened, omitted) = each(
+    ("1 C4 f h # x\r", "1 C4 mf h # x  # was f", "# omitted: 1 C4 f h # x\r"),
+    ("1 C4 f h\r", "1 C4 mf h\r  # was f", "# omitted: 1 C4 f h\r"),
+    ("\r1 C4\rf h", "\r1 C4\rmf h  # was f", "# omitted: 1 C4 f h"),
+  )
+  (change, saved) = each((voicing.Change.soften(:mf), softened), (voicing.Change.omit, omitted))
+  opening = "reach h C3 C6 stretch 30 travel 9\nbar 1 beats 4 tempo 60\n"
+  piece = pieces.of("C4 262 0 9", opening + written)
+  var revision = Revision(piece.instrument, piece.score)
+  revision.add(0, change)
+  expect apply(piece.score_text, revision) == "{opening}{saved}\n"
+}
+
 test "the rewritten score reads back as the written one with the suggestions taken" (seed: u64) {
   piece = pieces.generate(seed, bar_count: 6, notes_per_bar: 6)
   found = piece.advise(Kind.all, 99)
@@ -42,6 +56,8 @@ fn plain_apply(text: Str, revision: Revision) -> Text {
     edit row = rows[note.line - 1]
     match revision.changes[i] {
       none => {}
+      some(:omit) if row.trim_end().has('\r') =>
+        row = "# omitted: {row.trim().split('\r').list().join(" ")}"
       some(:omit) => row = "# omitted: {row}"
       some(:shift(key)) => row = replace_word(row, 1, pitch.name(key, note.spelling))
       some(:soften(dynamic)) => row = replace_word(row, 2, dynamic.name)
@@ -51,8 +67,10 @@ fn plain_apply(text: Str, revision: Revision) -> Text {
   rows.join("\n") + "\n"
 }
 
-fn replace_word(line: Str, position: Int, replacement: Str) -> Text {
-  words = line.words().list()
+fn replace_word(row: Str, position: Int, replacement: Str) -> Text {
+  words = row.words().list()
+  has_comment = words.any(word => word[0] == '#')
+  line = if has_comment and row[row.trim_end().size..].has('\r') { row.trim_end() } else { row }
   var end: Size = 0
   for word in words[..position + 1] {
     end += (line[end..].find_bytes(word) else panic("a line holds its words")) + word.size

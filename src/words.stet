@@ -46,6 +46,15 @@ pub proof fn of_commented(line: [u8], comment: [u8]) {
   prove line + "  # " + comment == (line + "  ") + "#" + (" " + comment)
 }
 
+// Nor do blanks at its end.
+pub proof fn of_trimmed(line: [u8], end: Int) {
+  require 0 <= end <= line.size, every byte in line[end..] { byte.is_space() }
+  claim of(line[..end]) == of(line)
+
+  of_blanks(line[end..])
+  of_joined(line[..end], line[end..])
+}
+
 // Putting a word and some padding in the place of another changes only that word.
 pub proof fn of_replaced(line: [u8], start: Int, end: Int, word: [u8], padding: [u8]) {
   require 0 <= start < end <= line.size, is_word(word), every byte in padding { byte == ' ' }
