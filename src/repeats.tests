@@ -44,6 +44,10 @@ test played {
   "A [2 B ] :| C"                               => "measure 2: the endings don't number each pass once"
   "|: A |: B :| C :|"                           => "measure 2: a repeat starts inside another"
   "A [1 B ] :| [2 C |: D ] :|"                  => "measure 4: a repeat starts inside another"
+  "|: A [1 B ] :| |: [2 C ] D :|"               => "measure 3: a repeat starts inside another"
+  "A [1 B ] :| |: [1 C ] :| [2 D ]"             => "ABACD"
+  "A [1 B ] :| |: [2 C ] :| [1 D ] :|"          => "ABADC"
+  "A [1 B ] :| |: [3 C ]"                       => "measure 3: the endings don't number each pass once"
   "A [1 B ] :| [3 C ]"                          => "measure 2: the endings don't number each pass once"
   "A [1,2 B ] :| [2 C ]"                        => "measure 2: the endings don't number each pass once"
   "A [1 B ] :| C [2 D ]"                        => "measure 4: the endings don't number each pass once"
