@@ -55,6 +55,29 @@ test played {
   "A [1 B :| C ]"                               => "measure 3: an ending stops, but none is open"
 }
 
+test "among endings that are rightly numbered, any forward sign is refused as nested" (seed: u64) {
+  var rng = random.new(seed), endings = List.filled(2 + rng.below(3), List<Text>())
+  var passes = List.filled_by(endings.size + rng.below(3), i => "{i + 1}")
+  rng.shuffle(edit passes)
+  for i, pass in passes { endings[i % endings.size].push(pass) }
+
+  // Each measure of the endings, with its signs.
+  var measures = List<Text>()
+  for numbers in endings {
+    start = "[{numbers.join(",")} X"
+    measures.extend(if rng.below(2) == 0 { ["{start} ] :|"] } else { [start, "X ] :|"] })
+  }
+
+  first = 1 + rng.below(measures.size - 1)
+  for at in first..measures.size {
+    if at == first or rng.below(4) == 0 { measures[at].insert(0, "|: ") }
+  }
+
+  (before, after) = (each("A", "|: A"), each("", "Z :|", "|: [1 Y ] :| [2 Z ]"))
+  expect played("{before} {measures.join(" ")} {after}")
+    == "measure {first + 2}: a repeat starts inside another"
+}
+
 test "a section is played up to 99 times" {
   numbers = List.filled_by(98, i => "{i + 1}").join(",")
   expect played("A :|99") == "A".repeat(99)
