@@ -85,6 +85,7 @@ When a piece is imported:
 - A dynamic that's attached to a note, and not in a `direction`, is one of the "other dynamics". A
   hairpin is named in the measures that have a `wedge`, and not in those that it only passes through.
 - A forward sign that's never closed repeats nothing. One inside a section or an ending is nested.
+  So is one at the start of an ending whose numbers go on from those of the endings just before it.
 - A section's endings follow one another with no gap, and one at least ends in a backward sign. An
   ending with no stop runs to the next backward sign or ending, or to the end of the piece.
 - A section with just one ending is played once more after that ending's passes, without it, so a

@@ -51,6 +51,7 @@ pub fn play_out(measures: [Measure]) -> Route {
     } else {
       section.has_backward = section.has_backward or barline.backward is not none
       if ending.is_empty() and (barline.ending.is_empty() or barline.has_forward) {
+        if section.has_ending_at(measures, at) { fail fault(measures, at, nested) }
         section.play(section.count_passes(measures), edit route)
       }
     }
@@ -97,13 +98,35 @@ fn barline_before(measures: [Measure], at: Size) -> Barline {
   }
 }
 
+fn has_each_pass_once(numbers: [Pass]) -> Bool {
+  numbers.all(number => number <= numbers.size) and Set.of(numbers).size == numbers.size
+}
+
+// An ending with a forward sign may start a section that has nothing but endings. It's this
+// section's own if it, and those that follow it, have just the numbers that this one lacks.
+fn Section.has_ending_at(self, measures: [Measure], at: Size) -> Bool {
+  starting = barline_before(measures, at).ending
+  if starting.is_empty() or at == measures.size { return false }
+
+  var numbers = @numbers + starting
+  for next in at + 1..measures.size {
+    barline = barline_before(measures, next)
+    is_gap = barline.ending.is_empty() and (barline.stops_ending or barline.backward is not none)
+    if is_gap or (barline.has_forward and has_each_pass_once(numbers)) { break }
+    numbers.extend(barline.ending)
+    if Pass.of(numbers.size) is none { return false }
+  }
+
+  has_each_pass_once(numbers)
+}
+
 fn Section.count_passes(self, measures: [Measure]) -> Pass {
   claim if succeeds {
     every number in @numbers { number <= result }
   }
 
   first = @start + (@endings.find_where(numbers => not numbers.is_empty()) else panic("it has one"))
-  if not @numbers.all(number => number <= @numbers.size) or Set.of(@numbers).size < @numbers.size {
+  if not has_each_pass_once(@numbers) {
     fail fault(measures, first, "the endings don't number each pass once")
   }
 
