@@ -114,7 +114,7 @@ fn Section.has_ending_at(self, measures: [Measure], at: Size) -> Bool {
     is_gap = barline.ending.is_empty() and (barline.stops_ending or barline.backward is not none)
     if is_gap or (barline.has_forward and has_each_pass_once(numbers)) { break }
     numbers.extend(barline.ending)
-    if Pass.of(numbers.size) is none { return false }
+    if Set.of(numbers).size < numbers.size { return false }
   }
 
   has_each_pass_once(numbers)
