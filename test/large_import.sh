@@ -1,5 +1,6 @@
 #!/bin/sh
-# Imports a piece far longer than a real one, and then one that's played the most times allowed.
+# Imports a piece far longer than a real one, then one that's played the most times allowed, and
+# then one that's full of ties.
 set -e
 
 printf '%s 0 9\n' 'C3 131' 'G3 196' 'C5 523' 'D5 587' 'E5 659' 'G5 784' > bells
@@ -40,3 +41,18 @@ piece 150 99 > repeated
 "$PROGRAM" bells score > report
 grep -q '^237,600 notes in 14,850 bars' report
 grep -qx 'bar 14850 beats 4 tempo 90 measure 150' score
+
+# A chain of 100,000 tied notes in one measure. It leads into itself, so only the first is struck.
+awk 'BEGIN {
+  print "<score-partwise><part><measure number=\"1\"><sound tempo=\"60\"/>"
+  print "<attributes><divisions>100</divisions></attributes>"
+  for (i = 0; i < 100000; i++) {
+    printf "<note><pitch><step>C</step><octave>5</octave></pitch><duration>1</duration>"
+    print "<tie type=\"stop\"/><tie type=\"start\"/></note>"
+  }
+  print "<barline><repeat direction=\"backward\" times=\"99\"/></barline>"
+  print "</measure></part></score-partwise>"
+}' > tied
+"$PROGRAM" bells player --import tied > score
+test "$(grep -c '^bar ' score)" = 99
+test "$(grep '^[0-9]' score)" = '1 C5 mf right melody'
