@@ -61,7 +61,7 @@ off those bars. Each suggestion still makes the whole piece less rough too, whic
 Each line is one overtone: its bell, its frequency in Hz, its level in dB just after a mezzo-forte
 strike, the seconds that it takes to fall by 60 dB, and a name if you like. Levels can be on any
 scale that all the bells share. C4 is middle C. In every file but a piece, a word that begins with `#` starts a
-comment.
+comment. Check your levels, since one that's far too high hides the roughness.
 
     C4  130.8  79  26.0  hum
     C4  311.1  85   9.3  tierce
@@ -125,15 +125,19 @@ saves it instead, never over an input. Any other option exits with 2.
   from before the endings if it has none.
 - **Left out** are grace notes, ornaments, arpeggio signs, hairpins and other dynamics, such as sfz.
   Standard error names each measure that has any.
+- **Ignored without a warning** are metronome marks, `forward-repeat`, measure-repeat signs, fermatas,
+  glissandos and words like "rit."
 - **Repeats** are played out. A section runs to its backward sign from its forward sign, or else from
   the end of the previous section and its endings, or from the start. It's played `times` times (2 by
   default), or once for each number of its endings. If it has just one ending, it's then played once
-  more without it. A measure has the same tempo and dynamics each time.
+  more without it. A measure has the same tempo and dynamics each time. An ending needs its stop, or
+  it takes in the measures after it.
 
 These are refused with exit code 1. The message names the file, and any line or measure at fault,
 and nothing is printed or saved. NOTES.md has the finer points.
 - Broken XML, and anything but uncompressed, partwise MusicXML with one part. So export `.musicxml`,
-  and not `.mxl`. UTF-8, UTF-16 and declared encodings such as Latin-1 are read.
+  and not `.mxl`. UTF-8, UTF-16 and declared encodings such as Latin-1 are read. UTF-16 needs a
+  byte order mark.
 - Entities that a DOCTYPE declares, since it's passed over, elements that are nested more than 256
   deep, and numbers of more than 5,000 digits.
 - A struck note whose voice has no line, or that's between two keys.
@@ -205,7 +209,8 @@ Proved of the revised score:
 - A shifted or softened note's line differs only in its bell or its dynamic, its spacing and its
   comment.
 - No two notes are taken to be on the same line. That each is taken to be on the right line, and that
-  a bell's name reads back as that bell, are only tested.
+  a bell's name reads back as that bell, are only tested. So is that the command accepts the saved
+  score, which is read back from generated scores with any spacing, comments and line endings.
 
 Proved of reading the score:
 - A note's line is read as melody just when its last word, before any comment, is `melody`. Most
@@ -217,8 +222,12 @@ Proved of importing:
 - The score's reader accepts the imported text, with the same bells. That holds because it's checked
   on every import.
 - If the repeats are accepted, the order of playing has every measure at least once.
-- Once a measure's struck notes have been read, each keeps its key, and is melody just when it was
-  read as its chord's highest in a melody voice.
+- Once a bar's notes have been read, one is silent only if it has a `tie` stop, and its key has a
+  `tie` start: on a note of the bar that's taken to come before, or on one that's struck in its own
+  bar. That this note is earlier, and its voice's last of that key, is only tested. So it's only
+  tested that a tie never silences a key that wasn't struck earlier, and that a held note is silent.
+- Each note that's found to be struck keeps its key, and is melody just when it was read as its
+  chord's highest in a melody voice.
 - A key that's written twice on one beat is struck once, and as melody if either is. No other strike
   is lost or added by that.
 - A voice's line is read as melody just when its last word, before any comment, is `melody`.
@@ -227,7 +236,8 @@ Only tested:
 - The rest of importing: reading the XML, which notes are struck and highest, their keys, beats,
   dynamics and tempos, the order and number of the passes, the printing, and what's refused. So it
   isn't proved that every note of your piece reaches the score. The saved score is compared, on
-  generated pieces, with one that's worked out from the plain rules.
+  generated pieces, with one that's worked out from the plain rules. Jumps are looked for in generated
+  words, and the answer is compared with a plain search's.
 - The roughness of each bar, the bells responsible, and that each suggestion really keeps half of
   its saving under every selection of the others. These are compared, on generated pieces, with a
   plain sum over every pair of overtones. Up to 6 suggestions, each selection is added up in turn.
