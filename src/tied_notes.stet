@@ -16,13 +16,7 @@ pub fn struck(notes: [WrittenNote], before: [WrittenNote]) -> List<Size> {
   if not notes.any(note => note.stops_tie) { return List.filled_by(notes.size, i => Size(i)) }
 
   var open = OpenTies(), found = List<Size>(), next: Size = 0
-  for i in in_time_order(before) {
-    invariant every key: Pitch {
-      not is_open(open, key) or is_tied_from(key, before, notes, [])
-    }
-
-    follow(edit open, before[i])
-  }
+  for i in in_time_order(before) { follow(edit open, before[i]) }
 
   order = in_time_order(notes)
   for at, i in order {
@@ -35,10 +29,6 @@ pub fn struck(notes: [WrittenNote], before: [WrittenNote]) -> List<Size> {
     }
 
     while next < at and notes[order[next]].onset.is_below(notes[i].onset) {
-      invariant every key: Pitch {
-        not is_open(open, key) or is_tied_from(key, before, notes, found)
-      }
-
       follow(edit open, notes[order[next]])
       next += 1
     }

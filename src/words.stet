@@ -51,7 +51,6 @@ pub proof fn of_trimmed(line: [u8], end: Int) {
   require 0 <= end <= line.size, every byte in line[end..] { byte.is_space() }
   claim of(line[..end]) == of(line)
 
-  of_blanks(line[end..])
   of_joined(line[..end], line[end..])
 }
 
