@@ -32,7 +32,7 @@ others you take.
 | `--changes N` | Suggest at most N changes (10 by default). |
 | `--from N`, `--to N` | Aim the report at [one passage](#working-on-one-passage). |
 | `--only KIND` | Suggest only `soften`, `shift` or `omit`. It can be repeated. |
-| `--out FILE` | Save a copy of the score with every suggestion taken. |
+| `--out FILE` | Save a copy of the score with every suggestion taken. It never overwrites an input. |
 | `--import PIECE` | Print [a score made from a MusicXML file](#importing-musicxml), and no report. |
 
 It exits with 1 for a mistake in a file, and with 2 for a wrong option or a file that can't be read
@@ -174,7 +174,8 @@ in 3,000 bars.
 
 Without AVX-512 it takes up to 60% longer. Memory grows with the notes, and with the number of bells
 times the number of overtones. Importing the 100,000 notes of `test/large_import.sh`, which are 13 MB
-of MusicXML, takes 0.3 s and 190 MB.
+of MusicXML, takes 0.3 s and 190 MB. A measure with ties is worked out again for each measure that
+leads into it, so one of 100,000 tied notes that's repeated with 99 endings takes 3.5 s and 810 MB.
 
 A short passage takes less time than the whole piece, and a very long one up to twice as much. Asking
 for over 200 changes costs more if thousands of notes ring past the passage's end. With every overtone
