@@ -2,6 +2,7 @@
 import server/scenarios { CommandResult, check_all_or_nothing, read_file, run_command, write_file }
 import ./arranger
 import ./commands { ode, with_example, with_files }
+import ./sheet { backward_sign, barline, dynamic, ending, forward_sign, note, tempo }
 
 const samples: [(Str, [u8])] = embed "../test/pieces/"
 
@@ -66,6 +67,87 @@ test "a refusal names the file and the place, and prints and saves nothing" with
     expect run_command("bells player --import piece{each("", " --out score")}")
       == CommandResult { exit_code: 1, stderr: "clash: {message}\n" }
     expect read_file("score") is none
+  })
+}
+
+// Imports a melody for the right hand. Each measure starts on a new line.
+fn import_melody(measures: [Text], expected: CommandResult) {
+  bells = "C5 523 74 1 prime\nD5 587 74 1 prime\nE5 659 73 1 prime\nG5 784 72 1 prime"
+  player = "reach right C5 C6 stretch 5 travel 30\nvoice 1 right melody"
+  piece = sheet.piece(measures.map(measure => measure[..]))
+  with_files([("bells", bells), ("player", player), ("piece", piece)], () => {
+    expect run_command("bells player --import piece") == expected
+  })
+}
+
+fn first_ending(written: Str) -> Text {
+  closing = barline("right", ending("1", "stop") + backward_sign(""))
+  barline("left", ending("1", "start")) + written + closing
+}
+
+fn second_ending(written: Str) -> Text {
+  barline("left", ending("2", "start")) + written + barline("right", ending("2", "discontinue"))
+}
+
+test "after an opening first ending, the rest of the piece keeps its tempo" with scenarios {
+  opening = first_ending(tempo("72") + dynamic("pp") + note("C5"))
+  import_melody([opening, second_ending(note("D5")), note("E5")], CommandResult {
+    stdout: """
+      reach right C5 C6 stretch 5 travel 30
+      bar 1 beats 1 tempo 72 measure 1
+      1 C5 pp right melody
+      bar 2 beats 1 tempo 72 measure 2
+      1 D5 mf right melody
+      bar 3 beats 1 tempo 72 measure 3
+      1 E5 mf right melody
+
+      """,
+  })
+}
+
+test "a forward sign on a new first ending starts a section of its own" with scenarios {
+  measures = [
+    tempo("60") + note("C5"),
+    first_ending(note("D5")),
+    barline("left", forward_sign) + first_ending(note("E5")),
+    second_ending(note("G5")),
+  ]
+  import_melody(measures, CommandResult {
+    stdout: """
+      reach right C5 C6 stretch 5 travel 30
+      bar 1 beats 1 tempo 60 measure 1
+      1 C5 mf right melody
+      bar 2 beats 1 tempo 60 measure 2
+      1 D5 mf right melody
+      bar 3 beats 1 tempo 60 measure 1
+      1 C5 mf right melody
+      bar 4 beats 1 tempo 60 measure 3
+      1 E5 mf right melody
+      bar 5 beats 1 tempo 60 measure 4
+      1 G5 mf right melody
+
+      """,
+  })
+}
+
+test "a missing bell after a repeat is refused at its own line of the piece" with scenarios {
+  thrice = tempo("60") + note("C5") + note("D5") + barline("right", backward_sign("3"))
+  import_melody([thrice, note("E5") + "\n" + note("F5"), note("G5")], CommandResult {
+    exit_code: 1,
+    stderr: "clash: piece:3: measure 2: the instrument has no F5\n",
+  })
+}
+
+test "a voice with no line is refused before a nested repeat that comes earlier" with scenarios {
+  (opening, closing) = (barline("left", forward_sign), barline("right", backward_sign("")))
+  measures = [
+    opening + tempo("60") + note("C5"),
+    opening + note("D5") + closing,
+    note("E5", 6, sheet.voice(2)) + closing,
+  ]
+  import_melody(measures, CommandResult {
+    exit_code: 1,
+    stderr: "clash: piece:3: measure 3: the player's file has no line for voice 2\n",
   })
 }
 

@@ -2,7 +2,7 @@
 // passages.tests, imports.tests and following.tests.
 import sim
 import server/scenarios { CommandResult, check_all_or_nothing, read_file, run_command, write_file }
-import ./commands { bells, ode, with_example }
+import ./commands { bells, ode, with_example, with_files }
 
 const ode_report: [u8] = embed "../examples/ode-report.txt"
 
@@ -61,6 +61,95 @@ test "a bar's rows begin with its measure, and still line up" with scenarios {
       Take any that you like: each keeps at least half of its saving, whichever others you take.
 
       """
+  })
+}
+
+test "a bell may clash with itself, and a note that's at pp or doubled may be omitted"
+    with scenarios {
+  bells_text = "C4 262 80 6\nC4 311 78 4\nD4 294 79 5\nF4 349 77 4\nD5 587 75 3"
+  score_text = """
+    reach right C4 D5 stretch 5 travel 30
+    reach left C4 F4 stretch 5 travel 30
+    bar 1 beats 2 tempo 60
+    1 C4 f right melody
+    2 D4 pp left
+    bar 2
+    1 D5 f right melody
+    1 D4 mf left
+    1 F4 mp left
+    """
+  with_files([("bells", bells_text), ("score", score_text)], () => {
+    expect run_command("bells score") == CommandResult {
+      stdout: """
+        5 notes in 2 bars. Total roughness: 68.11 points, 0.06 of them after the last bar.
+
+        Roughest bars
+                 written  revised  █ remains  ░ removed
+          bar 1    51.97    46.69  ████████████████████████████████████░░░░
+          bar 2    16.09     1.20  █░░░░░░░░░░░
+
+        Bells responsible
+          bar 1  89.8%  C4 with itself           262 Hz against 311 Hz
+                 10.2%  C4 with D4               262 Hz against 294 Hz
+          bar 2  51.2%  D4 with F4               294 Hz against 349 Hz
+                 41.3%  C4 (from bar 1) with D4  262 Hz against 294 Hz
+                  6.4%  C4 (from bar 1) with F4  262 Hz against 349 Hz
+
+        Suggestions
+          bar 1  beat 2  line 5  omit D4  saves   6.16
+          bar 2  beat 1  line 8  omit D4  saves  14.06
+
+        With all of them, the total is 47.89 points, which is 29.7% less.
+        Take any that you like: each keeps at least half of its saving, whichever others you take.
+
+        """,
+    }
+  })
+}
+
+test "a shift isn't suggested if its limb couldn't get to its next note in time" with scenarios {
+  bells_text = """
+    C3 131 80 2 prime
+    E3 165 79 2 prime
+    C4 262 77 2 prime
+    E4 330 76 2 prime
+    C6 1047 70 1 prime
+    """
+  score_text = """
+    reach right C6 C6 stretch 0 travel 30
+    reach left C3 E4 stretch 4 travel 12
+    reach feet C3 C3 stretch 0 travel 12
+    bar 1 beats 4 tempo 60
+    1 C6 f right melody
+    1 C3 f feet
+    1 E3 f left
+    1.5 E3 pp left
+    bar 2
+    1 C3 f feet
+    1 E3 mf left
+    """
+  with_files([("bells", bells_text), ("score", score_text)], () => {
+    expect run_command("bells score --only shift") == CommandResult {
+      stdout: """
+        6 notes in 2 bars. Total roughness: 45.43 points, 0.00 of them after the last bar.
+
+        Roughest bars
+                 written  revised  █ remains  ░ removed
+          bar 1    28.15    28.15  ████████████████████████████████████████
+          bar 2    17.28     0.03  ░░░░░░░░░░░░░░░░░░░░░░░░░
+
+        Bells responsible
+          bar 1  100.0%  C3 with E3  prime 131 Hz against prime 165 Hz
+          bar 2  100.0%  C3 with E3  prime 131 Hz against prime 165 Hz
+
+        Suggestions
+          bar 2  beat 1  line 11  shift E3 up to E4  saves  17.24
+
+        With all of them, the total is 28.19 points, which is 38.0% less.
+        Take any that you like: each keeps at least half of its saving, whichever others you take.
+
+        """,
+    }
   })
 }
 
@@ -164,7 +253,8 @@ test "the saved score is accepted, even if a changed line has a CR to spare" wit
 test "an input is never overwritten" with scenarios {
   with_example(() => {
     outcome = run_command("bells ode --out {each("./ode", "bells")}")
-    expect outcome.exit_code == 2 and outcome.stderr.contains("--out is one of the inputs")
+    expect outcome.exit_code == 2 and outcome.stdout == ""
+    expect outcome.stderr.contains("--out is one of the inputs")
     expect read_file("ode") == ode.utf8_lossy() and read_file("bells") == bells.utf8_lossy()
   })
 }
@@ -223,7 +313,7 @@ fn bytes_for(overtone_count: Int, bar_count: Int, beat_count: Int) -> Int {
 test "four times the overtones, the bars or a bar's notes take about four times the memory at most"
     with scenarios {
   (overtones, bars, beats) = each((200, 0, 0), (0, 200, 0), (0, 0, 200))
-  commands.with_files([], () => {
+  with_files([], () => {
     small = bytes_for(2 + overtones, 2 + bars, 2 + beats)
     large = bytes_for(2 + 4 * overtones, 2 + 4 * bars, 2 + 4 * beats)
     expect small < large < 5 * small

@@ -168,6 +168,37 @@ test "a passage ends with the last bar unless --to is given, and leaves out the 
   })
 }
 
+test "a shift that would help a passage at the cost of the whole piece isn't suggested"
+    with scenarios {
+  bells_text = "C4 262 80 12\nD4 294 80 0.5\nC5 523 80 12\nC#5 554 80 12"
+  score_text = """
+    reach left C4 D5 stretch 14 travel 30
+    reach right C4 D5 stretch 14 travel 30
+    bar 1 beats 2 tempo 120
+    2 C4 mf left
+    2 D4 mf left
+    bar 2
+    1 C#5 ff right melody
+    """
+  with_files([("bells", bells_text), ("score", score_text)], () => {
+    expect run_command("bells score --to 1 --only shift") == CommandResult {
+      stdout: """
+        2 notes in bar 1. Roughness there: 6.47 points.
+
+        Roughest bars
+                 written  revised  █ remains  ░ removed
+          bar 1     6.47     6.47  ████████████████████████████████████████
+
+        Bells responsible
+          bar 1  100.0%  C4 with D4  262 Hz against 294 Hz
+
+        No change to suggest.
+
+        """,
+    }
+  })
+}
+
 test "a passage that the score lacks is refused, and nothing is printed or saved" with scenarios {
   with_five_bars(() => {
     (options, message) = each(
