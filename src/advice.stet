@@ -56,7 +56,7 @@ pub fn Advice.performance(self) -> Performance {
 
 const few_changes = 200
 
-// How many of a passage's candidates are likely to be enough for `limit` suggestions.
+// How many of a segment's candidates are likely to be enough for `limit` suggestions.
 pub fn candidates_needed(limit: Size) -> Size { min(limit, 1 << 40) * 16 + 16 }
 
 // Returns up to `limit` suggestions, best first.

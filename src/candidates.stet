@@ -44,10 +44,10 @@ table intrusion(change: Change, is_doubled: Bool) -> F64 {
 // A change has to remove this much of its note's roughness to be worth the player's trouble.
 const least_share = 0.1
 
-// The best of one passage's candidates.
+// The best of one segment's candidates.
 type Shortlist {
-  passage: Span,
-  // The last melody note before the passage.
+  segment: Span,
+  // The last melody note before the segment.
   melody: Size?,
   room: Size,
   best: List<Candidate> = [],
@@ -74,7 +74,7 @@ pub type Candidates {
   winners: List<Size>,
 }
 
-// Each passage starts with room for `room` candidates, and is swept again if those run out. The
+// Each segment starts with room for `room` candidates, and is swept again if those run out. The
 // sweep also finds what each bar's strikes add to the roughness, so that's returned too.
 pub fn find(
   acoustics: Acoustics,
@@ -86,9 +86,9 @@ pub fn find(
   require room > 0
 
   var shortlists = List<Shortlist>(), melody: Size? = none
-  for passage in sweep.passages(score) {
-    shortlists.push(Shortlist { passage, melody, room })
-    notes = score.notes_of(passage)
+  for segment in sweep.segments(score) {
+    shortlists.push(Shortlist { segment, melody, room })
+    notes = score.notes_of(segment)
     if score.notes[notes.start..notes.end].find_last_where(note => note.is_melody) is some(at) {
       melody = notes.start + at
     }
@@ -150,8 +150,8 @@ simd fn Shortlist.fill(
   var melody: [Note] = if @melody is some(i) { score.chord_of(i) } else { [] }
   var chord: [Note] = []
   (can_soften, can_omit, can_shift) = (kinds.has(:soften), kinds.has(:omit), kinds.has(:shift))
-  passage = copy @passage
-  added = savings.each_note(acoustics, score, focus, passage, (i, saving_of) => {
+  segment = copy @segment
+  added = savings.each_note(acoustics, score, focus, segment, (i, saving_of) => {
     note = score.notes[i]
     if chord.first()?.onset != note.onset { chord = score.chord_of(i) }
     if chord.any(other => other.is_melody) { melody = chord }

@@ -191,8 +191,8 @@ pub fn Piece.every_change(self) -> List<(Int, Change)> {
 pub fn Piece.savings(self) -> List<(Int, Change, F64)> {
   var found = List<(Int, Change, F64)>()
   changes = @every_change()
-  for passage in sweep.passages(@score) {
-    _ = savings.each_note(@acoustics, @score, @focus, passage, (i, saving_of) => {
+  for segment in sweep.segments(@score) {
+    _ = savings.each_note(@acoustics, @score, @focus, segment, (i, saving_of) => {
       while changes.get(found.size) is some((note, change)) and note == i {
         found.push((i, change, saving_of(change, -F64.infinity())))
       }

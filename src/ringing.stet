@@ -1,4 +1,4 @@
-// What's ringing at a moment, as a sweep through a passage of the score goes along.
+// What's ringing at a moment, as a sweep through a segment of the score goes along.
 //
 // Each call works only on the `live` groups, which sweep.stet chooses for each bar.
 import ./acoustics { Acoustics, strength }

@@ -195,7 +195,7 @@ fn read_batch(
 // From the first strike until the bells are silent.
 pub fn total(added: [Added]) -> Points { math.sum(added.map(bar => bar.points)) }
 
-// What each bar's strikes add, given what they add as they're `written`. Only the passages that a
+// What each bar's strikes add, given what they add as they're `written`. Only the segments that a
 // change can be heard in are swept again.
 pub fn added_after_changes(
   acoustics: Acoustics,
@@ -204,14 +204,14 @@ pub fn added_after_changes(
 ) -> List<Added> {
   score = performance.score
   parallel
-    .map(sweep.passages(score), passage => {
-      first = score.first_note_from(score.bars[passage.start].start - acoustics.memory)
-      if performance.is_as_written(Span { start: first, end: score.notes_of(passage).end }) {
-        return written[passage.start..passage.end].list()
+    .map(sweep.segments(score), segment => {
+      first = score.first_note_from(score.bars[segment.start].start - acoustics.memory)
+      if performance.is_as_written(Span { start: first, end: score.notes_of(segment).end }) {
+        return written[segment.start..segment.end].list()
       }
 
       var ringing = Ringing(acoustics)
-      sweep.forward(acoustics, performance, passage, edit ringing, (_, _, _) => {})
+      sweep.forward(acoustics, performance, segment, edit ringing, (_, _, _) => {})
     })
     .flatten()
 }

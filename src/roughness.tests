@@ -54,7 +54,7 @@ fn check_long(piece: Piece) {
   expect plain.agree(survey(piece.acoustics, piece.score, piece.added(), 1, 0).total, total, total)
 }
 
-test "so it is in a piece of several passages and batches" (seed: u64, is_extreme: Bool) {
+test "so it is in a piece of several segments and batches" (seed: u64, is_extreme: Bool) {
   check_long(
     if is_extreme {
       pieces.generate_extreme(seed, bar_count: 140)
@@ -85,7 +85,7 @@ test "bells ring on from one batch of bars to the next" {
   check_against_plain(pieces.of("C4 262 0 90\nC4 310 -3 40\nD4 294 0 70", text))
 }
 
-test "bars that sound alike tie exactly, in whichever passage and batch they come" {
+test "bars that sound alike tie exactly, in whichever segment and batch they come" {
   var text = "reach hand C3 D6 stretch 38 travel 9\n"
   for bar in 1..=300 {
     text.add("bar {bar} beats 3 tempo 70\n1 C3 f hand\n2 D3 p hand\n2.5 C5 mf hand\n")

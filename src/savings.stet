@@ -18,7 +18,7 @@ import ./voicing { Change }
 // the note's own bell, and an octave up.
 type Exposure = [Points; 3]
 
-// Goes through a passage in order, and returns what each bar's strikes add to the roughness.
+// Goes through a segment in order, and returns what each bar's strikes add to the roughness.
 //
 // `visit` gets each note's index. For an accompanying note in the focus, it can ask what a change
 // would save if it were the only one. That's negative if it makes things worse. It also says the
@@ -27,19 +27,19 @@ pub inline fn each_note(
   acoustics: Acoustics,
   score: Score,
   focus: Focus,
-  passage: Span,
+  segment: Span,
   visit: fn(Size, fn(Change, Points) -> Points),
 ) -> List<Added> {
-  notes = score.notes_of(passage)
+  notes = score.notes_of(segment)
   var exposures: List<Exposure> = List.filled(notes.end - notes.start, [0.0; 3])
   var ringing = Ringing(acoustics)
-  sweep.backward(acoustics, score, passage, edit ringing, name_bells, (i, clash) => {
+  sweep.backward(acoustics, score, segment, edit ringing, name_bells, (i, clash) => {
     note = score.notes[i]
     name_bells(note, bell => { exposures[i - notes.start][side(note, bell)] = clash(bell) })
   })
 
   as_written = performance.as_written(score)
-  sweep.forward(acoustics, as_written, passage, edit ringing, (i, earlier, clash) => {
+  sweep.forward(acoustics, as_written, segment, edit ringing, (i, earlier, clash) => {
     (note, later) = (score.notes[i], exposures[i - notes.start])
     written = earlier + later[side(note, note.pitch)]
     cost = acoustics.cost(note.pitch, strength(note.dynamic), written)

@@ -45,7 +45,7 @@ test "two changes save the sum of their savings, less their overlap" (seed: u64)
   }
 }
 
-test "savings are right where passages meet, with bells of many overtones" (seed: u64) {
+test "savings are right where segments meet, with bells of many overtones" (seed: u64) {
   piece = pieces.generate_wide(seed, bar_count: 140)
   var referee = Referee(piece.instrument, piece.acoustics.horizon), whole = 0.0
   for (i, change, saving) in piece.savings() {

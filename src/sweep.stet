@@ -1,4 +1,5 @@
-// Goes through a passage of the score, strike by strike. A passage is a run of bars.
+// Goes through a segment of the score, strike by strike. A segment is a run of bars that one core
+// takes at a time.
 //
 // Only the groups of overtones that are live in a bar are kept up. Which those are depends only on
 // the music around the bar, so bars that sound alike get the same sums wherever they come.
@@ -9,14 +10,14 @@ import ./ringing { Chord, Ringing, chord_size }
 import ./score { Bar, Note, Score, Span }
 import ./spectrum { Points }
 
-// Passages are swept side by side. Each has to look some way past its ends, so they're kept long.
-const passages_wanted = 8
+// Segments are swept side by side. Each has to look some way past its ends, so they're kept long.
+const segments_wanted = 8
 const fewest_bars = 64
 const most_bars = 512
 
-pub fn passages(score: Score) -> List<Span> {
+pub fn segments(score: Score) -> List<Span> {
   count = score.bars.size
-  length = count.ceil_div(passages_wanted).clamp(fewest_bars, most_bars)
+  length = count.ceil_div(segments_wanted).clamp(fewest_bars, most_bars)
   List.filled_by(count.ceil_div(length), i => Span {
     start: i * length,
     end: min((i + 1) * length, count),
@@ -43,15 +44,15 @@ inline fn Added.include(edit self, points: Points, x: F64) {
 pub inline fn forward(
   acoustics: Acoustics,
   performance: Performance,
-  passage: Span,
+  segment: Span,
   edit ringing: Ringing,
   listen: fn(Size, Points, fn(Pitch) -> Points),
 ) -> List<Added> {
   score = performance.score
-  first = score.bar_at(score.bars[passage.start].start - acoustics.memory)
-  var liveness = Liveness(acoustics, score, passage)
-  var added = List.filled(passage.end - passage.start, Added {})
-  for bar in first..passage.end {
+  first = score.bar_at(score.bars[segment.start].start - acoustics.memory)
+  var liveness = Liveness(acoustics, score, segment)
+  var added = List.filled(segment.end - segment.start, Added {})
+  for bar in first..segment.end {
     notes = score.notes_in(bar)
     if notes.start == notes.end { continue }
     for i in notes.start..notes.end {
@@ -74,7 +75,7 @@ pub inline fn forward(
       }
 
       if chord.size == 0 { continue }
-      if bar < passage.start {
+      if bar < segment.start {
         _ = ringing.go_on(acoustics, live, onset, Chord {})
       } else {
         clashes = ringing.go_on(acoustics, live, onset, chord)
@@ -82,7 +83,7 @@ pub inline fn forward(
           (bell, scale) = (chord.bells[nth], chord.strengths[nth])
           clash = clashes[nth] + chord.clash_with(acoustics, nth, bell)
           halvings = acoustics.least_rate(bell) * F64(score.bars[bar].end - onset)
-          added[bar - passage.start].include(acoustics.cost(bell, scale, clash), halvings)
+          added[bar - segment.start].include(acoustics.cost(bell, scale, clash), halvings)
           listen(indexes[nth], clash, other => {
             ringing.clash_with(live, acoustics.bell_row(other))
               + chord.clash_with(acoustics, nth, other)
@@ -106,14 +107,14 @@ pub inline fn forward(
 pub inline fn backward(
   acoustics: Acoustics,
   score: Score,
-  passage: Span,
+  segment: Span,
   edit ahead: Ringing,
   wanted: fn(Note, fn(Pitch)),
   listen: fn(Size, fn(Pitch) -> Points),
 ) {
-  last = score.bar_at(score.bars[passage.end - 1].end + acoustics.memory)
-  var liveness = Liveness(acoustics, score, passage), lists = List<u32>(), bounds: List<Size> = [0]
-  for bar in passage.start..=last {
+  last = score.bar_at(score.bars[segment.end - 1].end + acoustics.memory)
+  var liveness = Liveness(acoustics, score, segment), lists = List<u32>(), bounds: List<Size> = [0]
+  for bar in segment.start..=last {
     notes = score.notes_in(bar)
     for note in score.notes[notes.start..notes.end] {
       wanted(note, bell => { liveness.last_used[bell] = note.onset })
@@ -125,10 +126,10 @@ pub inline fn backward(
 
   // The strikes that have been passed, and are yet to be added.
   var chord = Chord {}, time = -1
-  for bar in reverse passage.start..=last {
+  for bar in reverse segment.start..=last {
     notes = score.notes_in(bar)
     if notes.start == notes.end { continue }
-    live = lists[bounds[bar - passage.start]..bounds[bar - passage.start + 1]]
+    live = lists[bounds[bar - segment.start]..bounds[bar - segment.start + 1]]
     ahead.enter(live)
     for i in reverse notes.start..notes.end {
       note = score.notes[i]
@@ -137,7 +138,7 @@ pub inline fn backward(
         (chord, time) = (Chord {}, note.onset)
       }
 
-      if bar < passage.end {
+      if bar < segment.end {
         listen(
           i,
           bell => ahead.total(acoustics.span(bell)) + chord.clash_with(acoustics, chord.size, bell),
@@ -153,7 +154,7 @@ pub inline fn backward(
 
 // Tells which groups are live, for one bar after another.
 type Liveness {
-  // The passage's times.
+  // The segment's times.
   start: Int,
   end: Int,
   // By pitch, when the bell was last struck or asked about, up to the end of the bar.
@@ -161,16 +162,16 @@ type Liveness {
   live: List<u32>,
 }
 
-fn Liveness.new(acoustics: Acoustics, score: Score, passage: Span) -> Liveness {
+fn Liveness.new(acoustics: Acoustics, score: Score, segment: Span) -> Liveness {
   Liveness {
-    start: score.bars[passage.start].start,
-    end: score.bars[passage.end - 1].end,
+    start: score.bars[segment.start].start,
+    end: score.bars[segment.end - 1].end,
     last_used: [-acoustics.memory - 1; pitch.count],
     live: List.filled(acoustics.lives.size, 0),
   }
 }
 
-// A bar outside the passage gets only the groups whose memory reaches that far.
+// A bar outside the segment gets only the groups whose memory reaches that far.
 fn Liveness.list(edit self, acoustics: Acoustics, bar: Bar) -> edit [u32] {
   distance = max(@start - bar.end, bar.start - @end)
   var count: Size = 0
