@@ -156,7 +156,8 @@ simd fn lives_of(spectrum: Spectrum, profiles: [Profile], key: Int) -> List<Micr
 }
 
 // How far back a group's strikes are followed. Going well past its life means that a level comes
-// out the same to the last bit, wherever the work on it began, and so bars that sound alike tie.
+// out the same to the last bit, wherever the work on it began, and so bars that sound alike
+// get the same figure.
 pub inline fn memory_of(life: Microseconds) -> Microseconds { life + life / 2 }
 
 // The level that a strike adds to each of its bell's overtones.

@@ -9,7 +9,7 @@ import ./performance { Performance }
 import ./pitch { Pitch }
 import ./score { Score }
 import ./spectrum { Points }
-import ./ties { TieBreak }
+import ./ranking { Ranking }
 import ./voicing { Change, Revision }
 
 pub data Suggestion {
@@ -89,14 +89,14 @@ pub fn advise(
     Ledger(instrument, acoustics, score, whole_piece, is_crowded, keeps_half: false)
   }
 
-  var ties = TieBreak(instrument, acoustics, score, focus)
+  var ranking = Ranking(instrument, acoustics, score, focus)
   while suggestions.size < limit {
     invariant every each in suggestions { ledger.has_account(each.note) }
     invariant if overall is some(accounts) {
       every each in suggestions { accounts.has_account(each.note) }
     }
 
-    candidate = ties.next(edit candidates) else break
+    candidate = ranking.next(edit candidates) else break
     (note, change) = (candidate.note, candidate.change)
     if not focus.has(score.notes[note]) { panic("every candidate is in the focus") }
     if revision.changes[note] is not none or ledger.is_blocked(note, change) { continue }

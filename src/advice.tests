@@ -276,9 +276,9 @@ test "in a passage, no change is turned away that meets both rules" (seed: u64, 
   piece = pieces.generate(seed, bar_count: 6, notes_per_bar: 6).aimed_anywhere(seed)
   kinds: [Kind] = if only_shifts { [Kind.shift][..] } else { Kind.all }
   var (found, _) = candidates.find(piece.acoustics, piece.score, piece.focus, kinds, 99)
-  var ties = TieBreak(piece.instrument, piece.acoustics, piece.score, piece.focus)
+  var ranking = Ranking(piece.instrument, piece.acoustics, piece.score, piece.focus)
   var offers = List<Candidate>()
-  while ties.next(edit found) is some(candidate) { offers.push(candidate) }
+  while ranking.next(edit found) is some(candidate) { offers.push(candidate) }
 
   expect changes_of(suggestions_for(piece, kinds)) == plain_choice(piece, offers)
 }

@@ -69,7 +69,7 @@ fn activity_of(bell: Bell, batch: Batch) -> Activity {
 }
 
 // Weighs the next pair of bells, given what's `pending` between them. Pairs have to come in order,
-// so that a tie goes to the lower.
+// so that the lower of two equal clashes comes first.
 pub simd fn Inquiry.consider(edit self, a: Size, b: Size, pending: Series) {
   (lower, upper) = (@bells[a], @bells[b])
   at_once = @acoustics.at_once(lower.pitch, upper.pitch) * if a == b { 0.5 } else { 1.0 }

@@ -107,7 +107,7 @@ pub fn find(
   (found, added.flatten())
 }
 
-// Enters a shortlist's next candidate. Ties go to the earlier note.
+// Enters a shortlist's next candidate. Of two with equal merit, the earlier note wins.
 inline fn Candidates.enter(edit self, index: Size) {
   var node = @merits.size / 2 + index
   @merits[node] = @shortlists[index].next_merit()

@@ -85,7 +85,7 @@ test "bells ring on from one batch of bars to the next" {
   check_against_plain(pieces.of("C4 262 0 90\nC4 310 -3 40\nD4 294 0 70", text))
 }
 
-test "bars that sound alike tie exactly, in whichever segment and batch they come" {
+test "bars that sound alike get exactly the same figure, in whichever segment and batch they come" {
   var text = "reach hand C3 D6 stretch 38 travel 9\n"
   for bar in 1..=300 {
     text.add("bar {bar} beats 3 tempo 70\n1 C3 f hand\n2 D3 p hand\n2.5 C5 mf hand\n")
@@ -111,7 +111,7 @@ test "a bar's roughness is the area under the roughness at each instant" {
   expect area > 1.0 and piece.measure()[1].points.is_near(area, 1e-4)
 }
 
-test "the roughest bars come first, ties go to the earlier, and silent bars are left out" {
+test "the roughest bars come first, the earlier of two equals wins, and silent bars are left out" {
   var readings =
     List.filled_by(5, bar => Reading { bar, points: [2.0, 0.001, 7.0, 2.0, 3.0][bar] }).reversed()
   keep_roughest(edit readings, 9)

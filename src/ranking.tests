@@ -5,12 +5,12 @@ import ./score { Span }
 fn line_up(piece: Piece, effort_left: Int) -> List<Candidate> {
   var (found, _) = candidates.find(piece.acoustics, piece.score, piece.focus, Kind.all, 4)
   var listed = List<Candidate>()
-  var ties = TieBreak {
-    ..TieBreak(piece.instrument, piece.acoustics, piece.score, piece.focus),
+  var ranking = Ranking {
+    ..Ranking(piece.instrument, piece.acoustics, piece.score, piece.focus),
     effort_left,
   }
 
-  while ties.next(edit found) is some(candidate) { listed.push(candidate) }
+  while ranking.next(edit found) is some(candidate) { listed.push(candidate) }
   listed
 }
 
@@ -23,7 +23,7 @@ fn duets(hertz: Int) -> Piece {
   )
 }
 
-test "tied candidates come in the referee's order" {
+test "candidates of equal merit come in the referee's order" {
   piece = duets(each(270..300))
   var referee = Referee(piece.instrument, piece.acoustics.horizon)
   keys = line_up(piece, effort_in_all).map(each => {
@@ -33,7 +33,7 @@ test "tied candidates come in the referee's order" {
   expect keys.size == 8 and keys.is_sorted()
 }
 
-test "in a passage, they come in the order of the score" {
+test "in a passage, candidates of equal merit come in the order of the score" {
   piece = duets(each(270..300)).aimed_at(Span { start: 1, end: 2 })
   expect piece.advise([:omit], 1).suggestions.map(each => each.note) == [2]
 }

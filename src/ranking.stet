@@ -1,9 +1,9 @@
-// Has the referee order the candidates whose merits agree to within rounding, as those of two notes
-// do if they clash only with each other.
+// Hands out the candidates, best first. It has the referee order those whose merits are equal to
+// within rounding, as those of two notes are if they clash only with each other.
 //
-// A piece that repeats itself can have thousands of such ties, all as good as each other. Repeats
-// share one verdict, and there's only so much effort for the rest. After that, ties go to the
-// earlier note. So they do in a passage, since the referee's merits are for the whole piece.
+// A piece that repeats itself can have thousands of such equals. Those that sound alike share one
+// verdict, and there's only so much effort for the rest. After that, the earlier note comes first.
+// It always does in a passage, since the referee's merits are for the whole piece.
 import ./acoustics { Acoustics }
 import ./candidates { Candidate, Candidates }
 import ./focus { Focus }
@@ -18,7 +18,7 @@ const effort_for_a_call = 500_000
 const effort_for_a_comparison = 2_000
 const effort_to_compare_a_note = 16
 
-pub type TieBreak {
+pub type Ranking {
   instrument: read Instrument,
   acoustics: read Acoustics,
   score: read Score,
@@ -26,59 +26,59 @@ pub type TieBreak {
   referee: Referee? = none,
   // The candidates that the referee has seen, with the merit that it gave them.
   verdicts: List<(Candidate, F64)> = [],
-  // The rest of the latest tie, with the next one last.
+  // The rest of the latest run of equals, with the next one last.
   waiting: List<Candidate> = [],
 }
 
-pub fn TieBreak.new(
+pub fn Ranking.new(
   instrument: Instrument,
   acoustics: Acoustics,
   score: Score,
   focus: Focus,
-) -> TieBreak {
+) -> Ranking {
   effort_left = if focus.is_whole_piece() { effort_in_all } else { 0 }
-  TieBreak { instrument, acoustics, score, effort_left }
+  Ranking { instrument, acoustics, score, effort_left }
 }
 
-pub inline fn TieBreak.next(edit self, edit candidates: Candidates) -> Candidate? {
+pub inline fn Ranking.next(edit self, edit candidates: Candidates) -> Candidate? {
   from constants
 
   if @waiting.pop() is some(candidate) { return candidate }
   candidate = try candidates.next()
-  if not are_tied(candidate, candidates) { return candidate }
+  if not has_equal(candidate, candidates) { return candidate }
 
   @settle(candidate, edit candidates)
   @waiting.pop()
 }
 
-inline fn are_tied(candidate: Candidate, rest: Candidates) -> Bool {
+inline fn has_equal(candidate: Candidate, rest: Candidates) -> Bool {
   candidate.merit - rest.best_merit() <= candidate.merit.mul_add(1e-13, 1e-11)
 }
 
-fn TieBreak.settle(edit self, first: Candidate, edit candidates: Candidates) {
+fn Ranking.settle(edit self, first: Candidate, edit candidates: Candidates) {
   from constants
 
-  var tied: List<Candidate> = [first]
-  while are_tied(tied[tied.size - 1], candidates) {
-    tied.push(candidates.next() else panic("a tie is with a candidate"))
+  var equals: List<Candidate> = [first]
+  while has_equal(equals[equals.size - 1], candidates) {
+    equals.push(candidates.next() else panic("it has an equal"))
   }
 
-  tied.sort_by(each => (each.note, each.rank_for(@score.notes[each.note])))
-  @waiting = (@refereed(tied) else tied).reversed()
+  equals.sort_by(each => (each.note, each.rank_for(@score.notes[each.note])))
+  @waiting = (@refereed(equals) else equals).reversed()
 }
 
 // Sorts candidates by the referee's merits, unless the effort runs out. Equals keep their order.
-fn TieBreak.refereed(edit self, tied: [Candidate]) -> List<Candidate>? {
+fn Ranking.refereed(edit self, equals: [Candidate]) -> List<Candidate>? {
   var merits = List<(F64, Size)>()
-  for i, candidate in tied {
+  for i, candidate in equals {
     if @effort_left <= 0 { return none }
     merits.push((-@verdict(candidate), i))
   }
 
-  merits.sorted().map(each => tied[each.1])
+  merits.sorted().map(each => equals[each.1])
 }
 
-fn TieBreak.verdict(edit self, candidate: Candidate) -> F64 {
+fn Ranking.verdict(edit self, candidate: Candidate) -> F64 {
   if @referee is none { @referee = Referee(@instrument, @acoustics.horizon) }
   edit referee = @referee else panic("it was just made")
   around = referee.heard_with(@score, candidate.note)
