@@ -86,7 +86,7 @@ pub fn advise(
   var overall = if focus.is_whole_piece() {
     none
   } else {
-    Ledger(instrument, acoustics, score, whole_piece, is_crowded, keeps_half: false)
+    Ledger(instrument, acoustics, score, whole_piece(score), is_crowded, keeps_half: false)
   }
 
   var ranking = Ranking(instrument, acoustics, score, focus)

@@ -1,4 +1,4 @@
-// What the suggestions are aimed at: the whole piece, or one passage of it.
+// What the report is aimed at: the whole piece, or the passage that --from and --to name.
 //
 // A note in a passage isn't heard before it. So what a change takes off the passage is what it
 // takes off the whole piece, less what it takes off beyond the passage's end. That last part
@@ -12,6 +12,7 @@ import ./score { Note, Score, Span }
 import ./spectrum { Group, Points }
 
 pub type Focus {
+  pub readonly bars: Span,
   // Its times.
   pub readonly start: Int,
   pub readonly end: Int,
@@ -20,11 +21,54 @@ pub type Focus {
   exposures: List<Pack>,
 }
 
-// It never ends, so there's nothing beyond it.
-pub const whole_piece = Focus { start: 0, end: Int.max_value(), exposures: [] }
+pub data InvalidPassage { message: Text }
+
+// The passage that --from and --to name, or the whole piece if neither is given.
+pub fn find(acoustics: Acoustics, score: Score, from: Int?, to: Int?) -> Focus {
+  // A passage's bars have the numbers that were asked for, and its times are their barlines.
+  claim if succeeds and (from is not none or to is not none) {
+    is_numbered(score, result.bars, from, to)
+      and result.start == score.bars[result.bars.start].start
+      and result.end == score.bars[result.bars.end - 1].end
+  }
+
+  if from is none and to is none { return whole_piece(score) }
+  start = if from is some(number) { index_of(score, number) } else { 0 }
+  end = if to is some(number) { index_of(score, number) + 1 } else { score.bars.size }
+  if start >= end { fail InvalidPassage { message: "--from is after --to" } }
+  passage(acoustics, score, Span { start, end })
+}
+
+// A number that's left out means the first bar or the last.
+pub spec fn is_numbered(score: Score, bars: Span, from: Int?, to: Int?) -> Bool {
+  bars.start < bars.end <= score.bars.size
+    and (if from is none { bars.start == 0 } else { score.bars[bars.start].number == from })
+    and (if to is none {
+      bars.end == score.bars.size
+    } else {
+      score.bars[bars.end - 1].number == to
+    })
+}
+
+fn index_of(score: Score, number: Int) -> Size {
+  claim if succeeds {
+    result < score.bars.size and score.bars[result].number == number
+  }
+
+  score.bars.find_where(bar => bar.number == number)
+    else fail InvalidPassage { message: "the score has no bar {number}" }
+}
+
+// The whole piece takes in the bells' ringing after its last bar, so there's nothing beyond it.
+const endless = Int.max_value()
+
+pub fn whole_piece(score: Score) -> Focus {
+  Focus { bars: Span { end: score.bars.size }, start: 0, end: endless, exposures: [] }
+}
 
 pub fn passage(acoustics: Acoustics, score: Score, bars: Span) -> Focus {
   require bars.start < bars.end <= score.bars.size
+  claim result.bars == bars
   claim result.start == score.bars[bars.start].start and result.end == score.bars[bars.end - 1].end
 
   (start, end) = (score.bars[bars.start].start, score.bars[bars.end - 1].end)
@@ -34,7 +78,7 @@ pub fn passage(acoustics: Acoustics, score: Score, bars: Span) -> Focus {
     pitch.count,
     key => exposures_of(acoustics, key, levels, score.notes[count..], end),
   )
-  Focus { start, end, exposures: exposures.flatten() }
+  Focus { bars, start, end, exposures: exposures.flatten() }
 }
 
 // By group, what's ringing at `time`, which is after all of the notes.
@@ -95,7 +139,7 @@ inline fn meet(group: Group, other: Group, levels: Pack) -> Pack {
 // Whether a note is struck in it.
 pub inline fn Focus.has(self, note: Note) -> Bool { @start <= note.onset < @end }
 
-pub inline fn Focus.is_whole_piece(self) -> Bool { @end == whole_piece.end }
+pub inline fn Focus.is_whole_piece(self) -> Bool { @end == endless }
 
 // Whether a change can be heard after the end. Here and below, its note has to be in the focus.
 pub inline fn Focus.is_outlasted_by(self, acoustics: Acoustics, swap: Swap) -> Bool {

@@ -55,5 +55,5 @@ test "a note on a passage's first barline is in it, and one on its last isn't" {
   )
   focus = passage(piece.acoustics, piece.score, Span { start: 1, end: 2 })
   expect piece.score.notes.map(note => focus.has(note)) == [false, true, true, false]
-  expect piece.score.notes.all(note => whole_piece.has(note))
+  expect piece.score.notes.all(note => whole_piece(piece.score).has(note))
 }

@@ -84,7 +84,7 @@ pub type Ledger {
   instrument: read Instrument,
   acoustics: read Acoustics,
   score: read Score,
-  focus: read Focus,
+  focus: Focus,
   // Whether each account has to keep half of its saving, and not just a noticeable part.
   pub readonly keeps_half: Bool,
   tiers: List<Tier>,
@@ -103,7 +103,7 @@ pub fn Ledger.new(
   instrument: Instrument,
   acoustics: Acoustics,
   score: Score,
-  focus: Focus,
+  take focus: Focus,
   is_crowded: Bool,
   keeps_half: Bool = true,
 ) -> Ledger {

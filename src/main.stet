@@ -7,17 +7,16 @@ import system
 import ./acoustics { Acoustics }
 import ./advice { Advice }
 import ./candidates { Kind }
-import ./focus
+import ./focus { Focus, InvalidPassage }
 import ./importer
 import ./instrument { Instrument }
 import ./lines { Mistake }
-import ./passage
 import ./pitch { Pitch }
 import ./player
 import ./report { Section }
 import ./rewrite
 import ./roughness { Roughness }
-import ./score { Score, Span }
+import ./score { Score }
 import ./score_file
 import ./sweep { Added }
 
@@ -100,33 +99,28 @@ fn find_clashes(options: Options) {
     fail invalid_file(options.score, e)
   }
 
-  passage = if options.from is none and options.to is none {
-    none
-  } else {
-    passage.find(score, options.from, options.to)
-  }
-
   // Only a revised score needs the text again.
   if options.out is none { score_text = "" }
 
+  focus = focus.find(acoustics, score, options.from, options.to)
   Findings { measured, culprits, advice, added } =
-    take examine(instrument, acoustics, score, passage, options)
+    take examine(instrument, acoustics, score, focus, options)
   played = advice.performance()
   ((suggestions, revised_text), revised) = parallel.both_complete(
     () => (
       report.suggestions(advice),
       if options.out is none { "" } else { rewrite.apply(score_text, advice.revision) },
     ),
-    () => roughness.revise(acoustics, played, added, measured.roughest, passage),
+    () => roughness.revise(acoustics, played, focus, added, measured.roughest),
   )
 
   if options.out is some(out) { io.save_or_print(out.path(), add => add(revised_text)) }
   print([
-    report.summary(score, passage, measured),
+    report.summary(score, focus, measured),
     report.chart(score, measured, revised),
     culprits,
     suggestions,
-    report.outcome(advice, passage, measured, revised),
+    report.outcome(advice, focus, measured, revised),
   ])
 }
 
@@ -142,7 +136,7 @@ fn examine(
   instrument: Instrument,
   acoustics: Acoustics,
   score: Score,
-  passage: Span?,
+  focus: Focus,
   options: Options,
 ) -> Findings {
   // The advice is for this score and this instrument.
@@ -151,18 +145,9 @@ fn examine(
     result.advice.revision.bells.has(key) == instrument.bells.has(key)
   }
 
-  // No note is changed that's struck before the passage's first barline, or from its last one on.
-  claim if passage is some(bars) {
-    every i, note in score.notes {
-      result.advice.revision.changes[i] is none
-        or score.bars[bars.start].start <= note.onset < score.bars[bars.end - 1].end
-    }
-  }
-
-  focus = if passage is some(bars) {
-    focus.passage(acoustics, score, bars)
-  } else {
-    focus.whole_piece
+  // No note is changed that's struck before the focus starts, or from its end on.
+  claim every i, note in score.notes {
+    result.advice.revision.changes[i] is none or focus.start <= note.onset < focus.end
   }
 
   kinds: [Kind] = if options.only.is_empty() { Kind.all } else { options.only }
@@ -182,12 +167,7 @@ fn examine(
       added
     },
     () => {
-      measured = if passage is some(bars) {
-        roughness.survey_passage(acoustics, score, as_written, bars, bar_count, clashes_per_bar)
-      } else {
-        roughness.survey(acoustics, score, as_written, bar_count, clashes_per_bar)
-      }
-
+      measured = roughness.survey(acoustics, score, focus, as_written, bar_count, clashes_per_bar)
       culprits = report.culprits(instrument, score, measured)
       (measured, culprits)
     },
@@ -211,7 +191,7 @@ fn main() -> u8 {
     return match failure {
       InvalidFile(e) => io.report(1, "clash: {system.unquoted_line(e.message)}")
       OutputIsInput(_) => cli.report(cli.invalid("clash", "--out is one of the inputs"))
-      passage.Invalid(e) => cli.report(cli.invalid("clash", "{system.unquoted_line(e.message)}"))
+      InvalidPassage(e) => cli.report(cli.invalid("clash", "{system.unquoted_line(e.message)}"))
       io.Error(e) => io.report(2, "clash: {e}")
     }
   }

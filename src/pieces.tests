@@ -20,13 +20,14 @@ pub data Piece {
   score: Score,
   bells_text: Text,
   score_text: Text,
-  focus: Focus = focus.whole_piece,
+  focus: Focus,
 }
 
 pub fn of(bells_text: Str, score_text: Str) -> Piece {
   instrument = instrument.parse(bells_text)
   score = score_file.parse(score_text, instrument)
-  Piece { instrument, acoustics: Acoustics(instrument), score, bells_text, score_text }
+  (acoustics, focus) = (Acoustics(instrument), focus.whole_piece(score))
+  Piece { instrument, acoustics, score, bells_text, score_text, focus }
 }
 
 // A few neighboring bells in three octaves, so that notes clash and can often be shifted. Some

@@ -2,10 +2,11 @@
 import ./advice { Advice }
 import ./blame { Culprit }
 import ./columns { Columns }
+import ./focus { Focus }
 import ./instrument { Instrument, Overtone }
 import ./pitch
 import ./roughness { Revised, Roughness }
-import ./score { Bar, Note, Score, Span }
+import ./score { Bar, Note, Score }
 import ./spectrum { Points }
 import ./voicing { Change }
 
@@ -27,21 +28,22 @@ fn add_bar(edit text: Text, bar: Bar) {
   if bar.measure is some(name) { text.add(" (measure {name})") }
 }
 
-pub fn summary(score: Score, passage: Span?, measured: Roughness) -> Section {
-  if passage is some(bars) { return passage_summary(score, bars, measured) }
+pub fn summary(score: Score, focus: Focus, measured: Roughness) -> Section {
+  struck = score.notes_of(focus.bars)
+  (notes, total) = ((struck.end - struck.start).with_noun("note", "notes"), points(measured.total))
+  figures = if focus.is_whole_piece() {
+    "Total roughness: {total} points, {points(measured.ring_out)} of them after the last bar"
+  } else {
+    "Roughness there: {total} points"
+  }
 
-  size =
-    "{score.notes.size.with_noun("note", "notes")} in {score.bars.size.with_noun("bar", "bars")}"
-  ring_out = "{points(measured.ring_out)} of them after the last bar"
-  "{size}. Total roughness: {points(measured.total)} points, {ring_out}.\n".into_bytes()
+  "{notes} in {place(score, focus)}. {figures}.\n".into_bytes()
 }
 
-fn passage_summary(score: Score, bars: Span, measured: Roughness) -> Section {
-  (first, last) = (score.bars[bars.start].number, score.bars[bars.end - 1].number)
-  place = if first == last { "bar {first}" } else { "bars {first} to {last}" }
-  notes = score.notes_of(bars)
-  size = (notes.end - notes.start).with_noun("note", "notes")
-  "{size} in {place}. Roughness there: {points(measured.total)} points.\n".into_bytes()
+fn place(score: Score, focus: Focus) -> Text {
+  if focus.is_whole_piece() { return score.bars.size.with_noun("bar", "bars") }
+  (first, last) = (score.bars[focus.bars.start].number, score.bars[focus.bars.end - 1].number)
+  if first == last { "bar {first}" } else { "bars {first} to {last}" }
 }
 
 pub fn chart(score: Score, measured: Roughness, revised: Revised) -> Section {
@@ -165,11 +167,11 @@ fn add_instruction(edit text: Text, note: Note, change: Change) {
   }
 }
 
-pub fn outcome(advice: Advice, passage: Span?, measured: Roughness, revised: Revised) -> Section {
+pub fn outcome(advice: Advice, focus: Focus, measured: Roughness, revised: Revised) -> Section {
   if advice.suggestions.is_empty() { return [] }
 
   (before, after) = (measured.total, revised.total)
-  subject = if passage is none { "the total" } else { "the roughness there" }
+  subject = if focus.is_whole_piece() { "the total" } else { "the roughness there" }
   """
     With all of them, {subject} is {points(after)} points, which is {percent(before - after, before)}% less.
     Take any that you like: each keeps at least half of its saving, whichever others you take.

@@ -8,6 +8,7 @@ import parallel
 import ./acoustics { Acoustics, noticeable }
 import ./barlines { Batch }
 import ./blame { Clash, Inquiry }
+import ./focus { Focus }
 import ./performance { Performance }
 import ./ringing { Ringing }
 import ./score { Score, Span }
@@ -22,49 +23,52 @@ pub data Reading {
 }
 
 pub data Roughness {
-  total: Points,     // of the whole piece, or of a passage's bars
+  total: Points,     // in the focus
   ring_out: Points,  // what's pending as the last of its bars ends
   roughest: List<Reading>,
 }
 
-// Finds up to `count` of the roughest bars, and up to `clash_count` clashes in each.
+// Finds up to `count` of the roughest bars in the focus, and up to `clash_count` clashes in each.
 pub fn survey(
   acoustics: Acoustics,
   score: Score,
+  focus: Focus,
   added: [Added],
-  count: Size,
-  clash_count: Size,
-) -> Roughness {
-  bars = if count >= score.bars.size / 4 {
-    List.filled_by(score.bars.size, bar => Size(bar))
-  } else {
-    contenders(acoustics, score, added, count)
-  }
-
-  var readings =
-    measure(acoustics, performance.as_written(score), added, bars, Options { clash_count })
-  ring_out = readings[bars.size - 1].pending_at_end
-  keep_roughest(edit readings, count)
-  Roughness { total: total(added), ring_out, roughest: readings }
-}
-
-// The same, among a passage's bars.
-pub fn survey_passage(
-  acoustics: Acoustics,
-  score: Score,
-  added: [Added],
-  passage: Span,
   count: Size,
   clash_count: Size,
 ) -> Roughness {
   written = performance.as_written(score)
-  var readings = measure(acoustics, written, added, passage.indexes(), Options { clash_count })
-  (total, ring_out) = (heard_in(readings), readings[readings.size - 1].pending_at_end)
+  var (total, readings) = measure_focus(
+    acoustics,
+    written,
+    focus,
+    added,
+    Options { clash_count },
+    () => contenders(acoustics, score, added, count),
+  )
+  ring_out = readings[readings.size - 1].pending_at_end
   keep_roughest(edit readings, count)
   Roughness { total, ring_out, roughest: readings }
 }
 
-fn heard_in(readings: [Reading]) -> Points { math.sum(readings.map(reading => reading.points)) }
+// Returns all the roughness in the focus, and some readings, in order. A passage's total takes a
+// reading of each of its bars. The whole piece's takes none, so only the bars that are `wanted` get
+// one.
+fn measure_focus(
+  acoustics: Acoustics,
+  performance: Performance,
+  focus: Focus,
+  added: [Added],
+  options: Options,
+  wanted: fn() -> List<Size>,
+) -> (Points, List<Reading>) {
+  if focus.is_whole_piece() {
+    return (total(added), measure(acoustics, performance, added, wanted(), options))
+  }
+
+  readings = measure(acoustics, performance, added, focus.bars.indexes(), options)
+  (math.sum(readings.map(reading => reading.points)), readings)
+}
 
 // Leaves up to `count` readings, with the roughest first.
 fn keep_roughest(edit readings: List<Reading>, count: Size) {
@@ -78,10 +82,13 @@ const roughly = 0.04
 
 // The bars that could be among the roughest `count`, and the last bar, in order.
 fn contenders(acoustics: Acoustics, score: Score, added: [Added], count: Size) -> List<Size> {
-  require 0 < count <= score.bars.size
+  require count > 0
+
+  // A first look would rule out too few to be worth its time.
+  var likely = List.filled_by(score.bars.size, bar => Size(bar))
+  if count >= score.bars.size / 4 { return likely }
 
   // The bars whose strikes add the most set a standard for the rest.
-  var likely = List.filled_by(score.bars.size, bar => Size(bar))
   likely.sort_by_int(bar => -Int(added[bar].points.bits() >> 44))
   likely.truncate(2 * count + 4)
   tolerance = roughly * added[likely[count - 1]].points + noticeable / 100.0
@@ -225,17 +232,20 @@ pub data Revised {
 pub fn revise(
   acoustics: Acoustics,
   performance: Performance,
+  focus: Focus,
   added: [Added],
   roughest: [Reading],
-  passage: Span? = none,
 ) -> Revised {
-  bars = passage?.indexes() else roughest.map(reading => reading.bar).sorted()
-  readings = measure(acoustics, performance, added, bars)
+  (total, readings) = measure_focus(
+    acoustics,
+    performance,
+    focus,
+    added,
+    Options {},
+    () => roughest.map(reading => reading.bar).sorted(),
+  )
   var by_bar = List.filled(added.size, 0.0)
   for reading in readings { by_bar[reading.bar] = reading.points }
 
-  Revised {
-    total: if passage is none { total(added) } else { heard_in(readings) },
-    charted: roughest.map(reading => by_bar[reading.bar]),
-  }
+  Revised { total, charted: roughest.map(reading => by_bar[reading.bar]) }
 }

@@ -9,7 +9,7 @@ fn check_against_plain(piece: Piece) {
   tones = plain.tones(piece.instrument, piece.score.notes)
   total = plain.total(piece.instrument, piece.score.notes)
 
-  summary = survey(piece.acoustics, piece.score, piece.added(), 1, 0)
+  summary = survey(piece.acoustics, piece.score, piece.focus, piece.added(), 1, 0)
   expect plain.agree(summary.total, total, total)
   expect plain.agree(measured.sum(reading => reading.points) + summary.ring_out, total, total)
   expect measured.size == piece.score.bars.size
@@ -51,7 +51,11 @@ fn check_long(piece: Piece) {
     total += expected + if i == measured.size - 1 { pending } else { 0.0 }
   }
 
-  expect plain.agree(survey(piece.acoustics, piece.score, piece.added(), 1, 0).total, total, total)
+  expect plain.agree(
+    survey(piece.acoustics, piece.score, piece.focus, piece.added(), 1, 0).total,
+    total,
+    total,
+  )
 }
 
 test "so it is in a piece of several segments and batches" (seed: u64, is_extreme: Bool) {
@@ -171,7 +175,7 @@ fn roughest_both_ways(piece: Piece, count: Size) -> (List<Reading>, List<Reading
   }
 
   keep_roughest(edit all, count)
-  (survey(piece.acoustics, piece.score, added, count, 3).roughest, all)
+  (survey(piece.acoustics, piece.score, piece.focus, added, count, 3).roughest, all)
 }
 
 test "a quick reading is within its tolerance" (seed: u64, is_extreme: Bool) {
@@ -197,7 +201,7 @@ test "a passage's figures are those of its own bars, as written and as revised" 
   whole = pieces.generate(seed, bar_count: 200, notes_per_bar: 3)
   bars = whole.any_passage(seed)
   piece = whole.aimed_at(bars)
-  measured = survey_passage(piece.acoustics, piece.score, piece.added(), bars, 4, 3)
+  measured = survey(piece.acoustics, piece.score, piece.focus, piece.added(), 4, 3)
   var expected = piece.measure(3)[bars.start..bars.end].list()
   before = expected.sum(reading => reading.points)
   keep_roughest(edit expected, 4)
@@ -210,7 +214,7 @@ test "a passage's figures are those of its own bars, as written and as revised" 
   afresh = Piece { ..whole, score }.measure().map(reading => reading.points)
   played = found.performance()
   left = added_after_changes(piece.acoustics, played, piece.added())
-  revised = revise(piece.acoustics, played, left, measured.roughest, bars)
+  revised = revise(piece.acoustics, played, piece.focus, left, measured.roughest)
   expect plain.agree(revised.total, afresh[bars.start..bars.end].sum(), 1.0 + before)
   for i, reading in expected {
     expect plain.agree(revised.charted[i], afresh[reading.bar], 1.0 + before)
@@ -228,7 +232,7 @@ test "the revised figures are those of the revised notes" (seed: u64, limit: u8)
 
   played = found.performance()
   left = added_after_changes(piece.acoustics, played, piece.added())
-  revised = revise(piece.acoustics, played, left, piece.measure())
+  revised = revise(piece.acoustics, played, piece.focus, left, piece.measure())
 
   expect revised.total == total(afresh.added())
   expect revised.charted == afresh.measure().map(reading => reading.points)
