@@ -9,6 +9,10 @@ import ./spectrum { Group, Points, Spectrum }
 // The least roughness that the report can show, and so the least that's worth mentioning.
 pub const noticeable: Points = 0.01
 
+// The fast sums and the referee's differ by far less than this, in a figure of this size. So a call
+// that's any closer is the referee's to make.
+pub inline fn doubt_in(figure: F64) -> F64 { figure * 1e-13 + 1e-11 }
+
 // What's known of one bell.
 type Profile {
   // What a mezzo-forte strike will make with each overtone that's ringing at level 1.

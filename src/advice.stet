@@ -54,10 +54,23 @@ pub fn Advice.performance(self) -> Performance {
   performance.revised(@score, @revision)
 }
 
+// Counting every overlap takes time that grows with the square of the number of suggestions. Up to
+// about this many, that's still quicker than making the tables from which a ledger estimates them.
 const few_changes = 200
 
-// How many of a segment's candidates are likely to be enough for `limit` suggestions.
-pub fn candidates_needed(limit: Size) -> Size { min(limit, 1 << 40) * 16 + 16 }
+// A note has up to four candidates, of which one at most is taken, and many are out of reach or
+// overlap too much with better ones. If this is too few, a segment is swept again, which only costs
+// time.
+const candidates_for_each_suggestion = 16
+
+// No score that fits in memory has this many notes. It keeps a huge --changes from overflowing.
+const most_suggestions = 1 << 40
+
+// How many of a segment's candidates are likely to be enough for `limit` suggestions. A shortlist
+// needs some room even if that's 0, so this allows for one more.
+pub fn candidates_needed(limit: Size) -> Size {
+  (min(limit, most_suggestions) + 1) * candidates_for_each_suggestion
+}
 
 // Returns up to `limit` suggestions, best first.
 pub fn advise(

@@ -8,7 +8,7 @@
 // aside the most that all those further off could come to. An account that runs low is tight. It
 // moves to a tier that works its overlaps out, then to tiers that look further, and at last to the
 // referee. So each answer is the one that counting everything would give.
-import ./acoustics { Acoustics, noticeable }
+import ./acoustics { Acoustics, doubt_in, noticeable }
 import ./estimates { Estimates, Sketch }
 import ./far_overlaps { Ceilings, Crowding }
 import ./focus { Focus }
@@ -16,9 +16,13 @@ import ./instrument { Instrument }
 import ./overlaps { Swap }
 import ./packs { greater }
 import ./referee { Referee }
-import ./score { Microseconds, Score, Span }
+import ./score { Microseconds, Note, Score, Span }
 import ./spectrum { Points }
 import ./voicing { Change }
+
+// What a newcomer has to spare before its overlaps are looked at. It isn't sure of anything, so
+// unless an estimate replaces this, `settle` moves it up a tier and works them out.
+const not_yet_known: Points = -F64.infinity()
 
 type Account {
   swap: Swap,
@@ -26,7 +30,7 @@ type Account {
   // Its saving, less the overlaps that have been counted. It's sure of no more than this.
   balance: Points,
   // It's sure of at least this much more than it has to keep. Only a newcomer's can be below zero.
-  spare: Points = 0.0,
+  spare: Points = not_yet_known,
   // How many were let in before it.
   turn: Size,
   sketch: Sketch = estimates.no_sketch,
@@ -36,8 +40,7 @@ type Account {
   tier: u8,
 }
 
-// The fast sums and the referee's differ by far less than this.
-inline fn Account.doubt(self) -> Points { @saving * 1e-13 + 1e-11 }
+inline fn Account.doubt(self) -> Points { doubt_in(@saving) }
 
 // Whether it's sure of what it has to keep.
 inline fn Account.is_covered(self) -> Bool { @saving >= noticeable and @spare >= 0.0 }
@@ -45,11 +48,30 @@ inline fn Account.is_covered(self) -> Bool { @saving >= noticeable and @spare >=
 // Its accounts count the overlaps within a radius.
 type Tier { radius: Microseconds, beyond: Ceilings }
 
-// The first tier is the one that estimates. The referee keeps the last.
+// The first tier is the one that estimates.
 const loose = 0
 
 // The radii of the tiers that stop short of the horizon, in hundredths of it.
 const near_radii = [16, 24, 36, 60]
+
+// The tiers that an account moves up through, in order.
+fn tiers_for(acoustics: Acoustics, notes: [Note], is_crowded: Bool) -> List<Tier> {
+  to_the_horizon = Tier { radius: acoustics.horizon, beyond: far_overlaps.nothing_left }
+  var tiers = List<Tier>()
+  if is_crowded {
+    crowding = Crowding(acoustics, notes)
+    for hundredths in near_radii {
+      radius = acoustics.horizon * hundredths / 100
+      tiers.push(Tier { radius, beyond: crowding.beyond(acoustics, radius) })
+    }
+  } else {
+    tiers.push(to_the_horizon)  // Nothing is estimated, so a newcomer leaves this tier at once.
+  }
+
+  tiers.push(to_the_horizon)  // This one counts every overlap by the fast sums.
+  tiers.push(to_the_horizon)  // The last counts them by the referee's.
+  tiers
+}
 
 const notes_on_a_page = 32
 
@@ -107,21 +129,8 @@ pub fn Ledger.new(
   is_crowded: Bool,
   keeps_half: Bool = true,
 ) -> Ledger {
-  everything = Tier { radius: acoustics.horizon, beyond: far_overlaps.nothing_left }
-  var tiers = List<Tier>(), estimates: Estimates? = none
-  if is_crowded {
-    crowding = Crowding(acoustics, score.notes)
-    for hundredths in near_radii {
-      radius = acoustics.horizon * hundredths / 100
-      tiers.push(Tier { radius, beyond: crowding.beyond(acoustics, radius) })
-    }
-
-    estimates = Estimates(acoustics, score.notes, tiers[loose].radius)
-  } else {
-    tiers.push(everything)
-  }
-
-  tiers.grow_by(2, everything)
+  tiers = tiers_for(acoustics, score.notes, is_crowded)
+  estimates = if is_crowded { Estimates(acoustics, score.notes, tiers[loose].radius) } else { none }
   pages = score.notes.chunks(notes_on_a_page)
     .map(notes => Page { start: notes[0].onset, end: notes[notes.size - 1].onset })
   Ledger { instrument, acoustics, score, focus, keeps_half, tiers, estimates, pages }
@@ -259,7 +268,9 @@ inline fn Ledger.sees(self, account: Account, swap: Swap) -> Bool {
   (account.swap.onset - swap.onset).abs() <= @tiers[account.tier].radius
 }
 
-inline fn Ledger.is_refereed(self, account: Account) -> Bool { account.tier == @tiers.size - 1 }
+inline fn Ledger.refereed_tier(self) -> Int { @tiers.size - 1 }
+
+inline fn Ledger.is_refereed(self, account: Account) -> Bool { account.tier == @refereed_tier() }
 
 // What an account would have to spare if no overlap within its radius counted.
 inline fn Ledger.allowance(self, account: Account) -> Points {
@@ -286,15 +297,14 @@ inline fn Ledger.list_debits(
 
   if @estimates is some(table) {
     newcomer.sketch = table.sketch(newcomer.swap)
-    @estimate_debits(table, page, edit newcomer, edit debits)
+    (least, most) = @estimate_debits(table, page, newcomer, edit debits)
 
     // The table's overlaps run on past the focus, so an account that does too can't be loose.
-    if @focus.is_outlasted_by(@acoustics, newcomer.swap) {
-      (newcomer.balance, newcomer.spare) = (newcomer.saving, -F64.infinity())
+    if not @focus.is_outlasted_by(@acoustics, newcomer.swap) {
+      (newcomer.balance, newcomer.spare) = (newcomer.saving - least, @allowance(newcomer) - most)
     }
   } else {
     debits.clear()
-    newcomer.spare = -F64.infinity()
   }
 
   for place in @pages[page].watchers {
@@ -311,15 +321,16 @@ inline fn Ledger.list_debits(
   true
 }
 
-// Sets `debits` to those for the loose accounts. Most of the ledger's work is here, and it has no
-// branch that depends on an account.
+// Sets `debits` to those for the loose accounts, and returns the least and the most that the
+// newcomer owes nearby. Most of the ledger's work is here, and it has no branch that depends on an
+// account.
 simd fn Ledger.estimate_debits(
   self,
   table: Estimates,
   page: Size,
-  edit newcomer: Account,
+  newcomer: Account,
   edit debits: List<Debit>,
-) {
+) -> (Points, Points) {
   (onset, sketch) = (newcomer.swap.onset, newcomer.sketch)
   near = @pages_near(page, onset, table.radius)
   debits.grow_to(@pages[near.start..near.end].sum(other => other.accounts.size), Debit { place: 0 })
@@ -338,8 +349,7 @@ simd fn Ledger.estimate_debits(
   }
 
   debits.truncate(count)
-  (newcomer.balance, newcomer.spare) =
-    (newcomer.saving - all_least, @allowance(newcomer) - all_most)
+  (all_least, all_most)
 }
 
 // An account, after its page.
@@ -414,7 +424,8 @@ fn Ledger.settle(edit self, page: Size, edit account: Account, overlap: Points) 
     if @cannot_afford(account, overlap) { return false }
     if @is_refereed(account) { return account.is_covered() }
     if overlap <= account.spare { return true }
-    if account.tier + 2 < @tiers.size {
+    next_tier = account.tier + 1
+    if next_tier < @refereed_tier() {
       @widen(page, edit account)
     } else {
       @hand_to_referee(page, edit account)
@@ -488,7 +499,7 @@ fn Ledger.hand_to_referee(edit self, page: Size, edit account: Account) {
   saving = referee.saving(@score, note_of((page, account)), account.change)
     - @focus.saving_beyond(@acoustics, account.swap)
 
-  account = Account { ..account, saving, balance: saving, tier: u8(@tiers.size - 1) }
+  account = Account { ..account, saving, balance: saving, tier: u8(@refereed_tier()) }
   own = (page, account)
   for other in others {
     account.balance -= if other.1.turn < turn {

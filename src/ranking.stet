@@ -4,7 +4,7 @@
 // A piece that repeats itself can have thousands of such equals. Those that sound alike share one
 // verdict, and there's only so much effort for the rest. After that, the earlier note comes first.
 // It always does in a passage, since the referee's merits are for the whole piece.
-import ./acoustics { Acoustics }
+import ./acoustics { Acoustics, doubt_in }
 import ./candidates { Candidate, Candidates }
 import ./focus { Focus }
 import ./instrument { Instrument }
@@ -52,7 +52,7 @@ pub inline fn Ranking.next(edit self, edit candidates: Candidates) -> Candidate?
 }
 
 inline fn has_equal(candidate: Candidate, rest: Candidates) -> Bool {
-  candidate.merit - rest.best_merit() <= candidate.merit.mul_add(1e-13, 1e-11)
+  candidate.merit - rest.best_merit() <= doubt_in(candidate.merit)
 }
 
 fn Ranking.settle(edit self, first: Candidate, edit candidates: Candidates) {

@@ -80,6 +80,10 @@ fn keep_roughest(edit readings: List<Reading>, count: Size) {
 // A first look at a bar may be out by this part of what a rough bar adds.
 const roughly = 0.04
 
+// Positive numbers are in the same order as their bits. Without the last 44 bits, that order is
+// right to 1 part in 256, which is enough for a guess, and a radix sort has far fewer to go by.
+const ignored_bits = 44
+
 // The bars that could be among the roughest `count`, and the last bar, in order.
 fn contenders(acoustics: Acoustics, score: Score, added: [Added], count: Size) -> List<Size> {
   require count > 0
@@ -89,7 +93,7 @@ fn contenders(acoustics: Acoustics, score: Score, added: [Added], count: Size) -
   if count >= score.bars.size / 4 { return likely }
 
   // The bars whose strikes add the most set a standard for the rest.
-  likely.sort_by_int(bar => -Int(added[bar].points.bits() >> 44))
+  likely.sort_by_int(bar => -Int(added[bar].points.bits() >> ignored_bits))
   likely.truncate(2 * count + 4)
   tolerance = roughly * added[likely[count - 1]].points + noticeable / 100.0
   likely.sort()
