@@ -1,10 +1,9 @@
 // Chooses the changes to suggest: the best candidates that are playable, and are sure to help.
 import ./acoustics { Acoustics, noticeable }
-import ./candidates { Candidates }
-import ./focus { Focus, whole_piece }
+import ./books { Books }
+import ./candidates { Candidate, Candidates }
+import ./focus { Focus }
 import ./instrument { Instrument }
-import ./ledger { Ledger }
-import ./overlaps { Swap }
 import ./performance { Performance }
 import ./pitch { Pitch }
 import ./score { Score }
@@ -54,10 +53,6 @@ pub fn Advice.performance(self) -> Performance {
   performance.revised(@score, @revision)
 }
 
-// Counting every overlap takes time that grows with the square of the number of suggestions. Up to
-// about this many, that's still quicker than making the tables from which a ledger estimates them.
-const few_changes = 200
-
 // A note has up to four candidates, of which one at most is taken, and many are out of reach or
 // overlap too much with better ones. If this is too few, a segment is swept again, which only costs
 // time.
@@ -91,50 +86,38 @@ pub fn advise(
   // No note outside the focus is changed.
   claim every i, note in score.notes { focus.has(note) or result.revision.changes[i] is none }
 
-  var revision = Revision(instrument, score), suggestions = List<Suggestion>()
-  is_crowded = min(limit, score.notes.size) > few_changes
-  var ledger = Ledger(instrument, acoustics, score, focus, is_crowded)
-
-  // A shift can help a passage and harm the bars after it. So the whole piece has its own accounts.
-  var overall = if focus.is_whole_piece() {
-    none
-  } else {
-    Ledger(instrument, acoustics, score, whole_piece(score), is_crowded, keeps_half: false)
-  }
-
+  var revision = Revision(instrument, score), chosen = List<Candidate>()
+  var books = Books(instrument, acoustics, score, focus, limit)
   var ranking = Ranking(instrument, acoustics, score, focus)
-  while suggestions.size < limit {
-    invariant every each in suggestions { ledger.has_account(each.note) }
-    invariant if overall is some(accounts) {
-      every each in suggestions { accounts.has_account(each.note) }
+  while chosen.size < limit {
+    invariant every each in chosen { books.has_account(each.note) and each.saving() >= noticeable }
+    invariant every each in chosen {
+      each.note < revision.changes.size and revision.changes[each.note] == each.change
+    }
+
+    invariant chosen.all_distinct(each => each.note)
+    invariant every note, change in revision.changes {
+      change is none or any each in chosen { each.note == note }
     }
 
     candidate = ranking.next(edit candidates) else break
     (note, change) = (candidate.note, candidate.change)
     if not focus.has(score.notes[note]) { panic("every candidate is in the focus") }
-    if revision.changes[note] is not none or ledger.is_blocked(note, change) { continue }
 
-    saving = candidate.saving()
-    if not revision.allows(note, change) { continue }
-    entry = ledger.review(note, change, saving) else continue
-    if edit overall is some(accounts) {
-      beyond = focus.saving_beyond(acoustics, Swap(score.notes[note], change))
-      if not accounts.admit(note, change, saving + beyond) { continue }
-    }
-
-    ledger.enter(entry)
-    revision.add(note, change)
-    suggestions.push(Suggestion { note, change, saving, sure_saving: saving, sure_overall: saving })
-  }
-
-  for edit suggestion in suggestions {
-    suggestion.sure_saving = ledger.sure_saving(suggestion.note)
-    suggestion.sure_overall = if overall is some(accounts) {
-      accounts.sure_saving(suggestion.note)
-    } else {
-      suggestion.sure_saving
+    // The quickest tests come first.
+    if revision.changes[note] is not none or books.is_blocked(note, change) { continue }
+    if revision.allows(note, change) and books.admit(note, change, candidate.saving()) {
+      revision.add(note, change)
+      chosen.push(candidate)
     }
   }
+
+  // Each later change may take from what an earlier one is sure of, so that's only known now.
+  suggestions = chosen.map(candidate => {
+    (note, change) = (candidate.note, candidate.change)
+    (sure_saving, sure_overall) = books.sure_savings(note)
+    Suggestion { note, change, saving: candidate.saving(), sure_saving, sure_overall }
+  })
 
   Advice { score, revision, suggestions }
 }

@@ -1,4 +1,5 @@
-import ./candidates { Candidate, Kind }
+import ./books { few_changes }
+import ./candidates { Kind }
 import ./pieces { Piece }
 import ./plain
 import ./score { Span }

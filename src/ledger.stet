@@ -168,7 +168,7 @@ pub fn Ledger.sure_saving(self, note: Size) -> Points {
   @least(account) + (if @is_refereed(account) { 0.0 } else { account.doubt() }) + account.spare
 }
 
-// A quick look, which finds most of the changes that `admit` would turn away.
+// A quick look, which finds most of the changes that `review` would turn away.
 pub simd fn Ledger.is_blocked(edit self, note: Size, change: Change) -> Bool {
   swap = Swap(@score.notes[note], change)
   page = note / notes_on_a_page
@@ -184,20 +184,8 @@ pub simd fn Ledger.is_blocked(edit self, note: Size, change: Change) -> Bool {
   false
 }
 
-// Lets a change in if there's room for it. Its note mustn't have one already.
-pub fn Ledger.admit(edit self, note: Size, change: Change, saving: Points) -> Bool {
-  claim if result { saving >= noticeable and @has_account(note) }
-
-  // Whether or not it's let in, every earlier one is still sure to save something.
-  claim every other: Size {
-    if (old self).has_account(other) { @has_account(other) and @sure_saving(other) >= noticeable }
-  }
-
-  @enter(@review(note, change, saving) else return false)
-  true
-}
-
-// Finds whether there's room for a change, without letting it in.
+// Finds whether there's room for a change, without letting it in. Its note mustn't have one
+// already.
 pub simd fn Ledger.review(edit self, note: Size, change: Change, saving: Points) -> Entry? {
   claim if result is some(entry) { saving >= noticeable and entry.note() == note }
   claim every other: Size {

@@ -2,6 +2,11 @@ import random
 import ./pieces { Piece }
 import ./plain
 
+fn Ledger.admit(edit self, note: Size, change: Change, saving: Points) -> Bool {
+  @enter(@review(note, change, saving) else return false)
+  true
+}
+
 // Offers every change that saves something, in a shuffled order.
 fn offers_for(piece: Piece, seed: u64) -> List<(Size, Change, Points)> {
   var offers = List<(Size, Change, Points)>(), rng = random.new(seed), whole = 0.0
