@@ -2,7 +2,7 @@
 import ./fraction { Fraction }
 import ./instrument { Instrument }
 import ./lines { Mistake }
-import ./marks { Marks, Playing }
+import ./marks { Playing }
 import ./musicxml { Measure }
 import ./pitch { Pitch, Spelling }
 import ./player { Player }
@@ -36,8 +36,7 @@ pub fn convert(piece: [u8], player: Player, instrument: Instrument) -> Imported 
   measures = musicxml.parse(piece)
   route = repeats.play_out(measures) catch e {
     // A mistake inside a measure is named before one in the repeats.
-    as_written = Route { order: List.filled_by(measures.size, at => Size(at)) }
-    _ = print_measures(measures, as_written, player)
+    _ = print_measures(measures, repeats.straight_through(measures), player)
     fail e
   }
 
@@ -76,17 +75,14 @@ fn print_measures(measures: [Measure], route: Route, player: Player) -> List<Map
   var comes_after = List.filled(measures.size, List<Size?>())
   for i, at in route.order { comes_after[at].push_unique(route.order.get(i - 1)) }
 
-  to_keep = Set.of(route.marks_from.values())
-  var printed = List<Map<Size?, Printed>>(), marks = Marks(), kept = Map<Size, Marks>()
-  for at, measure in measures {
-    if to_keep.has(at) { kept[at] = marks }
-    if route.marks_from.get(at) is some(barline) { marks.go_back_to(kept[barline]) }
-    playing = marks.follow(measure)
+  var printed = List<Map<Size?, Printed>>()
+  marks.follow(measures, route.sections, (at, playing) => {
+    measure = measures[at]
     printed.push(Map.of(comes_after[at], before => {
       earlier = if before is some(index) { measures[index].notes[..] } else { [] }
       (before, print_measure(measure, tied_notes.struck(measure.notes, earlier), playing, player))
     }))
-  }
+  })
 
   printed
 }

@@ -199,6 +199,13 @@ test "if a piece opens with its first ending, the second keeps that tempo but no
     .ends_with("; bar 2 beats 1 tempo 60 measure 2; 1 D4 mf r melody")
 }
 
+test "with no tempo to go back to, an ending keeps that of the measure written before it" {
+  lone = in_ending("1", tempo("60") + note("C4"))
+  first = sheet.barline("left", sheet.forward_sign) + in_ending("1", tempo("80") + note("D4"))
+  expect outcome([lone, first, in_ending("2", note("E4"))])
+    .ends_with("; bar 3 beats 1 tempo 80 measure 3; 1 E4 mf r melody")
+}
+
 test "each measure from which something is left out is named once" {
   (sign, words) = each(
     (note("G4", 6, "<grace/>"), "grace notes"),

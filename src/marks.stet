@@ -1,10 +1,35 @@
 // Follows a piece's marks from one measure to the next.
 import ./fraction { Fraction }
 import ./musicxml { Mark, Measure }
-import ./score { Dynamic, Tempo }
+import ./score { Dynamic, Span, Tempo }
+import ./sections { Section }
+
+// How a measure is played, each time.
+pub data Playing {
+  tempo: Tempo,
+  dynamics: List<Dynamic>,  // one for each note
+}
+
+// Calls `visit` with each measure's index and how it's played, in written order.
+pub fn follow<E>(measures: [Measure], sections: [Section], visit: fn(Size, Playing) fails E) {
+  var marks = Marks {}, last_tempo: Tempo? = none
+  for section in sections {
+    marks.follow_all(measures, section.body, edit last_tempo, visit)
+
+    // Every ending starts from the marks before the first. The piece goes on from the last pass.
+    var after_last_pass: Marks? = none
+    for ending in section.endings {
+      var own = copy marks
+      own.follow_all(measures, ending.measures, edit last_tempo, visit)
+      if ending.numbers.has(section.passes) { after_last_pass = own }
+    }
+
+    if take after_last_pass is some(after) { marks = after }
+  }
+}
 
 // What's in force at a barline.
-pub type Marks {
+type Marks {
   tempo: Tempo? = none,
   dynamic: Dynamic = :mf,  // staff 1's
   // Those that other staves have been given since then.
@@ -13,21 +38,24 @@ pub type Marks {
   carried: List<Mark> = [],
 }
 
-pub fn Marks.new() -> Marks { Marks {} }
-
-// Drops the marks that were written since `earlier`. If that's the start of the piece, there's no
-// tempo to go back to, so the present one stays.
-pub fn Marks.go_back_to(edit self, earlier: Marks) {
-  self = Marks { ..earlier, tempo: earlier.tempo else @tempo }
+// `last_tempo` is that of the measure that's written just before the next.
+fn Marks.follow_all<E>(
+  edit self,
+  measures: [Measure],
+  span: Span,
+  edit last_tempo: Tempo?,
+  visit: fn(Size, Playing) fails E,
+) {
+  for at in span.start..span.end {
+    // If the piece opens with an ending, the marks from before it have no tempo.
+    @tempo = @tempo else last_tempo
+    playing = @follow(measures[at])
+    last_tempo = playing.tempo
+    visit(at, playing)
+  }
 }
 
-// How a measure is played, each time.
-pub data Playing {
-  tempo: Tempo,
-  dynamics: List<Dynamic>,  // one for each note
-}
-
-pub fn Marks.follow(edit self, measure: Measure) -> Playing {
+fn Marks.follow(edit self, measure: Measure) -> Playing {
   var marks = replace(edit @carried, [])
   for mark in measure.marks {
     if mark.at.is_below(measure.length) or mark.at.sign() == 0 {
