@@ -3,6 +3,7 @@ import ./sheet {
   backup, chord, direction, divisions, dynamic, forward, note, piece, rest, staff, tempo, tie_start,
   tied, voice,
 }
+import ./pitch
 
 const bells = "C4 262 0 9\nD4 294 0 9\nEb4 311 0 8\nE4 330 0 8\nG4 392 0 7"
 const player_text = """

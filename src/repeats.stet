@@ -8,6 +8,9 @@ pub data Route {
   order: List<Size>,  // the index of each bar's measure
 }
 
+// The measure that's played just before a bar, unless that's the first.
+pub fn Route.measure_before(self, bar: Size) -> Size? { @order.get(bar - 1) }
+
 pub fn play_out(measures: [Measure]) -> Route {
   // Whatever the signs, no measure goes unplayed.
   claim if succeeds {
