@@ -5,9 +5,15 @@ import ./score { Dynamic, Span, Tempo }
 import ./sections { Section }
 
 // How a measure is played, each time.
-pub data Playing {
-  tempo: Tempo,
-  dynamics: List<Dynamic>,  // one for each note
+pub type Playing {
+  pub readonly tempo: Tempo,
+  dynamics: List<Dynamic?>,  // one for each note, unless its staff is illegible
+}
+
+// The dynamic of one of the measure's notes. It fails if the note's staff is illegible.
+pub fn Playing.dynamic_of(self, measure: Measure, note: Size) -> Dynamic {
+  _ = measure.notes[note].staff.number() catch e { fail measure.mistake(e.line, e.message) }
+  @dynamics[note] else panic("its staff has a number")
 }
 
 // Calls `visit` with each measure's index and how it's played, in written order.
@@ -84,19 +90,19 @@ fn Marks.follow_tempo(edit self, measure: Measure, marks: [Mark]) -> Tempo {
   @tempo else fail measure.mistake(measure.line, "the first measure has to start with a tempo")
 }
 
-fn Marks.follow_dynamics(edit self, measure: Measure, marks: [Mark]) -> List<Dynamic> {
+fn Marks.follow_dynamics(edit self, measure: Measure, marks: [Mark]) -> List<Dynamic?> {
   notes = measure.notes[..]
   var by_onset = List.filled_by(notes.size, i => Size(i))
   by_onset.sort_with((a, b) => notes[a].onset.is_below(notes[b].onset))
 
-  var dynamics = List.filled(notes.size, @dynamic), next: Size = 0
+  var dynamics: List<Dynamic?> = List.filled(notes.size, none), next: Size = 0
   for i in by_onset {
     while next < marks.size and not notes[i].onset.is_below(marks[next].at) {
       @set_dynamic(marks[next])
       next += 1
     }
 
-    dynamics[i] = @own_dynamics.get(notes[i].staff) else @dynamic
+    if notes[i].staff is :numbered(staff) { dynamics[i] = @own_dynamics.get(staff) else @dynamic }
   }
 
   for mark in marks[next..] { @set_dynamic(mark) }

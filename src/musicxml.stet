@@ -15,12 +15,24 @@ pub data WrittenNote {
   pitch: Pitch,
   spelling: Spelling,
   voice: Text,
-  staff: Int,
+  staff: Staff,
   is_highest: Bool,  // of its voice's notes in its chord, including any that are tied over
   starts_tie: Bool,
   stops_tie: Bool,
   line: Int,
-  mistake_if_struck: Mistake?,
+}
+
+// A note that a tie holds needs no dynamic, and so it doesn't matter if its staff is illegible.
+pub type Staff = numbered(Int) | illegible(word: Text, line: Int)
+
+pub fn Staff.number(self) -> Int {
+  match self {
+    :numbered(number) => number
+    :illegible(word, line) => fail Mistake {
+      line,
+      message: "expected a staff's number, but found \"{word}\"",
+    }
+  }
 }
 
 pub type Setting = tempo(Tempo) | dynamic(Dynamic, staff: Int)
@@ -185,7 +197,7 @@ fn Reader.add_direction(edit self, direction: Element) {
     if child.name != "direction-type" { continue }
     for sign in child.children {
       match sign.name {
-        "dynamics" => @add_dynamics(sign, staff_of(direction))
+        "dynamics" => @add_dynamics(sign, staff_of(direction).number())
         "words" if jumps.is_named_in(sign.full_text) => fail sign.mistake(no_jumps)
         "words" => joined.add(sign.full_text)
         "wedge" => @measure.left_out.push_unique(:hairpin)
@@ -275,12 +287,10 @@ fn Reader.add_note(edit self, note: Element) {
   edit highest = chord.highest.get_or_insert(voice, height)
   if highest.is_below(height) { highest = height }
 
-  // A note that's held needs no dynamic, and so no staff.
-  (key, stops_tie) = (key_at(height, written), has_tie(note, "stop"))
-  (staff, mistake_if_struck): (Int, Mistake?) = (staff_of(note), none) catch e {
-    if not stops_tie { fail e }
-    (1, e)
-  }
+  (key, staff, stops_tie) = (key_at(height, written), staff_of(note), has_tie(note, "stop"))
+
+  // With no tie to stop, it's sure to be struck.
+  if not stops_tie { _ = staff.number() }
 
   @measure.notes.push(WrittenNote {
     onset: chord.onset,
@@ -292,7 +302,6 @@ fn Reader.add_note(edit self, note: Element) {
     starts_tie: has_tie(note, "start"),
     stops_tie,
     line: note.line,
-    mistake_if_struck,
   })
 }
 
@@ -329,8 +338,8 @@ fn key_at(height: Fraction, element: Element) -> Pitch {
   fail element.mistake("a note is below C0 or above G9")
 }
 
-fn staff_of(element: Element) -> Int {
-  staff = element.child("staff") else return 1
-  if staff.text().to_int() is some(number) and number >= 1 { return number }
-  fail staff.expected("a staff's number", staff.text())
+fn staff_of(element: Element) -> Staff {
+  staff = element.child("staff") else return :numbered(1)
+  if staff.text().to_int() is some(number) and number >= 1 { return :numbered(number) }
+  :illegible(staff.text(), staff.line)
 }

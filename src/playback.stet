@@ -90,15 +90,14 @@ fn strikes_of(measure: Measure, struck: [Size], playing: Playing, player: Player
 
   var strikes = List<Strike>()
   for i in struck {
-    note = measure.notes[i]
-    if note.mistake_if_struck is some(e) { fail measure.mistake(e.line, e.message) }
+    (note, dynamic) = (measure.notes[i], playing.dynamic_of(measure, i))
     voice = player.voices.get(note.voice)
       else fail measure.mistake(note.line, "the player's file has no line for voice {note.voice}")
     strikes.push(Strike {
       beat: to_beats(note.onset.plus(Fraction(1)), measure),
       pitch: note.pitch,
       spelling: note.spelling,
-      dynamic: playing.dynamics[i],
+      dynamic,
       limb: voice.limb,
       is_melody: voice.is_melody and note.is_highest,
       line: note.line,
