@@ -254,7 +254,8 @@ test "two shifts that suit a passage aren't both offered if together they harm t
   expect shifts_in_passage("{low}C5 3000 -20 900\nE5 3100 -20 900", chord).size == 1
 }
 
-// The ticket's rules, by the plain sum over every selection. Candidates come in the order given.
+// Takes each offer in turn if, by the plain sum and whichever others are taken, every change then
+// keeps half of its saving in the focus, and takes 0.01 points off both that and the whole piece.
 fn plain_choice(piece: Piece, offers: [Candidate]) -> List<(Int, Change)> {
   (instrument, notes) = (piece.instrument, piece.score.notes[..])
   var chosen = List<(Int, Change)>(), revision = Revision(instrument, piece.score)

@@ -1,5 +1,6 @@
-// Makes up a piece, writes it as MusicXML, and works out its score the plain way, from the ticket's
-// rules and with none of the importer's code. Time is in ticks from the start of the written piece.
+// Makes up a piece, writes it as MusicXML, and works out its score the plain way, with none of the
+// importer's code. It follows the rules for importing that README.md and NOTES.md give. Time is in
+// ticks from the start of the written piece.
 import random { Rng }
 import ./sheet
 

@@ -1,6 +1,6 @@
 // The carillon's bells, and the file that gives their measurements.
 import ./lines { Line, Mistake }
-import ./pitch { Pitch, Spelling }
+import ./pitch { Pitch }
 import ./score { Microseconds }
 
 pub data Overtone {
@@ -10,7 +10,7 @@ pub data Overtone {
   name: Text? = none,
 }
 
-pub data Bell { spelling: Spelling, overtones: List<Overtone> }
+pub data Bell { overtones: List<Overtone> }
 
 // In five decay times an overtone falls by 300 dB, which is as much as a float's rounding loses.
 pub fn Bell.horizon(self) -> Microseconds {
@@ -49,7 +49,7 @@ pub fn parse(text: Str) -> Instrument {
     [note, frequency, level, decay, ..] =
       line.words else fail line.mistake("expected a note, a frequency, a level and a decay time")
 
-    (pitch, spelling) = line.pitch(note)
+    (pitch, _) = line.pitch(note)
     overtone = Overtone {
       hertz: Measurement.frequency.read(line, frequency),
       decibels: Measurement.level.read(line, level),
@@ -57,7 +57,7 @@ pub fn parse(text: Str) -> Instrument {
       name: if line.words.size > 4 { line.words[4..].join(" ") } else { none },
     }
 
-    bells.get_or_insert(pitch, Bell { spelling, overtones: [] }).overtones.push(overtone)
+    bells.get_or_insert(pitch, Bell { overtones: [] }).overtones.push(overtone)
   })
 
   if bells.is_empty() { fail Mistake { line: none, message: "there are no bells" } }

@@ -5,7 +5,6 @@ test "a bell's lines needn't be together, and an overtone may have a name" {
 
   expect bells.keys() == [58, 60]
   expect bells.get(58) == Bell {
-    spelling: :flat,
     overtones: [
       Overtone { hertz: 116.5, decibels: -6.0, decay_seconds: 30.0, name: "hum" },
       Overtone { hertz: 932.0, decibels: -9.5, decay_seconds: 2.0, name: "double octave" },

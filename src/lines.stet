@@ -1,4 +1,5 @@
-// What the bells file and the score have in common: lines of words, comments and mistakes.
+// What the bells file, the score and the player's file have in common: lines of words, and
+// comments. A mistake in any input, even a piece, is described here too.
 import ./pitch { Pitch, Spelling }
 import ./words
 

@@ -1,4 +1,5 @@
-// What a line of either file says, as claims see it, and lemmas about its words.
+// What a line of the bells file, the score or the player's file says, as claims see it, and lemmas
+// about its words.
 
 // A line's words, up to any comment.
 pub spec fn of(line: [u8]) -> List<List<u8>> { before_comment(line.word_list()) }
