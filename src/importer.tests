@@ -1,4 +1,5 @@
 import ./arranger
+import ./complaints
 import ./sheet {
   backup, chord, direction, divisions, dynamic, forward, note, piece, rest, staff, tempo, tie_start,
   tied, voice,
@@ -19,7 +20,7 @@ const player_text = """
 // The score after its reach lines, on one line, or else why it's refused.
 fn outcome(measures: [Str]) -> Text {
   imported = convert(piece(measures), player.parse(player_text), instrument.parse(bells)) catch e {
-    return "{e.line else 0}: {e.message}"
+    return complaints.text(e)
   }
 
   imported.score.lines()[3..].join("; ")

@@ -1,3 +1,5 @@
+import ./complaints
+
 test "a bell's lines needn't be together, and an overtone may have a name" {
   text =
     "# Measured in May\r\nBb3 116.5 -6 30 hum\r\nC4 262 0 9\r\n\r\nA#3 932 -9.5 2 double octave"
@@ -12,12 +14,9 @@ test "a bell's lines needn't be together, and an overtone may have a name" {
   }
 }
 
-fn complaint(text: Str) -> Text {
-  _ = parse(text) catch e { return "{e.line else 0}: {e.message}" }
-  "none"
-}
+fn mistake_in_bells(text: Str) -> Text { complaints.about(() => parse(text)) }
 
-test complaint {
+test mistake_in_bells {
   "# nothing"      => "0: there are no bells"
   "\nC4 262 0"     => "2: expected a note, a frequency, a level and a decay time"
   "X4 262 0 9"     => `1: expected a note from C0 to G9, such as F#4 or Bb3, but found "X4"`

@@ -1,3 +1,4 @@
+import ./complaints
 import ./score { Beats }
 import ./sheet { backup, chord, divisions, forward, note, piece, rest, tie_start, tied }
 
@@ -47,12 +48,9 @@ test "a black key is a flat just if its note was flattened" {
     == "0 Gb4*, 1 F#4*, 2 Bb3*, 3 F#4*, 4 B3*, 5"
 }
 
-fn complaint(text: Str) -> Text {
-  _ = parse(text) catch e { return "{e.line else 0}: {e.message}" }
-  "none"
-}
+fn mistake_in_piece(text: Str) -> Text { complaints.about(() => parse(text)) }
 
-test complaint {
+test mistake_in_piece {
   "<score-timewise/>"                               => "1: expected <score-partwise>, but found <score-timewise>"
   "<score-partwise/>"                               => "1: <score-partwise> has no <part>"
   "<score-partwise><part/></score-partwise>"        => "0: there are no measures"
@@ -61,7 +59,7 @@ test complaint {
 
 test "a measure's number has to be a name that a score can give" {
   number = each("", "#1", "1 tempo 9", "1&#10;1", "ß", "12345678901234567")
-  expect complaint(piece([""]).replace("'1'", "'{number}'"))
+  expect mistake_in_piece(piece([""]).replace("'1'", "'{number}'"))
     .starts_with("1: expected a measure's number")
 }
 
@@ -80,7 +78,7 @@ test "a mistake names its line and its measure" {
     (rest(6) + backup(7), "a backup goes past the start of the measure"),
     (divisions("0"), `expected a number of divisions above 0, but found "0"`),
   )
-  expect complaint(piece([note("C4"), written])) == "2: measure 2: {message}"
-  expect complaint(piece([rest(6)]).replace(divisions("6"), ""))
+  expect mistake_in_piece(piece([note("C4"), written])) == "2: measure 2: {message}"
+  expect mistake_in_piece(piece([rest(6)]).replace(divisions("6"), ""))
     == "1: measure 1: a duration comes before any <divisions>"
 }

@@ -1,3 +1,5 @@
+import ./complaints
+
 test "reach lines lose their comments and spacing, and each voice has its limb" {
   player = parse("""
     # Who plays what.
@@ -16,15 +18,11 @@ test "reach lines lose their comments and spacing, and each voice has its limb" 
   ])
 }
 
-fn complaint(text: Str) -> Text {
-  _ = parse("reach hand C4 G4 stretch 5 travel 30\n{text}") catch e {
-    return "{e.line else 0}: {e.message}"
-  }
-
-  "none"
+fn mistake_after_reach(text: Str) -> Text {
+  complaints.about(() => parse("reach hand C4 G4 stretch 5 travel 30\n{text}"))
 }
 
-test complaint {
+test mistake_after_reach {
   ""                                    => "none"
   "bar 1"                               => `2: expected reach or voice, but found "bar"`
   "reach hand C4 G4 stretch 0 travel 1" => `2: "hand" already has a reach`

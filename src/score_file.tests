@@ -1,4 +1,5 @@
 import random
+import ./complaints
 
 const bells = "C4 262 0 9\nEb4 311 0 8\nG4 392 0 7"
 const opening = "reach hand C4 G4 stretch 5 travel 30\nbar 1 beats 3 tempo 120\n"
@@ -35,21 +36,20 @@ test "a note's beat comes back from its onset, at any tempo" (beat_units: u32, t
   expect score.bars[1].beat_at(score.notes[0].onset) == beat
 }
 
-fn complaint(text: Str) -> Text {
-  _ = parse(text, instrument.parse(bells)) catch e { return "{e.line else 0}: {e.message}" }
-  "none"
+fn mistake_in_score(text: Str) -> Text {
+  complaints.about(() => parse(text, instrument.parse(bells)))
 }
 
-test complaint {
+test mistake_in_score {
   ""               => "0: there are no bars"
   "1 C4 mf hand"   => "1: a note comes before the first bar"
   "bar 1 beats 4"  => "1: the first bar needs a tempo, as in: tempo 72"
   "bar 1 tempo 60" => "1: the first bar needs its beats, as in: beats 4"
 }
 
-fn complaint_after_opening(text: Str) -> Text { complaint("{opening}{text}") }
+fn mistake_after_opening(text: Str) -> Text { mistake_in_score("{opening}{text}") }
 
-test complaint_after_opening {
+test mistake_after_opening {
   "reach foot C4"                        => "3: expected a line such as: reach left C3 C6 stretch 5 travel 30"
   "reach hand C4 G4 stretch 0 travel 1"  => `3: "hand" already has a reach`
   "reach foot G4 C4 stretch 0 travel 1"  => "3: G4 is above C4"
@@ -80,15 +80,15 @@ test "a measure's name lasts one bar" {
 
 test "a measure's name is a short word in printable ASCII" {
   name = each("12345678901234567", "1ß", "1\u{7f}", "\u{1b}[m")
-  expect complaint_after_opening("bar 2 measure {name}")
+  expect mistake_after_opening("bar 2 measure {name}")
     == "3: expected a measure's name, as a word of up to 16 ASCII characters, but found \"{name}\""
-  expect complaint_after_opening("bar 2 measure #1").starts_with("3: expected a line such as")
+  expect mistake_after_opening("bar 2 measure #1").starts_with("3: expected a line such as")
 }
 
 test "a score that lasts too long to count in microseconds is refused" {
   var text = "bar 1 beats 1000 tempo 1\n"
   for bar in 2..=1_200_960 { text.add("bar {bar}\n") }
-  expect complaint(text) == "1200960: the score lasts more than 2,283 years"
+  expect mistake_in_score(text) == "1200960: the score lasts more than 2,283 years"
 }
 
 // Lines that mostly repeat one another's halves. A few are mistakes, or only look familiar.
@@ -125,9 +125,7 @@ fn any_lines(seed: u64) -> List<Text> {
 }
 
 fn outcome(text: Str) -> (Text, List<Note>) {
-  score = parse(text, instrument.parse(bells)) catch e {
-    return ("{e.line else 0}: {e.message}", [])
-  }
+  score = parse(text, instrument.parse(bells)) catch e { return (complaints.text(e), []) }
 
   ("", score.notes)
 }
@@ -141,7 +139,7 @@ test "a familiar line is read just as an unfamiliar one is" (seed: u64) {
 test "a repeated strike is found among notes in any order" {
   notes = "3 C4 p hand\n1 C4 p hand\n2 G4 p hand\n2 C4 p hand\n"
   padding = "\n".repeat(70)
-  expect complaint_after_opening("{notes}bar 2\n{notes}{padding}") == "none"
-  expect complaint_after_opening("{notes}bar 2\n{notes}2 G4 p hand{padding}")
+  expect mistake_after_opening("{notes}bar 2\n{notes}{padding}") == "none"
+  expect mistake_after_opening("{notes}bar 2\n{notes}2 G4 p hand{padding}")
     == "12: line 10 already strikes G4 on this beat"
 }

@@ -1,3 +1,5 @@
+import ./complaints
+
 test "a document with every kind of markup" {
   root = parse("""
     \u{feff}<?xml version="1.0" encoding="UTF-8"?>
@@ -25,19 +27,15 @@ test "UTF-16 is read either way round, and Latin-1 if it's declared" {
 
   latin = concat([`<?xml version="1.0" encoding="ISO-8859-1"?><a>`, [0xe9], "</a>"])
   expect parse(each(little, big, latin)).text() == "é"
-  expect complaint(concat([each("<a>", `<?xml encoding="utf-8"?><a>`), [0xe9], "</a>"]))
+  expect mistake_in_xml(concat([each("<a>", `<?xml encoding="utf-8"?><a>`), [0xe9], "</a>"]))
     == "0: expected uncompressed MusicXML, but this isn't text"
 }
 
-fn complaint(bytes: [u8]) -> Text {
-  _ = parse(bytes) catch e {
-    return "{e.line else 0}: {e.message.replace("broken XML: ", "")}"
-  }
-
-  "none"
+fn mistake_in_xml(bytes: [u8]) -> Text {
+  complaints.about(() => parse(bytes)).replace("broken XML: ", "")
 }
 
-test complaint {
+test mistake_in_xml {
   ""                    => "1: expected <"
   "bar 1"               => "1: expected <"
   "<a>\n<b>\n</a>"      => "3: expected </b>"
@@ -59,11 +57,11 @@ test complaint {
 
 test "an ampersand has to begin a reference that XML knows" {
   reference = each("& b", "&amp", "&nbsp;", "&#0;", "&#xd800;", "&#99999999999;", "&#;")
-  expect complaint("<a>{reference}</a>").starts_with("1: expected &amp;")
-  expect complaint("<a b='{reference}'/>").starts_with("1: expected &amp;")
+  expect mistake_in_xml("<a>{reference}</a>").starts_with("1: expected &amp;")
+  expect mistake_in_xml("<a b='{reference}'/>").starts_with("1: expected &amp;")
 }
 
 test "deep nesting is refused, and doesn't overflow the stack" {
-  expect complaint("<a>".repeat(256) + "</a>".repeat(256)) == "none"
-  expect complaint("<a>".repeat(100_000)) == "0: elements are nested more than 256 deep"
+  expect mistake_in_xml("<a>".repeat(256) + "</a>".repeat(256)) == "none"
+  expect mistake_in_xml("<a>".repeat(100_000)) == "0: elements are nested more than 256 deep"
 }
