@@ -207,7 +207,7 @@ fn Draft.any_event(edit self, time: Int, voice: Int, duration: Int) -> Text {
     @heads.push(Head { time, chord, key, voice, staff, starts_tie, stops_tie })
     var more = sheet.voice(voice) + sheet.staff(staff)
     if i > 0 { more.add(sheet.chord) }
-    if stops_tie { more.add(sheet.tied) }
+    if stops_tie { more.add(sheet.tie_stop) }
     if starts_tie { more.add(sheet.tie_start) }
     xml.add(sheet.note(keys[key].0, duration, more))
   }
@@ -217,7 +217,7 @@ fn Draft.any_event(edit self, time: Int, voice: Int, duration: Int) -> Text {
 
 // A grace or a cue note. It's never struck, and neither holds a key nor lets one go.
 fn Draft.any_small_note(edit self, kind: Str, voice: Int, duration: Int) -> Text {
-  tie = ["", sheet.tie_start, sheet.tied][@rng.below(3)]
+  tie = ["", sheet.tie_start, sheet.tie_stop][@rng.below(3)]
   sheet.note(keys[@rng.below(keys.size)].0, duration, kind + tie + sheet.voice(voice))
 }
 

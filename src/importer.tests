@@ -2,7 +2,7 @@ import ./arranger
 import ./complaints
 import ./sheet {
   backup, chord, direction, divisions, dynamic, forward, note, piece, rest, staff, tempo, tie_start,
-  tied, voice,
+  tie_stop, voice,
 }
 import ./pitch
 
@@ -42,7 +42,7 @@ test "a key that's written twice is struck as melody if either is, and else as t
   expect notes_of([sharp, backup(6), flat]) == "1 D#4 mf l"
   expect notes_of([flat, backup(6), sharp]) == "1 Eb4 mf r"
   expect notes_of([sharp, backup(6), note("E4-1"), backup(6), note("D4+1")]) == "1 Eb4 mf r melody"
-  expect notes_of([note("E4-1", 6, tie_start), note("E4-1", 6, tied), backup(6), sharp])
+  expect notes_of([note("E4-1", 6, tie_start), note("E4-1", 6, tie_stop), backup(6), sharp])
     == "1 Eb4 mf r melody; 2 D#4 mf l"
 
   // These two are on one beat once it's rounded.
@@ -52,13 +52,13 @@ test "a key that's written twice is struck as melody if either is, and else as t
 }
 
 test "a tie stop is silent just if some voice's last earlier note of that key starts a tie" {
-  (start, stop, plain) = (note("C4", 6, tie_start), note("C4", 6, tied), note("C4"))
+  (start, stop, plain) = (note("C4", 6, tie_start), note("C4", 6, tie_stop), note("C4"))
   (small, lower) = (note("C4", 6, "<cue/>") + note("C4", 6, "<grace/>"), note("C4", 6, voice(2)))
   (written, beats) = each(
     (stop, "1"),
     (start + stop + stop, "1 3"),
     (start + plain + stop, "1 2 3"),
-    (start + note("C4", 6, tie_start + tied) + note("B3+1", 6, tied), "1"),
+    (start + note("C4", 6, tie_start + tie_stop) + note("B3+1", 6, tie_stop), "1"),
     (start + small + stop, "1"),
     (note("C4", 6, "<cue/>{tie_start}") + stop, "2"),
     (start + lower + stop, "1 2"),
@@ -73,7 +73,7 @@ test "a tie stop is silent just if some voice's last earlier note of that key st
 }
 
 test "a tie holds a note in the next bar, but not in the one after" {
-  (start, stop) = (tempo("60") + note("C4", 6, tie_start), note("C4", 6, tied))
+  (start, stop) = (tempo("60") + note("C4", 6, tie_start), note("C4", 6, tie_stop))
   expect outcome([start, stop]).ends_with("measure 2")
   expect outcome([start, rest(6), stop]).ends_with("measure 3; 1 C4 mf r melody")
 }
@@ -108,13 +108,14 @@ test "only a note that's struck needs its voice's line, its staff and its bell" 
   expect outcome([tempo("60") + cue]) == "bar 1 beats 1 tempo 60 measure 1"
   expect outcome([tempo("60") + note("C4") + backup(6) + note("C4", 6, voice(9))])
     == "1: measure 1: the player's file has no line for voice 9"
-  expect outcome([tempo("60") + note("B7", 6, tied)]) == "1: measure 1: the instrument has no B7"
+  expect outcome([tempo("60") + note("B7", 6, tie_stop)])
+    == "1: measure 1: the instrument has no B7"
 
   (wrong, message) = each(
     (voice(9), "the player's file has no line for voice 9"),
     (staff(0), `expected a staff's number, but found "0"`),
   )
-  (start, stop) = (tempo("60") + note("C4", 6, tie_start), note("C4", 6, tied + wrong))
+  (start, stop) = (tempo("60") + note("C4", 6, tie_start), note("C4", 6, tie_stop + wrong))
   expect outcome([start, stop]).ends_with("; bar 2 beats 1 tempo 60 measure 2")
 
   // Nothing holds it the second time.

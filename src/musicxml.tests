@@ -1,6 +1,6 @@
 import ./complaints
 import ./score { Beats }
-import ./sheet { backup, chord, divisions, forward, note, piece, rest, tie_start, tied }
+import ./sheet { backup, chord, divisions, forward, note, piece, rest, tie_start, tie_stop }
 
 fn shown(position: Position) -> Text {
   (position.rounded<Beats>() else panic("it's short")).text().without_trailing_zeros()
@@ -29,7 +29,7 @@ test "cue notes take time but aren't struck, and grace notes take none" {
 }
 
 test "a note's ties are its `tie`s, and not what's only drawn" {
-  both = note("E4", 6, tie_start + tied)
+  both = note("E4", 6, tie_start + tie_stop)
   drawn = note("G4", 6, "{tie_start}<notations><tied type='stop'/></notations>")
   notes = parse(piece([both + drawn]))[0].notes
   expect notes.map(each => (each.starts_tie, each.stops_tie)) == [(true, true), (true, false)]
@@ -38,7 +38,7 @@ test "a note's ties are its `tie`s, and not what's only drawn" {
 test "a chord's highest note may be tied over, but isn't a cue note or another voice's" {
   (low, high) = (note("C4"), note("G4", 12, chord))
   expect notes_of([low, high, note("E4", 6, chord), low]) == "0 C4, 0 G4*, 0 E4, 1 C4*, 2"
-  expect notes_of([note("G4", 6, tied), note("C4", 6, chord)]) == "0 G4*, 0 C4, 1"
+  expect notes_of([note("G4", 6, tie_stop), note("C4", 6, chord)]) == "0 G4*, 0 C4, 1"
   expect notes_of([low, note("G4", 6, "{chord}<cue/>")]) == "0 C4*, 1"
   expect notes_of([low, note("G4", 6, "{chord}<voice>2</voice>")]) == "0 C4*, 0 G4*, 1"
 }
@@ -66,7 +66,7 @@ test "a measure's number has to be a name that a score can give" {
 test "a mistake names its line and its measure" {
   (written, message) = each(
     (note("C4+0.5"), "a note is between two keys"),
-    (note("C4+0.25", 6, tied), "a note is between two keys"),
+    (note("C4+0.25", 6, tie_stop), "a note is between two keys"),
     (note("C0-1"), "a note is below C0 or above G9"),
     (note("H4"), `expected a step from A to G and an octave from 0 to 9, but found "H4"`),
     (note("C4#"), `expected a number of semitones, but found "#"`),

@@ -53,4 +53,4 @@ pub fn backward_sign(times: Str) -> Text {
 pub const forward_sign = "<repeat direction='forward'/>"
 pub const chord = "<chord/>"
 pub const tie_start = "<tie type='start'/>"
-pub const tied = "<tie type='stop'/>"
+pub const tie_stop = "<tie type='stop'/>"
