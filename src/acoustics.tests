@@ -25,14 +25,9 @@ test "an overtone that's 20 dB quieter makes a tenth of the roughness" {
 }
 
 // A whole piece would hide this in their own rounding, so each overtone is looked at by itself.
-test "what's left out of a row, or comes after a life, is less than rounding loses" (
-  seed: u64,
-  is_extreme: Bool,
-) {
+test "what's left out of a row, or comes after a life, is less than rounding loses" (seed: u64) {
   keys = [48, 50, 72]
-  check_left_out(
-    if is_extreme { pieces.extreme_bells(seed, keys) } else { pieces.wide_bells(seed, keys) }
-  )
+  check_left_out(pieces.wide_or_extreme_bells(seed, keys))
 }
 
 test "so it is for bells that are as loud and long and rough as can be" {

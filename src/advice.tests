@@ -1,6 +1,6 @@
 import ./books { few_changes }
 import ./candidates { Kind }
-import ./pieces { Piece }
+import ./pieces { Piece, changes_of }
 import ./plain
 import ./score { Span }
 
@@ -46,10 +46,6 @@ test "nothing is offered for a note that clashes with nothing" {
 test "two notes that clash aren't both shifted, to clash again an octave up" {
   bells = "C4 262 0 9\nC#4 277 0 9\nC5 523 0 9\nC#5 554 0 9"
   expect changes_in(bells, "1 C4 mf hand\n1 C#4 mf hand", [:shift]).size == 1
-}
-
-fn changes_of(suggestions: [Suggestion]) -> List<(Int, Change)> {
-  suggestions.map(each => (each.note, each.change))
 }
 
 fn selected(suggestions: [Suggestion], selection: Int) -> List<(Int, Change)> {
@@ -106,12 +102,8 @@ fn check_every_selection(piece: Piece, limit: Size) -> List<Suggestion> {
   suggestions
 }
 
-test "so does each of some dozens of suggestions" (seed: u64, is_wide: Bool) {
-  piece = if is_wide {
-    pieces.generate_wide(seed, bar_count: 20)
-  } else {
-    pieces.generate(seed, bar_count: 40, notes_per_bar: 6)
-  }
+test "so does each of some dozens of suggestions" (seed: u64) {
+  piece = pieces.one_of(seed, [:ordinary(bars: 40, notes_per_bar: 6), :wide(bars: 20)])
 
   _ = check_every_selection(piece, few_changes)
 }
@@ -187,28 +179,20 @@ fn check_passage(piece: Piece, limit: Size) -> List<Suggestion> {
 
 test "in a passage, each keeps half of its saving there and helps the whole piece, under any selection" (
   seed: u64,
-  kind: u8,
 ) {
   set_time_limit(120s)
-  piece = match kind % 3 {
-    0 => pieces.generate(seed, bar_count: 40, notes_per_bar: 6)
-    1 => pieces.generate_wide(seed, bar_count: 20)
-    else => pieces.generate_extreme(seed, bar_count: 12)
-  }
+  piece = pieces.one_of(seed, [
+    :ordinary(bars: 40, notes_per_bar: 6),
+    :wide(bars: 20),
+    :extreme(bars: 12),
+  ])
 
   _ = check_passage(piece.aimed_anywhere(seed), few_changes)
 }
 
-test "so does each in a passage of a long piece, where the overlaps are estimated" (
-  seed: u64,
-  is_extreme: Bool,
-) {
+test "so does each in a passage of a long piece, where the overlaps are estimated" (seed: u64) {
   set_time_limit(120s)
-  whole = if is_extreme {
-    pieces.generate_extreme(seed, bar_count: 80)
-  } else {
-    pieces.generate(seed, bar_count: 200, notes_per_bar: 6)
-  }
+  whole = pieces.one_of(seed, [:ordinary(bars: 200, notes_per_bar: 6), :extreme(bars: 80)])
 
   // Estimating turns away no change that counting would let in.
   piece = whole.aimed_anywhere(seed)

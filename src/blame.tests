@@ -57,12 +57,8 @@ test "so they are over the whole range of levels, decay times and frequencies" (
   check_against_plain(pieces.generate_extreme(seed, bar_count: 3))
 }
 
-test "asking for fewer clashes gives the worst of them" (seed: u64, is_extreme: Bool) {
-  piece = if is_extreme {
-    pieces.generate_extreme(seed, bar_count: 12)
-  } else {
-    pieces.generate_wide(seed, bar_count: 12)
-  }
+test "asking for fewer clashes gives the worst of them" (seed: u64) {
+  piece = pieces.one_of(seed, [:wide(bars: 12), :extreme(bars: 12)])
 
   count = each(1, 3)
   expect clashes_by_bar(piece, count)

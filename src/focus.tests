@@ -1,19 +1,12 @@
 import ./pieces { Piece }
 import ./plain
 
-fn small_piece(seed: u64, kind: u8) -> Piece {
-  match kind % 3 {
-    0 => pieces.generate(seed, bar_count: 5, notes_per_bar: 4)
-    1 => pieces.generate_wide(seed, bar_count: 4)
-    else => pieces.generate_extreme(seed, bar_count: 4)
-  }
+fn small_piece(seed: u64) -> Piece {
+  pieces.one_of(seed, [:ordinary(bars: 5, notes_per_bar: 4), :wide(bars: 4), :extreme(bars: 4)])
 }
 
-test "what's saved beyond a passage is what the plain sum after its end falls by" (
-  seed: u64,
-  kind: u8,
-) {
-  piece = small_piece(seed, kind)
+test "what's saved beyond a passage is what the plain sum after its end falls by" (seed: u64) {
+  piece = small_piece(seed)
   (instrument, notes) = (piece.instrument, piece.score.notes[..])
   focus = passage(piece.acoustics, piece.score, piece.any_passage(seed))
   before = plain.during(instrument, notes, F64(focus.end), F64.infinity())
@@ -26,11 +19,8 @@ test "what's saved beyond a passage is what the plain sum after its end falls by
   }
 }
 
-test "an overlap, less its part beyond a passage, is the plain sum's up to the end" (
-  seed: u64,
-  kind: u8,
-) {
-  piece = small_piece(seed, kind)
+test "an overlap, less its part beyond a passage, is the plain sum's up to the end" (seed: u64) {
+  piece = small_piece(seed)
   (instrument, notes) = (piece.instrument, piece.score.notes[..])
   focus = passage(piece.acoustics, piece.score, piece.any_passage(seed))
   changes = piece.every_change().filter(((i, _)) => focus.has(notes[i]))

@@ -51,13 +51,8 @@ fn plain_bar(piece: Piece, notes: [Note], number: Str) -> F64 {
 
 test "a player who follows the report gets the saved score, and the figures of the plain sum" (
   seed: u64,
-  is_extreme: Bool,
 ) with scenarios {
-  piece = if is_extreme {
-    pieces.generate_extreme(seed, bar_count: 8)
-  } else {
-    pieces.generate(seed, bar_count: 20, notes_per_bar: 5)
-  }
+  piece = pieces.one_of(seed, [:ordinary(bars: 20, notes_per_bar: 5), :extreme(bars: 8)])
 
   with_files([("bells", piece.bells_text), ("score", piece.score_text)], () => {
     report = run_command("bells score --bars 4 --changes 99 --out gentler").stdout
@@ -91,13 +86,8 @@ test "a player who follows the report gets the saved score, and the figures of t
 
 test "a player who follows a passage's report gets the saved score, and the plain sum's figures" (
   seed: u64,
-  is_extreme: Bool,
 ) with scenarios {
-  piece = if is_extreme {
-    pieces.generate_extreme(seed, bar_count: 8)
-  } else {
-    pieces.generate(seed, bar_count: 20, notes_per_bar: 5)
-  }
+  piece = pieces.one_of(seed, [:ordinary(bars: 20, notes_per_bar: 5), :extreme(bars: 8)])
 
   bars = piece.any_passage(seed)
   (first, last) = (bars.start + 1, bars.end)

@@ -1,7 +1,7 @@
 // Small pieces for the tests to use.
 import random
 import ./acoustics { Acoustics }
-import ./advice { Advice }
+import ./advice { Advice, Suggestion }
 import ./candidates { Kind }
 import ./focus { Focus }
 import ./instrument { Instrument }
@@ -161,6 +161,28 @@ pub fn generate_extreme(seed: u64, bar_count: Int) -> Piece {
   of(extreme_bells(seed, keys), text)
 }
 
+// A generator, with the size of piece to ask it for.
+pub type Recipe = ordinary(bars: Int, notes_per_bar: Int) | wide(bars: Int) | extreme(bars: Int)
+
+// The seed also chooses the recipe.
+pub fn one_of(seed: u64, recipes: [Recipe]) -> Piece {
+  match recipes[choice(seed, recipes.size)] {
+    :ordinary(bars, notes_per_bar) => generate(seed, bars, notes_per_bar)
+    :wide(bars) => generate_wide(seed, bars)
+    :extreme(bars) => generate_extreme(seed, bars)
+  }
+}
+
+pub fn wide_or_extreme_bells(seed: u64, keys: [Int]) -> Text {
+  if choice(seed, 2) == 0 { wide_bells(seed, keys) } else { extreme_bells(seed, keys) }
+}
+
+// It has a stream of its own, so that it says nothing about what a generator then draws.
+fn choice(seed: u64, count: Int) -> Int {
+  var rng = random.new(seed +% 2)
+  rng.below(count)
+}
+
 pub fn Piece.any_passage(self, seed: u64) -> Span {
   var rng = random.new(seed +% 1)
   (a, b) = (rng.below(@score.bars.size), rng.below(@score.bars.size))
@@ -208,6 +230,11 @@ pub fn Piece.advise(self, kinds: [Kind], limit: Size) -> Advice {
   var (found, _) =
     candidates.find(@acoustics, @score, @focus, kinds, advice.candidates_needed(limit))
   advice.advise(@instrument, @acoustics, @score, @focus, edit found, limit)
+}
+
+// In the form that the plain sum takes.
+pub fn changes_of(suggestions: [Suggestion]) -> List<(Int, Change)> {
+  suggestions.map(each => (each.note, each.change))
 }
 
 pub fn Piece.added(self) -> List<Added> { candidates.find(@acoustics, @score, @focus, [], 1).1 }

@@ -5,8 +5,7 @@ import ./plain
 test "the referee's savings and overlaps are the plain sum's" (seed: u64) {
   piece = pieces.generate(seed, bar_count: 3, notes_per_bar: 5)
   (instrument, notes) = (piece.instrument, piece.score.notes[..])
-  found = piece.advise(Kind.all, 4).suggestions
-  changes: List<(Int, Change)> = found.map(each => (each.note, each.change))
+  changes = pieces.changes_of(piece.advise(Kind.all, 4).suggestions)
   total = plain.total(instrument, notes)
   savings = changes.map(one => total - plain.total(instrument, plain.revise(notes, [one])))
   var referee = Referee(instrument, piece.acoustics.horizon)

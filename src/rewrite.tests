@@ -40,7 +40,7 @@ test "the rewritten score reads back as the written one with the suggestions tak
   piece = pieces.generate(seed, bar_count: 6, notes_per_bar: 6)
   found = piece.advise(Kind.all, 99)
   read_back = score_file.parse(apply(piece.score_text, found.revision), piece.instrument)
-  changes: List<(Int, voicing.Change)> = found.suggestions.map(each => (each.note, each.change))
+  changes = pieces.changes_of(found.suggestions)
 
   expect read_back.bars == piece.score.bars
   expect read_back.notes == plain.revise(piece.score.notes, changes)
@@ -107,7 +107,7 @@ test "whatever its layout, the saved score is accepted, with each note on its li
   piece = untidy(seed)
   found = piece.advise(Kind.all, 99)
   read_back = score_file.parse(apply(piece.score_text, found.revision), piece.instrument)
-  changes: List<(Int, voicing.Change)> = found.suggestions.map(each => (each.note, each.change))
+  changes = pieces.changes_of(found.suggestions)
 
   expect read_back.bars == piece.score.bars
   expect read_back.notes == plain.revise(piece.score.notes, changes)

@@ -2,7 +2,6 @@ import random
 import ./candidates { Kind }
 import ./pieces { Piece }
 import ./plain
-import ./voicing { Change }
 
 fn check_against_plain(piece: Piece) {
   measured = piece.measure()
@@ -58,14 +57,8 @@ fn check_long(piece: Piece) {
   )
 }
 
-test "so it is in a piece of several segments and batches" (seed: u64, is_extreme: Bool) {
-  check_long(
-    if is_extreme {
-      pieces.generate_extreme(seed, bar_count: 140)
-    } else {
-      pieces.generate_wide(seed, bar_count: 140)
-    }
-  )
+test "so it is in a piece of several segments and batches" (seed: u64) {
+  check_long(pieces.one_of(seed, [:wide(bars: 140), :extreme(bars: 140)]))
 }
 
 test "so it is when thousands of strikes pile up, and a bell comes in as they fade" {
@@ -124,15 +117,8 @@ test "the roughest bars come first, the earlier of two equals wins, and silent b
   expect readings.map(reading => reading.bar) == [2, 4]
 }
 
-test "no bar passes its ceiling, and a few bars come out as they do among all" (
-  seed: u64,
-  is_wide: Bool,
-) {
-  piece = if is_wide {
-    pieces.generate_wide(seed, bar_count: 150)
-  } else {
-    pieces.generate(seed, bar_count: 400, notes_per_bar: 3)
-  }
+test "no bar passes its ceiling, and a few bars come out as they do among all" (seed: u64) {
+  piece = pieces.one_of(seed, [:ordinary(bars: 400, notes_per_bar: 3), :wide(bars: 150)])
 
   (few, among_all) = roughest_both_ways(piece, 1 + Size(seed % 9))
   expect few == among_all
@@ -178,12 +164,8 @@ fn roughest_both_ways(piece: Piece, count: Size) -> (List<Reading>, List<Reading
   (survey(piece.acoustics, piece.score, piece.focus, added, count, 3).roughest, all)
 }
 
-test "a quick reading is within its tolerance" (seed: u64, is_extreme: Bool) {
-  piece = if is_extreme {
-    pieces.generate_extreme(seed, bar_count: 20)
-  } else {
-    pieces.generate_wide(seed, bar_count: 20)
-  }
+test "a quick reading is within its tolerance" (seed: u64) {
+  piece = pieces.one_of(seed, [:wide(bars: 20), :extreme(bars: 20)])
 
   (exact, tolerance) = (piece.measure(), each(0.001, 1.0, 300.0))
   bars = exact.map(reading => reading.bar)
@@ -209,7 +191,7 @@ test "a passage's figures are those of its own bars, as written and as revised" 
   expect measured.roughest.map(each => each.bar) == expected.map(each => each.bar)
 
   found = piece.advise(Kind.all, 9)
-  changes: List<(Int, Change)> = found.suggestions.map(each => (each.note, each.change))
+  changes = pieces.changes_of(found.suggestions)
   score = Score(piece.score.bars, plain.revise(piece.score.notes, changes))
   afresh = Piece { ..whole, score }.measure().map(reading => reading.points)
   played = found.performance()
@@ -224,7 +206,7 @@ test "a passage's figures are those of its own bars, as written and as revised" 
 test "the revised figures are those of the revised notes" (seed: u64, limit: u8) {
   piece = pieces.generate(seed, bar_count: 200, notes_per_bar: 3)
   found = piece.advise(Kind.all, limit % 8)
-  changes: List<(Int, Change)> = found.suggestions.map(each => (each.note, each.change))
+  changes = pieces.changes_of(found.suggestions)
   afresh = Piece {
     ..piece,
     score: Score(piece.score.bars, plain.revise(piece.score.notes, changes)),

@@ -3,13 +3,8 @@ import ./plain
 
 const keys = [48, 50, 72]
 
-test "each weight is the plain one, and no two groups' weights pass their ceiling" (
-  seed: u64,
-  is_extreme: Bool,
-) {
-  check_weights(
-    if is_extreme { pieces.extreme_bells(seed, keys) } else { pieces.wide_bells(seed, keys) }
-  )
+test "each weight is the plain one, and no two groups' weights pass their ceiling" (seed: u64) {
+  check_weights(pieces.wide_or_extreme_bells(seed, keys))
 }
 
 test "so they are for overtones that are nearly in unison" {
