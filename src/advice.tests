@@ -8,10 +8,13 @@ fn suggestions_for(piece: Piece, kinds: [Kind] = Kind.all, limit: Size = 99) -> 
   piece.advise(kinds, limit).suggestions
 }
 
+fn one_hand(bells: Str, notes: Str) -> Piece {
+  pieces.of(bells, "reach hand C2 C7 stretch 60 travel 99\nbar 1 beats 2 tempo 60\n{notes}")
+}
+
 // Each bell has one overtone, so that it's plain which of them clash.
 fn changes_in(bells: Str, notes: Str, kinds: [Kind] = Kind.all) -> List<Change> {
-  opening = "reach hand C2 C7 stretch 60 travel 99\nbar 1 beats 2 tempo 60\n"
-  suggestions_for(pieces.of(bells, "{opening}{notes}"), kinds).map(each => each.change)
+  suggestions_for(one_hand(bells, notes), kinds).map(each => each.change)
 }
 
 test "a shift that helps its own bar isn't offered if it makes a later bar worse by more" {
@@ -86,17 +89,30 @@ test "whichever others are taken, each suggestion lowers the plain total by half
   }
 }
 
-// Sets each suggestion beside the plain sum, under the worst selection of the others.
+// Sets each suggestion beside the plain sum, under the worst selection of the others. That's done
+// for the focus, and for the whole piece.
 fn check_every_selection(piece: Piece, limit: Size) -> List<Suggestion> {
-  suggestions = suggestions_for(piece, limit: limit)
-  is_estimated = min(limit, piece.score.notes.size) > few_changes
-  for i, found in plain.savings(piece.instrument, piece.score.notes, changes_of(suggestions)) {
-    (saving, sure_saving) = (suggestions[i].saving, suggestions[i].sure_saving)
-    scale = 1.0 + found.alone
+  (notes, suggestions) = (piece.score.notes[..], suggestions_for(piece, limit: limit))
+  (changes, is_whole) = (changes_of(suggestions), piece.focus.is_whole_piece())
+  is_estimated = min(limit, notes.size) > few_changes
+  overall = plain.savings(piece.instrument, notes, changes)
+  in_focus = if is_whole {
+    overall
+  } else {
+    plain.savings(piece.instrument, notes, changes, F64(piece.focus.end))
+  }
+
+  for i, found in in_focus {
+    Suggestion { note, saving, sure_saving, sure_overall, .. } = suggestions[i]
+    expect piece.focus.start <= notes[note].onset < piece.focus.end
+
+    // A passage's saving is worked out from the whole piece's, and so has its rounding too.
+    scale = 1.0 + found.alone + if is_whole { 0.0 } else { overall[i].alone.abs() }
     expect plain.agree(saving, found.alone, scale)
     expect found.at_worst >= 0.009_999 and found.at_worst >= 0.499_999 * found.alone
     expect plain.agree(sure_saving, found.at_worst, scale)
       or is_estimated and 0.499_999 * found.alone <= sure_saving < found.at_worst
+    expect overall[i].at_worst >= 0.009_999 and sure_overall <= overall[i].at_worst + 1e-11 * scale
   }
 
   suggestions
@@ -160,23 +176,6 @@ test "so does each of more than 200 there" {
   expect check_every_selection(piece, 9999).size > few_changes
 }
 
-fn check_passage(piece: Piece, limit: Size) -> List<Suggestion> {
-  (notes, suggestions) = (piece.score.notes[..], suggestions_for(piece, limit: limit))
-  within = plain.savings(piece.instrument, notes, changes_of(suggestions), F64(piece.focus.end))
-  overall = plain.savings(piece.instrument, notes, changes_of(suggestions))
-  for i, suggestion in suggestions {
-    expect piece.focus.start <= notes[suggestion.note].onset < piece.focus.end
-    scale = 1.0 + within[i].alone + overall[i].alone.abs()
-    expect plain.agree(suggestion.saving, within[i].alone, scale)
-    expect within[i].at_worst >= 0.009_999 and within[i].at_worst >= 0.499_999 * within[i].alone
-    expect suggestion.sure_saving <= within[i].at_worst + 1e-11 * scale
-    expect overall[i].at_worst >= 0.009_999
-    expect suggestion.sure_overall <= overall[i].at_worst + 1e-11 * scale
-  }
-
-  suggestions
-}
-
 test "in a passage, each keeps half of its saving there and helps the whole piece, under any selection" (
   seed: u64,
 ) {
@@ -187,7 +186,7 @@ test "in a passage, each keeps half of its saving there and helps the whole piec
     :extreme(bars: 12),
   ])
 
-  _ = check_passage(piece.aimed_anywhere(seed), few_changes)
+  _ = check_every_selection(piece.aimed_anywhere(seed), few_changes)
 }
 
 test "so does each in a passage of a long piece, where the overlaps are estimated" (seed: u64) {
@@ -196,14 +195,13 @@ test "so does each in a passage of a long piece, where the overlaps are estimate
 
   // Estimating turns away no change that counting would let in.
   piece = whole.aimed_anywhere(seed)
-  expect changes_of(check_passage(piece, 9999).first_items(few_changes))
+  expect changes_of(check_every_selection(piece, 9999).first_items(few_changes))
     == changes_of(suggestions_for(piece, limit: few_changes))
 }
 
 // The passage is the first bar.
 fn shifts_in_passage(bells: Str, notes: Str) -> List<Change> {
-  opening = "reach hand C2 C7 stretch 60 travel 99\nbar 1 beats 2 tempo 60\n"
-  piece = pieces.of(bells, "{opening}{notes}").aimed_at(Span { start: 0, end: 1 })
+  piece = one_hand(bells, notes).aimed_at(Span { start: 0, end: 1 })
   suggestions_for(piece, [:shift]).map(each => each.change)
 }
 

@@ -49,52 +49,24 @@ fn plain_bar(piece: Piece, notes: [Note], number: Str) -> F64 {
   plain.sum_pairs(heard, (a, b) => plain.pair_during(a, b, from, until))
 }
 
-test "a player who follows the report gets the saved score, and the figures of the plain sum" (
-  seed: u64,
-) with scenarios {
-  piece = pieces.one_of(seed, [:ordinary(bars: 20, notes_per_bar: 5), :extreme(bars: 8)])
-
-  with_files([("bells", piece.bells_text), ("score", piece.score_text)], () => {
-    report = run_command("bells score --bars 4 --changes 99 --out gentler").stdout
-    (instrument, written) = (piece.instrument, piece.score.notes[..])
-    suggestions = rows_of(report, "Suggestions")
-    changes = suggestions.map(row => follow(piece, row))
-    revised = plain.revise(written, changes)
-    saved = read_file("gentler") else panic("it was saved")
-    expect score_file.parse(saved, instrument).notes == revised
-    for i, (note, change) in changes {
-      // A new bell or dynamic is spelled the same in both.
-      line = saved.lines()[written[note].line - 1]
-      expect change is :omit or line.words().has(suggestions[i][suggestions[i].size - 3])
-    }
-
-    expect is_printed_as(figure_after(report, "roughness: "), plain.total(instrument, written))
-    if not changes.is_empty() {
-      expect is_printed_as(figure_after(report, "total is "), plain.total(instrument, revised))
-    }
-
-    for i, savings in plain.savings(instrument, written, changes) {
-      expect is_printed_as(suggestions[i][suggestions[i].size - 1], savings.alone)
-    }
-
-    for row in rows_of(report, "░ removed") {
-      expect is_printed_as(row[2], plain_bar(piece, written, row[1]))
-      expect is_printed_as(row[3], plain_bar(piece, revised, row[1]))
-    }
-  })
+fn any_piece(seed: u64) -> Piece {
+  pieces.one_of(seed, [:ordinary(bars: 20, notes_per_bar: 5), :extreme(bars: 8)])
 }
 
-test "a player who follows a passage's report gets the saved score, and the plain sum's figures" (
-  seed: u64,
-) with scenarios {
-  piece = pieces.one_of(seed, [:ordinary(bars: 20, notes_per_bar: 5), :extreme(bars: 8)])
+// The options have to name the piece's focus. In the report, the roughness as written comes after
+// the first of `labels`, and as revised after the second.
+fn check_as_a_player(piece: Piece, options: Str, labels: (Str, Str)) {
+  (instrument, written) = (piece.instrument, piece.score.notes[..])
+  (first, last) = (piece.focus.bars.start + 1, piece.focus.bars.end)
+  from = F64(piece.score.bars[first - 1].start)
+  until = if piece.focus.is_whole_piece() {
+    F64.infinity()
+  } else {
+    F64(piece.score.bars[last - 1].end)
+  }
 
-  bars = piece.any_passage(seed)
-  (first, last) = (bars.start + 1, bars.end)
-  (from, until) = (F64(piece.score.bars[first - 1].start), F64(piece.score.bars[last - 1].end))
   with_files([("bells", piece.bells_text), ("score", piece.score_text)], () => {
-    report = run_command("bells score --from {first} --to {last} --changes 99 --out gentler").stdout
-    (instrument, written) = (piece.instrument, piece.score.notes[..])
+    report = run_command("bells score {options} --changes 99 --out gentler").stdout
     expect report.starts_with("{written.count(note => from <= F64(note.onset) < until)} note")
 
     suggestions = rows_of(report, "Suggestions")
@@ -102,18 +74,25 @@ test "a player who follows a passage's report gets the saved score, and the plai
     revised = plain.revise(written, changes)
     saved = read_file("gentler") else panic("it was saved")
     expect score_file.parse(saved, instrument).notes == revised
-    var bar = 0
+
     saved_lines = saved.lines()
+    for i, (note, change) in changes {
+      // A new bell or dynamic is spelled the same in both.
+      line = saved_lines[written[note].line - 1]
+      expect change is :omit or line.words().has(suggestions[i][suggestions[i].size - 3])
+    }
+
+    var bar = 0
     for i, line in piece.score_text.lines() {
       bar += Int(line.starts_with("bar "))
       expect first <= bar <= last or saved_lines[i] == line
     }
 
     before = plain.during(instrument, written, from, until)
-    expect is_printed_as(figure_after(report, "Roughness there: "), before)
+    expect is_printed_as(figure_after(report, labels.0), before)
     if not changes.is_empty() {
       after = plain.during(instrument, revised, from, until)
-      expect is_printed_as(figure_after(report, "there is "), after)
+      expect is_printed_as(figure_after(report, labels.1), after)
     }
 
     for i, savings in plain.savings(instrument, written, changes, until) {
@@ -127,4 +106,17 @@ test "a player who follows a passage's report gets the saved score, and the plai
       expect is_printed_as(row[3], plain_bar(piece, revised, row[1]))
     }
   })
+}
+
+test "a player who follows the report gets the saved score, and the plain sum's figures" (seed: u64)
+    with scenarios {
+  check_as_a_player(any_piece(seed), "--bars 4", ("Total roughness: ", "total is "))
+}
+
+test "a player who follows a passage's report gets the saved score, and the plain sum's figures" (
+  seed: u64,
+) with scenarios {
+  piece = any_piece(seed).aimed_anywhere(seed)
+  options = "--from {piece.focus.bars.start + 1} --to {piece.focus.bars.end}"
+  check_as_a_player(piece, options, ("Roughness there: ", "there is "))
 }

@@ -36,8 +36,7 @@ test "a changed line loses its CRs only if one would be inside its comment" {
   expect apply(piece.score_text, revision) == "{opening}{saved}\n"
 }
 
-test "the rewritten score reads back as the written one with the suggestions taken" (seed: u64) {
-  piece = pieces.generate(seed, bar_count: 6, notes_per_bar: 6)
+fn check_read_back(piece: Piece) {
   found = piece.advise(Kind.all, 99)
   read_back = score_file.parse(apply(piece.score_text, found.revision), piece.instrument)
   changes = pieces.changes_of(found.suggestions)
@@ -47,6 +46,10 @@ test "the rewritten score reads back as the written one with the suggestions tak
   performance = found.performance()
   played = List.filled_by(piece.score.notes.size, i => performance.note(i))
   expect read_back.notes == played.filter_map(note => note)
+}
+
+test "the rewritten score reads back as the written one with the suggestions taken" (seed: u64) {
+  check_read_back(pieces.generate(seed, bar_count: 6, notes_per_bar: 6))
 }
 
 // Splits the text into lines and words, and puts them together again.
@@ -104,11 +107,5 @@ test "any layout is rewritten as the plain way does it" (seed: u64) {
 }
 
 test "whatever its layout, the saved score is accepted, with each note on its line" (seed: u64) {
-  piece = untidy(seed)
-  found = piece.advise(Kind.all, 99)
-  read_back = score_file.parse(apply(piece.score_text, found.revision), piece.instrument)
-  changes = pieces.changes_of(found.suggestions)
-
-  expect read_back.bars == piece.score.bars
-  expect read_back.notes == plain.revise(piece.score.notes, changes)
+  check_read_back(untidy(seed))
 }

@@ -179,6 +179,27 @@ test "a quick reading is within its tolerance" (seed: u64) {
   for bar, reading in quick { expect reading.points.is_near(exact[bar].points, tolerance) }
 }
 
+// Takes up to `limit` suggestions. Returns the revised figures, and the piece as if it had been
+// written that way.
+fn revise_both_ways(piece: Piece, limit: Size, charted: [Reading]) -> (Revised, Piece) {
+  found = piece.advise(Kind.all, limit)
+  played = found.performance()
+  left = added_after_changes(piece.acoustics, played, piece.added())
+  score =
+    Score(piece.score.bars, plain.revise(piece.score.notes, pieces.changes_of(found.suggestions)))
+  (
+    revise(piece.acoustics, played, piece.focus, left, charted),
+    Piece { ..piece, score, focus: focus.whole_piece(score) },
+  )
+}
+
+test "the revised figures are those of the revised notes" (seed: u64, limit: u8) {
+  piece = pieces.generate(seed, bar_count: 200, notes_per_bar: 3)
+  (revised, afresh) = revise_both_ways(piece, limit % 8, piece.measure())
+  expect revised.total == total(afresh.added())
+  expect revised.charted == afresh.measure().map(reading => reading.points)
+}
+
 test "a passage's figures are those of its own bars, as written and as revised" (seed: u64) {
   whole = pieces.generate(seed, bar_count: 200, notes_per_bar: 3)
   bars = whole.any_passage(seed)
@@ -190,32 +211,10 @@ test "a passage's figures are those of its own bars, as written and as revised" 
   expect plain.agree(measured.total, before, 1.0 + before)
   expect measured.roughest.map(each => each.bar) == expected.map(each => each.bar)
 
-  found = piece.advise(Kind.all, 9)
-  changes = pieces.changes_of(found.suggestions)
-  score = Score(piece.score.bars, plain.revise(piece.score.notes, changes))
-  afresh = Piece { ..whole, score }.measure().map(reading => reading.points)
-  played = found.performance()
-  left = added_after_changes(piece.acoustics, played, piece.added())
-  revised = revise(piece.acoustics, played, piece.focus, left, measured.roughest)
-  expect plain.agree(revised.total, afresh[bars.start..bars.end].sum(), 1.0 + before)
+  (revised, afresh) = revise_both_ways(piece, 9, measured.roughest)
+  after = afresh.measure().map(reading => reading.points)
+  expect plain.agree(revised.total, after[bars.start..bars.end].sum(), 1.0 + before)
   for i, reading in expected {
-    expect plain.agree(revised.charted[i], afresh[reading.bar], 1.0 + before)
+    expect plain.agree(revised.charted[i], after[reading.bar], 1.0 + before)
   }
-}
-
-test "the revised figures are those of the revised notes" (seed: u64, limit: u8) {
-  piece = pieces.generate(seed, bar_count: 200, notes_per_bar: 3)
-  found = piece.advise(Kind.all, limit % 8)
-  changes = pieces.changes_of(found.suggestions)
-  afresh = Piece {
-    ..piece,
-    score: Score(piece.score.bars, plain.revise(piece.score.notes, changes)),
-  }
-
-  played = found.performance()
-  left = added_after_changes(piece.acoustics, played, piece.added())
-  revised = revise(piece.acoustics, played, piece.focus, left, piece.measure())
-
-  expect revised.total == total(afresh.added())
-  expect revised.charted == afresh.measure().map(reading => reading.points)
 }
