@@ -30,7 +30,7 @@ test "what's left out of a row, or comes after a life, is less than rounding los
   check_left_out(pieces.wide_or_extreme_bells(seed, keys))
 }
 
-test "so it is for bells that are as loud and long and rough as can be" {
+test "what's left out is less than rounding loses, even for the loudest, longest and roughest bells" {
   var bells = ""
   for name in ["C3", "D3", "C5"] {
     for i in 0..8 { bells.add("{name} {400 + 9 * i} 200 1000\n") }

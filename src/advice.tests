@@ -118,7 +118,7 @@ fn check_every_selection(piece: Piece, limit: Size) -> List<Suggestion> {
   suggestions
 }
 
-test "so does each of some dozens of suggestions" (seed: u64) {
+test "each of some dozens of suggestions keeps half of its saving" (seed: u64) {
   piece = pieces.one_of(seed, [:ordinary(bars: 40, notes_per_bar: 6), :wide(bars: 20)])
 
   _ = check_every_selection(piece, few_changes)
@@ -136,12 +136,14 @@ fn check_long_piece(seed: u64) -> Size {
   suggestions.size
 }
 
-test "so does each in a long piece, where the overlaps are estimated" (seed: u64) {
+test "each suggestion in a long piece keeps half of its saving, with estimated overlaps" (
+  seed: u64,
+) {
   set_time_limit(120s)
   _ = check_long_piece(seed)
 }
 
-test "so does each of more than 200, where the overlaps are estimated" {
+test "each of more than 200 suggestions keeps half of its saving, with estimated overlaps" {
   set_time_limit(120s)
   for seed in [u64(0), 1, 2] { expect check_long_piece(seed) > few_changes }
 
@@ -149,25 +151,25 @@ test "so does each of more than 200, where the overlaps are estimated" {
   expect check_long_piece(300_647_710_794) == 176
 }
 
-test "so does each of more than 200, on bells of many overtones" {
+test "each of more than 200 suggestions keeps half of its saving, on bells of many overtones" {
   set_time_limit(120s)
   piece = pieces.generate_wide(1, bar_count: 200)
   expect check_every_selection(piece, 9999).size > few_changes
 }
 
-test "so does each suggestion over the whole range of levels, decay times and frequencies" (
-  seed: u64,
-) {
+test "each suggestion keeps half of its saving, on extreme bells" (seed: u64) {
   _ = check_every_selection(pieces.generate_extreme(seed, bar_count: 12), few_changes)
 }
 
 // It's the number of notes and the limit that turn estimating on, however few changes are found.
-test "so does each there, where the overlaps are estimated" (seed: u64) {
+test "each suggestion keeps half of its saving, on extreme bells with estimated overlaps" (
+  seed: u64,
+) {
   set_time_limit(120s)
   _ = check_every_selection(pieces.generate_extreme(seed, bar_count: 80), 9999)
 }
 
-test "so does each of more than 200 there" {
+test "each of more than 200 suggestions keeps half of its saving, on extreme bells" {
   set_time_limit(120s)
 
   // Most such pieces have too many faint bells to give that many.
@@ -176,7 +178,7 @@ test "so does each of more than 200 there" {
   expect check_every_selection(piece, 9999).size > few_changes
 }
 
-test "in a passage, each keeps half of its saving there and helps the whole piece, under any selection" (
+test "each suggestion keeps half of its saving in a passage, and helps the whole piece" (
   seed: u64,
 ) {
   set_time_limit(120s)
@@ -189,7 +191,9 @@ test "in a passage, each keeps half of its saving there and helps the whole piec
   _ = check_every_selection(piece.aimed_anywhere(seed), few_changes)
 }
 
-test "so does each in a passage of a long piece, where the overlaps are estimated" (seed: u64) {
+test "each suggestion keeps half of its saving in a long passage, with estimated overlaps" (
+  seed: u64,
+) {
   set_time_limit(120s)
   whole = pieces.one_of(seed, [:ordinary(bars: 200, notes_per_bar: 6), :extreme(bars: 80)])
 
@@ -213,7 +217,7 @@ test "a shift that helps a passage isn't offered if it makes the whole piece wor
   expect shifts_in_passage(bells, "{first_bar}bar 2\nbar 3\n1 C#5 mf hand melody") == []
 }
 
-test "it's offered if the whole piece gains, though by less than half as much" {
+test "a shift is offered if the whole piece gains, though by less than half of what the passage does" {
   bells = "C4 262 0 20\nC5 523 0 20\nC#5 554 -33 20\nF5 280 -20 1"
   piece = pieces.of(
     bells,
@@ -256,7 +260,10 @@ fn plain_choice(piece: Piece, offers: [Candidate]) -> List<(Int, Change)> {
   chosen
 }
 
-test "in a passage, no change is turned away that meets both rules" (seed: u64, only_shifts: Bool) {
+test "no change is turned away that keeps half of its saving in a passage and helps the whole piece" (
+  seed: u64,
+  only_shifts: Bool,
+) {
   piece = pieces.generate(seed, bar_count: 6, notes_per_bar: 6).aimed_anywhere(seed)
   kinds: [Kind] = if only_shifts { [Kind.shift][..] } else { Kind.all }
   var (found, _) = candidates.find(piece.acoustics, piece.score, piece.focus, kinds, 99)

@@ -49,11 +49,11 @@ test "the clashes are the plain sum's, worst first, with none left out" (seed: u
   check_against_plain(pieces.generate(seed, bar_count: 5, notes_per_bar: 5))
 }
 
-test "so they are for bells with many overtones" (seed: u64) {
+test "the clashes are the plain sum's, on bells of many overtones" (seed: u64) {
   check_against_plain(pieces.generate_wide(seed, bar_count: 2))
 }
 
-test "so they are over the whole range of levels, decay times and frequencies" (seed: u64) {
+test "the clashes are the plain sum's, on extreme bells" (seed: u64) {
   check_against_plain(pieces.generate_extreme(seed, bar_count: 3))
 }
 

@@ -43,7 +43,7 @@ test "every candidate comes out in order, however little room the shortlists sta
   check_order(pieces.generate(seed, bar_count: 140, notes_per_bar: 3), only_shifts)
 }
 
-test "so does every candidate in a passage, by the passage's figures" (
+test "every candidate in a passage comes out in order of the passage's figures" (
   seed: u64,
   only_shifts: Bool,
 ) {

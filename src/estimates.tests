@@ -8,7 +8,7 @@ test "every overlap within the radius is within its bounds, and those are close"
   expect widest < 0.1
 }
 
-test "the bounds hold over the whole range of levels, decay times and frequencies" (seed: u64) {
+test "every overlap within the radius is within its bounds, on extreme bells" (seed: u64) {
   piece = pieces.generate_extreme(seed, bar_count: 10)
   _ = check_bounds(piece, piece.acoustics.horizon * 16 / 100)
 }

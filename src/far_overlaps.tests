@@ -10,7 +10,7 @@ test "no choice of far changes overlaps a change by more than its ceiling" (seed
 }
 
 // The ceilings leave out what has faded. The ledger allows 1e-11 for that, and for rounding.
-test "nor by the plain sum, over the whole range of levels, decay times and frequencies" (
+test "far overlaps stay under their ceiling by the plain sum, on extreme bells" (
   seed: u64,
   part: u8,
 ) {
@@ -20,7 +20,7 @@ test "nor by the plain sum, over the whole range of levels, decay times and freq
 }
 
 // Looking back, the stream never adds to the burst before it. Looking forward from the D, it does.
-test "nor when the strikes pile up higher ahead than behind" {
+test "far overlaps stay under their ceiling when the strikes pile up higher ahead than behind" {
   var text = "reach h C4 D4 stretch 2 travel 9\nbar 1 beats 200 tempo 60\n31 D4 pp h\n"
   for i in 0..160 {
     text.add("1.{i.zero_pad(4)} C4 pp h\n61.{i.zero_pad(4)} C4 pp h\n")

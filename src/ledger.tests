@@ -56,7 +56,7 @@ test "the ledger lets in just the changes that counting every overlap would" (
 }
 
 // Savings run to millions of points here, so there's more to lose in rounding.
-test "so it does over the whole range of levels, decay times and frequencies" (
+test "the ledger lets in just what counting every overlap would, on extreme bells" (
   seed: u64,
   is_crowded: Bool,
 ) {
@@ -64,7 +64,10 @@ test "so it does over the whole range of levels, decay times and frequencies" (
   _ = check_ledger(piece, offers_for(piece, seed), is_crowded, 1e-12)
 }
 
-test "so it does in a passage" (seed: u64, is_crowded: Bool) {
+test "the ledger lets in just what counting every overlap would, in a passage" (
+  seed: u64,
+  is_crowded: Bool,
+) {
   piece = pieces.generate(seed, bar_count: 60, notes_per_bar: 4).aimed_anywhere(seed)
   _ = check_ledger(piece, offers_for(piece, seed), is_crowded, 0.0)
 }

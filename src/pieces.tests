@@ -112,8 +112,8 @@ fn any_magnitude(edit rng: random.Rng, low: F64, high: F64) -> F64 {
   }
 }
 
-// Bells from the whole of each range that the file allows. Some overtones are loud and near their
-// keys, so that there's something to suggest. Some bells are faint or brief throughout.
+// Extreme bells come from the whole of each range that the file allows. Some overtones are loud and
+// near their keys, so that there's something to suggest. Some bells are faint or brief throughout.
 pub fn extreme_bells(seed: u64, keys: [Int]) -> Text {
   var rng = random.new(seed), text = ""
   for key in keys {

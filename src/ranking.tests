@@ -54,7 +54,7 @@ fn refrain(bar_count: Int) -> Piece {
   pieces.of("C4 262 0 2\nD4 294 -3 1", text)
 }
 
-test "repeats share a verdict, so a long refrain is in the referee's order too" {
+test "notes that sound alike share a verdict, so a long refrain is in the referee's order" {
   piece = refrain(1000)
   var referee = Referee(piece.instrument, piece.acoustics.horizon)
   keys = line_up(piece, effort_in_all).map(each => {
@@ -64,7 +64,7 @@ test "repeats share a verdict, so a long refrain is in the referee's order too" 
   expect keys.size == 4000 and keys.is_sorted()
 }
 
-test "with no effort left, repeats come in the order of the score" {
+test "with no effort left, candidates of equal merit come in the order of the score" {
   notes = line_up(refrain(1000), 0)
     .filter(each => each.change is :omit and each.note % 2 == 0 and 100 <= each.note < 1900)
     .map(each => each.note)

@@ -28,11 +28,11 @@ test "each bar's roughness is the plain sum over all pairs" (seed: u64) {
   check_against_plain(pieces.generate(seed, bar_count: 10, notes_per_bar: 5))
 }
 
-test "so it is for bells with many overtones" (seed: u64) {
+test "each bar's roughness is the plain sum, on bells of many overtones" (seed: u64) {
   check_against_plain(pieces.generate_wide(seed, bar_count: 5))
 }
 
-test "so it is over the whole range of levels, decay times and frequencies" (seed: u64) {
+test "each bar's roughness is the plain sum, on extreme bells" (seed: u64) {
   check_against_plain(pieces.generate_extreme(seed, bar_count: 6))
 }
 
@@ -57,11 +57,13 @@ fn check_long(piece: Piece) {
   )
 }
 
-test "so it is in a piece of several segments and batches" (seed: u64) {
+test "each bar's roughness is the plain sum, in a piece of several segments and batches" (
+  seed: u64,
+) {
   check_long(pieces.one_of(seed, [:wide(bars: 140), :extreme(bars: 140)]))
 }
 
-test "so it is when thousands of strikes pile up, and a bell comes in as they fade" {
+test "each bar's roughness is the plain sum when strikes pile up, and a bell comes in as they fade" {
   var text = "reach h C4 D4 stretch 2 travel 9\nbar 1 beats 1 tempo 1000\n"
   for bar in 2..=200 {
     text.add("bar {bar}\n")
@@ -125,7 +127,7 @@ test "no bar passes its ceiling, and a few bars come out as they do among all" (
 }
 
 // A batch of all the bars remembers strikes for longer, and out here that can show in the last bit.
-test "so they do over the whole range" (seed: u64) {
+test "the roughest few bars come out as they do among all, on extreme bells" (seed: u64) {
   (few, among_all) =
     roughest_both_ways(pieces.generate_extreme(seed, bar_count: 150), 1 + Size(seed % 9))
   expect few.size == among_all.size
@@ -141,7 +143,9 @@ test "so they do over the whole range" (seed: u64) {
   }
 }
 
-test "so they do when many bars are nearly as rough as each other" (seed: u64) {
+test "the roughest few bars come out as they do among all, when many are nearly as rough" (
+  seed: u64,
+) {
   var rng = random.new(seed), text = "reach hand C3 D6 stretch 38 travel 9\n"
   for bar in 1..=100 {
     text.add("bar {bar} beats 2 tempo 70.{rng.below(1000).zero_pad(3)}\n1 C3 f hand\n2 D3 f hand\n")

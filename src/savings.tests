@@ -13,7 +13,7 @@ test "a change saves what the plain total falls by" (seed: u64) {
   }
 }
 
-test "in a passage, it saves what the plain sum over those bars falls by" (seed: u64) {
+test "in a passage, a change saves what the plain sum over those bars falls by" (seed: u64) {
   piece = pieces.generate(seed, bar_count: 6, notes_per_bar: 4).aimed_anywhere(seed)
   (notes, from, until) = (piece.score.notes[..], F64(piece.focus.start), F64(piece.focus.end))
   before = plain.during(piece.instrument, notes, from, until)
@@ -56,7 +56,7 @@ test "savings are right where segments meet, with bells of many overtones" (seed
 }
 
 // Each is held to the roughness that its own notes are part of, however rough the rest may be.
-test "savings and overlaps are the plain sum's over the whole range, and so are the referee's" (
+test "savings and overlaps, both fast and refereed, are the plain sum's on extreme bells" (
   seed: u64,
 ) {
   piece = pieces.generate_extreme(seed, bar_count: 4)

@@ -7,12 +7,12 @@ test "each weight is the plain one, and no two groups' weights pass their ceilin
   check_weights(pieces.wide_or_extreme_bells(seed, keys))
 }
 
-test "so they are for overtones that are nearly in unison" {
+test "each weight is the plain one, for overtones that are nearly in unison" {
   check_weights(pieces.wide_bells(579_062_169_143_846_941, keys))
   check_weights("C3 1 0 886\nD3 1.0001322907528254 -23 0.001\nC5 1 0 1")
 }
 
-test "so they are where a ceiling is reached" {
+test "two groups' weights may reach their ceiling, but don't pass it" {
   check_weights(pieces.extreme_bells(11_598_931_464_356_782_196, keys))
 }
 
