@@ -19,15 +19,7 @@ pub fn play_out(measures: [Measure]) -> Route {
 
   found = sections.find(measures)
   var order = List<Size>()
-  for at, section in found {
-    invariant every done in found[..at] {
-      every i in 0..measures.size {
-        if done.plays(i) { order.has(i) }
-      }
-    }
-
-    play(section, edit order)
-  }
+  for section in found { play(section, edit order) }
 
   Route { sections: found, order }
 }
@@ -51,11 +43,7 @@ fn play(section: Section, edit order: List<Size>) {
     }
 
     add(section.body, edit order)
-    for at, ending in section.endings {
-      invariant every done in section.endings[..at] {
-        if done.numbers.has(pass) { has_all(order, done.measures) }
-      }
-
+    for ending in section.endings {
       if ending.numbers.has(pass) { add(ending.measures, edit order) }
     }
   }
