@@ -12,6 +12,38 @@ test "the example's report" with scenarios {
   })
 }
 
+test "the example's report in README.md" with scenarios {
+  with_example(() => {
+    expect run_command("bells ode --bars 2 --changes 3 --out gentler") == CommandResult {
+      stdout: """
+        61 notes in 8 bars. Total roughness: 13797.89 points, 223.73 of them after the last bar.
+
+        Roughest bars
+                 written  revised  █ remains  ░ removed
+          bar 3  3016.77  2197.58  █████████████████████████████░░░░░░░░░░░
+          bar 6  2323.70  1932.06  ██████████████████████████░░░░░
+
+        Bells responsible
+          bar 3  10.8%  E3 with G3      tierce 196 Hz against tierce 233 Hz
+                  8.8%  E3 with F3      tierce 196 Hz against tierce 207 Hz
+                  6.4%  F3 with G3      tierce 207 Hz against tierce 233 Hz
+          bar 6  10.7%  F3 with A3      tierce 207 Hz against prime 220 Hz
+                  7.9%  F3 with G#3     tierce 207 Hz against tierce 247 Hz
+                  7.8%  F3 with itself  prime 175 Hz against tierce 207 Hz
+
+        Suggestions
+          bar 3  beat 1  line 30  shift E3 up to E4        saves  1163.93
+          bar 5  beat 1  line 49  soften C3 from mf to mp  saves   566.85
+          bar 5  beat 1  line 50  omit E3                  saves  1140.19
+
+        With all of them, the total is 11049.98 points, which is 19.9% less.
+        Take any that you like: each keeps at least half of its saving, whichever others you take.
+
+        """,
+    }
+  })
+}
+
 test "a score with no notes has no roughness" with scenarios {
   with_example(() => {
     write_file("rest", "bar 1 beats 4 tempo 60")
